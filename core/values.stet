@@ -1,0 +1,81 @@
+// What registers and messages hold. No value can be changed, so a send passes on a counted pointer
+// and copies nothing, and yet no process can see what another does.
+
+// How many values `text` shows. A process can make a tuple of 2^n parts in n steps.
+const max_shown = 200
+
+pub type Value =
+  | int(Int)
+  | text(Frozen<Text>)
+  | bytes(Frozen<List<u8>>)
+  | pid(Pid)
+  | ref(Ref)
+  | tuple(Frozen<Tuple>)
+
+// The address of a process, in the runtime that made it. It's never given to a second process.
+pub type Pid { internal slot: u32, internal generation: u32 }
+
+// A tag that's different from every other that its runtime has made. Later ones have higher serial
+// numbers, and the first has 1.
+pub type Ref { internal serial: Int }
+
+pub type Tuple { items: List<Value> }
+
+pub Pid is Equal
+pub Ref is Equal
+pub Tuple is Equal
+
+pub fn Value.of_text(take text: Text) -> Value { :text(Frozen.of(text)) }
+
+pub fn Value.of_bytes(take bytes: List<u8>) -> Value { :bytes(Frozen.of(bytes)) }
+
+// Makes a tuple.
+pub fn Value.of_items(take items: List<Value>) -> Value { :tuple(Frozen.of(Tuple { items })) }
+
+// A tuple's items. Any other value has none.
+pub fn Value.items(self) -> [Value] {
+  :tuple(tuple) = self else return []
+  tuple.items
+}
+
+pub Pid is Shown {
+  fn text(self) -> Text { "<{@slot}.{@generation}>" }
+}
+
+pub Ref is Shown {
+  fn text(self) -> Text { "#{@serial}" }
+}
+
+// This is for people to read. A large value is cut short with "...".
+pub Value is Shown {
+  fn text(self) -> Text {
+    var out = "", room = max_shown
+    show(self, edit out, edit room)
+    out
+  }
+}
+
+fn show(value: Value, edit out: Text, edit room: Int) {
+  room -= 1
+  match value {
+    :int(number) => out.add("{number}")
+    :text(text) => out.add("\"{text.value}\"")
+    :bytes(bytes) => out.add("<{bytes.size.with_noun("byte", "bytes")}>")
+    :pid(pid) => out.add("{pid}")
+    :ref(ref) => out.add("{ref}")
+    :tuple(_) => {
+      out.add("(")
+      for index, item in value.items() {
+        if index > 0 { out.add(", ") }
+        if room <= 0 {
+          out.add("...")
+          break
+        }
+
+        show(item, edit out, edit room)
+      }
+
+      out.add(")")
+    }
+  }
+}
