@@ -1,0 +1,63 @@
+// A queue that a letter can be taken from the middle of.
+//
+// The letters are in one list, oldest first. Taking one leaves a hole, and the holes are closed up
+// once they outnumber the letters. So a position stays good until the next `remove`.
+
+import ./values { Value }
+
+// A mailbox with more slots than this gives memory back as it empties.
+const kept_slots = 256
+
+internal data Letter { value: Value }
+
+// A hole has a later position to try, and there are only holes between the two.
+type Content = letter(Letter) | hole(Size)
+
+type Slot { content: Content }
+
+internal type Mailbox { slots: List<Slot>, internal readonly size: Size }
+
+internal fn Mailbox.new() -> Mailbox { Mailbox { slots: [], size: 0 } }
+
+// The position that the next letter will get.
+internal fn Mailbox.end(self) -> Size { @slots.size }
+
+internal fn Mailbox.push(edit self, take letter: Letter) {
+  @slots.push(Slot { content: :letter(letter) })
+  @size += 1
+}
+
+// Returns the position of the first letter at or after `from`, or the end if there is none.
+internal fn Mailbox.seek(edit self, from: Size) -> Size {
+  var found = from
+  while found < @slots.size and @slots[found].content is :hole(next) { found = next }
+
+  // Point these holes straight at the answer, so that no run of holes is walked twice.
+  var at = from
+  while at < found and @slots[at].content is :hole(next) {
+    @slots[at].content = :hole(found)
+    at = next
+  }
+
+  found
+}
+
+internal fn Mailbox.letter(self, position: Size) -> read Letter {
+  :letter(letter) = @slots[position].content else panic("a position comes from seek")
+  letter
+}
+
+internal fn Mailbox.remove(edit self, position: Size) -> Letter {
+  content = replace(edit @slots[position].content, :hole(position + 1))
+  :letter(letter) = take content else panic("a position comes from seek")
+  @size -= 1
+  if position == @slots.size - 1 { @slots.pop() }
+  if @slots.size > 2 * @size { @close_holes() }
+  letter
+}
+
+fn Mailbox.close_holes(edit self) {
+  was_large = @slots.size > kept_slots
+  @slots.retain(slot => slot.content is :letter(_))
+  if was_large { @slots.shrink_to_fit() }
+}
