@@ -3,9 +3,19 @@
 
 pub module
 
+import ./core/builder
+import ./core/bytecode
 import ./core/values
 
 pub type Value = values.Value
 pub type Tuple = values.Tuple
 pub type Pid = values.Pid
 pub type Ref = values.Ref
+
+pub type Builder = builder.Builder
+pub type BuildError = builder.BuildError
+pub type Expr = builder.Expr
+pub type Label = builder.Label
+pub type Register = bytecode.Register
+pub type Relation = bytecode.Relation
+pub type Program = bytecode.Program

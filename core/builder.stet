@@ -1,0 +1,200 @@
+// Builds a program, by one call for each statement.
+
+import ./bytecode { Address, Code, Op, Operand, Program, Register, Relation }
+import ./values { Value }
+
+// A place in a program to jump to. It belongs to the builder that made it.
+pub type Label { index: u32 }
+
+// Something for a process to work out. Arithmetic is on integers, and rounds toward zero.
+pub type Expr =
+  | get(Register)
+  | int(Int)
+  | text(Text)
+  // Any value that the host already has, such as the pid of an inbox.
+  | value(Value)
+  | own_pid
+  | tuple(List<Expr>)
+  | add(Expr, Expr)
+  | subtract(Expr, Expr)
+  | multiply(Expr, Expr)
+  | divide(Expr, Expr)
+  | remainder(Expr, Expr)
+
+pub type BuildError = label_not_placed | label_placed_twice | unknown_label | unknown_register
+
+pub BuildError is Shown {
+  fn text(self) -> Text {
+    match self {
+      :label_not_placed => "the program jumps to a label that was never placed"
+      :label_placed_twice => "a label was placed twice"
+      :unknown_label => "a label came from another builder"
+      :unknown_register => "a register came from another builder"
+    }
+  }
+}
+
+pub type Builder {
+  // Until `finish`, each address in here is a label's index.
+  code: Code,
+  labels: List<Address?>,
+  spare_temporaries: List<Register>,
+  first_mistake: BuildError?,
+}
+
+pub fn Builder.new() -> Builder {
+  Builder { code: Code {}, labels: [], spare_temporaries: [], first_mistake: none }
+}
+
+// Adds a variable, which starts as the integer 0.
+pub fn Builder.register(edit self) -> Register {
+  @code.register_count += 1
+  Register { index: @code.register_count - 1 }
+}
+
+// Adds a variable that starts as the next of the arguments that the process is spawned with.
+pub fn Builder.parameter(edit self) -> Register {
+  register = @register()
+  @code.parameters.push(register)
+  register
+}
+
+// Makes a label to `place` later.
+pub fn Builder.label(edit self) -> Label {
+  @labels.push(none)
+  Label { index: u32(@labels.size - 1) }
+}
+
+// Puts a label before the next statement.
+pub fn Builder.place(edit self, label: Label) {
+  if label.index >= @labels.size { return @note(:unknown_label) }
+  if @labels[label.index] is not none { @note(:label_placed_twice) }
+  @labels[label.index] = u32(@code.ops.size)
+}
+
+// Makes a label and places it, as for the top of a loop.
+pub fn Builder.here(edit self) -> Label {
+  label = @label()
+  @place(label)
+  label
+}
+
+pub fn Builder.set(edit self, register: Register, value: Expr) {
+  @compute(@checked(register), value)
+}
+
+pub fn Builder.jump(edit self, label: Label) { @emit(:jump(@target(label))) }
+
+pub fn Builder.jump_if(edit self, left: Expr, relation: Relation, right: Expr, label: Label) {
+  (a, b) = @two_operands(left, right)
+  @emit(:jump_if(a, relation, b, @target(label)))
+}
+
+// A send never waits. If the receiver is dead, the message is dropped.
+pub fn Builder.send(edit self, to: Expr, message: Expr) {
+  (a, b) = @two_operands(to, message)
+  @emit(:send(a, b))
+}
+
+// Ends the process. One that reaches the end of its program exits with the reason "normal".
+pub fn Builder.exit(edit self, reason: Expr) { @emit(:exit(@one_operand(reason))) }
+
+// Returns the program, or fails with the first mistake that was made in building it.
+pub fn Builder.finish(take self) -> Program fails BuildError {
+  @exit(:text("normal"))
+  if @first_mistake is some(mistake) { fail mistake }
+
+  for edit op in @code.ops {
+    if edit op is :jump(target) | :jump_if(_, _, _, target) { resolve(edit target, @labels) }
+  }
+
+  Program { code: Frozen.of(take @code) }
+}
+
+fn resolve(edit target: Address, labels: [Address?]) {
+  target = labels[target] else fail BuildError.label_not_placed
+}
+
+fn Builder.emit(edit self, take op: Op) { @code.ops.push(op) }
+
+fn Builder.note(edit self, mistake: BuildError) {
+  if @first_mistake is none { @first_mistake = mistake }
+}
+
+fn Builder.checked(edit self, register: Register) -> Register {
+  if register.index >= @code.register_count { @note(:unknown_register) }
+  register
+}
+
+fn Builder.target(edit self, label: Label) -> Address {
+  if label.index >= @labels.size { @note(:unknown_label) }
+  label.index
+}
+
+// Emits the instructions that leave an expression's value in a register. Only the last of them
+// writes to it, so the expression may read it.
+fn Builder.compute(edit self, to: Register, expr: Expr) {
+  op: Op = match expr {
+    :get(_) | :int(_) | :text(_) | :value(_) => :move(to, @one_operand(expr))
+    :own_pid => :own_pid(to)
+    :tuple(items) => :tuple(to, @operands(items))
+    :add(left, right) => @binary(left, right, (a, b) => :add(to, a, b))
+    :subtract(left, right) => @binary(left, right, (a, b) => :subtract(to, a, b))
+    :multiply(left, right) => @binary(left, right, (a, b) => :multiply(to, a, b))
+    :divide(left, right) => @binary(left, right, (a, b) => :divide(to, a, b))
+    :remainder(left, right) => @binary(left, right, (a, b) => :remainder(to, a, b))
+  }
+
+  @emit(op)
+}
+
+fn Builder.binary(edit self, left: Expr, right: Expr, make: fn(Operand, Operand) -> Op) -> Op {
+  (a, b) = @two_operands(left, right)
+  make(a, b)
+}
+
+// These three return the operands of the next instruction, after which their temporaries are free.
+fn Builder.one_operand(edit self, expr: Expr) -> Operand {
+  operand = @hold(expr)
+  @release([operand])
+  operand
+}
+
+fn Builder.two_operands(edit self, left: Expr, right: Expr) -> (Operand, Operand) {
+  a = @hold(left)
+  b = @hold(right)
+  @release([a, b])
+  (a, b)
+}
+
+fn Builder.operands(edit self, exprs: [Expr]) -> List<Operand> {
+  operands = exprs.map(expr => @hold(expr))
+  @release(operands)
+  operands
+}
+
+// Returns an operand that has the expression's value until it's released.
+fn Builder.hold(edit self, expr: Expr) -> Operand {
+  match expr {
+    :get(register) => :register(@checked(register))
+    :int(number) => @constant(:int(number))
+    :text(text) => @constant(Value.of_text(text))
+    :value(value) => @constant(value)
+    else => {
+      temporary = @spare_temporaries.pop() else @register()
+      @compute(temporary, expr)
+      :temporary(temporary)
+    }
+  }
+}
+
+fn Builder.release(edit self, operands: [Operand]) {
+  for operand in operands {
+    if operand is :temporary(register) { @spare_temporaries.push(register) }
+  }
+}
+
+fn Builder.constant(edit self, take value: Value) -> Operand {
+  @code.constants.push(value)
+  :constant(u32(@code.constants.size - 1))
+}

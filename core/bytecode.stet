@@ -1,0 +1,43 @@
+// The instructions that processes run. Only a Builder makes them, and it sees to it that every
+// number here is in range for its program.
+
+import ./values { Value }
+
+// One of a process's variables. It belongs to the builder that made it.
+pub type Register { internal index: u32 }
+
+// A temporary is a register that the builder uses for part of an expression. It's read just once,
+// so its value can be moved out.
+internal type Operand = register(Register) | temporary(Register) | constant(u32)
+
+// A position in a program's instructions.
+internal type Address = u32
+
+// Only integers have an order.
+pub type Relation = less | at_most | greater | at_least
+
+// An instruction that has a result names its register first.
+internal type Op =
+  | move(Register, Operand)
+  | add(Register, Operand, Operand)
+  | subtract(Register, Operand, Operand)
+  | multiply(Register, Operand, Operand)
+  | divide(Register, Operand, Operand)
+  | remainder(Register, Operand, Operand)
+  | tuple(Register, List<Operand>)
+  | own_pid(Register)
+  | jump(Address)
+  | jump_if(Operand, Relation, Operand, Address)
+  | send(Operand, Operand)
+  | exit(Operand)
+
+internal data Code {
+  // The last of these is an exit, so a process can't run off the end.
+  ops: List<Op> = [],
+  constants: List<Value> = [],
+  parameters: List<Register> = [],
+  register_count: u32 = 0,
+}
+
+// Finished bytecode. It's cheap to copy, and any number of processes and runtimes can share it.
+pub type Program { internal code: Frozen<Code> }
