@@ -5,7 +5,13 @@ pub module
 
 import ./core/builder
 import ./core/bytecode
+import ./core/runtime
 import ./core/values
+
+pub type Runtime = runtime.Runtime
+pub type Budget = runtime.Budget
+pub type Mail = runtime.Mail
+pub type WrongArgumentCount = runtime.WrongArgumentCount
 
 pub type Value = values.Value
 pub type Tuple = values.Tuple

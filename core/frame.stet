@@ -1,0 +1,80 @@
+// A process's registers and its place in its program.
+
+import ./bytecode { Address, Code, Operand, Register, Relation }
+import ./values { Pid, Value }
+
+// What a program can do wrong. It ends that process, with the case's name as the reason.
+internal type Crash = not_an_int | not_a_pid | overflow | division_by_zero
+
+internal data Frame { registers: List<Value> = [], next: Address = 0 }
+
+internal fn Frame.new(code: Code, take arguments: List<Value>) -> Frame {
+  require arguments.size == code.parameters.size
+
+  var frame = Frame { registers: List.filled(code.register_count, Value.int(0)) }
+  for index, argument in take arguments { frame.store(code.parameters[index], argument) }
+  frame
+}
+
+internal inline fn Frame.store(edit self, register: Register, take value: Value) {
+  @registers[register.index] = value
+}
+
+internal inline fn Frame.peek(self, code: Code, operand: Operand) -> read Value {
+  match operand {
+    :register(register) | :temporary(register) => @registers[register.index]
+    :constant(index) => code.constants[index]
+  }
+}
+
+// Returns an operand's value to keep.
+internal inline fn Frame.fetch(edit self, code: Code, operand: Operand) -> Value {
+  match operand {
+    :register(register) => @registers[register.index]
+    :temporary(register) => replace(edit @registers[register.index], :int(0))
+    :constant(index) => code.constants[index]
+  }
+}
+
+internal inline fn Frame.int(self, code: Code, operand: Operand) -> Int {
+  :int(number) = @peek(code, operand) else fail Crash.not_an_int
+  number
+}
+
+internal inline fn Frame.pid(self, code: Code, operand: Operand) -> Pid {
+  :pid(pid) = @peek(code, operand) else fail Crash.not_a_pid
+  pid
+}
+
+internal inline fn Frame.calculate(
+  edit self,
+  code: Code,
+  to: Register,
+  left: Operand,
+  right: Operand,
+  operation: fn(Int, Int) -> Int? fails Crash,
+) {
+  result = operation(@int(code, left), @int(code, right)) else fail Crash.overflow
+  @store(to, :int(result))
+}
+
+internal fn quotient(dividend: Int, divisor: Int) -> Int? {
+  if divisor == 0 { fail Crash.division_by_zero }
+  dividend.checked_div(divisor)
+}
+
+internal fn remainder(dividend: Int, divisor: Int) -> Int? {
+  if divisor == 0 { fail Crash.division_by_zero }
+
+  // The least Int over -1 overflows, though its remainder doesn't.
+  if divisor == -1 { 0 } else { dividend % divisor }
+}
+
+internal inline fn is_related(left: Int, relation: Relation, right: Int) -> Bool {
+  match relation {
+    :less => left < right
+    :at_most => left <= right
+    :greater => left > right
+    :at_least => left >= right
+  }
+}

@@ -1,0 +1,57 @@
+// Runs one turn of one process.
+
+part of runtime
+
+type TurnEnd = out_of_steps | exited(Value)
+
+fn Runtime.take_turn(edit self, pid: Pid) {
+  program = copy @processes[pid.slot].program else panic("a ready process has a program")
+
+  // The frame leaves the table for the turn, since the turn changes other parts of the table.
+  var frame = replace(edit @processes[pid.slot].frame, Frame {}), fuel = @budget
+  end = @interpret(pid, program.code.value, edit frame, edit fuel) catch crash {
+    TurnEnd.exited(Value.of_text(crash.name))
+  }
+
+  @steps += @budget - fuel
+  @processes[pid.slot].frame = frame
+  match take end {
+    :out_of_steps => @ready.push_back(pid)
+    :exited(reason) => @end(pid, reason)
+  }
+}
+
+// `fuel` is the steps that are left in this turn.
+inline fn Runtime.interpret(
+  edit self,
+  pid: Pid,
+  code: Code,
+  edit frame: Frame,
+  edit fuel: Int,
+) -> TurnEnd fails Crash {
+  while fuel > 0 {
+    fuel -= 1
+    at = frame.next
+    frame.next = at + 1
+    match code.ops[at] {
+      :move(to, from) => frame.store(to, frame.fetch(code, from))
+      :add(to, a, b) => frame.calculate(code, to, a, b, (x, y) => x.checked_add(y))
+      :subtract(to, a, b) => frame.calculate(code, to, a, b, (x, y) => x.checked_sub(y))
+      :multiply(to, a, b) => frame.calculate(code, to, a, b, (x, y) => x.checked_mul(y))
+      :divide(to, a, b) => frame.calculate(code, to, a, b, quotient)
+      :remainder(to, a, b) => frame.calculate(code, to, a, b, remainder)
+      :tuple(to, items) => {
+        frame.store(to, Value.of_items(items.map(item => frame.fetch(code, item))))
+      }
+      :own_pid(to) => frame.store(to, :pid(pid))
+      :jump(target) => frame.next = target
+      :jump_if(a, relation, b, target) => {
+        if is_related(frame.int(code, a), relation, frame.int(code, b)) { frame.next = target }
+      }
+      :send(to, message) => @send(frame.pid(code, to), frame.fetch(code, message))
+      :exit(reason) => return :exited(frame.fetch(code, reason))
+    }
+  }
+
+  :out_of_steps
+}

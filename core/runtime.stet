@@ -1,0 +1,129 @@
+// The table of processes, the queue of those that are ready, and the host's calls.
+
+part interpreter
+
+import ./bytecode { Code, Program }
+import ./frame { Crash, Frame, is_related, quotient, remainder }
+import ./mailbox { Letter, Mailbox }
+import ./values { Pid, Value }
+
+// A slot that reaches this generation is never used again, since starting over would revive pids.
+const last_generation: u32 = 0xffff_ffff
+
+// How many steps a process may take in one turn.
+pub type Budget = Int where it >= 1
+
+// What the host finds in an inbox.
+pub type Mail = message(Value)
+
+pub data WrongArgumentCount { expected: Int, given: Int }
+
+pub WrongArgumentCount is Shown {
+  fn text(self) -> Text {
+    "the program takes {@expected.with_noun("argument", "arguments")}, but was given {@given}"
+  }
+}
+
+// A process is ready while it's in the queue or having its turn.
+type State = vacant | inbox | ready
+
+// One slot of the table. Its generation counts the processes that have died in it.
+type Process {
+  generation: u32 = 0,
+  state: State = :vacant,
+  program: Program? = none,
+  frame: Frame = Frame {},
+  mailbox: Mailbox = Mailbox.new(),
+}
+
+pub type Runtime {
+  budget: Budget,
+  processes: List<Process> = [],
+  vacant_slots: List<u32> = [],
+  ready: Deque<Pid> = Deque(),
+
+  // How many processes are alive, counting inboxes.
+  pub readonly process_count: Size = 0,
+
+  // How many steps all the processes have taken.
+  pub readonly steps: Int = 0,
+}
+
+pub fn Runtime.new(budget: Budget = 2000) -> Runtime { Runtime { budget } }
+
+// Starts a process, which does nothing until the runtime is run.
+pub fn Runtime.spawn(edit self, program: Program, take arguments: List<Value> = []) -> Pid
+    fails WrongArgumentCount {
+  expected = program.code.parameters.size
+  if arguments.size != expected { fail WrongArgumentCount { expected, given: arguments.size } }
+  @start(program, arguments)
+}
+
+// Makes a process that has no program, and whose mail the host reads.
+pub fn Runtime.open_inbox(edit self) -> Pid { @occupy_slot(:inbox) }
+
+// Sends a message from the host. If the receiver is dead, the message is dropped.
+pub fn Runtime.send(edit self, to: Pid, take message: Value) {
+  @deliver(to, Letter { value: message })
+}
+
+// Takes the oldest mail from an inbox. Returns none if it's empty or dead.
+pub fn Runtime.read(edit self, inbox: Pid) -> Mail? {
+  if not @is_alive(inbox) { return none }
+  edit process = @processes[inbox.slot]
+  if process.state != :inbox { panic("only an inbox can be read by the host") }
+  if process.mailbox.size == 0 { return none }
+  :message(process.mailbox.remove(process.mailbox.seek(0)).value)
+}
+
+pub fn Runtime.is_alive(self, pid: Pid) -> Bool {
+  process = @processes.get(pid.slot) else return false
+  process.generation == pid.generation and process.state != :vacant
+}
+
+// How much mail a process has yet to receive, or none if it's dead.
+pub fn Runtime.mail_count(self, pid: Pid) -> Size? {
+  if @is_alive(pid) { @processes[pid.slot].mailbox.size } else { none }
+}
+
+// Gives one turn to the process that has been ready longest. Returns false if none is ready.
+pub fn Runtime.run_turn(edit self) -> ignorable Bool {
+  pid = @ready.pop_front() else return false
+  @take_turn(pid)
+  true
+}
+
+// Runs until no process is ready. If one might never stop, call `run_turn` in a loop of your own.
+pub fn Runtime.run(edit self) {
+  while @run_turn() {}
+}
+
+fn Runtime.start(edit self, program: Program, take arguments: List<Value>) -> Pid {
+  pid = @occupy_slot(:ready)
+  edit process = @processes[pid.slot]
+  process.frame = Frame.new(program.code.value, arguments)
+  process.program = program
+  @ready.push_back(pid)
+  pid
+}
+
+fn Runtime.occupy_slot(edit self, state: State) -> Pid {
+  slot = @vacant_slots.pop() else {
+    @processes.push(Process {})
+    u32.of(@processes.size - 1) else panic("memory runs out before 2^32 processes")
+  }
+
+  @processes[slot].state = state
+  @process_count += 1
+  Pid { slot, generation: @processes[slot].generation }
+}
+
+fn Runtime.deliver(edit self, to: Pid, take letter: Letter) {
+  if @is_alive(to) { @processes[to.slot].mailbox.push(letter) }
+}
+
+fn Runtime.end(edit self, pid: Pid, take _reason: Value) {
+  @processes[pid.slot] = Process { generation: pid.generation + 1 }
+  if pid.generation + 1 < last_generation { @vacant_slots.push(pid.slot) }
+  @process_count -= 1
+}
