@@ -13,8 +13,8 @@ internal type Operand = register(Register) | temporary(Register) | constant(u32)
 // A position in a program's instructions.
 internal type Address = u32
 
-// Only integers have an order.
-pub type Relation = less | at_most | greater | at_least
+// Any two values are equal or unequal, but only integers have an order.
+pub type Relation = equal | unequal | less | at_most | greater | at_least
 
 // An instruction that has a result names its register first.
 internal type Op =

@@ -1,12 +1,21 @@
 // A process's registers and its place in its program.
 
 import ./bytecode { Address, Code, Operand, Register, Relation }
+import ./comparison { Comparison, glance }
 import ./values { Pid, Value }
 
 // What a program can do wrong. It ends that process, with the case's name as the reason.
 internal type Crash = not_an_int | not_a_pid | overflow | division_by_zero
 
-internal data Frame { registers: List<Value> = [], next: Address = 0 }
+internal data Frame {
+  registers: List<Value> = [],
+  next: Address = 0,
+
+  // Set if the next instruction was paused in the middle of a comparison.
+  paused: Box<Paused>? = none,
+}
+
+internal type Paused { comparison: Comparison }
 
 internal fn Frame.new(code: Code, take arguments: List<Value>) -> Frame {
   require arguments.size == code.parameters.size
@@ -58,6 +67,45 @@ internal inline fn Frame.calculate(
   @store(to, :int(result))
 }
 
+// Returns whether a relation holds, or none if the fuel ran out first.
+internal inline fn Frame.test(
+  edit self,
+  code: Code,
+  left: Operand,
+  relation: Relation,
+  right: Operand,
+  edit fuel: Int,
+) -> Bool? {
+  match relation {
+    :equal => @is_equal(code, left, right, edit fuel)
+    :unequal => not try @is_equal(code, left, right, edit fuel)
+    :less => @int(code, left) < @int(code, right)
+    :at_most => @int(code, left) <= @int(code, right)
+    :greater => @int(code, left) > @int(code, right)
+    :at_least => @int(code, left) >= @int(code, right)
+  }
+}
+
+fn Frame.is_equal(edit self, code: Code, left: Operand, right: Operand, edit fuel: Int) -> Bool? {
+  verdict = glance(@peek(code, left), @peek(code, right))
+  if verdict != :unsure { return verdict == :same }
+  if @paused is none {
+    var comparison = Comparison.new()
+    comparison.add_if_unsure(@peek(code, left), @peek(code, right))
+    @paused = Box.of(Paused { comparison })
+  }
+
+  @resume(edit fuel)
+}
+
+// Goes on with the paused comparison, and forgets it once it has an answer.
+fn Frame.resume(edit self, edit fuel: Int) -> Bool? {
+  edit paused = @paused else panic("the caller has started a comparison")
+  answer = try paused.comparison.advance(edit fuel)
+  @paused = none
+  answer
+}
+
 internal fn quotient(dividend: Int, divisor: Int) -> Int? {
   if divisor == 0 { fail Crash.division_by_zero }
   dividend.checked_div(divisor)
@@ -68,13 +116,4 @@ internal fn remainder(dividend: Int, divisor: Int) -> Int? {
 
   // The least Int over -1 overflows, though its remainder doesn't.
   if divisor == -1 { 0 } else { dividend % divisor }
-}
-
-internal inline fn is_related(left: Int, relation: Relation, right: Int) -> Bool {
-  match relation {
-    :less => left < right
-    :at_most => left <= right
-    :greater => left > right
-    :at_least => left >= right
-  }
 }

@@ -21,7 +21,8 @@ fn Runtime.take_turn(edit self, pid: Pid) {
   }
 }
 
-// `fuel` is the steps that are left in this turn.
+// `fuel` is the steps that are left in this turn. An instruction that uses it up before it's done
+// is run again in the next turn, and carries on where it stopped.
 inline fn Runtime.interpret(
   edit self,
   pid: Pid,
@@ -46,7 +47,11 @@ inline fn Runtime.interpret(
       :own_pid(to) => frame.store(to, :pid(pid))
       :jump(target) => frame.next = target
       :jump_if(a, relation, b, target) => {
-        if is_related(frame.int(code, a), relation, frame.int(code, b)) { frame.next = target }
+        match frame.test(code, a, relation, b, edit fuel) {
+          some(true) => frame.next = target
+          some(false) => {}
+          none => frame.next = at
+        }
       }
       :send(to, message) => @send(frame.pid(code, to), frame.fetch(code, message))
       :exit(reason) => return :exited(frame.fetch(code, reason))

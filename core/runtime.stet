@@ -3,7 +3,7 @@
 part interpreter
 
 import ./bytecode { Code, Program }
-import ./frame { Crash, Frame, is_related, quotient, remainder }
+import ./frame { Crash, Frame, quotient, remainder }
 import ./mailbox { Letter, Mailbox }
 import ./values { Pid, Value }
 

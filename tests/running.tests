@@ -26,6 +26,8 @@ test "nested arithmetic can read the register that it sets" {
 }
 
 table holds_for(relation: Relation) -> Str {
+  :equal    => "2"
+  :unequal  => "1 3"
   :less     => "1"
   :at_most  => "1 2"
   :greater  => "3"
@@ -81,4 +83,36 @@ test "a message for a dead process doesn't reach the one that takes its slot" {
   runtime.send(dead, :int(1))
   expect "{dead} {heir}" == "<0.0> <0.1>"
   expect runtime.mail_count(heir) == 0 and runtime.mail_count(dead) is none
+}
+
+test "comparing a value of 2^60 parts doesn't hold up another process" {
+  var runtime = Runtime.new(budget: 100)
+  inbox = runtime.open_inbox()
+  _ = runtime.spawn(built((edit code) => {
+    huge = code.register()
+    for _ in 0..60 { code.set(huge, :tuple([:get(huge), :get(huge)])) }
+    code.jump_if(:get(huge), :equal, :get(huge), code.here())
+  }))
+
+  _ = runtime.spawn(counter(inbox, "other"))
+  for _ in 0..20 { runtime.run_turn() }
+  expect runtime.steps == 2000 and runtime.mail_count(inbox) == 250
+}
+
+test "values that are 100,000 deep are compared to the bottom" {
+  bottom = each(0, 1)
+  var left = Value.int(0), right = Value.int(bottom)
+  for number in 0..100_000 {
+    left = Value.of_items([left, :int(number)])
+    right = Value.of_items([right, :int(number)])
+  }
+
+  lines = output((edit code, out) => {
+    same = code.label()
+    code.jump_if(:value(left), :equal, :value(right), same)
+    code.send(out, :text("different"))
+    code.place(same)
+  })
+
+  expect lines.size == bottom
 }

@@ -1,0 +1,83 @@
+// Compares values a step at a time. A process can make a value that's a million deep, or has 2^60
+// parts, so comparing one in a single step could overflow the stack or stall every other process.
+
+import ./values { Value }
+
+// How much of a text or of bytes is compared in one step.
+const bytes_per_step = 256
+
+internal type Verdict = same | different | unsure
+
+// Two values of the same kind and size, which are equal up to an item or a byte.
+type Pair { left: Value, right: Value, done: Size }
+
+// The work that's left, which can be kept from one turn to the next.
+internal type Comparison { pairs: List<Pair> }
+
+// Says what can be told in one step.
+internal inline fn glance(left: Value, right: Value) -> Verdict {
+  match left {
+    :int(a) => verdict(right is :int(b) and a == b)
+    :pid(a) => verdict(right is :pid(b) and a == b)
+    :ref(a) => verdict(right is :ref(b) and a == b)
+    :text(a) => if right is :text(b) { glance_at_bytes(a.value, b.value) } else { :different }
+    :bytes(a) => if right is :bytes(b) { glance_at_bytes(a.value, b.value) } else { :different }
+    :tuple(_) => {
+      size = left.items().size
+      if right is not :tuple(_) or right.items().size != size { return :different }
+      if size == 0 { :same } else { :unsure }
+    }
+  }
+}
+
+internal fn verdict(is_same: Bool) -> Verdict {
+  if is_same { :same } else { :different }
+}
+
+fn glance_at_bytes(left: [u8], right: [u8]) -> Verdict {
+  if left.size == right.size and left.size > bytes_per_step { return :unsure }
+  verdict(left == right)
+}
+
+internal fn Comparison.new() -> Comparison { Comparison { pairs: [] } }
+
+// Adds two values that have to be equal, if a glance can't tell.
+internal fn Comparison.add_if_unsure(edit self, left: Value, right: Value) {
+  if glance(left, right) == :unsure { @pairs.push(Pair { left, right, done: 0 }) }
+}
+
+// Returns whether all the pairs are equal, or none if the fuel ran out first. The caller has paid
+// for one step, so even a budget of 1 makes progress.
+internal fn Comparison.advance(edit self, edit fuel: Int) -> Bool? {
+  loop {
+    if not @step() { return false }
+    if @pairs.is_empty() { return true }
+    if fuel == 0 { return none }
+    fuel -= 1
+  }
+}
+
+// Returns false if it finds a difference.
+fn Comparison.step(edit self) -> Bool {
+  pair = @pairs.pop() else return true
+  if pair.left is :tuple(_) {
+    (left, right) = (copy pair.left.items()[pair.done], copy pair.right.items()[pair.done])
+    if pair.done + 1 < pair.left.items().size { @pairs.push(Pair { ..pair, done: pair.done + 1 }) }
+    @add_if_unsure(left, right)
+    return glance(left, right) != :different
+  }
+
+  size = bytes_of(pair.left).size
+  end = min(pair.done + bytes_per_step, size)
+  is_same = bytes_of(pair.left)[pair.done..end] == bytes_of(pair.right)[pair.done..end]
+  if end < size { @pairs.push(Pair { ..pair, done: end }) }
+  is_same
+}
+
+fn bytes_of(value: Value) -> [u8] {
+  match value {
+    :text(text) => text.value.bytes
+    :bytes(bytes) => bytes.value[..]
+    else => panic("a glance settles every other kind of value")
+  }
+}
