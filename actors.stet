@@ -22,6 +22,7 @@ pub type Builder = builder.Builder
 pub type BuildError = builder.BuildError
 pub type Expr = builder.Expr
 pub type Label = builder.Label
+pub type Pattern = bytecode.Pattern
 pub type Register = bytecode.Register
 pub type Relation = bytecode.Relation
 pub type Program = bytecode.Program

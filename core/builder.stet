@@ -1,6 +1,6 @@
 // Builds a program, by one call for each statement.
 
-import ./bytecode { Address, Code, Op, Operand, Program, Register, Relation }
+import ./bytecode { Address, Case, Code, Op, Operand, Pattern, Program, Register, Relation }
 import ./values { Value }
 
 // A place in a program to jump to. It belongs to the builder that made it.
@@ -90,6 +90,13 @@ pub fn Builder.jump_if(edit self, left: Expr, relation: Relation, right: Expr, l
   @emit(:jump_if(a, relation, b, @target(label)))
 }
 
+// Jumps to the label of the first pattern that the value matches. If none does, it goes on to the
+// next statement.
+pub fn Builder.branch(edit self, value: Expr, cases: [(Pattern, Label)]) {
+  operand = @one_operand(value)
+  @emit(:branch(operand, cases.map(((pattern, label)) => @case(pattern, label))))
+}
+
 // A send never waits. If the receiver is dead, the message is dropped.
 pub fn Builder.send(edit self, to: Expr, message: Expr) {
   (a, b) = @two_operands(to, message)
@@ -106,6 +113,9 @@ pub fn Builder.finish(take self) -> Program fails BuildError {
 
   for edit op in @code.ops {
     if edit op is :jump(target) | :jump_if(_, _, _, target) { resolve(edit target, @labels) }
+    if edit op is :branch(_, cases) {
+      for edit case in cases { resolve(edit case.target, @labels) }
+    }
   }
 
   Program { code: Frozen.of(take @code) }
@@ -129,6 +139,19 @@ fn Builder.checked(edit self, register: Register) -> Register {
 fn Builder.target(edit self, label: Label) -> Address {
   if label.index >= @labels.size { @note(:unknown_label) }
   label.index
+}
+
+fn Builder.case(edit self, take pattern: Pattern, label: Label) -> Case {
+  @check_registers(pattern)
+  Case { pattern, target: @target(label) }
+}
+
+fn Builder.check_registers(edit self, pattern: Pattern) {
+  match pattern {
+    :any | :int(_) | :text(_) | :value(_) => {}
+    :bind(register) | :same(register) => _ = @checked(register)
+    :tuple(parts) => for part in parts { @check_registers(part) }
+  }
 }
 
 // Emits the instructions that leave an expression's value in a register. Only the last of them

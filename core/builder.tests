@@ -39,6 +39,9 @@ test "a register or a label that the builder doesn't have is refused" {
   label = other.label()
   expect built((edit code) => code.set(register, :int(1))) fails :unknown_register
   expect built((edit code) => code.exit(:get(register))) fails :unknown_register
+  expect built((edit code) => code.branch(:int(1), [
+    (:tuple([:bind(register)]), code.here()),
+  ])) fails :unknown_register
   expect built((edit code) => code.jump(label)) fails :unknown_label
   expect built((edit code) => code.place(label)) fails :unknown_label
 }

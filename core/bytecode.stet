@@ -16,6 +16,20 @@ internal type Address = u32
 // Any two values are equal or unequal, but only integers have an order.
 pub type Relation = equal | unequal | less | at_most | greater | at_least
 
+// The shape of a value. Registers are set only once the whole pattern has matched.
+pub type Pattern =
+  | any
+  // Matches anything, and stores it in the register.
+  | bind(Register)
+  // Matches what the register held before the match.
+  | same(Register)
+  | int(Int)
+  | text(Text)
+  | value(Value)
+  | tuple(List<Pattern>)
+
+internal data Case { pattern: Pattern, target: Address }
+
 // An instruction that has a result names its register first.
 internal type Op =
   | move(Register, Operand)
@@ -28,6 +42,7 @@ internal type Op =
   | own_pid(Register)
   | jump(Address)
   | jump_if(Operand, Relation, Operand, Address)
+  | branch(Operand, List<Case>)
   | send(Operand, Operand)
   | exit(Operand)
 

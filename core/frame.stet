@@ -1,7 +1,9 @@
 // A process's registers and its place in its program.
 
-import ./bytecode { Address, Code, Operand, Register, Relation }
-import ./comparison { Comparison, glance }
+part matching
+
+import ./bytecode { Address, Case, Code, Operand, Pattern, Register, Relation }
+import ./comparison { Comparison, Verdict, glance, verdict }
 import ./values { Pid, Value }
 
 // What a program can do wrong. It ends that process, with the case's name as the reason.
@@ -15,7 +17,8 @@ internal data Frame {
   paused: Box<Paused>? = none,
 }
 
-internal type Paused { comparison: Comparison }
+// If the comparison is for a pattern, the cases before `case` have already failed to match.
+internal type Paused { comparison: Comparison, case: Size = 0 }
 
 internal fn Frame.new(code: Code, take arguments: List<Value>) -> Frame {
   require arguments.size == code.parameters.size
@@ -87,8 +90,8 @@ internal inline fn Frame.test(
 }
 
 fn Frame.is_equal(edit self, code: Code, left: Operand, right: Operand, edit fuel: Int) -> Bool? {
-  verdict = glance(@peek(code, left), @peek(code, right))
-  if verdict != :unsure { return verdict == :same }
+  at_a_glance = glance(@peek(code, left), @peek(code, right))
+  if at_a_glance != :unsure { return at_a_glance == :same }
   if @paused is none {
     var comparison = Comparison.new()
     comparison.add_if_unsure(@peek(code, left), @peek(code, right))

@@ -53,6 +53,14 @@ inline fn Runtime.interpret(
           none => frame.next = at
         }
       }
+      :branch(subject, cases) => {
+        value = copy frame.peek(code, subject)
+        match frame.choose(cases, value, edit fuel) {
+          :case(index) => frame.enter(cases[index], value)
+          :no_match => {}
+          :out_of_steps => frame.next = at
+        }
+      }
       :send(to, message) => @send(frame.pid(code, to), frame.fetch(code, message))
       :exit(reason) => return :exited(frame.fetch(code, reason))
     }
