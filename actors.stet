@@ -20,6 +20,7 @@ pub type Ref = values.Ref
 
 pub type Builder = builder.Builder
 pub type BuildError = builder.BuildError
+pub type Clause = builder.Clause
 pub type Expr = builder.Expr
 pub type Label = builder.Label
 pub type Pattern = bytecode.Pattern

@@ -21,6 +21,9 @@ pub type Expr =
   | divide(Expr, Expr)
   | remainder(Expr, Expr)
 
+// One kind of mail that a `select` takes, and where it then jumps to.
+pub type Clause = message(Pattern, Label)
+
 pub type BuildError = label_not_placed | label_placed_twice | unknown_label | unknown_register
 
 pub BuildError is Shown {
@@ -103,6 +106,19 @@ pub fn Builder.send(edit self, to: Expr, message: Expr) {
   @emit(:send(a, b))
 }
 
+// Waits for a message that matches, and takes the oldest. The others stay, in their order.
+pub fn Builder.receive(edit self, take pattern: Pattern) {
+  next = @label()
+  @select([:message(pattern, next)])
+  @place(next)
+}
+
+// Waits for mail that matches any clause, takes the oldest, and jumps to the label of the first
+// clause that it matches.
+pub fn Builder.select(edit self, clauses: [Clause]) {
+  @emit(:receive(clauses.map(clause => @clause(clause))))
+}
+
 // Ends the process. One that reaches the end of its program exits with the reason "normal".
 pub fn Builder.exit(edit self, reason: Expr) { @emit(:exit(@one_operand(reason))) }
 
@@ -113,7 +129,7 @@ pub fn Builder.finish(take self) -> Program fails BuildError {
 
   for edit op in @code.ops {
     if edit op is :jump(target) | :jump_if(_, _, _, target) { resolve(edit target, @labels) }
-    if edit op is :branch(_, cases) {
+    if edit op is :branch(_, cases) | :receive(cases) {
       for edit case in cases { resolve(edit case.target, @labels) }
     }
   }
@@ -139,6 +155,12 @@ fn Builder.checked(edit self, register: Register) -> Register {
 fn Builder.target(edit self, label: Label) -> Address {
   if label.index >= @labels.size { @note(:unknown_label) }
   label.index
+}
+
+fn Builder.clause(edit self, clause: Clause) -> Case {
+  match clause {
+    :message(pattern, label) => @case(pattern, label)
+  }
 }
 
 fn Builder.case(edit self, take pattern: Pattern, label: Label) -> Case {

@@ -44,6 +44,7 @@ internal type Op =
   | jump_if(Operand, Relation, Operand, Address)
   | branch(Operand, List<Case>)
   | send(Operand, Operand)
+  | receive(List<Case>)
   | exit(Operand)
 
 internal data Code {

@@ -2,7 +2,7 @@
 
 part of runtime
 
-type TurnEnd = out_of_steps | exited(Value)
+type TurnEnd = out_of_steps | waiting | exited(Value)
 
 fn Runtime.take_turn(edit self, pid: Pid) {
   program = copy @processes[pid.slot].program else panic("a ready process has a program")
@@ -17,6 +17,7 @@ fn Runtime.take_turn(edit self, pid: Pid) {
   @processes[pid.slot].frame = frame
   match take end {
     :out_of_steps => @ready.push_back(pid)
+    :waiting => @processes[pid.slot].state = :waiting
     :exited(reason) => @end(pid, reason)
   }
 }
@@ -62,6 +63,11 @@ inline fn Runtime.interpret(
         }
       }
       :send(to, message) => @send(frame.pid(code, to), frame.fetch(code, message))
+      :receive(cases) => {
+        search = @processes[pid.slot].receive(cases, edit frame, edit fuel)
+        if search != :finished { frame.next = at }
+        if search == :nothing_yet { return :waiting }
+      }
       :exit(reason) => return :exited(frame.fetch(code, reason))
     }
   }

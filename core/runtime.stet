@@ -1,8 +1,8 @@
 // The table of processes, the queue of those that are ready, and the host's calls.
 
-part interpreter
+part interpreter, receiving
 
-import ./bytecode { Code, Program }
+import ./bytecode { Case, Code, Program }
 import ./frame { Crash, Frame, quotient, remainder }
 import ./mailbox { Letter, Mailbox }
 import ./values { Pid, Value }
@@ -25,7 +25,7 @@ pub WrongArgumentCount is Shown {
 }
 
 // A process is ready while it's in the queue or having its turn.
-type State = vacant | inbox | ready
+type State = vacant | inbox | ready | waiting
 
 // One slot of the table. Its generation counts the processes that have died in it.
 type Process {
@@ -34,6 +34,9 @@ type Process {
   program: Program? = none,
   frame: Frame = Frame {},
   mailbox: Mailbox = Mailbox.new(),
+
+  // During a receive, the position in the mailbox before which nothing matches.
+  searched_to: Size? = none,
 }
 
 pub type Runtime {
@@ -119,7 +122,15 @@ fn Runtime.occupy_slot(edit self, state: State) -> Pid {
 }
 
 fn Runtime.deliver(edit self, to: Pid, take letter: Letter) {
-  if @is_alive(to) { @processes[to.slot].mailbox.push(letter) }
+  if not @is_alive(to) { return }
+  @processes[to.slot].mailbox.push(letter)
+  @wake(to)
+}
+
+fn Runtime.wake(edit self, pid: Pid) {
+  if @processes[pid.slot].state != :waiting { return }
+  @processes[pid.slot].state = :ready
+  @ready.push_back(pid)
 }
 
 fn Runtime.end(edit self, pid: Pid, take _reason: Value) {

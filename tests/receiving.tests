@@ -1,0 +1,73 @@
+import actors { Pid, Program, Runtime, Value }
+import ./helpers { built, drain, output, to }
+
+// Waits for the text "wanted", and reports it.
+fn waiter(inbox: Pid) -> Program {
+  built((edit code) => {
+    code.receive(:text("wanted"))
+    code.send(to(inbox), :text("got it"))
+  })
+}
+
+test "a receive takes the oldest match, and leaves the others in order" {
+  lines = output((edit code, out) => {
+    for number, kind in ["a", "b", "a", "b", "c"] {
+      code.send(:own_pid, :tuple([:text(kind), :int(number)]))
+    }
+
+    x = code.register()
+    code.receive(:tuple([:text("b"), :bind(x)]))
+    code.send(out, :get(x))
+    top = code.here()
+    code.receive(:bind(x))
+    code.send(out, :get(x))
+    code.jump(top)
+  })
+
+  expect lines == ["1", `("a", 0)`, `("a", 2)`, `("b", 3)`, `("c", 4)`]
+}
+
+test "an older message wins over an earlier clause" {
+  lines = output((edit code, out) => {
+    for number in [0, 2, 1] { code.send(:own_pid, :int(number)) }
+    (one, two) = (code.label(), code.label())
+    code.select([:message(:int(1), one), :message(:int(2), two), :message(:int(2), one)])
+    code.place(one)
+    code.send(out, :text("one"))
+    code.place(two)
+    code.send(out, :text("two"))
+  })
+
+  expect lines == [`"two"`]
+}
+
+test "a waiting process takes no turns, and looks at each new message once" {
+  var runtime = Runtime.new()
+  inbox = runtime.open_inbox()
+  pid = runtime.spawn(waiter(inbox))
+  runtime.run()
+  for number in 0..1000 {
+    expect not runtime.run_turn()
+    runtime.send(pid, :int(number))
+    runtime.run()
+  }
+
+  expect runtime.steps == 1001 and runtime.mail_count(pid) == 1000
+  runtime.send(pid, Value.of_text("wanted"))
+  runtime.run()
+  expect drain(edit runtime, inbox) == [`"got it"`]
+}
+
+test "a long search is spread over turns" {
+  var runtime = Runtime.new(budget: 10)
+  inbox = runtime.open_inbox()
+  (slow, quick) = (runtime.spawn(waiter(inbox)), runtime.spawn(waiter(inbox)))
+  for number in 0..1000 { runtime.send(slow, :int(number)) }
+  for pid in [slow, quick] { runtime.send(pid, Value.of_text("wanted")) }
+  runtime.run_turn()
+  expect runtime.steps == 10
+  runtime.run_turn()
+  expect runtime.is_alive(slow) and not runtime.is_alive(quick)
+  runtime.run()
+  expect runtime.mail_count(inbox) == 2 and runtime.steps == 1000 + 2 * 3
+}
