@@ -1,6 +1,6 @@
 // Builds a program, by one call for each statement.
 
-import ./bytecode { Address, Case, Code, Op, Operand, Pattern, Program, Register, Relation }
+import ./bytecode { Address, Case, Code, Op, Operand, Pattern, Program, Register, Relation, Spawn }
 import ./values { Value }
 
 // A place in a program to jump to. It belongs to the builder that made it.
@@ -24,7 +24,12 @@ pub type Expr =
 // One kind of mail that a `select` takes, and where it then jumps to.
 pub type Clause = message(Pattern, Label)
 
-pub type BuildError = label_not_placed | label_placed_twice | unknown_label | unknown_register
+pub type BuildError =
+  | label_not_placed
+  | label_placed_twice
+  | unknown_label
+  | unknown_register
+  | wrong_argument_count
 
 pub BuildError is Shown {
   fn text(self) -> Text {
@@ -33,6 +38,7 @@ pub BuildError is Shown {
       :label_placed_twice => "a label was placed twice"
       :unknown_label => "a label came from another builder"
       :unknown_register => "a register came from another builder"
+      :wrong_argument_count => "a spawn doesn't give one argument for each parameter"
     }
   }
 }
@@ -119,6 +125,22 @@ pub fn Builder.select(edit self, clauses: [Clause]) {
   @emit(:receive(clauses.map(clause => @clause(clause))))
 }
 
+// Starts a process, and stores its pid in `child`.
+pub fn Builder.spawn(edit self, child: Register, take program: Program, arguments: [Expr] = []) {
+  @emit_spawn(child, program, arguments)
+}
+
+// Like `spawn`, but the child runs the program that's being built, from its start.
+pub fn Builder.spawn_copy(edit self, child: Register, arguments: [Expr] = []) {
+  @emit_spawn(child, none, arguments)
+}
+
+// Ends a process at once, unless it's already dead.
+pub fn Builder.kill(edit self, pid: Expr, reason: Expr) {
+  (a, b) = @two_operands(pid, reason)
+  @emit(:kill(a, b))
+}
+
 // Ends the process. One that reaches the end of its program exits with the reason "normal".
 pub fn Builder.exit(edit self, reason: Expr) { @emit(:exit(@one_operand(reason))) }
 
@@ -132,6 +154,11 @@ pub fn Builder.finish(take self) -> Program fails BuildError {
     if edit op is :branch(_, cases) | :receive(cases) {
       for edit case in cases { resolve(edit case.target, @labels) }
     }
+
+    if op is :spawn(_, spawn) {
+      expected = spawn.program?.code.parameters.size else @code.parameters.size
+      if spawn.arguments.size != expected { fail :wrong_argument_count }
+    }
   }
 
   Program { code: Frozen.of(take @code) }
@@ -142,6 +169,11 @@ fn resolve(edit target: Address, labels: [Address?]) {
 }
 
 fn Builder.emit(edit self, take op: Op) { @code.ops.push(op) }
+
+fn Builder.emit_spawn(edit self, child: Register, take program: Program?, arguments: [Expr]) {
+  spawn = Spawn { program, arguments: @operands(arguments) }
+  @emit(:spawn(@checked(child), Box.of(spawn)))
+}
 
 fn Builder.note(edit self, mistake: BuildError) {
   if @first_mistake is none { @first_mistake = mistake }

@@ -30,6 +30,9 @@ pub type Pattern =
 
 internal data Case { pattern: Pattern, target: Address }
 
+// With no program, the child runs its parent's.
+internal data Spawn { program: Program?, arguments: List<Operand> }
+
 // An instruction that has a result names its register first.
 internal type Op =
   | move(Register, Operand)
@@ -45,6 +48,8 @@ internal type Op =
   | branch(Operand, List<Case>)
   | send(Operand, Operand)
   | receive(List<Case>)
+  | spawn(Register, Box<Spawn>)
+  | kill(Operand, Operand)
   | exit(Operand)
 
 internal data Code {

@@ -9,7 +9,7 @@ fn Runtime.take_turn(edit self, pid: Pid) {
 
   // The frame leaves the table for the turn, since the turn changes other parts of the table.
   var frame = replace(edit @processes[pid.slot].frame, Frame {}), fuel = @budget
-  end = @interpret(pid, program.code.value, edit frame, edit fuel) catch crash {
+  end = @interpret(pid, program, edit frame, edit fuel) catch crash {
     TurnEnd.exited(Value.of_text(crash.name))
   }
 
@@ -27,10 +27,11 @@ fn Runtime.take_turn(edit self, pid: Pid) {
 inline fn Runtime.interpret(
   edit self,
   pid: Pid,
-  code: Code,
+  program: Program,
   edit frame: Frame,
   edit fuel: Int,
 ) -> TurnEnd fails Crash {
+  code = program.code.value
   while fuel > 0 {
     fuel -= 1
     at = frame.next
@@ -67,6 +68,15 @@ inline fn Runtime.interpret(
         search = @processes[pid.slot].receive(cases, edit frame, edit fuel)
         if search != :finished { frame.next = at }
         if search == :nothing_yet { return :waiting }
+      }
+      :spawn(to, spawn) => {
+        arguments = spawn.arguments.map(argument => frame.fetch(code, argument))
+        frame.store(to, :pid(@start(spawn.program else program, arguments)))
+      }
+      :kill(who, reason) => {
+        victim = frame.pid(code, who)
+        if victim == pid { return :exited(frame.fetch(code, reason)) }
+        @kill(victim, frame.fetch(code, reason))
       }
       :exit(reason) => return :exited(frame.fetch(code, reason))
     }

@@ -2,7 +2,7 @@
 
 part interpreter, receiving
 
-import ./bytecode { Case, Code, Program }
+import ./bytecode { Case, Program }
 import ./frame { Crash, Frame, quotient, remainder }
 import ./mailbox { Letter, Mailbox }
 import ./values { Pid, Value }
@@ -79,6 +79,11 @@ pub fn Runtime.read(edit self, inbox: Pid) -> Mail? {
   :message(process.mailbox.remove(process.mailbox.seek(0)).value)
 }
 
+// Ends a process or an inbox at once, unless it's already dead.
+pub fn Runtime.kill(edit self, pid: Pid, take reason: Value) {
+  if @is_alive(pid) { @end(pid, reason) }
+}
+
 pub fn Runtime.is_alive(self, pid: Pid) -> Bool {
   process = @processes.get(pid.slot) else return false
   process.generation == pid.generation and process.state != :vacant
@@ -91,9 +96,14 @@ pub fn Runtime.mail_count(self, pid: Pid) -> Size? {
 
 // Gives one turn to the process that has been ready longest. Returns false if none is ready.
 pub fn Runtime.run_turn(edit self) -> ignorable Bool {
-  pid = @ready.pop_front() else return false
-  @take_turn(pid)
-  true
+  while @ready.pop_front() is some(pid) {
+    // A process that's killed stays in the queue until it gets here.
+    if not @is_alive(pid) { continue }
+    @take_turn(pid)
+    return true
+  }
+
+  false
 }
 
 // Runs until no process is ready. If one might never stop, call `run_turn` in a loop of your own.
