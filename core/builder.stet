@@ -1,6 +1,7 @@
 // Builds a program, by one call for each statement.
 
 import ./bytecode { Address, Case, Code, Op, Operand, Pattern, Program, Register, Relation, Spawn }
+import ./letters { Kind }
 import ./values { Value }
 
 // A place in a program to jump to. It belongs to the builder that made it.
@@ -22,7 +23,10 @@ pub type Expr =
   | remainder(Expr, Expr)
 
 // One kind of mail that a `select` takes, and where it then jumps to.
-pub type Clause = message(Pattern, Label)
+pub type Clause =
+  | message(Pattern, Label)
+  // The notice of a watched process's death, with patterns for its pid and its reason.
+  | notice(Pattern, Pattern, Label)
 
 pub type BuildError =
   | label_not_placed
@@ -103,7 +107,7 @@ pub fn Builder.jump_if(edit self, left: Expr, relation: Relation, right: Expr, l
 // next statement.
 pub fn Builder.branch(edit self, value: Expr, cases: [(Pattern, Label)]) {
   operand = @one_operand(value)
-  @emit(:branch(operand, cases.map(((pattern, label)) => @case(pattern, label))))
+  @emit(:branch(operand, cases.map(((pattern, label)) => @case(:message, pattern, label))))
 }
 
 // A send never waits. If the receiver is dead, the message is dropped.
@@ -125,15 +129,29 @@ pub fn Builder.select(edit self, clauses: [Clause]) {
   @emit(:receive(clauses.map(clause => @clause(clause))))
 }
 
-// Starts a process, and stores its pid in `child`.
-pub fn Builder.spawn(edit self, child: Register, take program: Program, arguments: [Expr] = []) {
-  @emit_spawn(child, program, arguments)
+// Starts a process, and stores its pid in `child`. With `watch`, it's watched before it can run, so
+// its reason for dying can't be missed.
+pub fn Builder.spawn(
+  edit self,
+  child: Register,
+  take program: Program,
+  arguments: [Expr] = [],
+  watch: Bool = false,
+) {
+  @emit_spawn(child, program, arguments, watch)
 }
 
 // Like `spawn`, but the child runs the program that's being built, from its start.
-pub fn Builder.spawn_copy(edit self, child: Register, arguments: [Expr] = []) {
-  @emit_spawn(child, none, arguments)
+pub fn Builder.spawn_copy(edit self, child: Register, arguments: [Expr] = [], watch: Bool = false) {
+  @emit_spawn(child, none, arguments, watch)
 }
+
+// Asks for one notice when a process dies. If it's already dead, the notice comes at once, with the
+// reason "no_process". Until that notice is received, watching it again changes nothing.
+pub fn Builder.watch(edit self, pid: Expr) { @emit(:watch(@one_operand(pid))) }
+
+// Ends a watch, if there is one. If its notice is in the mailbox, that's removed.
+pub fn Builder.unwatch(edit self, pid: Expr) { @emit(:unwatch(@one_operand(pid))) }
 
 // Ends a process at once, unless it's already dead.
 pub fn Builder.kill(edit self, pid: Expr, reason: Expr) {
@@ -170,8 +188,14 @@ fn resolve(edit target: Address, labels: [Address?]) {
 
 fn Builder.emit(edit self, take op: Op) { @code.ops.push(op) }
 
-fn Builder.emit_spawn(edit self, child: Register, take program: Program?, arguments: [Expr]) {
-  spawn = Spawn { program, arguments: @operands(arguments) }
+fn Builder.emit_spawn(
+  edit self,
+  child: Register,
+  take program: Program?,
+  arguments: [Expr],
+  watch: Bool,
+) {
+  spawn = Spawn { program, arguments: @operands(arguments), watch }
   @emit(:spawn(@checked(child), Box.of(spawn)))
 }
 
@@ -191,13 +215,14 @@ fn Builder.target(edit self, label: Label) -> Address {
 
 fn Builder.clause(edit self, clause: Clause) -> Case {
   match clause {
-    :message(pattern, label) => @case(pattern, label)
+    :message(pattern, label) => @case(:message, pattern, label)
+    :notice(pid, reason, label) => @case(:notice, :tuple([pid, reason]), label)
   }
 }
 
-fn Builder.case(edit self, take pattern: Pattern, label: Label) -> Case {
+fn Builder.case(edit self, kind: Kind, take pattern: Pattern, label: Label) -> Case {
   @check_registers(pattern)
-  Case { pattern, target: @target(label) }
+  Case { kind, pattern, target: @target(label) }
 }
 
 fn Builder.check_registers(edit self, pattern: Pattern) {

@@ -1,6 +1,7 @@
 // The instructions that processes run. Only a Builder makes them, and it sees to it that every
 // number here is in range for its program.
 
+import ./letters { Kind }
 import ./values { Value }
 
 // One of a process's variables. It belongs to the builder that made it.
@@ -28,10 +29,11 @@ pub type Pattern =
   | value(Value)
   | tuple(List<Pattern>)
 
-internal data Case { pattern: Pattern, target: Address }
+// A case matches only letters of its own kind. A branch treats its value as a message.
+internal data Case { kind: Kind, pattern: Pattern, target: Address }
 
 // With no program, the child runs its parent's.
-internal data Spawn { program: Program?, arguments: List<Operand> }
+internal data Spawn { program: Program?, arguments: List<Operand>, watch: Bool }
 
 // An instruction that has a result names its register first.
 internal type Op =
@@ -49,6 +51,8 @@ internal type Op =
   | send(Operand, Operand)
   | receive(List<Case>)
   | spawn(Register, Box<Spawn>)
+  | watch(Operand)
+  | unwatch(Operand)
   | kill(Operand, Operand)
   | exit(Operand)
 

@@ -4,6 +4,7 @@ part matching
 
 import ./bytecode { Address, Case, Code, Operand, Pattern, Register, Relation }
 import ./comparison { Comparison, Verdict, glance, verdict }
+import ./letters { Letter }
 import ./values { Pid, Value }
 
 // What a program can do wrong. It ends that process, with the case's name as the reason.

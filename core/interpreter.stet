@@ -56,9 +56,9 @@ inline fn Runtime.interpret(
         }
       }
       :branch(subject, cases) => {
-        value = copy frame.peek(code, subject)
-        match frame.choose(cases, value, edit fuel) {
-          :case(index) => frame.enter(cases[index], value)
+        letter = Letter.message(frame.peek(code, subject))
+        match frame.choose(cases, letter, edit fuel) {
+          :case(index) => frame.enter(cases[index], letter.value)
           :no_match => {}
           :out_of_steps => frame.next = at
         }
@@ -71,8 +71,12 @@ inline fn Runtime.interpret(
       }
       :spawn(to, spawn) => {
         arguments = spawn.arguments.map(argument => frame.fetch(code, argument))
-        frame.store(to, :pid(@start(spawn.program else program, arguments)))
+        child = @start(spawn.program else program, arguments)
+        if spawn.watch { @add_watch(pid, child) }
+        frame.store(to, :pid(child))
       }
+      :watch(target) => @add_watch(pid, frame.pid(code, target))
+      :unwatch(target) => @remove_watch(pid, frame.pid(code, target))
       :kill(who, reason) => {
         victim = frame.pid(code, who)
         if victim == pid { return :exited(frame.fetch(code, reason)) }

@@ -3,28 +3,37 @@
 // The letters are in one list, oldest first. Taking one leaves a hole, and the holes are closed up
 // once they outnumber the letters. So a position stays good until the next `remove`.
 
-import ./values { Value }
+import ./letters { Letter }
 
 // A mailbox with more slots than this gives memory back as it empties.
 const kept_slots = 256
 
-internal data Letter { value: Value }
-
 // A hole has a later position to try, and there are only holes between the two.
 type Content = letter(Letter) | hole(Size)
 
-type Slot { content: Content }
+// Letters are numbered as they arrive. Unlike its position, a letter's number never changes.
+type Slot { content: Content, arrival: Int }
 
-internal type Mailbox { slots: List<Slot>, internal readonly size: Size }
+internal type Mailbox {
+  slots: List<Slot>,
+  internal readonly size: Size,
+  internal readonly next_arrival: Int,
+}
 
-internal fn Mailbox.new() -> Mailbox { Mailbox { slots: [], size: 0 } }
+internal fn Mailbox.new() -> Mailbox { Mailbox { slots: [], size: 0, next_arrival: 0 } }
 
 // The position that the next letter will get.
 internal fn Mailbox.end(self) -> Size { @slots.size }
 
 internal fn Mailbox.push(edit self, take letter: Letter) {
-  @slots.push(Slot { content: :letter(letter) })
+  @slots.push(Slot { content: :letter(letter), arrival: @next_arrival })
   @size += 1
+  @next_arrival += 1
+}
+
+// The position that divides the letters with lower arrival numbers from the rest.
+internal fn Mailbox.position_of(self, arrival: Int) -> Size {
+  @slots.partition_point(slot => slot.arrival < arrival)
 }
 
 // Returns the position of the first letter at or after `from`, or the end if there is none.

@@ -1,4 +1,4 @@
-fn numbered(number: Int) -> Letter { Letter { value: :int(number) } }
+fn numbered(number: Int) -> Letter { Letter.message(:int(number)) }
 
 // The positions of the letters, oldest first.
 fn positions(edit mailbox: Mailbox) -> List<Size> {
@@ -22,9 +22,9 @@ test "a mailbox behaves like a plain list" (steps: List<Step>) {
     before = positions(edit probe)
     match step {
       :push(count) => for _ in 0..count {
-        sent += 1
         mailbox.push(numbered(sent))
         model.push(numbered(sent))
+        sent += 1
       }
       :remove(pick) => if not model.is_empty() {
         index = Int(pick) % model.size
@@ -38,6 +38,10 @@ test "a mailbox behaves like a plain list" (steps: List<Step>) {
 
     probe = copy mailbox
     expect positions(edit probe).map(at => copy mailbox.letter(at)) == model
+    expect model.all(letter => {
+      letter.value is :int(arrival) and mailbox.letter(mailbox.position_of(arrival)) == letter
+    })
+
     expect mailbox.size == model.size and mailbox.end() <= 2 * model.size
   }
 }

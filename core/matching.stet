@@ -2,18 +2,25 @@
 
 part of frame
 
-// Which case a value matched, by its index.
+// Which case a letter matched, by its index.
 internal type Choice = case(Size) | no_match | out_of_steps
 
-// Finds the first case that a value matches. It sets no register. After `:out_of_steps`, it has to
+// Finds the first case that a letter matches. It sets no register. After `:out_of_steps`, it has to
 // be called again with the same arguments.
-internal inline fn Frame.choose(edit self, cases: [Case], value: Value, edit fuel: Int) -> Choice {
+internal inline fn Frame.choose(
+  edit self,
+  cases: [Case],
+  letter: Letter,
+  edit fuel: Int,
+) -> Choice {
   for index in (@paused?.case else 0)..cases.size {
-    match glance_at_pattern(cases[index].pattern, value, @registers) {
+    case = cases[index]
+    if case.kind != letter.kind { continue }
+    match glance_at_pattern(case.pattern, letter.value, @registers) {
       :same => return :case(index)
       :different => {}
       :unsure => {
-        if @paused is none { @start_comparing(cases[index].pattern, value, index) }
+        if @paused is none { @start_comparing(case.pattern, letter.value, index) }
         is_match = @resume(edit fuel) else return :out_of_steps
         if is_match { return :case(index) }
       }

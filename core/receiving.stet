@@ -9,10 +9,10 @@ type Search = finished | nothing_yet | out_of_steps
 fn Process.receive(edit self, cases: [Case], edit frame: Frame, edit fuel: Int) -> Search {
   var at = @mailbox.seek(@searched_to else 0)
   while at < @mailbox.end() {
-    match frame.choose(cases, @mailbox.letter(at).value, edit fuel) {
+    match frame.choose(cases, @mailbox.letter(at), edit fuel) {
       :case(index) => {
         @searched_to = none
-        frame.enter(cases[index], @mailbox.remove(at).value)
+        frame.enter(cases[index], @accept(at).value)
         return :finished
       }
       :no_match => at = @mailbox.seek(at + 1)

@@ -1,10 +1,11 @@
 // The table of processes, the queue of those that are ready, and the host's calls.
 
-part interpreter, receiving
+part interpreter, receiving, watching
 
 import ./bytecode { Case, Program }
 import ./frame { Crash, Frame, quotient, remainder }
-import ./mailbox { Letter, Mailbox }
+import ./letters { Letter }
+import ./mailbox { Mailbox }
 import ./values { Pid, Value }
 
 // A slot that reaches this generation is never used again, since starting over would revive pids.
@@ -13,8 +14,8 @@ const last_generation: u32 = 0xffff_ffff
 // How many steps a process may take in one turn.
 pub type Budget = Int where it >= 1
 
-// What the host finds in an inbox.
-pub type Mail = message(Value)
+// What the host finds in an inbox. A notice has the pid of a process that died, and its reason.
+pub type Mail = message(Value) | notice(Pid, Value)
 
 pub data WrongArgumentCount { expected: Int, given: Int }
 
@@ -37,6 +38,7 @@ type Process {
 
   // During a receive, the position in the mailbox before which nothing matches.
   searched_to: Size? = none,
+  watches: Box<Watches>? = none,
 }
 
 pub type Runtime {
@@ -62,21 +64,24 @@ pub fn Runtime.spawn(edit self, program: Program, take arguments: List<Value> = 
   @start(program, arguments)
 }
 
-// Makes a process that has no program, and whose mail the host reads.
+// Makes a process that has no program, and whose mail the host reads. The calls that take an inbox
+// panic if they're given a live process that isn't one.
 pub fn Runtime.open_inbox(edit self) -> Pid { @occupy_slot(:inbox) }
 
 // Sends a message from the host. If the receiver is dead, the message is dropped.
 pub fn Runtime.send(edit self, to: Pid, take message: Value) {
-  @deliver(to, Letter { value: message })
+  @deliver(to, Letter.message(message))
 }
 
 // Takes the oldest mail from an inbox. Returns none if it's empty or dead.
 pub fn Runtime.read(edit self, inbox: Pid) -> Mail? {
-  if not @is_alive(inbox) { return none }
+  if not @is_open(inbox) { return none }
   edit process = @processes[inbox.slot]
-  if process.state != :inbox { panic("only an inbox can be read by the host") }
   if process.mailbox.size == 0 { return none }
-  :message(process.mailbox.remove(process.mailbox.seek(0)).value)
+  letter = process.accept(process.mailbox.seek(0))
+  if letter.kind == :message { return :message(letter.value) }
+  (dead, reason) = letter.death()
+  :notice(dead, reason)
 }
 
 // Ends a process or an inbox at once, unless it's already dead.
@@ -111,6 +116,13 @@ pub fn Runtime.run(edit self) {
   while @run_turn() {}
 }
 
+// The host can't take mail from a process, since that could upset a receive that's under way.
+fn Runtime.is_open(self, inbox: Pid) -> Bool {
+  if not @is_alive(inbox) { return false }
+  if @processes[inbox.slot].state != :inbox { panic("the pid has to come from open_inbox") }
+  true
+}
+
 fn Runtime.start(edit self, program: Program, take arguments: List<Value>) -> Pid {
   pid = @occupy_slot(:ready)
   edit process = @processes[pid.slot]
@@ -131,6 +143,14 @@ fn Runtime.occupy_slot(edit self, state: State) -> Pid {
   Pid { slot, generation: @processes[slot].generation }
 }
 
+// Returns what the slot held.
+fn Runtime.vacate_slot(edit self, pid: Pid) -> Process {
+  generation = pid.generation + 1
+  if generation < last_generation { @vacant_slots.push(pid.slot) }
+  @process_count -= 1
+  replace(edit @processes[pid.slot], Process { generation })
+}
+
 fn Runtime.deliver(edit self, to: Pid, take letter: Letter) {
   if not @is_alive(to) { return }
   @processes[to.slot].mailbox.push(letter)
@@ -141,10 +161,4 @@ fn Runtime.wake(edit self, pid: Pid) {
   if @processes[pid.slot].state != :waiting { return }
   @processes[pid.slot].state = :ready
   @ready.push_back(pid)
-}
-
-fn Runtime.end(edit self, pid: Pid, take _reason: Value) {
-  @processes[pid.slot] = Process { generation: pid.generation + 1 }
-  if pid.generation + 1 < last_generation { @vacant_slots.push(pid.slot) }
-  @process_count -= 1
 }

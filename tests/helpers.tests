@@ -14,6 +14,7 @@ pub fn drain(edit runtime: Runtime, inbox: Pid) -> List<Text> {
   while runtime.read(inbox) is some(mail) {
     lines.push(match mail {
       :message(value) => "{value}"
+      :notice(pid, reason) => "{pid} died: {reason}"
     })
   }
 
