@@ -15,6 +15,8 @@ pub type Expr =
   // Any value that the host already has, such as the pid of an inbox.
   | value(Value)
   | own_pid
+  // A tag that no message yet holds. A receive that needs it passes over older mail in one step.
+  | new_ref
   | tuple(List<Expr>)
   | add(Expr, Expr)
   | subtract(Expr, Expr)
@@ -221,15 +223,19 @@ fn Builder.clause(edit self, clause: Clause) -> Case {
 }
 
 fn Builder.case(edit self, kind: Kind, take pattern: Pattern, label: Label) -> Case {
-  @check_registers(pattern)
-  Case { kind, pattern, target: @target(label) }
+  var pinned = List<Operand>()
+  @gather_pinned(pattern, edit pinned)
+  Case { kind, pattern, target: @target(label), pinned }
 }
 
-fn Builder.check_registers(edit self, pattern: Pattern) {
+// This checks the pattern's registers too.
+fn Builder.gather_pinned(edit self, pattern: Pattern, edit pinned: List<Operand>) {
   match pattern {
-    :any | :int(_) | :text(_) | :value(_) => {}
-    :bind(register) | :same(register) => _ = @checked(register)
-    :tuple(parts) => for part in parts { @check_registers(part) }
+    :any | :int(_) | :text(_) => {}
+    :bind(register) => _ = @checked(register)
+    :same(register) => pinned.push(:register(@checked(register)))
+    :value(value) => pinned.push(@constant(value))
+    :tuple(parts) => for part in parts { @gather_pinned(part, edit pinned) }
   }
 }
 
@@ -239,6 +245,7 @@ fn Builder.compute(edit self, to: Register, expr: Expr) {
   op: Op = match expr {
     :get(_) | :int(_) | :text(_) | :value(_) => :move(to, @one_operand(expr))
     :own_pid => :own_pid(to)
+    :new_ref => :new_ref(to)
     :tuple(items) => :tuple(to, @operands(items))
     :add(left, right) => @binary(left, right, (a, b) => :add(to, a, b))
     :subtract(left, right) => @binary(left, right, (a, b) => :subtract(to, a, b))

@@ -30,7 +30,15 @@ pub type Pattern =
   | tuple(List<Pattern>)
 
 // A case matches only letters of its own kind. A branch treats its value as a message.
-internal data Case { kind: Kind, pattern: Pattern, target: Address }
+internal data Case {
+  kind: Kind,
+  pattern: Pattern,
+  target: Address,
+
+  // What the pattern's `:same` and `:value` parts compare with. A letter that matches holds them
+  // all.
+  pinned: List<Operand>,
+}
 
 // With no program, the child runs its parent's.
 internal data Spawn { program: Program?, arguments: List<Operand>, watch: Bool }
@@ -45,6 +53,7 @@ internal type Op =
   | remainder(Register, Operand, Operand)
   | tuple(Register, List<Operand>)
   | own_pid(Register)
+  | new_ref(Register)
   | jump(Address)
   | jump_if(Operand, Relation, Operand, Address)
   | branch(Operand, List<Case>)

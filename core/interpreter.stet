@@ -47,6 +47,7 @@ inline fn Runtime.interpret(
         frame.store(to, Value.of_items(items.map(item => frame.fetch(code, item))))
       }
       :own_pid(to) => frame.store(to, :pid(pid))
+      :new_ref(to) => frame.store(to, :ref(@new_ref()))
       :jump(target) => frame.next = target
       :jump_if(a, relation, b, target) => {
         match frame.test(code, a, relation, b, edit fuel) {
@@ -65,7 +66,7 @@ inline fn Runtime.interpret(
       }
       :send(to, message) => @send(frame.pid(code, to), frame.fetch(code, message))
       :receive(cases) => {
-        search = @processes[pid.slot].receive(cases, edit frame, edit fuel)
+        search = @processes[pid.slot].receive(code, cases, edit frame, edit fuel)
         if search != :finished { frame.next = at }
         if search == :nothing_yet { return :waiting }
       }

@@ -11,8 +11,15 @@ const kept_slots = 256
 // A hole has a later position to try, and there are only holes between the two.
 type Content = letter(Letter) | hole(Size)
 
-// Letters are numbered as they arrive. Unlike its position, a letter's number never changes.
-type Slot { content: Content, arrival: Int }
+type Slot {
+  content: Content,
+
+  // Letters are numbered as they arrive. Unlike its position, a letter's number never changes.
+  arrival: Int,
+
+  // No letter up to and including this one holds a newer ref, so these never fall along the list.
+  newest_ref: Int,
+}
 
 internal type Mailbox {
   slots: List<Slot>,
@@ -26,7 +33,8 @@ internal fn Mailbox.new() -> Mailbox { Mailbox { slots: [], size: 0, next_arriva
 internal fn Mailbox.end(self) -> Size { @slots.size }
 
 internal fn Mailbox.push(edit self, take letter: Letter) {
-  @slots.push(Slot { content: :letter(letter), arrival: @next_arrival })
+  newest_ref = max(@newest_ref(), letter.value.newest_ref())
+  @slots.push(Slot { content: :letter(letter), arrival: @next_arrival, newest_ref })
   @size += 1
   @next_arrival += 1
 }
@@ -35,6 +43,15 @@ internal fn Mailbox.push(edit self, take letter: Letter) {
 internal fn Mailbox.position_of(self, arrival: Int) -> Size {
   @slots.partition_point(slot => slot.arrival < arrival)
 }
+
+// Returns a position before which no letter holds this ref, or a newer one.
+internal fn Mailbox.earliest_with_ref(self, serial: Int) -> Size {
+  // This is the usual case, where the request is fresh and its reply is yet to come.
+  if @newest_ref() < serial { return @end() }
+  @slots.partition_point(slot => slot.newest_ref < serial)
+}
+
+fn Mailbox.newest_ref(self) -> Int { @slots.last()?.newest_ref else 0 }
 
 // Returns the position of the first letter at or after `from`, or the end if there is none.
 internal fn Mailbox.seek(edit self, from: Size) -> Size {

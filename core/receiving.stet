@@ -6,8 +6,14 @@ type Search = finished | nothing_yet | out_of_steps
 
 // Each letter that's looked at costs a step, and the caller has paid for the first. If the search
 // doesn't finish, the next call carries on from the same place.
-fn Process.receive(edit self, cases: [Case], edit frame: Frame, edit fuel: Int) -> Search {
-  var at = @mailbox.seek(@searched_to else 0)
+fn Process.receive(
+  edit self,
+  code: Code,
+  cases: [Case],
+  edit frame: Frame,
+  edit fuel: Int,
+) -> Search {
+  var at = @mailbox.seek(@first_candidate(code, cases, frame))
   while at < @mailbox.end() {
     match frame.choose(cases, @mailbox.letter(at), edit fuel) {
       :case(index) => {
@@ -25,4 +31,31 @@ fn Process.receive(edit self, cases: [Case], edit frame: Frame, edit fuel: Int) 
 
   @searched_to = at
   if at < @mailbox.end() { :out_of_steps } else { :nothing_yet }
+}
+
+// Returns a position before which no letter matches, without looking at any letter.
+fn Process.first_candidate(self, code: Code, cases: [Case], frame: Frame) -> Size {
+  searched_to = @searched_to else 0
+  var first = @mailbox.end()
+  for case in cases {
+    if first <= searched_to { break }
+    first = min(first, @earliest_match(code, case, frame))
+  }
+
+  max(first, searched_to)
+}
+
+fn Process.earliest_match(self, code: Code, case: Case, frame: Frame) -> Size {
+  // The watch on a process says where its notice is.
+  if case.kind == :notice and case.pattern is :tuple([:same(_) | :value(_), _]) {
+    :pid(dead) = frame.peek(code, case.pinned[0]) else return @mailbox.end()
+    return @notice_position(dead) else @mailbox.end()
+  }
+
+  var newest_ref = 0
+  for operand in case.pinned {
+    newest_ref = max(newest_ref, frame.peek(code, operand).newest_ref())
+  }
+
+  if newest_ref == 0 { 0 } else { @mailbox.earliest_with_ref(newest_ref) }
 }

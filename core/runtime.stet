@@ -2,11 +2,11 @@
 
 part interpreter, receiving, watching
 
-import ./bytecode { Case, Program }
+import ./bytecode { Case, Code, Program }
 import ./frame { Crash, Frame, quotient, remainder }
 import ./letters { Letter }
 import ./mailbox { Mailbox }
-import ./values { Pid, Value }
+import ./values { Pid, Ref, Value }
 
 // A slot that reaches this generation is never used again, since starting over would revive pids.
 const last_generation: u32 = 0xffff_ffff
@@ -46,6 +46,7 @@ pub type Runtime {
   processes: List<Process> = [],
   vacant_slots: List<u32> = [],
   ready: Deque<Pid> = Deque(),
+  refs_made: Int = 0,
 
   // How many processes are alive, counting inboxes.
   pub readonly process_count: Size = 0,
@@ -67,6 +68,12 @@ pub fn Runtime.spawn(edit self, program: Program, take arguments: List<Value> = 
 // Makes a process that has no program, and whose mail the host reads. The calls that take an inbox
 // panic if they're given a live process that isn't one.
 pub fn Runtime.open_inbox(edit self) -> Pid { @occupy_slot(:inbox) }
+
+// Makes a tag for a request, as `:new_ref` does in a program.
+pub fn Runtime.new_ref(edit self) -> Ref {
+  @refs_made += 1
+  Ref { serial: @refs_made }
+}
 
 // Sends a message from the host. If the receiver is dead, the message is dropped.
 pub fn Runtime.send(edit self, to: Pid, take message: Value) {

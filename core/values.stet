@@ -19,7 +19,7 @@ pub type Pid { internal slot: u32, internal generation: u32 }
 // numbers, and the first has 1.
 pub type Ref { internal serial: Int }
 
-pub type Tuple { items: List<Value> }
+pub type Tuple { items: List<Value>, newest_ref: Int }
 
 pub Pid is Equal
 pub Ref is Equal
@@ -30,12 +30,25 @@ pub fn Value.of_text(take text: Text) -> Value { :text(Frozen.of(text)) }
 pub fn Value.of_bytes(take bytes: List<u8>) -> Value { :bytes(Frozen.of(bytes)) }
 
 // Makes a tuple.
-pub fn Value.of_items(take items: List<Value>) -> Value { :tuple(Frozen.of(Tuple { items })) }
+pub fn Value.of_items(take items: List<Value>) -> Value {
+  var newest_ref = 0
+  for item in items { newest_ref = max(newest_ref, item.newest_ref()) }
+  :tuple(Frozen.of(Tuple { items, newest_ref }))
+}
 
 // A tuple's items. Any other value has none.
 pub fn Value.items(self) -> [Value] {
   :tuple(tuple) = self else return []
   tuple.items
+}
+
+// The highest serial number of any ref in the value, however deep, or 0 if it has none.
+internal inline fn Value.newest_ref(self) -> Int {
+  match self {
+    :ref(ref) => ref.serial
+    :tuple(tuple) => tuple.newest_ref
+    :int(_) | :text(_) | :bytes(_) | :pid(_) => 0
+  }
 }
 
 pub Pid is Shown {

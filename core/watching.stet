@@ -65,6 +65,12 @@ fn Runtime.notify(edit self, watcher: Pid, dead: Pid, take notice: Letter) {
   @deliver(watcher, notice)
 }
 
+fn Process.notice_position(self, dead: Pid) -> Size? {
+  watches = try @watches
+  :notified(arrival) = try watches.watched.get(dead) else return none
+  @mailbox.position_of(arrival)
+}
+
 // Takes a letter out of the mailbox. If it's a notice, that ends its watch.
 fn Process.accept(edit self, position: Size) -> Letter {
   letter = @mailbox.remove(position)

@@ -1,0 +1,96 @@
+import actors { Pid, Program, Runtime, Value }
+import ./helpers { built, drain, output, to }
+
+// Answers (caller, tag, number) with (tag, number + 1).
+fn server() -> Program {
+  built((edit code) => {
+    (caller, tag, number) = (code.register(), code.register(), code.register())
+    top = code.here()
+    code.receive(:tuple([:bind(caller), :bind(tag), :bind(number)]))
+    code.send(:get(caller), :tuple([:get(tag), :add(:get(number), :int(1))]))
+    code.jump(top)
+  })
+}
+
+// Counts to 100 by asking the callee, and reports the count, or why the callee died.
+fn client(callee: Pid, inbox: Pid) -> Program {
+  built((edit code) => {
+    (tag, x, pid) = (code.register(), code.register(), code.register())
+    (answered, done) = (code.label(), code.label())
+    code.set(pid, to(callee))
+    code.watch(:get(pid))
+    top = code.here()
+    code.set(tag, :new_ref)
+    code.send(:get(pid), :tuple([:own_pid, :get(tag), :get(x)]))
+    code.select([
+      :message(:tuple([:same(tag), :bind(x)]), answered),
+      :notice(:same(pid), :bind(x), done),
+    ])
+
+    code.place(answered)
+    code.jump_if(:get(x), :less, :int(100), top)
+    code.place(done)
+    code.send(to(inbox), :get(x))
+  })
+}
+
+// The steps that 100 calls take, if the client's mailbox has this many replies to other requests.
+fn steps_behind(unrelated: Size) -> Int {
+  var runtime = Runtime.new()
+  inbox = runtime.open_inbox()
+  pid = runtime.spawn(client(runtime.spawn(server()), inbox))
+  for _ in 0..unrelated {
+    runtime.send(pid, Value.of_items([:ref(runtime.new_ref()), :int(0)]))
+  }
+
+  runtime.run()
+  expect drain(edit runtime, inbox) == ["100"]
+  runtime.steps
+}
+
+test "a fresh request takes no more steps behind a full mailbox than an empty one" {
+  expect steps_behind(100_000) == steps_behind(0)
+}
+
+test "the notice that ends a request is found at once among other mail" {
+  var runtime = Runtime.new()
+  (inbox, callee) = (runtime.open_inbox(), runtime.open_inbox())
+  pid = runtime.spawn(client(callee, inbox))
+  runtime.run_turn()
+  for number in 0..1000 { runtime.send(pid, :int(number)) }
+  runtime.kill(callee, :int(-1))
+  runtime.run()
+  expect drain(edit runtime, inbox) == ["-1"] and runtime.steps < 20
+}
+
+test "replies that came before the receive are found, in any order" {
+  lines = output((edit code, out) => {
+    (tags, x) = (List.filled_by(3, _ => code.register()), code.register())
+    for tag in tags { code.set(tag, :new_ref) }
+    for index in [1, 2, 0, 1] {
+      code.send(:own_pid, :int(index))
+      code.send(:own_pid, :tuple([:tuple([:get(tags[index])]), :int(index)]))
+    }
+
+    for index in [2, 1, 0, 1] {
+      code.receive(:tuple([:tuple([:same(tags[index])]), :bind(x)]))
+      code.send(out, :get(x))
+    }
+  })
+
+  expect lines == ["2", "1", "0", "1"]
+}
+
+test "a clause that has no ref still finds an old message" {
+  lines = output((edit code, out) => {
+    (tag, x, next) = (code.register(), code.register(), code.label())
+    code.send(:own_pid, :int(7))
+    code.set(tag, :new_ref)
+    code.send(:own_pid, :get(tag))
+    code.select([:message(:same(tag), next), :message(:bind(x), next)])
+    code.place(next)
+    code.send(out, :get(x))
+  })
+
+  expect lines == ["7"]
+}
