@@ -54,11 +54,12 @@ pub type Builder {
   code: Code,
   labels: List<Address?>,
   spare_temporaries: List<Register>,
+  case_count: Size,
   first_mistake: BuildError?,
 }
 
 pub fn Builder.new() -> Builder {
-  Builder { code: Code {}, labels: [], spare_temporaries: [], first_mistake: none }
+  Builder { code: Code {}, labels: [], spare_temporaries: [], case_count: 0, first_mistake: none }
 }
 
 // Adds a variable, which starts as the integer 0.
@@ -225,7 +226,8 @@ fn Builder.clause(edit self, clause: Clause) -> Case {
 fn Builder.case(edit self, kind: Kind, take pattern: Pattern, label: Label) -> Case {
   var pinned = List<Operand>()
   @gather_pinned(pattern, edit pinned)
-  Case { kind, pattern, target: @target(label), pinned }
+  @case_count += 1
+  Case { kind, pattern, target: @target(label), number: @case_count - 1, pinned }
 }
 
 // This checks the pattern's registers too.

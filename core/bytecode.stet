@@ -35,6 +35,9 @@ internal data Case {
   pattern: Pattern,
   target: Address,
 
+  // Each case in a program has its own.
+  number: Size,
+
   // What the pattern's `:same` and `:value` parts compare with. A letter that matches holds them
   // all.
   pinned: List<Operand>,

@@ -6,6 +6,9 @@ import ./values { Value }
 // How much of a text or of bytes is compared in one step.
 const bytes_per_step = 256
 
+// Enough for a key or a tag that's a small tuple.
+const quick_steps = 16
+
 internal type Verdict = same | different | unsure
 
 // Two values of the same kind and size, which are equal up to an item or a byte.
@@ -37,6 +40,14 @@ internal fn verdict(is_same: Bool) -> Verdict {
 fn glance_at_bytes(left: [u8], right: [u8]) -> Verdict {
   if left.size == right.size and left.size > bytes_per_step { return :unsure }
   verdict(left == right)
+}
+
+// Returns true if a few steps show that the values are equal.
+internal fn is_quickly_equal(left: Value, right: Value) -> Bool {
+  if glance(left, right) != :unsure { return glance(left, right) == :same }
+  var comparison = Comparison.new(), fuel = quick_steps
+  comparison.add_if_unsure(left, right)
+  comparison.advance(edit fuel) == true
 }
 
 internal fn Comparison.new() -> Comparison { Comparison { pairs: [] } }

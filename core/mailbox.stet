@@ -41,7 +41,13 @@ internal fn Mailbox.push(edit self, take letter: Letter) {
 
 // The position that divides the letters with lower arrival numbers from the rest.
 internal fn Mailbox.position_of(self, arrival: Int) -> Size {
+  if @slots.last() is some(last) and last.arrival < arrival { return @end() }
   @slots.partition_point(slot => slot.arrival < arrival)
+}
+
+// The arrival number that divides the letters before a position from the rest.
+internal fn Mailbox.arrival_at(self, position: Size) -> Int {
+  if position == @end() { @next_arrival } else { @slots[position].arrival }
 }
 
 // Returns a position before which no letter holds this ref, or a newer one.

@@ -2,6 +2,9 @@
 
 part of runtime
 
+// Searching this many letters again is cheaper than keeping bookmarks.
+const short_mailbox = 4
+
 type Search = finished | nothing_yet | out_of_steps
 
 // Each letter that's looked at costs a step, and the caller has paid for the first. If the search
@@ -17,7 +20,7 @@ fn Process.receive(
   while at < @mailbox.end() {
     match frame.choose(cases, @mailbox.letter(at), edit fuel) {
       :case(index) => {
-        @searched_to = none
+        @finish_search(code, cases, frame, at)
         frame.enter(cases[index], @accept(at).value)
         return :finished
       }
@@ -31,6 +34,16 @@ fn Process.receive(
 
   @searched_to = at
   if at < @mailbox.end() { :out_of_steps } else { :nothing_yet }
+}
+
+// Nothing before `at` matched any of the cases.
+fn Process.finish_search(edit self, code: Code, cases: [Case], frame: Frame, at: Size) {
+  @searched_to = none
+  if @mailbox.size <= short_mailbox or @mailbox.seek(0) == at { return }
+  if @bookmarks is none { @bookmarks = Box.of(Bookmarks.new()) }
+  if edit @bookmarks is some(bookmarks) {
+    for case in cases { bookmarks.set(code, case, frame, @mailbox.arrival_at(at)) }
+  }
 }
 
 // Returns a position before which no letter matches, without looking at any letter.
@@ -57,5 +70,10 @@ fn Process.earliest_match(self, code: Code, case: Case, frame: Frame) -> Size {
     newest_ref = max(newest_ref, frame.peek(code, operand).newest_ref())
   }
 
-  if newest_ref == 0 { 0 } else { @mailbox.earliest_with_ref(newest_ref) }
+  by_ref = if newest_ref == 0 { 0 } else { @mailbox.earliest_with_ref(newest_ref) }
+  if by_ref < @mailbox.end() and @bookmarks is some(bookmarks) {
+    return max(by_ref, @mailbox.position_of(bookmarks.get(code, case, frame)))
+  }
+
+  by_ref
 }

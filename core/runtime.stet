@@ -2,6 +2,7 @@
 
 part interpreter, receiving, watching
 
+import ./bookmarks { Bookmarks }
 import ./bytecode { Case, Code, Program }
 import ./frame { Crash, Frame, quotient, remainder }
 import ./letters { Letter }
@@ -38,6 +39,7 @@ type Process {
 
   // During a receive, the position in the mailbox before which nothing matches.
   searched_to: Size? = none,
+  bookmarks: Box<Bookmarks>? = none,
   watches: Box<Watches>? = none,
 }
 

@@ -71,3 +71,38 @@ test "a long search is spread over turns" {
   runtime.run()
   expect runtime.mail_count(inbox) == 2 and runtime.steps == 1000 + 2 * 3
 }
+
+test "a loop looks at the mail that it leaves only once" {
+  wanted = each(Value.of_text("wanted"), Value.of_items([:int(1)]))
+  var runtime = Runtime.new()
+  pid = runtime.spawn(built((edit code) => {
+    key = code.register()
+    code.set(key, :value(wanted))
+    top = code.here()
+    code.select([:message(:same(key), top), :message(:text("also wanted"), top)])
+  }))
+
+  for _ in 0..1000 {
+    for _ in 0..10 { runtime.send(pid, :int(0)) }
+    runtime.send(pid, wanted)
+    runtime.run()
+  }
+
+  // Each pass looks at 11 messages, and takes one more step to find that there are no others.
+  expect runtime.steps <= 1000 * 12 + 2 and runtime.mail_count(pid) == 10_000
+}
+
+test "a loop searches from the start again when it wants something else" {
+  lines = output((edit code, out) => {
+    wanted = code.register()
+    for number in 0..10 { code.send(:own_pid, :int(number)) }
+    code.set(wanted, :int(9))
+    top = code.here()
+    code.receive(:same(wanted))
+    code.send(out, :get(wanted))
+    code.set(wanted, :subtract(:get(wanted), :int(1)))
+    code.jump(top)
+  })
+
+  expect lines.join(" ") == "9 8 7 6 5 4 3 2 1 0"
+}
