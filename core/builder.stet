@@ -132,6 +132,13 @@ pub fn Builder.select(edit self, clauses: [Clause]) {
   @emit(:receive(clauses.map(clause => @clause(clause))))
 }
 
+// Like `select`, but if nothing that matches arrives in time, it goes on to the next statement.
+// With a limit of 0 or less, it only looks at what has already arrived.
+pub fn Builder.select_within(edit self, clauses: [Clause], milliseconds: Expr) {
+  limit = @one_operand(milliseconds)
+  @emit(:receive_within(clauses.map(clause => @clause(clause)), limit))
+}
+
 // Starts a process, and stores its pid in `child`. With `watch`, it's watched before it can run, so
 // its reason for dying can't be missed.
 pub fn Builder.spawn(
@@ -172,7 +179,7 @@ pub fn Builder.finish(take self) -> Program fails BuildError {
 
   for edit op in @code.ops {
     if edit op is :jump(target) | :jump_if(_, _, _, target) { resolve(edit target, @labels) }
-    if edit op is :branch(_, cases) | :receive(cases) {
+    if edit op is :branch(_, cases) | :receive(cases) | :receive_within(cases, _) {
       for edit case in cases { resolve(edit case.target, @labels) }
     }
 

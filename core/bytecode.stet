@@ -62,6 +62,7 @@ internal type Op =
   | branch(Operand, List<Case>)
   | send(Operand, Operand)
   | receive(List<Case>)
+  | receive_within(List<Case>, Operand)
   | spawn(Register, Box<Spawn>)
   | watch(Operand)
   | unwatch(Operand)

@@ -70,6 +70,12 @@ inline fn Runtime.interpret(
         if search != :finished { frame.next = at }
         if search == :nothing_yet { return :waiting }
       }
+      :receive_within(cases, milliseconds) => {
+        limit = Duration.from_ms(frame.int(code, milliseconds))
+        search = @receive_within(pid, code, cases, limit, edit frame, edit fuel)
+        if search != :finished { frame.next = at }
+        if search == :nothing_yet { return :waiting }
+      }
       :spawn(to, spawn) => {
         arguments = spawn.arguments.map(argument => frame.fetch(code, argument))
         child = @start(spawn.program else program, arguments)

@@ -5,6 +5,7 @@ part of runtime
 // Searching this many letters again is cheaper than keeping bookmarks.
 const short_mailbox = 4
 
+// A search finishes when it takes a letter or runs out of time.
 type Search = finished | nothing_yet | out_of_steps
 
 // Each letter that's looked at costs a step, and the caller has paid for the first. If the search
@@ -16,8 +17,9 @@ fn Process.receive(
   edit frame: Frame,
   edit fuel: Int,
 ) -> Search {
+  end = if @alarm is :rang(end_in_time) { end_in_time } else { @mailbox.end() }
   var at = @mailbox.seek(@first_candidate(code, cases, frame))
-  while at < @mailbox.end() {
+  while at < end {
     match frame.choose(cases, @mailbox.letter(at), edit fuel) {
       :case(index) => {
         @finish_search(code, cases, frame, at)
@@ -29,16 +31,22 @@ fn Process.receive(
     }
 
     if fuel == 0 { break }
-    if at < @mailbox.end() { fuel -= 1 }
+    if at < end { fuel -= 1 }
+  }
+
+  if at >= end and @alarm is :rang(_) {
+    @finish_search(code, cases, frame, at)
+    return :finished
   }
 
   @searched_to = at
-  if at < @mailbox.end() { :out_of_steps } else { :nothing_yet }
+  if at < end { :out_of_steps } else { :nothing_yet }
 }
 
 // Nothing before `at` matched any of the cases.
 fn Process.finish_search(edit self, code: Code, cases: [Case], frame: Frame, at: Size) {
   @searched_to = none
+  @alarm = :off
   if @mailbox.size <= short_mailbox or @mailbox.seek(0) == at { return }
   if @bookmarks is none { @bookmarks = Box.of(Bookmarks.new()) }
   if edit @bookmarks is some(bookmarks) {

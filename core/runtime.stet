@@ -1,6 +1,6 @@
 // The table of processes, the queue of those that are ready, and the host's calls.
 
-part interpreter, receiving, watching
+part interpreter, receiving, timeouts, watching
 
 import ./bookmarks { Bookmarks }
 import ./bytecode { Case, Code, Program }
@@ -39,6 +39,7 @@ type Process {
 
   // During a receive, the position in the mailbox before which nothing matches.
   searched_to: Size? = none,
+  alarm: Alarm = :off,
   bookmarks: Box<Bookmarks>? = none,
   watches: Box<Watches>? = none,
 }
@@ -48,6 +49,7 @@ pub type Runtime {
   processes: List<Process> = [],
   vacant_slots: List<u32> = [],
   ready: Deque<Pid> = Deque(),
+  timers: Timers = Timers {},
   refs_made: Int = 0,
 
   // How many processes are alive, counting inboxes.

@@ -9,3 +9,19 @@ test "a slot is retired before its generation can wrap around" {
   runtime.run()
   expect runtime.open_inbox().slot == 1
 }
+
+test "the timers of receives that ended in time don't pile up" {
+  var code = Builder.new(), runtime = Runtime.new()
+  code.select_within([:message(:any, code.here())], milliseconds: :int(1000))
+  program = code.finish()
+  (busy, quiet) = (runtime.spawn(program), runtime.spawn(program))
+  for _ in 0..1000 {
+    runtime.send(busy, :int(0))
+    runtime.run()
+    expect runtime.timers.heap.size <= 64
+  }
+
+  runtime.advance(1s)
+  runtime.run()
+  expect not runtime.is_alive(busy) and not runtime.is_alive(quiet)
+}

@@ -1,0 +1,84 @@
+import actors { Pid, Program, Runtime, Value }
+import ./helpers { built, drain, to }
+
+// Waits for the text "wanted", again and again. It reports each, or its limit if that runs out.
+fn waiter(inbox: Pid, limit: Int) -> Program {
+  built((edit code) => {
+    found = code.label()
+    top = code.here()
+    code.select_within([:message(:text("wanted"), found)], milliseconds: :int(limit))
+    code.send(to(inbox), :int(limit))
+    code.exit(:text("timed out"))
+    code.place(found)
+    code.send(to(inbox), :text("got it"))
+    code.jump(top)
+  })
+}
+
+fn wanted() -> Value { Value.of_text("wanted") }
+
+test "receives run out of time in order, and other mail doesn't extend a limit" {
+  var runtime = Runtime.new()
+  inbox = runtime.open_inbox()
+  pids = [30, 10, 20, Int.max_value()].map(limit => runtime.spawn(waiter(inbox, limit)))
+  runtime.run()
+  runtime.advance(9ms)
+  runtime.send(pids[1], :int(0))
+  runtime.run()
+  expect runtime.next_timeout() == 1ms and runtime.mail_count(inbox) == 0
+  runtime.advance(21ms)
+  runtime.run()
+  expect drain(edit runtime, inbox) == ["10", "20", "30"] and runtime.is_alive(pids[3])
+}
+
+test "a receive that ended in time doesn't cut the next one short" {
+  var runtime = Runtime.new()
+  inbox = runtime.open_inbox()
+  pid = runtime.spawn(waiter(inbox, 10))
+  runtime.run()
+  runtime.advance(6ms)
+  runtime.send(pid, wanted())
+  runtime.run()
+  runtime.advance(6ms)
+  runtime.run()
+  expect drain(edit runtime, inbox) == [`"got it"`] and runtime.next_timeout() == 4ms
+  runtime.kill(pid, :int(0))
+  expect runtime.next_timeout() is none
+}
+
+test "a limit of zero or less takes what's there, and doesn't wait" {
+  var runtime = Runtime.new(each(1, 2000))
+  inbox = runtime.open_inbox()
+  limit = each(0, -5)
+  pid = runtime.spawn(waiter(inbox, limit))
+  for message in [Value.int(1), :int(2), wanted(), :int(3)] { runtime.send(pid, message) }
+  runtime.run()
+  expect drain(edit runtime, inbox) == [`"got it"`, "{limit}"]
+}
+
+test "a message counts if it came before the time ran out, however late it's looked at" {
+  var runtime = Runtime.new(budget: 10)
+  inbox = runtime.open_inbox()
+  pid = runtime.spawn(waiter(inbox, 10))
+  runtime.run()
+  for number in 0..100 { runtime.send(pid, :int(number)) }
+  is_in_time = each(true, false)
+  if is_in_time { runtime.send(pid, wanted()) }
+  runtime.advance(10ms)
+  if not is_in_time { runtime.send(pid, wanted()) }
+  runtime.run()
+  expect drain(edit runtime, inbox) == [if is_in_time { `"got it"` } else { "10" }]
+}
+
+test "mail that comes faster than it's searched doesn't put off a timeout" {
+  var runtime = Runtime.new(budget: 10)
+  inbox = runtime.open_inbox()
+  pid = runtime.spawn(waiter(inbox, 5))
+  for _ in 0..15 {
+    for number in 0..20 { runtime.send(pid, :int(number)) }
+    runtime.run_turn()
+    runtime.advance(1ms)
+  }
+
+  expect drain(edit runtime, inbox) == ["5"]
+}
