@@ -41,8 +41,7 @@ internal fn Mailbox.push(edit self, take letter: Letter) {
 
 // The position that divides the letters with lower arrival numbers from the rest.
 internal fn Mailbox.position_of(self, arrival: Int) -> Size {
-  if @slots.last() is some(last) and last.arrival < arrival { return @end() }
-  @slots.partition_point(slot => slot.arrival < arrival)
+  @boundary(slot => slot.arrival < arrival)
 }
 
 // The arrival number that divides the letters before a position from the rest.
@@ -52,9 +51,20 @@ internal fn Mailbox.arrival_at(self, position: Size) -> Int {
 
 // Returns a position before which no letter holds this ref, or a newer one.
 internal fn Mailbox.earliest_with_ref(self, serial: Int) -> Size {
-  // This is the usual case, where the request is fresh and its reply is yet to come.
-  if @newest_ref() < serial { return @end() }
-  @slots.partition_point(slot => slot.newest_ref < serial)
+  @boundary(slot => slot.newest_ref < serial)
+}
+
+// A binary search that works back from the end in doubling strides, since the answer is usually
+// near there. Its time depends on how much mail came later, and not on how much came before.
+fn Mailbox.boundary(self, is_before: fn(Slot) -> Bool) -> Size {
+  if @slots.is_empty() or not is_before(@slots[0]) { return 0 }
+  var high = @slots.size, low = high - 1, stride = 1
+  while not is_before(@slots[low]) {
+    (low, high) = (max(low - stride, 0), low)
+    stride *= 2
+  }
+
+  low + 1 + @slots[low + 1..high].partition_point(is_before)
 }
 
 fn Mailbox.newest_ref(self) -> Int { @slots.last()?.newest_ref else 0 }
