@@ -251,6 +251,7 @@ fn Builder.gather_pinned(edit self, pattern: Pattern, edit pinned: List<Operand>
 // Emits the instructions that leave an expression's value in a register. Only the last of them
 // writes to it, so the expression may read it.
 fn Builder.compute(edit self, to: Register, expr: Expr) {
+  // allow(may-not-terminate): each call is on a part of the expression, which the host wrote.
   op: Op = match expr {
     :get(_) | :int(_) | :text(_) | :value(_) => :move(to, @one_operand(expr))
     :own_pid => :own_pid(to)
@@ -267,6 +268,7 @@ fn Builder.compute(edit self, to: Register, expr: Expr) {
 }
 
 fn Builder.binary(edit self, left: Expr, right: Expr, make: fn(Operand, Operand) -> Op) -> Op {
+  // allow(may-not-terminate): these are parts of the expression that `compute` was given.
   (a, b) = @two_operands(left, right)
   make(a, b)
 }

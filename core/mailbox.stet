@@ -17,7 +17,7 @@ type Slot {
   // Letters are numbered as they arrive. Unlike its position, a letter's number never changes.
   arrival: Int,
 
-  // No letter up to and including this one holds a newer ref, so these never fall along the list.
+  // No letter up to and including this one holds a newer ref.
   newest_ref: Int,
 }
 
@@ -26,6 +26,19 @@ internal type Mailbox {
   internal readonly size: Size,
   internal readonly next_arrival: Int,
 }
+  // Following a hole never skips a letter.
+  claim every at, slot in @slots {
+    if slot.content is :hole(next) { at < next <= @slots.size and only_holes(@slots, at, next) }
+  }
+
+  // These two let a binary search say where a ref can first appear.
+  claim every later in 0..@slots.size {
+    every at in 0..later { @slots[at].newest_ref <= @slots[later].newest_ref }
+  }
+
+  claim every slot in @slots {
+    if slot.content is :letter(letter) { letter.value.newest_ref() <= slot.newest_ref }
+  }
 
 internal fn Mailbox.new() -> Mailbox { Mailbox { slots: [], size: 0, next_arrival: 0 } }
 
@@ -33,6 +46,8 @@ internal fn Mailbox.new() -> Mailbox { Mailbox { slots: [], size: 0, next_arriva
 internal fn Mailbox.end(self) -> Size { @slots.size }
 
 internal fn Mailbox.push(edit self, take letter: Letter) {
+  claim letters(@slots) == letters(old @slots) + [letter]
+
   newest_ref = max(@newest_ref(), letter.value.newest_ref())
   @slots.push(Slot { content: :letter(letter), arrival: @next_arrival, newest_ref })
   @size += 1
@@ -51,6 +66,11 @@ internal fn Mailbox.arrival_at(self, position: Size) -> Int {
 
 // Returns a position before which no letter holds this ref, or a newer one.
 internal fn Mailbox.earliest_with_ref(self, serial: Int) -> Size {
+  claim result <= @slots.size
+  claim every slot in @slots[..result] {
+    if slot.content is :letter(letter) { letter.value.newest_ref() < serial }
+  }
+
   @boundary(slot => slot.newest_ref < serial)
 }
 
@@ -71,6 +91,12 @@ fn Mailbox.newest_ref(self) -> Int { @slots.last()?.newest_ref else 0 }
 
 // Returns the position of the first letter at or after `from`, or the end if there is none.
 internal fn Mailbox.seek(edit self, from: Size) -> Size {
+  require from <= @slots.size
+  claim from <= result <= @slots.size and only_holes(@slots, from, result)
+  claim result == @slots.size or @slots[result].content is :letter(_)
+  claim @slots.size == old @slots.size
+  claim every at, slot in @slots { slot.letter() == (old @slots)[at].letter() }
+
   var found = from
   while found < @slots.size and @slots[found].content is :hole(next) { found = next }
 
@@ -90,6 +116,9 @@ internal fn Mailbox.letter(self, position: Size) -> read Letter {
 }
 
 internal fn Mailbox.remove(edit self, position: Size) -> Letter {
+  claim (old @slots)[position].letter() == some(result)
+  claim letters(@slots) == letters((old @slots)[..position]) + letters((old @slots)[position + 1..])
+
   content = replace(edit @slots[position].content, :hole(position + 1))
   :letter(letter) = take content else panic("a position comes from seek")
   @size -= 1
@@ -99,7 +128,28 @@ internal fn Mailbox.remove(edit self, position: Size) -> Letter {
 }
 
 fn Mailbox.close_holes(edit self) {
+  claim letters(@slots) == letters(old @slots)
+
+  proof holes_hold_nothing(@slots)
   was_large = @slots.size > kept_slots
   @slots.retain(slot => slot.content is :letter(_))
   if was_large { @slots.shrink_to_fit() }
+}
+
+// The claims above are written in terms of these, which are never compiled.
+
+spec fn Slot.letter(self) -> Letter? {
+  if @content is :letter(letter) { letter } else { none }
+}
+
+spec fn letters(slots: [Slot]) -> [Letter] { slots.filter_map(slot => slot.letter()) }
+
+spec fn only_holes(slots: [Slot], from: Int, to: Int) -> Bool {
+  every at in from..to { 0 <= at < slots.size and slots[at].content is :hole(_) }
+}
+
+proof fn holes_hold_nothing(slots: [Slot]) {
+  claim letters(slots.filter(slot => slot.content is :letter(_))) == letters(slots)
+
+  if slots.size > 0 { holes_hold_nothing(slots[..slots.size - 1]) }
 }

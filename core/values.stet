@@ -20,6 +20,7 @@ pub type Pid { internal slot: u32, internal generation: u32 }
 pub type Ref { internal serial: Int }
 
 pub type Tuple { items: List<Value>, newest_ref: Int }
+  claim every item in @items { item.newest_ref() <= @newest_ref }
 
 pub Pid is Equal
 pub Ref is Equal
