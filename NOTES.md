@@ -17,3 +17,20 @@
    ready gets a turn before any gets another.
 6. A process that goes wrong ends only itself. It can't change another's data or panic the host.
 7. A message for a dead process never reaches one that was started later.
+
+## Other rules
+- Notices aren't messages. Only a `:notice` clause takes one, so a catch-all can't swallow a death,
+  and no process can forge one.
+- Of two clauses that match the oldest matching mail, the first is taken.
+- A message or a kill for a dead process does nothing, and nobody is told.
+- Any process can kill any other whose pid it has. Nothing can catch a kill.
+- `unwatch` also removes a notice that has arrived but hasn't been received.
+- The order in which a death's several watchers are told is repeatable, but isn't promised.
+- A time limit counts from when its receive begins. Mail that arrived before it ran out is still
+  taken, however late the process gets its turn, and mail that arrived after is left.
+- Integers have 64 bits. Division rounds toward zero, and overflow is a crash.
+- Some work is done within one step, however large: freeing a value, closing a mailbox's holes, and
+  telling a dead process's watchers. Each is in proportion to the work that built it up.
+- A pid or a ref means something only in the runtime that made it, and a register or a label only in
+  its builder. A stray one is taken for the one that has its number, if there is one.
+- A value is printed only up to its first 200 parts.
