@@ -93,3 +93,25 @@ fn show(value: Value, edit out: Text, edit room: Int) {
     }
   }
 }
+
+// Whether a ref is anywhere in a value.
+internal spec fn Value.holds(self, wanted: Ref) -> Bool {
+  match self {
+    :ref(ref) => ref == wanted
+    :tuple(tuple) => any item in tuple.items { item.holds(wanted) }
+    else => false
+  }
+}
+
+// The mailbox's claims speak of `newest_ref`, and this says that it overlooks no ref.
+internal proof fn newest_ref_covers_all(value: Value, ref: Ref) {
+  claim if value.holds(ref) { ref.serial <= value.newest_ref() }
+
+  if value is :tuple(tuple) {
+    prove every item in tuple.items {
+      if item.holds(ref) { ref.serial <= item.newest_ref() }
+    } by {
+      newest_ref_covers_all(item, ref)
+    }
+  }
+}
