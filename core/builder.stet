@@ -1,7 +1,8 @@
 // Builds a program, by one call for each statement.
 
-import ./bytecode { Address, Case, Code, Op, Operand, Pattern, Program, Register, Relation, Spawn }
-import ./letters { Kind }
+import ./bytecode {
+  Address, Case, Code, Kind, Op, Operand, Pattern, Program, Register, Relation, Spawn,
+}
 import ./values { Value }
 
 // A place in a program to jump to. It belongs to the builder that made it.

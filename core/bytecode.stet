@@ -1,7 +1,6 @@
 // The instructions that processes run. Only a Builder makes them, and it sees to it that every
 // number here is in range for its program.
 
-import ./letters { Kind }
 import ./values { Value }
 
 // One of a process's variables. It belongs to the builder that made it.
@@ -28,6 +27,9 @@ pub type Pattern =
   | text(Text)
   | value(Value)
   | tuple(List<Pattern>)
+
+// Only the runtime makes notices, so no process can forge one.
+internal type Kind = message | notice
 
 // A case matches only letters of its own kind. A branch treats its value as a message.
 internal data Case {

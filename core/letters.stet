@@ -1,9 +1,7 @@
 // What a mailbox holds.
 
+import ./bytecode { Kind }
 import ./values { Pid, Value }
-
-// Only the runtime makes notices, so no process can forge one.
-internal type Kind = message | notice
 
 internal type Letter { internal readonly kind: Kind, internal value: Value }
 

@@ -1,0 +1,122 @@
+// Gives the same random programs and calls to the runtime and to the plain one in plain/. They have
+// to agree on everything that a host can see, down to the count of steps.
+
+import random
+import ./builder { Builder }
+import ./bytecode { Program }
+import ./plain/runtime as plain
+import ./random_programs { Dice, random_program }
+import ./runtime { Runtime }
+import ./values { Pid, Value }
+
+type Programs { tuned: Program, plain: Program }
+
+type Twins {
+  dice: Dice,
+  tuned: Runtime,
+  plain: plain.Runtime,
+  programs: List<Programs> = [],
+  inboxes: List<Pid> = [],
+}
+
+fn Twins.add_program(edit self) {
+  seed = @dice.below(1 << 40)
+  @programs.push(Programs {
+    tuned: random_program(seed, @programs.last()?.tuned).finish(),
+    plain: random_program(seed, @programs.last()?.plain).finish(),
+  })
+}
+
+fn Twins.open_inbox(edit self) {
+  inbox = @tuned.open_inbox()
+  expect @plain.open_inbox() == inbox
+  @inboxes.push(inbox)
+}
+
+fn Twins.spawn(edit self) {
+  programs = @dice.one_of(@programs)
+  arguments: List<Value> = [:pid(@dice.pid()), @dice.value()]
+  expect @tuned.spawn(programs.tuned, arguments) == @plain.spawn(programs.plain, arguments)
+}
+
+fn Twins.send(edit self, to: Pid, message: Value) {
+  @tuned.send(to, message)
+  @plain.send(to, message)
+}
+
+// A process can make a value that's too large for `==`, and then its text is cut short.
+fn expect_same(a: Value, b: Value) { expect "{a}" == "{b}" and ("{a}".contains("...") or a == b) }
+
+// It answers any calls that it finds.
+fn Twins.read(edit self, inbox: Pid, limit: Int) {
+  for _ in 0..limit {
+    match (@tuned.read(inbox), @plain.read(inbox)) {
+      (none, none) => return
+      (:message(a), :message(b)) => {
+        expect_same(a, b)
+        if a.items() is [:pid(caller), tag, x] { @send(caller, Value.of_items([tag, x])) }
+      }
+      (:notice(a, a_reason), :notice(b, b_reason)) => {
+        expect a == b
+        expect_same(a_reason, b_reason)
+      }
+      else => panic("the inboxes have different kinds of mail")
+    }
+  }
+}
+
+fn Twins.act(edit self) {
+  (pid, inbox) = (@dice.pid(), @dice.one_of(@inboxes))
+  match @dice.below(24) {
+    0..=5 => for _ in 0..@dice.one_of([1, 1, 2, 12]) { @send(pid, @dice.value()) }
+    6 | 7 => @spawn()
+    8 => if pid.slot > 0 {
+      reason = @dice.value()
+      @tuned.kill(pid, reason)
+      @plain.kill(pid, reason)
+    }
+    9 | 10 => {
+      @tuned.watch(inbox, pid)
+      @plain.watch(inbox, pid)
+    }
+    11 => {
+      @tuned.unwatch(inbox, pid)
+      @plain.unwatch(inbox, pid)
+    }
+    12..=14 => {
+      elapsed = @dice.below(6) * 500us
+      @tuned.advance(elapsed)
+      @plain.advance(elapsed)
+    }
+    15 => expect @tuned.next_timeout() == @plain.next_timeout()
+    16 => if @dice.below(4) == 0 {
+      @open_inbox()
+    } else {
+      expect @tuned.new_ref() == @plain.new_ref()
+    }
+    17 | 18 => @read(inbox, @dice.below(30))
+    else => for _ in 0..@dice.below(12) { expect @tuned.run_turn() == @plain.run_turn() }
+  }
+
+  expect @tuned.steps == @plain.steps and @tuned.process_count == @plain.process_count
+  expect @tuned.is_alive(pid) == @plain.is_alive(pid)
+  expect @tuned.mail_count(pid) == @plain.mail_count(pid)
+}
+
+fn compare(seed: Int) {
+  var dice = Dice { rng: random.new(seed) }
+  budget = dice.one_of([1, 2, 5, 7, 13, 30, 61, 200])
+  var twins = Twins { dice, tuned: Runtime.new(budget), plain: plain.Runtime.new(budget) }
+  for _ in 0..2 { twins.open_inbox() }
+  for _ in 0..3 { twins.add_program() }
+  for _ in 0..5 { twins.spawn() }
+  for _ in 0..150 { twins.act() }
+  for inbox in copy twins.inboxes { twins.read(inbox, 200) }
+}
+
+test "the runtime does just what the plain one does" (seed: u32) { compare(seed) }
+
+test "they agree on a fixed set of programs" {
+  set_time_limit(120s)
+  for seed in 0..500 { compare(seed) }
+}
