@@ -17,7 +17,7 @@ fn Process.receive(
   edit frame: Frame,
   edit fuel: Int,
 ) -> Search {
-  end = if @alarm is :rang(end_in_time) { end_in_time } else { @mailbox.end() }
+  end = if @alarm == :rang { @end_in_time } else { @mailbox.end() }
   var at = @mailbox.seek(@first_candidate(code, cases, frame))
   while at < end {
     match frame.choose(cases, @mailbox.letter(at), edit fuel) {
@@ -34,7 +34,7 @@ fn Process.receive(
     if at < end { fuel -= 1 }
   }
 
-  if at >= end and @alarm is :rang(_) {
+  if at >= end and @alarm == :rang {
     @finish_search(code, cases, frame, at)
     return :finished
   }

@@ -4,6 +4,7 @@ part interpreter, receiving, timeouts, watching
 
 import ./bookmarks { Bookmarks }
 import ./bytecode { Case, Code, Program }
+import ./deadlines { Deadlines, no_deadline }
 import ./frame { Crash, Frame, quotient, remainder }
 import ./letters { Letter }
 import ./mailbox { Mailbox }
@@ -39,7 +40,16 @@ type Process {
 
   // During a receive, the position in the mailbox before which nothing matches.
   searched_to: Size? = none,
+
+  // Of two alarms with the same deadline, the one with the lower serial number rings first.
   alarm: Alarm = :off,
+  deadline: Duration = 0s,
+  alarm_serial: Int = 0,
+  is_unfiled: Bool = false,
+
+  // Where the mailbox ended when the alarm rang. The search goes no further, so that a flood of
+  // other mail can't put off a timeout for ever.
+  end_in_time: Size = 0,
   bookmarks: Box<Bookmarks>? = none,
   watches: Box<Watches>? = none,
 }
@@ -159,7 +169,10 @@ fn Runtime.vacate_slot(edit self, pid: Pid) -> Process {
   generation = pid.generation + 1
   if generation < last_generation { @vacant_slots.push(pid.slot) }
   @process_count -= 1
-  replace(edit @processes[pid.slot], Process { generation })
+  replace(edit @processes[pid.slot], Process {
+    generation,
+    is_unfiled: @processes[pid.slot].is_unfiled,
+  })
 }
 
 fn Runtime.deliver(edit self, to: Pid, take letter: Letter) {

@@ -18,7 +18,7 @@ test "the timers of receives that ended in time don't pile up" {
   for _ in 0..1000 {
     runtime.send(busy, :int(0))
     runtime.run()
-    expect runtime.timers.heap.size <= 64
+    expect runtime.timers.unfiled.size <= 2
   }
 
   runtime.advance(1s)

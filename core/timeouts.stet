@@ -2,23 +2,17 @@
 
 part of runtime
 
-// The heap isn't swept until it has this many timers.
-const least_sweep = 64
+// The state of the time limit on the receive that a process is in.
+type Alarm = off | set | rang
 
-// The time limit of the receive that a process is in. `set` has its timer's serial number. `rang`
-// has the position where the mailbox then ended, and the search goes no further, so that a flood of
-// other mail can't put off a timeout for ever.
-type Alarm = off | set(Int) | rang(Size)
-
-type Timer { deadline: Duration, serial: Int, pid: Pid }
-
-// A receive that ends in time leaves its timer in the heap. Those are swept out whenever the heap
-// has doubled.
 type Timers {
   now: Duration = 0s,
-  heap: Heap<Timer> = Heap(),
-  count_made: Int = 0,
-  sweep_at: Size = least_sweep,
+  alarms_set: Int = 0,
+  deadlines: Deadlines = Deadlines.new(),
+
+  // The slots that have set an alarm since the host last asked about time. Most of those alarms are
+  // off again by then, and are never added to `deadlines`.
+  unfiled: List<u32> = [],
 }
 
 // Lets time pass. Each process whose receive runs out of time becomes ready, earliest first.
@@ -26,15 +20,40 @@ pub fn Runtime.advance(edit self, elapsed: Duration) {
   require elapsed >= 0s
 
   @timers.now += elapsed
-  while @next_timer() is some(timer) and timer.deadline <= @timers.now {
-    edit process = @processes[timer.pid.slot]
-    process.alarm = :rang(process.mailbox.end())
-    @wake(timer.pid)
+  @file_alarms()
+  now = @timers.now.micros()
+  var late = List<(Int, Int, Pid)>()
+  while @timers.deadlines.bound() <= now {
+    @timers.deadlines.revise_first(slot => {
+      deadline = deadline_of(@processes, slot)
+      if deadline > now { return deadline }
+      edit process = @processes[slot]
+      process.alarm = :rang
+      late.push(
+        (deadline, process.alarm_serial, Pid { slot: u32(slot), generation: process.generation })
+      )
+      no_deadline
+    })
+  }
+
+  late.sort_by(((deadline, serial, _)) => (deadline, serial))
+  for (_, _, pid) in late {
+    @processes[pid.slot].end_in_time = @processes[pid.slot].mailbox.end()
+    @wake(pid)
   }
 }
 
 // How long it is until a receive runs out of time, or none if none has a limit.
-pub fn Runtime.next_timeout(edit self) -> Duration? { (try @next_timer()).deadline - @timers.now }
+pub fn Runtime.next_timeout(edit self) -> Duration? {
+  @file_alarms()
+  loop {
+    bound = @timers.deadlines.bound()
+    if bound == no_deadline { return none }
+    if @timers.deadlines.revise_first(slot => deadline_of(@processes, slot)) == bound {
+      return bound * 1us - @timers.now
+    }
+  }
+}
 
 fn Runtime.receive_within(
   edit self,
@@ -46,39 +65,44 @@ fn Runtime.receive_within(
   edit fuel: Int,
 ) -> Search {
   edit process = @processes[pid.slot]
-  if process.alarm == :off and limit <= 0s { process.alarm = :rang(process.mailbox.end()) }
+  if process.alarm == :off and limit <= 0s {
+    process.alarm = :rang
+    process.end_in_time = process.mailbox.end()
+  }
+
   search = process.receive(code, cases, edit frame, edit fuel)
 
-  // No time passes during a turn, so a receive that ends in its first needs no timer.
-  if search != :finished and process.alarm == :off { @set_alarm(pid, limit) }
+  // No time passes during a turn, so a receive that ends in its first needs no alarm.
+  if search != :finished and process.alarm == :off {
+    @timers.set_alarm(edit process, pid.slot, limit)
+  }
+
   search
 }
 
-fn Runtime.set_alarm(edit self, pid: Pid, limit: Duration) {
-  if @timers.heap.size >= @timers.sweep_at {
-    @timers.heap.retain(timer => timer.is_wanted(@processes), is_sooner)
-    @timers.sweep_at = max(2 * @timers.heap.size, least_sweep)
-  }
-
-  @timers.count_made += 1
-  serial = @timers.count_made
-  @timers.heap.push(Timer { deadline: @timers.now + limit, serial, pid }, is_sooner)
-  @processes[pid.slot].alarm = :set(serial)
-}
-
-// Returns the earliest timer that's still wanted, and drops those before it.
-fn Runtime.next_timer(edit self) -> Timer? {
-  loop {
-    timer = copy try @timers.heap.peek()
-    if timer.is_wanted(@processes) { return timer }
-    @timers.heap.pop(is_sooner)
+inline fn Timers.set_alarm(edit self, edit process: Process, slot: u32, limit: Duration) {
+  @alarms_set += 1
+  process.alarm = :set
+  process.alarm_serial = @alarms_set
+  process.deadline = @now + limit
+  if not process.is_unfiled {
+    process.is_unfiled = true
+    @unfiled.push(slot)
   }
 }
 
-fn Timer.is_wanted(self, processes: [Process]) -> Bool {
-  processes[@pid.slot].alarm == :set(@serial)
+fn Runtime.file_alarms(edit self) {
+  for slot in @timers.unfiled {
+    edit process = @processes[slot]
+    process.is_unfiled = false
+    if process.alarm == :set { @timers.deadlines.add(slot, process.deadline.micros()) }
+  }
+
+  @timers.unfiled.clear()
 }
 
-fn is_sooner(a: Timer, b: Timer) -> Bool {
-  a.deadline < b.deadline or (a.deadline == b.deadline and a.serial < b.serial)
+// The last group of slots may reach past the table's end.
+fn deadline_of(processes: [Process], slot: Int) -> Int {
+  process = processes.get(slot) else return no_deadline
+  if process.alarm == :set { process.deadline.micros() } else { no_deadline }
 }
