@@ -13,6 +13,8 @@ import ./values { Pid, Ref, Value }
 // A slot that reaches this generation is never used again, since starting over would revive pids.
 const last_generation: u32 = 0xffff_ffff
 
+const no_slot: u32 = 0xffff_ffff
+
 // How many steps a process may take in one turn.
 pub type Budget = Int where it >= 1
 
@@ -51,7 +53,11 @@ type Process {
   // other mail can't put off a timeout for ever.
   end_in_time: Size = 0,
   bookmarks: Box<Bookmarks>? = none,
-  watches: Box<Watches>? = none,
+  newest_listing: Listing = Listing {},
+  has_older_listings: Bool = false,
+
+  // The arrival number of each notice in the mailbox, by the pid that it's about.
+  notices: Box<Map<Pid, Int>>? = none,
 }
 
 pub type Runtime {
@@ -60,6 +66,7 @@ pub type Runtime {
   vacant_slots: List<u32> = [],
   ready: Deque<Pid> = Deque(),
   timers: Timers = Timers {},
+  watches: Watches = Watches {},
   refs_made: Int = 0,
 
   // How many processes are alive, counting inboxes.
@@ -156,23 +163,22 @@ fn Runtime.start(edit self, program: Program, take arguments: List<Value>) -> Pi
 fn Runtime.occupy_slot(edit self, state: State) -> Pid {
   slot = @vacant_slots.pop() else {
     @processes.push(Process {})
-    u32.of(@processes.size - 1) else panic("memory runs out before 2^32 processes")
+    @watches.watchers.push(:nobody)
+    (u32.of(@processes.size) else panic("memory runs out before 2^32 processes")) - 1
   }
 
   @processes[slot].state = state
   @process_count += 1
-  Pid { slot, generation: @processes[slot].generation }
+  @pid_in(slot)
 }
 
-// Returns what the slot held.
-fn Runtime.vacate_slot(edit self, pid: Pid) -> Process {
+fn Runtime.pid_in(self, slot: u32) -> Pid { Pid { slot, generation: @processes[slot].generation } }
+
+fn Runtime.vacate_slot(edit self, pid: Pid) {
   generation = pid.generation + 1
   if generation < last_generation { @vacant_slots.push(pid.slot) }
   @process_count -= 1
-  replace(edit @processes[pid.slot], Process {
-    generation,
-    is_unfiled: @processes[pid.slot].is_unfiled,
-  })
+  @processes[pid.slot] = Process { generation, is_unfiled: @processes[pid.slot].is_unfiled }
 }
 
 fn Runtime.deliver(edit self, to: Pid, take letter: Letter) {

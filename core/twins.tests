@@ -65,37 +65,51 @@ fn Twins.read(edit self, inbox: Pid, limit: Int) {
   }
 }
 
-fn Twins.act(edit self) {
+// What the host does, and how often.
+table Act      | weight: Size {
+  send         | 6
+  spawn        | 2
+  kill         | 1
+  watch        | 2
+  unwatch      | 1
+  advance      | 3
+  next_timeout | 1
+  make         | 1
+  read         | 2
+  run          | 5
+}
+
+fn Twins.act(edit self, kind: Act) {
   (pid, inbox) = (@dice.pid(), @dice.one_of(@inboxes))
-  match @dice.below(24) {
-    0..=5 => for _ in 0..@dice.one_of([1, 1, 2, 12]) { @send(pid, @dice.value()) }
-    6 | 7 => @spawn()
-    8 => if pid.slot > 0 {
+  match kind {
+    :send => for _ in 0..@dice.one_of([1, 1, 2, 12]) { @send(pid, @dice.value()) }
+    :spawn => @spawn()
+    :kill => if pid.slot > 0 {
       reason = @dice.value()
       @tuned.kill(pid, reason)
       @plain.kill(pid, reason)
     }
-    9 | 10 => {
+    :watch => {
       @tuned.watch(inbox, pid)
       @plain.watch(inbox, pid)
     }
-    11 => {
+    :unwatch => {
       @tuned.unwatch(inbox, pid)
       @plain.unwatch(inbox, pid)
     }
-    12..=14 => {
+    :advance => {
       elapsed = @dice.below(6) * 500us
       @tuned.advance(elapsed)
       @plain.advance(elapsed)
     }
-    15 => expect @tuned.next_timeout() == @plain.next_timeout()
-    16 => if @dice.below(4) == 0 {
+    :next_timeout => expect @tuned.next_timeout() == @plain.next_timeout()
+    :make => if @dice.below(4) == 0 {
       @open_inbox()
     } else {
       expect @tuned.new_ref() == @plain.new_ref()
     }
-    17 | 18 => @read(inbox, @dice.below(30))
-    else => for _ in 0..@dice.below(12) { expect @tuned.run_turn() == @plain.run_turn() }
+    :read => @read(inbox, @dice.below(30))
+    :run => for _ in 0..@dice.below(12) { expect @tuned.run_turn() == @plain.run_turn() }
   }
 
   expect @tuned.steps == @plain.steps and @tuned.process_count == @plain.process_count
@@ -110,7 +124,8 @@ fn compare(seed: Int) {
   for _ in 0..2 { twins.open_inbox() }
   for _ in 0..3 { twins.add_program() }
   for _ in 0..5 { twins.spawn() }
-  for _ in 0..150 { twins.act() }
+  acts = Act.all.flat_map(act => List.filled(act.weight, act))
+  for _ in 0..150 { twins.act(twins.dice.one_of(acts)) }
   for inbox in copy twins.inboxes { twins.read(inbox, 200) }
 }
 
@@ -119,4 +134,18 @@ test "the runtime does just what the plain one does" (seed: u32) { compare(seed)
 test "they agree on a fixed set of programs" {
   set_time_limit(120s)
   for seed in 0..500 { compare(seed) }
+}
+
+test "they agree on inboxes that all watch each other" (seed: u32) {
+  dice = Dice { rng: random.new(seed) }
+  var twins = Twins { dice, tuned: Runtime.new(), plain: plain.Runtime.new() }
+  for _ in 0..8 { twins.open_inbox() }
+  for _ in 0..8 {
+    for _ in 0..40 { twins.act(twins.dice.one_of([Act.watch, :watch, :unwatch])) }
+    twins.act(:kill)
+    twins.open_inbox()
+    twins.act(:read)
+  }
+
+  for inbox in copy twins.inboxes { twins.read(inbox, 200) }
 }

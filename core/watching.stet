@@ -1,13 +1,25 @@
 // Who watches whom, and what happens when a process dies.
+//
+// A watch lasts until its notice is received, so that watching again meanwhile adds no second one.
+// The two usual kinds need no hashing: a supervisor's, which is its child's only one, and a
+// caller's, which is the newest that it has.
 
 part of runtime
 
-// A watch lasts until its notice is received, so that watching again meanwhile adds no second one.
-// `notified` has the notice's arrival number in the watcher's mailbox.
-type Watch = alive | notified(Int)
+// A process that's watched by `one` other is alone in knowing it. That watcher may have died since,
+// and then counts as nobody. Each of `many` is alive, and knows its own position in the list.
+type Watchers = nobody | one(Pid) | many(Box<List<u32>>)
 
-// A process's watchers are exactly those whose watch on it is `:alive`.
-type Watches { watchers: Set<Pid> = Set(), watched: Map<Pid, Watch> = Map() }
+// A watcher's position among the `many` of the process in a slot.
+type Listing { target: u32 = no_slot, position: u32 = 0 }
+
+type Watches {
+  // There's one for each slot.
+  watchers: List<Watchers> = [],
+
+  // A process keeps its newest listing itself. The others are here, by watcher and then by target.
+  older: Map<u32, Map<u32, u32>> = Map(),
+}
 
 // Has an inbox watch a process, as `Builder.watch` has a process do.
 pub fn Runtime.watch(edit self, inbox: Pid, target: Pid) {
@@ -20,67 +32,129 @@ pub fn Runtime.unwatch(edit self, inbox: Pid, target: Pid) {
 }
 
 fn Runtime.add_watch(edit self, watcher: Pid, target: Pid) {
-  if @processes[watcher.slot].edit_watches().watched.has(target) { return }
-  if @is_alive(target) {
-    @processes[watcher.slot].edit_watches().watched[target] = :alive
-    @processes[target.slot].edit_watches().watchers.add(watcher)
+  if @processes[watcher.slot].notice_position(target) is not none { return }
+  if not @is_alive(target) {
+    return @notify(watcher, target, Letter.notice(target, Value.of_text("no_process")))
+  }
+
+  if @watches.watchers[target.slot] is :many(_) {
+    if not @is_listed(watcher.slot, target.slot) { @list(watcher.slot, target.slot) }
+  } else if @watches.watchers[target.slot] is :one(first) and @is_alive(first) {
+    if first == watcher { return }
+    @watches.watchers[target.slot] = :many(Box.of([]))
+    @list(first.slot, target.slot)
+    @list(watcher.slot, target.slot)
   } else {
-    @notify(watcher, target, Letter.notice(target, Value.of_text("no_process")))
+    @watches.watchers[target.slot] = :one(watcher)
   }
 }
 
 // This may remove a letter, so the watcher mustn't be in the middle of a receive.
 fn Runtime.remove_watch(edit self, watcher: Pid, target: Pid) {
-  edit watches = @processes[watcher.slot].watches else return
-  watch = watches.watched.swap_remove(target) else return
-  match watch {
-    :alive => @processes[target.slot].edit_watches().watchers.swap_remove(watcher)
-    :notified(arrival) => {
-      edit mailbox = @processes[watcher.slot].mailbox
-      _ = mailbox.remove(mailbox.position_of(arrival))
+  if @processes[watcher.slot].notice_position(target) is some(position) {
+    _ = @processes[watcher.slot].accept(position)
+  } else if @is_alive(target) {
+    if @watches.watchers[target.slot] is :one(only) and only == watcher {
+      @watches.watchers[target.slot] = :nobody
+    } else if @forget_listing(watcher.slot, target.slot) is some(position) {
+      @unlist(Listing { target: target.slot, position })
     }
   }
 }
 
 // Every send is delivered at once, so the notices come after all that the process has sent.
 fn Runtime.end(edit self, pid: Pid, take reason: Value) {
-  watches = @vacate_slot(pid).watches else return
-
-  // A process may have been watching itself.
-  for target, watch in watches.watched {
-    if watch == :alive and target != pid {
-      @processes[target.slot].edit_watches().watchers.swap_remove(pid)
-    }
+  newest = copy @processes[pid.slot].newest_listing
+  if newest.target != no_slot { @unlist(newest) }
+  if @processes[pid.slot].has_older_listings
+      and @watches.older.swap_remove(pid.slot) is some(older) {
+    for target, position in older { @unlist(Listing { target, position }) }
   }
 
-  notice = Letter.notice(pid, reason)
-  for watcher in watches.watchers {
-    if watcher != pid { @notify(watcher, pid, notice) }
+  @vacate_slot(pid)
+  match replace(edit @watches.watchers[pid.slot], :nobody) {
+    :nobody => {}
+    :one(watcher) => if @is_alive(watcher) { @notify(watcher, pid, Letter.notice(pid, reason)) }
+    :many(slots) => for slot in slots {
+      @forget_listing(slot, pid.slot)
+      @notify(@pid_in(slot), pid, Letter.notice(pid, reason))
+    }
   }
 }
 
+fn Runtime.is_listed(self, watcher: u32, target: u32) -> Bool {
+  process = @processes[watcher]
+  process.newest_listing.target == target
+    or (process.has_older_listings and @watches.older[watcher].has(target))
+}
+
+fn Runtime.list(edit self, watcher: u32, target: u32) {
+  edit process = @processes[watcher]
+  displaced = replace(edit process.newest_listing, @watches.append(watcher, target))
+  if displaced.target != no_slot {
+    @watches.older.get_or_insert(watcher, Map())[displaced.target] = displaced.position
+    process.has_older_listings = true
+  }
+}
+
+inline fn Watches.append(edit self, watcher: u32, target: u32) -> Listing {
+  edit slots = @many(target)
+  slots.push(watcher)
+  Listing { target, position: u32(slots.size - 1) }
+}
+
+// Takes a watcher out of its target's list, and moves the last one into the gap.
+inline fn Runtime.unlist(edit self, listing: Listing) {
+  edit slots = @watches.many(listing.target)
+  slots.swap_remove(listing.position)
+  moved = copy slots.get(listing.position) else return
+  if @processes[moved].newest_listing.target == listing.target {
+    @processes[moved].newest_listing.position = listing.position
+  } else {
+    @watches.older[moved][listing.target] = listing.position
+  }
+}
+
+// Removes the watcher's own record of a listing, and returns the position that it had.
+fn Runtime.forget_listing(edit self, watcher: u32, target: u32) -> ignorable u32? {
+  edit process = @processes[watcher]
+  if process.newest_listing.target == target {
+    return replace(edit process.newest_listing, Listing {}).position
+  }
+
+  if not process.has_older_listings { return none }
+  edit older = @watches.older[watcher]
+  position = older.swap_remove(target)
+  if older.is_empty() {
+    @watches.older.swap_remove(watcher)
+    process.has_older_listings = false
+  }
+
+  position
+}
+
+inline fn Watches.many(self, target: u32) -> edit List<u32> {
+  if edit @watchers[target] is :many(slots) { return slots.value }
+  panic("a listing's target has a list")
+}
+
 fn Runtime.notify(edit self, watcher: Pid, dead: Pid, take notice: Letter) {
-  arrival = @processes[watcher.slot].mailbox.next_arrival
-  @processes[watcher.slot].edit_watches().watched[dead] = :notified(arrival)
+  edit process = @processes[watcher.slot]
+  if process.notices is none { process.notices = Box.of(Map()) }
+  if edit process.notices is some(notices) { notices[dead] = process.mailbox.next_arrival }
   @deliver(watcher, notice)
 }
 
 fn Process.notice_position(self, dead: Pid) -> Size? {
-  watches = try @watches
-  :notified(arrival) = try watches.watched.get(dead) else return none
-  @mailbox.position_of(arrival)
+  @mailbox.position_of(try (try @notices).get(dead))
 }
 
 // Takes a letter out of the mailbox. If it's a notice, that ends its watch.
 fn Process.accept(edit self, position: Size) -> Letter {
   letter = @mailbox.remove(position)
-  if letter.kind == :notice { @edit_watches().watched.swap_remove(letter.death().0) }
-  letter
-}
+  if letter.kind == :notice and edit @notices is some(notices) {
+    notices.swap_remove(letter.death().0)
+  }
 
-// Most processes have nothing to do with watches, so theirs are made when first needed.
-fn Process.edit_watches(edit self) -> edit Watches {
-  if @watches is none { @watches = Box.of(Watches {}) }
-  edit watches = @watches else panic("it has just been set")
-  watches.value
+  letter
 }
