@@ -1,5 +1,6 @@
 // Builds a program, by one call for each statement.
 
+import ./allocation { allocate_registers }
 import ./bytecode {
   Address, Case, Code, Kind, Op, Operand, Pattern, Program, Register, Relation, Spawn,
 }
@@ -175,6 +176,13 @@ pub fn Builder.exit(edit self, reason: Expr) { @emit(:exit(@one_operand(reason))
 
 // Returns the program, or fails with the first mistake that was made in building it.
 pub fn Builder.finish(take self) -> Program fails BuildError {
+  var code = @assemble()
+  allocate_registers(edit code)
+  Program { code: Frozen.of(code) }
+}
+
+// Returns the instructions just as they were written.
+internal fn Builder.assemble(take self) -> Code fails BuildError {
   @exit(:text("normal"))
   if @first_mistake is some(mistake) { fail mistake }
 
@@ -190,7 +198,7 @@ pub fn Builder.finish(take self) -> Program fails BuildError {
     }
   }
 
-  Program { code: Frozen.of(take @code) }
+  take @code
 }
 
 fn resolve(edit target: Address, labels: [Address?]) {
@@ -304,14 +312,14 @@ fn Builder.hold(edit self, expr: Expr) -> Operand {
     else => {
       temporary = @spare_temporaries.pop() else @register()
       @compute(temporary, expr)
-      :temporary(temporary)
+      :spent(temporary)
     }
   }
 }
 
 fn Builder.release(edit self, operands: [Operand]) {
   for operand in operands {
-    if operand is :temporary(register) { @spare_temporaries.push(register) }
+    if operand is :spent(register) { @spare_temporaries.push(register) }
   }
 }
 

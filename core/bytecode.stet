@@ -6,9 +6,12 @@ import ./values { Value }
 // One of a process's variables. It belongs to the builder that made it.
 pub type Register { internal index: u32 }
 
-// A temporary is a register that the builder uses for part of an expression. It's read just once,
-// so its value can be moved out.
-internal type Operand = register(Register) | temporary(Register) | constant(u32)
+// An instruction that keeps the value of a `spent` register moves it out, and leaves 0.
+internal type Operand = register(Register) | spent(Register) | constant(u32)
+
+internal fn Operand.source(self) -> edit Register? {
+  if edit self is :register(register) | :spent(register) { register } else { none }
+}
 
 // A position in a program's instructions.
 internal type Address = u32
@@ -70,6 +73,43 @@ internal type Op =
   | unwatch(Operand)
   | kill(Operand, Operand)
   | exit(Operand)
+
+internal fn Op.result(self) -> edit Register? {
+  match edit self {
+    :add(to, _, _) | :subtract(to, _, _) | :multiply(to, _, _) => to
+    :divide(to, _, _) | :remainder(to, _, _) => to
+    :move(to, _) | :tuple(to, _) | :own_pid(to) | :new_ref(to) | :spawn(to, _) => to
+    :jump(_) | :jump_if(..) | :branch(..) | :send(..) | :receive(_) | :receive_within(..) => none
+    :watch(_) | :unwatch(_) | :kill(..) | :exit(_) => none
+  }
+}
+
+internal fn Op.cases(self) -> [Case] {
+  :branch(_, cases) | :receive(cases) | :receive_within(cases, _) = self else return []
+  cases
+}
+
+// Visits the operands, from the last that the instruction reads to the first.
+internal fn Op.edit_operands(edit self, visit: fn(edit Operand)) {
+  match edit self {
+    :add(_, a, b)
+        | :subtract(_, a, b)
+        | :multiply(_, a, b)
+        | :divide(_, a, b)
+        | :remainder(_, a, b)
+        | :jump_if(a, _, b, _)
+        | :send(a, b)
+        | :kill(a, b) => {
+      visit(edit b)
+      visit(edit a)
+    }
+    :move(_, a) | :branch(a, _) | :receive_within(_, a) | :watch(a) | :unwatch(a) | :exit(a) =>
+      visit(edit a)
+    :tuple(_, items) => for edit item in reverse items { visit(edit item) }
+    :spawn(_, spawn) => for edit argument in reverse spawn.arguments { visit(edit argument) }
+    :own_pid(_) | :new_ref(_) | :jump(_) | :receive(_) => {}
+  }
+}
 
 internal data Code {
   // The last of these is an exit, so a process can't run off the end.

@@ -35,7 +35,7 @@ internal inline fn Frame.store(edit self, register: Register, take value: Value)
 
 internal inline fn Frame.peek(self, code: Code, operand: Operand) -> read Value {
   match operand {
-    :register(register) | :temporary(register) => @registers[register.index]
+    :register(register) | :spent(register) => @registers[register.index]
     :constant(index) => code.constants[index]
   }
 }
@@ -44,7 +44,7 @@ internal inline fn Frame.peek(self, code: Code, operand: Operand) -> read Value 
 internal inline fn Frame.fetch(edit self, code: Code, operand: Operand) -> Value {
   match operand {
     :register(register) => @registers[register.index]
-    :temporary(register) => replace(edit @registers[register.index], :int(0))
+    :spent(register) => replace(edit @registers[register.index], :int(0))
     :constant(index) => code.constants[index]
   }
 }

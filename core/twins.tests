@@ -23,7 +23,7 @@ fn Twins.add_program(edit self) {
   seed = @dice.below(1 << 40)
   @programs.push(Programs {
     tuned: random_program(seed, @programs.last()?.tuned).finish(),
-    plain: random_program(seed, @programs.last()?.plain).finish(),
+    plain: Program { code: Frozen.of(random_program(seed, @programs.last()?.plain).assemble()) },
   })
 }
 

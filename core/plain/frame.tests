@@ -33,7 +33,7 @@ pub inline fn Frame.store(edit self, register: Register, take value: Value) {
 
 pub inline fn Frame.peek(self, code: Code, operand: Operand) -> read Value {
   match operand {
-    :register(register) | :temporary(register) => @registers[register.index]
+    :register(register) | :spent(register) => @registers[register.index]
     :constant(index) => code.constants[index]
   }
 }
@@ -42,7 +42,7 @@ pub inline fn Frame.peek(self, code: Code, operand: Operand) -> read Value {
 pub inline fn Frame.fetch(edit self, code: Code, operand: Operand) -> Value {
   match operand {
     :register(register) => @registers[register.index]
-    :temporary(register) => replace(edit @registers[register.index], :int(0))
+    :spent(register) => replace(edit @registers[register.index], :int(0))
     :constant(index) => code.constants[index]
   }
 }

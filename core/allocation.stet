@@ -1,0 +1,93 @@
+// Makes a program's processes smaller, and saves them copying, without changing what they do.
+//
+// - Registers that are never live together share a place.
+// - The last read of a value moves it.
+// - A pattern doesn't store what's never read.
+
+import ./bytecode { Code, Op, Pattern, Register }
+import ./liveness { RegisterSet, bit_of, edges, is_live, live_registers, tracked_count }
+
+internal fn allocate_registers(edit code: Code) {
+  live = live_registers(code.ops)
+  places = choose_places(code, live)
+  for at in 0..code.ops.size {
+    edit op = code.ops[at]
+    mark_last_reads(edit op, at, live)
+    rename(edit op, places, live)
+  }
+
+  for edit parameter in code.parameters { parameter = places[parameter.index] }
+  code.register_count = places.map(place => place.index + 1).max() else 0
+}
+
+// Returns each register's new name.
+fn choose_places(code: Code, live: [RegisterSet]) -> List<Register> {
+  var clashes = [u64(0); tracked_count], at_start = live[0]
+  for parameter in code.parameters { at_start |= bit_of(parameter) }
+  note_clashes(edit clashes, at_start)
+  for at, op in code.ops {
+    for edge in edges(op, at) { note_clashes(edit clashes, live[edge.to] | edge.written) }
+  }
+
+  var sharers = [u64(0); tracked_count]
+  List.filled_by(code.register_count, index => {
+    if index >= tracked_count { return Register { index: u32(index) } }
+    place = sharers.find_where(others => others & clashes[index] == 0)
+      else panic("there's a place for each register")
+    sharers[place] |= u64(1) << index
+    Register { index: u32(place) }
+  })
+}
+
+fn note_clashes(edit clashes: [RegisterSet], together: RegisterSet) {
+  var rest = together
+  while rest != 0 {
+    clashes[rest.trailing_zeros()] |= together
+    rest &= rest - 1
+  }
+}
+
+fn mark_last_reads(edit op: Op, at: Size, live: [RegisterSet]) {
+  var needed: RegisterSet = 0
+  for edge in edges(op, at) { needed |= live[edge.to] & ~edge.written }
+  for case in op.cases() {
+    for operand in case.pinned { needed |= operand.source().map(bit_of) else 0 }
+  }
+
+  // These always empty a temporary, even one that isn't tracked or that a stray register names.
+  keeps_values = op is :move(..) | :tuple(..) | :send(..) | :spawn(..) | :kill(..) | :exit(..)
+  op.edit_operands((edit operand) => {
+    register = operand.source() else return
+    if not is_live(register, needed) {
+      operand = :spent(register)
+    } else if not keeps_values {
+      operand = :register(register)
+    }
+
+    needed |= bit_of(register)
+  })
+}
+
+fn rename(edit op: Op, places: [Register], live: [RegisterSet]) {
+  if edit op.result() is some(result) { result = places[result.index] }
+  op.edit_operands((edit operand) => {
+    if edit operand.source() is some(register) { register = places[register.index] }
+  })
+
+  if edit op is :branch(_, cases) | :receive(cases) | :receive_within(cases, _) {
+    for edit case in cases {
+      rename_in_pattern(edit case.pattern, places, live[case.target])
+      for edit operand in case.pinned {
+        if edit operand.source() is some(register) { register = places[register.index] }
+      }
+    }
+  }
+}
+
+fn rename_in_pattern(edit pattern: Pattern, places: [Register], live_after: RegisterSet) {
+  if pattern is :bind(register) and not is_live(register, live_after) { pattern = :any }
+  if edit pattern is :bind(register) | :same(register) { register = places[register.index] }
+  if edit pattern is :tuple(parts) {
+    for edit part in parts { rename_in_pattern(edit part, places, live_after) }
+  }
+}
