@@ -1,30 +1,32 @@
 // Runs one turn of one process.
 
-part of runtime
+part of scheduler
 
 type TurnEnd = out_of_steps | waiting | exited(Value)
 
-fn Runtime.take_turn(edit self, pid: Pid) {
+// Returns how many steps it took.
+fn Scheduler.take_turn(edit self, pid: Pid, budget: Int) -> Int {
   program = copy @processes[pid.slot].program else panic("a ready process has a program")
 
   // The frame leaves the table for the turn, since the turn changes other parts of the table.
-  var frame = replace(edit @processes[pid.slot].frame, Frame {}), fuel = @budget
+  var frame = replace(edit @processes[pid.slot].frame, Frame {}), fuel = budget
   end = @interpret(pid, program, edit frame, edit fuel) catch crash {
     TurnEnd.exited(Value.of_text(crash.name))
   }
 
-  @steps += @budget - fuel
   @processes[pid.slot].frame = frame
   match take end {
     :out_of_steps => @ready.push_back(pid)
     :waiting => @processes[pid.slot].state = :waiting
     :exited(reason) => @end(pid, reason)
   }
+
+  budget - fuel
 }
 
 // `fuel` is the steps that are left in this turn. An instruction that uses it up before it's done
 // is run again in the next turn, and carries on where it stopped.
-inline fn Runtime.interpret(
+inline fn Scheduler.interpret(
   edit self,
   pid: Pid,
   program: Program,
@@ -87,7 +89,8 @@ inline fn Runtime.interpret(
       :kill(who, reason) => {
         victim = frame.pid(code, who)
         if victim == pid { return :exited(frame.fetch(code, reason)) }
-        @kill(victim, frame.fetch(code, reason))
+        why = frame.fetch(code, reason)
+        if @is_alive(victim) { @end(victim, why) }
       }
       :exit(reason) => return :exited(frame.fetch(code, reason))
     }

@@ -1,6 +1,6 @@
 // Searches a process's mailbox for the oldest letter that it wants.
 
-part of runtime
+part of scheduler
 
 // Searching this many letters again is cheaper than keeping bookmarks.
 const short_mailbox = 4

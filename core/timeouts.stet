@@ -1,6 +1,6 @@
 // Time limits on receives. The runtime reads no clock: time passes when the host says so.
 
-part of runtime
+part of scheduler
 
 // The state of the time limit on the receive that a process is in.
 type Alarm = off | set | rang
@@ -15,10 +15,7 @@ type Timers {
   unfiled: List<u32> = [],
 }
 
-// Lets time pass. Each process whose receive runs out of time becomes ready, earliest first.
-pub fn Runtime.advance(edit self, elapsed: Duration) {
-  require elapsed >= 0s
-
+internal fn Scheduler.advance(edit self, elapsed: Duration) {
   @timers.now += elapsed
   @file_alarms()
   now = @timers.now.micros()
@@ -43,8 +40,7 @@ pub fn Runtime.advance(edit self, elapsed: Duration) {
   }
 }
 
-// How long it is until a receive runs out of time, or none if none has a limit.
-pub fn Runtime.next_timeout(edit self) -> Duration? {
+internal fn Scheduler.next_timeout(edit self) -> Duration? {
   @file_alarms()
   loop {
     bound = @timers.deadlines.bound()
@@ -55,7 +51,7 @@ pub fn Runtime.next_timeout(edit self) -> Duration? {
   }
 }
 
-fn Runtime.receive_within(
+fn Scheduler.receive_within(
   edit self,
   pid: Pid,
   code: Code,
@@ -91,7 +87,7 @@ inline fn Timers.set_alarm(edit self, edit process: Process, slot: u32, limit: D
   }
 }
 
-fn Runtime.file_alarms(edit self) {
+fn Scheduler.file_alarms(edit self) {
   for slot in @timers.unfiled {
     edit process = @processes[slot]
     process.is_unfiled = false

@@ -4,7 +4,7 @@
 // The two usual kinds need no hashing: a supervisor's, which is its child's only one, and a
 // caller's, which is the newest that it has.
 
-part of runtime
+part of scheduler
 
 // A process that's watched by `one` other is alone in knowing it. That watcher may have died since,
 // and then counts as nobody. Each of `many` is alive, and knows its own position in the list.
@@ -21,17 +21,7 @@ type Watches {
   older: Map<u32, Map<u32, u32>> = Map(),
 }
 
-// Has an inbox watch a process, as `Builder.watch` has a process do.
-pub fn Runtime.watch(edit self, inbox: Pid, target: Pid) {
-  if @is_open(inbox) { @add_watch(inbox, target) }
-}
-
-// Ends an inbox's watch, as `Builder.unwatch` ends a process's.
-pub fn Runtime.unwatch(edit self, inbox: Pid, target: Pid) {
-  if @is_open(inbox) { @remove_watch(inbox, target) }
-}
-
-fn Runtime.add_watch(edit self, watcher: Pid, target: Pid) {
+internal fn Scheduler.add_watch(edit self, watcher: Pid, target: Pid) {
   if @processes[watcher.slot].notice_position(target) is not none { return }
   if not @is_alive(target) {
     return @notify(watcher, target, Letter.notice(target, Value.of_text("no_process")))
@@ -50,7 +40,7 @@ fn Runtime.add_watch(edit self, watcher: Pid, target: Pid) {
 }
 
 // This may remove a letter, so the watcher mustn't be in the middle of a receive.
-fn Runtime.remove_watch(edit self, watcher: Pid, target: Pid) {
+internal fn Scheduler.remove_watch(edit self, watcher: Pid, target: Pid) {
   if @processes[watcher.slot].notice_position(target) is some(position) {
     _ = @processes[watcher.slot].accept(position)
   } else if @is_alive(target) {
@@ -63,7 +53,7 @@ fn Runtime.remove_watch(edit self, watcher: Pid, target: Pid) {
 }
 
 // Every send is delivered at once, so the notices come after all that the process has sent.
-fn Runtime.end(edit self, pid: Pid, take reason: Value) {
+internal fn Scheduler.end(edit self, pid: Pid, take reason: Value) {
   newest = copy @processes[pid.slot].newest_listing
   if newest.target != no_slot { @unlist(newest) }
   if @processes[pid.slot].has_older_listings
@@ -82,13 +72,13 @@ fn Runtime.end(edit self, pid: Pid, take reason: Value) {
   }
 }
 
-fn Runtime.is_listed(self, watcher: u32, target: u32) -> Bool {
+fn Scheduler.is_listed(self, watcher: u32, target: u32) -> Bool {
   process = @processes[watcher]
   process.newest_listing.target == target
     or (process.has_older_listings and @watches.older[watcher].has(target))
 }
 
-fn Runtime.list(edit self, watcher: u32, target: u32) {
+fn Scheduler.list(edit self, watcher: u32, target: u32) {
   edit process = @processes[watcher]
   displaced = replace(edit process.newest_listing, @watches.append(watcher, target))
   if displaced.target != no_slot {
@@ -104,7 +94,7 @@ inline fn Watches.append(edit self, watcher: u32, target: u32) -> Listing {
 }
 
 // Takes a watcher out of its target's list, and moves the last one into the gap.
-inline fn Runtime.unlist(edit self, listing: Listing) {
+inline fn Scheduler.unlist(edit self, listing: Listing) {
   edit slots = @watches.many(listing.target)
   slots.swap_remove(listing.position)
   moved = copy slots.get(listing.position) else return
@@ -116,7 +106,7 @@ inline fn Runtime.unlist(edit self, listing: Listing) {
 }
 
 // Removes the watcher's own record of a listing, and returns the position that it had.
-fn Runtime.forget_listing(edit self, watcher: u32, target: u32) -> ignorable u32? {
+fn Scheduler.forget_listing(edit self, watcher: u32, target: u32) -> ignorable u32? {
   edit process = @processes[watcher]
   if process.newest_listing.target == target {
     return replace(edit process.newest_listing, Listing {}).position
@@ -138,7 +128,7 @@ inline fn Watches.many(self, target: u32) -> edit List<u32> {
   panic("a listing's target has a list")
 }
 
-fn Runtime.notify(edit self, watcher: Pid, dead: Pid, take notice: Letter) {
+fn Scheduler.notify(edit self, watcher: Pid, dead: Pid, take notice: Letter) {
   edit process = @processes[watcher.slot]
   if process.notices is none { process.notices = Box.of(Map()) }
   if edit process.notices is some(notices) { notices[dead] = process.mailbox.next_arrival }
