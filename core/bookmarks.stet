@@ -2,13 +2,15 @@
 //
 // A loop that leaves some mail unread would otherwise look at all of it again on every pass.
 
-import ./bytecode { Case, Code }
+import ./bytecode { Case }
 import ./comparison { is_quickly_equal }
-import ./frame { Frame }
-import ./values { Value }
+import ./matching { compare_words }
+import ./store { Store }
+import ./words { Word }
 
-// While its case pins these values, no letter with a lower arrival number matches that case.
-type Bookmark { pinned: List<Value> = [], arrival: Int = 0 }
+// While the registers that its case pins hold these values, no letter with a lower arrival number
+// matches that case.
+type Bookmark { pinned: List<Word> = [], arrival: Int = 0 }
 
 // They're indexed by the case's number.
 internal type Bookmarks { marks: List<Bookmark> }
@@ -16,31 +18,53 @@ internal type Bookmarks { marks: List<Bookmark> }
 internal fn Bookmarks.new() -> Bookmarks { Bookmarks { marks: [] } }
 
 // Returns an arrival number below which no letter matches the case.
-internal fn Bookmarks.get(self, code: Code, case: Case, frame: Frame) -> Int {
+internal inline fn Bookmarks.get(self, case: Case, registers: [Word], edit store: Store) -> Int {
   mark = @marks.get(case.number) else return 0
-  if mark.applies(code, case, frame) { mark.arrival } else { 0 }
+  for index, word in mark.pinned {
+    :register(register) = case.pinned[index] else continue
+    if not is_unchanged(word, registers[register.index], edit store) { return 0 }
+  }
+
+  mark.arrival
 }
 
-// Records that no letter with a lower arrival number matches the case, as the frame now is.
-internal fn Bookmarks.set(edit self, code: Code, case: Case, frame: Frame, arrival: Int) {
+// Records that no letter with a lower arrival number matches the case, as the registers now are.
+internal inline fn Bookmarks.set(
+  edit self,
+  case: Case,
+  registers: [Word],
+  edit store: Store,
+  arrival: Int,
+) {
   if case.number >= @marks.size { @marks.grow_to(case.number + 1, Bookmark {}) }
   edit mark = @marks[case.number]
-  if mark.applies(code, case, frame) {
-    mark.arrival = max(mark.arrival, arrival)
-  } else {
-    mark.pinned.clear()
-    for operand in case.pinned { mark.pinned.push(frame.peek(code, operand)) }
+  if mark.pinned.size < case.pinned.size { mark.pinned = List.filled(case.pinned.size, Word(0)) }
+  mark.arrival = max(mark.arrival, arrival)
+  for index, operand in case.pinned {
+    :register(register) = operand else continue
+    if is_unchanged(mark.pinned[index], registers[register.index], edit store) { continue }
+    store.assign(edit mark.pinned[index], store.duplicate(registers[register.index]))
     mark.arrival = arrival
   }
 }
 
-// A register whose value is too large to compare quickly counts as changed.
-fn Bookmark.applies(self, code: Code, case: Case, frame: Frame) -> Bool {
-  if @pinned.size != case.pinned.size { return false }
-  for index, operand in case.pinned {
-    if operand is :constant(_) { continue }
-    if not is_quickly_equal(@pinned[index], frame.peek(code, operand)) { return false }
+internal fn Bookmarks.clear(edit self, edit store: Store) {
+  for mark in @marks.take() {
+    for word in mark.pinned { store.release(word) }
+  }
+}
+
+// A value that's too large to compare quickly counts as changed.
+inline fn is_unchanged(before: Word, now: Word, edit store: Store) -> Bool {
+  if now.is_owner() { is_owner_unchanged(before, now, edit store) } else { before == now }
+}
+
+fn is_owner_unchanged(before: Word, now: Word, edit store: Store) -> Bool {
+  at_a_glance = compare_words(before, now, store)
+  if at_a_glance != :unsure { return at_a_glance == :same }
+  if before.is_block() and now.is_block() and store.items(before) == store.items(now) {
+    return true
   }
 
-  true
+  is_quickly_equal(store.value_of(before), store.value_of(now))
 }

@@ -3,18 +3,18 @@
 // The letters are in one list, oldest first. Taking one leaves a hole, and the holes are closed up
 // once they outnumber the letters. So a position stays good until the next `remove`.
 
-import ./letters { Letter }
+import ./words { Word }
 
 // A mailbox with more slots than this gives memory back as it empties.
 const kept_slots = 256
 
 // A hole has a later position to try, and there are only holes between the two.
-type Content = letter(Letter) | hole(Size)
+type Content = letter(Word) | hole(Size)
 
 type Slot {
   content: Content,
 
-  // Letters are numbered as they arrive. Unlike its position, a letter's number never changes.
+  // Words are numbered as they arrive. Unlike its position, a letter's number never changes.
   arrival: Int,
 
   // No letter up to and including this one holds a newer ref.
@@ -31,13 +31,9 @@ internal type Mailbox {
     if slot.content is :hole(next) { at < next <= @slots.size and only_holes(@slots, at, next) }
   }
 
-  // These two let a binary search say where a ref can first appear.
+  // This lets a binary search say where a ref can first appear.
   claim every later in 0..@slots.size {
     every at in 0..later { @slots[at].newest_ref <= @slots[later].newest_ref }
-  }
-
-  claim every slot in @slots {
-    if slot.content is :letter(letter) { letter.value.newest_ref() <= slot.newest_ref }
   }
 
 internal fn Mailbox.new() -> Mailbox { Mailbox { slots: [], size: 0, next_arrival: 0 } }
@@ -45,10 +41,10 @@ internal fn Mailbox.new() -> Mailbox { Mailbox { slots: [], size: 0, next_arriva
 // The position that the next letter will get.
 internal fn Mailbox.end(self) -> Size { @slots.size }
 
-internal fn Mailbox.push(edit self, take letter: Letter) {
+internal fn Mailbox.push(edit self, letter: Word, own_newest_ref: Int) {
   claim letters(@slots) == letters(old @slots) + [letter]
 
-  newest_ref = max(@newest_ref(), letter.value.newest_ref())
+  newest_ref = max(@newest_ref(), own_newest_ref)
   @slots.push(Slot { content: :letter(letter), arrival: @next_arrival, newest_ref })
   @size += 1
   @next_arrival += 1
@@ -67,9 +63,7 @@ internal fn Mailbox.arrival_at(self, position: Size) -> Int {
 // Returns a position before which no letter holds this ref, or a newer one.
 internal fn Mailbox.earliest_with_ref(self, serial: Int) -> Size {
   claim result <= @slots.size
-  claim every slot in @slots[..result] {
-    if slot.content is :letter(letter) { letter.value.newest_ref() < serial }
-  }
+  claim every slot in @slots[..result] { slot.newest_ref < serial }
 
   @boundary(slot => slot.newest_ref < serial)
 }
@@ -110,12 +104,12 @@ internal fn Mailbox.seek(edit self, from: Size) -> Size {
   found
 }
 
-internal fn Mailbox.letter(self, position: Size) -> read Letter {
+internal fn Mailbox.letter(self, position: Size) -> Word {
   :letter(letter) = @slots[position].content else panic("a position comes from seek")
   letter
 }
 
-internal fn Mailbox.remove(edit self, position: Size) -> Letter {
+internal fn Mailbox.remove(edit self, position: Size) -> Word {
   claim (old @slots)[position].letter() == some(result)
   claim letters(@slots) == letters((old @slots)[..position]) + letters((old @slots)[position + 1..])
 
@@ -138,11 +132,11 @@ fn Mailbox.close_holes(edit self) {
 
 // The claims above are written in terms of these, which are never compiled.
 
-spec fn Slot.letter(self) -> Letter? {
+spec fn Slot.letter(self) -> Word? {
   if @content is :letter(letter) { letter } else { none }
 }
 
-spec fn letters(slots: [Slot]) -> [Letter] { slots.filter_map(slot => slot.letter()) }
+spec fn letters(slots: [Slot]) -> [Word] { slots.filter_map(slot => slot.letter()) }
 
 spec fn only_holes(slots: [Slot], from: Int, to: Int) -> Bool {
   every at in from..to { 0 <= at < slots.size and slots[at].content is :hole(_) }

@@ -1,4 +1,4 @@
-fn numbered(number: Int) -> Letter { Letter.message(:int(number)) }
+fn numbered(number: Int) -> Word { Word(2 * number) }
 
 // The positions of the letters, oldest first.
 fn positions(edit mailbox: Mailbox) -> List<Size> {
@@ -15,14 +15,14 @@ type Burst = u8 where it < 12
 type Step = push(Burst) | remove(u8) | seek(u8)
 
 test "a mailbox behaves like a plain list" (steps: List<Step>) {
-  var mailbox = Mailbox.new(), model = List<Letter>(), sent = 0
+  var mailbox = Mailbox.new(), model = List<Word>(), sent = 0
   for step in steps {
     // Seeking shortens the links between holes, so the test looks at a copy.
     var probe = copy mailbox
     before = positions(edit probe)
     match step {
       :push(count) => for _ in 0..count {
-        mailbox.push(numbered(sent))
+        mailbox.push(numbered(sent), 0)
         model.push(numbered(sent))
         sent += 1
       }
@@ -38,9 +38,7 @@ test "a mailbox behaves like a plain list" (steps: List<Step>) {
 
     probe = copy mailbox
     expect positions(edit probe).map(at => copy mailbox.letter(at)) == model
-    expect model.all(letter => {
-      letter.value is :int(arrival) and mailbox.letter(mailbox.position_of(arrival)) == letter
-    })
+    expect model.all(letter => { mailbox.letter(mailbox.position_of(letter.int())) == letter })
 
     expect mailbox.size == model.size and mailbox.end() <= 2 * model.size
   }
@@ -48,7 +46,7 @@ test "a mailbox behaves like a plain list" (steps: List<Step>) {
 
 test "a run of holes is crossed in one step the second time" {
   var mailbox = Mailbox.new()
-  for number in 0..100 { mailbox.push(numbered(number)) }
+  for number in 0..100 { mailbox.push(numbered(number), 0) }
   for position in 1..40 { _ = mailbox.remove(position) }
   expect mailbox.seek(1) == 40
   expect mailbox.slots[1..40].all(slot => slot.content == :hole(40))

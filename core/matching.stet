@@ -1,68 +1,57 @@
-// Matches values against patterns.
+// Matches words against patterns. A tuple may be a block of words or a boxed Value, so each job
+// here has a function for words, which hands over to one for Values.
 
-part of frame
+import ./bytecode { Pattern }
+import ./comparison { Comparison, Verdict, glance, verdict }
+import ./store { Store }
+import ./values { Value }
+import ./words { Word }
 
-// Which case a letter matched, by its index.
-internal type Choice = case(Size) | no_match | out_of_steps
-
-// Finds the first case that a letter matches. It sets no register. After `:out_of_steps`, it has to
-// be called again with the same arguments.
-internal inline fn Frame.choose(
-  edit self,
-  cases: [Case],
-  letter: Letter,
-  edit fuel: Int,
-) -> Choice {
-  for index in (@paused?.case else 0)..cases.size {
-    case = cases[index]
-    if case.kind != letter.kind { continue }
-    match glance_at_pattern(case.pattern, letter.value, @registers) {
-      :same => return :case(index)
-      :different => {}
-      :unsure => {
-        if @paused is none { @start_comparing(case.pattern, letter.value, index) }
-        is_match = @resume(edit fuel) else return :out_of_steps
-        if is_match { return :case(index) }
-      }
-    }
+// Says what can be told in one step. Its work is bounded by the pattern's size, however large the
+// value is.
+internal fn glance_at_word(
+  pattern: Pattern,
+  word: Word,
+  registers: [Word],
+  store: Store,
+) -> Verdict {
+  if word.is_box() {
+    return glance_at_value(pattern, store.boxed(word), registers, store)
   }
 
-  :no_match
-}
-
-// Stores the parts of a value in the registers of the case that it matched, and jumps to that case.
-internal fn Frame.enter(edit self, case: Case, value: Value) {
-  @bind(case.pattern, value)
-  @next = case.target
-}
-
-fn Frame.bind(edit self, pattern: Pattern, value: Value) {
-  if pattern is :bind(register) { @store(register, value) }
-  if pattern is :tuple(parts) {
-    for index, part in parts {
-      if part is :bind(_) | :tuple(_) { @bind(part, value.items()[index]) }
-    }
-  }
-}
-
-// Its work is bounded by the pattern's size, however large the value is.
-inline fn glance_at_pattern(pattern: Pattern, value: Value, registers: [Value]) -> Verdict {
   match pattern {
     :any | :bind(_) => :same
-    :same(register) => glance(registers[register.index], value)
+    :same(register) => compare_words(registers[register.index], word, store)
+    :int(number) => verdict(Word.of_int(number) == word)
+    :text(text) => verdict(Word.of_text(text) == word)
+    :value(expected) => compare(word, expected, store)
+    :tuple(parts) => {
+      if not word.is_block() or word.size() != parts.size { return :different }
+      items = store.items(word)
+      all_of(parts.size, index => glance_at_word(parts[index], items[index], registers, store))
+    }
+  }
+}
+
+fn glance_at_value(pattern: Pattern, value: Value, registers: [Word], store: Store) -> Verdict {
+  match pattern {
+    :any | :bind(_) => :same
+    :same(register) => compare(registers[register.index], value, store)
     :int(number) => verdict(value is :int(found) and found == number)
     :text(text) => verdict(value is :text(found) and found.value == text)
     :value(expected) => glance(expected, value)
-    :tuple(parts) => glance_at_parts(parts, value, registers)
+    :tuple(parts) => {
+      items = value.items()
+      if value is not :tuple(_) or items.size != parts.size { return :different }
+      all_of(parts.size, index => glance_at_value(parts[index], items[index], registers, store))
+    }
   }
 }
 
-fn glance_at_parts(parts: [Pattern], value: Value, registers: [Value]) -> Verdict {
-  items = value.items()
-  if value is not :tuple(_) or items.size != parts.size { return :different }
+inline fn all_of(count: Size, glance_at: fn(Int) -> Verdict) -> Verdict {
   var overall = Verdict.same
-  for index, part in parts {
-    match glance_at_pattern(part, items[index], registers) {
+  for index in 0..count {
+    match glance_at(index) {
       :same => {}
       :different => return :different
       :unsure => overall = :unsure
@@ -72,20 +61,73 @@ fn glance_at_parts(parts: [Pattern], value: Value, registers: [Value]) -> Verdic
   overall
 }
 
-fn Frame.start_comparing(edit self, pattern: Pattern, value: Value, case: Size) {
-  var comparison = Comparison.new()
-  add_unsure_parts(edit comparison, pattern, value, @registers)
-  @paused = Box.of(Paused { comparison, case })
+// These two give the verdict that `glance` would.
+internal inline fn compare_words(left: Word, right: Word, store: Store) -> Verdict {
+  if not right.is_owner() { return verdict(left == right) }
+  if right.is_box() { return compare(left, store.boxed(right), store) }
+  if left.is_box() { return compare(right, store.boxed(left), store) }
+  if left.is_block() and left.size() == right.size() { :unsure } else { :different }
 }
 
-// The value has the pattern's shape.
-fn add_unsure_parts(edit to: Comparison, pattern: Pattern, value: Value, registers: [Value]) {
+fn compare(word: Word, value: Value, store: Store) -> Verdict {
+  if word.is_box() { return glance(store.boxed(word), value) }
+  if not word.is_block() { return verdict(Word.of_value(value) == word) }
+  if word.size() == value.items().size { :unsure } else { :different }
+}
+
+// Returns the work that's left after a glance was unsure.
+internal fn unsure_parts(
+  pattern: Pattern,
+  word: Word,
+  registers: [Word],
+  edit store: Store,
+) -> Comparison {
+  var comparison = Comparison.new()
+  add_unsure_parts(edit comparison, pattern, store.value_of(word), registers, edit store)
+  comparison
+}
+
+fn add_unsure_parts(
+  edit to: Comparison,
+  pattern: Pattern,
+  value: Value,
+  registers: [Word],
+  edit store: Store,
+) {
   match pattern {
     :any | :bind(_) | :int(_) | :text(_) => {}
-    :same(register) => to.add_if_unsure(registers[register.index], value)
+    :same(register) => to.add_if_unsure(store.value_of(registers[register.index]), value)
     :value(expected) => to.add_if_unsure(expected, value)
     :tuple(parts) => for index, part in parts {
-      add_unsure_parts(edit to, part, value.items()[index], registers)
+      add_unsure_parts(edit to, part, value.items()[index], registers, edit store)
+    }
+  }
+}
+
+// Uses up a word that matched the pattern, and stores its parts in the registers.
+internal fn bind_word(pattern: Pattern, word: Word, edit registers: [Word], edit store: Store) {
+  if pattern is :bind(register) { return store.assign(edit registers[register.index], word) }
+  :tuple(parts) = pattern else return store.release(word)
+  if word.is_box() {
+    return bind_value(pattern, store.into_value(word), edit registers, edit store)
+  }
+
+  for index, part in parts {
+    bind_word(part, store.items(word)[index], edit registers, edit store)
+  }
+
+  store.free_block(word)
+}
+
+fn bind_value(pattern: Pattern, value: Value, edit registers: [Word], edit store: Store) {
+  if pattern is :bind(register) {
+    store.assign(edit registers[register.index], store.item_of(value))
+  }
+
+  :tuple(parts) = pattern else return
+  for index, part in parts {
+    if part is :bind(_) | :tuple(_) {
+      bind_value(part, value.items()[index], edit registers, edit store)
     }
   }
 }

@@ -7,7 +7,8 @@ import ./builder { Builder, Clause, Expr, Label }
 import ./bytecode { Pattern, Program, Register, Relation }
 import ./values { Pid, Ref, Value }
 
-pub data Dice { rng: Rng }
+// Narrow dice make very few different values, so that patterns often match.
+pub data Dice { rng: Rng, is_narrow: Bool = false }
 
 pub fn Dice.below(edit self, limit: Int) -> Int { @rng.below(limit) }
 
@@ -15,12 +16,14 @@ pub fn Dice.one_of<T: Copy + Owned>(edit self, choices: [T]) -> T { choices[@bel
 
 // It's small, or else near a size at which integers might be handled differently.
 pub fn Dice.int(edit self) -> Int {
+  if @is_narrow { return @below(2) }
   if @below(12) > 0 { return @below(8) - 2 }
   edge = @one_of([1000, 1 << 30, 1 << 31, 1 << 32, 1 << 61, 1 << 62, Int.max_value() - 1])
   if @below(2) == 0 { edge + (@below(3) - 1) } else { -edge - @below(3) }
 }
 
 fn Dice.text(edit self) -> Text {
+  if @is_narrow { return "shutdown" }
   texts: List<Text> = ["a", "a", "", "a\0", "normal", "seven é", "7 bytes", "shutdown"]
   if @below(12) == 0 { "x".repeat(600) + @one_of(texts) } else { @one_of(texts) }
 }
@@ -43,7 +46,7 @@ pub fn Dice.value(edit self, depth: Int = 2) -> Value {
 }
 
 fn Dice.tuple_size(edit self) -> Int {
-  if @below(4) > 0 { 2 } else { @one_of([0, 1, 3, 3, 8, 9]) }
+  if @is_narrow or @below(4) > 0 { 2 } else { @one_of([0, 1, 3, 3, 8, 9]) }
 }
 
 type Author {
@@ -70,10 +73,13 @@ pub fn random_program(seed: Int, take child: Program?) -> Builder {
   code.set(pids[1], :own_pid)
   labels = List.filled_by(2 + dice.below(12), _ => code.label())
   var author = Author { dice, code, child, ints, pids, others, labels }
-  favorite = author.dice.below(20)
+
+  // Some bugs only show if a few kinds of statement are repeated.
+  kinds = List.filled_by(author.dice.one_of([3, 5, 20]), _ => author.dice.below(20))
   for label in labels {
     author.code.place(label)
-    author.statement(if author.dice.below(3) == 0 { favorite } else { author.dice.below(20) })
+    author.statement(author.dice.one_of(kinds))
+    if author.dice.below(5) == 0 { author.report() }
   }
 
   if author.dice.below(5) > 0 { author.code.jump(labels[0]) }

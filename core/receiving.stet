@@ -5,28 +5,29 @@ part of scheduler
 // Searching this many letters again is cheaper than keeping bookmarks.
 const short_mailbox = 4
 
-// A search finishes when it takes a letter or runs out of time.
-type Search = finished | nothing_yet | out_of_steps
-
 // Each letter that's looked at costs a step, and the caller has paid for the first. If the search
 // doesn't finish, the next call carries on from the same place.
-fn Process.receive(
+fn Scheduler.receive(
   edit self,
+  slot: u32,
+  edit frame: [Word],
   code: Code,
+  here: Address,
   cases: [Case],
-  edit frame: Frame,
+  limit: Duration?,
   edit fuel: Int,
-) -> Search {
-  end = if @alarm == :rang { @end_in_time } else { @mailbox.end() }
-  var at = @mailbox.seek(@first_candidate(code, cases, frame))
+) -> Next {
+  if @processes[slot].alarm == :off and limit is some(time) and time <= 0s { @ring(slot) }
+  has_rung = @processes[slot].alarm == :rang
+  end = if has_rung { @processes[slot].end_in_time } else { @processes[slot].mailbox.end() }
+  var at = @processes[slot].mailbox.seek(@first_candidate(slot, frame, code, cases))
   while at < end {
-    match frame.choose(cases, @mailbox.letter(at), edit fuel) {
+    match @choose(slot, frame, cases, @processes[slot].mailbox.letter(at), edit fuel) {
       :case(index) => {
-        @finish_search(code, cases, frame, at)
-        frame.enter(cases[index], @accept(at).value)
-        return :finished
+        @finish_search(slot, frame, cases, at)
+        return :go_to(@enter(edit frame, cases[index], @accept(slot, at)))
       }
-      :no_match => at = @mailbox.seek(at + 1)
+      :no_match => at = @processes[slot].mailbox.seek(at + 1)
       :out_of_steps => break
     }
 
@@ -34,54 +35,63 @@ fn Process.receive(
     if at < end { fuel -= 1 }
   }
 
-  if at >= end and @alarm == :rang {
-    @finish_search(code, cases, frame, at)
-    return :finished
+  if at >= end and has_rung {
+    @finish_search(slot, frame, cases, at)
+    return :go_to(here + 1)
   }
 
-  @searched_to = at
-  if at < end { :out_of_steps } else { :nothing_yet }
+  // No time passes during a turn, so a receive that ends in its first needs no alarm.
+  edit process = @processes[slot]
+  if process.alarm == :off and limit is some(time) { @timers.set_alarm(edit process, slot, time) }
+  process.searched_to = at
+  if at < end { :go_to(here) } else { :wait }
 }
 
 // Nothing before `at` matched any of the cases.
-fn Process.finish_search(edit self, code: Code, cases: [Case], frame: Frame, at: Size) {
-  @searched_to = none
-  @alarm = :off
-  if @mailbox.size <= short_mailbox or @mailbox.seek(0) == at { return }
-  if @bookmarks is none { @bookmarks = Box.of(Bookmarks.new()) }
-  if edit @bookmarks is some(bookmarks) {
-    for case in cases { bookmarks.set(code, case, frame, @mailbox.arrival_at(at)) }
+fn Scheduler.finish_search(edit self, slot: u32, frame: [Word], cases: [Case], at: Size) {
+  edit process = @processes[slot]
+  process.searched_to = 0
+  process.alarm = :off
+  if process.mailbox.size <= short_mailbox or process.mailbox.seek(0) == at { return }
+  for case in cases {
+    process.bookmarks.set(case, frame, edit @store, process.mailbox.arrival_at(at))
   }
 }
 
 // Returns a position before which no letter matches, without looking at any letter.
-fn Process.first_candidate(self, code: Code, cases: [Case], frame: Frame) -> Size {
-  searched_to = @searched_to else 0
-  var first = @mailbox.end()
+fn Scheduler.first_candidate(
+  edit self,
+  slot: u32,
+  frame: [Word],
+  code: Code,
+  cases: [Case],
+) -> Size {
+  searched_to = @processes[slot].searched_to
+  var first = @processes[slot].mailbox.end()
   for case in cases {
     if first <= searched_to { break }
-    first = min(first, @earliest_match(code, case, frame))
+    first = min(first, @earliest_match(slot, frame, code, case))
   }
 
   max(first, searched_to)
 }
 
-fn Process.earliest_match(self, code: Code, case: Case, frame: Frame) -> Size {
-  // The watch on a process says where its notice is.
+fn Scheduler.earliest_match(edit self, slot: u32, frame: [Word], code: Code, case: Case) -> Size {
+  process = @processes[slot]
   if case.kind == :notice and case.pattern is :tuple([:same(_) | :value(_), _]) {
-    :pid(dead) = frame.peek(code, case.pinned[0]) else return @mailbox.end()
-    return @notice_position(dead) else @mailbox.end()
+    dead = @pid_if_any(frame, code, case.pinned[0]) else return process.mailbox.end()
+    return process.notice_position(dead) else process.mailbox.end()
   }
 
   var newest_ref = 0
   for operand in case.pinned {
-    newest_ref = max(newest_ref, frame.peek(code, operand).newest_ref())
+    newest_ref = max(newest_ref, match operand {
+      :register(register) | :spent(register) => @store.newest_ref(frame[register.index])
+      :constant(index) => code.constants[index].newest_ref()
+    })
   }
 
-  by_ref = if newest_ref == 0 { 0 } else { @mailbox.earliest_with_ref(newest_ref) }
-  if by_ref < @mailbox.end() and @bookmarks is some(bookmarks) {
-    return max(by_ref, @mailbox.position_of(bookmarks.get(code, case, frame)))
-  }
-
-  by_ref
+  by_ref = if newest_ref == 0 { 0 } else { process.mailbox.earliest_with_ref(newest_ref) }
+  if by_ref == process.mailbox.end() { return by_ref }
+  max(by_ref, process.mailbox.position_of(process.bookmarks.get(case, frame, edit @store)))
 }

@@ -1,6 +1,7 @@
 // The host's calls.
 
 import ./bytecode { Program }
+import ./frames { Frames }
 import ./scheduler { Scheduler }
 import ./values { Pid, Ref, Value }
 
@@ -20,7 +21,10 @@ pub WrongArgumentCount is Shown {
 
 pub type Runtime {
   budget: Budget,
-  scheduler: Scheduler = Scheduler.new(),
+  internal readonly scheduler: Scheduler = Scheduler.new(),
+
+  // These are kept apart, so that a turn can hold its registers while it changes the scheduler.
+  frames: Frames = Frames.new(),
 
   // How many processes are alive, counting inboxes.
   pub readonly process_count: Size = 0,
@@ -37,7 +41,7 @@ pub fn Runtime.spawn(edit self, program: Program, take arguments: List<Value> = 
   expected = program.code.parameters.size
   if arguments.size != expected { fail WrongArgumentCount { expected, given: arguments.size } }
   @process_count += 1
-  @scheduler.start(program, arguments)
+  @scheduler.spawn(edit @frames, program, arguments)
 }
 
 // Makes a process that has no program, and whose mail the host reads. The calls that take an inbox
@@ -72,7 +76,7 @@ pub fn Runtime.unwatch(edit self, inbox: Pid, target: Pid) {
 pub fn Runtime.kill(edit self, pid: Pid, take reason: Value) {
   if not @is_alive(pid) { return }
   @process_count -= 1
-  @scheduler.end(pid, reason)
+  @scheduler.kill(edit @frames, pid, reason)
 }
 
 pub fn Runtime.is_alive(self, pid: Pid) -> Bool { @scheduler.is_alive(pid) }
@@ -100,7 +104,7 @@ pub fn Runtime.next_timeout(edit self) -> Duration? { @scheduler.next_timeout() 
 
 // Returns how many steps were taken. Every turn takes at least one.
 fn Runtime.run_turns(edit self, is_just_one: Bool) -> Int {
-  steps = @scheduler.run(@budget, is_just_one)
+  steps = @scheduler.run(edit @frames, @budget, is_just_one)
   @steps += steps
   @process_count = @scheduler.process_count
   steps

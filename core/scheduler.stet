@@ -1,15 +1,19 @@
 // The table of processes, and the queue of those that are ready.
 
-part interpreter, receiving, timeouts, watching
+part choosing, interpreter, receiving, timeouts, watching
 
+import hint
 import ./bookmarks { Bookmarks }
-import ./bytecode { Case, Code, Program }
+import ./bytecode { Address, Case, Code, Operand, Program, Register, Relation }
+import ./comparison { Comparison }
 import ./deadlines { Deadlines, no_deadline }
-import ./frame { Crash, Frame, quotient, remainder }
-import ./letters { Letter }
+import ./frames { Frames }
 import ./mailbox { Mailbox }
+import ./matching { bind_word, compare_words, glance_at_word, unsure_parts }
 import ./runtime { Mail }
+import ./store { Store, max_block_size }
 import ./values { Pid, Ref, Value }
+import ./words { Word }
 
 // A slot that reaches this generation is never used again, since starting over would revive pids.
 const last_generation: u32 = 0xffff_ffff
@@ -24,11 +28,12 @@ type Process {
   generation: u32 = 0,
   state: State = :vacant,
   program: Program? = none,
-  frame: Frame = Frame {},
+  next: Address = 0,
+  frame: Size = 0,
   mailbox: Mailbox = Mailbox.new(),
 
   // During a receive, the position in the mailbox before which nothing matches.
-  searched_to: Size? = none,
+  searched_to: Size = 0,
 
   // Of two alarms with the same deadline, the one with the lower serial number rings first.
   alarm: Alarm = :off,
@@ -39,7 +44,7 @@ type Process {
   // Where the mailbox ended when the alarm rang. The search goes no further, so that a flood of
   // other mail can't put off a timeout for ever.
   end_in_time: Size = 0,
-  bookmarks: Box<Bookmarks>? = none,
+  bookmarks: Bookmarks = Bookmarks.new(),
   newest_listing: Listing = Listing {},
   has_older_listings: Bool = false,
 
@@ -51,6 +56,10 @@ internal type Scheduler {
   processes: List<Process> = [],
   vacant_slots: List<u32> = [],
   ready: Deque<Pid> = Deque(),
+  store: Store = Store.new(),
+
+  // The comparisons that are waiting for another turn, by slot.
+  paused: Map<u32, Paused> = Map(),
   timers: Timers = Timers {},
   watches: Watches = Watches {},
   refs_made: Int = 0,
@@ -66,18 +75,39 @@ internal fn Scheduler.new_ref(edit self) -> Ref {
   Ref { serial: @refs_made }
 }
 
-internal fn Scheduler.send(edit self, to: Pid, take message: Value) {
-  @deliver(to, Letter.message(message))
+internal fn Scheduler.spawn(
+  edit self,
+  edit frames: Frames,
+  program: Program,
+  arguments: [Value],
+) -> Pid {
+  pid = @start(edit frames, program)
+  for index, parameter in program.code.parameters {
+    frames.words[@processes[pid.slot].frame + parameter.index] = @store.word_of(arguments[index])
+  }
+
+  pid
+}
+
+internal fn Scheduler.kill(edit self, edit frames: Frames, pid: Pid, reason: Value) {
+  @end(edit frames, pid, @store.word_of(reason))
+}
+
+internal fn Scheduler.send(edit self, to: Pid, message: Value) {
+  @deliver(to, @store.word_of(message))
 }
 
 internal fn Scheduler.read(edit self, inbox: u32) -> Mail? {
-  edit process = @processes[inbox]
-  if process.mailbox.size == 0 { return none }
-  letter = process.accept(process.mailbox.seek(0))
-  if letter.kind == :message { return :message(letter.value) }
-  (dead, reason) = letter.death()
+  if @processes[inbox].mailbox.size == 0 { return none }
+  letter = @accept(inbox, @processes[inbox].mailbox.seek(0))
+  value = @store.into_value(letter)
+  if not letter.is_notice() { return :message(value) }
+  [:pid(dead), reason] = value.items() else panic("a notice has a pid and a reason")
   :notice(dead, reason)
 }
+
+// Whether any value is still held. Once every process has ended, that would be a leak.
+internal fn Scheduler.holds_values(self) -> Bool { not @store.is_empty() or not @paused.is_empty() }
 
 internal inline fn Scheduler.is_alive(self, pid: Pid) -> Bool {
   process = @processes.get(pid.slot) else return false
@@ -87,12 +117,12 @@ internal inline fn Scheduler.is_alive(self, pid: Pid) -> Bool {
 internal fn Scheduler.mail_count(self, pid: Pid) -> Size { @processes[pid.slot].mailbox.size }
 
 // Gives turns to the processes that are ready, and returns how many steps they took.
-internal fn Scheduler.run(edit self, budget: Int, is_just_one: Bool) -> Int {
+internal fn Scheduler.run(edit self, edit frames: Frames, budget: Int, is_just_one: Bool) -> Int {
   var steps = 0
   while @ready.pop_front() is some(pid) {
     // A process that's killed stays in the queue until it gets here.
     if not @is_alive(pid) { continue }
-    steps += @take_turn(pid, budget)
+    steps += @take_turn(pid, edit frames, budget)
     if is_just_one { break }
   }
 
@@ -106,10 +136,11 @@ internal fn Scheduler.is_open(self, inbox: Pid) -> Bool {
   true
 }
 
-internal fn Scheduler.start(edit self, program: Program, take arguments: List<Value>) -> Pid {
+// The caller has to set the parameters.
+fn Scheduler.start(edit self, edit frames: Frames, program: Program) -> Pid {
   pid = @occupy_slot(:ready)
   edit process = @processes[pid.slot]
-  process.frame = Frame.new(program.code.value, arguments)
+  process.frame = frames.add(program.code.register_count)
   process.program = program
   @ready.push_back(pid)
   pid
@@ -131,16 +162,28 @@ fn Scheduler.pid_in(self, slot: u32) -> Pid {
   Pid { slot, generation: @processes[slot].generation }
 }
 
-fn Scheduler.vacate_slot(edit self, pid: Pid) {
+fn Scheduler.vacate_slot(edit self, edit frames: Frames, pid: Pid) {
   generation = pid.generation + 1
   if generation < last_generation { @vacant_slots.push(pid.slot) }
   @process_count -= 1
-  @processes[pid.slot] = Process { generation, is_unfiled: @processes[pid.slot].is_unfiled }
+  if not @paused.is_empty() { @paused.swap_remove(pid.slot) }
+  edit process = @processes[pid.slot]
+  frames.remove(
+    process.frame,
+    process.program?.code.register_count else 0,
+    word => @store.release(word),
+  )
+  while process.mailbox.size > 0 {
+    @store.release(process.mailbox.remove(process.mailbox.seek(0)))
+  }
+
+  process.bookmarks.clear(edit @store)
+  process = Process { generation, is_unfiled: process.is_unfiled }
 }
 
-fn Scheduler.deliver(edit self, to: Pid, take letter: Letter) {
-  if not @is_alive(to) { return }
-  @processes[to.slot].mailbox.push(letter)
+fn Scheduler.deliver(edit self, to: Pid, letter: Word) {
+  if not @is_alive(to) { return @store.release(letter) }
+  @processes[to.slot].mailbox.push(letter, @store.newest_ref(letter))
   @wake(to)
 }
 

@@ -5,7 +5,7 @@
 // here takes longer for a larger value, and a large one is still shared and not copied.
 
 import hint
-import ./values { Value }
+import ./values { Pid, Value }
 import ./words { Word, nothing }
 
 internal const max_block_size = 8
@@ -65,6 +65,16 @@ internal inline fn Store.items(self, block: Word) -> [Word] {
 }
 
 internal inline fn Store.boxed(self, box: Word) -> read Value { @boxes[box.index()] }
+
+internal inline fn Store.pid_of(self, word: Word) -> Pid? {
+  if word.is_pid() { return word.pid() }
+  if word.is_box() and @boxed(word) is :pid(pid) { pid } else { none }
+}
+
+// Who a notice is about.
+internal fn Store.subject_of(self, notice: Word) -> Pid {
+  @pid_of(@cells[notice.index()]) else panic("a notice starts with a pid")
+}
 
 // As `Value.newest_ref`.
 internal inline fn Store.newest_ref(self, word: Word) -> Int {

@@ -24,8 +24,7 @@ internal fn Scheduler.advance(edit self, elapsed: Duration) {
     @timers.deadlines.revise_first(slot => {
       deadline = deadline_of(@processes, slot)
       if deadline > now { return deadline }
-      edit process = @processes[slot]
-      process.alarm = :rang
+      process = @processes[slot]
       late.push(
         (deadline, process.alarm_serial, Pid { slot: u32(slot), generation: process.generation })
       )
@@ -35,7 +34,7 @@ internal fn Scheduler.advance(edit self, elapsed: Duration) {
 
   late.sort_by(((deadline, serial, _)) => (deadline, serial))
   for (_, _, pid) in late {
-    @processes[pid.slot].end_in_time = @processes[pid.slot].mailbox.end()
+    @ring(pid.slot)
     @wake(pid)
   }
 }
@@ -51,29 +50,10 @@ internal fn Scheduler.next_timeout(edit self) -> Duration? {
   }
 }
 
-fn Scheduler.receive_within(
-  edit self,
-  pid: Pid,
-  code: Code,
-  cases: [Case],
-  limit: Duration,
-  edit frame: Frame,
-  edit fuel: Int,
-) -> Search {
-  edit process = @processes[pid.slot]
-  if process.alarm == :off and limit <= 0s {
-    process.alarm = :rang
-    process.end_in_time = process.mailbox.end()
-  }
-
-  search = process.receive(code, cases, edit frame, edit fuel)
-
-  // No time passes during a turn, so a receive that ends in its first needs no alarm.
-  if search != :finished and process.alarm == :off {
-    @timers.set_alarm(edit process, pid.slot, limit)
-  }
-
-  search
+fn Scheduler.ring(edit self, slot: u32) {
+  edit process = @processes[slot]
+  process.alarm = :rang
+  process.end_in_time = process.mailbox.end()
 }
 
 inline fn Timers.set_alarm(edit self, edit process: Process, slot: u32, limit: Duration) {

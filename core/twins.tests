@@ -117,8 +117,20 @@ fn Twins.act(edit self, kind: Act) {
   expect @tuned.mail_count(pid) == @plain.mail_count(pid)
 }
 
+// Words are released by hand, so this checks that each was, and just once.
+fn Twins.finish(edit self) {
+  for inbox in copy @inboxes { @read(inbox, 200) }
+  for pid in @plain.pids() {
+    expect @tuned.mail_count(pid) == @plain.mail_count(pid)
+    @tuned.kill(pid, :int(0))
+    @plain.kill(pid, :int(0))
+  }
+
+  expect not @tuned.scheduler.holds_values()
+}
+
 fn compare(seed: Int) {
-  var dice = Dice { rng: random.new(seed) }
+  var dice = Dice { rng: random.new(seed), is_narrow: seed % 3 == 0 }
   budget = dice.one_of([1, 2, 5, 7, 13, 30, 61, 200])
   var twins = Twins { dice, tuned: Runtime.new(budget), plain: plain.Runtime.new(budget) }
   for _ in 0..2 { twins.open_inbox() }
@@ -126,7 +138,7 @@ fn compare(seed: Int) {
   for _ in 0..5 { twins.spawn() }
   acts = Act.all.flat_map(act => List.filled(act.weight, act))
   for _ in 0..150 { twins.act(twins.dice.one_of(acts)) }
-  for inbox in copy twins.inboxes { twins.read(inbox, 200) }
+  twins.finish()
 }
 
 test "the runtime does just what the plain one does" (seed: u32) { compare(seed) }
@@ -147,5 +159,26 @@ test "they agree on inboxes that all watch each other" (seed: u32) {
     twins.act(:read)
   }
 
-  for inbox in copy twins.inboxes { twins.read(inbox, 200) }
+  twins.finish()
+}
+
+test "they tell watchers in the same order, even of a process that watched itself" {
+  var code = Builder.new(), tuned = Runtime.new(), original = plain.Runtime.new()
+  (inbox, first, next) = (tuned.open_inbox(), Pid { slot: 1, generation: 0 }, code.label())
+  code.watch(:value(:pid(first)))
+  code.select([:notice(:any, :any, next)])
+  code.place(next)
+  code.send(:value(:pid(original.open_inbox())), :own_pid)
+  program = code.finish()
+  for _ in 0..4 { expect tuned.spawn(program) == original.spawn(program) }
+  var twins = Twins { dice: Dice { rng: random.new(0) }, tuned, plain: original, inboxes: [inbox] }
+  for _ in 0..2 {
+    twins.tuned.run()
+    twins.plain.run()
+    twins.tuned.kill(first, :int(0))
+    twins.plain.kill(first, :int(0))
+  }
+
+  expect twins.tuned.mail_count(inbox) == 3
+  twins.finish()
 }

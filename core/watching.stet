@@ -24,7 +24,9 @@ type Watches {
 internal fn Scheduler.add_watch(edit self, watcher: Pid, target: Pid) {
   if @processes[watcher.slot].notice_position(target) is not none { return }
   if not @is_alive(target) {
-    return @notify(watcher, target, Letter.notice(target, Value.of_text("no_process")))
+    reason = @store.word_of(Value.of_text("no_process"))
+    @notify(watcher, target, reason)
+    return @store.release(reason)
   }
 
   if @watches.watchers[target.slot] is :many(_) {
@@ -42,7 +44,7 @@ internal fn Scheduler.add_watch(edit self, watcher: Pid, target: Pid) {
 // This may remove a letter, so the watcher mustn't be in the middle of a receive.
 internal fn Scheduler.remove_watch(edit self, watcher: Pid, target: Pid) {
   if @processes[watcher.slot].notice_position(target) is some(position) {
-    _ = @processes[watcher.slot].accept(position)
+    @store.release(@accept(watcher.slot, position))
   } else if @is_alive(target) {
     if @watches.watchers[target.slot] is :one(only) and only == watcher {
       @watches.watchers[target.slot] = :nobody
@@ -53,23 +55,29 @@ internal fn Scheduler.remove_watch(edit self, watcher: Pid, target: Pid) {
 }
 
 // Every send is delivered at once, so the notices come after all that the process has sent.
-internal fn Scheduler.end(edit self, pid: Pid, take reason: Value) {
+fn Scheduler.end(edit self, edit frames: Frames, pid: Pid, reason: Word) {
+  // A process that watches itself stays in its own list, so the others keep their order.
   newest = copy @processes[pid.slot].newest_listing
-  if newest.target != no_slot { @unlist(newest) }
+  if newest.target != no_slot and newest.target != pid.slot { @unlist(newest) }
   if @processes[pid.slot].has_older_listings
       and @watches.older.swap_remove(pid.slot) is some(older) {
-    for target, position in older { @unlist(Listing { target, position }) }
-  }
-
-  @vacate_slot(pid)
-  match replace(edit @watches.watchers[pid.slot], :nobody) {
-    :nobody => {}
-    :one(watcher) => if @is_alive(watcher) { @notify(watcher, pid, Letter.notice(pid, reason)) }
-    :many(slots) => for slot in slots {
-      @forget_listing(slot, pid.slot)
-      @notify(@pid_in(slot), pid, Letter.notice(pid, reason))
+    for target, position in older {
+      if target != pid.slot { @unlist(Listing { target, position }) }
     }
   }
+
+  @vacate_slot(edit frames, pid)
+  match replace(edit @watches.watchers[pid.slot], :nobody) {
+    :nobody => {}
+    :one(watcher) => if @is_alive(watcher) { @notify(watcher, pid, reason) }
+    :many(slots) => for slot in slots {
+      if slot == pid.slot { continue }
+      @forget_listing(slot, pid.slot)
+      @notify(@pid_in(slot), pid, reason)
+    }
+  }
+
+  @store.release(reason)
 }
 
 fn Scheduler.is_listed(self, watcher: u32, target: u32) -> Bool {
@@ -128,11 +136,11 @@ inline fn Watches.many(self, target: u32) -> edit List<u32> {
   panic("a listing's target has a list")
 }
 
-fn Scheduler.notify(edit self, watcher: Pid, dead: Pid, take notice: Letter) {
+fn Scheduler.notify(edit self, watcher: Pid, dead: Pid, reason: Word) {
   edit process = @processes[watcher.slot]
   if process.notices is none { process.notices = Box.of(Map()) }
   if edit process.notices is some(notices) { notices[dead] = process.mailbox.next_arrival }
-  @deliver(watcher, notice)
+  @deliver(watcher, @store.new_notice(:pid(dead), reason))
 }
 
 fn Process.notice_position(self, dead: Pid) -> Size? {
@@ -140,10 +148,10 @@ fn Process.notice_position(self, dead: Pid) -> Size? {
 }
 
 // Takes a letter out of the mailbox. If it's a notice, that ends its watch.
-fn Process.accept(edit self, position: Size) -> Letter {
-  letter = @mailbox.remove(position)
-  if letter.kind == :notice and edit @notices is some(notices) {
-    notices.swap_remove(letter.death().0)
+fn Scheduler.accept(edit self, slot: u32, position: Size) -> Word {
+  letter = @processes[slot].mailbox.remove(position)
+  if letter.is_notice() and edit @processes[slot].notices is some(notices) {
+    notices.swap_remove(@store.subject_of(letter))
   }
 
   letter

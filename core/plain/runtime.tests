@@ -522,3 +522,11 @@ fn Process.edit_watches(edit self) -> edit Watches {
   edit watches = @watches else panic("it has just been set")
   watches.value
 }
+
+// A pid for each slot, which includes all that are alive.
+pub fn Runtime.pids(self) -> List<Pid> {
+  List.filled_by(@processes.size, slot => Pid {
+    slot: u32(slot),
+    generation: @processes[slot].generation,
+  })
+}
