@@ -8,44 +8,56 @@ import ./matching { compare_words }
 import ./store { Store }
 import ./words { Word }
 
-// While the registers that its case pins hold these values, no letter with a lower arrival number
-// matches that case.
-type Bookmark { pinned: List<Word> = [], arrival: Int = 0 }
+// While the registers that its case pins hold these values, no letter before the position matches
+// that case.
+type Bookmark { pinned: List<Word> = [], position: Size = 0 }
 
-// They're indexed by the case's number.
-internal type Bookmarks { marks: List<Bookmark> }
+// They're indexed by the case's number, and none is further on than `furthest`.
+internal type Bookmarks { marks: List<Bookmark>, furthest: Size }
 
-internal fn Bookmarks.new() -> Bookmarks { Bookmarks { marks: [] } }
+internal fn Bookmarks.new() -> Bookmarks { Bookmarks { marks: [], furthest: 0 } }
 
-// Returns an arrival number below which no letter matches the case.
-internal inline fn Bookmarks.get(self, case: Case, registers: [Word], edit store: Store) -> Int {
+// Returns a position before which no letter matches the case.
+internal inline fn Bookmarks.get(self, case: Case, registers: [Word], edit store: Store) -> Size {
   mark = @marks.get(case.number) else return 0
   for index, word in mark.pinned {
     :register(register) = case.pinned[index] else continue
     if not is_unchanged(word, registers[register.index], edit store) { return 0 }
   }
 
-  mark.arrival
+  mark.position
 }
 
-// Records that no letter with a lower arrival number matches the case, as the registers now are.
+// Records that no letter before the position matches the case, as the registers now are.
 internal inline fn Bookmarks.set(
   edit self,
   case: Case,
   registers: [Word],
   edit store: Store,
-  arrival: Int,
+  position: Size,
 ) {
   if case.number >= @marks.size { @marks.grow_to(case.number + 1, Bookmark {}) }
   edit mark = @marks[case.number]
   if mark.pinned.size < case.pinned.size { mark.pinned = List.filled(case.pinned.size, Word(0)) }
-  mark.arrival = max(mark.arrival, arrival)
+  @furthest = max(@furthest, position)
+  mark.position = max(mark.position, position)
   for index, operand in case.pinned {
     :register(register) = operand else continue
     if is_unchanged(mark.pinned[index], registers[register.index], edit store) { continue }
     store.assign(edit mark.pinned[index], store.duplicate(registers[register.index]))
-    mark.arrival = arrival
+    mark.position = position
   }
+}
+
+// Notes that the mailbox now ends here, so that no bookmark passes over the next letter to come.
+internal inline fn Bookmarks.limit_to(edit self, end: Size) {
+  if @furthest > end { @move_positions(position => min(position, end)) }
+}
+
+internal fn Bookmarks.move_positions(edit self, moved: fn(Size) -> Size) {
+  if @furthest == 0 { return }
+  @furthest = moved(@furthest)
+  for edit mark in @marks { mark.position = moved(mark.position) }
 }
 
 internal fn Bookmarks.clear(edit self, edit store: Store) {

@@ -242,6 +242,7 @@ fn Builder.clause(edit self, clause: Clause) -> Case {
 fn Builder.case(edit self, kind: Kind, take pattern: Pattern, label: Label) -> Case {
   var pinned = List<Operand>()
   @gather_pinned(pattern, edit pinned)
+  if not pinned.is_empty() { @code.pins_values = true }
   @case_count += 1
   Case { kind, pattern, target: @target(label), number: @case_count - 1, pinned }
 }

@@ -117,6 +117,9 @@ internal data Code {
   constants: List<Value> = [],
   parameters: List<Register> = [],
   register_count: u32 = 0,
+
+  // Whether any case pins a value, which might hold a ref.
+  pins_values: Bool = false,
 }
 
 // Finished bytecode. It's cheap to copy, and any number of processes and runtimes can share it.

@@ -79,8 +79,11 @@ inline fn Scheduler.interpret(
     }
     :branch(subject, cases) => {
       word = @copy_of(frame, code, subject)
-      choice = @choose(slot, frame, cases, word, edit fuel)
-      if choice is :case(index) { return :go_to(@enter(edit frame, cases[index], word)) }
+      choice = @chooser.choose(slot, frame, cases, word, edit @store, edit fuel)
+      if choice is :case(index) {
+        return :go_to(enter(cases[index], word, edit frame, edit @store))
+      }
+
       @store.release(word)
       if choice == :out_of_steps { return :go_to(at) }
     }
@@ -153,12 +156,12 @@ inline fn Scheduler.int(self, frame: [Word], code: Code, operand: Operand) -> In
 }
 
 fn Scheduler.pid(self, frame: [Word], code: Code, operand: Operand) -> Pid {
-  @pid_if_any(frame, code, operand) else fail Crash.not_a_pid
+  pid_of(operand, frame, code, @store) else fail Crash.not_a_pid
 }
 
-inline fn Scheduler.pid_if_any(self, frame: [Word], code: Code, operand: Operand) -> Pid? {
+inline fn pid_of(operand: Operand, frame: [Word], code: Code, store: Store) -> Pid? {
   match operand {
-    :register(register) | :spent(register) => @store.pid_of(frame[register.index])
+    :register(register) | :spent(register) => store.pid_of(frame[register.index])
     :constant(index) => if code.constants[index] is :pid(pid) { pid } else { none }
   }
 }
@@ -191,7 +194,7 @@ fn Scheduler.test(
   match relation {
     :equal | :unequal => {
       (a, b) = (@copy_of(frame, code, left), @copy_of(frame, code, right))
-      answer = @is_equal(slot, a, b, edit fuel)
+      answer = @chooser.is_equal(slot, a, b, edit @store, edit fuel)
       @store.release(a)
       @store.release(b)
       (try answer) == (relation == :equal)

@@ -1,149 +1,182 @@
-// A queue that a letter can be taken from the middle of.
+// A queue that a letter can be taken from the middle of, with what's known about where to look.
 //
 // The letters are in one list, oldest first. Taking one leaves a hole, and the holes are closed up
-// once they outnumber the letters. So a position stays good until the next `remove`.
+// once they outnumber the letters. So a position stays good until the next `remove`, except that
+// those of refs, notices and bookmarks are kept up to date here.
 
+import hint
+import ./bookmarks { Bookmarks }
+import ./ref_marks { RefMarks }
+import ./store { Store }
+import ./values { Pid }
 import ./words { Word }
 
 // A mailbox with more slots than this gives memory back as it empties.
-const kept_slots = 256
+const kept_slots = 2048
 
-// A hole has a later position to try, and there are only holes between the two.
-type Content = letter(Word) | hole(Size)
-
-type Slot {
-  content: Content,
-
-  // Words are numbered as they arrive. Unlike its position, a letter's number never changes.
-  arrival: Int,
-
-  // No letter up to and including this one holds a newer ref.
-  newest_ref: Int,
-}
+// One that has had more than this is likely to fill again.
+const busy_slots = 8
 
 internal type Mailbox {
-  slots: List<Slot>,
-  internal readonly size: Size,
-  internal readonly next_arrival: Int,
+  // A hole is a link to a later position, and there are only holes between the two.
+  internal readonly slots: List<Word> = [],
+  internal readonly size: Size = 0,
+
+  // The position of the oldest letter.
+  internal readonly first: Size = 0,
+  internal readonly is_busy: Bool = false,
+
+  // During a receive, the position before which nothing matches.
+  internal searched_to: Size = 0,
+
+  // Where the mailbox ended when the receive's time ran out. The search goes no further, so that a
+  // flood of other mail can't put off a timeout for ever.
+  internal end_in_time: Size = 0,
+
+  // They're only kept for an owner that might ask.
+  internal marks_refs: Bool = true,
+  internal readonly refs: RefMarks = RefMarks.new(),
+  internal bookmarks: Bookmarks = Bookmarks.new(),
+
+  // The position of each notice, by the pid that it's about.
+  notices: Box<Map<Pid, Size>>? = none,
 }
   // Following a hole never skips a letter.
   claim every at, slot in @slots {
-    if slot.content is :hole(next) { at < next <= @slots.size and only_holes(@slots, at, next) }
+    if slot.is_link() {
+      at < slot.index() <= @slots.size and only_holes(@slots, at, slot.index())
+    }
   }
 
-  // This lets a binary search say where a ref can first appear.
-  claim every later in 0..@slots.size {
-    every at in 0..later { @slots[at].newest_ref <= @slots[later].newest_ref }
-  }
+  claim only_holes(@slots, 0, @first) and @size == letters(@slots).size
 
-internal fn Mailbox.new() -> Mailbox { Mailbox { slots: [], size: 0, next_arrival: 0 } }
+internal fn Mailbox.new() -> Mailbox { Mailbox {} }
 
 // The position that the next letter will get.
-internal fn Mailbox.end(self) -> Size { @slots.size }
+internal inline fn Mailbox.end(self) -> Size { @slots.size }
 
-internal fn Mailbox.push(edit self, letter: Word, own_newest_ref: Int) {
-  claim letters(@slots) == letters(old @slots) + [letter]
+internal inline fn Mailbox.push(edit self, letter: Word, store: Store) {
+  if @marks_refs { @refs.add(@end(), store.newest_ref(letter)) }
+  @append(letter)
+}
 
-  newest_ref = max(@newest_ref(), own_newest_ref)
-  @slots.push(Slot { content: :letter(letter), arrival: @next_arrival, newest_ref })
+inline fn Mailbox.append(edit self, letter: Word) {
+  require not letter.is_link()
+  tested claim letters(@slots) == letters(old @slots) + [letter]
+
+  @slots.push(letter)
   @size += 1
-  @next_arrival += 1
 }
 
-// The position that divides the letters with lower arrival numbers from the rest.
-internal fn Mailbox.position_of(self, arrival: Int) -> Size {
-  @boundary(slot => slot.arrival < arrival)
+internal fn Mailbox.push_notice(edit self, notice: Word, store: Store) {
+  if @notices is none { @notices = Box.of(Map()) }
+  if edit @notices is some(notices) { notices[store.subject_of(notice)] = @slots.size }
+  @push(notice, store)
 }
 
-// The arrival number that divides the letters before a position from the rest.
-internal fn Mailbox.arrival_at(self, position: Size) -> Int {
-  if position == @end() { @next_arrival } else { @slots[position].arrival }
+internal inline fn Mailbox.has_notices(self) -> Bool {
+  @notices is some(notices) and notices.size > 0
 }
 
-// Returns a position before which no letter holds this ref, or a newer one.
-internal fn Mailbox.earliest_with_ref(self, serial: Int) -> Size {
-  claim result <= @slots.size
-  claim every slot in @slots[..result] { slot.newest_ref < serial }
-
-  @boundary(slot => slot.newest_ref < serial)
-}
-
-// A binary search that works back from the end in doubling strides, since the answer is usually
-// near there. Its time depends on how much mail came later, and not on how much came before.
-fn Mailbox.boundary(self, is_before: fn(Slot) -> Bool) -> Size {
-  if @slots.is_empty() or not is_before(@slots[0]) { return 0 }
-  var high = @slots.size, low = high - 1, stride = 1
-  while not is_before(@slots[low]) {
-    (low, high) = (max(low - stride, 0), low)
-    stride *= 2
-  }
-
-  low + 1 + @slots[low + 1..high].partition_point(is_before)
-}
-
-fn Mailbox.newest_ref(self) -> Int { @slots.last()?.newest_ref else 0 }
+internal fn Mailbox.notice_position(self, dead: Pid) -> Size? { (try @notices).get(dead) }
 
 // Returns the position of the first letter at or after `from`, or the end if there is none.
-internal fn Mailbox.seek(edit self, from: Size) -> Size {
+internal inline fn Mailbox.seek(edit self, from: Size) -> Size {
   require from <= @slots.size
-  claim from <= result <= @slots.size and only_holes(@slots, from, result)
-  claim result == @slots.size or @slots[result].content is :letter(_)
-  claim @slots.size == old @slots.size
-  claim every at, slot in @slots { slot.letter() == (old @slots)[at].letter() }
+  tested claim from <= result <= @slots.size and only_holes(@slots, from, result)
+  tested claim result == @slots.size or not @slots[result].is_link()
+  tested claim @slots.size == old @slots.size
+  tested claim every at, slot in @slots { letter_in(slot) == letter_in((old @slots)[at]) }
 
+  if from < @slots.size and @slots[from].is_link() { cross_holes(edit @slots, from) } else { from }
+}
+
+fn cross_holes(edit slots: [Word], from: Size) -> Size {
+  hint.no_inline()
   var found = from
-  while found < @slots.size and @slots[found].content is :hole(next) { found = next }
+  while found < slots.size and slots[found].is_link() { found = slots[found].index() }
 
   // Point these holes straight at the answer, so that no run of holes is walked twice.
   var at = from
-  while at < found and @slots[at].content is :hole(next) {
-    @slots[at].content = :hole(found)
-    at = next
-  }
-
+  while at < found { at = replace(edit slots[at], Word.of_link(found)).index() }
   found
 }
 
-internal fn Mailbox.letter(self, position: Size) -> Word {
-  :letter(letter) = @slots[position].content else panic("a position comes from seek")
-  letter
+// Taking a notice ends its watch.
+internal inline fn Mailbox.remove(edit self, position: Size, store: Store) -> Word {
+  if @slots[position].is_notice() { @forget_notice(@slots[position], store) }
+  @cut_out(position)
 }
 
-internal fn Mailbox.remove(edit self, position: Size) -> Word {
-  claim (old @slots)[position].letter() == some(result)
-  claim letters(@slots) == letters((old @slots)[..position]) + letters((old @slots)[position + 1..])
+inline fn Mailbox.cut_out(edit self, position: Size) -> Word {
+  require not @slots[position].is_link()
+  tested claim (old @slots)[position] == result
+  tested claim letters(@slots)
+    == letters((old @slots)[..position]) + letters((old @slots)[position + 1..])
 
-  content = replace(edit @slots[position].content, :hole(position + 1))
-  :letter(letter) = take content else panic("a position comes from seek")
+  letter = replace(edit @slots[position], Word.of_link(position + 1))
   @size -= 1
-  if position == @slots.size - 1 { @slots.pop() }
+  if position + 1 == @slots.size {
+    @slots.pop()
+    @refs.remove_last(position)
+    @bookmarks.limit_to(position)
+  } else if position == @first {
+    @first = @seek(position + 1)
+  }
+
   if @slots.size > 2 * @size { @close_holes() }
   letter
 }
 
-fn Mailbox.close_holes(edit self) {
-  claim letters(@slots) == letters(old @slots)
+// Releases all that it holds.
+internal fn Mailbox.discard(take self, edit store: Store) {
+  for slot in @slots { store.release(slot) }
+  @bookmarks.clear(edit store)
+}
 
-  proof holes_hold_nothing(@slots)
-  was_large = @slots.size > kept_slots
-  @slots.retain(slot => slot.content is :letter(_))
-  if was_large { @slots.shrink_to_fit() }
+fn Mailbox.forget_notice(edit self, notice: Word, store: Store) {
+  hint.no_inline()
+  if edit @notices is some(notices) { notices.swap_remove(store.subject_of(notice)) }
+}
+
+fn Mailbox.close_holes(edit self) {
+  tested claim letters(@slots) == letters(old @slots)
+
+  hint.no_inline()
+  (first, end) = (replace(edit @first, 0), @end())
+  if first + @size == end {
+    @move_positions(position => max(position - first, 0))
+    @slots.remove_range(0, first)
+  } else {
+    var letters_before: List<Size> = List.filled(end + 1, 0)
+    for at, slot in @slots {
+      letters_before[at + 1] = letters_before[at] + Int(not slot.is_link())
+    }
+
+    @move_positions(position => letters_before[position])
+    @slots.retain(slot => not slot.is_link())
+  }
+
+  if end > busy_slots { @is_busy = true }
+  if end > kept_slots { @slots.shrink_to_fit() }
+}
+
+inline fn Mailbox.move_positions(edit self, moved: fn(Size) -> Size) {
+  @refs.move_positions(moved, @size)
+  @bookmarks.move_positions(moved)
+  if edit @notices is some(notices) {
+    for _, edit position in notices { position = moved(position) }
+  }
 }
 
 // The claims above are written in terms of these, which are never compiled.
 
-spec fn Slot.letter(self) -> Word? {
-  if @content is :letter(letter) { letter } else { none }
+spec fn letter_in(slot: Word) -> Word? {
+  if slot.is_link() { none } else { slot }
 }
 
-spec fn letters(slots: [Slot]) -> [Word] { slots.filter_map(slot => slot.letter()) }
+spec fn letters(slots: [Word]) -> [Word] { slots.filter_map(slot => letter_in(slot)) }
 
-spec fn only_holes(slots: [Slot], from: Int, to: Int) -> Bool {
-  every at in from..to { 0 <= at < slots.size and slots[at].content is :hole(_) }
-}
-
-proof fn holes_hold_nothing(slots: [Slot]) {
-  claim letters(slots.filter(slot => slot.content is :letter(_))) == letters(slots)
-
-  if slots.size > 0 { holes_hold_nothing(slots[..slots.size - 1]) }
+spec fn only_holes(slots: [Word], from: Int, to: Int) -> Bool {
+  every at in from..to { 0 <= at < slots.size and slots[at].is_link() }
 }

@@ -1,4 +1,4 @@
-fn numbered(number: Int) -> Word { Word(2 * number) }
+import ./values { Ref }
 
 // The positions of the letters, oldest first.
 fn positions(edit mailbox: Mailbox) -> List<Size> {
@@ -12,42 +12,60 @@ fn positions(edit mailbox: Mailbox) -> List<Size> {
 }
 
 type Burst = u8 where it < 12
-type Step = push(Burst) | remove(u8) | seek(u8)
+type Step = push(Burst) | push_ref(Burst) | push_notice | remove(u8, Burst) | seek(u8)
 
 test "a mailbox behaves like a plain list" (steps: List<Step>) {
-  var mailbox = Mailbox.new(), model = List<Word>(), sent = 0
+  var mailbox = Mailbox.new(), store = Store.new(), model = List<Word>(), sent = 0
   for step in steps {
     // Seeking shortens the links between holes, so the test looks at a copy.
     var probe = copy mailbox
-    before = positions(edit probe)
+    sent += 1
     match step {
       :push(count) => for _ in 0..count {
-        mailbox.push(numbered(sent), 0)
-        model.push(numbered(sent))
+        model.push(store.word_of(:int(sent)))
+        mailbox.push(model[model.size - 1], store)
         sent += 1
       }
-      :remove(pick) => if not model.is_empty() {
+      :push_ref(number) => {
+        model.push(Word.of_ref(Ref { serial: number + 1 }))
+        mailbox.push(model[model.size - 1], store)
+      }
+      :push_notice => {
+        model.push(store.new_notice(:pid(Pid { slot: u32(sent), generation: 0 }), Word(0)))
+        mailbox.push_notice(model[model.size - 1], store)
+      }
+      :remove(pick, count) => for _ in 0..min(Int(count), model.size) {
+        probe = copy mailbox
         index = Int(pick) % model.size
-        expect mailbox.remove(before[index]) == model.remove(index)
+        expect mailbox.remove(positions(edit probe)[index], store) == model.remove(index)
       }
       :seek(pick) => {
         from = Int(pick) % (mailbox.end() + 1)
-        expect mailbox.seek(from) == (before.first_where(at => at >= from) else mailbox.end())
+        expected = positions(edit probe).first_where(at => at >= from) else mailbox.end()
+        expect mailbox.seek(from) == expected
       }
     }
 
     probe = copy mailbox
-    expect positions(edit probe).map(at => copy mailbox.letter(at)) == model
-    expect model.all(letter => { mailbox.letter(mailbox.position_of(letter.int())) == letter })
-
+    expect positions(edit probe).map(at => mailbox.slots[at]) == model
     expect mailbox.size == model.size and mailbox.end() <= 2 * model.size
+    expect mailbox.first == probe.seek(0)
+    for at, letter in mailbox.slots {
+      if letter.is_notice() {
+        expect mailbox.notice_position(store.subject_of(letter)) == at
+      }
+
+      if letter.is_ref() {
+        expect mailbox.refs.earliest(letter.ref().serial) is some(from) and from <= at
+      }
+    }
   }
 }
 
 test "a run of holes is crossed in one step the second time" {
-  var mailbox = Mailbox.new()
-  for number in 0..100 { mailbox.push(numbered(number), 0) }
-  for position in 1..40 { _ = mailbox.remove(position) }
+  var mailbox = Mailbox.new(), store = Store.new()
+  for number in 0..100 { mailbox.push(store.word_of(:int(number)), store) }
+  for position in 1..40 { _ = mailbox.remove(position, store) }
   expect mailbox.seek(1) == 40
-  expect mailbox.slots[1..40].all(slot => slot.content == :hole(40))
+  expect mailbox.slots[1..40].all(slot => slot == Word.of_link(40))
 }

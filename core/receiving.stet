@@ -18,16 +18,18 @@ fn Scheduler.receive(
   edit fuel: Int,
 ) -> Next {
   if @processes[slot].alarm == :off and limit is some(time) and time <= 0s { @ring(slot) }
-  has_rung = @processes[slot].alarm == :rang
-  end = if has_rung { @processes[slot].end_in_time } else { @processes[slot].mailbox.end() }
-  var at = @processes[slot].mailbox.seek(@first_candidate(slot, frame, code, cases))
+  edit mailbox = @mailboxes[@need_mailbox(slot)]
+  edit process = @processes[slot]
+  end = if process.alarm == :rang { mailbox.end_in_time } else { mailbox.end() }
+  var at = mailbox.seek(first_candidate(mailbox, frame, code, cases, edit @store))
+  var found: Size? = none
   while at < end {
-    match @choose(slot, frame, cases, @processes[slot].mailbox.letter(at), edit fuel) {
+    match @chooser.choose(slot, frame, cases, mailbox.slots[at], edit @store, edit fuel) {
       :case(index) => {
-        @finish_search(slot, frame, cases, at)
-        return :go_to(@enter(edit frame, cases[index], @accept(slot, at)))
+        found = index
+        break
       }
-      :no_match => at = @processes[slot].mailbox.seek(at + 1)
+      :no_match => at = mailbox.seek(at + 1)
       :out_of_steps => break
     }
 
@@ -35,63 +37,77 @@ fn Scheduler.receive(
     if at < end { fuel -= 1 }
   }
 
-  if at >= end and has_rung {
-    @finish_search(slot, frame, cases, at)
-    return :go_to(here + 1)
+  var next = Next.go_to(here + 1)
+  if found is not none or (at >= end and process.alarm == :rang) {
+    process.alarm = :off
+    finish_search(edit mailbox, frame, cases, at, edit @store)
+    if found is some(index) {
+      next = :go_to(enter(cases[index], mailbox.remove(at, @store), edit frame, edit @store))
+    }
+  } else {
+    // No time passes during a turn, so a receive that ends in its first needs no alarm.
+    if process.alarm == :off and limit is some(time) { @timers.set_alarm(edit process, slot, time) }
+    mailbox.searched_to = at
+    next = if at < end { :go_to(here) } else { :wait }
   }
 
-  // No time passes during a turn, so a receive that ends in its first needs no alarm.
-  edit process = @processes[slot]
-  if process.alarm == :off and limit is some(time) { @timers.set_alarm(edit process, slot, time) }
-  process.searched_to = at
-  if at < end { :go_to(here) } else { :wait }
+  if mailbox.size == 0 and not mailbox.is_busy { @return_mailbox(slot) }
+  next
 }
 
 // Nothing before `at` matched any of the cases.
-fn Scheduler.finish_search(edit self, slot: u32, frame: [Word], cases: [Case], at: Size) {
-  edit process = @processes[slot]
-  process.searched_to = 0
-  process.alarm = :off
-  if process.mailbox.size <= short_mailbox or process.mailbox.seek(0) == at { return }
-  for case in cases {
-    process.bookmarks.set(case, frame, edit @store, process.mailbox.arrival_at(at))
-  }
+inline fn finish_search(
+  edit mailbox: Mailbox,
+  frame: [Word],
+  cases: [Case],
+  at: Size,
+  edit store: Store,
+) {
+  mailbox.searched_to = 0
+  mailbox.end_in_time = 0
+  if mailbox.size <= short_mailbox or mailbox.first == at { return }
+  for case in cases { mailbox.bookmarks.set(case, frame, edit store, at) }
 }
 
 // Returns a position before which no letter matches, without looking at any letter.
-fn Scheduler.first_candidate(
-  edit self,
-  slot: u32,
+inline fn first_candidate(
+  mailbox: Mailbox,
   frame: [Word],
   code: Code,
   cases: [Case],
+  edit store: Store,
 ) -> Size {
-  searched_to = @processes[slot].searched_to
-  var first = @processes[slot].mailbox.end()
+  least = max(mailbox.searched_to, mailbox.first)
+  var first = mailbox.end()
   for case in cases {
-    if first <= searched_to { break }
-    first = min(first, @earliest_match(slot, frame, code, case))
+    if first <= least { break }
+    first = min(first, earliest_match(mailbox, frame, code, case, edit store) else first)
   }
 
-  max(first, searched_to)
+  max(first, least)
 }
 
-fn Scheduler.earliest_match(edit self, slot: u32, frame: [Word], code: Code, case: Case) -> Size {
-  process = @processes[slot]
+// Returns none if no letter can match.
+inline fn earliest_match(
+  mailbox: Mailbox,
+  frame: [Word],
+  code: Code,
+  case: Case,
+  edit store: Store,
+) -> Size? {
   if case.kind == :notice and case.pattern is :tuple([:same(_) | :value(_), _]) {
-    dead = @pid_if_any(frame, code, case.pinned[0]) else return process.mailbox.end()
-    return process.notice_position(dead) else process.mailbox.end()
+    if not mailbox.has_notices() { return none }
+    return mailbox.notice_position(try pid_of(case.pinned[0], frame, code, store))
   }
 
   var newest_ref = 0
   for operand in case.pinned {
     newest_ref = max(newest_ref, match operand {
-      :register(register) | :spent(register) => @store.newest_ref(frame[register.index])
+      :register(register) | :spent(register) => store.newest_ref(frame[register.index])
       :constant(index) => code.constants[index].newest_ref()
     })
   }
 
-  by_ref = if newest_ref == 0 { 0 } else { process.mailbox.earliest_with_ref(newest_ref) }
-  if by_ref == process.mailbox.end() { return by_ref }
-  max(by_ref, process.mailbox.position_of(process.bookmarks.get(case, frame, edit @store)))
+  by_ref = if newest_ref == 0 { 0 } else { try mailbox.refs.earliest(newest_ref) }
+  max(by_ref, mailbox.bookmarks.get(case, frame, edit store))
 }

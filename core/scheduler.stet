@@ -1,65 +1,58 @@
 // The table of processes, and the queue of those that are ready.
 
-part choosing, interpreter, receiving, timeouts, watching
+part delivery, interpreter, receiving, timeouts, watching
 
 import hint
-import ./bookmarks { Bookmarks }
 import ./bytecode { Address, Case, Code, Operand, Program, Register, Relation }
-import ./comparison { Comparison }
+import ./choosing { Chooser }
 import ./deadlines { Deadlines, no_deadline }
 import ./frames { Frames }
 import ./mailbox { Mailbox }
-import ./matching { bind_word, compare_words, glance_at_word, unsure_parts }
+import ./matching { enter }
 import ./runtime { Mail }
 import ./store { Store, max_block_size }
 import ./values { Pid, Ref, Value }
-import ./words { Word }
+import ./words { Word, nothing }
 
 // A slot that reaches this generation is never used again, since starting over would revive pids.
 const last_generation: u32 = 0xffff_ffff
 
 const no_slot: u32 = 0xffff_ffff
+const no_mailbox: u32 = 0xffff_ffff
 
 // A process is ready while it's in the queue or having its turn.
 type State = vacant | inbox | ready | waiting
 
-// One slot of the table. Its generation counts the processes that have died in it.
+// One slot of the table. Its generation counts the processes that have died in it. It's just 64
+// bytes, so that it takes one line of the cache.
 type Process {
   generation: u32 = 0,
   state: State = :vacant,
   program: Program? = none,
   next: Address = 0,
   frame: Size = 0,
-  mailbox: Mailbox = Mailbox.new(),
 
-  // During a receive, the position in the mailbox before which nothing matches.
-  searched_to: Size = 0,
+  // If it has a mailbox, all its mail is there.
+  letter: Word = nothing,
+  mailbox: u32 = no_mailbox,
 
   // Of two alarms with the same deadline, the one with the lower serial number rings first.
   alarm: Alarm = :off,
   deadline: Duration = 0s,
   alarm_serial: Int = 0,
   is_unfiled: Bool = false,
-
-  // Where the mailbox ended when the alarm rang. The search goes no further, so that a flood of
-  // other mail can't put off a timeout for ever.
-  end_in_time: Size = 0,
-  bookmarks: Bookmarks = Bookmarks.new(),
   newest_listing: Listing = Listing {},
   has_older_listings: Bool = false,
-
-  // The arrival number of each notice in the mailbox, by the pid that it's about.
-  notices: Box<Map<Pid, Int>>? = none,
 }
 
 internal type Scheduler {
   processes: List<Process> = [],
   vacant_slots: List<u32> = [],
   ready: Deque<Pid> = Deque(),
+  mailboxes: List<Mailbox> = [],
+  vacant_mailboxes: List<u32> = [],
   store: Store = Store.new(),
-
-  // The comparisons that are waiting for another turn, by slot.
-  paused: Map<u32, Paused> = Map(),
+  chooser: Chooser = Chooser.new(),
   timers: Timers = Timers {},
   watches: Watches = Watches {},
   refs_made: Int = 0,
@@ -93,28 +86,13 @@ internal fn Scheduler.kill(edit self, edit frames: Frames, pid: Pid, reason: Val
   @end(edit frames, pid, @store.word_of(reason))
 }
 
-internal fn Scheduler.send(edit self, to: Pid, message: Value) {
-  @deliver(to, @store.word_of(message))
-}
-
-internal fn Scheduler.read(edit self, inbox: u32) -> Mail? {
-  if @processes[inbox].mailbox.size == 0 { return none }
-  letter = @accept(inbox, @processes[inbox].mailbox.seek(0))
-  value = @store.into_value(letter)
-  if not letter.is_notice() { return :message(value) }
-  [:pid(dead), reason] = value.items() else panic("a notice has a pid and a reason")
-  :notice(dead, reason)
-}
-
 // Whether any value is still held. Once every process has ended, that would be a leak.
-internal fn Scheduler.holds_values(self) -> Bool { not @store.is_empty() or not @paused.is_empty() }
+internal fn Scheduler.holds_values(self) -> Bool { not @store.is_empty() or not @chooser.is_idle() }
 
 internal inline fn Scheduler.is_alive(self, pid: Pid) -> Bool {
   process = @processes.get(pid.slot) else return false
   process.generation == pid.generation and process.state != :vacant
 }
-
-internal fn Scheduler.mail_count(self, pid: Pid) -> Size { @processes[pid.slot].mailbox.size }
 
 // Gives turns to the processes that are ready, and returns how many steps they took.
 internal fn Scheduler.run(edit self, edit frames: Frames, budget: Int, is_just_one: Bool) -> Int {
@@ -166,28 +144,18 @@ fn Scheduler.vacate_slot(edit self, edit frames: Frames, pid: Pid) {
   generation = pid.generation + 1
   if generation < last_generation { @vacant_slots.push(pid.slot) }
   @process_count -= 1
-  if not @paused.is_empty() { @paused.swap_remove(pid.slot) }
+  @chooser.forget(pid.slot)
+  @discard_mail(pid.slot)
   edit process = @processes[pid.slot]
   frames.remove(
     process.frame,
     process.program?.code.register_count else 0,
     word => @store.release(word),
   )
-  while process.mailbox.size > 0 {
-    @store.release(process.mailbox.remove(process.mailbox.seek(0)))
-  }
-
-  process.bookmarks.clear(edit @store)
   process = Process { generation, is_unfiled: process.is_unfiled }
 }
 
-fn Scheduler.deliver(edit self, to: Pid, letter: Word) {
-  if not @is_alive(to) { return @store.release(letter) }
-  @processes[to.slot].mailbox.push(letter, @store.newest_ref(letter))
-  @wake(to)
-}
-
-fn Scheduler.wake(edit self, pid: Pid) {
+inline fn Scheduler.wake(edit self, pid: Pid) {
   if @processes[pid.slot].state != :waiting { return }
   @processes[pid.slot].state = :ready
   @ready.push_back(pid)

@@ -53,7 +53,9 @@ internal fn Scheduler.next_timeout(edit self) -> Duration? {
 fn Scheduler.ring(edit self, slot: u32) {
   edit process = @processes[slot]
   process.alarm = :rang
-  process.end_in_time = process.mailbox.end()
+  if process.mailbox == no_mailbox and process.letter == nothing { return }
+  edit mailbox = @mailboxes[@need_mailbox(slot)]
+  mailbox.end_in_time = mailbox.end()
 }
 
 inline fn Timers.set_alarm(edit self, edit process: Process, slot: u32, limit: Duration) {

@@ -22,7 +22,7 @@ type Watches {
 }
 
 internal fn Scheduler.add_watch(edit self, watcher: Pid, target: Pid) {
-  if @processes[watcher.slot].notice_position(target) is not none { return }
+  if @notice_position(watcher.slot, target) is not none { return }
   if not @is_alive(target) {
     reason = @store.word_of(Value.of_text("no_process"))
     @notify(watcher, target, reason)
@@ -43,8 +43,8 @@ internal fn Scheduler.add_watch(edit self, watcher: Pid, target: Pid) {
 
 // This may remove a letter, so the watcher mustn't be in the middle of a receive.
 internal fn Scheduler.remove_watch(edit self, watcher: Pid, target: Pid) {
-  if @processes[watcher.slot].notice_position(target) is some(position) {
-    @store.release(@accept(watcher.slot, position))
+  if @notice_position(watcher.slot, target) is some(position) {
+    @store.release(@mailboxes[@processes[watcher.slot].mailbox].remove(position, @store))
   } else if @is_alive(target) {
     if @watches.watchers[target.slot] is :one(only) and only == watcher {
       @watches.watchers[target.slot] = :nobody
@@ -134,25 +134,4 @@ fn Scheduler.forget_listing(edit self, watcher: u32, target: u32) -> ignorable u
 inline fn Watches.many(self, target: u32) -> edit List<u32> {
   if edit @watchers[target] is :many(slots) { return slots.value }
   panic("a listing's target has a list")
-}
-
-fn Scheduler.notify(edit self, watcher: Pid, dead: Pid, reason: Word) {
-  edit process = @processes[watcher.slot]
-  if process.notices is none { process.notices = Box.of(Map()) }
-  if edit process.notices is some(notices) { notices[dead] = process.mailbox.next_arrival }
-  @deliver(watcher, @store.new_notice(:pid(dead), reason))
-}
-
-fn Process.notice_position(self, dead: Pid) -> Size? {
-  @mailbox.position_of(try (try @notices).get(dead))
-}
-
-// Takes a letter out of the mailbox. If it's a notice, that ends its watch.
-fn Scheduler.accept(edit self, slot: u32, position: Size) -> Word {
-  letter = @processes[slot].mailbox.remove(position)
-  if letter.is_notice() and edit @processes[slot].notices is some(notices) {
-    notices.swap_remove(@store.subject_of(letter))
-  }
-
-  letter
 }

@@ -1,0 +1,102 @@
+// Gets mail to processes, and from inboxes to the host.
+//
+// Most processes never have more than one message waiting, and keep it in their own record. They
+// borrow a mailbox from the pool only while they need more.
+
+part of scheduler
+
+internal fn Scheduler.send(edit self, to: Pid, message: Value) {
+  @deliver(to, @store.word_of(message))
+}
+
+internal fn Scheduler.read(edit self, inbox: u32) -> Mail? {
+  edit process = @processes[inbox]
+  letter = if process.mailbox == no_mailbox {
+    if process.letter == nothing { return none }
+    replace(edit process.letter, nothing)
+  } else {
+    edit mailbox = @mailboxes[process.mailbox]
+    if mailbox.size == 0 { return none }
+    mailbox.remove(mailbox.first, @store)
+  }
+
+  value = @store.into_value(letter)
+  if not letter.is_notice() { return :message(value) }
+  [:pid(dead), reason] = value.items() else panic("a notice has a pid and a reason")
+  :notice(dead, reason)
+}
+
+internal fn Scheduler.mail_count(self, pid: Pid) -> Size {
+  process = @processes[pid.slot]
+  if process.mailbox == no_mailbox {
+    Int(process.letter != nothing)
+  } else {
+    @mailboxes[process.mailbox].size
+  }
+}
+
+inline fn Scheduler.deliver(edit self, to: Pid, message: Word) {
+  if not @is_alive(to) { return @store.release(message) }
+  edit process = @processes[to.slot]
+  if process.mailbox == no_mailbox and process.letter == nothing {
+    process.letter = message
+  } else {
+    @enqueue(to.slot, message)
+  }
+
+  @wake(to)
+}
+
+fn Scheduler.enqueue(edit self, slot: u32, message: Word) {
+  hint.no_inline()
+  @mailboxes[@need_mailbox(slot)].push(message, @store)
+}
+
+fn Scheduler.notify(edit self, watcher: Pid, dead: Pid, reason: Word) {
+  notice = @store.new_notice(:pid(dead), reason)
+  @mailboxes[@need_mailbox(watcher.slot)].push_notice(notice, @store)
+  @wake(watcher)
+}
+
+inline fn Scheduler.has_notices(self, slot: u32) -> Bool {
+  mailbox = @processes[slot].mailbox
+  mailbox != no_mailbox and @mailboxes[mailbox].has_notices()
+}
+
+inline fn Scheduler.notice_position(self, slot: u32, dead: Pid) -> Size? {
+  if @has_notices(slot) { @mailboxes[@processes[slot].mailbox].notice_position(dead) } else { none }
+}
+
+inline fn Scheduler.need_mailbox(edit self, slot: u32) -> u32 {
+  mailbox = @processes[slot].mailbox
+  if mailbox == no_mailbox { @borrow_mailbox(slot) } else { mailbox }
+}
+
+fn Scheduler.borrow_mailbox(edit self, slot: u32) -> u32 {
+  hint.no_inline()
+  edit process = @processes[slot]
+  process.mailbox = @vacant_mailboxes.pop() else {
+    @mailboxes.push(Mailbox.new())
+    u32(@mailboxes.size - 1)
+  }
+
+  edit mailbox = @mailboxes[process.mailbox]
+  mailbox.marks_refs = process.program?.code.pins_values else (process.state != :inbox)
+  if process.letter != nothing { mailbox.push(replace(edit process.letter, nothing), @store) }
+  process.mailbox
+}
+
+// The mailbox has to be empty.
+fn Scheduler.return_mailbox(edit self, slot: u32) {
+  hint.no_inline()
+  mailbox = replace(edit @processes[slot].mailbox, no_mailbox)
+  @mailboxes[mailbox].bookmarks.clear(edit @store)
+  @vacant_mailboxes.push(mailbox)
+}
+
+fn Scheduler.discard_mail(edit self, slot: u32) {
+  @store.release(@processes[slot].letter)
+  if @processes[slot].mailbox == no_mailbox { return }
+  replace(edit @mailboxes[@processes[slot].mailbox], Mailbox.new()).discard(edit @store)
+  @return_mailbox(slot)
+}
