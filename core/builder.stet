@@ -4,6 +4,7 @@ import ./allocation { allocate_registers }
 import ./bytecode {
   Address, Case, Code, Kind, Op, Operand, Pattern, Program, Register, Relation, Spawn,
 }
+import ./shortcuts { shortcuts_of }
 import ./values { Value }
 
 // A place in a program to jump to. It belongs to the builder that made it.
@@ -178,6 +179,7 @@ pub fn Builder.exit(edit self, reason: Expr) { @emit(:exit(@one_operand(reason))
 pub fn Builder.finish(take self) -> Program fails BuildError {
   var code = @assemble()
   allocate_registers(edit code)
+  code.shortcuts = shortcuts_of(code)
   Program { code: Frozen.of(code) }
 }
 

@@ -1,6 +1,7 @@
 // The instructions that processes run. Only a Builder makes them, and it sees to it that every
 // number here is in range for its program.
 
+import ./shortcuts { Shortcut }
 import ./values { Value }
 
 // One of a process's variables. It belongs to the builder that made it.
@@ -120,6 +121,9 @@ internal data Code {
 
   // Whether any case pins a value, which might hold a ref.
   pins_values: Bool = false,
+
+  // There's one for each instruction.
+  shortcuts: List<Shortcut> = [],
 }
 
 // Finished bytecode. It's cheap to copy, and any number of processes and runtimes can share it.

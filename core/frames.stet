@@ -3,11 +3,17 @@
 
 import ./words { Word }
 
+// The list goes on for this many words after the last frame, so that a slice of this size can start
+// at any frame.
+internal const window_size = 256
+
 // The vacant frames of each size are linked by their first words. Index 0 ends a chain, and is
 // never used.
 internal type Frames { internal words: List<Word>, vacant: List<Size> }
 
-internal fn Frames.new() -> Frames { Frames { words: [Word(0)], vacant: [] } }
+internal fn Frames.new() -> Frames {
+  Frames { words: List.filled(1 + window_size, Word(0)), vacant: [] }
+}
 
 // Returns a frame whose registers are all the integer 0.
 internal fn Frames.add(edit self, size: Size) -> Size {
@@ -15,7 +21,7 @@ internal fn Frames.add(edit self, size: Size) -> Size {
   frame = @vacant[size]
   if frame == 0 {
     @words.grow_by(size, Word(0))
-    return @words.size - size
+    return @words.size - window_size - size
   }
 
   @vacant[size] = replace(edit @words[frame], Word(0)).index()

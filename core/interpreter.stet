@@ -8,27 +8,6 @@ type Crash = not_an_int | not_a_pid | overflow | division_by_zero
 // What a process does after an instruction.
 type Next = go_to(Address) | wait | dead
 
-// Returns how many steps it took.
-fn Scheduler.take_turn(edit self, pid: Pid, edit frames: Frames, budget: Int) -> Int {
-  program = copy @processes[pid.slot].program else panic("a ready process has a program")
-  var at = @processes[pid.slot].next, fuel = budget
-  while fuel > 0 {
-    fuel -= 1
-    match @step(pid, edit frames, program, at, edit fuel) {
-      :go_to(next) => at = next
-      :wait => {
-        @processes[pid.slot].state = :waiting
-        break
-      }
-      :dead => return budget - fuel
-    }
-  }
-
-  @processes[pid.slot].next = at
-  if @processes[pid.slot].state == :ready { @ready.push_back(pid) }
-  budget - fuel
-}
-
 // `fuel` is the steps that are left in this turn, after the instruction's first. One that uses it
 // up before it's done is run again in the next turn, and carries on where it stopped.
 fn Scheduler.step(

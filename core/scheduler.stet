@@ -1,15 +1,16 @@
 // The table of processes, and the queue of those that are ready.
 
-part delivery, interpreter, receiving, timeouts, watching
+part delivery, interpreter, receiving, timeouts, turns, watching
 
 import hint
 import ./bytecode { Address, Case, Code, Operand, Program, Register, Relation }
 import ./choosing { Chooser }
 import ./deadlines { Deadlines, no_deadline }
-import ./frames { Frames }
+import ./frames { Frames, window_size }
 import ./mailbox { Mailbox }
 import ./matching { enter }
-import ./runtime { Mail }
+import ./runtime { Budget, Mail }
+import ./shortcuts { max_steps }
 import ./store { Store, max_block_size }
 import ./values { Pid, Ref, Value }
 import ./words { Word, nothing }
@@ -92,19 +93,6 @@ internal fn Scheduler.holds_values(self) -> Bool { not @store.is_empty() or not 
 internal inline fn Scheduler.is_alive(self, pid: Pid) -> Bool {
   process = @processes.get(pid.slot) else return false
   process.generation == pid.generation and process.state != :vacant
-}
-
-// Gives turns to the processes that are ready, and returns how many steps they took.
-internal fn Scheduler.run(edit self, edit frames: Frames, budget: Int, is_just_one: Bool) -> Int {
-  var steps = 0
-  while @ready.pop_front() is some(pid) {
-    // A process that's killed stays in the queue until it gets here.
-    if not @is_alive(pid) { continue }
-    steps += @take_turn(pid, edit frames, budget)
-    if is_just_one { break }
-  }
-
-  steps
 }
 
 // The host can't take mail from a process, since that could upset a receive that's under way.

@@ -103,3 +103,43 @@ internal inline fn Word.index(self) -> Size { Int(u64.wrap(self) >> 8) }
 
 // A block's count of items, or a text's of bytes.
 internal inline fn Word.size(self) -> Size { (Int(self) >> 4) & 0xf }
+
+// This arithmetic returns none unless its operands and its result are all integers that fit.
+
+// A positive integer's word.
+internal type Divisor = Int where it >= 2
+
+internal inline fn Word.divisor(self) -> Divisor? { Divisor.of(try @doubled()) }
+
+internal inline fn Word.plus(self, other: Word) -> Word? {
+  if (self | other).is_int() { Word(try Int(self).checked_add(Int(other))) } else { none }
+}
+
+internal inline fn Word.minus(self, other: Word) -> Word? {
+  if (self | other).is_int() { Word(try Int(self).checked_sub(Int(other))) } else { none }
+}
+
+internal inline fn Word.times(self, factor: Int) -> Word? {
+  Word(try (try @doubled()).checked_mul(factor))
+}
+
+internal inline fn Word.over(self, divisor: Divisor) -> Word? {
+  Word.of_int((try @doubled()) / divisor)
+}
+
+internal inline fn Word.remainder(self, divisor: Divisor) -> Word? {
+  Word((try @doubled()) % divisor)
+}
+
+// In these two, the caller knows that `addend` is an integer.
+internal inline fn Word.plus_int(self, addend: Word) -> Word? {
+  Word(try (try @doubled()).checked_add(Int(addend)))
+}
+
+internal inline fn Word.linear(self, factor: Int, addend: Word) -> Word? {
+  Word(try Int(try @times(factor)).checked_add(Int(addend)))
+}
+
+inline fn Word.doubled(self) -> Int? {
+  if @is_int() { Int(self) } else { none }
+}
