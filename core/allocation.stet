@@ -54,16 +54,9 @@ fn mark_last_reads(edit op: Op, at: Size, live: [RegisterSet]) {
     for operand in case.pinned { needed |= operand.source().map(bit_of) else 0 }
   }
 
-  // These always empty a temporary, even one that isn't tracked or that a stray register names.
-  keeps_values = op is :move(..) | :tuple(..) | :send(..) | :spawn(..) | :kill(..) | :exit(..)
   op.edit_operands((edit operand) => {
     register = operand.source() else return
-    if not is_live(register, needed) {
-      operand = :spent(register)
-    } else if not keeps_values {
-      operand = :register(register)
-    }
-
+    if not is_live(register, needed) { operand = :spent(register) }
     needed |= bit_of(register)
   })
 }

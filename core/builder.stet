@@ -4,7 +4,8 @@ import ./allocation { allocate_registers }
 import ./bytecode {
   Address, Case, Code, Kind, Op, Operand, Pattern, Program, Register, Relation, Spawn,
 }
-import ./shortcuts { shortcuts_of }
+import ./probes { Probe }
+import ./shortcuts { Shortcut, shortcuts_of }
 import ./values { Value }
 
 // A place in a program to jump to. It belongs to the builder that made it.
@@ -56,13 +57,26 @@ pub type Builder {
   // Until `finish`, each address in here is a label's index.
   code: Code,
   labels: List<Address?>,
+
+  // A temporary is a register for part of an expression. Tuning counts on its being read just once,
+  // which isn't so if a stray register from another builder names it.
+  temporaries: Set<u32>,
   spare_temporaries: List<Register>,
+  names_temporary: Bool,
   case_count: Size,
   first_mistake: BuildError?,
 }
 
 pub fn Builder.new() -> Builder {
-  Builder { code: Code {}, labels: [], spare_temporaries: [], case_count: 0, first_mistake: none }
+  Builder {
+    code: Code {},
+    labels: [],
+    temporaries: Set(),
+    spare_temporaries: [],
+    names_temporary: false,
+    case_count: 0,
+    first_mistake: none,
+  }
 }
 
 // Adds a variable, which starts as the integer 0.
@@ -177,10 +191,21 @@ pub fn Builder.exit(edit self, reason: Expr) { @emit(:exit(@one_operand(reason))
 
 // Returns the program, or fails with the first mistake that was made in building it.
 pub fn Builder.finish(take self) -> Program fails BuildError {
+  can_tune = not @names_temporary
   var code = @assemble()
-  allocate_registers(edit code)
-  code.shortcuts = shortcuts_of(code)
+  if can_tune { tune(edit code) }
   Program { code: Frozen.of(code) }
+}
+
+fn tune(edit code: Code) {
+  allocate_registers(edit code)
+  for edit op in code.ops {
+    if edit op is :branch(_, cases) | :receive(cases) | :receive_within(cases, _) {
+      for edit case in cases { case.probe = Probe.of(case.kind, case.pattern) }
+    }
+  }
+
+  code.shortcuts = shortcuts_of(code)
 }
 
 // Returns the instructions just as they were written.
@@ -200,6 +225,7 @@ internal fn Builder.assemble(take self) -> Code fails BuildError {
     }
   }
 
+  @code.shortcuts = @code.ops.map(_ => Shortcut.interpret)
   take @code
 }
 
@@ -226,6 +252,7 @@ fn Builder.note(edit self, mistake: BuildError) {
 
 fn Builder.checked(edit self, register: Register) -> Register {
   if register.index >= @code.register_count { @note(:unknown_register) }
+  if @temporaries.has(register.index) { @names_temporary = true }
   register
 }
 
@@ -314,6 +341,7 @@ fn Builder.hold(edit self, expr: Expr) -> Operand {
     :value(value) => @constant(value)
     else => {
       temporary = @spare_temporaries.pop() else @register()
+      @temporaries.add(temporary.index)
       @compute(temporary, expr)
       :spent(temporary)
     }

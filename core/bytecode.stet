@@ -1,6 +1,7 @@
 // The instructions that processes run. Only a Builder makes them, and it sees to it that every
 // number here is in range for its program.
 
+import ./probes { Probe }
 import ./shortcuts { Shortcut }
 import ./values { Value }
 
@@ -47,6 +48,7 @@ internal data Case {
   // What the pattern's `:same` and `:value` parts compare with. A letter that matches holds them
   // all.
   pinned: List<Operand>,
+  probe: Probe = Probe.general(),
 }
 
 // With no program, the child runs its parent's.

@@ -5,6 +5,7 @@ import hint
 import ./bytecode { Case }
 import ./comparison { Comparison }
 import ./matching { compare_words, glance_at_word, unsure_parts }
+import ./probes { can_probe, probe }
 import ./store { Store }
 import ./words { Word }
 
@@ -27,7 +28,39 @@ internal fn Chooser.forget(edit self, slot: u32) {
 
 // Finds the first case that a letter matches. It sets no register. After `:out_of_steps`, it has to
 // be called again with the same arguments.
-internal fn Chooser.choose(
+internal inline fn Chooser.choose(
+  edit self,
+  slot: u32,
+  frame: [Word],
+  cases: [Case],
+  letter: Word,
+  edit store: Store,
+  edit fuel: Int,
+) -> Choice {
+  choose_at_a_glance(cases, letter, frame, store)
+    else @choose_in_steps(slot, frame, cases, letter, edit store, edit fuel)
+}
+
+// Returns none if the probes can't tell.
+internal inline fn choose_at_a_glance(
+  cases: [Case],
+  letter: Word,
+  frame: [Word],
+  store: Store,
+) -> Choice? {
+  if not can_probe(letter) { return none }
+  for index, case in cases {
+    match probe(case, letter, frame, store) {
+      :same => return :case(index)
+      :different => {}
+      :unsure => return none
+    }
+  }
+
+  :no_match
+}
+
+fn Chooser.choose_in_steps(
   edit self,
   slot: u32,
   frame: [Word],

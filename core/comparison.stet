@@ -4,7 +4,7 @@
 import ./values { Value }
 
 // How much of a text or of bytes is compared in one step.
-const bytes_per_step = 256
+internal const bytes_per_step = 256
 
 // Enough for a key or a tag that's a small tuple.
 const quick_steps = 16

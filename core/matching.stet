@@ -1,7 +1,7 @@
 // Matches words against patterns. A tuple may be a block of words or a boxed Value, so each job
 // here has a function for words, which hands over to one for Values.
 
-import ./bytecode { Address, Case, Pattern }
+import ./bytecode { Pattern }
 import ./comparison { Comparison, Verdict, glance, verdict }
 import ./store { Store }
 import ./values { Value }
@@ -104,14 +104,8 @@ fn add_unsure_parts(
   }
 }
 
-// Uses up a word that matched a case, stores its parts in the registers, and returns where to go
-// on.
-internal fn enter(case: Case, word: Word, edit registers: [Word], edit store: Store) -> Address {
-  bind_word(case.pattern, word, edit registers, edit store)
-  case.target
-}
-
-fn bind_word(pattern: Pattern, word: Word, edit registers: [Word], edit store: Store) {
+// Uses up a word that matched the pattern, and stores its parts in the registers.
+internal fn bind_word(pattern: Pattern, word: Word, edit registers: [Word], edit store: Store) {
   if pattern is :bind(register) { return store.assign(edit registers[register.index], word) }
   :tuple(parts) = pattern else return store.release(word)
   if word.is_box() {

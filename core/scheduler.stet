@@ -8,7 +8,7 @@ import ./choosing { Chooser }
 import ./deadlines { Deadlines, no_deadline }
 import ./frames { Frames, window_size }
 import ./mailbox { Mailbox }
-import ./matching { enter }
+import ./probes { enter }
 import ./runtime { Budget, Mail }
 import ./shortcuts { max_steps }
 import ./store { Store, max_block_size }

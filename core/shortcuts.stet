@@ -83,7 +83,7 @@ fn single(op: Op, code: Code) -> Shortcut? {
 
 type Input = near(Near) | int(Word) | other(Word)
 
-fn near(register: Register) -> Near? { u8.of(register.index) }
+internal fn near(register: Register) -> Near? { u8.of(register.index) }
 
 fn input_of(operand: Operand, code: Code) -> Input? {
   :constant(index) = operand else return :near(try near(try operand.source()))

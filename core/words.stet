@@ -27,7 +27,7 @@ const max_text_size = 7
 internal const nothing = Word(link_tag)
 
 // These select a word's tag, its tag and size, or all of it.
-internal const tag_bits = Word(0xf)
+const tag_bits = Word(0xf)
 internal const shape_bits = Word(0xff)
 internal const all_bits = Word(-1)
 
@@ -41,6 +41,7 @@ internal inline fn Word.is_box(self) -> Bool { self & 0b111 == 0b011 }
 internal inline fn Word.is_boxed_tuple(self) -> Bool { @tag() == boxed_tuple_tag }
 internal inline fn Word.is_block(self) -> Bool { self & 0b111 == 0b111 }
 internal inline fn Word.is_notice(self) -> Bool { @tag() == notice_tag }
+internal inline fn Word.is_notice_or_boxed_tuple(self) -> Bool { self & 0b1011 == 0b1011 }
 
 inline fn Word.tag(self) -> Int { Int(self & tag_bits) }
 

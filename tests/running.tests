@@ -1,4 +1,4 @@
-import actors { Expr, Pid, Program, Relation, Runtime, Value, WrongArgumentCount }
+import actors { Builder, Expr, Pid, Program, Relation, Runtime, Value, WrongArgumentCount }
 import ./helpers { built, drain, output, to }
 
 // Sends (name, 0), (name, 1) and so on, for ever. Each takes four steps.
@@ -115,4 +115,17 @@ test "values that are 100,000 deep are compared to the bottom" {
   })
 
   expect lines.size == bottom
+}
+
+test "a stray register that names a temporary sees what was left in it" {
+  var other = Builder.new()
+  stray = other.register()
+  lines = output((edit code, out) => {
+    code.jump_if(:add(:int(3), :int(4)), :equal, :int(0), code.here())
+    code.send(out, :get(stray))
+    code.send(out, :add(:int(1), :int(1)))
+    code.send(out, :get(stray))
+  })
+
+  expect lines == ["7", "2", "0"]
 }
