@@ -1,7 +1,7 @@
 // Works out which registers are live at each instruction, meaning that their values may yet be
 // read.
 
-import ./bytecode { Address, Op, Pattern, Register }
+import ./bytecode { Address, Code, Op, Pattern, Register }
 
 // A set has a bit for each of a program's first registers. Any later ones count as always live.
 internal const tracked_count = 64
@@ -44,6 +44,44 @@ internal fn live_registers(ops: [Op]) -> List<RegisterSet> {
   }
 
   live
+}
+
+// Returns the registers that may hold a value from outside or a tuple before each instruction,
+// though they aren't live.
+internal fn leftovers(code: Code) -> List<RegisterSet> {
+  var held = List.filled(code.ops.size, u64(0))
+  var changed = List.filled_by(code.ops.size, at => u32(at))
+  for parameter in code.parameters { held[0] |= bit_of(parameter) }
+  changed.reverse()
+  while changed.pop() is some(at) {
+    op = code.ops[at]
+    moves_values = op is :move(..) | :tuple(..) | :send(..) | :spawn(..)
+    kept = held[at] & ~(if moves_values { spent_by(op) } else { 0 })
+    for edge in edges(op, at) {
+      stores_values = op is :move(..) | :tuple(..) or not op.cases().is_empty()
+      after = if stores_values { kept | edge.written } else { kept & ~edge.written }
+      if after & ~held[edge.to] != 0 { changed.push(edge.to) }
+      held[edge.to] |= after
+    }
+  }
+
+  for at, live in live_registers(code.ops) { held[at] &= ~live }
+  held
+}
+
+internal fn members(registers: RegisterSet) -> List<Register> {
+  List
+    .filled_by(tracked_count, index => Register { index: u32(index) })
+    .filter(register => bit_of(register) & registers != 0)
+}
+
+fn spent_by(take op: Op) -> RegisterSet {
+  var registers: RegisterSet = 0
+  op.edit_operands((edit operand) => if operand is :spent(register) {
+    registers |= bit_of(register)
+  })
+
+  registers
 }
 
 fn read_by(take op: Op) -> RegisterSet {

@@ -26,6 +26,9 @@ internal type Mailbox {
   internal readonly first: Size = 0,
   internal readonly is_busy: Bool = false,
 
+  // Whether the last search went past the oldest letter.
+  internal was_passed_over: Bool = false,
+
   // During a receive, the position before which nothing matches.
   internal searched_to: Size = 0,
 

@@ -37,6 +37,7 @@ fn Scheduler.receive(
     if at < end { fuel -= 1 }
   }
 
+  mailbox.was_passed_over = at != mailbox.first
   var next = Next.go_to(here + 1)
   if found is not none or (at >= end and process.alarm == :rang) {
     process.alarm = :off

@@ -1,16 +1,16 @@
 // The table of processes, and the queue of those that are ready.
 
-part delivery, interpreter, receiving, timeouts, turns, watching
+part delivery, interpreter, mail_shortcuts, receiving, timeouts, turns, watching
 
 import hint
 import ./bytecode { Address, Case, Code, Operand, Program, Register, Relation }
-import ./choosing { Chooser }
+import ./choosing { Chooser, choose_at_a_glance }
 import ./deadlines { Deadlines, no_deadline }
 import ./frames { Frames, window_size }
 import ./mailbox { Mailbox }
 import ./probes { enter }
 import ./runtime { Budget, Mail }
-import ./shortcuts { max_steps }
+import ./shortcuts { Receive, Source, max_steps }
 import ./store { Store, max_block_size }
 import ./values { Pid, Ref, Value }
 import ./words { Word, nothing }

@@ -4,8 +4,11 @@
 // one or two. It takes a step for each. If it meets anything unusual, such as an overflow, it
 // changes nothing, and the interpreter runs the instruction instead.
 
-import ./bytecode { Address, Code, Op, Operand, Register, Relation }
-import ./words { Divisor, Word }
+import ./bytecode { Address, Case, Code, Op, Operand, Register, Relation }
+import ./frames { window_size }
+import ./liveness { RegisterSet, leftovers, members }
+import ./store { max_block_size }
+import ./words { Divisor, Word, all_bits }
 
 // No shortcut stands for more instructions than this.
 internal const max_steps = 3
@@ -18,12 +21,21 @@ internal data Range { low: Int, span: u64 }
 
 internal inline fn Range.has(self, word: Word) -> Bool { u64.wrap(Int(word) -% @low) <= @span }
 
+// An operand that can be read with no branch. For a constant, the mask is 0. One that doesn't fit
+// in a word is given as a box, whose index is the constant's.
+internal data Source { register: Near = 0, is_spent: Bool = false, mask: Word, bits: Word }
+
+internal inline fn Source.peek(self, frame: [Word]) -> Word { (frame[@register] & @mask) | @bits }
+
+// `leftovers` are the registers that may still own a value that will never be read.
+internal data Receive { cases: List<Case>, limit: Source?, leftovers: List<Near> }
+
+internal data SendTuple { to: Source, items: List<Source> }
+
 // A shortcut that has a result names its register first.
 internal type Shortcut =
   | interpret
-  | load(Near, Word)
-  | move(Near, Near)
-  | duplicate(Near, Near)
+  | move(Near, Source)
   | add(Near, Near, Near)
   | subtract(Near, Near, Near)
   | multiply(Near, Near, Near)
@@ -49,9 +61,23 @@ internal type Shortcut =
   | jump_if_remainder(Near, Divisor, Range, Address)
   // Adds a constant to a register, and then tests it.
   | count(Near, Word, Range, Address)
+  // The Bool says whether the register is spent.
+  | branch(Near, Bool, List<Case>)
+  | tuple(Near, List<Source>)
+  | own_pid(Near)
+  | new_ref(Near)
+  | send(Box<(Source, Source)>)
+  | send_tuple(Box<SendTuple>)
+  | receive(Box<Receive>)
+  | watch(Source)
+  | unwatch(Source)
 
 internal fn shortcuts_of(code: Code) -> List<Shortcut> {
-  singles = code.ops.map(op => single(op, code) else Shortcut.interpret)
+  unread = leftovers(code)
+  singles = List.filled_by(
+    code.ops.size,
+    at => single(code.ops[at], code, unread[at]) else Shortcut.interpret,
+  )
   List.filled_by(singles.size, at => {
     var shortcut = singles[at]
     for next in at + 1..min(at + max_steps, singles.size) {
@@ -62,11 +88,11 @@ internal fn shortcuts_of(code: Code) -> List<Shortcut> {
   })
 }
 
-fn single(op: Op, code: Code) -> Shortcut? {
+fn single(op: Op, code: Code, unread: RegisterSet) -> Shortcut? {
+  // A pattern might name any register.
+  if code.register_count > window_size and not op.cases().is_empty() { return none }
   match op {
-    :move(to, :register(from)) => :duplicate(try near(to), try near(from))
-    :move(to, :spent(from)) => :move(try near(to), try near(from))
-    :move(to, :constant(index)) => :load(try near(to), try Word.of_value(code.constants[index]))
+    :move(to, from) => :move(try near(to), try source_of(from, code))
     :add(to, a, b)
         | :subtract(to, a, b)
         | :multiply(to, a, b)
@@ -77,8 +103,35 @@ fn single(op: Op, code: Code) -> Shortcut? {
     :jump(target) => :jump(target)
     :jump_if(a, relation, b, target) =>
       test(try input_of(a, code), relation, try input_of(b, code), target)
-    else => none
+    :branch(subject, cases) => :branch(try near(try subject.source()), subject is :spent(_), cases)
+    :tuple(to, items) => {
+      sources = items.filter_map(item => source_of(item, code))
+      if sources.size != items.size or not (1 <= items.size <= max_block_size) { return none }
+      :tuple(try near(to), sources)
+    }
+    :own_pid(to) => :own_pid(try near(to))
+    :new_ref(to) => :new_ref(try near(to))
+    :send(to, message) => :send(Box.of((try source_of(to, code), try source_of(message, code))))
+    :receive(cases) => receive(cases, none, unread)
+    :receive_within(cases, limit) => receive(cases, try source_of(limit, code), unread)
+    :watch(target) => :watch(try source_of(target, code))
+    :unwatch(target) => :unwatch(try source_of(target, code))
+    :spawn(..) | :kill(..) | :exit(_) => none
   }
+}
+
+fn receive(cases: [Case], limit: Source?, unread: RegisterSet) -> Shortcut {
+  :receive(Box.of(Receive { cases, limit, leftovers: members(unread).filter_map(near) }))
+}
+
+fn source_of(operand: Operand, code: Code) -> Source? {
+  if operand is :constant(index) {
+    bits = Word.of_value(code.constants[index]) else Word.of_box(index, is_tuple: false)
+    return Source { mask: Word(0), bits }
+  }
+
+  register = try near(try operand.source())
+  Source { register, is_spent: operand is :spent(_), mask: all_bits, bits: Word(0) }
 }
 
 type Input = near(Near) | int(Word) | other(Word)
@@ -140,6 +193,12 @@ fn range_of(relation: Relation, constant: Int) -> Range? {
 // Returns one shortcut that does the work of two. The first one's result needn't be stored if it's
 // among those that the second spends.
 fn joined(first: Shortcut, second: Shortcut, spent: [Near]) -> Shortcut? {
+  if first is :tuple(made, items) and second is :send((to, message)) {
+    if not message.is_spent or message.register != made { return none }
+    if to.mask != 0 and to.register == made { return none }
+    return :send_tuple(Box.of(SendTuple { to, items }))
+  }
+
   if second is :jump_if_in(tested, range, target) | :jump_if_is(tested, range, target) {
     return match first {
       :add_constant(to, a, c) if to == tested and a == tested => :count(a, c, range, target)

@@ -27,13 +27,12 @@ inline fn Scheduler.take_turn(edit self, pid: Pid, edit frames: Frames, budget: 
   var at: Size = @processes[pid.slot].next, fuel: Int = budget
   loop {
     start = @processes[pid.slot].frame
-    @take_shortcuts(
-      pid,
-      program.code.value,
-      edit frames.words[start..start + window_size],
-      edit at,
-      edit fuel,
-    )
+    edit frame = frames.words[start..start + window_size]
+    if @take_shortcuts(pid, program.code.value, edit frame, edit at, edit fuel) {
+      @processes[pid.slot].state = :waiting
+      break
+    }
+
     if fuel == 0 {
       @ready.push_back(pid)
       break
@@ -57,7 +56,8 @@ inline fn Scheduler.take_turn(edit self, pid: Pid, edit frames: Frames, budget: 
   fuel
 }
 
-// Stops at the first instruction that the interpreter has to run, or when the fuel is nearly out.
+// Returns true if the process has to wait. Otherwise it stops at the first instruction that the
+// interpreter has to run, or when the fuel is nearly out.
 inline fn Scheduler.take_shortcuts(
   edit self,
   pid: Pid,
@@ -65,65 +65,66 @@ inline fn Scheduler.take_shortcuts(
   edit frame: [Word],
   edit at: Size,
   edit fuel: Int,
-) {
+) -> Bool {
   require frame.size == window_size
 
   shortcuts = code.shortcuts[..]
   while fuel >= max_steps {
     match shortcuts[at] {
-      :interpret => return
-      :load(to, word) => if not put(edit frame[to], word) { return }
-      :move(to, from) => {
-        if frame[to].is_owner() { return }
-        frame[to] = replace(edit frame[from], Word(0))
-      }
-      :duplicate(to, from) => {
-        if frame[from].is_owner() { return }
-        if not put(edit frame[to], frame[from]) { return }
-      }
-      :add(to, a, b) => if not put(edit frame[to], frame[a].plus(frame[b])) { return }
-      :subtract(to, a, b) => if not put(edit frame[to], frame[a].minus(frame[b])) { return }
+      :interpret => return false
+      :move(to, from) => @store.assign(edit frame[to], @get(edit frame, code, from))
+      :add(to, a, b) => if not put(edit frame[to], frame[a].plus(frame[b])) { return false }
+      :subtract(to, a, b) => if not put(edit frame[to], frame[a].minus(frame[b])) { return false }
       :multiply(to, a, b) => {
-        if not frame[b].is_int() { return }
-        if not put(edit frame[to], frame[a].times(frame[b].int())) { return }
+        if not frame[b].is_int() { return false }
+        if not put(edit frame[to], frame[a].times(frame[b].int())) { return false }
       }
       :divide(to, a, b) => if not put(
         edit frame[to],
-        frame[a].over(frame[b].divisor() else return),
+        frame[a].over(frame[b].divisor() else return false),
       ) {
-        return
+        return false
       }
       :remainder(to, a, b) => if not put(
         edit frame[to],
-        frame[a].remainder(frame[b].divisor() else return),
+        frame[a].remainder(frame[b].divisor() else return false),
       ) {
-        return
+        return false
       }
-      :add_constant(to, a, c) => if not put(edit frame[to], frame[a].plus_int(c)) { return }
-      :divide_by(to, a, m) => if not put(edit frame[to], frame[a].over(m)) { return }
-      :divide_into(to, c, b) => if not put(edit frame[to], c.over(frame[b].divisor() else return)) {
-        return
+      :add_constant(to, a, c) => if not put(edit frame[to], frame[a].plus_int(c)) { return false }
+      :divide_by(to, a, m) => if not put(edit frame[to], frame[a].over(m)) { return false }
+      :divide_into(to, c, b) => if not put(
+        edit frame[to],
+        c.over(frame[b].divisor() else return false),
+      ) {
+        return false
       }
-      :remainder_by(to, a, m) => if not put(edit frame[to], frame[a].remainder(m)) { return }
+      :remainder_by(to, a, m) => if not put(edit frame[to], frame[a].remainder(m)) { return false }
       :linear(to, a, factor, c, steps) => {
-        if not put(edit frame[to], frame[a].linear(factor, c)) { return }
+        if not put(edit frame[to], frame[a].linear(factor, c)) { return false }
         skip(edit at, edit fuel, steps)
         continue
       }
       :linear_remainder(to, a, factor, c, m, steps) => {
-        if not put(edit frame[to], (frame[a].linear(factor, c) else return) % m) { return }
+        if not put(edit frame[to], (frame[a].linear(factor, c) else return false) % m) {
+          return false
+        }
+
         skip(edit at, edit fuel, steps)
         continue
       }
       :scaled_sum(to, a, factor, b) => {
-        if not frame[b].is_int() { return }
-        if not put(edit frame[to], frame[a].linear(factor, frame[b])) { return }
+        if not frame[b].is_int() { return false }
+        if not put(edit frame[to], frame[a].linear(factor, frame[b])) { return false }
         skip(edit at, edit fuel, 2)
         continue
       }
       :scaled_sum_remainder(to, a, factor, b, m, steps) => {
-        if not frame[b].is_int() { return }
-        if not put(edit frame[to], (frame[a].linear(factor, frame[b]) else return) % m) { return }
+        if not frame[b].is_int() { return false }
+        if not put(edit frame[to], (frame[a].linear(factor, frame[b]) else return false) % m) {
+          return false
+        }
+
         skip(edit at, edit fuel, steps)
         continue
       }
@@ -136,34 +137,80 @@ inline fn Scheduler.take_shortcuts(
         continue
       }
       :jump_if_in(a, range, target) => {
-        if not frame[a].is_int() { return }
+        if not frame[a].is_int() { return false }
         branch(edit at, edit fuel, 1, range.has(frame[a]), target)
         continue
       }
       :jump_if_equal(a, b, answer, target) => {
-        if frame[a].is_owner() { return }
+        if frame[a].is_owner() { return false }
         branch(edit at, edit fuel, 1, (frame[a] == frame[b]) == answer, target)
         continue
       }
       :jump_if_less(a, b, answer, target) => {
-        if not (frame[a] | frame[b]).is_int() { return }
+        if not (frame[a] | frame[b]).is_int() { return false }
         branch(edit at, edit fuel, 1, (frame[a] < frame[b]) == answer, target)
         continue
       }
       :jump_if_remainder(a, m, range, target) => {
-        branch(edit at, edit fuel, 2, range.has(frame[a].remainder(m) else return), target)
+        branch(edit at, edit fuel, 2, range.has(frame[a].remainder(m) else return false), target)
         continue
       }
       :count(a, c, range, target) => {
-        sum = frame[a].plus_int(c) else return
+        sum = frame[a].plus_int(c) else return false
         frame[a] = sum
         branch(edit at, edit fuel, 2, range.has(sum), target)
         continue
       }
+      :branch(subject, is_spent, cases) => {
+        word = frame[subject]
+        if (choose_at_a_glance(cases, word, frame, @store) else return false) is :case(index) {
+          letter = if is_spent {
+            replace(edit frame[subject], Word(0))
+          } else {
+            @store.duplicate(word)
+          }
+
+          branch(edit at, edit fuel, 1, true, enter(cases[index], letter, edit frame, edit @store))
+          continue
+        }
+      }
+      :tuple(to, items) => @store.assign(edit frame[to], @pack(edit frame, code, items))
+      :own_pid(to) => @store.assign(edit frame[to], Word.of_pid(pid) else return false)
+      :new_ref(to) => @store.assign(edit frame[to], Word.of_ref(@new_ref()))
+      :send((to, message)) => {
+        receiver = to.peek(frame)
+        if not receiver.is_pid() { return false }
+        @deliver(receiver.pid(), @get(edit frame, code, message))
+      }
+      :send_tuple(send) => {
+        receiver = send.to.peek(frame)
+        if not receiver.is_pid() { return false }
+        @deliver(receiver.pid(), @pack(edit frame, code, send.items))
+        skip(edit at, edit fuel, 2)
+        continue
+      }
+      :receive(receive) => {
+        if receive.limit is some(limit) and limit.peek(frame).divisor() is none { return false }
+        match @take_oldest(pid.slot, edit frame, receive.cases) {
+          :entered(target) => branch(edit at, edit fuel, 1, true, target)
+          :nothing_yet => {
+            @start_waiting(pid.slot, edit frame, receive.value)
+            fuel -= 1
+            return true
+          }
+          :needs_search => return false
+        }
+
+        continue
+      }
+      :watch(target) => if not @watch_quickly(pid.slot, target.peek(frame)) { return false }
+      :unwatch(target) => if not @unwatch_quickly(pid.slot, target.peek(frame)) { return false }
     }
 
     skip(edit at, edit fuel, 1)
   }
+
+  false
 }
 
 // Returns false if there's no result, or the register's old word would have to be released.
