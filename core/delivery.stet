@@ -5,8 +5,37 @@
 
 part of scheduler
 
-internal fn Scheduler.send(edit self, to: Pid, message: Value) {
-  @deliver(to, @store.word_of(message))
+// The host's messages wait in an outbox while their receivers are fetched into the cache. It's
+// flushed when it has this many, and before any other call that could tell.
+const outbox_size = 64
+
+type Parcel { to: Pid, message: Word }
+
+internal fn Scheduler.send(edit self, frames: Frames, to: Pid, message: Value) {
+  @processes.prefetch(to.slot)
+  if @outbox.size == outbox_size { @deliver_outbox(frames) }
+  @outbox.push(Parcel { to, message: @store.word_of(message) })
+}
+
+internal inline fn Scheduler.flush(edit self, frames: Frames) {
+  if not @outbox.is_empty() { @deliver_outbox(frames) }
+}
+
+fn Scheduler.deliver_outbox(edit self, frames: Frames) {
+  hint.no_inline()
+  var parcels = @outbox.take()
+  for parcel in parcels {
+    process = @processes.get(parcel.to.slot) else continue
+    if process.mailbox != no_mailbox { @mailboxes.prefetch(process.mailbox) }
+  }
+
+  for parcel in parcels {
+    if @processes.get(parcel.to.slot) is some(process) { frames.prefetch(process.frame) }
+  }
+
+  for parcel in parcels { @deliver(parcel.to, parcel.message) }
+  parcels.clear()
+  @outbox = parcels
 }
 
 internal fn Scheduler.read(edit self, inbox: u32) -> Mail? {
@@ -28,11 +57,8 @@ internal fn Scheduler.read(edit self, inbox: u32) -> Mail? {
 
 internal fn Scheduler.mail_count(self, pid: Pid) -> Size {
   process = @processes[pid.slot]
-  if process.mailbox == no_mailbox {
-    Int(process.letter != nothing)
-  } else {
-    @mailboxes[process.mailbox].size
-  }
+  queued = if process.mailbox == no_mailbox { 0 } else { @mailboxes[process.mailbox].size }
+  queued + Int(process.letter != nothing) + @outbox.count(parcel => parcel.to == pid)
 }
 
 inline fn Scheduler.deliver(edit self, to: Pid, message: Word) {

@@ -34,3 +34,9 @@ internal fn Frames.remove(edit self, frame: Size, size: Size, release: fn(Word))
     @words[frame] = Word.of_link(replace(edit @vacant[size], frame))
   }
 }
+
+// Starts to fetch a frame's first eight registers into the cache.
+internal inline fn Frames.prefetch(self, frame: Size) {
+  @words.prefetch(frame)
+  @words.prefetch(frame + 7)
+}

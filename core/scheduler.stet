@@ -9,6 +9,7 @@ import ./deadlines { Deadlines, no_deadline }
 import ./frames { Frames, window_size }
 import ./mailbox { Mailbox }
 import ./probes { enter }
+import ./ready_queue { ReadyQueue }
 import ./runtime { Budget, Mail }
 import ./shortcuts { Receive, Source, max_steps }
 import ./store { Store, max_block_size }
@@ -49,7 +50,8 @@ type Process {
 internal type Scheduler {
   processes: List<Process> = [],
   vacant_slots: List<u32> = [],
-  ready: Deque<Pid> = Deque(),
+  ready: ReadyQueue = ReadyQueue.new(),
+  outbox: List<Parcel> = [],
   mailboxes: List<Mailbox> = [],
   vacant_mailboxes: List<u32> = [],
   store: Store = Store.new(),
@@ -108,7 +110,7 @@ fn Scheduler.start(edit self, edit frames: Frames, program: Program) -> Pid {
   edit process = @processes[pid.slot]
   process.frame = frames.add(program.code.register_count)
   process.program = program
-  @ready.push_back(pid)
+  @ready.push(pid)
   pid
 }
 
@@ -146,5 +148,5 @@ fn Scheduler.vacate_slot(edit self, edit frames: Frames, pid: Pid) {
 inline fn Scheduler.wake(edit self, pid: Pid) {
   if @processes[pid.slot].state != :waiting { return }
   @processes[pid.slot].state = :ready
-  @ready.push_back(pid)
+  @ready.push(pid)
 }

@@ -17,7 +17,7 @@ test "the timers of receives that ended in time don't pile up" {
   (busy, quiet) =
     (scheduler.spawn(edit frames, program, []), scheduler.spawn(edit frames, program, []))
   for _ in 0..1000 {
-    scheduler.send(busy, :int(0))
+    scheduler.deliver(busy, Word(0))
     _ = scheduler.run(edit frames, 2000, is_just_one: false)
     expect scheduler.timers.unfiled.size <= 2
   }

@@ -11,7 +11,7 @@ internal fn Scheduler.run(
 ) -> Int {
   hint.no_inline()
   var steps = 0
-  while @ready.pop_front() is some(pid) {
+  while @ready.pop() is some(pid) {
     // A process that's killed stays in the queue until it gets here.
     if not @is_alive(pid) { continue }
     steps += budget - @take_turn(pid, edit frames, budget)
@@ -34,7 +34,7 @@ inline fn Scheduler.take_turn(edit self, pid: Pid, edit frames: Frames, budget: 
     }
 
     if fuel == 0 {
-      @ready.push_back(pid)
+      @ready.push(pid)
       break
     }
 
