@@ -75,31 +75,37 @@ search is spread over turns. A receive passes over these without looking at them
 - **Mail that it has already turned down,** while it waits, and also when a loop comes back to it
   with the same values in its `:same` registers.
 
-A `select` starts from the earliest place that any of its clauses needs. These times are from
-test/scale.stet, on one core of a shared machine:
+A `select` starts from the earliest place that any of its clauses needs.
 
-| | Time |
-|-|-:|
-| A request and its reply, between two processes | 0.17 µs |
-| The same, behind a million unrelated messages | 0.19 µs |
-| Spawning a watched process that times out, and receiving its notice, with a million alive | 0.9 µs |
+test/server.stet is a busy server: 100,000 supervised conversations at once answer 10 million
+requests, each by a call to a service, while another process makes a million calls from behind a
+million unrelated messages. It takes about 9 s and 56 MB on one core of a slow, shared machine,
+counting the host's own work. test/scale.stet times some smaller jobs.
 
-A small waiting process takes about 170 bytes.
+Values that need no allocation inside the runtime are integers of up to 63 bits, texts of up to 7
+bytes, pids, refs, and tuples of up to 8 of those. A tuple inside another is slower. So is a program
+with over 256 registers. A waiting process takes about 80 bytes, and 8 more for each register that it
+needs at once. The runtime reuses the memory of its processes and small values, but only gives it
+back when it's dropped.
 
 ## What's proved, and what's only tested
-**Proved,** of the mailbox alone:
-- New mail goes after all the rest. Taking one piece removes just that one, and leaves the others in
-  order.
-- Stepping from one piece to the next never misses one.
-- The jump to a ref passes no mail that holds that ref, however deeply.
+**Proved:**
+- In a mailbox's list, new mail goes after all the rest.
+- Stepping from one piece to the next never misses one, provided that the links between the list's
+  holes are sound. That they stay sound is only tested.
+- The newest ref that's recorded for a `Value` is at least as new as any inside it, however deep.
 
-**Only tested** is everything that uses the mailbox:
+**Only tested** is everything else:
+- That taking one piece of mail removes just that one and leaves the others in order, and that the
+  jump to a ref passes no mail that holds it (core/mailbox.tests, and the mailbox's tested claims).
+- That the runtime does just what the untuned one in core/plain/ does, step for step, and leaks no
+  value. They're compared on random programs (core/twins.tests).
 - That a receive takes the oldest match, and that watches and time limits work as described. Random
   programs are compared with a plain model, which searches a list from the start (tests/model.tests).
 - That each sender's messages arrive in order, and are followed by exactly one notice, among
   processes that are preempted and killed at random (tests/crowd.tests).
 - The budget, the taking of turns, crashes, the builder, and that a pid is never reused.
-- The speed, by counting steps (tests/requests.tests) and at full size (test/scale.stet).
+- The speed, by counting steps (tests/requests.tests) and at full size (test/).
 
 **Checked at run time** are indexes, and the host's own mistakes. It's a panic to `advance` by a
 negative time, or to give a running process's pid to a call that takes an inbox.

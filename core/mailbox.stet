@@ -44,14 +44,6 @@ internal type Mailbox {
   // The position of each notice, by the pid that it's about.
   notices: Box<Map<Pid, Size>>? = none,
 }
-  // Following a hole never skips a letter.
-  claim every at, slot in @slots {
-    if slot.is_link() {
-      at < slot.index() <= @slots.size and only_holes(@slots, at, slot.index())
-    }
-  }
-
-  claim only_holes(@slots, 0, @first) and @size == letters(@slots).size
 
 internal fn Mailbox.new() -> Mailbox { Mailbox {} }
 
@@ -65,7 +57,8 @@ internal inline fn Mailbox.push(edit self, letter: Word, store: Store) {
 
 inline fn Mailbox.append(edit self, letter: Word) {
   require not letter.is_link()
-  tested claim letters(@slots) == letters(old @slots) + [letter]
+  claim letters(@slots) == letters(old @slots) + [letter]
+  tested claim if (old self).is_valid() { @is_valid() }
 
   @slots.push(letter)
   @size += 1
@@ -86,9 +79,12 @@ internal fn Mailbox.notice_position(self, dead: Pid) -> Size? { (try @notices).g
 // Returns the position of the first letter at or after `from`, or the end if there is none.
 internal inline fn Mailbox.seek(edit self, from: Size) -> Size {
   require from <= @slots.size
-  tested claim from <= result <= @slots.size and only_holes(@slots, from, result)
-  tested claim result == @slots.size or not @slots[result].is_link()
-  tested claim @slots.size == old @slots.size
+  claim if (old self).is_valid() {
+    from <= result <= @slots.size and only_holes(@slots, from, result)
+  }
+
+  claim result >= @slots.size or not @slots[result].is_link()
+  claim @slots.size == old @slots.size
   tested claim every at, slot in @slots { letter_in(slot) == letter_in((old @slots)[at]) }
 
   if from < @slots.size and @slots[from].is_link() { cross_holes(edit @slots, from) } else { from }
@@ -113,9 +109,12 @@ internal inline fn Mailbox.remove(edit self, position: Size, store: Store) -> Wo
 
 inline fn Mailbox.cut_out(edit self, position: Size) -> Word {
   require not @slots[position].is_link()
-  tested claim (old @slots)[position] == result
-  tested claim letters(@slots)
-    == letters((old @slots)[..position]) + letters((old @slots)[position + 1..])
+  claim (old @slots)[position] == result
+  tested claim if (old self).is_valid() {
+    @is_valid()
+      and letters(@slots)
+        == letters((old @slots)[..position]) + letters((old @slots)[position + 1..])
+  }
 
   letter = replace(edit @slots[position], Word.of_link(position + 1))
   @size -= 1
@@ -143,7 +142,7 @@ fn Mailbox.forget_notice(edit self, notice: Word, store: Store) {
 }
 
 fn Mailbox.close_holes(edit self) {
-  tested claim letters(@slots) == letters(old @slots)
+  tested claim if (old self).is_valid() { letters(@slots) == letters(old @slots) }
 
   hint.no_inline()
   (first, end) = (replace(edit @first, 0), @end())
@@ -173,6 +172,17 @@ inline fn Mailbox.move_positions(edit self, moved: fn(Size) -> Size) {
 }
 
 // The claims above are written in terms of these, which are never compiled.
+
+// Following a hole never skips a letter, and nor does starting from `first`.
+spec fn Mailbox.is_valid(self) -> Bool {
+  links_are_sound = every at, slot in @slots {
+    if slot.is_link() {
+      at < slot.index() <= @slots.size and only_holes(@slots, at, slot.index())
+    }
+  }
+
+  links_are_sound and only_holes(@slots, 0, @first) and @size == letters(@slots).size
+}
 
 spec fn letter_in(slot: Word) -> Word? {
   if slot.is_link() { none } else { slot }

@@ -258,6 +258,12 @@ fn main() {
   Console.print(
     "checksum {host.checksum}, {host.runtime.steps} steps, {host.unanswered} unanswered"
   )
+
+  // These are what the untuned runtime gave.
+  if divisor == 1 and (host.checksum, host.runtime.steps) != (3183687322827137085, 516_349_047) {
+    panic("the answers or the steps have changed")
+  }
+
   if host.started != load.conversations { panic("a conversation is missing") }
   if host.reported_failures != host.doomed { panic("a conversation ended in the wrong way") }
   if host.reported_calls != load.calls { panic("a call is missing") }
