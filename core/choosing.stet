@@ -1,7 +1,6 @@
 // Decides which case a letter matches, and whether two values are equal. Either can take many
 // steps, and then it's paused from one turn to the next.
 
-import hint
 import ./bytecode { Case }
 import ./comparison { Comparison }
 import ./matching { compare_words, glance_at_word, unsure_parts }
@@ -69,7 +68,6 @@ fn Chooser.choose_in_steps(
   edit store: Store,
   edit fuel: Int,
 ) -> Choice {
-  hint.no_inline()
   for index, case in cases {
     if (case.kind == :notice) != letter.is_notice() { continue }
     match glance_at_word(case.pattern, letter, frame, store) {

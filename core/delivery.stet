@@ -22,7 +22,6 @@ internal inline fn Scheduler.flush(edit self, frames: Frames) {
 }
 
 fn Scheduler.deliver_outbox(edit self, frames: Frames) {
-  hint.no_inline()
   var parcels = @outbox.take()
   for parcel in parcels {
     process = @processes.get(parcel.to.slot) else continue
@@ -74,7 +73,6 @@ inline fn Scheduler.deliver(edit self, to: Pid, message: Word) {
 }
 
 fn Scheduler.enqueue(edit self, slot: u32, message: Word) {
-  hint.no_inline()
   @mailboxes[@need_mailbox(slot)].push(message, @store)
 }
 
@@ -99,7 +97,6 @@ inline fn Scheduler.need_mailbox(edit self, slot: u32) -> u32 {
 }
 
 fn Scheduler.borrow_mailbox(edit self, slot: u32) -> u32 {
-  hint.no_inline()
   edit process = @processes[slot]
   process.mailbox = @vacant_mailboxes.pop() else {
     @mailboxes.push(Mailbox.new())
@@ -114,7 +111,6 @@ fn Scheduler.borrow_mailbox(edit self, slot: u32) -> u32 {
 
 // The mailbox has to be empty.
 fn Scheduler.return_mailbox(edit self, slot: u32) {
-  hint.no_inline()
   mailbox = replace(edit @processes[slot].mailbox, no_mailbox)
   @mailboxes[mailbox].bookmarks.clear(edit @store)
   @vacant_mailboxes.push(mailbox)

@@ -18,7 +18,6 @@ fn Scheduler.step(
   at: Address,
   edit fuel: Int,
 ) -> Next {
-  hint.no_inline()
   @interpret(pid, edit frames, program, at, edit fuel) catch crash {
     @end(edit frames, pid, @store.word_of(Value.of_text(crash.name)))
     Next.dead

@@ -24,7 +24,6 @@ inline fn Scheduler.get_owner(
 }
 
 fn Scheduler.copy_owner(edit self, code: Code, source: Source, word: Word) -> Word {
-  hint.no_inline()
   if source.mask == 0 {
     @store.word_of(code.constants[word.index()])
   } else {

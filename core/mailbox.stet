@@ -4,7 +4,6 @@
 // once they outnumber the letters. So a position stays good until the next `remove`, except that
 // those of refs, notices and bookmarks are kept up to date here.
 
-import hint
 import ./bookmarks { Bookmarks }
 import ./ref_marks { RefMarks }
 import ./store { Store }
@@ -91,7 +90,6 @@ internal inline fn Mailbox.seek(edit self, from: Size) -> Size {
 }
 
 fn cross_holes(edit slots: [Word], from: Size) -> Size {
-  hint.no_inline()
   var found = from
   while found < slots.size and slots[found].is_link() { found = slots[found].index() }
 
@@ -137,14 +135,12 @@ internal fn Mailbox.discard(take self, edit store: Store) {
 }
 
 fn Mailbox.forget_notice(edit self, notice: Word, store: Store) {
-  hint.no_inline()
   if edit @notices is some(notices) { notices.swap_remove(store.subject_of(notice)) }
 }
 
 fn Mailbox.close_holes(edit self) {
   tested claim if (old self).is_valid() { letters(@slots) == letters(old @slots) }
 
-  hint.no_inline()
   (first, end) = (replace(edit @first, 0), @end())
   if first + @size == end {
     @move_positions(position => max(position - first, 0))

@@ -1,7 +1,6 @@
 // The processes that are waiting for a turn, in order. It's quicker than a Deque, since it's nearly
 // always filled and then emptied.
 
-import hint
 import ./values { Pid }
 
 // The front isn't cut off a queue that never empties until this many have left it.
@@ -25,10 +24,7 @@ internal inline fn ReadyQueue.pop(edit self) -> Pid? {
   pid
 }
 
-fn ReadyQueue.cut(edit self) {
-  hint.no_inline()
-  @pids.remove_range(0, replace(edit @front, 0))
-}
+fn ReadyQueue.cut(edit self) { @pids.remove_range(0, replace(edit @front, 0)) }
 
 test "a queue that never empties keeps its order, and doesn't grow" {
   var queue = ReadyQueue.new()

@@ -1,8 +1,6 @@
 // Says where in a mailbox a ref can first appear. It marks each position at which a letter brought
 // a newer ref than any before it.
 
-import hint
-
 type Mark { position: Size = 0, serial: Int = 0 }
 
 // Positions and serial numbers both rise. The last mark is kept apart, since most mailboxes have no
@@ -35,7 +33,6 @@ internal inline fn RefMarks.earliest(self, serial: Int) -> Size? {
 }
 
 fn RefMarks.search(self, serial: Int) -> Size {
-  hint.no_inline()
   @earlier[@earlier.partition_point(mark => mark.serial < serial)].position
 }
 

@@ -2,7 +2,6 @@
 
 part delivery, interpreter, mail_shortcuts, receiving, timeouts, turns, watching
 
-import hint
 import ./bytecode { Address, Case, Code, Operand, Program, Register, Relation }
 import ./choosing { Chooser, choose_at_a_glance }
 import ./deadlines { Deadlines, no_deadline }

@@ -4,7 +4,6 @@
 // block's items are never blocks themselves: a tuple inside another is boxed as a Value. So nothing
 // here takes longer for a larger value, and a large one is still shared and not copied.
 
-import hint
 import ./values { Pid, Value }
 import ./words { Word, nothing }
 
@@ -94,7 +93,6 @@ internal inline fn Store.duplicate(edit self, word: Word) -> Word {
 }
 
 fn Store.duplicate_owner(edit self, word: Word) -> Word {
-  hint.no_inline()
   if word.is_box() { return @box(@boxed(word)) }
   block = @new_block(word.size())
   for index in 0..word.size() {
@@ -110,7 +108,6 @@ internal inline fn Store.release(edit self, word: Word) {
 }
 
 fn Store.release_owner(edit self, word: Word) {
-  hint.no_inline()
   if word.is_box() {
     _ = @unbox(word)
     return
@@ -138,7 +135,6 @@ internal inline fn Store.new_block(edit self, size: Size) -> Size {
 }
 
 fn Store.add_block(edit self, size: Size) -> Size {
-  hint.no_inline()
   @cells.grow_by(size, nothing)
   @cells.size - size
 }
@@ -157,7 +153,6 @@ inline fn Store.box(edit self, take value: Value) -> Word {
 }
 
 fn Store.add_box(edit self) {
-  hint.no_inline()
   @vacant_box = @boxes.size
   @boxes.push(:int(0))
 }
@@ -167,7 +162,6 @@ inline fn Store.unbox(edit self, box: Word) -> Value {
 }
 
 fn Store.into_tuple(edit self, block: Word) -> Value {
-  hint.no_inline()
   items = List.filled_by(block.size(), index => @item_into_value(@cells[block.index() + index]))
   @free_block(block)
   Value.of_items(items)

@@ -9,7 +9,6 @@ internal fn Scheduler.run(
   budget: Budget,
   is_just_one: Bool,
 ) -> Int {
-  hint.no_inline()
   var steps = 0
   while @ready.pop() is some(pid) {
     // A process that's killed stays in the queue until it gets here.
