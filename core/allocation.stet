@@ -78,10 +78,10 @@ fn rename(edit op: Op, places: [Register], live: [RegisterSet]) {
 }
 
 fn rename_in_pattern(edit pattern: Pattern, places: [Register], live_after: RegisterSet) {
-  // allow(may-not-terminate): each call is on a part of the pattern, which the host wrote.
   if pattern is :bind(register) and not is_live(register, live_after) { pattern = :any }
   if edit pattern is :bind(register) | :same(register) { register = places[register.index] }
   if edit pattern is :tuple(parts) {
+    // allow(may-not-terminate): each call is on a part of the pattern, which the host wrote.
     for edit part in parts { rename_in_pattern(edit part, places, live_after) }
   }
 }

@@ -60,6 +60,11 @@ internal fn Bookmarks.move_positions(edit self, moved: fn(Size) -> Size) {
   for edit mark in @marks { mark.position = moved(mark.position) }
 }
 
+// Starts to fetch the first few into the cache.
+internal fn Bookmarks.prefetch(self) {
+  for index in 0..min(@marks.size, 8) by 2 { @marks.prefetch(index) }
+}
+
 internal fn Bookmarks.clear(edit self, edit store: Store) {
   for mark in @marks.take() {
     for word in mark.pinned { store.release(word) }

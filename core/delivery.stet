@@ -11,25 +11,22 @@ const outbox_size = 64
 
 type Parcel { to: Pid, message: Word }
 
-internal fn Scheduler.send(edit self, frames: Frames, to: Pid, message: Value) {
+internal fn Scheduler.send(edit self, to: Pid, message: Value) {
   @processes.prefetch(to.slot)
-  if @outbox.size == outbox_size { @deliver_outbox(frames) }
+  if @outbox.size == outbox_size { @deliver_outbox() }
   @outbox.push(Parcel { to, message: @store.word_of(message) })
 }
 
-internal inline fn Scheduler.flush(edit self, frames: Frames) {
-  if not @outbox.is_empty() { @deliver_outbox(frames) }
+// A host's call that starts or ends a process, or touches mail or the queue, has to do this first.
+internal inline fn Scheduler.flush(edit self) {
+  if not @outbox.is_empty() { @deliver_outbox() }
 }
 
-fn Scheduler.deliver_outbox(edit self, frames: Frames) {
+fn Scheduler.deliver_outbox(edit self) {
   var parcels = @outbox.take()
   for parcel in parcels {
     process = @processes.get(parcel.to.slot) else continue
     if process.mailbox != no_mailbox { @mailboxes.prefetch(process.mailbox) }
-  }
-
-  for parcel in parcels {
-    if @processes.get(parcel.to.slot) is some(process) { frames.prefetch(process.frame) }
   }
 
   for parcel in parcels { @deliver(parcel.to, parcel.message) }

@@ -35,8 +35,8 @@ internal fn Frames.remove(edit self, frame: Size, size: Size, release: fn(Word))
   }
 }
 
-// Starts to fetch a frame's first eight registers into the cache.
+// Starts to fetch a frame's first two lines into the cache.
 internal inline fn Frames.prefetch(self, frame: Size) {
   @words.prefetch(frame)
-  @words.prefetch(frame + 7)
+  @words.prefetch(frame + 8)
 }

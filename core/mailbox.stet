@@ -128,6 +128,12 @@ inline fn Mailbox.cut_out(edit self, position: Size) -> Word {
   letter
 }
 
+// Starts to fetch into the cache what a search reads first.
+internal fn Mailbox.prefetch(self) {
+  @slots.prefetch(@first)
+  @bookmarks.prefetch()
+}
+
 // Releases all that it holds.
 internal fn Mailbox.discard(take self, edit store: Store) {
   for slot in @slots { store.release(slot) }

@@ -24,6 +24,11 @@ internal inline fn ReadyQueue.pop(edit self) -> Pid? {
   pid
 }
 
+// The slot of the process that has this many ahead of it.
+internal inline fn ReadyQueue.upcoming(self, distance: Size) -> u32? {
+  @pids.get(@front + distance)?.slot
+}
+
 fn ReadyQueue.cut(edit self) { @pids.remove_range(0, replace(edit @front, 0)) }
 
 test "a queue that never empties keeps its order, and doesn't grow" {

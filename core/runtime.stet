@@ -40,7 +40,7 @@ pub fn Runtime.spawn(edit self, program: Program, take arguments: List<Value> = 
     fails WrongArgumentCount {
   expected = program.code.parameters.size
   if arguments.size != expected { fail WrongArgumentCount { expected, given: arguments.size } }
-  @flush()
+  @scheduler.flush()
   @process_count += 1
   @scheduler.spawn(edit @frames, program, arguments)
 }
@@ -48,7 +48,7 @@ pub fn Runtime.spawn(edit self, program: Program, take arguments: List<Value> = 
 // Makes a process that has no program, and whose mail the host reads. The calls that take an inbox
 // panic if they're given a live process that isn't one.
 pub fn Runtime.open_inbox(edit self) -> Pid {
-  @flush()
+  @scheduler.flush()
   @process_count += 1
   @scheduler.open_inbox()
 }
@@ -57,32 +57,30 @@ pub fn Runtime.open_inbox(edit self) -> Pid {
 pub fn Runtime.new_ref(edit self) -> Ref { @scheduler.new_ref() }
 
 // Sends a message from the host. If the receiver is dead, the message is dropped.
-pub fn Runtime.send(edit self, to: Pid, take message: Value) {
-  @scheduler.send(@frames, to, message)
-}
+pub fn Runtime.send(edit self, to: Pid, take message: Value) { @scheduler.send(to, message) }
 
 // Takes the oldest mail from an inbox. Returns none if it's empty or dead.
 pub fn Runtime.read(edit self, inbox: Pid) -> Mail? {
-  @flush()
+  @scheduler.flush()
   if @scheduler.is_open(inbox) { @scheduler.read(inbox.slot) } else { none }
 }
 
 // Has an inbox watch a process, as `Builder.watch` has a process do.
 pub fn Runtime.watch(edit self, inbox: Pid, target: Pid) {
-  @flush()
+  @scheduler.flush()
   if @scheduler.is_open(inbox) { @scheduler.add_watch(inbox, target) }
 }
 
 // Ends an inbox's watch, as `Builder.unwatch` ends a process's.
 pub fn Runtime.unwatch(edit self, inbox: Pid, target: Pid) {
-  @flush()
+  @scheduler.flush()
   if @scheduler.is_open(inbox) { @scheduler.remove_watch(inbox, target) }
 }
 
 // Ends a process or an inbox at once, unless it's already dead.
 pub fn Runtime.kill(edit self, pid: Pid, take reason: Value) {
   if not @is_alive(pid) { return }
-  @flush()
+  @scheduler.flush()
   @process_count -= 1
   @scheduler.kill(edit @frames, pid, reason)
 }
@@ -104,7 +102,7 @@ pub fn Runtime.run(edit self) { _ = @run_turns(is_just_one: false) }
 pub fn Runtime.advance(edit self, elapsed: Duration) {
   require elapsed >= 0s
 
-  @flush()
+  @scheduler.flush()
   @scheduler.advance(elapsed)
 }
 
@@ -113,12 +111,9 @@ pub fn Runtime.next_timeout(edit self) -> Duration? { @scheduler.next_timeout() 
 
 // Returns how many steps were taken. Every turn takes at least one.
 fn Runtime.run_turns(edit self, is_just_one: Bool) -> Int {
-  @flush()
+  @scheduler.flush()
   steps = @scheduler.run(edit @frames, @budget, is_just_one)
   @steps += steps
   @process_count = @scheduler.process_count
   steps
 }
-
-// A call that starts or ends a process, or touches mail or the queue, has to do this first.
-inline fn Runtime.flush(edit self) { @scheduler.flush(@frames) }

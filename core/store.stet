@@ -131,6 +131,7 @@ internal inline fn Store.new_block(edit self, size: Size) -> Size {
   block = @vacant_blocks[size]
   if block == 0 { return @add_block(size) }
   @vacant_blocks[size] = @cells[block].index()
+  @cells.prefetch(@vacant_blocks[size])
   block
 }
 

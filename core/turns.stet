@@ -11,6 +11,8 @@ internal fn Scheduler.run(
 ) -> Int {
   var steps = 0
   while @ready.pop() is some(pid) {
+    @look_ahead(frames)
+
     // A process that's killed stays in the queue until it gets here.
     if not @is_alive(pid) { continue }
     steps += budget - @take_turn(pid, edit frames, budget)
@@ -18,6 +20,18 @@ internal fn Scheduler.run(
   }
 
   steps
+}
+
+// Fetches into the cache what the next few turns will need. Each stage reads what an earlier turn's
+// has fetched.
+inline fn Scheduler.look_ahead(self, frames: Frames) {
+  @processes.prefetch(@ready.upcoming(8) else return)
+  later = @processes[@ready.upcoming(4) else return]
+  frames.prefetch(later.frame)
+  if later.mailbox != no_mailbox { @mailboxes.prefetch(later.mailbox) }
+  if later.letter.is_block() { @store.cells.prefetch(later.letter.index()) }
+  sooner = @processes[@ready.upcoming(2) else return]
+  if sooner.mailbox != no_mailbox { @mailboxes[sooner.mailbox].prefetch() }
 }
 
 // Returns how much of the budget is left.
