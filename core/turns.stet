@@ -36,7 +36,8 @@ inline fn Scheduler.look_ahead(self, frames: Frames) {
 
 // Returns how much of the budget is left.
 inline fn Scheduler.take_turn(edit self, pid: Pid, edit frames: Frames, budget: Budget) -> Int {
-  program = copy @processes[pid.slot].program else panic("a ready process has a program")
+  // Moving the program out and back is quicker than copying it.
+  program = @processes[pid.slot].program.take() else panic("a ready process has a program")
   var at: Size = @processes[pid.slot].next, fuel: Int = budget
   loop {
     start = @processes[pid.slot].frame
@@ -50,6 +51,9 @@ inline fn Scheduler.take_turn(edit self, pid: Pid, edit frames: Frames, budget: 
       @ready.push(pid)
       break
     }
+
+    // A process that ends needs its program, for the size of its frame.
+    if @processes[pid.slot].program is none { @processes[pid.slot].program = program }
 
     // This is a copy, so that `fuel` can stay in one of the processor's registers.
     var left = fuel - 1
@@ -66,6 +70,7 @@ inline fn Scheduler.take_turn(edit self, pid: Pid, edit frames: Frames, budget: 
   }
 
   @processes[pid.slot].next = u32(at)
+  @processes[pid.slot].program = program
   fuel
 }
 
