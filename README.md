@@ -79,8 +79,10 @@ A `select` starts from the earliest place that any of its clauses needs.
 
 test/server.stet is a busy server: 100,000 supervised conversations at once answer 10 million
 requests, each by a call to a service, while another process makes a million calls from behind a
-million unrelated messages. It takes about 9 s and 56 MB on one core of a slow, shared machine,
-counting the host's own work. test/scale.stet times some smaller jobs.
+million unrelated messages. It takes about 10 s and 55 MB on one core of a slow, shared machine,
+counting the host's own work. test/scale.stet times some smaller jobs. package.counts is a profile of
+that server, to be taken again after the busiest code changes:
+`stet build test/server.stet -o tmp/server --profile --for-package -- tmp/server 2`.
 
 Values that need no allocation inside the runtime are integers of up to 63 bits, texts of up to 7
 bytes, pids, refs, and tuples of up to 8 of those. A tuple inside another is slower. So is a program
