@@ -106,3 +106,27 @@ test "a loop searches from the start again when it wants something else" {
 
   expect lines.join(" ") == "9 8 7 6 5 4 3 2 1 0"
 }
+
+test "how far one process has searched means nothing to the next that needs a mailbox" {
+  var runtime = Runtime.new(each(1, 3, 2000))
+  inbox = runtime.open_inbox()
+  first = runtime.spawn(built((edit code) => {
+    code.receive(:tuple([:text("go"), :same(code.register())]))
+    for _ in 0..5 { code.receive(:any) }
+    code.select([])
+  }))
+
+  for number in 0..5 { runtime.send(first, :int(number)) }
+  runtime.send(first, Value.of_items([Value.of_text("go"), :int(0)]))
+  runtime.run()
+  expect runtime.mail_count(first) == 0
+
+  second = runtime.spawn(built((edit code) => {
+    code.receive(:int(2))
+    code.send(to(inbox), :text("got it"))
+  }))
+
+  for number in [1, 2] { runtime.send(second, :int(number)) }
+  runtime.run()
+  expect drain(edit runtime, inbox) == [`"got it"`]
+}
