@@ -185,11 +185,23 @@ fn Scheduler.test(
 }
 
 fn quotient(dividend: Int, divisor: Int) -> Int? {
+  claim fails == (divisor == 0)
+  claim if succeeds {
+    if result is some(number) {
+      number == dividend / divisor
+    } else {
+      dividend / divisor >= 1 << 63
+    }
+  }
+
   if divisor == 0 { fail Crash.division_by_zero }
   dividend.checked_div(divisor)
 }
 
 fn remainder(dividend: Int, divisor: Int) -> Int? {
+  claim fails == (divisor == 0)
+  claim if succeeds { result is some(number) and number == dividend % divisor }
+
   if divisor == 0 { fail Crash.division_by_zero }
 
   // The least Int over -1 overflows, though its remainder doesn't.

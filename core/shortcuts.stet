@@ -178,6 +178,19 @@ fn test(left: Input, relation: Relation, right: Input, target: Address) -> Short
 }
 
 fn range_of(relation: Relation, constant: Int) -> Range? {
+  claim if result is some(range) {
+    every word: Word {
+      range.has(word) == match relation {
+        :equal => Int(word) == constant
+        :unequal => Int(word) != constant
+        :less => Int(word) < constant
+        :at_most => Int(word) <= constant
+        :greater => Int(word) > constant
+        :at_least => Int(word) >= constant
+      }
+    }
+  }
+
   (low, high) = match relation {
     :equal => (constant, constant)
     :unequal => (constant +% 1, constant -% 1)
