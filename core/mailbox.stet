@@ -4,6 +4,8 @@
 // once they outnumber the letters. So a position stays good until the next `remove`, except that
 // those of refs, notices and bookmarks are kept up to date here.
 
+part proofs/mailbox
+
 import ./bookmarks { Bookmarks }
 import ./ref_marks { RefMarks }
 import ./store { Store }
@@ -43,6 +45,11 @@ internal type Mailbox {
   // The position of each notice, by the pid that it's about.
   notices: Box<Map<Pid, Size>>? = none,
 }
+  // Following a hole never skips a letter, and nor does starting from `first`.
+  claim links_are_sound(@slots)
+  claim @first <= @slots.size and only_holes(@slots, 0, @first)
+  claim @first == @slots.size or not @slots[@first].is_link()
+  claim @size == letters(@slots).size
 
 internal fn Mailbox.new() -> Mailbox { Mailbox {} }
 
@@ -50,15 +57,10 @@ internal fn Mailbox.new() -> Mailbox { Mailbox {} }
 internal inline fn Mailbox.end(self) -> Size { @slots.size }
 
 internal inline fn Mailbox.push(edit self, letter: Word, store: Store) {
-  if @marks_refs { @refs.add(@end(), store.newest_ref(letter)) }
-  @append(letter)
-}
-
-inline fn Mailbox.append(edit self, letter: Word) {
   require not letter.is_link()
   claim letters(@slots) == letters(old @slots) + [letter]
-  tested claim if (old self).is_valid() { @is_valid() }
 
+  if @marks_refs { @refs.add(@end(), store.newest_ref(letter)) }
   @slots.push(letter)
   @size += 1
 }
@@ -78,50 +80,59 @@ internal fn Mailbox.notice_position(self, dead: Pid) -> Size? { (try @notices).g
 // Returns the position of the first letter at or after `from`, or the end if there is none.
 internal inline fn Mailbox.seek(edit self, from: Size) -> Size {
   require from <= @slots.size
-  claim if (old self).is_valid() {
-    from <= result <= @slots.size and only_holes(@slots, from, result)
-  }
+  claim from <= result <= @slots.size and only_holes(@slots, from, result)
+  claim result == @slots.size or not @slots[result].is_link()
+  claim same_letters(@slots, old @slots) and letters(@slots) == letters(old @slots)
 
-  claim result >= @slots.size or not @slots[result].is_link()
-  claim @slots.size == old @slots.size
-  tested claim every at, slot in @slots { letter_in(slot) == letter_in((old @slots)[at]) }
+  next_letter(edit @slots, from)
+}
 
-  if from < @slots.size and @slots[from].is_link() { cross_holes(edit @slots, from) } else { from }
+inline fn next_letter(edit slots: [Word], from: Size) -> Size {
+  if from < slots.size and slots[from].is_link() { cross_holes(edit slots, from) } else { from }
 }
 
 fn cross_holes(edit slots: [Word], from: Size) -> Size {
+  proved require from <= slots.size and links_are_sound(slots)
+  claim from <= result <= slots.size and only_holes(slots, from, result)
+  claim result == slots.size or not slots[result].is_link()
+  claim same_letters(slots, old slots) and links_are_sound(slots)
+  claim letters(slots) == letters(old slots) by { links_do_not_matter(slots, old slots) }
+
   var found = from
-  while found < slots.size and slots[found].is_link() { found = slots[found].index() }
+  while found < slots.size and slots[found].is_link() {
+    invariant from <= found <= slots.size and only_holes(slots, from, found)
+
+    found = slots[found].index()
+  }
 
   // Point these holes straight at the answer, so that no run of holes is walked twice.
   var at = from
-  while at < found { at = replace(edit slots[at], Word.of_link(found)).index() }
+  while at < found {
+    invariant from <= at and same_letters(slots, old slots) and links_are_sound(slots)
+
+    at = replace(edit slots[at], Word.of_link(found)).index()
+  }
+
   found
 }
 
 // Taking a notice ends its watch.
 internal inline fn Mailbox.remove(edit self, position: Size, store: Store) -> Word {
-  if @slots[position].is_notice() { @forget_notice(@slots[position], store) }
-  @cut_out(position)
-}
-
-inline fn Mailbox.cut_out(edit self, position: Size) -> Word {
   require not @slots[position].is_link()
   claim (old @slots)[position] == result
-  tested claim if (old self).is_valid() {
-    @is_valid()
-      and letters(@slots)
-        == letters((old @slots)[..position]) + letters((old @slots)[position + 1..])
-  }
+  claim letters(@slots) == letters((old @slots)[..position]) + letters((old @slots)[position + 1..])
 
+  if @slots[position].is_notice() { @forget_notice(@slots[position], store) }
   letter = replace(edit @slots[position], Word.of_link(position + 1))
+  proof one_more_hole(old @slots, @slots, position)
+  prove links_are_sound(@slots)
   @size -= 1
   if position + 1 == @slots.size {
     @slots.pop()
     @refs.remove_last(position)
     @bookmarks.limit_to(position)
   } else if position == @first {
-    @first = @seek(position + 1)
+    @first = next_letter(edit @slots, position + 1)
   }
 
   if @slots.size > 2 * @size { @close_holes() }
@@ -145,10 +156,11 @@ fn Mailbox.forget_notice(edit self, notice: Word, store: Store) {
 }
 
 fn Mailbox.close_holes(edit self) {
-  tested claim if (old self).is_valid() { letters(@slots) == letters(old @slots) }
+  claim @slots == letters(old @slots) and letters(@slots) == @slots
 
-  (first, end) = (replace(edit @first, 0), @end())
+  (first, end) = (@first, @end())
   if first + @size == end {
+    proof holes_are_at_the_front(@slots, first)
     @move_positions(position => max(position - first, 0))
     @slots.remove_range(0, first)
   } else {
@@ -161,6 +173,7 @@ fn Mailbox.close_holes(edit self) {
     @slots.retain(slot => not slot.is_link())
   }
 
+  @first = 0
   if end > busy_slots { @is_busy = true }
   if end > kept_slots { @slots.shrink_to_fit() }
 }
@@ -175,22 +188,21 @@ inline fn Mailbox.move_positions(edit self, moved: fn(Size) -> Size) {
 
 // The claims above are written in terms of these, which are never compiled.
 
-// Following a hole never skips a letter, and nor does starting from `first`.
-spec fn Mailbox.is_valid(self) -> Bool {
-  links_are_sound = every at, slot in @slots {
+spec fn links_are_sound(slots: [Word]) -> Bool {
+  every at, slot in slots {
     if slot.is_link() {
-      at < slot.index() <= @slots.size and only_holes(@slots, at, slot.index())
+      at < slot.index() <= slots.size and only_holes(slots, at, slot.index())
     }
   }
-
-  links_are_sound and only_holes(@slots, 0, @first) and @size == letters(@slots).size
 }
 
-spec fn letter_in(slot: Word) -> Word? {
-  if slot.is_link() { none } else { slot }
-}
+spec fn letters(slots: [Word]) -> [Word] { slots.filter(slot => not slot.is_link()) }
 
-spec fn letters(slots: [Word]) -> [Word] { slots.filter_map(slot => letter_in(slot)) }
+// Whether they differ only in where their holes lead.
+spec fn same_letters(a: [Word], b: [Word]) -> Bool {
+  a.size == b.size
+    and every at in 0..a.size { a[at] == b[at] or (a[at].is_link() and b[at].is_link()) }
+}
 
 spec fn only_holes(slots: [Word], from: Int, to: Int) -> Bool {
   every at in from..to { 0 <= at < slots.size and slots[at].is_link() }
