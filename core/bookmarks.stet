@@ -18,11 +18,11 @@ internal type Bookmarks { marks: List<Bookmark>, furthest: Size }
 internal fn Bookmarks.new() -> Bookmarks { Bookmarks { marks: [], furthest: 0 } }
 
 // Returns a position before which no letter matches the case.
-internal inline fn Bookmarks.get(self, case: Case, registers: [Word], edit store: Store) -> Size {
+internal inline fn Bookmarks.get(self, case: Case, registers: [Word], store: Store) -> Size {
   mark = @marks.get(case.number) else return 0
   for index, word in mark.pinned {
     :register(register) = case.pinned[index] else continue
-    if not is_unchanged(word, registers[register.index], edit store) { return 0 }
+    if not is_unchanged(word, registers[register.index], store) { return 0 }
   }
 
   mark.position
@@ -43,7 +43,7 @@ internal inline fn Bookmarks.set(
   mark.position = max(mark.position, position)
   for index, operand in case.pinned {
     :register(register) = operand else continue
-    if is_unchanged(mark.pinned[index], registers[register.index], edit store) { continue }
+    if is_unchanged(mark.pinned[index], registers[register.index], store) { continue }
     store.assign(edit mark.pinned[index], store.duplicate(registers[register.index]))
     mark.position = position
   }
@@ -72,11 +72,11 @@ internal fn Bookmarks.clear(edit self, edit store: Store) {
 }
 
 // A value that's too large to compare quickly counts as changed.
-inline fn is_unchanged(before: Word, now: Word, edit store: Store) -> Bool {
-  if now.is_owner() { is_owner_unchanged(before, now, edit store) } else { before == now }
+inline fn is_unchanged(before: Word, now: Word, store: Store) -> Bool {
+  if now.is_owner() { is_owner_unchanged(before, now, store) } else { before == now }
 }
 
-fn is_owner_unchanged(before: Word, now: Word, edit store: Store) -> Bool {
+fn is_owner_unchanged(before: Word, now: Word, store: Store) -> Bool {
   at_a_glance = compare_words(before, now, store)
   if at_a_glance != :unsure { return at_a_glance == :same }
   if before.is_block() and now.is_block() and store.items(before) == store.items(now) {

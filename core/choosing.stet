@@ -33,11 +33,11 @@ internal inline fn Chooser.choose(
   frame: [Word],
   cases: [Case],
   letter: Word,
-  edit store: Store,
+  store: Store,
   edit fuel: Int,
 ) -> Choice {
   choose_at_a_glance(cases, letter, frame, store)
-    else @choose_in_steps(slot, frame, cases, letter, edit store, edit fuel)
+    else @choose_in_steps(slot, frame, cases, letter, store, edit fuel)
 }
 
 // Returns none if the probes can't tell.
@@ -65,7 +65,7 @@ fn Chooser.choose_in_steps(
   frame: [Word],
   cases: [Case],
   letter: Word,
-  edit store: Store,
+  store: Store,
   edit fuel: Int,
 ) -> Choice {
   for index, case in cases {
@@ -75,7 +75,7 @@ fn Chooser.choose_in_steps(
       :different => {}
       :unsure => {
         if @paused.get(slot) is some(paused) and index < paused.case { continue }
-        comparison = @unpause(slot) else unsure_parts(case.pattern, letter, frame, edit store)
+        comparison = @unpause(slot) else unsure_parts(case.pattern, letter, frame, store)
         is_match = @compare(slot, comparison, index, edit fuel) else return :out_of_steps
         if is_match { return :case(index) }
       }
@@ -91,7 +91,7 @@ internal fn Chooser.is_equal(
   slot: u32,
   left: Word,
   right: Word,
-  edit store: Store,
+  store: Store,
   edit fuel: Int,
 ) -> Bool? {
   at_a_glance = compare_words(left, right, store)

@@ -57,7 +57,7 @@ inline fn Scheduler.interpret(
     }
     :branch(subject, cases) => {
       word = @copy_of(frame, code, subject)
-      choice = @chooser.choose(slot, frame, cases, word, edit @store, edit fuel)
+      choice = @chooser.choose(slot, frame, cases, word, @store, edit fuel)
       if choice is :case(index) {
         return :go_to(enter(cases[index], word, edit frame, edit @store))
       }
@@ -172,7 +172,7 @@ fn Scheduler.test(
   match relation {
     :equal | :unequal => {
       (a, b) = (@copy_of(frame, code, left), @copy_of(frame, code, right))
-      answer = @chooser.is_equal(slot, a, b, edit @store, edit fuel)
+      answer = @chooser.is_equal(slot, a, b, @store, edit fuel)
       @store.release(a)
       @store.release(b)
       (try answer) == (relation == :equal)

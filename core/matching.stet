@@ -80,10 +80,10 @@ internal fn unsure_parts(
   pattern: Pattern,
   word: Word,
   registers: [Word],
-  edit store: Store,
+  store: Store,
 ) -> Comparison {
   var comparison = Comparison.new()
-  add_unsure_parts(edit comparison, pattern, store.value_of(word), registers, edit store)
+  add_unsure_parts(edit comparison, pattern, store.value_of(word), registers, store)
   comparison
 }
 
@@ -92,14 +92,14 @@ fn add_unsure_parts(
   pattern: Pattern,
   value: Value,
   registers: [Word],
-  edit store: Store,
+  store: Store,
 ) {
   match pattern {
     :any | :bind(_) | :int(_) | :text(_) => {}
     :same(register) => to.add_if_unsure(store.value_of(registers[register.index]), value)
     :value(expected) => to.add_if_unsure(expected, value)
     :tuple(parts) => for index, part in parts {
-      add_unsure_parts(edit to, part, value.items()[index], registers, edit store)
+      add_unsure_parts(edit to, part, value.items()[index], registers, store)
     }
   }
 }

@@ -21,10 +21,10 @@ fn Scheduler.receive(
   edit mailbox = @mailboxes[@need_mailbox(slot)]
   edit process = @processes[slot]
   end = if process.alarm == :rang { mailbox.end_in_time } else { mailbox.end() }
-  var at = mailbox.seek(first_candidate(mailbox, frame, code, cases, edit @store))
+  var at = mailbox.seek(first_candidate(mailbox, frame, code, cases, @store))
   var found: Size? = none
   while at < end {
-    match @chooser.choose(slot, frame, cases, mailbox.slots[at], edit @store, edit fuel) {
+    match @chooser.choose(slot, frame, cases, mailbox.slots[at], @store, edit fuel) {
       :case(index) => {
         found = index
         break
@@ -76,13 +76,13 @@ inline fn first_candidate(
   frame: [Word],
   code: Code,
   cases: [Case],
-  edit store: Store,
+  store: Store,
 ) -> Size {
   least = max(mailbox.searched_to, mailbox.first)
   var first = mailbox.end()
   for case in cases {
     if first <= least { break }
-    first = min(first, earliest_match(mailbox, frame, code, case, edit store) else first)
+    first = min(first, earliest_match(mailbox, frame, code, case, store) else first)
   }
 
   max(first, least)
@@ -94,7 +94,7 @@ inline fn earliest_match(
   frame: [Word],
   code: Code,
   case: Case,
-  edit store: Store,
+  store: Store,
 ) -> Size? {
   if case.kind == :notice and case.pattern is :tuple([:same(_) | :value(_), _]) {
     if not mailbox.has_notices() { return none }
@@ -110,5 +110,5 @@ inline fn earliest_match(
   }
 
   by_ref = if newest_ref == 0 { 0 } else { try mailbox.refs.earliest(newest_ref) }
-  max(by_ref, mailbox.bookmarks.get(case, frame, edit store))
+  max(by_ref, mailbox.bookmarks.get(case, frame, store))
 }

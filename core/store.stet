@@ -5,13 +5,14 @@
 // here takes longer for a larger value, and a large one is still shared and not copied.
 
 import ./values { Pid, Value }
-import ./words { Word, nothing }
+import ./words { Word, fits_in_word, nothing }
 
 internal const max_block_size = 8
 
 const recent_text_bits = 6
 
 type RecentText { word: Word = nothing, value: Value = :int(0) }
+  claim @word == nothing or (@value is :text(text) and @word.decoded() == text.value)
 
 // The vacant blocks of each size are linked by their first words, and the vacant boxes by integers.
 // Index 0 ends a chain, and is never used.
@@ -37,6 +38,8 @@ internal inline fn Store.word_of(edit self, value: Value) -> Word {
 
 // Like `word_of`, but the word isn't a block.
 internal inline fn Store.item_of(edit self, value: Value) -> Word {
+  claim @is_sound(result) and @meaning(result) == value
+
   Word.of_value(value) else @box(value)
 }
 
@@ -50,7 +53,21 @@ internal inline fn Store.into_value(edit self, word: Word) -> Value {
   if word.is_block() { @into_tuple(word) } else { @item_into_value(word) }
 }
 
-internal fn Store.value_of(edit self, word: Word) -> Value { @into_value(@duplicate(word)) }
+internal fn Store.value_of(self, word: Word) -> Value {
+  claim result == @meaning(word)
+
+  if not word.is_block() { return @value_of_item(word) }
+  Value.of_items(@items(word).map(item => @value_of_item(item)))
+}
+
+inline fn Store.value_of_item(self, item: Word) -> Value {
+  claim result == @item_meaning(item)
+
+  if item.is_int() { return :int(item.int()) }
+  if item.is_box() { return @boxed(item) }
+  if item.is_text() { return Value.of_text(item.short_text()) }
+  if item.is_pid() { :pid(item.pid()) } else { :ref(item.ref()) }
+}
 
 internal fn Store.new_notice(edit self, dead: Value, reason: Word) -> Word {
   block = @new_block(2)
@@ -66,6 +83,12 @@ internal inline fn Store.items(self, block: Word) -> [Word] {
 internal inline fn Store.boxed(self, box: Word) -> read Value { @boxes[box.index()] }
 
 internal inline fn Store.pid_of(self, word: Word) -> Pid? {
+  claim if result is some(pid) {
+    @meaning(word) == :pid(pid)
+  } else {
+    @meaning(word) is not :pid(_)
+  }
+
   if word.is_pid() { return word.pid() }
   if word.is_box() and @boxed(word) is :pid(pid) { pid } else { none }
 }
@@ -77,6 +100,8 @@ internal fn Store.subject_of(self, notice: Word) -> Pid {
 
 // As `Value.newest_ref`.
 internal inline fn Store.newest_ref(self, word: Word) -> Int {
+  claim if @is_sound(word) { result == @meaning(word).newest_ref() }
+
   if not word.is_block() { return @newest_ref_in_item(word) }
   var newest = 0
   for item in @items(word) { newest = max(newest, @newest_ref_in_item(item)) }
@@ -84,6 +109,8 @@ internal inline fn Store.newest_ref(self, word: Word) -> Int {
 }
 
 inline fn Store.newest_ref_in_item(self, item: Word) -> Int {
+  claim if @is_sound_item(item) { result == @item_meaning(item).newest_ref() }
+
   if item.is_ref() { return item.ref().serial }
   if item.is_boxed_tuple() { @boxed(item).newest_ref() } else { 0 }
 }
@@ -169,6 +196,8 @@ fn Store.into_tuple(edit self, block: Word) -> Value {
 }
 
 inline fn Store.item_into_value(edit self, item: Word) -> Value {
+  claim if not item.is_block() { result == (old self).meaning(item) }
+
   if item.is_int() { return :int(item.int()) }
   if item.is_owner() { return @unbox(item) }
   if item.is_text() { return @text_of(item) }
@@ -201,4 +230,35 @@ internal fn Store.is_empty(self) -> Bool {
   }
 
   vacant_cells == @cells.size and vacant_boxes == @boxes.size
+}
+
+// The claims are written in terms of these, which are never compiled.
+
+// The value that a word stands for.
+internal spec fn Store.meaning(self, word: Word) -> Value {
+  if not word.is_block() { return @item_meaning(word) }
+  Value.of_items(range_list(0, word.size()).map(at => @item_meaning(@item(word, at))))
+}
+
+internal spec fn Store.item_meaning(self, item: Word) -> Value {
+  if item.is_int() { return :int(item.int()) }
+  if item.is_box() { return @boxes.get(item.index()) else Value.int(0) }
+  if item.is_text() { return Value.of_text(item.decoded() else "") }
+  if item.is_pid() { :pid(item.pid()) } else { :ref(item.ref()) }
+}
+
+internal spec fn Store.item(self, block: Word, at: Int) -> Word {
+  @cells.get(block.index() + at) else nothing
+}
+
+// Whether a word is laid out as `word_of` and `item_of` lay them out.
+internal spec fn Store.is_sound(self, word: Word) -> Bool {
+  if not word.is_block() { return @is_sound_item(word) }
+  word.size() >= 1 and every at in 0..word.size() { @is_sound_item(@item(word, at)) }
+}
+
+internal spec fn Store.is_sound_item(self, item: Word) -> Bool {
+  value = @item_meaning(item)
+  if not item.is_box() { return item.stands_for(value) }
+  item.size() == 0 and not fits_in_word(value) and item.is_boxed_tuple() == (value is :tuple(_))
 }

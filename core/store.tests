@@ -7,7 +7,7 @@ test "values come out as they went in, and leave nothing behind" (seed: u32) {
     fresh = dice.value()
     held.push((store.word_of(fresh), fresh))
     (word, value) = held.swap_remove(dice.below(held.size))
-    expect store.newest_ref(word) == value.newest_ref()
+    expect store.newest_ref(word) == value.newest_ref() and store.value_of(word) == value
     match dice.below(4) {
       0 => store.release(word)
       1 => expect store.into_value(word) == value

@@ -21,6 +21,7 @@ pub type Ref { internal serial: Int }
 
 pub type Tuple { items: List<Value>, newest_ref: Int }
   claim every item in @items { item.newest_ref() <= @newest_ref }
+  claim @newest_ref == newest_ref_among(@items)
 
 pub Pid is Equal
 pub Ref is Equal
@@ -32,8 +33,15 @@ pub fn Value.of_bytes(take bytes: List<u8>) -> Value { :bytes(Frozen.of(bytes)) 
 
 // Makes a tuple.
 pub fn Value.of_items(take items: List<Value>) -> Value {
+  claim result is :tuple(_) and result.items() == items
+
   var newest_ref = 0
-  for item in items { newest_ref = max(newest_ref, item.newest_ref()) }
+  for at, item in items {
+    invariant newest_ref == newest_ref_among(items[..at])
+
+    newest_ref = max(newest_ref, item.newest_ref())
+  }
+
   :tuple(Frozen.of(Tuple { items, newest_ref }))
 }
 
@@ -92,6 +100,14 @@ fn show(value: Value, edit out: Text, edit room: Int) {
       out.add(")")
     }
   }
+}
+
+internal spec fn newest_ref_among(items: [Value]) -> Int {
+  claim result >= 0 and every item in items { item.newest_ref() <= result }
+  claim result == 0 or any item in items { item.newest_ref() == result }
+
+  last = items.last() else return 0
+  max(newest_ref_among(items[..items.size - 1]), last.newest_ref())
 }
 
 // Whether a ref is anywhere in a value.

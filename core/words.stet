@@ -47,6 +47,7 @@ inline fn Word.tag(self) -> Int { Int(self & tag_bits) }
 
 // Returns none if the value doesn't fit.
 internal inline fn Word.of_value(value: Value) -> Word? {
+  claim (result is not none) == fits_in_word(value)
   claim if result is some(word) {
     word.stands_for(value) and not word.is_owner() and not word.is_link()
   }
@@ -131,13 +132,15 @@ internal inline fn Word.pid(self) -> Pid {
 
 internal inline fn Word.ref(self) -> Ref { Ref { serial: Int(u64.wrap(self) >> 4) } }
 
-internal fn Word.short_text(self) -> Text {
+internal fn Word.short_text(self) -> Text { @decoded() else panic("the word was made from a text") }
+
+internal inline fn Word.decoded(self) -> Text? {
   claim every text: Text {
     if @spells(text) { result == text }
   }
 
   bytes = (u64.wrap(self) >> 8).le_bytes()
-  bytes[..@size()].utf8() else panic("the word was made from a text")
+  (try bytes.slice(0, @size())).utf8()
 }
 
 // Where a box, a block or a link's target is.
@@ -216,6 +219,16 @@ inline fn Word.doubled(self) -> Int? {
 }
 
 // The claims above are written in terms of these, which are never compiled.
+
+internal spec fn fits_in_word(value: Value) -> Bool {
+  match value {
+    :int(number) => -(1 << 62) <= number < 1 << 62
+    :text(text) => text.size <= 7
+    :pid(pid) => pid.generation < 1 << 28
+    :ref(_) => true
+    :bytes(_) | :tuple(_) => false
+  }
+}
 
 // Whether the word holds this value in itself.
 internal spec fn Word.stands_for(self, value: Value) -> Bool {
