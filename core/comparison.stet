@@ -13,12 +13,16 @@ internal type Verdict = same | different | unsure
 
 // Two values of the same kind and size, which are equal up to an item or a byte.
 type Pair { left: Value, right: Value, done: Size }
+  claim are_alike(@left, @right) and @done < size_of(@left)
 
 // The work that's left, which can be kept from one turn to the next.
 internal type Comparison { pairs: List<Pair> }
 
 // Says what can be told in one step.
 internal inline fn glance(left: Value, right: Value) -> Verdict {
+  claim result.allows(left == right)
+  claim if result == :unsure { are_alike(left, right) and size_of(left) > 0 }
+
   match left {
     :int(a) => verdict(right is :int(b) and a == b)
     :pid(a) => verdict(right is :pid(b) and a == b)
@@ -44,6 +48,8 @@ fn glance_at_bytes(left: [u8], right: [u8]) -> Verdict {
 
 // Returns true if a few steps show that the values are equal.
 internal fn is_quickly_equal(left: Value, right: Value) -> Bool {
+  claim if result { left == right }
+
   if glance(left, right) != :unsure { return glance(left, right) == :same }
   var comparison = Comparison.new(), fuel = quick_steps
   comparison.add_if_unsure(left, right)
@@ -54,13 +60,19 @@ internal fn Comparison.new() -> Comparison { Comparison { pairs: [] } }
 
 // Adds two values that have to be equal, if a glance can't tell.
 internal fn Comparison.add_if_unsure(edit self, left: Value, right: Value) {
+  claim @is_equal() == ((old self).is_equal() and (glance(left, right) != :unsure or left == right))
+
   if glance(left, right) == :unsure { @pairs.push(Pair { left, right, done: 0 }) }
 }
 
 // Returns whether all the pairs are equal, or none if the fuel ran out first. The caller has paid
 // for one step, so even a budget of 1 makes progress.
 internal fn Comparison.advance(edit self, edit fuel: Int) -> Bool? {
+  claim (result else @is_equal()) == (old self).is_equal()
+
   loop {
+    invariant @is_equal() == (old self).is_equal()
+
     if not @step() { return false }
     if @pairs.is_empty() { return true }
     if fuel == 0 { return none }
@@ -70,6 +82,8 @@ internal fn Comparison.advance(edit self, edit fuel: Int) -> Bool? {
 
 // Returns false if it finds a difference.
 fn Comparison.step(edit self) -> Bool {
+  claim (old self).is_equal() == (result and @is_equal())
+
   pair = @pairs.pop() else return true
   if pair.left is :tuple(_) {
     (left, right) = (copy pair.left.items()[pair.done], copy pair.right.items()[pair.done])
@@ -90,5 +104,38 @@ fn bytes_of(value: Value) -> [u8] {
     :text(text) => text.value.bytes
     :bytes(bytes) => bytes.value[..]
     else => panic("a glance settles every other kind of value")
+  }
+}
+
+// The claims above are written in terms of these, which are never compiled.
+
+// Whether a verdict is right, or else unsure.
+internal spec fn Verdict.allows(self, truth: Bool) -> Bool {
+  self == :unsure or (self == :same) == truth
+}
+
+// The answer that it's going to give.
+internal spec fn Comparison.is_equal(self) -> Bool {
+  every pair in @pairs { pair.rest_is_equal() }
+}
+
+spec fn Pair.rest_is_equal(self) -> Bool {
+  match (@left, @right) {
+    (:text(a), :text(b)) => a.value.bytes[@done..] == b.value.bytes[@done..]
+    (:bytes(a), :bytes(b)) => a.value[@done..] == b.value[@done..]
+    else => @left.items()[@done..] == @right.items()[@done..]
+  }
+}
+
+spec fn are_alike(left: Value, right: Value) -> Bool {
+  size_of(left) == size_of(right)
+    and (left, right) is (:text(_), :text(_)) | (:bytes(_), :bytes(_)) | (:tuple(_), :tuple(_))
+}
+
+spec fn size_of(value: Value) -> Int {
+  match value {
+    :text(text) => text.size
+    :bytes(bytes) => bytes.size
+    else => value.items().size
   }
 }

@@ -3,7 +3,7 @@
 
 import ./bytecode { Pattern }
 import ./comparison { Comparison, Verdict, glance, verdict }
-import ./store { Store }
+import ./store { Store, a_block_is_a_tuple }
 import ./values { Value }
 import ./words { Word }
 
@@ -15,6 +15,10 @@ internal fn glance_at_word(
   registers: [Word],
   store: Store,
 ) -> Verdict {
+  claim if store.is_sound(word) and store.is_sound_frame(registers) {
+    result.allows(fits(pattern, store.meaning(word), registers, store))
+  }
+
   if word.is_box() {
     return glance_at_value(pattern, store.boxed(word), registers, store)
   }
@@ -28,12 +32,16 @@ internal fn glance_at_word(
     :tuple(parts) => {
       if not word.is_block() or word.size() != parts.size { return :different }
       items = store.items(word)
+      proof a_block_is_a_tuple(word, store)
+      prove every at, item in items { item == store.item(word, at) }
       all_of(parts.size, index => glance_at_word(parts[index], items[index], registers, store))
     }
   }
 }
 
 fn glance_at_value(pattern: Pattern, value: Value, registers: [Word], store: Store) -> Verdict {
+  claim if store.is_sound_frame(registers) { result.allows(fits(pattern, value, registers, store)) }
+
   match pattern {
     :any | :bind(_) => :same
     :same(register) => compare(registers[register.index], value, store)
@@ -63,6 +71,10 @@ inline fn all_of(count: Size, glance_at: fn(Int) -> Verdict) -> Verdict {
 
 // These two give the verdict that `glance` would.
 internal inline fn compare_words(left: Word, right: Word, store: Store) -> Verdict {
+  claim if store.is_sound(left) and store.is_sound(right) {
+    result == glance(store.meaning(left), store.meaning(right))
+  }
+
   if not right.is_owner() { return verdict(left == right) }
   if right.is_box() { return compare(left, store.boxed(right), store) }
   if left.is_box() { return compare(right, store.boxed(left), store) }
@@ -70,6 +82,8 @@ internal inline fn compare_words(left: Word, right: Word, store: Store) -> Verdi
 }
 
 fn compare(word: Word, value: Value, store: Store) -> Verdict {
+  claim if store.is_sound(word) { result == glance(store.meaning(word), value) }
+
   if word.is_box() { return glance(store.boxed(word), value) }
   if not word.is_block() { return verdict(Word.of_value(value) == word) }
   if word.size() == value.items().size { :unsure } else { :different }
@@ -128,6 +142,23 @@ fn bind_value(pattern: Pattern, value: Value, edit registers: [Word], edit store
   for index, part in parts {
     if part is :bind(_) | :tuple(_) {
       bind_value(part, value.items()[index], edit registers, edit store)
+    }
+  }
+}
+
+// What it means for a value to match a pattern.
+internal spec fn fits(pattern: Pattern, value: Value, registers: [Word], store: Store) -> Bool {
+  match pattern {
+    :any | :bind(_) => true
+    :same(register) => store.value_in(registers, register.index) == value
+    :int(number) => value is :int(found) and found == number
+    :text(text) => value is :text(found) and found.value == text
+    :value(expected) => value == expected
+    :tuple(parts) => {
+      items = value.items()
+      value is :tuple(_)
+        and items.size == parts.size
+        and every at in 0..parts.size { fits(parts[at], items[at], registers, store) }
     }
   }
 }

@@ -262,3 +262,30 @@ internal spec fn Store.is_sound_item(self, item: Word) -> Bool {
   if not item.is_box() { return item.stands_for(value) }
   item.size() == 0 and not fits_in_word(value) and item.is_boxed_tuple() == (value is :tuple(_))
 }
+
+// A frame's slice runs on into other frames, and a vacant one of those starts with a link.
+internal spec fn Store.is_sound_frame(self, frame: [Word]) -> Bool {
+  every word in frame { word.is_link() or @is_sound(word) }
+}
+
+internal spec fn Store.value_in(self, frame: [Word], register: Int) -> Value? {
+  if frame.get(register) is some(word) and not word.is_link() { @meaning(word) } else { none }
+}
+
+internal proof fn a_block_is_a_tuple(block: Word, store: Store) {
+  spec items = store.meaning(block).items()
+
+  claim if block.is_block() and store.is_sound(block) {
+    store.meaning(block) is :tuple(_) and items.size == block.size() and every at in 0..items.size {
+      item = store.item(block, at)
+      store.is_sound(item) and not item.is_block() and store.meaning(item) == items[at]
+    }
+  }
+}
+
+// A value that fits in a word has no other.
+internal proof fn a_small_value_has_one_word(small: Word, value: Value, other: Word, store: Store) {
+  claim if small.stands_for(value) and store.is_sound(other) {
+    (other == small) == (store.meaning(other) == value)
+  }
+}

@@ -242,7 +242,7 @@ internal spec fn Word.stands_for(self, value: Value) -> Bool {
 }
 
 internal spec fn Word.spells(self, text: [u8]) -> Bool {
-  text.size == @size() and text.size <= 8 and every at in 0..8 {
+  text.size == @size() and text.size <= 7 and every at in 0..8 {
     u8.wrap((u64.wrap(self) >> 8) >> (8 * at)) == (text.get(at) else 0)
   }
 }
