@@ -3,7 +3,7 @@
 
 import ./bytecode { Case }
 import ./comparison { Comparison }
-import ./matching { compare_words, glance_at_word, unsure_parts }
+import ./matching { compare_words, glance_at_word, matches, unsure_parts }
 import ./probes { can_probe, probe }
 import ./store { Store }
 import ./words { Word }
@@ -36,6 +36,13 @@ internal inline fn Chooser.choose(
   store: Store,
   edit fuel: Int,
 ) -> Choice {
+  spec is_sound = can_match(cases, letter, frame, store)
+    and (old self).can_resume(slot, cases, letter, frame, store)
+
+  claim if is_sound { result.is_right(cases, letter, frame, store) }
+  claim if is_sound { @can_resume(slot, cases, letter, frame, store) }
+  claim if is_sound { @is_paused(slot) == (result == :out_of_steps) }
+
   choose_at_a_glance(cases, letter, frame, store)
     else @choose_in_steps(slot, frame, cases, letter, store, edit fuel)
 }
@@ -47,8 +54,17 @@ internal inline fn choose_at_a_glance(
   frame: [Word],
   store: Store,
 ) -> Choice? {
+  claim result != some(:out_of_steps)
+  claim if can_match(cases, letter, frame, store) and result is some(choice) {
+    choice.is_right(cases, letter, frame, store)
+  }
+
   if not can_probe(letter) { return none }
   for index, case in cases {
+    invariant if can_match(cases, letter, frame, store) {
+      none_matches(cases, index, letter, frame, store)
+    }
+
     match probe(case, letter, frame, store) {
       :same => return :case(index)
       :different => {}
@@ -68,7 +84,20 @@ fn Chooser.choose_in_steps(
   store: Store,
   edit fuel: Int,
 ) -> Choice {
+  spec is_sound = can_match(cases, letter, frame, store)
+    and (old self).can_resume(slot, cases, letter, frame, store)
+    and choose_at_a_glance(cases, letter, frame, store) is none
+
+  claim if is_sound { result.is_right(cases, letter, frame, store) }
+  claim if is_sound { @can_resume(slot, cases, letter, frame, store) }
+  claim if is_sound { @is_paused(slot) == (result == :out_of_steps) }
+
   for index, case in cases {
+    invariant if is_sound { none_matches(cases, index, letter, frame, store) }
+    invariant if @paused.get(slot) is some(paused) {
+      identical(self, old self) and (not is_sound or index <= paused.case)
+    }
+
     if (case.kind == :notice) != letter.is_notice() { continue }
     match glance_at_word(case.pattern, letter, frame, store) {
       :same => return :case(index)
@@ -119,4 +148,52 @@ fn Chooser.compare(
   answer = comparison.advance(edit fuel)
   if answer is none { @paused[slot] = Paused { comparison, case } }
   answer
+}
+
+// The claims above are written in terms of these, which are never compiled.
+
+internal spec fn Choice.is_right(
+  self,
+  cases: [Case],
+  letter: Word,
+  frame: [Word],
+  store: Store,
+) -> Bool {
+  match self {
+    :case(index) => index < cases.size
+      and matches(cases[index], letter, frame, store)
+      and none_matches(cases, index, letter, frame, store)
+    :no_match => none_matches(cases, cases.size, letter, frame, store)
+    :out_of_steps => true
+  }
+}
+
+spec fn none_matches(cases: [Case], end: Int, letter: Word, frame: [Word], store: Store) -> Bool {
+  every at, case in cases { at >= end or not matches(case, letter, frame, store) }
+}
+
+internal spec fn can_match(cases: [Case], letter: Word, frame: [Word], store: Store) -> Bool {
+  store.is_sound(letter)
+    and store.is_sound_frame(frame)
+    and every case in cases { case.probe.describes(case.kind, case.pattern) }
+}
+
+internal spec fn Chooser.is_paused(self, slot: u32) -> Bool { @paused.has(slot) }
+
+// If the process has a paused comparison, it's the one that this letter needs next.
+internal spec fn Chooser.can_resume(
+  self,
+  slot: u32,
+  cases: [Case],
+  letter: Word,
+  frame: [Word],
+  store: Store,
+) -> Bool {
+  paused = @paused.get(slot) else return true
+  case = cases.get(paused.case) else return false
+  choose_at_a_glance(cases, letter, frame, store) is none
+    and none_matches(cases, paused.case, letter, frame, store)
+    and (case.kind == :notice) == letter.is_notice()
+    and glance_at_word(case.pattern, letter, frame, store) == :unsure
+    and paused.comparison.is_equal() == matches(case, letter, frame, store)
 }

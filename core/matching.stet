@@ -1,7 +1,7 @@
 // Matches words against patterns. A tuple may be a block of words or a boxed Value, so each job
 // here has a function for words, which hands over to one for Values.
 
-import ./bytecode { Pattern }
+import ./bytecode { Case, Pattern }
 import ./comparison { Comparison, Verdict, glance, verdict }
 import ./store { Store, a_block_is_a_tuple }
 import ./values { Value }
@@ -17,6 +17,7 @@ internal fn glance_at_word(
 ) -> Verdict {
   claim if store.is_sound(word) and store.is_sound_frame(registers) {
     result.allows(fits(pattern, store.meaning(word), registers, store))
+      and (result == :different or seems_to_fit(pattern, store.meaning(word), registers, store))
   }
 
   if word.is_box() {
@@ -40,7 +41,10 @@ internal fn glance_at_word(
 }
 
 fn glance_at_value(pattern: Pattern, value: Value, registers: [Word], store: Store) -> Verdict {
-  claim if store.is_sound_frame(registers) { result.allows(fits(pattern, value, registers, store)) }
+  claim if store.is_sound_frame(registers) {
+    result.allows(fits(pattern, value, registers, store))
+      and (result == :different or seems_to_fit(pattern, value, registers, store))
+  }
 
   match pattern {
     :any | :bind(_) => :same
@@ -96,6 +100,12 @@ internal fn unsure_parts(
   registers: [Word],
   store: Store,
 ) -> Comparison {
+  spec value = store.meaning(word)
+
+  claim if store.is_sound_frame(registers) and seems_to_fit(pattern, value, registers, store) {
+    result.is_equal() == fits(pattern, value, registers, store)
+  }
+
   var comparison = Comparison.new()
   add_unsure_parts(edit comparison, pattern, store.value_of(word), registers, store)
   comparison
@@ -108,11 +118,24 @@ fn add_unsure_parts(
   registers: [Word],
   store: Store,
 ) {
+  spec is_unsure =
+    store.is_sound_frame(registers) and seems_to_fit(pattern, value, registers, store)
+
+  claim if is_unsure {
+    to.is_equal() == ((old to).is_equal() and fits(pattern, value, registers, store))
+  }
+
   match pattern {
     :any | :bind(_) | :int(_) | :text(_) => {}
     :same(register) => to.add_if_unsure(store.value_of(registers[register.index]), value)
     :value(expected) => to.add_if_unsure(expected, value)
     :tuple(parts) => for index, part in parts {
+      invariant if is_unsure {
+        to.is_equal()
+          == ((old to).is_equal()
+            and every at in 0..index { fits(parts[at], value.items()[at], registers, store) })
+      }
+
       add_unsure_parts(edit to, part, value.items()[index], registers, store)
     }
   }
@@ -160,5 +183,31 @@ internal spec fn fits(pattern: Pattern, value: Value, registers: [Word], store: 
         and items.size == parts.size
         and every at in 0..parts.size { fits(parts[at], items[at], registers, store) }
     }
+  }
+}
+
+internal spec fn matches(case: Case, letter: Word, registers: [Word], store: Store) -> Bool {
+  (case.kind == :notice) == letter.is_notice()
+    and fits(case.pattern, store.meaning(letter), registers, store)
+}
+
+// Whether a glance finds nothing wrong.
+internal spec fn seems_to_fit(
+  pattern: Pattern,
+  value: Value,
+  registers: [Word],
+  store: Store,
+) -> Bool {
+  match pattern {
+    :same(register) => store.value_in(registers, register.index) is some(pinned)
+      and glance(pinned, value) != :different
+    :value(expected) => glance(expected, value) != :different
+    :tuple(parts) => {
+      items = value.items()
+      value is :tuple(_)
+        and items.size == parts.size
+        and every at in 0..parts.size { seems_to_fit(parts[at], items[at], registers, store) }
+    }
+    else => fits(pattern, value, registers, store)
   }
 }

@@ -1,11 +1,13 @@
 // A quick form of a case's pattern. It settles the usual kinds, such as a flat tuple, in a few of
 // the processor's instructions, and leaves the rest to ./matching.
 
+part proofs/probes
+
 import ./bytecode { Address, Case, Kind, Pattern }
 import ./comparison { Verdict, bytes_per_step }
-import ./matching { bind_word, glance_at_word }
+import ./matching { bind_word, fits, glance_at_word, matches }
 import ./shortcuts { Near, near }
-import ./store { Store, max_block_size }
+import ./store { Store, a_block_is_a_tuple, a_small_value_has_one_word, max_block_size }
 import ./words { Word, all_bits, shape_bits }
 
 // What an item of a tuple has to be.
@@ -26,6 +28,8 @@ internal type Probe { mask: Word = Word(0), bits: Word = Word(0), method: Method
 internal fn Probe.general() -> Probe { Probe {} }
 
 internal fn Probe.of(kind: Kind, pattern: Pattern) -> Probe {
+  claim result.describes(kind, pattern)
+
   if kind == :notice { return Probe { bits: all_bits } }
   if word_in(pattern) is some(word) {
     return Probe { mask: all_bits, bits: word, method: :whole(none) }
@@ -47,6 +51,9 @@ internal fn Probe.of(kind: Kind, pattern: Pattern) -> Probe {
 }
 
 fn word_in(pattern: Pattern) -> Word? {
+  claim if result is some(word) { is_literal(pattern, word) }
+  claim if result is none and pattern is :text(text) { text.size > 7 }
+
   match pattern {
     :int(number) => Word.of_int(number)
     :text(text) => Word.of_text(text)
@@ -56,8 +63,12 @@ fn word_in(pattern: Pattern) -> Word? {
 }
 
 fn method_for(parts: [Pattern]) -> Method? {
+  claim if result is some(method) { method is :items(checks, _) and checks_cover(checks, parts) }
+
   var checks = List<Check>(), places = List<Near?>()
   for item, part in parts {
+    invariant checks_cover(checks, parts[..item])
+
     places.push(if part is :bind(register) { try near(register) } else { none })
     expected: Expected = match part {
       :any | :bind(_) => continue
@@ -78,6 +89,14 @@ internal inline fn can_probe(letter: Word) -> Bool { not letter.is_notice_or_box
 
 // Gives the verdict that `glance_at_word` would, if the letter can be probed.
 internal inline fn probe(case: Case, letter: Word, frame: [Word], store: Store) -> Verdict {
+  spec is_sound = case.probe.describes(case.kind, case.pattern)
+    and can_probe(letter)
+    and store.is_sound(letter)
+    and store.is_sound_frame(frame)
+
+  claim if is_sound { result.allows(matches(case, letter, frame, store)) }
+
+  proof if is_sound { what_a_probe_tells(case, letter, frame, store) }
   if letter & case.probe.mask != case.probe.bits { return :different }
   if case.probe.method is :items(checks, _) {
     verdict = check_items(checks, letter, frame, store)
@@ -91,7 +110,18 @@ internal inline fn probe(case: Case, letter: Word, frame: [Word], store: Store) 
 }
 
 inline fn check_items(checks: [Check], tuple: Word, frame: [Word], store: Store) -> Verdict {
-  for check in checks {
+  spec is_sound = store.is_sound_frame(frame)
+    and every check in checks { store.is_sound_item(store.item(tuple, check.item)) }
+
+  claim if is_sound {
+    result.allows(every check in checks { check.passes(tuple, frame, store) })
+  }
+
+  for done, check in checks {
+    invariant if is_sound {
+      every at in 0..done { checks[at].passes(tuple, frame, store) }
+    }
+
     item = store.cells[tuple.index() + check.item]
     match check.expected {
       :word(word) => if item != word { return :different }
@@ -134,4 +164,62 @@ internal inline fn enter(
 
 inline fn keep(word: Word, place: Near?, edit frame: [Word], edit store: Store) {
   store.release(if place is some(register) { replace(edit frame[register], word) } else { word })
+}
+
+// The claims above are written in terms of these, which are never compiled.
+
+// Whether it's a quick form of this pattern.
+internal spec fn Probe.describes(self, kind: Kind, pattern: Pattern) -> Bool {
+  if kind == :notice { return @method is :general }
+  lets_all_by = @mask == 0 and @bits == 0
+  tests_shape = @mask == shape_bits and match pattern {
+    :text(text) => text.size > 7 and @bits == Word.of_box(0, is_tuple: false)
+    :tuple(parts) => 1 <= parts.size <= max_block_size and @bits == Word.of_tuple(0, parts.size)
+    else => false
+  }
+
+  match @method {
+    :general => lets_all_by or tests_shape
+    :items(checks, _) => tests_shape and pattern is :tuple(parts) and checks_cover(checks, parts)
+    :whole(_) if pattern is :any | :bind(_) => lets_all_by
+    :whole(_) => @mask == all_bits and is_literal(pattern, @bits)
+  }
+}
+
+spec fn is_literal(pattern: Pattern, word: Word) -> Bool {
+  match pattern {
+    :int(number) => word.is_int() and word.int() == number
+    :text(text) => word.is_text() and word.spells(text)
+    :value(value) => word.stands_for(value)
+    else => false
+  }
+}
+
+// Each check is for one of the parts, and each part that could fail to match has one.
+spec fn checks_cover(checks: [Check], parts: [Pattern]) -> Bool {
+  are_right = every check in checks {
+    check.item < parts.size and check.expected.describes(parts[check.item])
+  }
+
+  are_right and every at, part in parts {
+    part is :any | :bind(_) or any check in checks { check.item == at }
+  }
+}
+
+spec fn Expected.describes(self, part: Pattern) -> Bool {
+  match self {
+    :word(word) => is_literal(part, word)
+    :register(place) => part is :same(register) and register.index == place
+    :long_text(text) => text.size > 7 and part is :text(wanted) and wanted == text.value
+  }
+}
+
+spec fn Check.passes(self, tuple: Word, frame: [Word], store: Store) -> Bool {
+  item = store.item(tuple, @item)
+  match @expected {
+    :word(word) => item == word
+    :register(register) => store.value_in(frame, register) == store.meaning(item)
+    :long_text(text) =>
+      item.is_box() and store.meaning(item) is :text(found) and found.value == text.value
+  }
 }
