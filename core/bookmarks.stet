@@ -5,6 +5,7 @@
 import ./bytecode { Case }
 import ./comparison { is_quickly_equal }
 import ./matching { compare_words }
+import ./renumbering { Renumbering }
 import ./store { Store }
 import ./words { Word }
 
@@ -51,13 +52,18 @@ internal inline fn Bookmarks.set(
 
 // Notes that the mailbox now ends here, so that no bookmark passes over the next letter to come.
 internal inline fn Bookmarks.limit_to(edit self, end: Size) {
-  if @furthest > end { @move_positions(position => min(position, end)) }
+  if @furthest > end { @pull_back_to(end) }
 }
 
-internal fn Bookmarks.move_positions(edit self, moved: fn(Size) -> Size) {
+fn Bookmarks.pull_back_to(edit self, end: Size) {
+  @furthest = end
+  for edit mark in @marks { mark.position = min(mark.position, end) }
+}
+
+internal fn Bookmarks.move_positions(edit self, renumbering: Renumbering) {
   if @furthest == 0 { return }
-  @furthest = moved(@furthest)
-  for edit mark in @marks { mark.position = moved(mark.position) }
+  @furthest = renumbering.apply(@furthest)
+  for edit mark in @marks { mark.position = renumbering.apply(mark.position) }
 }
 
 // Starts to fetch the first few into the cache.

@@ -101,7 +101,7 @@ fn Scheduler.borrow_mailbox(edit self, slot: u32) -> u32 {
   }
 
   edit mailbox = @mailboxes[process.mailbox]
-  mailbox.marks_refs = process.program?.code.pins_values else (process.state != :inbox)
+  mailbox.set_marks_refs(process.program?.code.pins_values else (process.state != :inbox))
   if process.letter != nothing { mailbox.push(replace(edit process.letter, nothing), @store) }
   process.mailbox
 }

@@ -8,8 +8,9 @@ part proofs/mailbox
 
 import ./bookmarks { Bookmarks }
 import ./ref_marks { RefMarks }
+import ./renumbering { Renumbering, never_falls }
 import ./store { Store }
-import ./values { Pid }
+import ./values { Pid, Ref, Value, newest_ref_covers_all }
 import ./words { Word }
 
 // A mailbox with more slots than this gives memory back as it empties.
@@ -22,6 +23,9 @@ internal type Mailbox {
   // A hole is a link to a later position, and there are only holes between the two.
   internal readonly slots: List<Word> = [],
   internal readonly size: Size = 0,
+
+  // What the letter in each slot stood for when it came.
+  internal readonly values: ProofOnly<List<Value>> = proof_only([]),
 
   // The position of the oldest letter.
   internal readonly first: Size = 0,
@@ -38,8 +42,8 @@ internal type Mailbox {
   internal end_in_time: Size = 0,
 
   // They're only kept for an owner that might ask.
-  internal marks_refs: Bool = true,
-  internal readonly refs: RefMarks = RefMarks.new(),
+  marks_refs: Bool = true,
+  refs: RefMarks = RefMarks.new(),
   internal bookmarks: Bookmarks = Bookmarks.new(),
 
   // The position of each notice, by the pid that it's about.
@@ -49,7 +53,13 @@ internal type Mailbox {
   claim links_are_sound(@slots)
   claim @first <= @slots.size and only_holes(@slots, 0, @first)
   claim @first == @slots.size or not @slots[@first].is_link()
-  claim @size == letters(@slots).size
+  claim @size == letters(@slots).size and @values.size == @slots.size
+
+  // The marks allow for every ref in every letter.
+  claim @refs.are_before(@slots.size)
+  claim every at, slot in @slots {
+    if @marks_refs and not slot.is_link() { @refs.covers(at, @values[at].newest_ref()) }
+  }
 
 internal fn Mailbox.new() -> Mailbox { Mailbox {} }
 
@@ -59,9 +69,11 @@ internal inline fn Mailbox.end(self) -> Size { @slots.size }
 internal inline fn Mailbox.push(edit self, letter: Word, store: Store) {
   require not letter.is_link()
   claim letters(@slots) == letters(old @slots) + [letter]
+  claim @slots == old @slots + [letter] and @values == old @values + [store.meaning(letter)]
 
   if @marks_refs { @refs.add(@end(), store.newest_ref(letter)) }
   @slots.push(letter)
+  @values = proof_only(@values + [store.meaning(letter)])
   @size += 1
 }
 
@@ -76,6 +88,32 @@ internal inline fn Mailbox.has_notices(self) -> Bool {
 }
 
 internal fn Mailbox.notice_position(self, dead: Pid) -> Size? { (try @notices).get(dead) }
+
+internal inline fn Mailbox.set_marks_refs(edit self, marks_refs: Bool) {
+  require @slots.is_empty()
+
+  @marks_refs = marks_refs
+}
+
+// Returns a position before which no letter holds this ref or a newer one, or none if no letter
+// does.
+internal inline fn Mailbox.earliest_with_ref(self, serial: Int) -> Size? {
+  claim every at, slot in @slots {
+    if not slot.is_link() and @values[at].newest_ref() >= serial {
+      result is some(from) and from <= at
+    }
+  }
+
+  claim every at, slot in @slots {
+    if not slot.is_link() and @values[at].holds(Ref { serial }) {
+      result is some(from) and from <= at
+    }
+  } by {
+    newest_ref_covers_all(@values[at], Ref { serial })
+  }
+
+  if serial > 0 and @marks_refs { @refs.earliest(serial) } else { 0 }
+}
 
 // Returns the position of the first letter at or after `from`, or the end if there is none.
 internal inline fn Mailbox.seek(edit self, from: Size) -> Size {
@@ -129,6 +167,7 @@ internal inline fn Mailbox.remove(edit self, position: Size, store: Store) -> Wo
   @size -= 1
   if position + 1 == @slots.size {
     @slots.pop()
+    @values = proof_only(@values[..position])
     @refs.remove_last(position)
     @bookmarks.limit_to(position)
   } else if position == @first {
@@ -157,20 +196,20 @@ fn Mailbox.forget_notice(edit self, notice: Word, store: Store) {
 
 fn Mailbox.close_holes(edit self) {
   claim @slots == letters(old @slots) and letters(@slots) == @slots
+  claim every at, slot in old @slots {
+    if not slot.is_link() { @values[rank(old @slots, at)] == (old @values)[at] }
+  }
 
-  (first, end) = (@first, @end())
-  if first + @size == end {
-    proof holes_are_at_the_front(@slots, first)
-    @move_positions(position => max(position - first, 0))
-    @slots.remove_range(0, first)
-  } else {
-    var letters_before: List<Size> = List.filled(end + 1, 0)
-    for at, slot in @slots {
-      letters_before[at + 1] = letters_before[at] + Int(not slot.is_link())
-    }
-
-    @move_positions(position => letters_before[position])
-    @slots.retain(slot => not slot.is_link())
+  end = @end()
+  renumbering = squeeze(edit @slots, @first, @size)
+  proof where_letters_go(old @slots)
+  @values = proof_only(
+    range_list(0, @size).map(at => @values.get(origin(old @slots, at)) else Value.int(0))
+  )
+  @refs.move_positions(renumbering, @size)
+  @bookmarks.move_positions(renumbering)
+  if edit @notices is some(notices) {
+    for _, edit position in notices { position = renumbering.apply(position) }
   }
 
   @first = 0
@@ -178,12 +217,38 @@ fn Mailbox.close_holes(edit self) {
   if end > kept_slots { @slots.shrink_to_fit() }
 }
 
-inline fn Mailbox.move_positions(edit self, moved: fn(Size) -> Size) {
-  @refs.move_positions(moved, @size)
-  @bookmarks.move_positions(moved)
-  if edit @notices is some(notices) {
-    for _, edit position in notices { position = moved(position) }
+// Takes the holes out of a list that has `size` letters, the oldest of them at `first`.
+inline fn squeeze(edit slots: List<Word>, first: Size, size: Size) -> Renumbering {
+  proved require only_holes(slots, 0, first) and size == letters(slots).size
+  claim slots == letters(old slots)
+  claim every at in 0..=old slots.size { result.moved(at) == rank(old slots, at) }
+
+  if first + size == slots.size {
+    proof holes_are_at_the_front(slots, first)
+    slots.remove_range(0, first)
+    return Renumbering.by_shift(first)
   }
+
+  renumbering = Renumbering.by_table(count_letters(slots))
+  slots.retain(slot => not slot.is_link())
+  renumbering
+}
+
+// Returns how many letters are before each position, and before the end.
+fn count_letters(slots: [Word]) -> List<Size> {
+  claim result.size == slots.size + 1 and never_falls(result)
+  claim every at, count in result { count == rank(slots, at) }
+
+  var counts: List<Size> = List.filled(slots.size + 1, 0)
+  for at, slot in slots {
+    invariant counts.size == slots.size + 1
+      and every done in 0..=at { counts[done] == rank(slots, done) }
+    invariant never_falls(counts[..=at])
+
+    counts[at + 1] = counts[at] + Int(not slot.is_link())
+  }
+
+  counts
 }
 
 // The claims above are written in terms of these, which are never compiled.
@@ -197,6 +262,15 @@ spec fn links_are_sound(slots: [Word]) -> Bool {
 }
 
 spec fn letters(slots: [Word]) -> [Word] { slots.filter(slot => not slot.is_link()) }
+
+// How many letters are before a position.
+spec fn rank(slots: [Word], position: Int) -> Int {
+  decreases position
+  claim result >= 0
+
+  if position <= 0 { return 0 }
+  rank(slots, position - 1) + Int(slots.get(position - 1) is some(slot) and not slot.is_link())
+}
 
 // Whether they differ only in where their holes lead.
 spec fn same_letters(a: [Word], b: [Word]) -> Bool {

@@ -1,5 +1,3 @@
-import ./values { Ref }
-
 // The positions of the letters, oldest first.
 fn positions(edit mailbox: Mailbox) -> List<Size> {
   var found = List<Size>(), at = mailbox.seek(0)
@@ -12,7 +10,8 @@ fn positions(edit mailbox: Mailbox) -> List<Size> {
 }
 
 type Burst = u8 where it < 12
-type Step = push(Burst) | push_ref(Burst) | push_notice | remove(u8, Burst) | seek(u8)
+type Depth = u8 where it < 4
+type Step = push(Burst) | push_ref(Burst, Depth) | push_notice | remove(u8, Burst) | seek(u8)
 
 test "a mailbox behaves like a plain list" (steps: List<Step>) {
   var mailbox = Mailbox.new(), store = Store.new(), model = List<Word>(), sent = 0
@@ -26,8 +25,10 @@ test "a mailbox behaves like a plain list" (steps: List<Step>) {
         mailbox.push(model[model.size - 1], store)
         sent += 1
       }
-      :push_ref(number) => {
-        model.push(Word.of_ref(Ref { serial: number + 1 }))
+      :push_ref(number, depth) => {
+        var value = Value.ref(Ref { serial: number + 1 })
+        for _ in 0..depth { value = Value.of_items([:int(sent), value]) }
+        model.push(store.word_of(value))
         mailbox.push(model[model.size - 1], store)
       }
       :push_notice => {
@@ -55,8 +56,11 @@ test "a mailbox behaves like a plain list" (steps: List<Step>) {
         expect mailbox.notice_position(store.subject_of(letter)) == at
       }
 
-      if letter.is_ref() {
-        expect mailbox.refs.earliest(letter.ref().serial) is some(from) and from <= at
+      if letter.is_link() { continue }
+      var innermost = store.value_of(letter)
+      while copy innermost.items().last() is some(item) { innermost = item }
+      if innermost is :ref(ref) {
+        expect mailbox.earliest_with_ref(ref.serial) is some(from) and from <= at
       }
     }
   }

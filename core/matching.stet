@@ -102,7 +102,9 @@ internal fn unsure_parts(
 ) -> Comparison {
   spec value = store.meaning(word)
 
-  claim if store.is_sound_frame(registers) and seems_to_fit(pattern, value, registers, store) {
+  claim if store.is_sound(word)
+      and store.is_sound_frame(registers)
+      and seems_to_fit(pattern, value, registers, store) {
     result.is_equal() == fits(pattern, value, registers, store)
   }
 

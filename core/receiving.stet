@@ -109,6 +109,6 @@ inline fn earliest_match(
     })
   }
 
-  by_ref = if newest_ref == 0 { 0 } else { try mailbox.refs.earliest(newest_ref) }
+  by_ref = try mailbox.earliest_with_ref(newest_ref)
   max(by_ref, mailbox.bookmarks.get(case, frame, store))
 }

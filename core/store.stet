@@ -54,14 +54,14 @@ internal inline fn Store.into_value(edit self, word: Word) -> Value {
 }
 
 internal fn Store.value_of(self, word: Word) -> Value {
-  claim result == @meaning(word)
+  claim if @is_sound(word) { result == @meaning(word) }
 
   if not word.is_block() { return @value_of_item(word) }
   Value.of_items(@items(word).map(item => @value_of_item(item)))
 }
 
 inline fn Store.value_of_item(self, item: Word) -> Value {
-  claim result == @item_meaning(item)
+  claim if @is_sound_item(item) { result == @item_meaning(item) }
 
   if item.is_int() { return :int(item.int()) }
   if item.is_box() { return @boxed(item) }
@@ -100,7 +100,7 @@ internal fn Store.subject_of(self, notice: Word) -> Pid {
 
 // As `Value.newest_ref`.
 internal inline fn Store.newest_ref(self, word: Word) -> Int {
-  claim if @is_sound(word) { result == @meaning(word).newest_ref() }
+  claim result == @meaning(word).newest_ref()
 
   if not word.is_block() { return @newest_ref_in_item(word) }
   var newest = 0
@@ -109,10 +109,10 @@ internal inline fn Store.newest_ref(self, word: Word) -> Int {
 }
 
 inline fn Store.newest_ref_in_item(self, item: Word) -> Int {
-  claim if @is_sound_item(item) { result == @item_meaning(item).newest_ref() }
+  claim result == @item_meaning(item).newest_ref()
 
   if item.is_ref() { return item.ref().serial }
-  if item.is_boxed_tuple() { @boxed(item).newest_ref() } else { 0 }
+  if item.is_box() { @boxed(item).newest_ref() } else { 0 }
 }
 
 internal inline fn Store.duplicate(edit self, word: Word) -> Word {
@@ -196,7 +196,7 @@ fn Store.into_tuple(edit self, block: Word) -> Value {
 }
 
 inline fn Store.item_into_value(edit self, item: Word) -> Value {
-  claim if not item.is_block() { result == (old self).meaning(item) }
+  claim if (old self).is_sound_item(item) { result == (old self).meaning(item) }
 
   if item.is_int() { return :int(item.int()) }
   if item.is_owner() { return @unbox(item) }
@@ -234,7 +234,7 @@ internal fn Store.is_empty(self) -> Bool {
 
 // The claims are written in terms of these, which are never compiled.
 
-// The value that a word stands for.
+// The value that a word stands for. It's 0 for one that stands for none, such as a link.
 internal spec fn Store.meaning(self, word: Word) -> Value {
   if not word.is_block() { return @item_meaning(word) }
   Value.of_items(range_list(0, word.size()).map(at => @item_meaning(@item(word, at))))
@@ -244,7 +244,8 @@ internal spec fn Store.item_meaning(self, item: Word) -> Value {
   if item.is_int() { return :int(item.int()) }
   if item.is_box() { return @boxes.get(item.index()) else Value.int(0) }
   if item.is_text() { return Value.of_text(item.decoded() else "") }
-  if item.is_pid() { :pid(item.pid()) } else { :ref(item.ref()) }
+  if item.is_pid() { return :pid(item.pid()) }
+  if item.is_ref() { :ref(item.ref()) } else { :int(0) }
 }
 
 internal spec fn Store.item(self, block: Word, at: Int) -> Word {

@@ -20,8 +20,63 @@ proof fn one_more_hole(before: [Word], after: [Word], position: Int) {
 proof fn holes_are_at_the_front(slots: [Word], first: Int) {
   require 0 <= first and only_holes(slots, 0, first) and first + letters(slots).size == slots.size
   claim letters(slots) == slots[first..]
+  claim every at in 0..=slots.size { rank(slots, at) == max(at - first, 0) }
 
   prove slots == slots[..first] + slots[first..]
   prove letters(slots[..first]).size == 0
   prove letters(slots) == letters(slots[first..])
+  prove every at in first..slots.size { not slots[at].is_link() }
+}
+
+// The position of the letter that has this many before it.
+spec fn origin(slots: [Word], index: Int) -> Int { origin_before(slots, index, slots.size) }
+
+spec fn origin_before(slots: [Word], index: Int, end: Int) -> Int {
+  decreases end
+  claim if 0 <= index < rank(slots, end) and end <= slots.size {
+    0 <= result < end and not slots[result].is_link() and rank(slots, result) == index
+  }
+
+  if end <= 0 or rank(slots, end - 1) <= index {
+    end - 1
+  } else {
+    origin_before(slots, index, end - 1)
+  }
+}
+
+proof fn where_letters_go(slots: [Word]) {
+  claim rank(slots, slots.size) == letters(slots).size
+  claim every at, slot in slots {
+    if not slot.is_link() { letters(slots).get(rank(slots, at)) == slot }
+  } by {
+    rank_counts_letters(slots, at)
+    prove slots == slots[..at] + [slot] + slots[at + 1..]
+  }
+
+  claim every index, letter in letters(slots) {
+    at = origin(slots, index)
+    0 <= at < slots.size and slots[at] == letter and rank(slots, at) == index
+  }
+
+  claim every later in 0..=slots.size {
+    every at in 0..=later { rank(slots, at) <= rank(slots, later) }
+  }
+
+  claim every at, slot in slots {
+    if not slot.is_link() { origin(slots, rank(slots, at)) == at }
+  }
+
+  rank_counts_letters(slots, slots.size)
+  prove every later in 0..=slots.size {
+    every at in 0..later {
+      rank(slots, at) + Int(not slots[at].is_link()) <= rank(slots, later)
+    }
+  }
+}
+
+proof fn rank_counts_letters(slots: [Word], at: Int) {
+  require 0 <= at <= slots.size
+  claim rank(slots, at) == letters(slots[..at]).size
+
+  if at > 0 { rank_counts_letters(slots, at - 1) }
 }
