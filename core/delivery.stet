@@ -75,17 +75,17 @@ fn Scheduler.enqueue(edit self, slot: u32, message: Word) {
 
 fn Scheduler.notify(edit self, watcher: Pid, dead: Pid, reason: Word) {
   notice = @store.new_notice(:pid(dead), reason)
-  @mailboxes[@need_mailbox(watcher.slot)].push_notice(notice, @store)
+  @mailboxes[@need_mailbox(watcher.slot)].push(notice, @store)
   @wake(watcher)
 }
 
 inline fn Scheduler.has_notices(self, slot: u32) -> Bool {
   mailbox = @processes[slot].mailbox
-  mailbox != no_mailbox and @mailboxes[mailbox].has_notices()
+  mailbox != no_mailbox and not @mailboxes[mailbox].notices.is_empty()
 }
 
 inline fn Scheduler.notice_position(self, slot: u32, dead: Pid) -> Size? {
-  if @has_notices(slot) { @mailboxes[@processes[slot].mailbox].notice_position(dead) } else { none }
+  if @has_notices(slot) { @mailboxes[@processes[slot].mailbox].notices.get(dead) } else { none }
 }
 
 inline fn Scheduler.need_mailbox(edit self, slot: u32) -> u32 {

@@ -7,9 +7,10 @@
 part proofs/mailbox
 
 import ./bookmarks { Bookmarks }
+import ./notices { Notices }
 import ./ref_marks { RefMarks }
 import ./renumbering { Renumbering, never_falls }
-import ./store { Store }
+import ./store { Store, subject }
 import ./values { Pid, Ref, Value, newest_ref_covers_all }
 import ./words { Word }
 
@@ -45,9 +46,7 @@ internal type Mailbox {
   marks_refs: Bool = true,
   refs: RefMarks = RefMarks.new(),
   internal bookmarks: Bookmarks = Bookmarks.new(),
-
-  // The position of each notice, by the pid that it's about.
-  notices: Box<Map<Pid, Size>>? = none,
+  internal readonly notices: Notices = Notices.new(),
 }
   // Following a hole never skips a letter, and nor does starting from `first`.
   claim links_are_sound(@slots)
@@ -61,6 +60,19 @@ internal type Mailbox {
     if @marks_refs and not slot.is_link() { @refs.covers(at, @values[at].newest_ref()) }
   }
 
+  // Each notice's position is recorded, and no other is. So no two are about the same death.
+  claim every at, slot in @slots {
+    if slot.is_notice() {
+      subject(@values[at]) is some(dead) and @notices.get(dead) == at
+    }
+  }
+
+  claim every dead: Pid {
+    if @notices.get(dead) is some(at) {
+      at < @slots.size and @slots[at].is_notice() and subject(@values[at]) == dead
+    }
+  }
+
 internal fn Mailbox.new() -> Mailbox { Mailbox {} }
 
 // The position that the next letter will get.
@@ -71,23 +83,13 @@ internal inline fn Mailbox.push(edit self, letter: Word, store: Store) {
   claim letters(@slots) == letters(old @slots) + [letter]
   claim @slots == old @slots + [letter] and @values == old @values + [store.meaning(letter)]
 
-  if @marks_refs { @refs.add(@end(), store.newest_ref(letter)) }
+  position = @end()
+  if letter.is_notice() { @notices.add(store.subject_of(letter), position) }
+  if @marks_refs { @refs.add(position, store.newest_ref(letter)) }
   @slots.push(letter)
   @values = proof_only(@values + [store.meaning(letter)])
   @size += 1
 }
-
-internal fn Mailbox.push_notice(edit self, notice: Word, store: Store) {
-  if @notices is none { @notices = Box.of(Map()) }
-  if edit @notices is some(notices) { notices[store.subject_of(notice)] = @slots.size }
-  @push(notice, store)
-}
-
-internal inline fn Mailbox.has_notices(self) -> Bool {
-  @notices is some(notices) and notices.size > 0
-}
-
-internal fn Mailbox.notice_position(self, dead: Pid) -> Size? { (try @notices).get(dead) }
 
 internal inline fn Mailbox.set_marks_refs(edit self, marks_refs: Bool) {
   require @slots.is_empty()
@@ -160,7 +162,10 @@ internal inline fn Mailbox.remove(edit self, position: Size, store: Store) -> Wo
   claim (old @slots)[position] == result
   claim letters(@slots) == letters((old @slots)[..position]) + letters((old @slots)[position + 1..])
 
-  if @slots[position].is_notice() { @forget_notice(@slots[position], store) }
+  if @slots[position].is_notice() {
+    @notices.remove(store.subject_of(@slots[position]), position)
+  }
+
   letter = replace(edit @slots[position], Word.of_link(position + 1))
   proof one_more_hole(old @slots, @slots, position)
   prove links_are_sound(@slots)
@@ -190,10 +195,6 @@ internal fn Mailbox.discard(take self, edit store: Store) {
   @bookmarks.clear(edit store)
 }
 
-fn Mailbox.forget_notice(edit self, notice: Word, store: Store) {
-  if edit @notices is some(notices) { notices.swap_remove(store.subject_of(notice)) }
-}
-
 fn Mailbox.close_holes(edit self) {
   claim @slots == letters(old @slots) and letters(@slots) == @slots
   claim every at, slot in old @slots {
@@ -208,10 +209,7 @@ fn Mailbox.close_holes(edit self) {
   )
   @refs.move_positions(renumbering, @size)
   @bookmarks.move_positions(renumbering)
-  if edit @notices is some(notices) {
-    for _, edit position in notices { position = renumbering.apply(position) }
-  }
-
+  @notices.move_positions(renumbering)
   @first = 0
   if end > busy_slots { @is_busy = true }
   if end > kept_slots { @slots.shrink_to_fit() }

@@ -33,7 +33,7 @@ test "a mailbox behaves like a plain list" (steps: List<Step>) {
       }
       :push_notice => {
         model.push(store.new_notice(:pid(Pid { slot: u32(sent), generation: 0 }), Word(0)))
-        mailbox.push_notice(model[model.size - 1], store)
+        mailbox.push(model[model.size - 1], store)
       }
       :remove(pick, count) => for _ in 0..min(Int(count), model.size) {
         probe = copy mailbox
@@ -52,9 +52,7 @@ test "a mailbox behaves like a plain list" (steps: List<Step>) {
     expect mailbox.size == model.size and mailbox.end() <= 2 * model.size
     expect mailbox.first == probe.seek(0)
     for at, letter in mailbox.slots {
-      if letter.is_notice() {
-        expect mailbox.notice_position(store.subject_of(letter)) == at
-      }
+      if letter.is_notice() { expect mailbox.notices.get(store.subject_of(letter)) == at }
 
       if letter.is_link() { continue }
       var innermost = store.value_of(letter)

@@ -97,8 +97,8 @@ inline fn earliest_match(
   store: Store,
 ) -> Size? {
   if case.kind == :notice and case.pattern is :tuple([:same(_) | :value(_), _]) {
-    if not mailbox.has_notices() { return none }
-    return mailbox.notice_position(try pid_of(case.pinned[0], frame, code, store))
+    if mailbox.notices.is_empty() { return none }
+    return mailbox.notices.get(try pid_of(case.pinned[0], frame, code, store))
   }
 
   var newest_ref = 0

@@ -95,7 +95,9 @@ internal inline fn Store.pid_of(self, word: Word) -> Pid? {
 
 // Who a notice is about.
 internal fn Store.subject_of(self, notice: Word) -> Pid {
-  @pid_of(@cells[notice.index()]) else panic("a notice starts with a pid")
+  claim if notice.is_notice() { subject(@meaning(notice)) == result }
+
+  @pid_of(@items(notice)[0]) else panic("a notice starts with a pid")
 }
 
 // As `Value.newest_ref`.
@@ -246,6 +248,11 @@ internal spec fn Store.item_meaning(self, item: Word) -> Value {
   if item.is_text() { return Value.of_text(item.decoded() else "") }
   if item.is_pid() { return :pid(item.pid()) }
   if item.is_ref() { :ref(item.ref()) } else { :int(0) }
+}
+
+// Who a notice's value is about.
+internal spec fn subject(notice: Value) -> Pid? {
+  if notice.items() is [:pid(dead), ..] { dead } else { none }
 }
 
 internal spec fn Store.item(self, block: Word, at: Int) -> Word {

@@ -1,0 +1,51 @@
+// The position of each notice in a mailbox, by the pid that it's about.
+
+import ./renumbering { Renumbering }
+import ./values { Pid }
+
+// Most mailboxes never have a notice, and then this takes one word.
+internal type Notices { positions: Box<Map<Pid, Size>>? }
+
+internal fn Notices.new() -> Notices { Notices { positions: none } }
+
+internal inline fn Notices.is_empty(self) -> Bool {
+  claim if result {
+    every dead: Pid { @get(dead) is none }
+  }
+
+  not (@positions is some(positions) and positions.size > 0)
+}
+
+internal fn Notices.get(self, dead: Pid) -> Size? { (try @positions).get(dead) }
+
+internal fn Notices.add(edit self, dead: Pid, position: Size) {
+  claim (old self).get(dead) is none and @get(dead) == position
+  claim every other: Pid { other == dead or @get(other) == (old self).get(other) }
+
+  if @positions is none { @positions = Box.of(Map()) }
+  if edit @positions is some(positions) and positions.put(dead, position) is not none {
+    panic("a mailbox never gets two notices of one death")
+  }
+}
+
+internal fn Notices.remove(edit self, dead: Pid, position: Size) {
+  claim (old self).get(dead) == position and @get(dead) is none
+  claim every other: Pid { other == dead or @get(other) == (old self).get(other) }
+
+  if edit @positions is some(positions) and positions.swap_remove(dead) == position { return }
+  panic("a notice doesn't change while it's in a mailbox")
+}
+
+internal fn Notices.move_positions(edit self, renumbering: Renumbering) {
+  claim every dead: Pid {
+    if (old self).get(dead) is some(was) {
+      @get(dead) is some(now) and now == renumbering.moved(was)
+    } else {
+      @get(dead) is none
+    }
+  }
+
+  if edit @positions is some(positions) {
+    for _, edit position in positions { position = renumbering.apply(position) }
+  }
+}
