@@ -6,22 +6,46 @@ import ./bytecode { Case }
 import ./comparison { is_quickly_equal }
 import ./matching { compare_words }
 import ./renumbering { Renumbering }
-import ./store { Store }
+import ./store { Store, a_block_is_a_tuple }
+import ./values { Value }
+import ./wishes { Wish }
 import ./words { Word }
 
 // While the registers that its case pins hold these values, no letter before the position matches
 // that case.
 type Bookmark { pinned: List<Word> = [], position: Size = 0 }
 
-// They're indexed by the case's number, and none is further on than `furthest`.
-internal type Bookmarks { marks: List<Bookmark>, furthest: Size }
+// They're indexed by the case's number.
+internal type Bookmarks {
+  marks: List<Bookmark> = [],
+  furthest: Size = 0,
 
-internal fn Bookmarks.new() -> Bookmarks { Bookmarks { marks: [], furthest: 0 } }
+  // What was being looked for when each was set.
+  internal readonly wishes: ProofOnly<SpecMap<Int, Wish>> = proof_only(SpecMap<Int, Wish>()),
+}
+  claim every mark in @marks { mark.position <= @furthest }
+
+internal fn Bookmarks.new() -> Bookmarks { Bookmarks {} }
 
 // Returns a position before which no letter matches the case.
 internal inline fn Bookmarks.get(self, case: Case, registers: [Word], store: Store) -> Size {
+  claim result == 0 or result == @position(case.number)
+
+  // A bookmark is only used by a search for just what it was set for.
+  claim if result > 0 and @is_intact(case, store) and store.is_sound_frame(registers) {
+    @wishes.get(case.number) is some(wish) and wish.is_for(case, registers, store)
+  }
+
   mark = @marks.get(case.number) else return 0
   for index, word in mark.pinned {
+    invariant if mark.position > 0 and @is_intact(case, store) and store.is_sound_frame(registers) {
+      every at in 0..index {
+        if case.pinned[at] is :register(register) {
+          store.value_in(registers, register.index) == store.meaning(mark.pinned[at])
+        }
+      }
+    }
+
     :register(register) = case.pinned[index] else continue
     if not is_unchanged(word, registers[register.index], store) { return 0 }
   }
@@ -29,24 +53,44 @@ internal inline fn Bookmarks.get(self, case: Case, registers: [Word], store: Sto
   mark.position
 }
 
-// Records that no letter before the position matches the case, as the registers now are.
+// Records that no letter before the position matches the case, as the registers now are. The caller
+// then has to `pin` them.
 internal inline fn Bookmarks.set(
   edit self,
   case: Case,
   registers: [Word],
-  edit store: Store,
+  store: Store,
   position: Size,
 ) {
+  claim @position(case.number) == position
+  claim every other: Size {
+    other == case.number
+      or (@position(other) == (old self).position(other)
+        and @pinned(other) == (old self).pinned(other))
+  }
+
+  claim identical(@wishes, (old @wishes).with_entry(case.number, Wish { case, registers, store }))
+
   if case.number >= @marks.size { @marks.grow_to(case.number + 1, Bookmark {}) }
-  edit mark = @marks[case.number]
-  if mark.pinned.size < case.pinned.size { mark.pinned = List.filled(case.pinned.size, Word(0)) }
   @furthest = max(@furthest, position)
-  mark.position = max(mark.position, position)
+  @marks[case.number].position = position
+  @wishes = proof_only(@wishes.with_entry(case.number, Wish { case, registers, store }))
+}
+
+// Keeps a copy of each register that the case pins.
+internal inline fn Bookmarks.pin(edit self, case: Case, registers: [Word], edit store: Store) {
+  claim every number: Size { @position(number) == (old self).position(number) }
+  claim identical(@wishes, old @wishes)
+
+  copy_pinned(edit @marks[case.number].pinned, case, registers, edit store)
+}
+
+inline fn copy_pinned(edit copies: List<Word>, case: Case, registers: [Word], edit store: Store) {
+  if copies.size < case.pinned.size { copies = List.filled(case.pinned.size, Word(0)) }
   for index, operand in case.pinned {
     :register(register) = operand else continue
-    if is_unchanged(mark.pinned[index], registers[register.index], store) { continue }
-    store.assign(edit mark.pinned[index], store.duplicate(registers[register.index]))
-    mark.position = position
+    if is_unchanged(copies[index], registers[register.index], store) { continue }
+    store.assign(edit copies[index], store.duplicate(registers[register.index]))
   }
 }
 
@@ -56,11 +100,17 @@ internal inline fn Bookmarks.limit_to(edit self, end: Size) {
 }
 
 fn Bookmarks.pull_back_to(edit self, end: Size) {
+  claim every number: Size { @position(number) == min((old self).position(number), end) }
+
   @furthest = end
   for edit mark in @marks { mark.position = min(mark.position, end) }
 }
 
 internal fn Bookmarks.move_positions(edit self, renumbering: Renumbering) {
+  claim every number: Size {
+    @position(number) <= renumbering.moved((old self).position(number))
+  }
+
   if @furthest == 0 { return }
   @furthest = renumbering.apply(@furthest)
   for edit mark in @marks { mark.position = renumbering.apply(mark.position) }
@@ -72,22 +122,76 @@ internal fn Bookmarks.prefetch(self) {
 }
 
 internal fn Bookmarks.clear(edit self, edit store: Store) {
-  for mark in @marks.take() {
+  claim identical(self, Bookmarks.new())
+
+  for mark in replace(edit self, Bookmarks.new()).marks {
     for word in mark.pinned { store.release(word) }
   }
 }
 
 // A value that's too large to compare quickly counts as changed.
 inline fn is_unchanged(before: Word, now: Word, store: Store) -> Bool {
+  claim if result and store.is_sound(before) and (now.is_link() or store.is_sound(now)) {
+    not now.is_link() and store.meaning(before) == store.meaning(now)
+  }
+
   if now.is_owner() { is_owner_unchanged(before, now, store) } else { before == now }
 }
 
 fn is_owner_unchanged(before: Word, now: Word, store: Store) -> Bool {
+  claim if result and store.is_sound(before) and store.is_sound(now) {
+    store.meaning(before) == store.meaning(now)
+  }
+
   at_a_glance = compare_words(before, now, store)
   if at_a_glance != :unsure { return at_a_glance == :same }
   if before.is_block() and now.is_block() and store.items(before) == store.items(now) {
+    proof {
+      a_block_is_a_tuple(before, store)
+      a_block_is_a_tuple(now, store)
+    }
+
+    prove before.size() == now.size()
+      and every at in 0..now.size() { store.item(before, at) == store.item(now, at) }
+    prove store.meaning(before).items() == store.meaning(now).items()
     return true
   }
 
   is_quickly_equal(store.value_of(before), store.value_of(now))
+}
+
+// The claims are written in terms of these, which are never compiled.
+
+internal spec fn Bookmarks.position(self, number: Int) -> Int {
+  @marks.get(number)?.position else 0
+}
+
+spec fn Bookmarks.pinned(self, number: Int) -> [Word] {
+  if @marks.get(number) is some(mark) { mark.pinned } else { [] }
+}
+
+// Whether each bookmark that's past this letter was set for something else.
+internal spec fn Bookmarks.may_pass(self, at: Int, letter: Word, value: Value) -> Bool {
+  letter.is_link() or every number: Size {
+    if at < @position(number) {
+      @wishes.get(number) is some(wish) and not wish.accepts(letter, value)
+    }
+  }
+}
+
+// If the case's number has a bookmark, this case set it, and its copies of the registers still
+// stand for what those held.
+internal spec fn Bookmarks.is_intact(self, case: Case, store: Store) -> Bool {
+  if @position(case.number) == 0 { return true }
+  wish = @wishes.get(case.number) else return false
+  copies = @pinned(case.number)
+  wish.case.kind == case.kind
+    and wish.case.pattern == case.pattern
+    and copies.size == case.pinned.size
+    and every at, word in copies {
+      if case.pinned[at] is :register(register) {
+        store.is_sound(word)
+          and wish.store.value_in(wish.registers, register.index) == store.meaning(word)
+      }
+    }
 }

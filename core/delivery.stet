@@ -109,7 +109,7 @@ fn Scheduler.borrow_mailbox(edit self, slot: u32) -> u32 {
 // The mailbox has to be empty.
 fn Scheduler.return_mailbox(edit self, slot: u32) {
   mailbox = replace(edit @processes[slot].mailbox, no_mailbox)
-  @mailboxes[mailbox].bookmarks.clear(edit @store)
+  @mailboxes[mailbox].clear_bookmarks(edit @store)
   @vacant_mailboxes.push(mailbox)
 }
 

@@ -7,11 +7,14 @@
 part proofs/mailbox
 
 import ./bookmarks { Bookmarks }
+import ./bytecode { Case }
+import ./matching { matches }
 import ./notices { Notices }
 import ./ref_marks { RefMarks }
 import ./renumbering { Renumbering, never_falls }
 import ./store { Store, subject }
 import ./values { Pid, Ref, Value, newest_ref_covers_all }
+import ./wishes { only_pins_matter, pins_are_listed }
 import ./words { Word }
 
 // A mailbox with more slots than this gives memory back as it empties.
@@ -45,7 +48,7 @@ internal type Mailbox {
   // They're only kept for an owner that might ask.
   marks_refs: Bool = true,
   refs: RefMarks = RefMarks.new(),
-  internal bookmarks: Bookmarks = Bookmarks.new(),
+  internal readonly bookmarks: Bookmarks = Bookmarks.new(),
   internal readonly notices: Notices = Notices.new(),
 }
   // Following a hole never skips a letter, and nor does starting from `first`.
@@ -70,6 +73,14 @@ internal type Mailbox {
   claim every dead: Pid {
     if @notices.get(dead) is some(at) {
       at < @slots.size and @slots[at].is_notice() and subject(@values[at]) == dead
+    }
+  }
+
+  // A bookmark passes only letters that don't match, however letters come, go and move.
+  claim every number: Size { @bookmarks.position(number) <= @slots.size }
+  claim every method except [set_bookmarks] {
+    if pass_no_match(old @bookmarks, old @slots, old @values) {
+      pass_no_match(@bookmarks, @slots, @values)
     }
   }
 
@@ -117,6 +128,84 @@ internal inline fn Mailbox.earliest_with_ref(self, serial: Int) -> Size? {
   if serial > 0 and @marks_refs { @refs.earliest(serial) } else { 0 }
 }
 
+// Returns a position before which no letter matches the case.
+internal inline fn Mailbox.bookmark(self, case: Case, frame: [Word], store: Store) -> Size {
+  claim result <= @slots.size
+  claim if @is_intact(store) and can_look_up(@bookmarks, case, frame, store) {
+    no_match_before(result, @slots, case, frame, store)
+  }
+
+  look_up(@bookmarks, case, frame, store, @slots, @values)
+}
+
+// Records that no letter before the position matches any of the cases.
+internal inline fn Mailbox.set_bookmarks(
+  edit self,
+  cases: [Case],
+  frame: [Word],
+  edit store: Store,
+  position: Size,
+) {
+  spec is_true = (old self).is_intact(old store)
+    and have_own_numbers(cases)
+    and every case in cases {
+      can_look_up(old @bookmarks, case, frame, old store)
+        and no_match_before(position, old @slots, case, frame, old store)
+    }
+
+  require position <= @slots.size
+  claim if is_true { pass_no_match(@bookmarks, @slots, @values) }
+  claim identical(self, Mailbox { ..old self, bookmarks: @bookmarks })
+
+  for done, case in cases {
+    invariant every number: Size { @bookmarks.position(number) <= @slots.size }
+    invariant if is_true { pass_no_match(@bookmarks, @slots, @values) }
+    invariant if is_true {
+      every at in done..cases.size { @bookmarks.is_intact(cases[at], store) }
+    }
+
+    @bookmarks.set(
+      case,
+      frame,
+      store,
+      max(position, look_up(@bookmarks, case, frame, store, @slots, @values)),
+    )
+  }
+
+  spec advanced = @bookmarks
+  for case in cases {
+    invariant every number: Size { @bookmarks.position(number) == advanced.position(number) }
+    invariant identical(@bookmarks.wishes, advanced.wishes)
+
+    @bookmarks.pin(case, frame, edit store)
+  }
+}
+
+inline fn look_up(
+  bookmarks: Bookmarks,
+  case: Case,
+  frame: [Word],
+  store: Store,
+  slots: [Word],
+  values: ProofOnly<List<Value>>,
+) -> Size {
+  spec is_sound = stand_for(slots, values, store)
+    and pass_no_match(bookmarks, slots, values)
+    and can_look_up(bookmarks, case, frame, store)
+
+  claim result <= bookmarks.position(case.number)
+  claim if is_sound { no_match_before(result, slots, case, frame, store) }
+
+  position = bookmarks.get(case, frame, store)
+  proof if is_sound and position > 0 and bookmarks.wishes.get(case.number) is some(wish) {
+    prove every at, slot in slots { at >= position or not matches(case, slot, frame, store) } by {
+      only_pins_matter(wish, case.pattern, case.pinned, values[at], frame, store)
+    }
+  }
+
+  position
+}
+
 // Returns the position of the first letter at or after `from`, or the end if there is none.
 internal inline fn Mailbox.seek(edit self, from: Size) -> Size {
   require from <= @slots.size
@@ -160,6 +249,7 @@ fn cross_holes(edit slots: [Word], from: Size) -> Size {
 internal inline fn Mailbox.remove(edit self, position: Size, store: Store) -> Word {
   require not @slots[position].is_link()
   claim (old @slots)[position] == result
+  claim if stand_for(old @slots, old @values, store) { stand_for(@slots, @values, store) }
   claim letters(@slots) == letters((old @slots)[..position]) + letters((old @slots)[position + 1..])
 
   if @slots[position].is_notice() {
@@ -189,6 +279,8 @@ internal fn Mailbox.prefetch(self) {
   @bookmarks.prefetch()
 }
 
+internal fn Mailbox.clear_bookmarks(edit self, edit store: Store) { @bookmarks.clear(edit store) }
+
 // Releases all that it holds.
 internal fn Mailbox.discard(take self, edit store: Store) {
   for slot in @slots { store.release(slot) }
@@ -197,8 +289,9 @@ internal fn Mailbox.discard(take self, edit store: Store) {
 
 fn Mailbox.close_holes(edit self) {
   claim @slots == letters(old @slots) and letters(@slots) == @slots
-  claim every at, slot in old @slots {
-    if not slot.is_link() { @values[rank(old @slots, at)] == (old @values)[at] }
+  claim every at, slot in @slots {
+    was = origin(old @slots, at)
+    0 <= was < old @slots.size and slot == (old @slots)[was] and @values[at] == (old @values)[was]
   }
 
   end = @end()
@@ -278,4 +371,46 @@ spec fn same_letters(a: [Word], b: [Word]) -> Bool {
 
 spec fn only_holes(slots: [Word], from: Int, to: Int) -> Bool {
   every at in from..to { 0 <= at < slots.size and slots[at].is_link() }
+}
+
+// Whether the letters stand for what they did when they came, and the bookmarks are right.
+internal spec fn Mailbox.is_intact(self, store: Store) -> Bool {
+  stand_for(@slots, @values, store) and pass_no_match(@bookmarks, @slots, @values)
+}
+
+spec fn stand_for(slots: [Word], values: [Value], store: Store) -> Bool {
+  slots.size == values.size and every at, slot in slots {
+    slot.is_link() or (store.is_sound(slot) and store.meaning(slot) == values[at])
+  }
+}
+
+internal spec fn pass_no_match(bookmarks: Bookmarks, slots: [Word], values: [Value]) -> Bool {
+  slots.size == values.size and every at, slot in slots { bookmarks.may_pass(at, slot, values[at]) }
+}
+
+internal spec fn can_look_up(
+  bookmarks: Bookmarks,
+  case: Case,
+  frame: [Word],
+  store: Store,
+) -> Bool {
+  bookmarks.is_intact(case, store)
+    and store.is_sound_frame(frame)
+    and pins_are_listed(case.pattern, case.pinned)
+}
+
+internal spec fn have_own_numbers(cases: [Case]) -> Bool {
+  every later, case in cases {
+    every at in 0..later { cases[at].number != case.number }
+  }
+}
+
+internal spec fn no_match_before(
+  end: Int,
+  slots: [Word],
+  case: Case,
+  frame: [Word],
+  store: Store,
+) -> Bool {
+  every at, slot in slots { at >= end or not matches(case, slot, frame, store) }
 }

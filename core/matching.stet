@@ -189,7 +189,8 @@ internal spec fn fits(pattern: Pattern, value: Value, registers: [Word], store: 
 }
 
 internal spec fn matches(case: Case, letter: Word, registers: [Word], store: Store) -> Bool {
-  (case.kind == :notice) == letter.is_notice()
+  not letter.is_link()
+    and (case.kind == :notice) == letter.is_notice()
     and fits(case.pattern, store.meaning(letter), registers, store)
 }
 

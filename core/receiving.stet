@@ -67,7 +67,7 @@ inline fn finish_search(
   mailbox.searched_to = 0
   mailbox.end_in_time = 0
   if mailbox.size <= short_mailbox or mailbox.first == at { return }
-  for case in cases { mailbox.bookmarks.set(case, frame, edit store, at) }
+  mailbox.set_bookmarks(cases, frame, edit store, at)
 }
 
 // Returns a position before which no letter matches, without looking at any letter.
@@ -110,5 +110,5 @@ inline fn earliest_match(
   }
 
   by_ref = try mailbox.earliest_with_ref(newest_ref)
-  max(by_ref, mailbox.bookmarks.get(case, frame, store))
+  max(by_ref, mailbox.bookmark(case, frame, store))
 }
