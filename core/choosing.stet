@@ -21,6 +21,12 @@ internal fn Chooser.new() -> Chooser { Chooser { paused: Map() } }
 
 internal fn Chooser.is_idle(self) -> Bool { @paused.is_empty() }
 
+internal inline fn Chooser.is_paused(self, slot: u32) -> Bool {
+  claim result == @paused.has(slot)
+
+  not @is_idle() and @paused.has(slot)
+}
+
 internal fn Chooser.forget(edit self, slot: u32) {
   if not @is_idle() { @paused.swap_remove(slot) }
 }
@@ -177,8 +183,6 @@ internal spec fn can_match(cases: [Case], letter: Word, frame: [Word], store: St
     and store.is_sound_frame(frame)
     and every case in cases { case.probe.describes(case.kind, case.pattern) }
 }
-
-internal spec fn Chooser.is_paused(self, slot: u32) -> Bool { @paused.has(slot) }
 
 // If the process has a paused comparison, it's the one that this letter needs next.
 internal spec fn Chooser.can_resume(

@@ -137,13 +137,6 @@ fn Scheduler.pid(self, frame: [Word], code: Code, operand: Operand) -> Pid {
   pid_of(operand, frame, code, @store) else fail Crash.not_a_pid
 }
 
-inline fn pid_of(operand: Operand, frame: [Word], code: Code, store: Store) -> Pid? {
-  match operand {
-    :register(register) | :spent(register) => store.pid_of(frame[register.index])
-    :constant(index) => if code.constants[index] is :pid(pid) { pid } else { none }
-  }
-}
-
 fn Scheduler.tuple(edit self, edit frame: [Word], code: Code, items: [Operand]) -> Word {
   if not (1 <= items.size <= max_block_size) {
     values = items.map(item => @store.into_value(@fetch(edit frame, code, item)))

@@ -111,6 +111,7 @@ internal inline fn Mailbox.set_marks_refs(edit self, marks_refs: Bool) {
 // Returns a position before which no letter holds this ref or a newer one, or none if no letter
 // does.
 internal inline fn Mailbox.earliest_with_ref(self, serial: Int) -> Size? {
+  claim if serial <= 0 { result == 0 }
   claim every at, slot in @slots {
     if not slot.is_link() and @values[at].newest_ref() >= serial {
       result is some(from) and from <= at
@@ -352,7 +353,7 @@ spec fn links_are_sound(slots: [Word]) -> Bool {
   }
 }
 
-spec fn letters(slots: [Word]) -> [Word] { slots.filter(slot => not slot.is_link()) }
+internal spec fn letters(slots: [Word]) -> [Word] { slots.filter(slot => not slot.is_link()) }
 
 // How many letters are before a position.
 spec fn rank(slots: [Word], position: Int) -> Int {
@@ -364,7 +365,7 @@ spec fn rank(slots: [Word], position: Int) -> Int {
 }
 
 // Whether they differ only in where their holes lead.
-spec fn same_letters(a: [Word], b: [Word]) -> Bool {
+internal spec fn same_letters(a: [Word], b: [Word]) -> Bool {
   a.size == b.size
     and every at in 0..a.size { a[at] == b[at] or (a[at].is_link() and b[at].is_link()) }
 }

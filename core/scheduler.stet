@@ -10,6 +10,7 @@ import ./mailbox { Mailbox }
 import ./probes { enter }
 import ./ready_queue { ReadyQueue }
 import ./runtime { Budget, Mail }
+import ./search { pid_of, take_match }
 import ./shortcuts { Receive, Source, max_steps }
 import ./store { Store, max_block_size }
 import ./values { Pid, Ref, Value }

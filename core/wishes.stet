@@ -1,6 +1,6 @@
 // What a receive's clause is looking for. It's only for claims, and nothing here is compiled.
 
-import ./bytecode { Case, Operand, Pattern }
+import ./bytecode { Case, Code, Operand, Pattern }
 import ./matching { fits }
 import ./store { Store }
 import ./values { Value }
@@ -60,6 +60,58 @@ internal proof fn only_pins_matter(
       fits(parts[at], item, registers, store) == fits(parts[at], item, wish.registers, wish.store)
     } by {
       only_pins_matter(wish, parts[at], pinned, item, registers, store)
+    }
+  }
+}
+
+// Whether a case's probe and its list of pinned values are those of its pattern.
+internal spec fn is_well_formed(case: Case, code: Code) -> Bool {
+  if case.pattern is :tuple([first, _]) and first is :same(_) | :value(_) {
+    if case.pinned.is_empty() or not pins(first, case.pinned[0], code) { return false }
+  }
+
+  case.probe.describes(case.kind, case.pattern)
+    and pins_are_listed(case.pattern, case.pinned)
+    and every operand in case.pinned { pins(case.pattern, operand, code) }
+}
+
+// Whether some part of the pattern compares with the operand.
+spec fn pins(pattern: Pattern, operand: Operand, code: Code) -> Bool {
+  match pattern {
+    :same(register) => operand == :register(register)
+    :value(value) => operand is :constant(index) and code.constants.get(index) == value
+    :tuple(parts) => any part in parts { pins(part, operand, code) }
+    else => false
+  }
+}
+
+internal spec fn newest_ref_in(operand: Operand, frame: [Word], code: Code, store: Store) -> Int {
+  match operand {
+    :register(register) | :spent(register) =>
+      store.value_in(frame, register.index)?.newest_ref() else 0
+    :constant(index) => code.constants.get(index)?.newest_ref() else 0
+  }
+}
+
+internal proof fn a_match_holds_each_pin(
+  pattern: Pattern,
+  operand: Operand,
+  value: Value,
+  frame: [Word],
+  code: Code,
+  store: Store,
+) {
+  spec newest = newest_ref_in(operand, frame, code, store)
+
+  claim if pins(pattern, operand, code) and fits(pattern, value, frame, store) {
+    newest <= value.newest_ref()
+  }
+
+  if pattern is :tuple(parts) and fits(pattern, value, frame, store) {
+    prove every at, item in value.items() {
+      if pins(parts[at], operand, code) { newest <= item.newest_ref() }
+    } by {
+      a_match_holds_each_pin(parts[at], operand, item, frame, code, store)
     }
   }
 }

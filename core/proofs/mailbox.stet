@@ -2,7 +2,7 @@
 
 part of mailbox
 
-proof fn links_do_not_matter(a: [Word], b: [Word]) {
+internal proof fn links_do_not_matter(a: [Word], b: [Word]) {
   require same_letters(a, b)
   claim letters(a) == letters(b)
 

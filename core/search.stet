@@ -1,0 +1,283 @@
+// Searches a mailbox for the oldest letter that matches any of a receive's cases.
+
+import ./bytecode { Case, Code, Operand }
+import ./choosing { Choice, Chooser }
+import ./mailbox {
+  Mailbox, have_own_numbers, letters, links_do_not_matter, no_match_before, pass_no_match,
+  same_letters,
+}
+import ./matching { matches }
+import ./store { Store }
+import ./values { Pid }
+import ./wishes { a_match_holds_each_pin, is_well_formed, newest_ref_in }
+import ./words { Word }
+
+// Searching this many letters again is cheaper than keeping bookmarks.
+const short_mailbox = 4
+
+// A letter that's taken comes with the index of its case.
+internal type Outcome = taken(Word, Size) | timed_out | nothing_yet | out_of_steps
+
+// If it's late, it only looks at the letters that came in time.
+internal inline fn take_match(
+  edit mailbox: Mailbox,
+  edit chooser: Chooser,
+  slot: u32,
+  frame: [Word],
+  code: Code,
+  cases: [Case],
+  is_late: Bool,
+  edit store: Store,
+  edit fuel: Int,
+) -> Outcome {
+  spec is_sound = can_search(old mailbox, old chooser, slot, frame, code, cases, old store)
+  spec before = old mailbox.slots
+
+  // It takes the oldest match, by the first case that matches, and leaves the others in order.
+  claim if result is :taken(letter, _) {
+    any at, found in before {
+      found == letter
+        and letters(mailbox.slots) == letters(before[..at]) + letters(before[at + 1..])
+        and (not is_sound or none_before(at, before, cases, frame, old store))
+    }
+  } else {
+    letters(mailbox.slots) == letters(before)
+  }
+
+  claim if is_sound and result is :taken(letter, index) {
+    Choice.case(index).is_right(cases, letter, frame, old store)
+  }
+
+  // It never gives up while there's a match to be had.
+  claim if is_sound and result == :nothing_yet {
+    none_before(before.size, before, cases, frame, old store)
+  }
+
+  claim if is_sound and result == :timed_out {
+    is_late and none_before(old mailbox.end_in_time, before, cases, frame, old store)
+  }
+
+  // What it remembers for the next call is true.
+  claim if is_sound {
+    pass_no_match(mailbox.bookmarks, mailbox.slots, mailbox.values)
+  }
+
+  claim if result is :taken(..) | :timed_out {
+    mailbox.searched_to == 0 and mailbox.end_in_time == 0
+  }
+
+  claim if is_sound and result is :nothing_yet | :out_of_steps {
+    can_search(mailbox, chooser, slot, frame, code, cases, store)
+  }
+
+  end = if is_late { mailbox.end_in_time } else { mailbox.end() }
+  (at, found) = search(edit mailbox, edit chooser, slot, frame, code, cases, end, store, edit fuel)
+  mailbox.was_passed_over = at != mailbox.first
+  if found is none and (at < end or not is_late) {
+    mailbox.searched_to = at
+    return if at < end { :out_of_steps } else { :nothing_yet }
+  }
+
+  mailbox.searched_to = 0
+  mailbox.end_in_time = 0
+  if mailbox.size > short_mailbox and mailbox.first != at {
+    mailbox.set_bookmarks(cases, frame, edit store, at)
+  }
+
+  index = found else return :timed_out
+  proof links_do_not_matter(mailbox.slots[..at], before[..at])
+  proof links_do_not_matter(mailbox.slots[at + 1..], before[at + 1..])
+  :taken(mailbox.remove(at, store), index)
+}
+
+// Returns how far it got, and the case that the letter there matches, if it found one.
+inline fn search(
+  edit mailbox: Mailbox,
+  edit chooser: Chooser,
+  slot: u32,
+  frame: [Word],
+  code: Code,
+  cases: [Case],
+  end: Size,
+  store: Store,
+  edit fuel: Int,
+) -> (Size, Size?) {
+  spec is_sound = can_search(old mailbox, old chooser, slot, frame, code, cases, store)
+  spec before = old mailbox.slots
+
+  claim same_letters(mailbox.slots, before) and letters(mailbox.slots) == letters(before)
+  claim mailbox.values == old mailbox.values and identical(mailbox.bookmarks, old mailbox.bookmarks)
+  claim result.0 <= before.size
+  claim if result.1 is not none { result.0 < before.size and not before[result.0].is_link() }
+  claim if is_sound { mailbox.is_intact(store) }
+  claim if is_sound { none_before(result.0, before, cases, frame, store) }
+  claim if is_sound {
+    can_go_on_from(result.0, mailbox.slots, chooser, slot, frame, cases, store)
+  }
+
+  claim if is_sound and result.1 is some(index) {
+    Choice.case(index).is_right(cases, before[result.0], frame, store)
+  }
+
+  from = if chooser.is_paused(slot) {
+    mailbox.searched_to
+  } else {
+    first_candidate(mailbox, frame, code, cases, store)
+  }
+
+  var at = mailbox.seek(from)
+  while at < end {
+    invariant same_letters(mailbox.slots, before) and letters(mailbox.slots) == letters(before)
+    invariant at == before.size or (at < before.size and not before[at].is_link())
+    invariant if is_sound { none_before(at, before, cases, frame, store) }
+    invariant if is_sound and chooser.is_paused(slot) {
+      at < before.size and chooser.can_resume(slot, cases, before[at], frame, store)
+    }
+
+    match chooser.choose(slot, frame, cases, mailbox.slots[at], store, edit fuel) {
+      :case(index) => return (at, index)
+      :no_match => at = mailbox.seek(at + 1)
+      :out_of_steps => break
+    }
+
+    if fuel == 0 { break }
+    if at < end { fuel -= 1 }
+  }
+
+  (at, none)
+}
+
+// Returns a position before which no letter matches, without looking at any letter.
+inline fn first_candidate(
+  mailbox: Mailbox,
+  frame: [Word],
+  code: Code,
+  cases: [Case],
+  store: Store,
+) -> Size {
+  spec is_sound = mailbox.is_intact(store)
+    and store.is_sound_frame(frame)
+    and none_before(mailbox.searched_to, mailbox.slots, cases, frame, store)
+    and every case in cases {
+      is_well_formed(case, code) and mailbox.bookmarks.is_intact(case, store)
+    }
+
+  claim if is_sound { none_before(result, mailbox.slots, cases, frame, store) }
+
+  least = max(mailbox.searched_to, mailbox.first)
+  var first = mailbox.end()
+  for done, case in cases {
+    invariant if is_sound {
+      every index in 0..done {
+        no_match_before(first, mailbox.slots, cases[index], frame, store)
+      }
+    }
+
+    if first <= least { break }
+    first = min(first, earliest_match(mailbox, frame, code, case, store) else first)
+  }
+
+  max(first, least)
+}
+
+// Returns none if no letter can match.
+inline fn earliest_match(
+  mailbox: Mailbox,
+  frame: [Word],
+  code: Code,
+  case: Case,
+  store: Store,
+) -> Size? {
+  spec is_sound = mailbox.is_intact(store)
+    and store.is_sound_frame(frame)
+    and is_well_formed(case, code)
+    and mailbox.bookmarks.is_intact(case, store)
+
+  claim if is_sound {
+    no_match_before(result else mailbox.end(), mailbox.slots, case, frame, store)
+  }
+
+  if case.kind == :notice and case.pattern is :tuple([:same(_) | :value(_), _]) {
+    if mailbox.notices.is_empty() { return none }
+    return mailbox.notices.get(try pid_of(case.pinned[0], frame, code, store))
+  }
+
+  var newest_ref = 0
+  for operand in case.pinned {
+    invariant every at, letter in mailbox.slots {
+      if is_sound and matches(case, letter, frame, store) {
+        newest_ref <= max(0, mailbox.values[at].newest_ref())
+      }
+    }
+
+    prove every at, letter in mailbox.slots {
+      if is_sound and matches(case, letter, frame, store) {
+        newest_ref_in(operand, frame, code, store) <= mailbox.values[at].newest_ref()
+      }
+    } by {
+      a_match_holds_each_pin(case.pattern, operand, mailbox.values[at], frame, code, store)
+    }
+
+    newest_ref = max(newest_ref, match operand {
+      :register(register) | :spent(register) => store.newest_ref(frame[register.index])
+      :constant(index) => code.constants[index].newest_ref()
+    })
+  }
+
+  by_ref = try mailbox.earliest_with_ref(newest_ref)
+  max(by_ref, mailbox.bookmark(case, frame, store))
+}
+
+internal inline fn pid_of(operand: Operand, frame: [Word], code: Code, store: Store) -> Pid? {
+  match operand {
+    :register(register) | :spent(register) => store.pid_of(frame[register.index])
+    :constant(index) => if code.constants[index] is :pid(pid) { pid } else { none }
+  }
+}
+
+// The claims above are written in terms of these, which are never compiled.
+
+// What a search takes for granted.
+internal spec fn can_search(
+  mailbox: Mailbox,
+  chooser: Chooser,
+  slot: u32,
+  frame: [Word],
+  code: Code,
+  cases: [Case],
+  store: Store,
+) -> Bool {
+  mailbox.is_intact(store)
+    and store.is_sound_frame(frame)
+    and have_own_numbers(cases)
+    and can_go_on_from(mailbox.searched_to, mailbox.slots, chooser, slot, frame, cases, store)
+    and every case in cases {
+      is_well_formed(case, code) and mailbox.bookmarks.is_intact(case, store)
+    }
+}
+
+spec fn can_go_on_from(
+  at: Int,
+  slots: [Word],
+  chooser: Chooser,
+  slot: u32,
+  frame: [Word],
+  cases: [Case],
+  store: Store,
+) -> Bool {
+  if not none_before(at, slots, cases, frame, store) { return false }
+  if not chooser.is_paused(slot) { return true }
+  slots.get(at) is some(letter)
+    and not letter.is_link()
+    and chooser.can_resume(slot, cases, letter, frame, store)
+}
+
+internal spec fn none_before(
+  end: Int,
+  slots: [Word],
+  cases: [Case],
+  frame: [Word],
+  store: Store,
+) -> Bool {
+  every case in cases { no_match_before(end, slots, case, frame, store) }
+}
