@@ -10,8 +10,18 @@ part of scheduler
 const outbox_size = 64
 
 type Parcel { to: Pid, message: Word }
+  claim not @message.is_link()
 
 internal fn Scheduler.send(edit self, to: Pid, message: Value) {
+  claim @outbox.last()?.to == to
+  claim every pid: Pid {
+    if @is_alive(pid) {
+      @all_mail(pid)
+        == (old self).all_mail(pid)
+          + if pid == to { [@outbox[@outbox.size - 1].message] } else { [] }
+    }
+  }
+
   @processes.prefetch(to.slot)
   if @outbox.size == outbox_size { @deliver_outbox() }
   @outbox.push(Parcel { to, message: @store.word_of(message) })
@@ -23,18 +33,39 @@ internal inline fn Scheduler.flush(edit self) {
 }
 
 fn Scheduler.deliver_outbox(edit self) {
+  claim @outbox.is_empty() and @keeps_lives(old self)
+  claim every pid: Pid {
+    if @is_alive(pid) { @mail(pid.slot) == (old self).all_mail(pid) }
+  }
+
   var parcels = @outbox.take()
   for parcel in parcels {
     process = @processes.get(parcel.to.slot) else continue
     if process.mailbox != no_mailbox { @mailboxes.prefetch(process.mailbox) }
   }
 
-  for parcel in parcels { @deliver(parcel.to, parcel.message) }
+  for done, parcel in parcels {
+    invariant @keeps_lives(old self)
+    invariant every pid: Pid {
+      if @is_alive(pid) {
+        @mail(pid.slot) == (old self).mail(pid.slot) + messages_for(pid, parcels[..done])
+      }
+    }
+
+    @deliver(parcel.to, parcel.message)
+  }
+
   parcels.clear()
   @outbox = parcels
 }
 
 internal fn Scheduler.read(edit self, inbox: u32) -> Mail? {
+  spec before = (old self).mail(inbox)
+
+  proved require @outbox.is_empty()
+  claim (result is none) == before.is_empty()
+  claim @mail(inbox) == before[min(1, before.size)..] and @keeps_other_mail(old self, inbox)
+
   edit process = @processes[inbox]
   letter = if process.mailbox == no_mailbox {
     if process.letter == nothing { return none }
@@ -58,6 +89,13 @@ internal fn Scheduler.mail_count(self, pid: Pid) -> Size {
 }
 
 inline fn Scheduler.deliver(edit self, to: Pid, message: Word) {
+  // It goes once to the end of its receiver's mail, and to nobody else.
+  claim @keeps_lives(old self) and @keeps_other_mail(old self, to.slot)
+  claim if not @is_alive(to) { @keeps_mail(old self) }
+  claim if @is_alive(to) and not message.is_link() {
+    @mail(to.slot) == (old self).mail(to.slot) + [message]
+  }
+
   if not @is_alive(to) { return @store.release(message) }
   edit process = @processes[to.slot]
   if process.mailbox == no_mailbox and process.letter == nothing {
@@ -70,10 +108,20 @@ inline fn Scheduler.deliver(edit self, to: Pid, message: Word) {
 }
 
 fn Scheduler.enqueue(edit self, slot: u32, message: Word) {
+  claim @keeps_lives(old self) and @keeps_other_mail(old self, slot)
+  claim @mail(slot) == (old self).mail(slot) + [message]
+
   @mailboxes[@need_mailbox(slot)].push(message, @store)
 }
 
 fn Scheduler.notify(edit self, watcher: Pid, dead: Pid, reason: Word) {
+  spec before = (old self).mail(watcher.slot)
+
+  claim @keeps_lives(old self) and @keeps_other_mail(old self, watcher.slot)
+  claim @mail(watcher.slot).last() is some(last)
+    and last.is_notice()
+    and @mail(watcher.slot) == before + [last]
+
   notice = @store.new_notice(:pid(dead), reason)
   @mailboxes[@need_mailbox(watcher.slot)].push(notice, @store)
   @wake(watcher)
@@ -94,10 +142,14 @@ inline fn Scheduler.need_mailbox(edit self, slot: u32) -> u32 {
 }
 
 fn Scheduler.borrow_mailbox(edit self, slot: u32) -> u32 {
+  proved require slot >= @processes.size or @processes[slot].mailbox == no_mailbox
+  claim @keeps_mail(old self) and @keeps_lives(old self)
+  claim slot < @processes.size and result == @processes[slot].mailbox and result != no_mailbox
+
   edit process = @processes[slot]
   process.mailbox = @vacant_mailboxes.pop() else {
     @mailboxes.push(Mailbox.new())
-    u32(@mailboxes.size - 1)
+    u32(@mailboxes.size) - 1
   }
 
   edit mailbox = @mailboxes[process.mailbox]
@@ -108,8 +160,11 @@ fn Scheduler.borrow_mailbox(edit self, slot: u32) -> u32 {
 
 // The mailbox has to be empty.
 fn Scheduler.return_mailbox(edit self, slot: u32) {
+  claim @keeps_mail(old self) and @keeps_lives(old self)
+  claim slot < @processes.size and @processes[slot].mailbox == no_mailbox
+
   mailbox = replace(edit @processes[slot].mailbox, no_mailbox)
-  @mailboxes[mailbox].clear_bookmarks(edit @store)
+  @mailboxes[mailbox].clean(edit @store)
   @vacant_mailboxes.push(mailbox)
 }
 

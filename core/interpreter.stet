@@ -18,6 +18,8 @@ fn Scheduler.step(
   at: Address,
   edit fuel: Int,
 ) -> Next {
+  claim @spares_mail(old self, pid.slot)
+
   @interpret(pid, edit frames, program, at, edit fuel) catch crash {
     @end(edit frames, pid, @store.word_of(Value.of_text(crash.name)))
     Next.dead
@@ -32,6 +34,8 @@ inline fn Scheduler.interpret(
   at: Address,
   edit fuel: Int,
 ) -> Next fails Crash {
+  claim @spares_mail(old self, pid.slot)
+
   (slot, start) = (pid.slot, @processes[pid.slot].frame)
   code = program.code.value
   edit frame = frames.words[start..]

@@ -47,6 +47,16 @@ inline fn Scheduler.pack(edit self, edit frame: [Word], code: Code, sources: [So
 
 // Takes the oldest letter, if it matches. A search would have started there, and set no bookmark.
 inline fn Scheduler.take_oldest(edit self, slot: u32, edit frame: [Word], cases: [Case]) -> Taken {
+  spec before = (old self).mail(slot)
+
+  claim @keeps_lives(old self) and @keeps_other_mail(old self, slot)
+  claim if result == :nothing_yet { before.is_empty() }
+  claim if result is :entered(_) {
+    before.size > 0 and @mail(slot) == before[1..]
+  } else {
+    @mail(slot) == before
+  }
+
   edit process = @processes[slot]
   if process.alarm == :rang { return :needs_search }
   var letter = process.letter

@@ -280,7 +280,14 @@ internal fn Mailbox.prefetch(self) {
   @bookmarks.prefetch()
 }
 
-internal fn Mailbox.clear_bookmarks(edit self, edit store: Store) { @bookmarks.clear(edit store) }
+// Forgets its owner's searches, so that another process can have it.
+internal fn Mailbox.clean(edit self, edit store: Store) {
+  require @slots.is_empty()
+  claim @is_clean()
+
+  (@searched_to, @end_in_time, @was_passed_over) = (0, 0, false)
+  @bookmarks.clear(edit store)
+}
 
 // Releases all that it holds.
 internal fn Mailbox.discard(take self, edit store: Store) {
@@ -414,4 +421,12 @@ internal spec fn no_match_before(
   store: Store,
 ) -> Bool {
   every at, slot in slots { at >= end or not matches(case, slot, frame, store) }
+}
+
+// Whether nothing is left of its last owner's mail or searches.
+internal spec fn Mailbox.is_clean(self) -> Bool {
+  @slots.is_empty()
+    and @searched_to == 0
+    and @end_in_time == 0
+    and identical(@bookmarks, Bookmarks.new())
 }

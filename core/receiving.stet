@@ -14,6 +14,8 @@ fn Scheduler.receive(
   limit: Duration?,
   edit fuel: Int,
 ) -> Next {
+  claim @keeps_lives(old self) and @keeps_other_mail(old self, slot)
+
   if @processes[slot].alarm == :off and limit is some(time) and time <= 0s { @ring(slot) }
   edit mailbox = @mailboxes[@need_mailbox(slot)]
   edit process = @processes[slot]

@@ -1,12 +1,12 @@
 // The table of processes, and the queue of those that are ready.
 
-part delivery, interpreter, mail_shortcuts, receiving, timeouts, turns, watching
+part delivery, interpreter, mail_shortcuts, receiving, rules, timeouts, turns, watching
 
 import ./bytecode { Address, Case, Code, Operand, Program, Register, Relation }
 import ./choosing { Chooser, choose_at_a_glance }
 import ./deadlines { Deadlines, no_deadline }
 import ./frames { Frames, window_size }
-import ./mailbox { Mailbox }
+import ./mailbox { Mailbox, letters }
 import ./probes { enter }
 import ./ready_queue { ReadyQueue }
 import ./runtime { Budget, Mail }
@@ -61,10 +61,22 @@ internal type Scheduler {
   refs_made: Int = 0,
   internal readonly process_count: Size = 0,
 }
+  // No two processes share a mailbox, and those in the pool are clean.
+  claim @processes.size <= no_slot
+    and @mailboxes.size <= no_mailbox
+    and loans_are_sound(@processes, @mailboxes.size)
+  claim pool_is_sound(@vacant_mailboxes, @processes)
+  claim every vacant in @vacant_mailboxes {
+    vacant < @mailboxes.size and @mailboxes[vacant].is_clean()
+  }
 
 internal fn Scheduler.new() -> Scheduler { Scheduler {} }
 
-internal fn Scheduler.open_inbox(edit self) -> Pid { @occupy_slot(:inbox) }
+internal fn Scheduler.open_inbox(edit self) -> Pid {
+  proved require @outbox.is_empty()
+
+  @occupy_slot(:inbox)
+}
 
 internal fn Scheduler.new_ref(edit self) -> Ref {
   @refs_made += 1
@@ -77,6 +89,8 @@ internal fn Scheduler.spawn(
   program: Program,
   arguments: [Value],
 ) -> Pid {
+  proved require @outbox.is_empty()
+
   pid = @start(edit frames, program)
   for index, parameter in program.code.parameters {
     frames.words[@processes[pid.slot].frame + parameter.index] = @store.word_of(arguments[index])
@@ -86,6 +100,8 @@ internal fn Scheduler.spawn(
 }
 
 internal fn Scheduler.kill(edit self, edit frames: Frames, pid: Pid, reason: Value) {
+  proved require @outbox.is_empty()
+
   @end(edit frames, pid, @store.word_of(reason))
 }
 
@@ -106,6 +122,9 @@ internal fn Scheduler.is_open(self, inbox: Pid) -> Bool {
 
 // The caller has to set the parameters.
 fn Scheduler.start(edit self, edit frames: Frames, program: Program) -> Pid {
+  claim @keeps_mail(old self)
+    and every slot: u32 { @generation(slot) == (old self).generation(slot) }
+
   pid = @occupy_slot(:ready)
   edit process = @processes[pid.slot]
   process.frame = frames.add(program.code.register_count)
@@ -131,7 +150,13 @@ fn Scheduler.pid_in(self, slot: u32) -> Pid {
 }
 
 fn Scheduler.vacate_slot(edit self, edit frames: Frames, pid: Pid) {
-  generation = pid.generation + 1
+  claim every slot: u32 {
+    @generation(slot) == (old self).generation(slot) + Int(slot == pid.slot)
+  }
+
+  claim @mail(pid.slot).is_empty() and @keeps_other_mail(old self, pid.slot)
+
+  generation = @processes[pid.slot].generation + 1
   if generation < last_generation { @vacant_slots.push(pid.slot) }
   @process_count -= 1
   @chooser.forget(pid.slot)
@@ -146,6 +171,8 @@ fn Scheduler.vacate_slot(edit self, edit frames: Frames, pid: Pid) {
 }
 
 inline fn Scheduler.wake(edit self, pid: Pid) {
+  claim @keeps_lives(old self) and @keeps_mail(old self)
+
   if @processes[pid.slot].state != :waiting { return }
   @processes[pid.slot].state = :ready
   @ready.push(pid)

@@ -16,6 +16,8 @@ type Timers {
 }
 
 internal fn Scheduler.advance(edit self, elapsed: Duration) {
+  proved require @outbox.is_empty()
+
   @timers.now += elapsed
   @file_alarms()
   now = @timers.now.micros()
@@ -51,6 +53,8 @@ internal fn Scheduler.next_timeout(edit self) -> Duration? {
 }
 
 fn Scheduler.ring(edit self, slot: u32) {
+  claim @keeps_lives(old self) and @keeps_mail(old self)
+
   edit process = @processes[slot]
   process.alarm = :rang
   if process.mailbox == no_mailbox and process.letter == nothing { return }

@@ -9,6 +9,8 @@ internal fn Scheduler.run(
   budget: Budget,
   is_just_one: Bool,
 ) -> Int {
+  proved require @outbox.is_empty()
+
   var steps = 0
   while @ready.pop() is some(pid) {
     @look_ahead(frames)
@@ -36,10 +38,15 @@ inline fn Scheduler.look_ahead(self, frames: Frames) {
 
 // Returns how much of the budget is left.
 inline fn Scheduler.take_turn(edit self, pid: Pid, edit frames: Frames, budget: Budget) -> Int {
+  // Whatever a process does, another that outlives its turn keeps all its mail, in order.
+  claim @spares_mail(old self, pid.slot)
+
   // Moving the program out and back is quicker than copying it.
   program = @processes[pid.slot].program.take() else panic("a ready process has a program")
   var at: Size = @processes[pid.slot].next, fuel: Int = budget
   loop {
+    invariant @spares_mail(old self, pid.slot)
+
     start = @processes[pid.slot].frame
     edit frame = frames.words[start..start + window_size]
     if @take_shortcuts(pid, program.code.value, edit frame, edit at, edit fuel) {
@@ -85,9 +92,12 @@ inline fn Scheduler.take_shortcuts(
   edit fuel: Int,
 ) -> Bool {
   require frame.size == window_size
+  claim @keeps_lives(old self) and @only_adds_mail(old self, pid.slot)
 
   shortcuts = code.shortcuts[..]
   while fuel >= max_steps {
+    invariant @keeps_lives(old self) and @only_adds_mail(old self, pid.slot)
+
     match shortcuts[at] {
       :interpret => return false
       :move(to, from) => @store.assign(edit frame[to], @get(edit frame, code, from))

@@ -22,6 +22,8 @@ type Watches {
 }
 
 internal fn Scheduler.add_watch(edit self, watcher: Pid, target: Pid) {
+  claim @keeps_lives(old self) and @keeps_other_mail(old self, watcher.slot)
+
   if @notice_position(watcher.slot, target) is not none { return }
   if not @is_alive(target) {
     reason = @store.word_of(Value.of_text("no_process"))
@@ -43,6 +45,8 @@ internal fn Scheduler.add_watch(edit self, watcher: Pid, target: Pid) {
 
 // This may remove a letter, so the watcher mustn't be in the middle of a receive.
 internal fn Scheduler.remove_watch(edit self, watcher: Pid, target: Pid) {
+  claim @keeps_lives(old self) and @keeps_other_mail(old self, watcher.slot)
+
   if @notice_position(watcher.slot, target) is some(position) {
     @store.release(@mailboxes[@processes[watcher.slot].mailbox].remove(position, @store))
   } else if @is_alive(target) {
@@ -56,12 +60,16 @@ internal fn Scheduler.remove_watch(edit self, watcher: Pid, target: Pid) {
 
 // Every send is delivered at once, so the notices come after all that the process has sent.
 fn Scheduler.end(edit self, edit frames: Frames, pid: Pid, reason: Word) {
+  claim @spares_mail(old self, no_slot)
+
   // A process that watches itself stays in its own list, so the others keep their order.
   newest = copy @processes[pid.slot].newest_listing
   if newest.target != no_slot and newest.target != pid.slot { @unlist(newest) }
   if @processes[pid.slot].has_older_listings
       and @watches.older.swap_remove(pid.slot) is some(older) {
     for target, position in older {
+      invariant @keeps_lives(old self) and @keeps_mail(old self)
+
       if target != pid.slot { @unlist(Listing { target, position }) }
     }
   }
@@ -71,6 +79,8 @@ fn Scheduler.end(edit self, edit frames: Frames, pid: Pid, reason: Word) {
     :nobody => {}
     :one(watcher) => if @is_alive(watcher) { @notify(watcher, pid, reason) }
     :many(slots) => for slot in slots {
+      invariant @spares_mail(old self, no_slot)
+
       if slot == pid.slot { continue }
       @forget_listing(slot, pid.slot)
       @notify(@pid_in(slot), pid, reason)
