@@ -87,6 +87,8 @@ inline fn Scheduler.take_oldest(edit self, slot: u32, edit frame: [Word], cases:
 
 // A value that will never be read is released now, while it's still in the cache.
 inline fn Scheduler.start_waiting(edit self, slot: u32, edit frame: [Word], receive: Receive) {
+  claim @keeps_lives(old self) and @keeps_mail(old self)
+
   edit process = @processes[slot]
   if process.alarm == :off and receive.limit is some(limit) {
     @timers.set_alarm(edit process, slot, Duration.from_ms(limit.peek(frame).int()))
@@ -96,20 +98,24 @@ inline fn Scheduler.start_waiting(edit self, slot: u32, edit frame: [Word], rece
 }
 
 inline fn Scheduler.watch_quickly(edit self, slot: u32, target: Word) -> Bool {
+  claim @keeps_lives(old self) and @keeps_mail(old self)
+
   if not target.is_pid() or not @is_alive(target.pid()) or @has_notices(slot) { return false }
-  edit process = @processes[slot]
+  process = @processes[slot]
   if process.newest_listing.target != no_slot or process.has_older_listings { return false }
   if @watches.watchers[target.pid().slot] is not :many(_) { return false }
-  process.newest_listing = @watches.append(slot, target.pid().slot)
+  @list(slot, target.pid().slot)
   true
 }
 
 inline fn Scheduler.unwatch_quickly(edit self, slot: u32, target: Word) -> Bool {
+  claim @keeps_lives(old self) and @keeps_mail(old self)
+
   if not target.is_pid() or @processes[slot].newest_listing.target != target.pid().slot {
     return false
   }
 
   if not @is_alive(target.pid()) { return false }
-  @unlist(replace(edit @processes[slot].newest_listing, Listing {}))
+  @unlist(slot, target.pid().slot)
   true
 }

@@ -70,6 +70,11 @@ internal type Scheduler {
     vacant < @mailboxes.size and @mailboxes[vacant].is_clean()
   }
 
+  // A process's list of watchers agrees with their own listings. So nobody is in one list twice.
+  claim @watches.watchers.size == @processes.size and records_are_sound(@processes, @watches.older)
+  claim lists_have_listings(@watches, @processes)
+  claim listings_are_in_lists(@watches, @processes)
+
 internal fn Scheduler.new() -> Scheduler { Scheduler {} }
 
 internal fn Scheduler.open_inbox(edit self) -> Pid {
@@ -150,6 +155,7 @@ fn Scheduler.pid_in(self, slot: u32) -> Pid {
 }
 
 fn Scheduler.vacate_slot(edit self, edit frames: Frames, pid: Pid) {
+  proved require every target: u32 { not @has_listing(pid.slot, target) }
   claim every slot: u32 {
     @generation(slot) == (old self).generation(slot) + Int(slot == pid.slot)
   }

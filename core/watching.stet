@@ -13,12 +13,15 @@ type Watchers = nobody | one(Pid) | many(Box<List<u32>>)
 // A watcher's position among the `many` of the process in a slot.
 type Listing { target: u32 = no_slot, position: u32 = 0 }
 
+// Positions, by watcher and then by target.
+type OlderListings = Map<u32, Map<u32, u32>>
+
 type Watches {
   // There's one for each slot.
   watchers: List<Watchers> = [],
 
-  // A process keeps its newest listing itself. The others are here, by watcher and then by target.
-  older: Map<u32, Map<u32, u32>> = Map(),
+  // A process keeps its newest listing itself. The others are here.
+  older: OlderListings = Map(),
 }
 
 internal fn Scheduler.add_watch(edit self, watcher: Pid, target: Pid) {
@@ -34,7 +37,7 @@ internal fn Scheduler.add_watch(edit self, watcher: Pid, target: Pid) {
   if @watches.watchers[target.slot] is :many(_) {
     if not @is_listed(watcher.slot, target.slot) { @list(watcher.slot, target.slot) }
   } else if @watches.watchers[target.slot] is :one(first) and @is_alive(first) {
-    if first == watcher { return }
+    if first.slot == watcher.slot { return }
     @watches.watchers[target.slot] = :many(Box.of([]))
     @list(first.slot, target.slot)
     @list(watcher.slot, target.slot)
@@ -52,8 +55,8 @@ internal fn Scheduler.remove_watch(edit self, watcher: Pid, target: Pid) {
   } else if @is_alive(target) {
     if @watches.watchers[target.slot] is :one(only) and only == watcher {
       @watches.watchers[target.slot] = :nobody
-    } else if @forget_listing(watcher.slot, target.slot) is some(position) {
-      @unlist(Listing { target: target.slot, position })
+    } else {
+      @unlist(watcher.slot, target.slot)
     }
   }
 }
@@ -62,32 +65,84 @@ internal fn Scheduler.remove_watch(edit self, watcher: Pid, target: Pid) {
 fn Scheduler.end(edit self, edit frames: Frames, pid: Pid, reason: Word) {
   claim @spares_mail(old self, no_slot)
 
-  // A process that watches itself stays in its own list, so the others keep their order.
-  newest = copy @processes[pid.slot].newest_listing
-  if newest.target != no_slot and newest.target != pid.slot { @unlist(newest) }
-  if @processes[pid.slot].has_older_listings
-      and @watches.older.swap_remove(pid.slot) is some(older) {
-    for target, position in older {
-      invariant @keeps_lives(old self) and @keeps_mail(old self)
-
-      if target != pid.slot { @unlist(Listing { target, position }) }
-    }
-  }
-
+  @leave_lists(pid.slot)
+  watchers = @take_watchers(pid.slot)
   @vacate_slot(edit frames, pid)
-  match replace(edit @watches.watchers[pid.slot], :nobody) {
+  match watchers {
     :nobody => {}
     :one(watcher) => if @is_alive(watcher) { @notify(watcher, pid, reason) }
     :many(slots) => for slot in slots {
       invariant @spares_mail(old self, no_slot)
 
-      if slot == pid.slot { continue }
-      @forget_listing(slot, pid.slot)
-      @notify(@pid_in(slot), pid, reason)
+      if slot != pid.slot { @notify(@pid_in(slot), pid, reason) }
     }
   }
 
   @store.release(reason)
+}
+
+// A process that watches itself stays in its own list, so the others keep their order.
+inline fn Scheduler.leave_lists(edit self, watcher: u32) {
+  claim @keeps_lives(old self) and @keeps_mail(old self) and @keeps_lone_watchers(old self)
+  claim every other: u32 {
+    every target: u32 {
+      @has_listing(other, target)
+        == ((old self).has_listing(other, target) and (other != watcher or target == watcher))
+    }
+  }
+
+  newest = @processes[watcher].newest_listing.target
+  if newest != no_slot and newest != watcher { @unlist(watcher, newest) }
+  if not @processes[watcher].has_older_listings { return }
+  targets = @watches.older[watcher].keys()
+  for done, target in targets {
+    invariant @keeps_lives(old self) and @keeps_mail(old self) and @keeps_lone_watchers(old self)
+    invariant every other: u32 {
+      every each: u32 {
+        if other != watcher or each == watcher {
+          @has_listing(other, each) == (old self).has_listing(other, each)
+        }
+      }
+    }
+
+    invariant every each: u32 {
+      if each != watcher and @has_listing(watcher, each) {
+        any at in done..targets.size { targets[at] == each }
+      }
+    }
+
+    if target != watcher { @unlist(watcher, target) }
+  }
+}
+
+inline fn Scheduler.take_watchers(edit self, target: u32) -> Watchers {
+  claim @keeps_lives(old self) and @keeps_mail(old self)
+  claim target < @processes.size and result == (old @watches.watchers)[target]
+  claim @watches.watchers == (old @watches.watchers).with_item_at(target, :nobody)
+  claim every watcher: u32 {
+    every each: u32 {
+      @has_listing(watcher, each) == ((old self).has_listing(watcher, each) and each != target)
+    }
+  }
+
+  watchers = replace(edit @watches.watchers[target], :nobody)
+  if watchers is :many(slots) {
+    for done, slot in slots {
+      invariant differ_in_listings(@processes, old @processes)
+        and records_are_sound(@processes, @watches.older)
+      invariant every watcher: u32 {
+        every each: u32 {
+          was = listing(old @processes, old @watches.older, watcher, each)
+          listing(@processes, @watches.older, watcher, each)
+            == if each == target and was is some(at) and at < done { none } else { was }
+        }
+      }
+
+      forget_listing(edit @processes, edit @watches.older, slot, target)
+    }
+  }
+
+  watchers
 }
 
 fn Scheduler.is_listed(self, watcher: u32, target: u32) -> Bool {
@@ -96,45 +151,82 @@ fn Scheduler.is_listed(self, watcher: u32, target: u32) -> Bool {
     or (process.has_older_listings and @watches.older[watcher].has(target))
 }
 
-fn Scheduler.list(edit self, watcher: u32, target: u32) {
+inline fn Scheduler.list(edit self, watcher: u32, target: u32) {
+  proved require not @has_listing(watcher, target)
+  claim @has_listing(watcher, target) and @changes_one_listing(old self, watcher, target)
+
   edit process = @processes[watcher]
-  displaced = replace(edit process.newest_listing, @watches.append(watcher, target))
+  edit slots = @watches.many(target)
+  displaced = replace(edit process.newest_listing, Listing { target, position: u32(slots.size) })
+  slots.push(watcher)
   if displaced.target != no_slot {
     @watches.older.get_or_insert(watcher, Map())[displaced.target] = displaced.position
     process.has_older_listings = true
   }
 }
 
-inline fn Watches.append(edit self, watcher: u32, target: u32) -> Listing {
-  edit slots = @many(target)
-  slots.push(watcher)
-  Listing { target, position: u32(slots.size - 1) }
+// Takes a watcher out of its target's list, if it's there, and moves the last one into the gap.
+inline fn Scheduler.unlist(edit self, watcher: u32, target: u32) {
+  proved require target != no_slot
+  claim not @has_listing(watcher, target) and @changes_one_listing(old self, watcher, target)
+
+  position = forget_listing(edit @processes, edit @watches.older, watcher, target) else return
+  edit slots = @watches.many(target)
+  slots.swap_remove(position)
+  moved = copy slots.get(position) else return
+  move_listing(edit @processes, edit @watches.older, moved, Listing { target, position })
 }
 
-// Takes a watcher out of its target's list, and moves the last one into the gap.
-inline fn Scheduler.unlist(edit self, listing: Listing) {
-  edit slots = @watches.many(listing.target)
-  slots.swap_remove(listing.position)
-  moved = copy slots.get(listing.position) else return
-  if @processes[moved].newest_listing.target == listing.target {
-    @processes[moved].newest_listing.position = listing.position
-  } else {
-    @watches.older[moved][listing.target] = listing.position
+// These two change only a watcher's own record of a listing.
+inline fn move_listing(
+  edit processes: [Process],
+  edit older: OlderListings,
+  watcher: u32,
+  to: Listing,
+) {
+  proved require records_are_sound(processes, older)
+    and listing(processes, older, watcher, to.target) is not none
+  claim records_are_sound(processes, older) and differ_in_listings(processes, old processes)
+  claim listing(processes, older, watcher, to.target) == to.position
+  claim every other: u32 {
+    every each: u32 {
+      (other, each) == (watcher, to.target)
+        or listing(processes, older, other, each) == listing(old processes, old older, other, each)
+    }
   }
+
+  edit newest = processes[watcher].newest_listing
+  if newest.target == to.target { newest = to } else { older[watcher][to.target] = to.position }
 }
 
-// Removes the watcher's own record of a listing, and returns the position that it had.
-fn Scheduler.forget_listing(edit self, watcher: u32, target: u32) -> ignorable u32? {
-  edit process = @processes[watcher]
+// Returns the position that it had.
+inline fn forget_listing(
+  edit processes: [Process],
+  edit older: OlderListings,
+  watcher: u32,
+  target: u32,
+) -> ignorable u32? {
+  proved require records_are_sound(processes, older) and target != no_slot
+  claim records_are_sound(processes, older) and differ_in_listings(processes, old processes)
+  claim result == listing(old processes, old older, watcher, target)
+    and listing(processes, older, watcher, target) is none
+  claim every other: u32 {
+    every each: u32 {
+      (other, each) == (watcher, target)
+        or listing(processes, older, other, each) == listing(old processes, old older, other, each)
+    }
+  }
+
+  edit process = processes[watcher]
   if process.newest_listing.target == target {
     return replace(edit process.newest_listing, Listing {}).position
   }
 
   if not process.has_older_listings { return none }
-  edit older = @watches.older[watcher]
-  position = older.swap_remove(target)
-  if older.is_empty() {
-    @watches.older.swap_remove(watcher)
+  edit positions = older[watcher]
+  position = positions.swap_remove(target)
+  if positions.is_empty() {
+    older.swap_remove(watcher)
     process.has_older_listings = false
   }
 
