@@ -115,12 +115,13 @@ fn Scheduler.enqueue(edit self, slot: u32, message: Word) {
 }
 
 fn Scheduler.notify(edit self, watcher: Pid, dead: Pid, reason: Word) {
-  spec before = (old self).mail(watcher.slot)
-
-  claim @keeps_lives(old self) and @keeps_other_mail(old self, watcher.slot)
-  claim @mail(watcher.slot).last() is some(last)
-    and last.is_notice()
-    and @mail(watcher.slot) == before + [last]
+  claim @was_told(old self, watcher.slot, dead)
+  claim @keeps_lives(old self)
+    and @keeps_other_mail(old self, watcher.slot)
+    and @keeps_watches(old self)
+  claim every other: u32 {
+    other == watcher.slot or @last_notice(other) == (old self).last_notice(other)
+  }
 
   notice = @store.new_notice(:pid(dead), reason)
   @mailboxes[@need_mailbox(watcher.slot)].push(notice, @store)
@@ -142,6 +143,11 @@ inline fn Scheduler.need_mailbox(edit self, slot: u32) -> u32 {
 }
 
 fn Scheduler.borrow_mailbox(edit self, slot: u32) -> u32 {
+  claim @keeps_watches(old self)
+  claim every other: u32 {
+    other == slot or @last_notice(other) == (old self).last_notice(other)
+  }
+
   proved require slot >= @processes.size or @processes[slot].mailbox == no_mailbox
   claim @keeps_mail(old self) and @keeps_lives(old self)
   claim slot < @processes.size and result == @processes[slot].mailbox and result != no_mailbox

@@ -18,6 +18,8 @@ fn Scheduler.step(
   at: Address,
   edit fuel: Int,
 ) -> Next {
+  proved require @is_alive(pid)
+  claim @is_alive(pid) == (result != :dead)
   claim @spares_mail(old self, pid.slot)
 
   @interpret(pid, edit frames, program, at, edit fuel) catch crash {
@@ -34,6 +36,8 @@ inline fn Scheduler.interpret(
   at: Address,
   edit fuel: Int,
 ) -> Next fails Crash {
+  proved require @is_alive(pid)
+  claim @is_alive(pid) == (fails or result != :dead)
   claim @spares_mail(old self, pid.slot)
 
   (slot, start) = (pid.slot, @processes[pid.slot].frame)

@@ -98,6 +98,13 @@ inline fn Scheduler.start_waiting(edit self, slot: u32, edit frame: [Word], rece
 }
 
 inline fn Scheduler.watch_quickly(edit self, slot: u32, target: Word) -> Bool {
+  claim if result {
+    @has_listing(slot, target.pid().slot)
+      and @changes_one_listing(old self, slot, target.pid().slot)
+  } else {
+    @keeps_watches(old self)
+  }
+
   claim @keeps_lives(old self) and @keeps_mail(old self)
 
   if not target.is_pid() or not @is_alive(target.pid()) or @has_notices(slot) { return false }
@@ -109,6 +116,13 @@ inline fn Scheduler.watch_quickly(edit self, slot: u32, target: Word) -> Bool {
 }
 
 inline fn Scheduler.unwatch_quickly(edit self, slot: u32, target: Word) -> Bool {
+  claim if result {
+    not @has_listing(slot, target.pid().slot)
+      and @changes_one_listing(old self, slot, target.pid().slot)
+  } else {
+    @keeps_watches(old self)
+  }
+
   claim @keeps_lives(old self) and @keeps_mail(old self)
 
   if not target.is_pid() or @processes[slot].newest_listing.target != target.pid().slot {

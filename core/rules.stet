@@ -151,3 +151,61 @@ spec fn Scheduler.changes_one_listing(self, before: Scheduler, watcher: u32, tar
       }
     }
 }
+
+spec fn Scheduler.is_watching(self, watcher: Pid, target: u32) -> Bool {
+  @lone_watcher(target) == watcher or @has_listing(watcher.slot, target)
+}
+
+spec fn Scheduler.keeps_watches(self, before: Scheduler) -> Bool {
+  identical(@watches, before.watches)
+    and @processes.size == before.processes.size
+    and every slot, process in @processes {
+      process.newest_listing == before.processes[slot].newest_listing
+    }
+}
+
+// Whether every live process watches what it did, but for one watch.
+spec fn Scheduler.keeps_other_watches(self, before: Scheduler, watcher: Pid, target: u32) -> Bool {
+  every other: Pid {
+    every each: u32 {
+      if before.is_alive(other) and (other.slot != watcher.slot or each != target) {
+        @is_watching(other, each) == before.is_watching(other, each)
+      }
+    }
+  }
+}
+
+spec fn Scheduler.has_notice(self, slot: u32, dead: Pid) -> Bool {
+  process = @processes.get(slot) else return false
+  @mailboxes.get(process.mailbox) is some(mailbox) and mailbox.notices.get(dead) is not none
+}
+
+// If a process's mailbox ends with a notice, this is who it's about.
+spec fn Scheduler.last_notice(self, slot: u32) -> Pid? {
+  mailbox = try @mailboxes.get((try @processes.get(slot)).mailbox)
+  if (try mailbox.slots.last()).is_notice() { subject(try mailbox.values.last()) } else { none }
+}
+
+// Whether a process has all the mail that it had, and then one notice of this death.
+spec fn Scheduler.was_told(self, before: Scheduler, slot: u32, dead: Pid) -> Bool {
+  before.mail(slot).is_prefix_of(@mail(slot))
+    and @mail(slot).size == before.mail(slot).size + 1
+    and @last_notice(slot) == dead
+}
+
+// Whether just the first `count` of the watchers have been told.
+spec fn Scheduler.has_told(
+  self,
+  before: Scheduler,
+  watchers: [u32],
+  count: Int,
+  dead: Pid,
+) -> Bool {
+  every slot: u32 {
+    if slot != dead.slot and (any at, watcher in watchers { at < count and watcher == slot }) {
+      @was_told(before, slot, dead)
+    } else {
+      @mail(slot) == before.mail(slot)
+    }
+  }
+}

@@ -12,7 +12,7 @@ import ./ready_queue { ReadyQueue }
 import ./runtime { Budget, Mail }
 import ./search { pid_of, take_match }
 import ./shortcuts { Receive, Source, max_steps }
-import ./store { Store, max_block_size }
+import ./store { Store, max_block_size, subject }
 import ./values { Pid, Ref, Value }
 import ./words { Word, nothing }
 
@@ -127,6 +127,10 @@ internal fn Scheduler.is_open(self, inbox: Pid) -> Bool {
 
 // The caller has to set the parameters.
 fn Scheduler.start(edit self, edit frames: Frames, program: Program) -> Pid {
+  claim every pid: Pid {
+    if (old self).is_alive(pid) { @is_alive(pid) }
+  }
+
   claim @keeps_mail(old self)
     and every slot: u32 { @generation(slot) == (old self).generation(slot) }
 
@@ -155,6 +159,16 @@ fn Scheduler.pid_in(self, slot: u32) -> Pid {
 }
 
 fn Scheduler.vacate_slot(edit self, edit frames: Frames, pid: Pid) {
+  claim every other: Pid {
+    @is_alive(other) == ((old self).is_alive(other) and other.slot != pid.slot)
+  }
+
+  claim every other: Pid {
+    every target: u32 {
+      @is_watching(other, target) == (old self).is_watching(other, target)
+    }
+  }
+
   proved require every target: u32 { not @has_listing(pid.slot, target) }
   claim every slot: u32 {
     @generation(slot) == (old self).generation(slot) + Int(slot == pid.slot)
@@ -177,6 +191,8 @@ fn Scheduler.vacate_slot(edit self, edit frames: Frames, pid: Pid) {
 }
 
 inline fn Scheduler.wake(edit self, pid: Pid) {
+  claim @keeps_watches(old self)
+    and every slot: u32 { @last_notice(slot) == (old self).last_notice(slot) }
   claim @keeps_lives(old self) and @keeps_mail(old self)
 
   if @processes[pid.slot].state != :waiting { return }

@@ -70,9 +70,13 @@ inline fn Store.value_of_item(self, item: Word) -> Value {
 }
 
 internal fn Store.new_notice(edit self, dead: Value, reason: Word) -> Word {
+  claim result.is_notice()
+  claim if dead is :pid(pid) { subject(@meaning(result)) == pid }
+
+  item = @into_item(@duplicate(reason))
   block = @new_block(2)
+  @cells[block + 1] = item
   @cells[block] = @item_of(dead)
-  @cells[block + 1] = @into_item(@duplicate(reason))
   Word.of_notice(block)
 }
 

@@ -38,6 +38,9 @@ inline fn Scheduler.look_ahead(self, frames: Frames) {
 
 // Returns how much of the budget is left.
 inline fn Scheduler.take_turn(edit self, pid: Pid, edit frames: Frames, budget: Budget) -> Int {
+  // A dead process never runs, so it can't send anything after its notices.
+  proved require @is_alive(pid)
+
   // Whatever a process does, another that outlives its turn keeps all its mail, in order.
   claim @spares_mail(old self, pid.slot)
 
@@ -45,7 +48,7 @@ inline fn Scheduler.take_turn(edit self, pid: Pid, edit frames: Frames, budget: 
   program = @processes[pid.slot].program.take() else panic("a ready process has a program")
   var at: Size = @processes[pid.slot].next, fuel: Int = budget
   loop {
-    invariant @spares_mail(old self, pid.slot)
+    invariant @is_alive(pid) and @spares_mail(old self, pid.slot)
 
     start = @processes[pid.slot].frame
     edit frame = frames.words[start..start + window_size]
@@ -91,6 +94,7 @@ inline fn Scheduler.take_shortcuts(
   edit at: Size,
   edit fuel: Int,
 ) -> Bool {
+  proved require @is_alive(pid)
   require frame.size == window_size
   claim @keeps_lives(old self) and @only_adds_mail(old self, pid.slot)
 

@@ -25,6 +25,20 @@ type Watches {
 }
 
 internal fn Scheduler.add_watch(edit self, watcher: Pid, target: Pid) {
+  spec has_notice = (old self).has_notice(watcher.slot, target)
+
+  // Unless its notice is waiting, a live target is then watched, and a dead one gives a notice.
+  claim if has_notice or @is_alive(target) {
+    @keeps_mail(old self)
+  } else {
+    @was_told(old self, watcher.slot, target)
+  }
+
+  claim if not has_notice and @is_alive(watcher) and @is_alive(target) {
+    @is_watching(watcher, target.slot)
+  }
+
+  claim @keeps_other_watches(old self, watcher, target.slot)
   claim @keeps_lives(old self) and @keeps_other_mail(old self, watcher.slot)
 
   if @notice_position(watcher.slot, target) is not none { return }
@@ -48,6 +62,11 @@ internal fn Scheduler.add_watch(edit self, watcher: Pid, target: Pid) {
 
 // This may remove a letter, so the watcher mustn't be in the middle of a receive.
 internal fn Scheduler.remove_watch(edit self, watcher: Pid, target: Pid) {
+  claim if not (old self).has_notice(watcher.slot, target) and @is_alive(target) {
+    not @is_watching(watcher, target.slot) and @keeps_mail(old self)
+  }
+
+  claim @keeps_other_watches(old self, watcher, target.slot)
   claim @keeps_lives(old self) and @keeps_other_mail(old self, watcher.slot)
 
   if @notice_position(watcher.slot, target) is some(position) {
@@ -63,6 +82,31 @@ internal fn Scheduler.remove_watch(edit self, watcher: Pid, target: Pid) {
 
 // Every send is delivered at once, so the notices come after all that the process has sent.
 fn Scheduler.end(edit self, edit frames: Frames, pid: Pid, reason: Word) {
+  // Each watcher gets exactly one notice, behind all its other mail, and nobody else gets any.
+  claim every other: Pid {
+    if @is_alive(other) {
+      if (old self).is_watching(other, pid.slot) {
+        @was_told(old self, other.slot, pid)
+      } else {
+        @mail(other.slot) == (old self).mail(other.slot)
+      }
+    }
+  }
+
+  // Those watches end, so the next process in the slot doesn't inherit them. The others go on.
+  claim every other: Pid {
+    every target: u32 {
+      if other.slot != pid.slot {
+        @is_watching(other, target)
+          == ((old self).is_watching(other, target) and target != pid.slot)
+      }
+    }
+  }
+
+  claim every other: Pid {
+    @is_alive(other) == ((old self).is_alive(other) and other.slot != pid.slot)
+  }
+
   claim @spares_mail(old self, no_slot)
 
   @leave_lists(pid.slot)
@@ -71,14 +115,23 @@ fn Scheduler.end(edit self, edit frames: Frames, pid: Pid, reason: Word) {
   match watchers {
     :nobody => {}
     :one(watcher) => if @is_alive(watcher) { @notify(watcher, pid, reason) }
-    :many(slots) => for slot in slots {
-      invariant @spares_mail(old self, no_slot)
-
-      if slot != pid.slot { @notify(@pid_in(slot), pid, reason) }
-    }
+    :many(slots) => @notify_all(slots.value, pid, reason)
   }
 
   @store.release(reason)
+}
+
+inline fn Scheduler.notify_all(edit self, watchers: [u32], dead: Pid, reason: Word) {
+  proved require are_distinct(watchers)
+  claim @keeps_lives(old self) and @keeps_watches(old self)
+  claim @has_told(old self, watchers, watchers.size, dead)
+
+  for done, slot in watchers {
+    invariant @keeps_lives(old self) and @keeps_watches(old self)
+    invariant @has_told(old self, watchers, done, dead)
+
+    if slot != dead.slot { @notify(@pid_in(slot), dead, reason) }
+  }
 }
 
 // A process that watches itself stays in its own list, so the others keep their order.
