@@ -48,6 +48,7 @@ internal inline fn Chooser.choose(
   claim if is_sound { result.is_right(cases, letter, frame, store) }
   claim if is_sound { @can_resume(slot, cases, letter, frame, store) }
   claim if is_sound { @is_paused(slot) == (result == :out_of_steps) }
+  claim if result == :out_of_steps { fuel == 0 }
 
   choose_at_a_glance(cases, letter, frame, store)
     else @choose_in_steps(slot, frame, cases, letter, store, edit fuel)
@@ -97,6 +98,7 @@ fn Chooser.choose_in_steps(
   claim if is_sound { result.is_right(cases, letter, frame, store) }
   claim if is_sound { @can_resume(slot, cases, letter, frame, store) }
   claim if is_sound { @is_paused(slot) == (result == :out_of_steps) }
+  claim if result == :out_of_steps { fuel == 0 }
 
   for index, case in cases {
     invariant if is_sound { none_matches(cases, index, letter, frame, store) }

@@ -68,6 +68,7 @@ internal fn Comparison.add_if_unsure(edit self, left: Value, right: Value) {
 // Returns whether all the pairs are equal, or none if the fuel ran out first. The caller has paid
 // for one step, so even a budget of 1 makes progress.
 internal fn Comparison.advance(edit self, edit fuel: Int) -> Bool? {
+  claim if result is none { fuel == 0 }
   claim (result else @is_equal()) == (old self).is_equal()
 
   loop {

@@ -151,6 +151,12 @@ fn Scheduler.borrow_mailbox(edit self, slot: u32) -> u32 {
   proved require slot >= @processes.size or @processes[slot].mailbox == no_mailbox
   claim @keeps_mail(old self) and @keeps_lives(old self)
   claim slot < @processes.size and result == @processes[slot].mailbox and result != no_mailbox
+  claim identical(@store, old @store) and identical(@chooser, old @chooser)
+  claim @mailboxes[result].searched_to == 0
+    and identical(@mailboxes[result].bookmarks, Bookmarks.new())
+  claim if (old self).mail(slot).all(letter => @store.is_sound(letter)) {
+    @mailboxes[result].is_intact(@store)
+  }
 
   edit process = @processes[slot]
   process.mailbox = @vacant_mailboxes.pop() else {

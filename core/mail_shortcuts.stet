@@ -51,6 +51,12 @@ inline fn Scheduler.take_oldest(edit self, slot: u32, edit frame: [Word], cases:
 
   claim @keeps_lives(old self) and @keeps_other_mail(old self, slot)
   claim if result == :nothing_yet { before.is_empty() }
+  claim if result is :entered(target)
+      and before.first() is some(oldest)
+      and can_match(cases, oldest, old frame, old @store) {
+    leads_to(target, cases, oldest, old frame, old @store)
+  }
+
   claim if result is :entered(_) {
     before.size > 0 and @mail(slot) == before[1..]
   } else {

@@ -147,6 +147,8 @@ internal inline fn enter(
   edit frame: [Word],
   edit store: Store,
 ) -> Address {
+  claim result == case.target
+
   if case.probe.method is :items(_, places) and letter.is_block() {
     for index, place in places {
       keep(store.cells[letter.index() + index], place, edit frame, edit store)

@@ -14,6 +14,19 @@ fn Scheduler.receive(
   limit: Duration?,
   edit fuel: Int,
 ) -> Next {
+  spec is_sound = (old self).can_receive(slot, old frame, code, cases)
+  spec before = (old self).mail(slot)
+  spec oldest = oldest_match(before, cases, old frame, old @store)
+
+  // It takes nothing but the oldest match, and only waits if there's none.
+  claim if is_sound and @mail(slot) != before {
+    oldest is some(at)
+      and @mail(slot) == before.without(at)
+      and result is :go_to(target)
+      and leads_to(target, cases, before[at], old frame, old @store)
+  }
+
+  claim if is_sound and result == :wait { oldest is none }
   claim @keeps_lives(old self) and @keeps_other_mail(old self, slot)
 
   if @processes[slot].alarm == :off and limit is some(time) and time <= 0s { @ring(slot) }

@@ -2,18 +2,20 @@
 
 part delivery, interpreter, mail_shortcuts, receiving, rules, timeouts, turns, watching
 
+import ./bookmarks { Bookmarks }
 import ./bytecode { Address, Case, Code, Operand, Program, Register, Relation }
-import ./choosing { Chooser, choose_at_a_glance }
+import ./choosing { Choice, Chooser, can_match, choose_at_a_glance }
 import ./deadlines { Deadlines, no_deadline }
 import ./frames { Frames, window_size }
-import ./mailbox { Mailbox, letters }
+import ./mailbox { Mailbox, have_own_numbers, letters }
 import ./probes { enter }
 import ./ready_queue { ReadyQueue }
 import ./runtime { Budget, Mail }
-import ./search { pid_of, take_match }
+import ./search { can_search, oldest_match, pid_of, take_match }
 import ./shortcuts { Receive, Source, max_steps }
 import ./store { Store, max_block_size, subject }
 import ./values { Pid, Ref, Value }
+import ./wishes { is_well_formed }
 import ./words { Word, nothing }
 
 // A slot that reaches this generation is never used again, since starting over would revive pids.
@@ -74,6 +76,45 @@ internal type Scheduler {
   claim @watches.watchers.size == @processes.size and records_are_sound(@processes, @watches.older)
   claim lists_have_listings(@watches, @processes)
   claim listings_are_in_lists(@watches, @processes)
+
+  // Only a read, a receive, an unwatch or a death takes mail away.
+  claim every method except [
+    read,
+    receive,
+    take_oldest,
+    remove_watch,
+    discard_mail,
+    run,
+    take_turn,
+    take_shortcuts,
+    step,
+    interpret,
+  ] { @spares_mail(old self, no_slot) }
+
+  // Only a watch, an unwatch or a death changes who watches whom.
+  claim every method except [
+    add_watch,
+    remove_watch,
+    watch_quickly,
+    unwatch_quickly,
+    list,
+    unlist,
+    kill,
+    end,
+    leave_lists,
+    take_watchers,
+    run,
+    take_turn,
+    take_shortcuts,
+    step,
+    interpret,
+  ] {
+    every watcher: Pid {
+      every target: u32 {
+        @is_watching(watcher, target) == (old self).is_watching(watcher, target)
+      }
+    }
+  }
 
 internal fn Scheduler.new() -> Scheduler { Scheduler {} }
 

@@ -32,27 +32,22 @@ internal inline fn take_match(
 ) -> Outcome {
   spec is_sound = can_search(old mailbox, old chooser, slot, frame, code, cases, old store)
   spec before = old mailbox.slots
+  spec mail = letters(before)
+  spec oldest = oldest_match(mail, cases, frame, old store)
 
   // It takes the oldest match, by the first case that matches, and leaves the others in order.
-  claim if result is :taken(letter, _) {
-    any at, found in before {
-      found == letter
-        and letters(mailbox.slots) == letters(before[..at]) + letters(before[at + 1..])
-        and (not is_sound or none_before(at, before, cases, frame, old store))
-    }
-  } else {
-    letters(mailbox.slots) == letters(before)
+  claim if is_sound and result is :taken(letter, index) {
+    oldest is some(at)
+      and mail[at] == letter
+      and letters(mailbox.slots) == mail.without(at)
+      and Choice.case(index).is_right(cases, letter, frame, old store)
   }
 
-  claim if is_sound and result is :taken(letter, index) {
-    Choice.case(index).is_right(cases, letter, frame, old store)
-  }
+  claim if result is not :taken(..) { letters(mailbox.slots) == mail }
 
   // It never gives up while there's a match to be had.
-  claim if is_sound and result == :nothing_yet {
-    none_before(before.size, before, cases, frame, old store)
-  }
-
+  claim if is_sound and result == :nothing_yet { oldest is none }
+  claim if result == :out_of_steps { fuel == 0 }
   claim if is_sound and result == :timed_out {
     is_late and none_before(old mailbox.end_in_time, before, cases, frame, old store)
   }
@@ -87,6 +82,10 @@ internal inline fn take_match(
   index = found else return :timed_out
   proof links_do_not_matter(mailbox.slots[..at], before[..at])
   proof links_do_not_matter(mailbox.slots[at + 1..], before[at + 1..])
+  proof if is_sound {
+    the_first_slot_has_the_oldest(before, at, cases, frame, old store)
+  }
+
   :taken(mailbox.remove(at, store), index)
 }
 
@@ -108,6 +107,7 @@ inline fn search(
   claim same_letters(mailbox.slots, before) and letters(mailbox.slots) == letters(before)
   claim mailbox.values == old mailbox.values and identical(mailbox.bookmarks, old mailbox.bookmarks)
   claim result.0 <= before.size
+  claim if result.1 is none and result.0 < end { fuel == 0 }
   claim if result.1 is not none { result.0 < before.size and not before[result.0].is_link() }
   claim if is_sound { mailbox.is_intact(store) }
   claim if is_sound { none_before(result.0, before, cases, frame, store) }
@@ -280,4 +280,31 @@ internal spec fn none_before(
   store: Store,
 ) -> Bool {
   every case in cases { no_match_before(end, slots, case, frame, store) }
+}
+
+internal spec fn oldest_match(mail: [Word], cases: [Case], frame: [Word], store: Store) -> Int? {
+  mail.find_where(letter => any case in cases { matches(case, letter, frame, store) })
+}
+
+proof fn the_first_slot_has_the_oldest(
+  slots: [Word],
+  at: Int,
+  cases: [Case],
+  frame: [Word],
+  store: Store,
+) {
+  spec older = letters(slots[..at])
+
+  require 0 <= at < slots.size, none_before(at, slots, cases, frame, store)
+  require any case in cases { matches(case, slots[at], frame, store) }
+
+  claim oldest_match(letters(slots), cases, frame, store) == older.size
+  claim letters(slots).get(older.size) == slots[at]
+  claim letters(slots).without(older.size) == older + letters(slots[at + 1..])
+
+  prove slots == slots[..at] + [slots[at]] + slots[at + 1..]
+  prove letters(slots) == older + [slots[at]] + letters(slots[at + 1..])
+  prove every letter in older {
+    every case in cases { not matches(case, letter, frame, store) }
+  }
 }

@@ -54,6 +54,7 @@ internal fn Scheduler.next_timeout(edit self) -> Duration? {
 
 fn Scheduler.ring(edit self, slot: u32) {
   claim @keeps_lives(old self) and @keeps_mail(old self)
+  claim identical(@store, old @store)
 
   edit process = @processes[slot]
   process.alarm = :rang
