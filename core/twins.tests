@@ -6,7 +6,7 @@ import ./builder { Builder }
 import ./bytecode { Program }
 import ./plain/runtime as plain
 import ./random_programs { Dice, random_program }
-import ./runtime { Runtime }
+import ./runtime { Runtime, audit }
 import ./values { Pid, Value }
 
 type Programs { tuned: Program, plain: Program }
@@ -112,6 +112,7 @@ fn Twins.act(edit self, kind: Act) {
     :run => for _ in 0..@dice.below(12) { expect @tuned.run_turn() == @plain.run_turn() }
   }
 
+  audit(@tuned)
   expect @tuned.steps == @plain.steps and @tuned.process_count == @plain.process_count
   expect @tuned.is_alive(pid) == @plain.is_alive(pid)
   expect @tuned.mail_count(pid) == @plain.mail_count(pid)

@@ -1,0 +1,81 @@
+// An audit of the whole state, for tests to run between the host's calls. It checks what the proofs
+// take for granted, so a slip is found when it's made, even if no later call would show it.
+
+import ./bookmarks { held_words, recall }
+import ./bytecode { Pattern }
+import ./comparison { is_quickly_equal }
+import ./store { audit_store }
+
+pub fn audit_scheduler(scheduler: Scheduler, frames: Frames) {
+  var held = scheduler.outbox.map(parcel => parcel.message)
+  for slot, process in scheduler.processes {
+    registers = frames.words[process.frame..][..process.program?.code.register_count else 0]
+    expect not registers.any(word => word.is_notice()) and not process.letter.is_notice()
+    held.extend(registers)
+    if process.letter != nothing { held.push(process.letter) }
+    if process.state == :waiting { expect process.letter == nothing and process.alarm != :rang }
+    if process.state != :ready { expect not scheduler.chooser.is_paused(u32(slot)) }
+    if scheduler.mailboxes.get(process.mailbox) is some(mailbox) {
+      held.extend(mailbox.slots.filter(word => not word.is_link()))
+      held.extend(held_words(mailbox.bookmarks))
+      scheduler.audit_searches(process, mailbox, registers)
+    }
+
+    if process.state == :vacant {
+      expect process.letter == nothing and process.mailbox == no_mailbox
+      expect scheduler.watches.watchers[slot] is :nobody and scheduler.vacant_slots.has(u32(slot))
+    } else if scheduler.watches.watchers[slot] is :many(watchers) {
+      expect watchers.all(watcher => scheduler.processes[watcher].state != :vacant)
+    }
+  }
+
+  expect scheduler.process_count == scheduler.processes.count(process => process.state != :vacant)
+  expect scheduler.process_count + scheduler.vacant_slots.size == scheduler.processes.size
+  lent = scheduler.processes.count(process => process.mailbox != no_mailbox)
+  expect lent + scheduler.vacant_mailboxes.size == scheduler.mailboxes.size
+  audit_store(scheduler.store, held)
+}
+
+// Whatever a process remembers of its searches has to be true of its mail as that now is.
+fn Scheduler.audit_searches(self, process: Process, mailbox: Mailbox, registers: [Word]) {
+  program = process.program else return
+  for op in program.code.ops {
+    for case in op.cases() {
+      var pinned = copy registers
+      position = recall(mailbox.bookmarks, case, edit pinned)
+      @expect_no_match(case, mailbox.slots[..position], pinned)
+    }
+  }
+
+  if process.state == :waiting { expect mailbox.searched_to == mailbox.end() }
+  if process.alarm != :rang { expect mailbox.end_in_time == 0 }
+  if program.code.ops[process.next] is :receive(cases) | :receive_within(cases, _) {
+    for case in cases {
+      @expect_no_match(case, mailbox.slots[..mailbox.searched_to], registers)
+    }
+  } else {
+    expect mailbox.searched_to == 0
+  }
+}
+
+fn Scheduler.expect_no_match(self, case: Case, slots: [Word], registers: [Word]) {
+  for letter in slots {
+    if letter.is_link() or letter.is_notice() != (case.kind == :notice) { continue }
+    expect not @is_match(case.pattern, @store.value_of(letter), registers)
+  }
+}
+
+// Values that are too large to compare quickly count as different.
+fn Scheduler.is_match(self, pattern: Pattern, value: Value, registers: [Word]) -> Bool {
+  match pattern {
+    :any | :bind(_) => true
+    :same(register) => is_quickly_equal(@store.value_of(registers[register.index]), value)
+    :int(number) => value == :int(number)
+    :text(text) => value == Value.of_text(text)
+    :value(expected) => value == expected
+    :tuple(parts) => {
+      if value is not :tuple(_) or value.items().size != parts.size { return false }
+      every at, part in parts { @is_match(part, value.items()[at], registers) }
+    }
+  }
+}
