@@ -121,3 +121,24 @@ test "a process hears when the host closes an inbox" {
   runtime.run()
   expect drain(edit runtime, log) == [`("died", "hung up")`]
 }
+
+test "unwatching a dead process doesn't end the watch of one that took its place" {
+  var runtime = Runtime.new(each(1, 2000))
+  (inbox, other, dead) = (runtime.open_inbox(), runtime.open_inbox(), runtime.open_inbox())
+  runtime.kill(dead, :int(0))
+  successor = runtime.open_inbox()
+  runtime.watch(other, successor)
+  _ = runtime.spawn(built((edit code) => {
+    (reason, told) = (code.register(), code.label())
+    code.watch(to(successor))
+    code.unwatch(to(dead))
+    code.select([:notice(:any, :bind(reason), told)])
+    code.place(told)
+    code.send(to(inbox), :get(reason))
+  }))
+
+  runtime.run()
+  runtime.kill(successor, :int(7))
+  runtime.run()
+  expect drain(edit runtime, inbox) == ["7"]
+}
