@@ -91,23 +91,65 @@ needs at once. The runtime reuses the memory of its processes and small values, 
 back when it's dropped.
 
 ## What's proved, and what's only tested
-**Proved:**
-- In a mailbox's list, new mail goes after all the rest.
-- Stepping from one piece to the next never misses one, provided that the links between the list's
-  holes are sound. That they stay sound is only tested.
-- The newest ref that's recorded for a `Value` is at least as new as any inside it, however deep.
+The proofs are about calls that return. None says that a call can't panic. SPEC.md's three rules are
+proved of each receive, delivery and death, and there's no one theorem about a whole run.
+
+**Proved of every mailbox:**
+- The links between its holes stay sound. New mail goes after all the rest, and removing a letter
+  takes just that one. Closing the holes keeps the order, and stepping from one letter to the next
+  misses none and changes none.
+- The jump to a ref passes no letter that holds it, however deep. Each notice's recorded position is
+  right. A bookmark that passes no match still passes none after letters come, go and move. These
+  three go by what each letter held when it came. That it doesn't change in the store is only tested.
+- No two processes share a mailbox, and one in the pool has no mail, bookmark or unfinished search.
+
+**The oldest match.** It's proved that a receive takes nothing but the oldest letter that matches,
+goes to the first clause that it matches, and leaves the others in order. It only waits if nothing
+matches, its search only times out if nothing matches in the mail that's marked as in time, and the
+bookmarks that it sets pass no match. The proof goes down to the comparison of values, even one
+that's spread over turns. It takes these for granted as a receive starts or resumes, and they're
+only tested:
+- Letters and registers are well laid out in the store, and no letter has changed since it came.
+- A bookmark's copies of registers hold what those did when it was set, and the clause is the same.
+- A paused search resumes with the same clauses and registers, and has lost no mail meanwhile.
+- The builder gives each clause its own number, and the probe and pinned values of its pattern.
+
+**Each sender's order.** It's proved that a delivery puts a message once at the end of its
+receiver's mail, and changes nobody else's. One for a dead process changes nobody's. The host's
+messages are delivered in order, and before any run, read, kill, spawn or passing of time. Whatever
+a process does in its turn, each other that outlives the turn keeps all its mail, in order. That a
+`send` instruction makes one delivery, of the right value to the right pid, is only tested.
+
+**Exactly one notice.** It's proved that a death adds just one notice of it to each live watcher's
+mail, behind all that's there, and adds nothing to anyone else's. Those watches end, and the other
+processes' other watches go on. A dead process takes no more steps. A process's list of watchers
+always agrees with their own listings, so nobody is in it twice, and a watch or an unwatch changes no
+other watch. The notice's reason is only tested, and so is that a `watch` instruction names the right
+process.
+
+**Words.** It's proved that an integer, a short text, a pid or a ref comes back from its word as it
+went in, and that two such words are equal just when their values are. A boxed value's word stands
+for it when it's made. Arithmetic on words gives the exact result, or else declines, and it only
+declines what isn't an integer, a divisor that isn't positive, or what needs more than 63 bits.
+Packing a tuple into a block is only tested, as are copying and releasing words, and how the
+shortcuts are chosen, joined and run.
 
 **Only tested** is everything else:
-- That taking one piece of mail removes just that one and leaves the others in order, and that the
-  jump to a ref passes no mail that holds it (core/mailbox.tests, and the mailbox's tested claims).
+- What the proofs take for granted. After each act of the host on random programs, an audit checks
+  that each stored value has just one owner, that no bookmark or paused search has passed a match,
+  and that no process waits with mail that it hasn't looked at (core/scheduler.fakes). The builder's
+  clauses are checked in core/wishes.tests.
 - That the runtime does just what the untuned one in core/plain/ does, step for step, and leaks no
   value. They're compared on random programs (core/twins.tests).
-- That a receive takes the oldest match, and that watches and time limits work as described. Random
-  programs are compared with a plain model, which searches a list from the start (tests/model.tests).
-- That each sender's messages arrive in order, and are followed by exactly one notice, among
-  processes that are preempted and killed at random (tests/crowd.tests).
+- That a match sets the right registers, and that receives, watches and time limits work together.
+  Random programs are compared with a plain model, which searches a list from the start
+  (tests/model.tests).
+- That over a whole run each sender's messages arrive in order, and are followed by exactly one
+  notice, among processes that are preempted and killed at random (tests/crowd.tests).
 - The budget, the taking of turns, crashes, the builder, and that a pid is never reused.
 - The speed, by counting steps (tests/requests.tests) and at full size (test/).
 
-**Checked at run time** are indexes, and the host's own mistakes. It's a panic to `advance` by a
-negative time, or to give a running process's pid to a call that takes an inbox.
+**Checked at run time** are indexes, that a mailbox is empty when it goes back to the pool, that it
+never holds two notices of one death, and that a notice is still about the same process when it's
+taken. So are the host's own mistakes: it's a panic to `advance` by a negative time, or to give a
+running process's pid to a call that takes an inbox.

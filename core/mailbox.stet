@@ -76,7 +76,7 @@ internal type Mailbox {
     }
   }
 
-  // A bookmark passes only letters that don't match, however letters come, go and move.
+  // Bookmarks that pass no match still pass none, however letters come, go and move.
   claim every number: Size { @bookmarks.position(number) <= @slots.size }
   claim every method except [set_bookmarks] {
     if pass_no_match(old @bookmarks, old @slots, old @values) {
