@@ -125,6 +125,9 @@ fn Scheduler.notify(edit self, watcher: Pid, dead: Pid, reason: Word) {
 
   notice = @store.new_notice(:pid(dead), reason)
   @mailboxes[@need_mailbox(watcher.slot)].push(notice, @store)
+
+  // Nobody else has this mailbox. The step keeps the proof quick.
+  prove @keeps_other_mail(old self, watcher.slot)
   @wake(watcher)
 }
 

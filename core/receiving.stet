@@ -33,6 +33,15 @@ fn Scheduler.receive(
   edit mailbox = @mailboxes[@need_mailbox(slot)]
   edit process = @processes[slot]
   is_late = process.alarm == :rang
+
+  // These steps put the search's claims in terms of the process's mail, and keep the proof quick.
+  prove letters(mailbox.slots) == before and identical(@store, old @store)
+  prove if is_sound {
+    can_search(mailbox, @chooser, slot, frame, code, cases, @store)
+  } by {
+    cases (old @processes)[slot].mailbox == no_mailbox
+  }
+
   outcome = take_match(
     edit mailbox,
     edit @chooser,
@@ -44,6 +53,15 @@ fn Scheduler.receive(
     edit @store,
     edit fuel,
   )
+
+  // So does this one.
+  prove if is_sound and outcome is :taken(_, index) {
+    oldest is some(at)
+      and letters(mailbox.slots) == before.without(at)
+      and index < cases.size
+      and leads_to(cases[index].target, cases, before[at], old frame, old @store)
+  }
+
   if outcome is :taken(..) | :timed_out {
     process.alarm = :off
   } else if process.alarm == :off and limit is some(time) {
