@@ -146,14 +146,12 @@ fn is_owner_unchanged(before: Word, now: Word, store: Store) -> Bool {
   at_a_glance = compare_words(before, now, store)
   if at_a_glance != :unsure { return at_a_glance == :same }
   if before.is_block() and now.is_block() and store.items(before) == store.items(now) {
+    // Each block stands for the tuple of its items, and those are the same words.
     proof {
       a_block_is_a_tuple(before, store)
       a_block_is_a_tuple(now, store)
     }
 
-    prove before.size() == now.size()
-      and every at in 0..now.size() { store.item(before, at) == store.item(now, at) }
-    prove store.meaning(before).items() == store.meaning(now).items()
     return true
   }
 

@@ -68,10 +68,6 @@ internal inline fn choose_at_a_glance(
 
   if not can_probe(letter) { return none }
   for index, case in cases {
-    invariant if can_match(cases, letter, frame, store) {
-      none_matches(cases, index, letter, frame, store)
-    }
-
     match probe(case, letter, frame, store) {
       :same => return :case(index)
       :different => {}

@@ -72,6 +72,7 @@ internal fn Comparison.advance(edit self, edit fuel: Int) -> Bool? {
   claim (result else @is_equal()) == (old self).is_equal()
 
   loop {
+    // No step changes the answer, which is why it can pause after any of them.
     invariant @is_equal() == (old self).is_equal()
 
     if not @step() { return false }

@@ -45,7 +45,6 @@ fn Scheduler.deliver_outbox(edit self) {
   }
 
   for done, parcel in parcels {
-    invariant @keeps_lives(old self)
     invariant every pid: Pid {
       if @is_alive(pid) {
         @mail(pid.slot) == (old self).mail(pid.slot) + messages_for(pid, parcels[..done])

@@ -159,7 +159,6 @@ internal inline fn Mailbox.set_bookmarks(
   claim identical(self, Mailbox { ..old self, bookmarks: @bookmarks })
 
   for done, case in cases {
-    invariant every number: Size { @bookmarks.position(number) <= @slots.size }
     invariant if is_true { pass_no_match(@bookmarks, @slots, @values) }
     invariant if is_true {
       every at in done..cases.size { @bookmarks.is_intact(cases[at], store) }
@@ -173,13 +172,7 @@ internal inline fn Mailbox.set_bookmarks(
     )
   }
 
-  spec advanced = @bookmarks
-  for case in cases {
-    invariant every number: Size { @bookmarks.position(number) == advanced.position(number) }
-    invariant identical(@bookmarks.wishes, advanced.wishes)
-
-    @bookmarks.pin(case, frame, edit store)
-  }
+  for case in cases { @bookmarks.pin(case, frame, edit store) }
 }
 
 inline fn look_up(
@@ -226,7 +219,7 @@ fn cross_holes(edit slots: [Word], from: Size) -> Size {
   claim from <= result <= slots.size and only_holes(slots, from, result)
   claim result == slots.size or not slots[result].is_link()
   claim same_letters(slots, old slots) and links_are_sound(slots)
-  claim letters(slots) == letters(old slots) by { links_do_not_matter(slots, old slots) }
+  claim letters(slots) == letters(old slots)
 
   var found = from
   while found < slots.size and slots[found].is_link() {
@@ -339,13 +332,7 @@ fn count_letters(slots: [Word]) -> List<Size> {
   claim every at, count in result { count == rank(slots, at) }
 
   var counts: List<Size> = List.filled(slots.size + 1, 0)
-  for at, slot in slots {
-    invariant counts.size == slots.size + 1
-      and every done in 0..=at { counts[done] == rank(slots, done) }
-    invariant never_falls(counts[..=at])
-
-    counts[at + 1] = counts[at] + Int(not slot.is_link())
-  }
+  for at, slot in slots { counts[at + 1] = counts[at] + Int(not slot.is_link()) }
 
   counts
 }

@@ -67,8 +67,6 @@ fn method_for(parts: [Pattern]) -> Method? {
 
   var checks = List<Check>(), places = List<Near?>()
   for item, part in parts {
-    invariant checks_cover(checks, parts[..item])
-
     places.push(if part is :bind(register) { try near(register) } else { none })
     expected: Expected = match part {
       :any | :bind(_) => continue

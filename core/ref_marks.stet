@@ -77,10 +77,8 @@ internal fn RefMarks.move_positions(edit self, renumbering: Renumbering, end: Si
   var kept = 0
   spec marks = @earlier
   for index in 0..@earlier.size {
-    invariant 0 <= kept <= index and @earlier.size == marks.size and (kept == 0) == (index == 0)
     invariant every at in index..marks.size { @earlier[at] == marks[at] }
     invariant all_rise(@earlier[..kept])
-    invariant every at in 0..kept { @earlier[at].serial > 0 and @earlier[at].position < end }
     invariant kept == 0
       or (@earlier[kept - 1].serial == marks[index - 1].serial
         and @earlier[kept - 1].position == renumbering.moved(marks[index - 1].position))

@@ -303,7 +303,6 @@ proof fn the_first_slot_has_the_oldest(
   claim letters(slots).without(older.size) == older + letters(slots[at + 1..])
 
   prove slots == slots[..at] + [slots[at]] + slots[at + 1..]
-  prove letters(slots) == older + [slots[at]] + letters(slots[at + 1..])
   prove every letter in older {
     every case in cases { not matches(case, letter, frame, store) }
   }

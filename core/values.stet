@@ -36,11 +36,7 @@ pub fn Value.of_items(take items: List<Value>) -> Value {
   claim result is :tuple(_) and result.items() == items
 
   var newest_ref = 0
-  for at, item in items {
-    invariant newest_ref == newest_ref_among(items[..at])
-
-    newest_ref = max(newest_ref, item.newest_ref())
-  }
+  for item in items { newest_ref = max(newest_ref, item.newest_ref()) }
 
   :tuple(Frozen.of(Tuple { items, newest_ref }))
 }

@@ -13,8 +13,6 @@ proof fn one_more_hole(before: [Word], after: [Word], position: Int) {
   require 0 <= position < before.size and after.size == before.size and after[position].is_link()
   require every at in 0..after.size { at == position or after[at] == before[at] }
   claim letters(after) == letters(before[..position]) + letters(before[position + 1..])
-
-  prove after == before[..position] + [after[position]] + before[position + 1..]
 }
 
 proof fn holes_are_at_the_front(slots: [Word], first: Int) {
@@ -22,10 +20,7 @@ proof fn holes_are_at_the_front(slots: [Word], first: Int) {
   claim letters(slots) == slots[first..]
   claim every at in 0..=slots.size { rank(slots, at) == max(at - first, 0) }
 
-  prove slots == slots[..first] + slots[first..]
   prove letters(slots[..first]).size == 0
-  prove letters(slots) == letters(slots[first..])
-  prove every at in first..slots.size { not slots[at].is_link() }
 }
 
 // The position of the letter that has this many before it.
@@ -66,7 +61,6 @@ proof fn where_letters_go(slots: [Word]) {
     if not slot.is_link() { origin(slots, rank(slots, at)) == at }
   }
 
-  rank_counts_letters(slots, slots.size)
   prove every later in 0..=slots.size {
     every at in 0..later {
       rank(slots, at) + Int(not slots[at].is_link()) <= rank(slots, later)

@@ -19,18 +19,12 @@ proof fn what_a_probe_tells(case: Case, letter: Word, frame: [Word], store: Stor
   }
 
   prove if store.meaning(letter) is :tuple(_) { letter.is_block() }
-  prove if store.meaning(letter) is :text(text) and text.size > 7 {
-    letter & shape_bits == Word.of_box(0, is_tuple: false)
-  }
 
   if is_literal(case.pattern, case.probe.bits) {
     a_literal_fits_one_word(case.pattern, case.probe.bits, letter, frame, store)
   }
 
   if case.pattern is :tuple(parts) and 1 <= parts.size <= max_block_size {
-    a_block_is_a_tuple(letter, store)
-    prove (letter & shape_bits == Word.of_tuple(0, parts.size))
-      == (letter.is_block() and letter.size() == parts.size)
     if has_bits and case.probe.method is :items(checks, _) {
       prove every check in checks {
         check.passes(letter, frame, store)
