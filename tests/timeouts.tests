@@ -82,3 +82,16 @@ test "mail that comes faster than it's searched doesn't put off a timeout" {
 
   expect drain(edit runtime, inbox) == ["5"]
 }
+
+test "a limit lasts its whole time after the host has skipped ahead to one that meant never" {
+  var runtime = Runtime.new()
+  inbox = runtime.open_inbox()
+  _ = runtime.spawn(waiter(inbox, Int.max_value()))
+  runtime.run()
+  runtime.advance(runtime.next_timeout() else 0s)
+  pid = runtime.spawn(waiter(inbox, 5000))
+  runtime.run()
+  runtime.advance(1ms)
+  runtime.run()
+  expect runtime.is_alive(pid) and runtime.next_timeout() == 4999ms
+}
