@@ -64,6 +64,9 @@ fn Scheduler.ring(edit self, slot: u32) {
 }
 
 inline fn Timers.set_alarm(edit self, edit process: Process, slot: u32, limit: Duration) {
+  // It gets the whole of its limit.
+  claim process.deadline.micros() - @now.micros() == limit.micros()
+
   @alarms_set += 1
   process.alarm = :set
   process.alarm_serial = @alarms_set

@@ -1,4 +1,5 @@
 import actors { Pid, Program, Runtime, Value }
+import random { Rng }
 import ./helpers { built, drain, to }
 
 // Waits for the text "wanted", again and again. It reports each, or its limit if that runs out.
@@ -94,4 +95,36 @@ test "a limit lasts its whole time after the host has skipped ahead to one that 
   runtime.advance(1ms)
   runtime.run()
   expect runtime.is_alive(pid) and runtime.next_timeout() == 4999ms
+}
+
+// It's as likely to be a few units as a good part of the most that a Duration holds.
+fn any_count(edit rng: Rng, unit: Duration) -> Int {
+  most = Duration.from_ms(Int.max_value()) / unit
+  [rng.below(20), rng.below(most), most - rng.below(3)][rng.below(3)]
+}
+
+// The model has no clock. It only counts down what each process has left.
+test "each limit lasts just as long as it says, however much time has passed" (seed: u32) {
+  var runtime = Runtime.new(), rng = random.new(seed), left = Map<Pid, Duration>()
+  inbox = runtime.open_inbox()
+  for _ in 0..60 {
+    if rng.chance(0.6) {
+      limit = any_count(edit rng, 1ms)
+      left[runtime.spawn(waiter(inbox, limit))] = limit * 1ms
+    } else {
+      elapsed = if rng.chance(0.3) {
+        (left.values().min() else 1us) - rng.below(2) * 1us
+      } else {
+        any_count(edit rng, 1us) * 1us
+      }
+
+      runtime.advance(elapsed)
+      for _, edit time in left { time -= elapsed }
+    }
+
+    runtime.run()
+    for pid, time in left { expect runtime.is_alive(pid) == (time > 0s) }
+    left.retain((_, time) => time > 0s)
+    if rng.chance(0.5) { expect runtime.next_timeout() == left.values().min() }
+  }
 }
