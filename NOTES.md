@@ -28,6 +28,7 @@
 - The order in which a death's several watchers are told is repeatable, but isn't promised.
 - A time limit counts from when its receive begins. Mail that arrived before it ran out is still
   taken, however late the process gets its turn, and mail that arrived after is left.
+- A time limit that's longer than a Duration can be, about 36,000 years, is cut to that.
 - Integers have 64 bits. Division rounds toward zero, and overflow is a crash.
 - Some work is done within one step, however large: freeing a value, closing a mailbox's holes, and
   telling a dead process's watchers. Each is in proportion to the work that built it up.

@@ -42,7 +42,7 @@ type Process {
 
   // Of two alarms with the same deadline, the one with the lower serial number rings first.
   alarm: Alarm = :off,
-  deadline: Duration = 0s,
+  deadline: Int = 0,
   alarm_serial: Int = 0,
   is_unfiled: Bool = false,
   newest_listing: Listing = Listing {},

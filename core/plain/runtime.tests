@@ -365,12 +365,13 @@ const least_sweep = 64
 // other mail can't put off a timeout for ever.
 type Alarm = off | set(Int) | rang(Size)
 
-type Timer { deadline: Duration, serial: Int, pid: Pid }
+// Times are in microseconds.
+type Timer { deadline: i128, serial: Int, pid: Pid }
 
 // A receive that ends in time leaves its timer in the heap. Those are swept out whenever the heap
 // has doubled.
 type Timers {
-  now: Duration = 0s,
+  now: i128 = 0,
   heap: Heap<Timer> = Heap(),
   count_made: Int = 0,
   sweep_at: Size = least_sweep,
@@ -380,7 +381,7 @@ type Timers {
 pub fn Runtime.advance(edit self, elapsed: Duration) {
   require elapsed >= 0s
 
-  @timers.now += elapsed
+  @timers.now += elapsed.micros()
   while @next_timer() is some(timer) and timer.deadline <= @timers.now {
     edit process = @processes[timer.pid.slot]
     process.alarm = :rang(process.mailbox.end())
@@ -389,7 +390,9 @@ pub fn Runtime.advance(edit self, elapsed: Duration) {
 }
 
 // How long it is until a receive runs out of time, or none if none has a limit.
-pub fn Runtime.next_timeout(edit self) -> Duration? { (try @next_timer()).deadline - @timers.now }
+pub fn Runtime.next_timeout(edit self) -> Duration? {
+  Int((try @next_timer()).deadline - @timers.now) * 1us
+}
 
 fn Runtime.receive_within(
   edit self,
@@ -417,7 +420,7 @@ fn Runtime.set_alarm(edit self, pid: Pid, limit: Duration) {
 
   @timers.count_made += 1
   serial = @timers.count_made
-  @timers.heap.push(Timer { deadline: @timers.now + limit, serial, pid }, is_sooner)
+  @timers.heap.push(Timer { deadline: @timers.now + limit.micros(), serial, pid }, is_sooner)
   @processes[pid.slot].alarm = :set(serial)
 }
 
