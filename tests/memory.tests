@@ -1,8 +1,19 @@
 // What processes keep once they've caught up with their mail.
 
-import actors { Runtime }
+import actors { Builder, Pattern, Program, Runtime }
 import tasks
 import ./helpers { built }
+
+const burst = 400
+const owner_count = 200
+
+// Fails the test if the runtime ever takes more than one burst needs, and 2 KB for each owner.
+fn within_limit(add_owner: concurrent fn(edit Runtime)) {
+  tasks.isolated(limits: tasks.Limits { memory: 200 * burst + 2048 * owner_count }, () => {
+    var runtime = Runtime.new()
+    for _ in 0..owner_count { add_owner(edit runtime) }
+  })
+}
 
 test "idle processes don't keep the room that a burst of mail needed" {
   tasks.isolated(limits: tasks.Limits { memory: 1 << 20 }, () => {
@@ -14,5 +25,61 @@ test "idle processes don't keep the room that a burst of mail needed" {
       runtime.run()
       expect runtime.mail_count(pid) == 0
     }
+  })
+}
+
+type Kind = tagged_message | notice
+
+// Gives itself a burst of mail, and takes that in either order. It leaves all other mail unread.
+fn hoarder(kind: Kind, is_newest_first: Bool) -> Program {
+  child = Builder.new().finish()
+  built((edit code) => {
+    (count, key, keys) = (code.register(), code.register(), code.register())
+    (pop, next) = (code.label(), code.label())
+    fill = code.here()
+    if kind == :notice {
+      code.spawn(key, child, watch: true)
+    } else {
+      code.set(key, :new_ref)
+      code.send(:own_pid, :tuple([:get(key)]))
+    }
+
+    code.set(keys, :tuple([:get(key), :get(keys)]))
+    code.set(count, :add(:get(count), :int(1)))
+    code.jump_if(:get(count), :less, :int(burst), fill)
+    code.place(next)
+    code.branch(:get(keys), [(:tuple([:bind(key), :bind(keys)]), pop)])
+    code.select([])
+    code.place(pop)
+    wanted = if is_newest_first { Pattern.same(key) } else { Pattern.any }
+    code.select([:message(:tuple([wanted]), next), :notice(wanted, :any, next)])
+  })
+}
+
+test "a process keeps room only for the mail that it has, whatever it took and in what order" {
+  (program, unread) = (hoarder(each(Kind.all), each(false, true)), each(0, 1))
+  within_limit((edit runtime) => {
+    pid = runtime.spawn(program)
+    for _ in 0..unread { runtime.send(pid, :int(0)) }
+    runtime.run()
+    expect runtime.mail_count(pid) == unread
+  })
+}
+
+test "so does an inbox" {
+  (kind, unread) = (each(Kind.all), each(0, 1))
+  within_limit((edit runtime) => {
+    inbox = runtime.open_inbox()
+    for _ in 0..burst {
+      if kind == :notice {
+        other = runtime.open_inbox()
+        runtime.watch(inbox, other)
+        runtime.kill(other, :int(0))
+      } else {
+        runtime.send(inbox, :ref(runtime.new_ref()))
+      }
+    }
+
+    for _ in unread..burst { expect runtime.read(inbox) is not none }
   })
 }
