@@ -87,8 +87,10 @@ that server, to be taken again after the busiest code changes:
 Values that need no allocation inside the runtime are integers of up to 63 bits, texts of up to 7
 bytes, pids, refs, and tuples of up to 8 of those. A tuple inside another is slower. So is a program
 with over 256 registers. A waiting process takes about 80 bytes, and 8 more for each register that it
-needs at once. The runtime reuses the memory of its processes and small values, but only gives it
-back when it's dropped.
+needs at once. One that has had a queue of mail may keep a few hundred more, or about 1 KB if it had
+notices. A mailbox gives the rest back as it empties. The runtime reuses the memory of its processes
+and small values, but only gives it back when it's dropped, and a list of watchers keeps its room
+until the process that they watch dies.
 
 ## What's proved, and what's only tested
 The proofs are about calls that return. None says that a call can't panic. SPEC.md's three rules are

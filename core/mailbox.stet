@@ -17,8 +17,8 @@ import ./values { Pid, Ref, Value, newest_ref_covers_all }
 import ./wishes { only_pins_matter, pins_are_listed }
 import ./words { Word }
 
-// A mailbox with more slots than this gives memory back as it empties.
-const kept_slots = 2048
+// A mailbox that has had more slots than this gives memory back as it empties.
+const kept_slots = 16
 
 // One that has had more than this is likely to fill again.
 const busy_slots = 8
@@ -34,6 +34,9 @@ internal type Mailbox {
   // The position of the oldest letter.
   internal readonly first: Size = 0,
   internal readonly is_busy: Bool = false,
+
+  // The most slots that a `remove` has found, since it last gave memory back.
+  most_slots: Size = 0,
 
   // Whether the last search went past the oldest letter.
   internal was_passed_over: Bool = false,
@@ -246,6 +249,7 @@ internal inline fn Mailbox.remove(edit self, position: Size, store: Store) -> Wo
   claim if stand_for(old @slots, old @values, store) { stand_for(@slots, @values, store) }
   claim letters(@slots) == letters((old @slots)[..position]) + letters((old @slots)[position + 1..])
 
+  @most_slots = max(@most_slots, @slots.size)
   if @slots[position].is_notice() {
     @notices.remove(store.subject_of(@slots[position]), position)
   }
@@ -264,6 +268,7 @@ internal inline fn Mailbox.remove(edit self, position: Size, store: Store) -> Wo
   }
 
   if @slots.size > 2 * @size { @close_holes() }
+  if @most_slots > kept_slots and @most_slots > 4 * @slots.size { @shrink_to_fit() }
   letter
 }
 
@@ -295,7 +300,7 @@ fn Mailbox.close_holes(edit self) {
     0 <= was < old @slots.size and slot == (old @slots)[was] and @values[at] == (old @values)[was]
   }
 
-  end = @end()
+  if @end() > busy_slots { @is_busy = true }
   renumbering = squeeze(edit @slots, @first, @size)
   proof where_letters_go(old @slots)
   @values = proof_only(
@@ -305,8 +310,15 @@ fn Mailbox.close_holes(edit self) {
   @bookmarks.move_positions(renumbering)
   @notices.move_positions(renumbering)
   @first = 0
-  if end > busy_slots { @is_busy = true }
-  if end > kept_slots { @slots.shrink_to_fit() }
+}
+
+fn Mailbox.shrink_to_fit(edit self) {
+  claim identical(self, Mailbox { ..old self, most_slots: @most_slots, notices: @notices })
+
+  @most_slots = @slots.size
+  @slots.shrink_to_fit()
+  @refs.shrink_to_fit()
+  @notices.shrink_to_fit()
 }
 
 // Takes the holes out of a list that has `size` letters, the oldest of them at `first`.

@@ -49,3 +49,9 @@ internal fn Notices.move_positions(edit self, renumbering: Renumbering) {
     for _, edit position in positions { position = renumbering.apply(position) }
   }
 }
+
+internal fn Notices.shrink_to_fit(edit self) {
+  claim every dead: Pid { @get(dead) == (old self).get(dead) }
+
+  if edit @positions is some(positions) { positions.shrink_to_fit() }
+}

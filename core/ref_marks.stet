@@ -98,6 +98,12 @@ internal fn RefMarks.move_positions(edit self, renumbering: Renumbering, end: Si
   @last = @earlier.pop() else Mark {}
 }
 
+internal fn RefMarks.shrink_to_fit(edit self) {
+  claim identical(self, old self)
+
+  @earlier.shrink_to_fit()
+}
+
 // The claims above are written in terms of these, which are never compiled.
 
 // Whether the marks allow for a ref this new at this position.
