@@ -94,3 +94,20 @@ test "a clause that has no ref still finds an old message" {
 
   expect lines == ["7"]
 }
+
+test "a request that any death may end doesn't search the mail that was there before it" {
+  var runtime = Runtime.new()
+  callee = runtime.spawn(server())
+  pid = runtime.spawn(built((edit code) => {
+    (tag, next) = (code.register(), code.label())
+    code.watch(to(callee))
+    code.set(tag, :new_ref)
+    code.send(to(callee), :tuple([:own_pid, :get(tag), :int(0)]))
+    code.select([:message(:tuple([:same(tag), :any]), next), :notice(:any, :any, next)])
+    code.place(next)
+  }))
+
+  for number in 0..1000 { runtime.send(pid, :int(number)) }
+  runtime.run()
+  expect not runtime.is_alive(pid) and runtime.steps < 20
+}
