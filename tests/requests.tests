@@ -1,4 +1,4 @@
-import actors { Pid, Program, Runtime, Value }
+import actors { Clause, Pattern, Pid, Program, Register, Runtime, Value }
 import ./helpers { built, drain, output, to }
 
 // Answers (caller, tag, number) with (tag, number + 1).
@@ -110,4 +110,67 @@ test "a request that any death may end doesn't search the mail that was there be
   for number in 0..1000 { runtime.send(pid, :int(number)) }
   runtime.run()
   expect not runtime.is_alive(pid) and runtime.steps < 20
+}
+
+type Part = any | bind | same | literal
+type Ending = reply | death | timeout
+
+// Besides its reply, a request waits for notices whose pid and reason have these shapes.
+type Request { notices: List<(Part, Part)>, ending: Ending, follows_a_death: Bool }
+
+fn pattern_of(part: Part, register: Register) -> Pattern {
+  match part {
+    :any => :any
+    :bind => :bind(register)
+    :same => :same(register)
+    :literal => :text("crash")
+  }
+}
+
+// Sleeps, drops its watch on another process, and then makes the request and ends.
+fn requester(request: Request, callee: Pid, other: Pid) -> Program {
+  built((edit code) => {
+    (tag, pid, end) = (code.register(), code.register(), code.label())
+    for watched in [callee, other] { code.watch(to(watched)) }
+    code.select_within([], :int(1))
+    code.unwatch(to(other))
+    code.set(pid, to(callee))
+    code.set(tag, :new_ref)
+    code.send(:get(pid), :get(tag))
+    var clauses: List<Clause> = [:message(:same(tag), end), :notice(:same(pid), :any, end)]
+    for (who, why) in request.notices {
+      clauses.push(:notice(pattern_of(who, pid), pattern_of(why, pid), end))
+    }
+
+    code.select_within(clauses, :int(1))
+    code.place(end)
+  })
+}
+
+fn steps_to_end(request: Request, unrelated: Size) -> Int {
+  var runtime = Runtime.new()
+  (callee, other) = (runtime.open_inbox(), runtime.open_inbox())
+  pid = runtime.spawn(requester(request, callee, other))
+  runtime.run()
+  if request.follows_a_death { runtime.kill(other, :int(0)) }
+  for number in 0..unrelated {
+    runtime.send(pid, if number % 2 == 0 { :int(number) } else { :ref(runtime.new_ref()) })
+  }
+
+  runtime.advance(1ms)
+  runtime.run()
+  :message(tag) = runtime.read(callee) else panic("it has made its request")
+  match request.ending {
+    :reply => runtime.send(pid, tag)
+    :death => runtime.kill(callee, Value.of_text("crash"))
+    :timeout => runtime.advance(1ms)
+  }
+
+  runtime.run()
+  expect not runtime.is_alive(pid)
+  runtime.steps
+}
+
+test "however a request may end, older messages add no steps to it" (request: Request, count: u8) {
+  expect steps_to_end(request, count) == steps_to_end(request, 0)
 }
