@@ -71,7 +71,8 @@ A step is one instruction, one piece of mail that's looked at, or one part of a 
 search is spread over turns. A receive passes over these without looking at them:
 - **Mail that's older than a ref that it needs.** Tag a request with `:new_ref`, and match the reply
   with `:same(tag)`.
-- **All but the notice that it names,** as in `:notice(:same(server), …)`.
+- **All but the notice that it names,** as in `:notice(:same(server), …)`. Any other `:notice` clause
+  passes the messages that were there when the mailbox last had no notices.
 - **Mail that it has already turned down,** while it waits, and also when a loop comes back to it
   with the same values in its `:same` registers.
 

@@ -3,10 +3,14 @@
 import ./renumbering { Renumbering }
 import ./values { Pid }
 
-// Most mailboxes never have a notice, and then this takes one word.
-internal type Notices { positions: Box<Map<Pid, Size>>? }
+// Most mailboxes never have a notice, and then this takes two words. `start` is where the first one
+// went after there were last none.
+internal type Notices { positions: Box<Map<Pid, Size>>?, start: Size }
+  claim every dead: Pid {
+    if @get(dead) is some(at) { @start <= at }
+  }
 
-internal fn Notices.new() -> Notices { Notices { positions: none } }
+internal fn Notices.new() -> Notices { Notices { positions: none, start: 0 } }
 
 internal inline fn Notices.is_empty(self) -> Bool {
   claim if result {
@@ -18,10 +22,20 @@ internal inline fn Notices.is_empty(self) -> Bool {
 
 internal fn Notices.get(self, dead: Pid) -> Size? { (try @positions).get(dead) }
 
+// Returns a position before which there's no notice, or none if there are none at all.
+internal inline fn Notices.earliest(self) -> Size? {
+  claim every dead: Pid {
+    if @get(dead) is some(at) { result is some(from) and from <= at }
+  }
+
+  if @is_empty() { none } else { @start }
+}
+
 internal fn Notices.add(edit self, dead: Pid, position: Size) {
   claim (old self).get(dead) is none and @get(dead) == position
   claim every other: Pid { other == dead or @get(other) == (old self).get(other) }
 
+  @start = min(@earliest() else position, position)
   if @positions is none { @positions = Box.of(Map()) }
   if edit @positions is some(positions) and positions.put(dead, position) is not none {
     panic("a mailbox never gets two notices of one death")
@@ -45,6 +59,7 @@ internal fn Notices.move_positions(edit self, renumbering: Renumbering) {
     }
   }
 
+  @start = renumbering.apply(@earliest() else 0)
   if edit @positions is some(positions) {
     for _, edit position in positions { position = renumbering.apply(position) }
   }

@@ -197,8 +197,8 @@ inline fn earliest_match(
     no_match_before(result else mailbox.end(), mailbox.slots, case, frame, store)
   }
 
+  by_kind = if case.kind == :notice { try mailbox.notices.earliest() } else { 0 }
   if case.kind == :notice and case.pattern is :tuple([:same(_) | :value(_), _]) {
-    if mailbox.notices.is_empty() { return none }
     return mailbox.notices.get(try pid_of(case.pinned[0], frame, code, store))
   }
 
@@ -225,7 +225,7 @@ inline fn earliest_match(
   }
 
   by_ref = try mailbox.earliest_with_ref(newest_ref)
-  max(by_ref, mailbox.bookmark(case, frame, store))
+  max(max(by_kind, by_ref), mailbox.bookmark(case, frame, store))
 }
 
 internal inline fn pid_of(operand: Operand, frame: [Word], code: Code, store: Store) -> Pid? {

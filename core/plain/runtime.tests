@@ -342,17 +342,19 @@ fn Process.earliest_match(self, code: Code, case: Case, frame: Frame) -> Size {
     return @notice_position(dead) else @mailbox.end()
   }
 
+  by_kind = if case.kind == :notice { @earliest_notice() else @mailbox.end() } else { 0 }
   var newest_ref = 0
   for operand in case.pinned {
     newest_ref = max(newest_ref, frame.peek(code, operand).newest_ref())
   }
 
   by_ref = if newest_ref == 0 { 0 } else { @mailbox.earliest_with_ref(newest_ref) }
-  if by_ref < @mailbox.end() and @bookmarks is some(bookmarks) {
-    return max(by_ref, @mailbox.position_of(bookmarks.get(code, case, frame)))
+  from = max(by_kind, by_ref)
+  if from < @mailbox.end() and @bookmarks is some(bookmarks) {
+    return max(from, @mailbox.position_of(bookmarks.get(code, case, frame)))
   }
 
-  by_ref
+  from
 }
 
 // Time limits on receives. The runtime reads no clock: time passes when the host says so.
@@ -448,7 +450,13 @@ fn is_sooner(a: Timer, b: Timer) -> Bool {
 type Watch = alive | notified(Int)
 
 // A process's watchers are exactly those whose watch on it is `:alive`.
-type Watches { watchers: Set<Pid> = Set(), watched: Map<Pid, Watch> = Map() }
+type Watches {
+  watchers: Set<Pid> = Set(),
+  watched: Map<Pid, Watch> = Map(),
+
+  // The arrival number of the first notice that came after there were last none.
+  notices_since: Int = 0,
+}
 
 // Has an inbox watch a process, as `Builder.watch` has a process do.
 pub fn Runtime.watch(edit self, inbox: Pid, target: Pid) {
@@ -501,9 +509,17 @@ fn Runtime.end(edit self, pid: Pid, take reason: Value) {
 }
 
 fn Runtime.notify(edit self, watcher: Pid, dead: Pid, take notice: Letter) {
-  arrival = @processes[watcher.slot].mailbox.next_arrival
-  @processes[watcher.slot].edit_watches().watched[dead] = :notified(arrival)
+  edit process = @processes[watcher.slot]
+  arrival = process.mailbox.next_arrival
+  if process.earliest_notice() is none { process.edit_watches().notices_since = arrival }
+  process.edit_watches().watched[dead] = :notified(arrival)
   @deliver(watcher, notice)
+}
+
+fn Process.earliest_notice(self) -> Size? {
+  watches = try @watches
+  if watches.watched.all((_, watch) => watch == :alive) { return none }
+  @mailbox.position_of(watches.notices_since)
 }
 
 fn Process.notice_position(self, dead: Pid) -> Size? {
