@@ -127,8 +127,9 @@ a process does in its turn, each other that outlives the turn keeps all its mail
 mail, behind all that's there, and adds nothing to anyone else's. Those watches end, and the other
 processes' other watches go on. A dead process takes no more steps. A process's list of watchers
 always agrees with their own listings, so nobody is in it twice, and a watch or an unwatch changes no
-other watch. The notice's reason is only tested, and so is that a `watch` instruction names the right
-process.
+other watch. An unwatch removes its target's notice, and no other mail. A watch, an unwatch or a kill
+of a dead process never acts on the one that took its place. The notice's reason is only tested, and
+so is that a `watch` instruction names the right process.
 
 **Words.** It's proved that an integer, a short text, a pid or a ref comes back from its word as it
 went in, and that two such words are equal just when their values are. A boxed value's word stands

@@ -105,7 +105,8 @@ inline fn Scheduler.start_waiting(edit self, slot: u32, edit frame: [Word], rece
 
 inline fn Scheduler.watch_quickly(edit self, slot: u32, target: Word) -> Bool {
   claim if result {
-    @has_listing(slot, target.pid().slot)
+    @is_alive(target.pid())
+      and @has_listing(slot, target.pid().slot)
       and @changes_one_listing(old self, slot, target.pid().slot)
   } else {
     @keeps_watches(old self)
@@ -123,7 +124,8 @@ inline fn Scheduler.watch_quickly(edit self, slot: u32, target: Word) -> Bool {
 
 inline fn Scheduler.unwatch_quickly(edit self, slot: u32, target: Word) -> Bool {
   claim if result {
-    not @has_listing(slot, target.pid().slot)
+    @is_alive(target.pid())
+      and not @has_listing(slot, target.pid().slot)
       and @changes_one_listing(old self, slot, target.pid().slot)
   } else {
     @keeps_watches(old self)

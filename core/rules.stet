@@ -180,6 +180,13 @@ spec fn Scheduler.has_notice(self, slot: u32, dead: Pid) -> Bool {
   @mailboxes.get(process.mailbox) is some(mailbox) and mailbox.notices.get(dead) is not none
 }
 
+spec fn Scheduler.mail_without_notice(self, slot: u32, dead: Pid) -> [Word] {
+  process = @processes.get(slot) else return []
+  mailbox = @mailboxes.get(process.mailbox) else return @mail(slot)
+  at = mailbox.notices.get(dead) else return @mail(slot)
+  letters(mailbox.slots[..at]) + letters(mailbox.slots[at + 1..])
+}
+
 // If a process's mailbox ends with a notice, this is who it's about.
 spec fn Scheduler.last_notice(self, slot: u32) -> Pid? {
   mailbox = try @mailboxes.get((try @processes.get(slot)).mailbox)

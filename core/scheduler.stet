@@ -146,7 +146,7 @@ internal fn Scheduler.spawn(
 }
 
 internal fn Scheduler.kill(edit self, edit frames: Frames, pid: Pid, reason: Value) {
-  proved require @outbox.is_empty()
+  proved require @outbox.is_empty() and @is_alive(pid)
 
   @end(edit frames, pid, @store.word_of(reason))
 }
