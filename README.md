@@ -108,10 +108,10 @@ proved of each receive, delivery and death, and there's no one theorem about a w
 
 **The oldest match.** It's proved that a receive takes nothing but the oldest letter that matches,
 goes to the first clause that it matches, and leaves the others in order. It only waits if nothing
-matches, its search only times out if nothing matches in the mail that's marked as in time, and the
-bookmarks that it sets pass no match. The proof goes down to the comparison of values, even one
-that's spread over turns. It takes these for granted as a receive starts or resumes, and they're
-only tested:
+matches, and only goes on without a letter once its time has run out. Its search only times out if
+nothing matches in the mail that's marked as in time, and the bookmarks that it sets pass no match.
+The proof goes down to the comparison of values, even one that's spread over turns. It takes these
+for granted as a receive starts or resumes, and they're only tested:
 - Letters and registers are well laid out in the store, and no letter has changed since it came.
 - A bookmark's copies of registers hold what those did when it was set, and the clause is the same.
 - A paused search resumes with the same clauses and registers, and has lost no mail meanwhile.

@@ -27,6 +27,12 @@ fn Scheduler.receive(
   }
 
   claim if is_sound and result == :wait { oldest is none }
+
+  // If it takes nothing, it stays at this instruction until its time has run out.
+  claim if is_sound and @mail(slot) == before and result is :go_to(next) and next != here {
+    next == here + 1 and (old self).is_out_of_time(slot, limit)
+  }
+
   claim @keeps_lives(old self) and @keeps_other_mail(old self, slot)
 
   if @processes[slot].alarm == :off and limit is some(time) and time <= 0s { @ring(slot) }

@@ -231,6 +231,11 @@ spec fn Scheduler.can_receive(self, slot: u32, frame: [Word], code: Code, cases:
     and every case in cases { is_well_formed(case, code) }
 }
 
+spec fn Scheduler.is_out_of_time(self, slot: u32, limit: Duration?) -> Bool {
+  process = @processes.get(slot) else return false
+  process.alarm == :rang or (limit is some(time) and time <= 0s)
+}
+
 // Whether this is the target of the first case that the letter matches.
 spec fn leads_to(
   target: Address,
