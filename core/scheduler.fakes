@@ -79,3 +79,8 @@ fn Scheduler.is_match(self, pattern: Pattern, value: Value, registers: [Word]) -
     }
   }
 }
+
+// Makes the vacant slots look as if this many processes had died in each.
+pub fn age_vacant_slots(edit scheduler: Scheduler, generation: u32) {
+  for slot in scheduler.vacant_slots { scheduler.processes[slot].generation = generation }
+}

@@ -6,7 +6,7 @@ import ./builder { Builder }
 import ./bytecode { Program }
 import ./plain/runtime as plain
 import ./random_programs { Dice, random_program }
-import ./runtime { Runtime, audit }
+import ./runtime { Runtime, age_runtime, audit }
 import ./values { Pid, Value }
 
 type Programs { tuned: Program, plain: Program }
@@ -17,6 +17,25 @@ type Twins {
   plain: plain.Runtime,
   programs: List<Programs> = [],
   inboxes: List<Pid> = [],
+
+  // How many processes had died in each slot after the first two, when the test began.
+  age: u32 = 0,
+}
+
+fn Twins.pid(edit self) -> Pid {
+  pid = @dice.pid()
+  if pid.slot < 2 { pid } else { Pid { ..pid, generation: pid.generation + @age } }
+}
+
+fn Twins.age_slots(edit self) {
+  for _ in 0..6 { expect @tuned.open_inbox() == @plain.open_inbox() }
+  for pid in reverse @plain.pids()[2..] {
+    @tuned.kill(pid, :int(0))
+    @plain.kill(pid, :int(0))
+  }
+
+  age_runtime(edit @tuned, @age)
+  @plain.age(@age)
 }
 
 fn Twins.add_program(edit self) {
@@ -35,7 +54,7 @@ fn Twins.open_inbox(edit self) {
 
 fn Twins.spawn(edit self) {
   programs = @dice.one_of(@programs)
-  arguments: List<Value> = [:pid(@dice.pid()), @dice.value()]
+  arguments: List<Value> = [:pid(@pid()), @dice.value()]
   expect @tuned.spawn(programs.tuned, arguments) == @plain.spawn(programs.plain, arguments)
 }
 
@@ -80,7 +99,7 @@ table Act      | weight: Size {
 }
 
 fn Twins.act(edit self, kind: Act) {
-  (pid, inbox) = (@dice.pid(), @dice.one_of(@inboxes))
+  (pid, inbox) = (@pid(), @dice.one_of(@inboxes))
   match kind {
     :send => for _ in 0..@dice.one_of([1, 1, 2, 12]) { @send(pid, @dice.value()) }
     :spawn => @spawn()
@@ -130,11 +149,12 @@ fn Twins.finish(edit self) {
   expect not @tuned.scheduler.holds_values()
 }
 
-fn compare(seed: Int) {
+fn compare(seed: Int, age: u32 = 0) {
   var dice = Dice { rng: random.new(seed), is_narrow: seed % 3 == 0 }
   budget = dice.one_of([1, 2, 5, 7, 13, 30, 61, 200])
-  var twins = Twins { dice, tuned: Runtime.new(budget), plain: plain.Runtime.new(budget) }
+  var twins = Twins { dice, tuned: Runtime.new(budget), plain: plain.Runtime.new(budget), age }
   for _ in 0..2 { twins.open_inbox() }
+  if age > 0 { twins.age_slots() }
   for _ in 0..3 { twins.add_program() }
   for _ in 0..5 { twins.spawn() }
   acts = Act.all.flat_map(act => List.filled(act.weight, act))
@@ -143,6 +163,11 @@ fn compare(seed: Int) {
 }
 
 test "the runtime does just what the plain one does" (seed: u32) { compare(seed) }
+
+// A busy slot gets this far in minutes.
+test "they agree on pids that are too old to fit in a word" (seed: u32) {
+  compare(seed, age: (1 << 28) - seed % 2)
+}
 
 test "they agree on a fixed set of programs" {
   set_time_limit(120s)

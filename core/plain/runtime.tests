@@ -549,3 +549,8 @@ pub fn Runtime.pids(self) -> List<Pid> {
     generation: @processes[slot].generation,
   })
 }
+
+// Makes the vacant slots look as if this many processes had died in each.
+pub fn Runtime.age(edit self, generation: u32) {
+  for slot in @vacant_slots { @processes[slot].generation = generation }
+}
