@@ -5,6 +5,17 @@
   exactly one, so a second watch changes nothing, and one `unwatch` ends both. (Erlang would give
   two.) A watch ends when its notice is received. Watching the dead process again after that is a
   new watch, and gets a notice of its own.
+- **Must a reply be quick behind mail that came after its request?** Only older mail is sure to be
+  passed over. If a million messages with newer refs come between 100 requests and their replies,
+  gathering the replies takes 100 million steps. An index of every ref in a mailbox would make that
+  quick, at a cost to each delivery.
+- **Must a loop keep its place when its `:same` key is large?** A key of more than about 16 parts or
+  4 KB counts as changed, since comparing it within one step could hog the runtime. The loop then
+  searches all its mail on every pass, even if its other clause waits for a fresh reply. The key
+  could be compared in steps, over several turns, which needs a second kind of paused search.
+- **Should the host's `==` be safe on any value that a process sends?** Comparing two tuples that are
+  a million deep overflows the host's stack. An `==` of the package's own would be safe, but then a
+  Value couldn't be a key in a Map or a Set.
 
 ## Rules that must always hold
 1. A receive takes the oldest message that matches, and leaves the others in their order.

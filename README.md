@@ -64,7 +64,8 @@ dead before it was watched.
 
 Nothing limits mailboxes, values or the number of processes, so a program can use up the host's
 memory. A process can also make a value that's too deep or too large for the host's `==`, so take
-what it sends apart with `items()` and patterns.
+what it sends apart with `items()` and patterns. An expression or a pattern that's nested hundreds of
+thousands deep overflows the stack too.
 
 ## What's quick
 A step is one instruction, one piece of mail that's looked at, or one part of a comparison, so a long
@@ -74,9 +75,12 @@ search is spread over turns. A receive passes over these without looking at them
 - **All but the notice that it names,** as in `:notice(:same(server), …)`. Any other `:notice` clause
   passes the messages that were there when the mailbox last had no notices.
 - **Mail that it has already turned down,** while it waits, and also when a loop comes back to it
-  with the same values in its `:same` registers.
+  with the same values in its `:same` registers. A value of more than about 16 parts or 4 KB counts
+  as changed every time, so keep keys small, or give a large one as a `:value`.
 
-A `select` starts from the earliest place that any of its clauses needs.
+A `select` starts from the earliest place that any of its clauses needs. So a clause with no ref,
+such as `:text("stop")`, looks at all the mail the first time that it runs. Mail that comes after a
+request and holds a newer ref is looked at too, once for each reply that's behind it.
 
 test/server.stet is a busy server: 100,000 supervised conversations at once answer 10 million
 requests, each by a call to a service, while another process makes a million calls from behind a
@@ -102,8 +106,9 @@ proved of each receive, delivery and death, and there's no one theorem about a w
   takes just that one. Closing the holes keeps the order, and stepping from one letter to the next
   misses none and changes none.
 - The jump to a ref passes no letter that holds it, however deep. Each notice's recorded position is
-  right. A bookmark that passes no match still passes none after letters come, go and move. These
-  three go by what each letter held when it came. That it doesn't change in the store is only tested.
+  right, and the jump to the notices passes none. A bookmark that passes no match still passes none
+  after letters come, go and move. These go by what each letter held when it came. That it doesn't
+  change in the store is only tested.
 - No two processes share a mailbox, and one in the pool has no mail, bookmark or unfinished search.
 
 **The oldest match.** It's proved that a receive takes nothing but the oldest letter that matches,
@@ -150,8 +155,10 @@ shortcuts are chosen, joined and run.
   (tests/model.tests).
 - That over a whole run each sender's messages arrive in order, and are followed by exactly one
   notice, among processes that are preempted and killed at random (tests/crowd.tests).
+- That a time limit runs out when it should, however far the clock has gone (tests/timeouts.tests).
 - The budget, the taking of turns, crashes, the builder, and that a pid is never reused.
-- The speed, by counting steps (tests/requests.tests) and at full size (test/).
+- The speed, by counting steps (tests/requests.tests) and at full size (test/), and that mailboxes
+  give their memory back (tests/memory.tests).
 
 **Checked at run time** are indexes, that a mailbox is empty when it goes back to the pool, that it
 never holds two notices of one death, and that a notice is still about the same process when it's

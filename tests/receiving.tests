@@ -92,6 +92,21 @@ test "a loop looks at the mail that it leaves only once" {
   expect runtime.steps <= 1000 * 12 + 2 and runtime.mail_count(pid) == 10_000
 }
 
+test "a loop keeps its place for a key of up to 16 parts, or 4 KB" {
+  key = each(Value.of_items(List.filled(16, Value.int(1))), Value.of_text("x".repeat(4096)))
+  var runtime = Runtime.new()
+  pid = runtime.spawn(built((edit code) => {
+    wanted = code.register()
+    code.set(wanted, :value(key))
+    code.select([:message(:same(wanted), code.here())])
+  }))
+
+  for number in 0..1000 { runtime.send(pid, :int(number)) }
+  for _ in 0..10 { runtime.send(pid, key) }
+  runtime.run()
+  expect runtime.steps < 2 * 1000 and runtime.mail_count(pid) == 1000
+}
+
 test "a loop searches from the start again when it wants something else" {
   lines = output((edit code, out) => {
     wanted = code.register()
