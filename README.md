@@ -64,16 +64,16 @@ dead before it was watched.
 
 Nothing limits mailboxes, values or the number of processes, so a program can use up the host's
 memory. A process can also make a value that's too deep or too large for the host's `==`, so take
-what it sends apart with `items()` and patterns. An expression or a pattern that's nested hundreds of
-thousands deep overflows the stack too.
+what it sends apart with `items()` and patterns. An expression or a pattern that's nested hundreds
+of thousands deep overflows the stack too.
 
 ## What's quick
 A step is one instruction, one piece of mail that's looked at, or one part of a comparison, so a long
 search is spread over turns. A receive passes over these without looking at them:
 - **Mail that's older than a ref that it needs.** Tag a request with `:new_ref`, and match the reply
   with `:same(tag)`.
-- **All but the notice that it names,** as in `:notice(:same(server), …)`. Any other `:notice` clause
-  passes the messages that were there when the mailbox last had no notices.
+- **All but the notice that it names,** as in `:notice(:same(server), …)`. Any other `:notice`
+  clause passes the messages that were there when the mailbox last had no notices.
 - **Mail that it has already turned down,** while it waits, and also when a loop comes back to it
   with the same values in its `:same` registers. A value of more than about 16 parts or 4 KB counts
   as changed every time, so keep keys small, or give a large one as a `:value`.
@@ -131,10 +131,10 @@ a process does in its turn, each other that outlives the turn keeps all its mail
 **Exactly one notice.** It's proved that a death adds just one notice of it to each live watcher's
 mail, behind all that's there, and adds nothing to anyone else's. Those watches end, and the other
 processes' other watches go on. A dead process takes no more steps. A process's list of watchers
-always agrees with their own listings, so nobody is in it twice, and a watch or an unwatch changes no
-other watch. An unwatch removes its target's notice, and no other mail. A watch, an unwatch or a kill
-of a dead process never acts on the one that took its place. The notice's reason is only tested, and
-so is that a `watch` instruction names the right process.
+always agrees with their own listings, so nobody is in it twice, and a watch or an unwatch changes
+no other watch. An unwatch removes its target's notice, and no other mail. A watch, an unwatch or a
+kill of a dead process never acts on the one that took its place. The notice's reason is only
+tested, and so is that a `watch` instruction names the right process.
 
 **Words.** It's proved that an integer, a short text, a pid or a ref comes back from its word as it
 went in, and that two such words are equal just when their values are. A boxed value's word stands
