@@ -1,38 +1,38 @@
 # Notes
 
 ## Open questions
-- **Does watching the same process twice give one notice or two?** SPEC.md says that a watcher gets
-  exactly one, so a second watch changes nothing, and one `unwatch` ends both. (Erlang would give
-  two.) A watch ends when its notice is received. Watching the dead process again after that is a
-  new watch, and gets a notice of its own.
 - **Must a reply be quick behind mail that came after its request?** Only older mail is sure to be
   passed over. If a million messages with newer refs come between 100 requests and their replies,
   gathering the replies takes 100 million steps. An index of every ref in a mailbox would make that
   quick, at a cost to each delivery.
-- **Must a loop keep its place when its `:same` key is large?** A key of more than about 16 parts or
-  4 KB counts as changed, since comparing it within one step could hog the runtime. The loop then
-  searches all its mail on every pass, even if its other clause waits for a fresh reply. The key
-  could be compared in steps, over several turns, which needs a second kind of paused search.
-- **Should the host's `==` be safe on any value that a process sends?** Comparing two tuples that are
-  a million deep overflows the host's stack. An `==` of the package's own would be safe, but then a
-  Value couldn't be a key in a Map or a Set.
 
 ## Rules that must always hold
 1. A receive takes the oldest message that matches, and leaves the others in their order.
 2. Messages from one sender arrive in the order sent. None is doubled, and none is lost while its
    receiver lives.
-3. A watcher gets exactly one notice of a death, after the dead process's last message.
+3. A watcher gets exactly one notice of a death, after the dead process's last message, even if it
+   asked twice.
 4. Waiting for the reply to a fresh request stays quick behind a million unrelated messages, and a
-   waiting process never looks at the same message twice.
+   waiting process never looks at the same message twice. But a select that also has a clause with
+   no ref, whose key is more than about 16 parts or 4 KB, searches all the mail each time that it
+   runs.
 5. No process can hog the runtime: a turn ends when its budget is spent, and every process that's
    ready gets a turn before any gets another.
-6. A process that goes wrong ends only itself. It can't change another's data or panic the host.
+6. A process that goes wrong ends only itself. It can't change another's data or panic the host,
+   unless the host uses `==` on a value that's too deep or too large for it.
 7. A message for a dead process never reaches one that was started later.
 
 ## Other rules
 - Notices aren't messages. Only a `:notice` clause takes one, so a catch-all can't swallow a death,
   and no process can forge one.
 - Of two clauses that match the oldest matching mail, the first is taken.
+- Watching a process twice gives one notice, and one `unwatch` ends both. A watch ends when its
+  notice is received. Watching the dead process again after that is a new watch, with a notice of
+  its own.
+- A `:same` key of more than about 16 parts or 4 KB counts as changed each time, since comparing it
+  within one step could hog the runtime. So a loop doesn't keep its place for that clause.
+- The host's `==` on Values is the language's own, so a Value can be a key in a Map or a Set. It
+  overflows the stack on two tuples that are a million deep, which a process can send.
 - A message or a kill for a dead process does nothing, and nobody is told.
 - Any process can kill any other whose pid it has. Nothing can catch a kill.
 - `unwatch` also removes a notice that has arrived but hasn't been received.
