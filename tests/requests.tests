@@ -174,3 +174,29 @@ fn steps_to_end(request: Request, unrelated: Size) -> Int {
 test "however a request may end, older messages add no steps to it" (request: Request, count: u8) {
   expect steps_to_end(request, count) == steps_to_end(request, 0)
 }
+
+test "a reply with too many refs to list is still taken before a later one" {
+  var runtime = Runtime.new(each(1, 3, 2000))
+  inbox = runtime.open_inbox()
+  (a, b) = (Value.ref(runtime.new_ref()), Value.ref(runtime.new_ref()))
+  pid = runtime.spawn(built((edit code) => {
+    (tag, x) = (code.register(), code.register())
+    for wanted in [b, a, a] {
+      code.set(tag, :value(wanted))
+      code.receive(:tuple([:text("reply"), :same(tag), :bind(x)]))
+      code.send(to(inbox), :get(x))
+    }
+  }))
+
+  for n in 0..1000 {
+    runtime.send(pid, Value.of_items([Value.of_text("call"), :ref(runtime.new_ref()), :int(n)]))
+  }
+
+  large = Value.of_items(List.filled_by(100, _ => Value.ref(runtime.new_ref())))
+  for (tag, x) in [(b, Value.int(1)), (a, large), (a, Value.int(2))] {
+    runtime.send(pid, Value.of_items([Value.of_text("reply"), tag, x]))
+  }
+
+  runtime.run()
+  expect drain(edit runtime, inbox) == ["1", "{large}", "2"]
+}
