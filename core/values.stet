@@ -4,6 +4,9 @@
 // How many values `text` shows. A process can make a tuple of 2^n parts in n steps.
 const max_shown = 200
 
+// How many parts `refs` looks at. That's enough for 16 values, paired off in any way.
+const max_listed = 32
+
 pub type Value =
   | int(Int)
   | text(Frozen<Text>)
@@ -19,9 +22,10 @@ pub type Pid { internal slot: u32, internal generation: u32 }
 // numbers, and the first has 1.
 pub type Ref { internal serial: Int }
 
-pub type Tuple { items: List<Value>, newest_ref: Int }
+pub type Tuple { items: List<Value>, newest_ref: Int, has_several_refs: Bool }
   claim every item in @items { item.newest_ref() <= @newest_ref }
   claim @newest_ref == newest_ref_among(@items)
+  claim @has_several_refs == any item in @items { item.has_other_refs(@newest_ref) }
 
 pub Pid is Equal
 pub Ref is Equal
@@ -38,7 +42,8 @@ pub fn Value.of_items(take items: List<Value>) -> Value {
   var newest_ref = 0
   for item in items { newest_ref = max(newest_ref, item.newest_ref()) }
 
-  :tuple(Frozen.of(Tuple { items, newest_ref }))
+  has_several_refs = newest_ref > 0 and items.any(item => item.has_other_refs(newest_ref))
+  :tuple(Frozen.of(Tuple { items, newest_ref, has_several_refs }))
 }
 
 // A tuple's items. Any other value has none.
@@ -54,6 +59,42 @@ internal inline fn Value.newest_ref(self) -> Int {
     :tuple(tuple) => tuple.newest_ref
     :int(_) | :text(_) | :bytes(_) | :pid(_) => 0
   }
+}
+
+// Returns the serial numbers of the refs in the value, perhaps with repeats, or none if that would
+// take too long. A part that holds no more than one ref counts as one part, however large it is.
+internal fn Value.refs(self) -> List<Int>? {
+  claim if result is some(serials) {
+    every serial: Int {
+      serials.has(serial) == (serial > 0 and @holds(Ref { serial }))
+    }
+  }
+
+  var serials = List<Int>(), room = max_listed
+  if list_refs(self, edit serials, edit room) { serials } else { none }
+}
+
+// Returns false if it runs out of room.
+fn list_refs(value: Value, edit serials: List<Int>, edit room: Int) -> Bool {
+  if not value.has_several_refs() {
+    if value.newest_ref() > 0 { serials.push(value.newest_ref()) }
+    return true
+  }
+
+  room -= value.items().size
+  if room < 0 { return false }
+  for item in value.items() {
+    if not list_refs(item, edit serials, edit room) { return false }
+  }
+
+  true
+}
+
+inline fn Value.has_several_refs(self) -> Bool { self is :tuple(tuple) and tuple.has_several_refs }
+
+// Whether an item holds a ref that isn't the newest in its tuple.
+inline fn Value.has_other_refs(self, newest_ref: Int) -> Bool {
+  @has_several_refs() or 0 < @newest_ref() < newest_ref
 }
 
 pub Pid is Shown {
