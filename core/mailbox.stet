@@ -10,6 +10,7 @@ import ./bookmarks { Bookmarks }
 import ./bytecode { Case }
 import ./matching { matches }
 import ./notices { Notices }
+import ./ref_index { RefIndex }
 import ./ref_marks { RefMarks }
 import ./renumbering { Renumbering, never_falls }
 import ./store { Store, subject }
@@ -51,6 +52,7 @@ internal type Mailbox {
   // They're only kept for an owner that might ask.
   marks_refs: Bool = true,
   refs: RefMarks = RefMarks.new(),
+  internal readonly index: RefIndex = RefIndex.new(),
   internal readonly bookmarks: Bookmarks = Bookmarks.new(),
   internal readonly notices: Notices = Notices.new(),
 }
@@ -130,6 +132,16 @@ internal inline fn Mailbox.earliest_with_ref(self, serial: Int) -> Size? {
   }
 
   if serial > 0 and @marks_refs { @refs.earliest(serial) } else { 0 }
+}
+
+// Notes that a search for a ref has turned down a letter that isn't in the index.
+internal inline fn Mailbox.count_miss(edit self, store: Store) {
+  if @index.count_miss(@end()) { @extend_index(store) }
+}
+
+fn Mailbox.extend_index(edit self, store: Store) {
+  at = next_letter(edit @slots, @index.end)
+  @index.add(at, store.value_of(@slots[at]), @slots[at].is_notice())
 }
 
 // Returns a position before which no letter matches the case.
@@ -255,6 +267,10 @@ internal inline fn Mailbox.remove(edit self, position: Size, store: Store) -> Wo
   }
 
   letter = replace(edit @slots[position], Word.of_link(position + 1))
+  if position < @index.end {
+    @index.remove(position, store.value_of(letter), letter.is_notice())
+  }
+
   proof one_more_hole(old @slots, @slots, position)
   prove links_are_sound(@slots)
   @size -= 1
@@ -262,6 +278,7 @@ internal inline fn Mailbox.remove(edit self, position: Size, store: Store) -> Wo
     @slots.pop()
     @values = proof_only(@values[..position])
     @refs.remove_last(position)
+    @index.limit_to(position)
     @bookmarks.limit_to(position)
   } else if position == @first {
     @first = next_letter(edit @slots, position + 1)
@@ -310,6 +327,10 @@ fn Mailbox.close_holes(edit self) {
   @bookmarks.move_positions(renumbering)
   @notices.move_positions(renumbering)
   @first = 0
+
+  // Renumbering it would make this step far longer. Making it again is spread over turns, and is
+  // paid for by the letters that were taken, which outnumber those that are left.
+  @index.clear()
 }
 
 fn Mailbox.shrink_to_fit(edit self) {

@@ -1,3 +1,5 @@
+import ./ref_index { audit_index }
+
 // The positions of the letters, oldest first.
 fn positions(edit mailbox: Mailbox) -> List<Size> {
   var found = List<Size>(), at = mailbox.seek(0)
@@ -11,7 +13,14 @@ fn positions(edit mailbox: Mailbox) -> List<Size> {
 
 type Burst = u8 where it < 12
 type Depth = u8 where it < 4
-type Step = push(Burst) | push_ref(Burst, Depth) | push_notice | remove(u8, Burst) | seek(u8)
+
+type Step =
+  | push(Burst)
+  | push_ref(Burst, Depth)
+  | push_notice
+  | remove(u8, Burst)
+  | seek(u8)
+  | miss(u8)
 
 test "a mailbox behaves like a plain list" (steps: List<Step>) {
   var mailbox = Mailbox.new(), store = Store.new(), model = List<Word>(), sent = 0
@@ -45,12 +54,20 @@ test "a mailbox behaves like a plain list" (steps: List<Step>) {
         expected = positions(edit probe).first_where(at => at >= from) else mailbox.end()
         expect mailbox.seek(from) == expected
       }
+      :miss(count) => for _ in 0..count {
+        // A miss is at a letter that the index lacks, and adds no more than one.
+        next = mailbox.seek(mailbox.index.end)
+        if next == mailbox.end() { break }
+        mailbox.count_miss(store)
+        expect mailbox.index.end <= next + 1
+      }
     }
 
     probe = copy mailbox
     expect positions(edit probe).map(at => mailbox.slots[at]) == model
     expect mailbox.size == model.size and mailbox.end() <= 2 * model.size
     expect mailbox.first == probe.seek(0)
+    audit_index(mailbox.index, mailbox.slots, store)
     for at, letter in mailbox.slots {
       if letter.is_notice() { expect mailbox.notices.get(store.subject_of(letter)) == at }
 
@@ -59,6 +76,7 @@ test "a mailbox behaves like a plain list" (steps: List<Step>) {
       while copy innermost.items().last() is some(item) { innermost = item }
       if innermost is :ref(ref) {
         expect mailbox.earliest_with_ref(ref.serial) is some(from) and from <= at
+        expect mailbox.index.next_with_ref(ref.serial, at) == at
       }
     }
   }

@@ -45,6 +45,56 @@ pub fn Dice.value(edit self, depth: Int = 2) -> Value {
   }
 }
 
+// It's one of a few refs, so that requests and mail meet.
+fn Dice.tag(edit self) -> Value { :ref(Ref { serial: 1 + @below(24) }) }
+
+// A tag, a pair of them, or seldom too many to list.
+fn Dice.key(edit self) -> Value {
+  match @below(24) {
+    0 => Value.of_items(List.filled_by(33, index => Value.ref(Ref { serial: 1 + index % 3 })))
+    1..=4 => Value.of_items([:ref(Ref { serial: 1 + @below(2) }), @tag()])
+    else => @tag()
+  }
+}
+
+pub fn Dice.tagged(edit self) -> Value {
+  Value.of_items([@key(), if @below(4) == 0 { @key() } else { :int(@below(3)) }])
+}
+
+// Watches some processes, and then keeps asking for tagged mail, and reporting what it gets.
+pub fn random_gatherer(seed: Int) -> Builder {
+  var dice = Dice { rng: random.new(seed) }, code = Builder.new()
+  (pid, key, other, x) = (code.register(), code.register(), code.register(), code.register())
+  for slot in 1..8 {
+    code.watch(:value(:pid(Pid { slot: u32(slot), generation: 0 })))
+  }
+
+  top = code.here()
+  for _ in 0..20 {
+    next = code.label()
+    code.set(pid, :value(:pid(dice.pid())))
+    for register in [key, other] { code.set(register, :value(dice.key())) }
+    wanted: Pattern = dice.one_of([:bind(x), :int(0), :int(3), :same(other), :value(dice.tag())])
+    var clauses: List<Clause> = [:message(:tuple([:same(key), wanted]), next)]
+    for _ in 0..dice.below(3) {
+      clauses.push(dice.one_of([
+        Clause.message(:tuple([:bind(x), :same(other)]), next),
+        :message(:text("stop"), next),
+        :notice(:same(pid), :int(0), next),
+        :notice(:bind(x), :int(0), next),
+        :notice(:bind(x), :tuple([:same(key), :any]), next),
+      ]))
+    }
+
+    code.select_within(clauses, :int(dice.below(5) / 4))
+    code.place(next)
+    code.send(:value(:pid(Pid { slot: 0, generation: 0 })), :get(x))
+  }
+
+  code.jump(top)
+  code
+}
+
 fn Dice.tuple_size(edit self) -> Int {
   if @is_narrow or @below(4) > 0 { 2 } else { @one_of([0, 1, 3, 3, 8, 9]) }
 }

@@ -4,6 +4,7 @@
 import ./bookmarks { held_words, recall }
 import ./bytecode { Pattern }
 import ./comparison { is_quickly_equal }
+import ./ref_index { audit_index }
 import ./store { audit_store }
 
 pub fn audit_scheduler(scheduler: Scheduler, frames: Frames) {
@@ -18,6 +19,7 @@ pub fn audit_scheduler(scheduler: Scheduler, frames: Frames) {
     if scheduler.mailboxes.get(process.mailbox) is some(mailbox) {
       held.extend(mailbox.slots.filter(word => not word.is_link()))
       held.extend(held_words(mailbox.bookmarks))
+      audit_index(mailbox.index, mailbox.slots, scheduler.store)
       scheduler.audit_searches(process, mailbox, registers)
     }
 

@@ -15,8 +15,23 @@ import ./words { Word }
 // Searching this many letters again is cheaper than keeping bookmarks.
 const short_mailbox = 4
 
+// Searching up to this many slots for each reply is cheaper than keeping an index.
+const unindexed_slots = 32
+
 // A letter that's taken comes with the index of its case.
 internal type Outcome = taken(Word, Size) | timed_out | nothing_yet | out_of_steps
+
+// A jump by the index takes as long as a dozen looks. So while jumps get almost nowhere, a search
+// walks further and further between them.
+type Pace { next_jump: Int = 0, walk: Int = 0 }
+
+const short_jump = 4
+const longest_walk = 63
+
+inline fn Pace.note_jump(edit self, from: Size, to: Size) {
+  @walk = if to - from > short_jump { 0 } else { min(2 * @walk + 1, longest_walk) }
+  @next_jump = to + @walk
+}
 
 // If it's late, it only looks at the letters that came in time.
 internal inline fn take_match(
@@ -122,10 +137,12 @@ inline fn search(
   from = if chooser.is_paused(slot) {
     mailbox.searched_to
   } else {
-    first_candidate(mailbox, frame, code, cases, store)
+    first_candidate(mailbox, mailbox.searched_to, frame, code, cases, store)
   }
 
-  var at = mailbox.seek(from)
+  uses_index = mailbox.end() > unindexed_slots
+    and cases.any(case => newest_pinned_ref(case, frame, code, store) > 0)
+  var at = mailbox.seek(from), pace = Pace {}
   while at < end {
     invariant same_letters(mailbox.slots, before) and letters(mailbox.slots) == letters(before)
     invariant at == before.size or (at < before.size and not before[at].is_link())
@@ -136,7 +153,17 @@ inline fn search(
 
     match chooser.choose(slot, frame, cases, mailbox.slots[at], store, edit fuel) {
       :case(index) => return (at, index)
-      :no_match => at = mailbox.seek(at + 1)
+      :no_match => {
+        var next = at + 1
+        if uses_index and at >= mailbox.index.end {
+          mailbox.count_miss(store)
+        } else if uses_index and at >= pace.next_jump {
+          next = jump(mailbox, next, frame, code, cases, store)
+          pace.note_jump(at, next)
+        }
+
+        at = mailbox.seek(next)
+      }
       :out_of_steps => break
     }
 
@@ -147,9 +174,23 @@ inline fn search(
   (at, none)
 }
 
-// Returns a position before which no letter matches, without looking at any letter.
+// It's `first_candidate`, kept out of the search's loop.
+fn jump(
+  mailbox: Mailbox,
+  from: Size,
+  frame: [Word],
+  code: Code,
+  cases: [Case],
+  store: Store,
+) -> Size {
+  first_candidate(mailbox, from, frame, code, cases, store)
+}
+
+// Given that no letter before `from` matches, returns another such position that's no earlier,
+// without looking at any letter.
 inline fn first_candidate(
   mailbox: Mailbox,
+  from: Size,
   frame: [Word],
   code: Code,
   cases: [Case],
@@ -157,14 +198,14 @@ inline fn first_candidate(
 ) -> Size {
   spec is_sound = mailbox.is_intact(store)
     and store.is_sound_frame(frame)
-    and none_before(mailbox.searched_to, mailbox.slots, cases, frame, store)
+    and none_before(from, mailbox.slots, cases, frame, store)
     and every case in cases {
       is_well_formed(case, code) and mailbox.bookmarks.is_intact(case, store)
     }
 
   claim if is_sound { none_before(result, mailbox.slots, cases, frame, store) }
 
-  least = max(mailbox.searched_to, mailbox.first)
+  least = max(from, mailbox.first)
   var first = mailbox.end()
   for done, case in cases {
     invariant if is_sound {
@@ -174,7 +215,7 @@ inline fn first_candidate(
     }
 
     if first <= least { break }
-    first = min(first, earliest_match(mailbox, frame, code, case, store) else first)
+    first = min(first, earliest_match(mailbox, least, frame, code, case, store) else first)
   }
 
   max(first, least)
@@ -183,6 +224,7 @@ inline fn first_candidate(
 // Returns none if no letter can match.
 inline fn earliest_match(
   mailbox: Mailbox,
+  from: Size,
   frame: [Word],
   code: Code,
   case: Case,
@@ -192,6 +234,7 @@ inline fn earliest_match(
     and store.is_sound_frame(frame)
     and is_well_formed(case, code)
     and mailbox.bookmarks.is_intact(case, store)
+    and no_match_before(from, mailbox.slots, case, frame, store)
 
   claim if is_sound {
     no_match_before(result else mailbox.end(), mailbox.slots, case, frame, store)
@@ -199,33 +242,50 @@ inline fn earliest_match(
 
   by_kind = if case.kind == :notice { try mailbox.notices.earliest() } else { 0 }
   if case.kind == :notice and case.pattern is :tuple([:same(_) | :value(_), _]) {
-    return mailbox.notices.get(try pid_of(case.pinned[0], frame, code, store))
+    position = try mailbox.notices.get(try pid_of(case.pinned[0], frame, code, store))
+    return if position < from { none } else { position }
   }
 
+  by_ref = try mailbox.earliest_with_ref(newest_pinned_ref(case, frame, code, store))
+  start = max(max(from, by_kind), max(by_ref, mailbox.bookmark(case, frame, store)))
+  if start < mailbox.index.end { by_index(mailbox, start, frame, code, case, store) } else { start }
+}
+
+// A match holds every ref that the case pins, so the rarest of them sets the pace.
+fn by_index(
+  mailbox: Mailbox,
+  from: Size,
+  frame: [Word],
+  code: Code,
+  case: Case,
+  store: Store,
+) -> Size {
+  var at = if case.kind == :notice { mailbox.index.next_notice(from) } else { from }
+  for operand in case.pinned {
+    key = match operand {
+      :register(register) | :spent(register) => store.value_of(frame[register.index])
+      :constant(index) => code.constants[index]
+    }
+
+    for serial in key.refs() else [key.newest_ref()] {
+      at = mailbox.index.next_with_ref(serial, at)
+    }
+  }
+
+  at
+}
+
+// Returns 0 if the case needs no ref.
+inline fn newest_pinned_ref(case: Case, frame: [Word], code: Code, store: Store) -> Int {
   var newest_ref = 0
   for operand in case.pinned {
-    invariant every at, letter in mailbox.slots {
-      if is_sound and matches(case, letter, frame, store) {
-        newest_ref <= max(0, mailbox.values[at].newest_ref())
-      }
-    }
-
-    prove every at, letter in mailbox.slots {
-      if is_sound and matches(case, letter, frame, store) {
-        newest_ref_in(operand, frame, code, store) <= mailbox.values[at].newest_ref()
-      }
-    } by {
-      a_match_holds_each_pin(case.pattern, operand, mailbox.values[at], frame, code, store)
-    }
-
     newest_ref = max(newest_ref, match operand {
       :register(register) | :spent(register) => store.newest_ref(frame[register.index])
       :constant(index) => code.constants[index].newest_ref()
     })
   }
 
-  by_ref = try mailbox.earliest_with_ref(newest_ref)
-  max(max(by_kind, by_ref), mailbox.bookmark(case, frame, store))
+  newest_ref
 }
 
 internal inline fn pid_of(operand: Operand, frame: [Word], code: Code, store: Store) -> Pid? {

@@ -5,7 +5,7 @@ import random
 import ./builder { Builder }
 import ./bytecode { Program }
 import ./plain/runtime as plain
-import ./random_programs { Dice, random_program }
+import ./random_programs { Dice, random_gatherer, random_program }
 import ./runtime { Runtime, age_runtime, audit }
 import ./values { Pid, Value }
 
@@ -172,6 +172,32 @@ test "they agree on pids that are too old to fit in a word" (seed: u32) {
 test "they agree on a fixed set of programs" {
   set_time_limit(120s)
   for seed in 0..500 { compare(seed) }
+}
+
+test "they agree on a process that searches a long mailbox for one ref after another" (seed: u32) {
+  var dice = Dice { rng: random.new(seed) }
+  budget = dice.one_of([1, 7, 61, 200])
+  var twins = Twins { dice, tuned: Runtime.new(budget), plain: plain.Runtime.new(budget) }
+  for _ in 0..8 { twins.open_inbox() }
+  pid = twins.tuned.spawn(random_gatherer(seed).finish())
+  expect twins.plain.spawn(Program { code: Frozen.of(random_gatherer(seed).assemble()) }) == pid
+  for round in 0..30 {
+    for _ in 0..if round % 15 == 0 { 50 } else { twins.dice.below(3) } {
+      twins.send(pid, twins.dice.tagged())
+    }
+
+    if round % 4 == 3 {
+      (victim, reason) = (twins.inboxes[1 + round / 4], twins.dice.tagged())
+      twins.tuned.kill(victim, reason)
+      twins.plain.kill(victim, reason)
+    }
+
+    for _ in 0..=100 / budget { expect twins.tuned.run_turn() == twins.plain.run_turn() }
+    twins.act(:advance)
+    twins.read(twins.inboxes[0], 100)
+  }
+
+  twins.finish()
 }
 
 test "they agree on inboxes that all watch each other" (seed: u32) {

@@ -31,11 +31,14 @@ test "idle processes don't keep the room that a burst of mail needed" {
 type Kind = tagged_message | notice
 
 // Gives itself a burst of mail, and takes that in either order. It leaves all other mail unread.
-fn hoarder(kind: Kind, is_newest_first: Bool) -> Program {
+// First it may search in vain for an old ref, often enough that its mailbox is indexed.
+fn hoarder(kind: Kind, is_newest_first: Bool, vain_searches: Int) -> Program {
   child = Builder.new().finish()
   built((edit code) => {
     (count, key, keys) = (code.register(), code.register(), code.register())
     (pop, next) = (code.label(), code.label())
+    old_ref = code.register()
+    code.set(old_ref, :new_ref)
     fill = code.here()
     if kind == :notice {
       code.spawn(key, child, watch: true)
@@ -47,6 +50,10 @@ fn hoarder(kind: Kind, is_newest_first: Bool) -> Program {
     code.set(keys, :tuple([:get(key), :get(keys)]))
     code.set(count, :add(:get(count), :int(1)))
     code.jump_if(:get(count), :less, :int(burst), fill)
+    for _ in 0..vain_searches {
+      code.select_within([:message(:same(old_ref), next), :notice(:any, :int(0), next)], :int(0))
+    }
+
     code.place(next)
     code.branch(:get(keys), [(:tuple([:bind(key), :bind(keys)]), pop)])
     code.select([])
@@ -57,7 +64,7 @@ fn hoarder(kind: Kind, is_newest_first: Bool) -> Program {
 }
 
 test "a process keeps room only for the mail that it has, whatever it took and in what order" {
-  (program, unread) = (hoarder(each(Kind.all), each(false, true)), each(0, 1))
+  (program, unread) = (hoarder(each(Kind.all), each(false, true), each(0, 2)), each(0, 1))
   within_limit((edit runtime) => {
     pid = runtime.spawn(program)
     for _ in 0..unread { runtime.send(pid, :int(0)) }

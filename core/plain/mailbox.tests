@@ -21,9 +21,17 @@ type Slot {
   newest_ref: Int,
 }
 
-pub type Mailbox { slots: List<Slot>, pub readonly size: Size, pub readonly next_arrival: Int }
+pub type Mailbox {
+  slots: List<Slot> = [],
+  pub readonly size: Size = 0,
+  pub readonly next_arrival: Int = 0,
 
-pub fn Mailbox.new() -> Mailbox { Mailbox { slots: [], size: 0, next_arrival: 0 } }
+  // There's no index here, but the letters before this are skipped as if there were.
+  pub readonly indexed_to: Size = 0,
+  misses: Size = 0,
+}
+
+pub fn Mailbox.new() -> Mailbox { Mailbox {} }
 
 // The position that the next letter will get.
 pub fn Mailbox.end(self) -> Size { @slots.size }
@@ -46,6 +54,21 @@ pub fn Mailbox.arrival_at(self, position: Size) -> Int {
 // Returns a position before which no letter holds this ref, or a newer one.
 pub fn Mailbox.earliest_with_ref(self, serial: Int) -> Size {
   @boundary(slot => slot.newest_ref < serial)
+}
+
+// Once there have been as many misses as there are slots, each indexes one more letter.
+pub fn Mailbox.count_miss(edit self) {
+  if @misses < @end() { @misses += 1 } else { @indexed_to = @seek(@indexed_to) + 1 }
+}
+
+// Skips the indexed letters that aren't wanted.
+pub fn Mailbox.skip(self, from: Size, is_wanted: fn(Letter) -> Bool) -> Size {
+  var at = from
+  while at < @indexed_to and not (@slots[at].content is :letter(letter) and is_wanted(letter)) {
+    at += 1
+  }
+
+  at
 }
 
 // A binary search that works back from the end in doubling strides, since the answer is usually
@@ -90,6 +113,8 @@ pub fn Mailbox.remove(edit self, position: Size) -> Letter {
   :letter(letter) = take content else panic("a position comes from seek")
   @size -= 1
   if position == @slots.size - 1 { @slots.pop() }
+  @indexed_to = min(@indexed_to, @end())
+  if @misses > 4 * @end() or @slots.size > 2 * @size { (@indexed_to, @misses) = (0, 0) }
   if @slots.size > 2 * @size { @close_holes() }
   letter
 }

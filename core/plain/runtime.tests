@@ -274,6 +274,9 @@ inline fn Runtime.interpret(
 // Searching this many letters again is cheaper than keeping bookmarks.
 const short_mailbox = 4
 
+// A mailbox with no more slots than this is searched without its index.
+const unindexed_slots = 32
+
 // A search finishes when it takes a letter or runs out of time.
 type Search = finished | nothing_yet | out_of_steps
 
@@ -287,7 +290,15 @@ fn Process.receive(
   edit fuel: Int,
 ) -> Search {
   end = if @alarm is :rang(end_in_time) { end_in_time } else { @mailbox.end() }
-  var at = @mailbox.seek(@first_candidate(code, cases, frame))
+  from = @searched_to else 0
+  var at = @mailbox.seek(
+    if frame.paused is none { @first_candidate(from, code, cases, frame) } else { from }
+  )
+  uses_index = @mailbox.end() > unindexed_slots
+    and cases.any(case => case.pinned.any(operand => frame.peek(code, operand).newest_ref() > 0))
+
+  // After a jump of 4 or less, it walks 1 slot before the next, then 3, then 7, and so on up to 63.
+  var next_jump = 0, walk = 0
   while at < end {
     match frame.choose(cases, @mailbox.letter(at), edit fuel) {
       :case(index) => {
@@ -295,7 +306,18 @@ fn Process.receive(
         frame.enter(cases[index], @accept(at).value)
         return :finished
       }
-      :no_match => at = @mailbox.seek(at + 1)
+      :no_match => {
+        var next = at + 1
+        if uses_index and at >= @mailbox.indexed_to {
+          @mailbox.count_miss()
+        } else if uses_index and at >= next_jump {
+          next = @first_candidate(next, code, cases, frame)
+          walk = if next - at <= 4 { min(2 * walk + 1, 63) } else { 0 }
+          next_jump = next + walk
+        }
+
+        at = @mailbox.seek(next)
+      }
       :out_of_steps => break
     }
 
@@ -324,22 +346,19 @@ fn Process.finish_search(edit self, code: Code, cases: [Case], frame: Frame, at:
 }
 
 // Returns a position before which no letter matches, without looking at any letter.
-fn Process.first_candidate(self, code: Code, cases: [Case], frame: Frame) -> Size {
-  searched_to = @searched_to else 0
+fn Process.first_candidate(self, from: Size, code: Code, cases: [Case], frame: Frame) -> Size {
   var first = @mailbox.end()
-  for case in cases {
-    if first <= searched_to { break }
-    first = min(first, @earliest_match(code, case, frame))
-  }
+  for case in cases { first = min(first, @earliest_match(from, code, case, frame)) }
 
-  max(first, searched_to)
+  first
 }
 
-fn Process.earliest_match(self, code: Code, case: Case, frame: Frame) -> Size {
+fn Process.earliest_match(self, from: Size, code: Code, case: Case, frame: Frame) -> Size {
   // The watch on a process says where its notice is.
   if case.kind == :notice and case.pattern is :tuple([:same(_) | :value(_), _]) {
     :pid(dead) = frame.peek(code, case.pinned[0]) else return @mailbox.end()
-    return @notice_position(dead) else @mailbox.end()
+    position = @notice_position(dead) else return @mailbox.end()
+    return if position >= from { position } else { @mailbox.end() }
   }
 
   by_kind = if case.kind == :notice { @earliest_notice() else @mailbox.end() } else { 0 }
@@ -349,12 +368,20 @@ fn Process.earliest_match(self, code: Code, case: Case, frame: Frame) -> Size {
   }
 
   by_ref = if newest_ref == 0 { 0 } else { @mailbox.earliest_with_ref(newest_ref) }
-  from = max(by_kind, by_ref)
-  if from < @mailbox.end() and @bookmarks is some(bookmarks) {
-    return max(from, @mailbox.position_of(bookmarks.get(code, case, frame)))
+  var at = max(from, max(by_kind, by_ref))
+  if at < @mailbox.end() and @bookmarks is some(bookmarks) {
+    at = max(at, @mailbox.position_of(bookmarks.get(code, case, frame)))
   }
 
-  from
+  if case.kind == :notice { at = @mailbox.skip(at, letter => letter.kind == :notice) }
+  for operand in case.pinned {
+    key = frame.peek(code, operand)
+    for serial in key.refs() else [key.newest_ref()] {
+      at = @mailbox.skip(at, letter => letter.value.refs()?.has(serial) else true)
+    }
+  }
+
+  at
 }
 
 // Time limits on receives. The runtime reads no clock: time passes when the host says so.
