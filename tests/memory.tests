@@ -65,9 +65,13 @@ fn hoarder(kind: Kind, is_newest_first: Bool, vain_searches: Int) -> Program {
 
 test "a process keeps room only for the mail that it has, whatever it took and in what order" {
   (program, unread) = (hoarder(each(Kind.all), each(false, true), each(0, 2)), each(0, 1))
+  is_tagged = unread > 0 and each(false, true)
   within_limit((edit runtime) => {
     pid = runtime.spawn(program)
-    for _ in 0..unread { runtime.send(pid, :int(0)) }
+    for _ in 0..unread {
+      runtime.send(pid, if is_tagged { :ref(runtime.new_ref()) } else { :int(0) })
+    }
+
     runtime.run()
     expect runtime.mail_count(pid) == unread
   })

@@ -162,18 +162,27 @@ fn compile_receive(edit code: Builder, all: [Wanted], limit: Int, registers: [Re
   code.place(end)
 }
 
-type Dice { rng: Rng, pids: List<Pid>, refs: List<Value> }
+// Tagging dice mostly make and ask for pairs that start with a ref, so that a mailbox is indexed.
+type Dice { rng: Rng, pids: List<Pid>, refs: List<Value>, is_tagging: Bool }
 
 fn Dice.register(edit self) -> Int { @rng.below(register_count) }
 
 fn Dice.pid(edit self) -> Pid { @pids[@rng.below(@pids.size)] }
+
+fn Dice.ref(edit self) -> Value { @refs[@rng.below(@refs.size)] }
+
+fn Dice.mail(edit self) -> Value {
+  if not @is_tagging { return @value() }
+  many = Value.of_items(List.filled_by(@rng.below(40), _ => @ref()))
+  Value.of_items([@ref(), if @rng.below(8) == 0 { many } else { @value() }])
+}
 
 fn Dice.value(edit self) -> Value {
   match @rng.below(10) {
     0..=2 => :int(@rng.below(2))
     3 => Value.of_text("a")
     4 => :pid(@pid())
-    5 | 6 => @refs[@rng.below(@refs.size)]
+    5 | 6 => @ref()
     else => Value.of_items([@value(), @value()])
   }
 }
@@ -189,6 +198,13 @@ fn Dice.shape(edit self) -> Shape {
 }
 
 fn Dice.wanted(edit self) -> Wanted {
+  if @is_tagging and @rng.below(3) > 0 {
+    return :message(:tuple([
+      if @rng.below(2) == 0 { :literal(@ref()) } else { :same(0) },
+      @shape(),
+    ]))
+  }
+
   match @rng.below(6) {
     0 => :notice(@shape(), @shape())
     1 => :notice(:literal(:pid(@pid())), :bind(@register()))
@@ -197,6 +213,7 @@ fn Dice.wanted(edit self) -> Wanted {
 }
 
 fn Dice.statement(edit self) -> Statement {
+  if @is_tagging and @rng.below(4) == 0 { return :set(0, @ref()) }
   match @rng.below(12) {
     0 | 1 => :set(@register(), @value())
     2 => :new_ref(@register())
@@ -207,14 +224,15 @@ fn Dice.statement(edit self) -> Statement {
   }
 }
 
-fn compare_with_model(seed: Int) {
+fn compare_with_model(seed: Int, is_tagging: Bool = false) {
   // The refs in the mail are from another runtime, so some turn up before this one has made them.
   var runtime = Runtime.new([1, 2, 7, 2000][seed % 4]), elsewhere = Runtime.new()
   out = runtime.open_inbox()
   var dice = Dice {
     rng: random.new(seed),
     pids: List.filled_by(3, _ => runtime.open_inbox()),
-    refs: List.filled_by(5, _ => Value.ref(elsewhere.new_ref())),
+    refs: List.filled_by(if is_tagging { 10 } else { 5 }, _ => Value.ref(elsewhere.new_ref())),
+    is_tagging,
   }
 
   var model = Model { script: List.filled_by(1 + dice.rng.below(10), _ => dice.statement()) }
@@ -222,12 +240,12 @@ fn compare_with_model(seed: Int) {
   for _ in 0..60 {
     match dice.rng.below(10) {
       0..=3 => for _ in 0..dice.rng.below(12) {
-        message = dice.value()
+        message = dice.mail()
         runtime.send(pid, message)
         model.mailbox.push(:message(message))
       }
       4 => {
-        (victim, reason) = (dice.pid(), dice.value())
+        (victim, reason) = (dice.pid(), dice.mail())
         runtime.kill(victim, reason)
         if model.dead.add(victim) and model.watched.has(victim) {
           model.mailbox.push(:notice(victim, reason))
@@ -248,6 +266,10 @@ fn compare_with_model(seed: Int) {
 
 test "receives, watches and timeouts agree with a plain model" (batch: u32) {
   for index in 0..4 { compare_with_model(4 * Int(batch) + index) }
+}
+
+test "they agree on mail that's full of refs" (batch: u32) {
+  for index in 0..4 { compare_with_model(4 * Int(batch) + index, is_tagging: true) }
 }
 
 test "they agree on a fixed set of scripts" {
