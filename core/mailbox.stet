@@ -89,6 +89,12 @@ internal type Mailbox {
     }
   }
 
+  // An index that lists every letter before its end still does. Only a miss adds to it.
+  claim @index.end <= @slots.size
+  claim every method except [count_miss, extend_index] {
+    if lists_all(old @index, old @slots, old @values) { lists_all(@index, @slots, @values) }
+  }
+
 internal fn Mailbox.new() -> Mailbox { Mailbox {} }
 
 // The position that the next letter will get.
@@ -136,10 +142,16 @@ internal inline fn Mailbox.earliest_with_ref(self, serial: Int) -> Size? {
 
 // Notes that a search for a ref has turned down a letter that isn't in the index.
 internal inline fn Mailbox.count_miss(edit self, store: Store) {
+  claim if (old self).is_intact(store) { @is_intact(store) }
+  claim same_letters(@slots, old @slots) and letters(@slots) == letters(old @slots)
+
   if @index.count_miss(@end()) { @extend_index(store) }
 }
 
 fn Mailbox.extend_index(edit self, store: Store) {
+  claim if (old self).is_intact(store) { @is_intact(store) }
+  claim same_letters(@slots, old @slots) and letters(@slots) == letters(old @slots)
+
   at = next_letter(edit @slots, @index.end)
   @index.add(at, store.value_of(@slots[at]), @slots[at].is_notice())
 }
@@ -401,9 +413,18 @@ spec fn only_holes(slots: [Word], from: Int, to: Int) -> Bool {
   every at in from..to { 0 <= at < slots.size and slots[at].is_link() }
 }
 
-// Whether the letters stand for what they did when they came, and the bookmarks are right.
+// Whether the letters stand for what they did when they came, and the bookmarks and index are
+// right.
 internal spec fn Mailbox.is_intact(self, store: Store) -> Bool {
-  stand_for(@slots, @values, store) and pass_no_match(@bookmarks, @slots, @values)
+  stand_for(@slots, @values, store)
+    and pass_no_match(@bookmarks, @slots, @values)
+    and lists_all(@index, @slots, @values)
+}
+
+internal spec fn lists_all(index: RefIndex, slots: [Word], values: [Value]) -> Bool {
+  slots.size == values.size and every at, slot in slots {
+    at >= index.end or slot.is_link() or index.lists(at, values[at], slot.is_notice())
+  }
 }
 
 spec fn stand_for(slots: [Word], values: [Value], store: Store) -> Bool {

@@ -29,6 +29,8 @@ internal fn RefIndex.new() -> RefIndex { RefIndex {} }
 
 // Notes that a letter that it lacks was turned down, and returns true if it's time to add one.
 internal inline fn RefIndex.count_miss(edit self, mailbox_end: Size) -> Bool {
+  claim identical(self, RefIndex { ..old self, misses: @misses })
+
   if @misses >= mailbox_end { return true }
   @misses += 1
   false
@@ -36,18 +38,47 @@ internal inline fn RefIndex.count_miss(edit self, mailbox_end: Size) -> Bool {
 
 // Adds the oldest letter that it lacks.
 internal fn RefIndex.add(edit self, position: Size, value: Value, is_notice: Bool) {
+  claim @end == position + 1 and @lists(position, value, is_notice)
+  claim @keeps_others(old self, position)
+
   if @entries is none { @entries = Box.of(SortedMap.new()) }
   edit entries = @entries else panic("it has just been set")
-  for heading in headings(value, is_notice) { _ = entries.put((heading, position), ()) }
+  all = headings(value, is_notice)
+  for done, heading in all {
+    invariant entries.is_valid() and every at in 0..done { entries.has((all[at], position)) }
+    invariant every each: Int {
+      every at: Int {
+        if (old self).has(each, at) { entries.has((each, at)) }
+      }
+    }
+
+    _ = entries.put((heading, position), ())
+  }
+
   @end = position + 1
 }
 
 internal fn RefIndex.remove(edit self, position: Size, value: Value, is_notice: Bool) {
+  claim @end == old @end and @keeps_others(old self, position)
+
   edit entries = @entries else panic("the letter was added")
-  for heading in headings(value, is_notice) { _ = entries.remove((heading, position)) }
+  for heading in headings(value, is_notice) {
+    invariant entries.is_valid() and every each: Int {
+      every at: Int {
+        if at != position and (old self).has(each, at) { entries.has((each, at)) }
+      }
+    }
+
+    _ = entries.remove((heading, position))
+  }
 }
 
 fn headings(value: Value, is_notice: Bool) -> List<Int> {
+  claim if is_notice { result.has(notice) }
+  claim result.has(too_many_refs) or every serial: Int {
+    if value.holds_serial(serial) { result.has(serial) }
+  }
+
   var found = value.refs() else [too_many_refs]
   if is_notice { found.push(notice) }
   found
@@ -63,14 +94,42 @@ internal inline fn RefIndex.clear(edit self) { self = RefIndex.new() }
 
 // These two return the first position, from `from` on, that may have such a letter.
 internal fn RefIndex.next_with_ref(self, serial: Int, from: Size) -> Size {
+  claim from <= result <= max(from, @end)
+  claim every at in from..result { not @has(serial, at) and not @has(too_many_refs, at) }
+
   min(@next_under(serial, from), @next_under(too_many_refs, from))
 }
 
 internal fn RefIndex.next_notice(self, from: Size) -> Size { @next_under(notice, from) }
 
 fn RefIndex.next_under(self, heading: Int, from: Size) -> Size {
+  claim from <= result <= max(from, @end)
+  claim every at in from..result { not @has(heading, at) }
+
   if from >= @end { return from }
   entries = @entries else return @end
-  next = entries.iter().at_least((heading, from)).first()
-  if next is some(entry) and entry.key.0 == heading { entry.key.1 } else { @end }
+  next = entries.iter().at_least((heading, from)).first() else return @end
+  if next.key < (heading, @end) { next.key.1 } else { @end }
+}
+
+// The claims above are written in terms of these, which are never compiled.
+
+// Whether it has all that it should for a letter at this position.
+internal spec fn RefIndex.lists(self, at: Int, value: Value, is_notice: Bool) -> Bool {
+  if is_notice and not @has(notice, at) { return false }
+  @has(too_many_refs, at) or every serial: Int {
+    if value.holds_serial(serial) { @has(serial, at) }
+  }
+}
+
+spec fn RefIndex.has(self, heading: Int, at: Int) -> Bool {
+  @entries is some(entries) and entries.has((heading, at))
+}
+
+spec fn RefIndex.keeps_others(self, before: RefIndex, changed: Int) -> Bool {
+  every heading: Int {
+    every at: Int {
+      if at != changed and before.has(heading, at) { @has(heading, at) }
+    }
+  }
 }

@@ -3,13 +3,15 @@
 import ./bytecode { Case, Code, Operand }
 import ./choosing { Choice, Chooser }
 import ./mailbox {
-  Mailbox, have_own_numbers, letters, links_do_not_matter, no_match_before, pass_no_match,
-  same_letters,
+  Mailbox, have_own_numbers, letters, links_do_not_matter, lists_all, no_match_before,
+  pass_no_match, same_letters,
 }
-import ./matching { matches }
+import ./matching { fits, matches }
 import ./store { Store }
-import ./values { Pid }
-import ./wishes { a_match_holds_each_pin, is_well_formed, newest_ref_in }
+import ./values { Pid, Value, the_newest_ref_is_held }
+import ./wishes {
+  a_match_holds_each_pin, a_match_holds_each_pinned_ref, is_well_formed, newest_ref_in,
+}
 import ./words { Word }
 
 // Searching this many letters again is cheaper than keeping bookmarks.
@@ -70,6 +72,7 @@ internal inline fn take_match(
   // What it remembers for the next call is true.
   claim if is_sound {
     pass_no_match(mailbox.bookmarks, mailbox.slots, mailbox.values)
+      and lists_all(mailbox.index, mailbox.slots, mailbox.values)
   }
 
   claim if result is :taken(..) | :timed_out {
@@ -146,6 +149,7 @@ inline fn search(
   while at < end {
     invariant same_letters(mailbox.slots, before) and letters(mailbox.slots) == letters(before)
     invariant at == before.size or (at < before.size and not before[at].is_link())
+    invariant if is_sound { mailbox.is_intact(store) }
     invariant if is_sound { none_before(at, before, cases, frame, store) }
     invariant if is_sound and chooser.is_paused(slot) {
       at < before.size and chooser.can_resume(slot, cases, before[at], frame, store)
@@ -260,14 +264,42 @@ fn by_index(
   case: Case,
   store: Store,
 ) -> Size {
+  spec is_sound = mailbox.is_intact(store)
+    and store.is_sound_frame(frame)
+    and is_well_formed(case, code)
+    and no_match_before(from, mailbox.slots, case, frame, store)
+
+  claim if is_sound { no_match_before(result, mailbox.slots, case, frame, store) }
+
   var at = if case.kind == :notice { mailbox.index.next_notice(from) } else { from }
   for operand in case.pinned {
+    invariant if is_sound { no_match_before(at, mailbox.slots, case, frame, store) }
+
     key = match operand {
       :register(register) | :spent(register) => store.value_of(frame[register.index])
       :constant(index) => code.constants[index]
     }
 
+    proof the_newest_ref_is_held(key)
     for serial in key.refs() else [key.newest_ref()] {
+      invariant if is_sound { no_match_before(at, mailbox.slots, case, frame, store) }
+
+      prove every position, letter in mailbox.slots {
+        if is_sound and matches(case, letter, frame, store) {
+          mailbox.values[position].holds_serial(serial)
+        }
+      } by {
+        a_match_holds_each_pinned_ref(
+          case.pattern,
+          operand,
+          serial,
+          mailbox.values[position],
+          frame,
+          code,
+          store,
+        )
+      }
+
       at = mailbox.index.next_with_ref(serial, at)
     }
   }
@@ -277,8 +309,28 @@ fn by_index(
 
 // Returns 0 if the case needs no ref.
 inline fn newest_pinned_ref(case: Case, frame: [Word], code: Code, store: Store) -> Int {
+  spec is_sound = store.is_sound_frame(frame) and is_well_formed(case, code)
+
+  claim every value: Value {
+    if is_sound and fits(case.pattern, value, frame, store) { result <= max(0, value.newest_ref()) }
+  }
+
   var newest_ref = 0
   for operand in case.pinned {
+    invariant every value: Value {
+      if is_sound and fits(case.pattern, value, frame, store) {
+        newest_ref <= max(0, value.newest_ref())
+      }
+    }
+
+    prove every value: Value {
+      if is_sound and fits(case.pattern, value, frame, store) {
+        newest_ref_in(operand, frame, code, store) <= value.newest_ref()
+      }
+    } by {
+      a_match_holds_each_pin(case.pattern, operand, value, frame, code, store)
+    }
+
     newest_ref = max(newest_ref, match operand {
       :register(register) | :spent(register) => store.newest_ref(frame[register.index])
       :constant(index) => code.constants[index].newest_ref()

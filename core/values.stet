@@ -25,6 +25,7 @@ pub type Ref { internal serial: Int }
 pub type Tuple { items: List<Value>, newest_ref: Int, has_several_refs: Bool }
   claim every item in @items { item.newest_ref() <= @newest_ref }
   claim @newest_ref == newest_ref_among(@items)
+  claim if @has_several_refs { @newest_ref > 0 }
   claim @has_several_refs == any item in @items { item.has_other_refs(@newest_ref) }
 
 pub Pid is Equal
@@ -64,10 +65,9 @@ internal inline fn Value.newest_ref(self) -> Int {
 // Returns the serial numbers of the refs in the value, perhaps with repeats, or none if that would
 // take too long. A part that holds no more than one ref counts as one part, however large it is.
 internal fn Value.refs(self) -> List<Int>? {
+  claim if result is none { @newest_ref() > 0 }
   claim if result is some(serials) {
-    every serial: Int {
-      serials.has(serial) == (serial > 0 and @holds(Ref { serial }))
-    }
+    every serial: Int { serials.has(serial) == @holds_serial(serial) }
   }
 
   var serials = List<Int>(), room = max_listed
@@ -76,14 +76,34 @@ internal fn Value.refs(self) -> List<Int>? {
 
 // Returns false if it runs out of room.
 fn list_refs(value: Value, edit serials: List<Int>, edit room: Int) -> Bool {
+  claim result or value.has_several_refs()
+  claim if result {
+    every serial: Int {
+      serials.has(serial) == ((old serials).has(serial) or value.holds_serial(serial))
+    }
+  }
+
   if not value.has_several_refs() {
+    proof the_newest_ref_is_held(value)
+    prove every serial: Int {
+      if value.holds_serial(serial) { serial == value.newest_ref() }
+    } by {
+      a_lone_ref_is_the_newest(value, serial)
+    }
+
     if value.newest_ref() > 0 { serials.push(value.newest_ref()) }
     return true
   }
 
   room -= value.items().size
   if room < 0 { return false }
-  for item in value.items() {
+  for done, item in value.items() {
+    invariant every serial: Int {
+      serials.has(serial)
+        == ((old serials).has(serial)
+          or any at in 0..done { value.items()[at].holds_serial(serial) })
+    }
+
     if not list_refs(item, edit serials, edit room) { return false }
   }
 
@@ -153,6 +173,37 @@ internal spec fn Value.holds(self, wanted: Ref) -> Bool {
     :ref(ref) => ref == wanted
     :tuple(tuple) => any item in tuple.items { item.holds(wanted) }
     else => false
+  }
+}
+
+// Every ref that a runtime makes has a positive serial number.
+internal spec fn Value.holds_serial(self, serial: Int) -> Bool {
+  serial > 0 and @holds(Ref { serial })
+}
+
+internal proof fn the_newest_ref_is_held(value: Value) {
+  claim if value.newest_ref() > 0 { value.holds_serial(value.newest_ref()) }
+
+  if value is :tuple(tuple) {
+    prove every item in tuple.items {
+      if item.newest_ref() > 0 { item.holds_serial(item.newest_ref()) }
+    } by {
+      the_newest_ref_is_held(item)
+    }
+  }
+}
+
+proof fn a_lone_ref_is_the_newest(value: Value, serial: Int) {
+  claim if value.holds_serial(serial) and not value.has_several_refs() {
+    serial == value.newest_ref()
+  }
+
+  if value is :tuple(tuple) {
+    prove every item in tuple.items {
+      if item.holds_serial(serial) and not item.has_several_refs() { serial == item.newest_ref() }
+    } by {
+      a_lone_ref_is_the_newest(item, serial)
+    }
   }
 }
 

@@ -85,12 +85,15 @@ spec fn pins(pattern: Pattern, operand: Operand, code: Code) -> Bool {
   }
 }
 
-internal spec fn newest_ref_in(operand: Operand, frame: [Word], code: Code, store: Store) -> Int {
+internal spec fn pinned_value(operand: Operand, frame: [Word], code: Code, store: Store) -> Value? {
   match operand {
-    :register(register) | :spent(register) =>
-      store.value_in(frame, register.index)?.newest_ref() else 0
-    :constant(index) => code.constants.get(index)?.newest_ref() else 0
+    :register(register) | :spent(register) => store.value_in(frame, register.index)
+    :constant(index) => code.constants.get(index)
   }
+}
+
+internal spec fn newest_ref_in(operand: Operand, frame: [Word], code: Code, store: Store) -> Int {
+  pinned_value(operand, frame, code, store)?.newest_ref() else 0
 }
 
 internal proof fn a_match_holds_each_pin(
@@ -112,6 +115,30 @@ internal proof fn a_match_holds_each_pin(
       if pins(parts[at], operand, code) { newest <= item.newest_ref() }
     } by {
       a_match_holds_each_pin(parts[at], operand, item, frame, code, store)
+    }
+  }
+}
+
+internal proof fn a_match_holds_each_pinned_ref(
+  pattern: Pattern,
+  operand: Operand,
+  serial: Int,
+  value: Value,
+  frame: [Word],
+  code: Code,
+  store: Store,
+) {
+  spec is_pinned = pinned_value(operand, frame, code, store)?.holds_serial(serial) else true
+
+  claim if is_pinned and pins(pattern, operand, code) and fits(pattern, value, frame, store) {
+    value.holds_serial(serial)
+  }
+
+  if is_pinned and pattern is :tuple(parts) and fits(pattern, value, frame, store) {
+    prove every at, item in value.items() {
+      if pins(parts[at], operand, code) { item.holds_serial(serial) }
+    } by {
+      a_match_holds_each_pinned_ref(parts[at], operand, serial, item, frame, code, store)
     }
   }
 }
