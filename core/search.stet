@@ -317,12 +317,6 @@ inline fn newest_pinned_ref(case: Case, frame: [Word], code: Code, store: Store)
 
   var newest_ref = 0
   for operand in case.pinned {
-    invariant every value: Value {
-      if is_sound and fits(case.pattern, value, frame, store) {
-        newest_ref <= max(0, value.newest_ref())
-      }
-    }
-
     prove every value: Value {
       if is_sound and fits(case.pattern, value, frame, store) {
         newest_ref_in(operand, frame, code, store) <= value.newest_ref()
