@@ -143,8 +143,8 @@ inline fn search(
     first_candidate(mailbox, mailbox.searched_to, frame, code, cases, store)
   }
 
-  uses_index = mailbox.end() > unindexed_slots
-    and cases.any(case => newest_pinned_ref(case, frame, code, store) > 0)
+  // Most searches take the first letter that they look at, and never have to work this out.
+  var uses_index: Bool? = none
   var at = mailbox.seek(from), pace = Pace {}
   while at < end {
     invariant same_letters(mailbox.slots, before) and letters(mailbox.slots) == letters(before)
@@ -158,10 +158,15 @@ inline fn search(
     match chooser.choose(slot, frame, cases, mailbox.slots[at], store, edit fuel) {
       :case(index) => return (at, index)
       :no_match => {
+        if uses_index is none {
+          uses_index = mailbox.end() > unindexed_slots
+            and cases.any(case => newest_pinned_ref(case, frame, code, store) > 0)
+        }
+
         var next = at + 1
-        if uses_index and at >= mailbox.index.end {
+        if uses_index == true and at >= mailbox.index.end {
           mailbox.count_miss(store)
-        } else if uses_index and at >= pace.next_jump {
+        } else if uses_index == true and at >= pace.next_jump {
           next = jump(mailbox, next, frame, code, cases, store)
           pace.note_jump(at, next)
         }
