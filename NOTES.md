@@ -1,10 +1,10 @@
 # Notes
 
 ## Open questions
-- **Must a reply be quick behind mail that came after its request?** Only older mail is sure to be
-  passed over. If a million messages with newer refs come between 100 requests and their replies,
-  gathering the replies takes 100 million steps. An index of every ref in a mailbox would make that
-  quick, at a cost to each delivery.
+- **Must a clause with no ref be quick when its key changes for each request?** A clause such as
+  `("cancel", :same(number))` looks at each piece of mail once for each value of its key, and
+  `:notice(:any, :same(number))` at each notice. Only refs are indexed. Indexing integers, pids and
+  texts too would make these quick, at several times the index's cost.
 
 ## Rules that must always hold
 1. A receive takes the oldest message that matches, and leaves the others in their order.
@@ -12,12 +12,15 @@
    receiver lives.
 3. A watcher gets exactly one notice of a death, after the dead process's last message, even if it
    asked twice.
-4. Waiting for the reply to a fresh request stays quick behind a million unrelated messages, and a
-   waiting process never looks at the same message twice. But a select that also has a clause with
-   no ref, whose key is more than about 16 parts or 4 KB, searches all the mail each time that it
-   runs.
-5. No process can hog the runtime: a turn ends when its budget is spent, and every process that's
-   ready gets a turn before any gets another.
+4. Waiting for the reply to a fresh request stays quick behind a million unrelated messages, whether
+   they came before or after it, and a waiting process never looks at the same message twice.
+   Gathering replies takes time in proportion to the requests plus the mail, never to their product.
+   There are two limits:
+   - A message with several refs in more than 32 parts may be searched for each reply.
+   - A clause with no ref searches the mail again whenever its key changes, and a key of more than
+     about 16 parts or 4 KB counts as changed each time.
+5. No process can hog the runtime, however full its mailbox is: a turn ends when its budget is
+   spent, and every process that's ready gets a turn before any gets another.
 6. A process that goes wrong ends only itself. It can't change another's data or panic the host,
    unless the host uses `==` on a value that's too deep or too large for it.
 7. A message for a dead process never reaches one that was started later.
@@ -41,8 +44,9 @@
   taken, however late the process gets its turn, and mail that arrived after is left.
 - A time limit that's longer than a Duration can be, about 36,000 years, is cut to that.
 - Integers have 64 bits. Division rounds toward zero, and overflow is a crash.
-- Some work is done within one step, however large: freeing a value, closing a mailbox's holes, and
-  telling a dead process's watchers. Each is in proportion to the work that built it up.
+- Some work is done within one step, however large: freeing a value, closing a mailbox's holes,
+  dropping its index, and telling a dead process's watchers. Each is in proportion to the work that
+  built it up.
 - A pid or a ref means something only in the runtime that made it, and a register or a label only in
   its builder. A stray one is taken for the one that has its number, if there is one.
 - A value is printed only up to its first 200 parts.

@@ -72,15 +72,28 @@ A step is one instruction, one piece of mail that's looked at, or one part of a 
 search is spread over turns. A receive passes over these without looking at them:
 - **Mail that's older than a ref that it needs.** Tag a request with `:new_ref`, and match the reply
   with `:same(tag)`.
+- **Newer mail that doesn't hold that ref,** so replies can be gathered in any order. Once searches
+  for refs have turned down more mail than a mailbox has, it's indexed as they go on. That costs a
+  few steps for each piece of mail, however many replies are behind it.
 - **All but the notice that it names,** as in `:notice(:same(server), …)`. Any other `:notice`
-  clause passes the messages that were there when the mailbox last had no notices.
+  clause passes the messages that were there when the mailbox last had no notices, and any that are
+  indexed.
 - **Mail that it has already turned down,** while it waits, and also when a loop comes back to it
   with the same values in its `:same` registers. A value of more than about 16 parts or 4 KB counts
   as changed every time, so keep keys small, or give a large one as a `:value`.
 
-A `select` starts from the earliest place that any of its clauses needs. So a clause with no ref,
-such as `:text("stop")`, looks at all the mail the first time that it runs. Mail that comes after a
-request and holds a newer ref is looked at too, once for each reply that's behind it.
+A `select` looks at the mail that any of its clauses needs. So a clause with no ref, such as
+`:text("stop")`, looks at each piece of mail once, and again whenever its key changes.
+
+The index covers every message that holds just one ref, however large it is, and every message of up
+to 32 parts, whatever refs it holds. Each item of a tuple is a part, at any depth, but the items of
+one that holds no more than one ref aren't counted. **A larger message with several refs may be
+looked at for each reply.** A key that large is only looked up by its newest ref. A mailbox with no
+more than a few dozen pieces of mail is searched without an index. And where the mail that a search
+has to look at is close together, it looks at what's between too, since that's quicker than jumping.
+
+test/gathering.stet gathers 100,000 scrambled replies in 700,000 steps, and 1,000 from behind a
+million newer calls in 2 million. Each takes about 0.1 s.
 
 test/server.stet is a busy server: 100,000 supervised conversations at once answer 10 million
 requests, each by a call to a service, while another process makes a million calls from behind a
@@ -93,9 +106,9 @@ Values that need no allocation inside the runtime are integers of up to 63 bits,
 bytes, pids, refs, and tuples of up to 8 of those. A tuple inside another is slower. So is a program
 with over 256 registers. A waiting process takes about 80 bytes, and 8 more for each register that it
 needs at once. One that has had a queue of mail may keep a few hundred more, or about 1 KB if it had
-notices. A mailbox gives the rest back as it empties. The runtime reuses the memory of its processes
-and small values, but only gives it back when it's dropped, and a list of watchers keeps its room
-until the process that they watch dies.
+notices. An index takes 16 to 32 bytes for each ref. A mailbox gives the rest back as it empties.
+The runtime reuses the memory of its processes and small values, but only gives it back when it's
+dropped, and a list of watchers keeps its room until the process that they watch dies.
 
 ## What's proved, and what's only tested
 The proofs are about calls that return. None says that a call can't panic. SPEC.md's three rules are
@@ -107,8 +120,9 @@ proved of each receive, delivery and death, and there's no one theorem about a w
   misses none and changes none.
 - The jump to a ref passes no letter that holds it, however deep. Each notice's recorded position is
   right, and the jump to the notices passes none. A bookmark that passes no match still passes none
-  after letters come, go and move. These go by what each letter held when it came. That it doesn't
-  change in the store is only tested.
+  after letters come, go and move. An index that's right stays right, and a jump by it passes no
+  match. These go by what each letter held when it came. That it doesn't change in the store is only
+  tested.
 - No two processes share a mailbox, and one in the pool has no mail, bookmark or unfinished search.
 
 **The oldest match.** It's proved that a receive takes nothing but the oldest letter that matches,
@@ -118,6 +132,7 @@ nothing matches in the mail that's marked as in time, and the bookmarks that it 
 The proof goes down to the comparison of values, even one that's spread over turns. It takes these
 for granted as a receive starts or resumes, and they're only tested:
 - Letters and registers are well laid out in the store, and no letter has changed since it came.
+- The bookmarks and the index are still right, as the last receive left them.
 - A bookmark's copies of registers hold what those did when it was set, and the clause is the same.
 - A paused search resumes with the same clauses and registers, and has lost no mail meanwhile.
 - The builder gives each clause its own number, and the probe and pinned values of its pattern.
@@ -146,8 +161,8 @@ shortcuts are chosen, joined and run.
 **Only tested** is everything else:
 - What the proofs take for granted. After each act of the host on random programs, an audit checks
   that each stored value has just one owner, that no bookmark or paused search has passed a match,
-  and that no process waits with mail that it hasn't looked at (core/scheduler.fakes). The builder's
-  clauses are checked in core/wishes.tests.
+  that each index lists just what its letters hold, and that no process waits with mail that it
+  hasn't looked at (core/scheduler.fakes). The builder's clauses are checked in core/wishes.tests.
 - That the runtime does just what the untuned one in core/plain/ does, step for step, and leaks no
   value. They're compared on random programs (core/twins.tests).
 - That a match sets the right registers, and that receives, watches and time limits work together.
@@ -157,10 +172,10 @@ shortcuts are chosen, joined and run.
   notice, among processes that are preempted and killed at random (tests/crowd.tests).
 - That a time limit runs out when it should, however far the clock has gone (tests/timeouts.tests).
 - The budget, the taking of turns, crashes, the builder, and that a pid is never reused.
-- The speed, by counting steps (tests/requests.tests) and at full size (test/), and that mailboxes
-  give their memory back (tests/memory.tests).
+- The speed, by counting steps (tests/requests.tests and tests/gathering.tests) and at full size
+  (test/), and that mailboxes give their memory back (tests/memory.tests).
 
-**Checked at run time** are indexes, that a mailbox is empty when it goes back to the pool, that it
-never holds two notices of one death, and that a notice is still about the same process when it's
-taken. So are the host's own mistakes: it's a panic to `advance` by a negative time, or to give a
-running process's pid to a call that takes an inbox.
+**Checked at run time** are positions in lists, that a mailbox is empty when it goes back to the
+pool, that it never holds two notices of one death, and that a notice is still about the same
+process when it's taken. So are the host's own mistakes: it's a panic to `advance` by a negative
+time, or to give a running process's pid to a call that takes an inbox.

@@ -5,7 +5,7 @@
 // costs about two steps, and no step does much work.
 
 import sorted { SortedMap }
-import ./values { Ref, Value }
+import ./values { Value }
 
 // A letter is listed under the serial number of each of its refs, and may be under these too.
 const too_many_refs = 0
