@@ -1,17 +1,16 @@
 # Notes
 
 ## Open questions
-- **Must a clause with no ref be quick when its key changes for each request?** A clause such as
-  `("cancel", :same(number))` looks at each piece of mail once for each value of its key, and
-  `:notice(:any, :same(number))` at each notice. Only refs are indexed. Indexing integers, pids and
-  texts too would make these quick, at several times the index's cost.
+None.
 
 ## Rules that must always hold
 1. A receive takes the oldest message that matches, and leaves the others in their order.
 2. Messages from one sender arrive in the order sent. None is doubled, and none is lost while its
    receiver lives.
 3. A watcher gets exactly one notice of a death, after the dead process's last message, even if it
-   asked twice.
+   asked twice. When a family ends, it hears of each process before that one's owner, and of the
+   first to die last, in a ring too. Among those with one owner, the one that it got most recently
+   comes first, with all that it owns.
 4. Waiting for the reply to a fresh request stays quick behind a million unrelated messages, whether
    they came before or after it, and a waiting process never looks at the same message twice.
    Gathering replies takes time in proportion to the requests plus the mail, never to their product.
@@ -21,9 +20,14 @@
      about 16 parts or 4 KB counts as changed each time.
 5. No process can hog the runtime, however full its mailbox is: a turn ends when its budget is
    spent, and every process that's ready gets a turn before any gets another.
-6. A process that goes wrong ends only itself. It can't change another's data or panic the host,
-   unless the host uses `==` on a value that's too deep or too large for it.
+6. A process that goes wrong ends only itself and what it owns. It can't change another's data or
+   panic the host, unless the host uses `==` on a value that's too deep or too large for it.
 7. A message for a dead process never reaches one that was started later.
+8. No process outlives its owner, and ownership ends no others. A later process is never taken for
+   a dead one's owner, or for something that it owned.
+9. Starting, giving or freeing an owned process is no slower for a large or deep family, and an owner
+   keeps no memory for those that have died or left it. Ending a family takes time in proportion to
+   its processes, mail and watches, and no depth overflows the stack.
 
 ## Other rules
 - Notices aren't messages. Only a `:notice` clause takes one, so a catch-all can't swallow a death,
@@ -38,6 +42,12 @@
   overflows the stack on two tuples that are a million deep, which a process can send.
 - A message or a kill for a dead process does nothing, and nobody is told.
 - Any process can kill any other whose pid it has. Nothing can catch a kill.
+- Giving a process to its present owner doesn't make it that owner's most recent. Freeing it and
+  giving it back does.
+- A `give` crashes with `not_a_pid` if either value isn't a pid, even if the other is a dead one.
+- The first reason in a family is wrapped once, whatever it is. So if a process exits with
+  `("owner_died", "x")`, those that it owns have `("owner_died", ("owner_died", "x"))`.
+- An inbox that dies with its owner loses its unread mail, as it does when it's killed.
 - `unwatch` also removes a notice that has arrived but hasn't been received.
 - The order in which a death's several watchers are told is repeatable, but isn't promised.
 - A time limit counts from when its receive begins. Mail that arrived before it ran out is still
@@ -45,8 +55,8 @@
 - A time limit that's longer than a Duration can be, about 36,000 years, is cut to that.
 - Integers have 64 bits. Division rounds toward zero, and overflow is a crash.
 - Some work is done within one step, however large: freeing a value, closing a mailbox's holes,
-  dropping its index, and telling a dead process's watchers. Each is in proportion to the work that
-  built it up.
+  dropping its index, telling a dead process's watchers, and ending a family. Each is in proportion
+  to the work that built it up.
 - A pid or a ref means something only in the runtime that made it, and a register or a label only in
   its builder. A stray one is taken for the one that has its number, if there is one.
 - A value is printed only up to its first 200 parts.
