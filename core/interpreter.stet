@@ -95,7 +95,7 @@ inline fn Scheduler.interpret(
     :kill(who, why) => {
       (victim, reason) = (@pid(frame, code, who), @fetch(edit frame, code, why))
       if @is_alive(victim) { @end(edit frames, victim, reason) } else { @store.release(reason) }
-      if victim == pid { return :dead }
+      if not @is_alive(pid) { return :dead }
     }
     :exit(reason) => {
       @end(edit frames, pid, @fetch(edit frame, code, reason))

@@ -77,13 +77,27 @@ pub fn Runtime.unwatch(edit self, inbox: Pid, target: Pid) {
   if @scheduler.is_open(inbox) { @scheduler.remove_watch(inbox, target) }
 }
 
-// Ends a process or an inbox at once, unless it's already dead.
+// Ends a process or an inbox at once, with all that it owns, unless it's already dead.
 pub fn Runtime.kill(edit self, pid: Pid, take reason: Value) {
   if not @is_alive(pid) { return }
   @scheduler.flush()
-  @process_count -= 1
   @scheduler.kill(edit @frames, pid, reason)
+  @process_count = @scheduler.process_count
 }
+
+// Gives a process to a new owner, with all that it owns. Either may be an inbox. If the owner is
+// dead, they end at once, with the reason ("owner_died", "no_process").
+pub fn Runtime.give(edit self, pid: Pid, owner: Pid) {
+  @scheduler.flush()
+  @scheduler.give(edit @frames, pid, owner)
+  @process_count = @scheduler.process_count
+}
+
+// Frees a process from its owner, if it has one. It keeps all that it owns.
+pub fn Runtime.free(edit self, pid: Pid) { @scheduler.free(pid) }
+
+// Who owns a process, or none if nobody does or it's dead.
+pub fn Runtime.owner_of(self, pid: Pid) -> Pid? { @scheduler.owner_of(pid) }
 
 pub fn Runtime.is_alive(self, pid: Pid) -> Bool { @scheduler.is_alive(pid) }
 

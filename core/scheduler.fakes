@@ -23,6 +23,12 @@ pub fn audit_scheduler(scheduler: Scheduler, frames: Frames) {
       scheduler.audit_searches(process, mailbox, registers)
     }
 
+    for tied in [scheduler.families.owner(u32(slot)), scheduler.families.newest(u32(slot))] {
+      if tied is some(other) {
+        expect process.state != :vacant and scheduler.processes[other].state != :vacant
+      }
+    }
+
     if process.state == :vacant {
       expect process.letter == nothing and process.mailbox == no_mailbox
       expect scheduler.watches.watchers[slot] is :nobody and scheduler.vacant_slots.has(u32(slot))

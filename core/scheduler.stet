@@ -1,11 +1,12 @@
 // The table of processes, and the queue of those that are ready.
 
-part delivery, interpreter, mail_shortcuts, receiving, rules, timeouts, turns, watching
+part delivery, interpreter, mail_shortcuts, owning, receiving, rules, timeouts, turns, watching
 
 import ./bookmarks { Bookmarks }
 import ./bytecode { Address, Case, Code, Operand, Program, Register, Relation }
 import ./choosing { Choice, Chooser, can_match, choose_at_a_glance }
 import ./deadlines { Deadlines, no_deadline }
+import ./families { Families }
 import ./frames { Frames, window_size }
 import ./mailbox { Mailbox, have_own_numbers, letters }
 import ./probes { enter }
@@ -60,6 +61,7 @@ internal type Scheduler {
   chooser: Chooser = Chooser.new(),
   timers: Timers = Timers {},
   watches: Watches = Watches {},
+  families: Families = Families.new(),
   refs_made: Int = 0,
   internal readonly process_count: Size = 0,
 }
@@ -100,7 +102,10 @@ internal type Scheduler {
     list,
     unlist,
     kill,
+    give,
     end,
+    end_owned,
+    end_alone,
     leave_lists,
     take_watchers,
     run,

@@ -91,6 +91,8 @@ table Act      | weight: Size {
   kill         | 1
   watch        | 2
   unwatch      | 1
+  give         | 1
+  free         | 1
   advance      | 3
   next_timeout | 1
   make         | 1
@@ -116,6 +118,15 @@ fn Twins.act(edit self, kind: Act) {
       @tuned.unwatch(inbox, pid)
       @plain.unwatch(inbox, pid)
     }
+    :give => if pid.slot > 0 {
+      owner = @pid()
+      @tuned.give(pid, owner)
+      @plain.give(pid, owner)
+    }
+    :free => {
+      @tuned.free(pid)
+      @plain.free(pid)
+    }
     :advance => {
       elapsed = @dice.below(6) * 500us
       @tuned.advance(elapsed)
@@ -134,6 +145,7 @@ fn Twins.act(edit self, kind: Act) {
   audit(@tuned)
   expect @tuned.steps == @plain.steps and @tuned.process_count == @plain.process_count
   expect @tuned.is_alive(pid) == @plain.is_alive(pid)
+  expect @tuned.owner_of(pid) == @plain.owner_of(pid)
   expect @tuned.mail_count(pid) == @plain.mail_count(pid)
 }
 
@@ -158,7 +170,7 @@ fn compare(seed: Int, age: u32 = 0) {
   for _ in 0..3 { twins.add_program() }
   for _ in 0..5 { twins.spawn() }
   acts = Act.all.flat_map(act => List.filled(act.weight, act))
-  for _ in 0..150 { twins.act(twins.dice.one_of(acts)) }
+  for _ in 0..165 { twins.act(twins.dice.one_of(acts)) }
   twins.finish()
 }
 
@@ -209,6 +221,31 @@ test "they agree on inboxes that all watch each other" (seed: u32) {
     twins.act(:kill)
     twins.open_inbox()
     twins.act(:read)
+  }
+
+  twins.finish()
+}
+
+test "they agree on inboxes that own and watch each other" (seed: u32) {
+  dice = Dice { rng: random.new(seed) }
+  var twins = Twins { dice, tuned: Runtime.new(), plain: plain.Runtime.new() }
+  for _ in 0..8 {
+    while twins.plain.process_count < 8 { twins.open_inbox() }
+    alive = twins.plain.pids()
+    for _ in 0..20 {
+      (a, b) = (twins.dice.one_of(alive), twins.dice.one_of(alive))
+      if a.slot > 0 and twins.dice.below(2) == 0 {
+        twins.tuned.give(a, b)
+        twins.plain.give(a, b)
+      } else {
+        twins.tuned.watch(a, b)
+        twins.plain.watch(a, b)
+      }
+    }
+
+    for _ in 0..6 {
+      twins.act(twins.dice.one_of([Act.give, :free, :kill, :send, :read]))
+    }
   }
 
   twins.finish()

@@ -41,6 +41,10 @@ type Process {
   alarm: Alarm = :off,
   bookmarks: Box<Bookmarks>? = none,
   watches: Box<Watches>? = none,
+  owner: Pid? = none,
+
+  // These are in the order that it got them.
+  owned: List<Pid> = [],
 }
 
 pub type Runtime {
@@ -175,7 +179,7 @@ fn Runtime.wake(edit self, pid: Pid) {
 
 // Runs one turn of one process.
 
-type TurnEnd = out_of_steps | waiting | exited(Value)
+type TurnEnd = out_of_steps | waiting | exited(Value) | ended
 
 fn Runtime.take_turn(edit self, pid: Pid) {
   program = copy @processes[pid.slot].program else panic("a ready process has a program")
@@ -187,11 +191,12 @@ fn Runtime.take_turn(edit self, pid: Pid) {
   }
 
   @steps += @budget - fuel
-  @processes[pid.slot].frame = frame
+  if @is_alive(pid) { @processes[pid.slot].frame = frame }
   match take end {
     :out_of_steps => @ready.push_back(pid)
     :waiting => @processes[pid.slot].state = :waiting
     :exited(reason) => @end(pid, reason)
+    :ended => {}
   }
 }
 
@@ -261,6 +266,7 @@ inline fn Runtime.interpret(
         victim = frame.pid(code, who)
         if victim == pid { return :exited(frame.fetch(code, reason)) }
         @kill(victim, frame.fetch(code, reason))
+        if not @is_alive(pid) { return :ended }
       }
       :exit(reason) => return :exited(frame.fetch(code, reason))
     }
@@ -519,7 +525,7 @@ fn Runtime.remove_watch(edit self, watcher: Pid, target: Pid) {
 }
 
 // Every send is delivered at once, so the notices come after all that the process has sent.
-fn Runtime.end(edit self, pid: Pid, take reason: Value) {
+fn Runtime.end_alone(edit self, pid: Pid, take reason: Value) {
   watches = @vacate_slot(pid).watches else return
 
   // A process may have been watching itself.
@@ -567,6 +573,43 @@ fn Process.edit_watches(edit self) -> edit Watches {
   if @watches is none { @watches = Box.of(Watches {}) }
   edit watches = @watches else panic("it has just been set")
   watches.value
+}
+
+// Who owns whom.
+
+pub fn Runtime.give(edit self, pid: Pid, owner: Pid) {
+  if not @is_alive(pid) or @owner_of(pid) == owner { return }
+  @free(pid)
+  if @is_alive(owner) {
+    @processes[pid.slot].owner = owner
+    @processes[owner.slot].owned.push(pid)
+  } else {
+    reason = Value.of_items([Value.of_text("owner_died"), Value.of_text("no_process")])
+    @end_family(pid, reason, reason)
+  }
+}
+
+pub fn Runtime.free(edit self, pid: Pid) {
+  owner = @owner_of(pid) else return
+  @processes[pid.slot].owner = none
+  @processes[owner.slot].owned.retain(other => other != pid)
+}
+
+pub fn Runtime.owner_of(self, pid: Pid) -> Pid? {
+  if @is_alive(pid) { @processes[pid.slot].owner } else { none }
+}
+
+fn Runtime.end(edit self, pid: Pid, reason: Value) {
+  @end_family(pid, reason, Value.of_items([Value.of_text("owner_died"), reason]))
+}
+
+fn Runtime.end_family(edit self, pid: Pid, reason: Value, others_reason: Value) {
+  @free(pid)
+  for owned in @processes[pid.slot].owned.reversed() {
+    @end_family(owned, others_reason, others_reason)
+  }
+
+  @end_alone(pid, reason)
 }
 
 // A pid for each slot, which includes all that are alive.

@@ -1,0 +1,115 @@
+// The host gives processes to owners, and ends them.
+
+import actors { Pid, Runtime, Value }
+import ./helpers { built, drain, to }
+
+// An inbox watches all the pids, which are a mix of waiting processes and other inboxes.
+fn watched(edit runtime: Runtime, inbox: Pid, count: Int) -> List<Pid> {
+  sleeper = built((edit code) => code.select([]))
+  inbox_parity = each(0, 1)
+  List.filled_by(count, index => {
+    pid = if index % 2 == inbox_parity { runtime.open_inbox() } else { runtime.spawn(sleeper) }
+    runtime.watch(inbox, pid)
+    pid
+  })
+}
+
+fn notices(owned: [Pid], first: Pid, reason: Str) -> List<Text> {
+  owned.map(pid => "{pid} died: (\"owner_died\", \"{reason}\")") + ["{first} died: \"{reason}\""]
+}
+
+test "a family ends from its newest, each before its owner, and spares the first's owner" {
+  var runtime = Runtime.new()
+  inbox = runtime.open_inbox()
+  [top, a, b, c, d, e] = watched(edit runtime, inbox, 6) else panic("there are six")
+  for (pid, owner) in [(a, top), (b, a), (c, a), (d, b), (e, b)] { runtime.give(pid, owner) }
+  runtime.kill(a, Value.of_text("x"))
+  expect runtime.process_count == 2 and runtime.is_alive(top) and runtime.mail_count(top) == 0
+  expect drain(edit runtime, inbox) == notices([c, e, d, b], a, "x")
+  expect runtime.owner_of(a) is none and runtime.owner_of(b) is none
+}
+
+test "giving a process to its present owner doesn't make it the newest, but freeing it first does" {
+  var runtime = Runtime.new()
+  (inbox, is_freed) = (runtime.open_inbox(), each(false, true))
+  [a, b, c] = watched(edit runtime, inbox, 3) else panic("there are three")
+  for pid in [b, c] { runtime.give(pid, a) }
+  if is_freed { runtime.free(b) }
+  runtime.give(b, a)
+  runtime.kill(a, Value.of_text("x"))
+  expect drain(edit runtime, inbox) == notices(if is_freed { [b, c] } else { [c, b] }, a, "x")
+}
+
+test "a process that owns itself leaves its old owner, and dies once" {
+  var runtime = Runtime.new()
+  inbox = runtime.open_inbox()
+  [a, b, c] = watched(edit runtime, inbox, 3) else panic("there are three")
+  for (pid, owner) in [(b, a), (c, b), (b, b)] { runtime.give(pid, owner) }
+  expect runtime.owner_of(b) == b
+  for pid in [a, b] { runtime.kill(pid, Value.of_text("x")) }
+  expect drain(edit runtime, inbox) == notices([], a, "x") + notices([c], b, "x")
+}
+
+test "giving a dead process does nothing, and giving one to the dead ends its family" {
+  var runtime = Runtime.new()
+  inbox = runtime.open_inbox()
+  [b, d, z] = watched(edit runtime, inbox, 3) else panic("there are three")
+  runtime.give(d, b)
+  if each(false, true) { runtime.give(b, d) }
+  runtime.kill(z, Value.of_text("x"))
+  expect drain(edit runtime, inbox) == notices([], z, "x")
+  heir = runtime.open_inbox()
+  runtime.give(z, b)
+  runtime.give(z, z)
+  expect runtime.read(inbox) is none and runtime.process_count == 4
+
+  runtime.send(inbox, :int(1))
+  runtime.give(b, z)
+  expect runtime.process_count == 2 and runtime.is_alive(heir)
+  expect drain(edit runtime, inbox)
+    == ["1"] + [d, b].map(pid => "{pid} died: (\"owner_died\", \"no_process\")")
+}
+
+test "a later process isn't taken for a dead owner, or for what that owned" {
+  var runtime = Runtime.new()
+  inbox = runtime.open_inbox()
+  [top, a, b] = watched(edit runtime, inbox, 3) else panic("there are three")
+  for (pid, owner) in [(a, top), (b, a)] { runtime.give(pid, owner) }
+  runtime.kill(a, :int(0))
+  heirs = [runtime.open_inbox(), runtime.open_inbox()]
+  expect heirs.all(heir => runtime.owner_of(heir) is none)
+  runtime.kill(top, :int(0))
+  expect runtime.process_count == 3
+
+  for heir in heirs { runtime.give(heir, inbox) }
+  for dead in [a, b] { runtime.free(dead) }
+  expect heirs.all(heir => runtime.owner_of(heir) == inbox) and runtime.owner_of(a) is none
+  runtime.kill(heirs[each(0, 1)], :int(0))
+  expect runtime.process_count == 2
+}
+
+test "the first reason is wrapped once, even if it's about an owner itself" {
+  var runtime = Runtime.new()
+  inbox = runtime.open_inbox()
+  [a, b] = watched(edit runtime, inbox, 2) else panic("there are two")
+  runtime.give(b, a)
+  runtime.kill(a, Value.of_items([Value.of_text("owner_died"), :int(7)]))
+  expect drain(edit runtime, inbox)[0] == "{b} died: (\"owner_died\", (\"owner_died\", 7))"
+}
+
+test "a process that kills its owner's owner takes no further step" {
+  var runtime = Runtime.new(each(1, 2000))
+  inbox = runtime.open_inbox()
+  [a, b] = watched(edit runtime, inbox, 2) else panic("there are two")
+  c = runtime.spawn(built((edit code) => {
+    code.send(to(inbox), :text("before"))
+    code.kill(to(a), :text("x"))
+    code.send(to(inbox), :text("after"))
+  }))
+
+  runtime.watch(inbox, c)
+  for (pid, owner) in [(b, a), (c, b)] { runtime.give(pid, owner) }
+  runtime.run()
+  expect drain(edit runtime, inbox) == [`"before"`] + notices([c, b], a, "x")
+  expect runtime.process_count == 1
+}
