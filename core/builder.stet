@@ -157,20 +157,27 @@ pub fn Builder.select_within(edit self, clauses: [Clause], milliseconds: Expr) {
 }
 
 // Starts a process, and stores its pid in `child`. With `watch`, it's watched before it can run, so
-// its reason for dying can't be missed.
+// its reason for dying can't be missed. With `owned`, this process is its owner from its start.
 pub fn Builder.spawn(
   edit self,
   child: Register,
   take program: Program,
   arguments: [Expr] = [],
   watch: Bool = false,
+  owned: Bool = false,
 ) {
-  @emit_spawn(child, program, arguments, watch)
+  @emit_spawn(child, program, arguments, watch, owned)
 }
 
 // Like `spawn`, but the child runs the program that's being built, from its start.
-pub fn Builder.spawn_copy(edit self, child: Register, arguments: [Expr] = [], watch: Bool = false) {
-  @emit_spawn(child, none, arguments, watch)
+pub fn Builder.spawn_copy(
+  edit self,
+  child: Register,
+  arguments: [Expr] = [],
+  watch: Bool = false,
+  owned: Bool = false,
+) {
+  @emit_spawn(child, none, arguments, watch, owned)
 }
 
 // Asks for one notice when a process dies. If it's already dead, the notice comes at once, with the
@@ -180,7 +187,17 @@ pub fn Builder.watch(edit self, pid: Expr) { @emit(:watch(@one_operand(pid))) }
 // Ends a watch, if there is one. If its notice is in the mailbox, that's removed.
 pub fn Builder.unwatch(edit self, pid: Expr) { @emit(:unwatch(@one_operand(pid))) }
 
-// Ends a process at once, unless it's already dead.
+// Gives a process to a new owner, with all that it owns. If the owner is dead, they end at once,
+// with the reason ("owner_died", "no_process").
+pub fn Builder.give(edit self, pid: Expr, owner: Expr) {
+  (a, b) = @two_operands(pid, owner)
+  @emit(:give(a, b))
+}
+
+// Frees a process from its owner, if it has one. It keeps all that it owns.
+pub fn Builder.free(edit self, pid: Expr) { @emit(:free(@one_operand(pid))) }
+
+// Ends a process at once, with all that it owns, unless it's already dead.
 pub fn Builder.kill(edit self, pid: Expr, reason: Expr) {
   (a, b) = @two_operands(pid, reason)
   @emit(:kill(a, b))
@@ -241,8 +258,9 @@ fn Builder.emit_spawn(
   take program: Program?,
   arguments: [Expr],
   watch: Bool,
+  owned: Bool,
 ) {
-  spawn = Spawn { program, arguments: @operands(arguments), watch }
+  spawn = Spawn { program, arguments: @operands(arguments), watch, owned }
   @emit(:spawn(@checked(child), Box.of(spawn)))
 }
 

@@ -52,7 +52,7 @@ internal data Case {
 }
 
 // With no program, the child runs its parent's.
-internal data Spawn { program: Program?, arguments: List<Operand>, watch: Bool }
+internal data Spawn { program: Program?, arguments: List<Operand>, watch: Bool, owned: Bool }
 
 // An instruction that has a result names its register first.
 internal type Op =
@@ -74,6 +74,8 @@ internal type Op =
   | spawn(Register, Box<Spawn>)
   | watch(Operand)
   | unwatch(Operand)
+  | give(Operand, Operand)
+  | free(Operand)
   | kill(Operand, Operand)
   | exit(Operand)
 
@@ -83,7 +85,7 @@ internal fn Op.result(self) -> edit Register? {
     :divide(to, _, _) | :remainder(to, _, _) => to
     :move(to, _) | :tuple(to, _) | :own_pid(to) | :new_ref(to) | :spawn(to, _) => to
     :jump(_) | :jump_if(..) | :branch(..) | :send(..) | :receive(_) | :receive_within(..) => none
-    :watch(_) | :unwatch(_) | :kill(..) | :exit(_) => none
+    :watch(_) | :unwatch(_) | :give(..) | :free(_) | :kill(..) | :exit(_) => none
   }
 }
 
@@ -102,12 +104,18 @@ internal fn Op.edit_operands(edit self, visit: fn(edit Operand)) {
         | :remainder(_, a, b)
         | :jump_if(a, _, b, _)
         | :send(a, b)
+        | :give(a, b)
         | :kill(a, b) => {
       visit(edit b)
       visit(edit a)
     }
-    :move(_, a) | :branch(a, _) | :receive_within(_, a) | :watch(a) | :unwatch(a) | :exit(a) =>
-      visit(edit a)
+    :move(_, a)
+      | :branch(a, _)
+      | :receive_within(_, a)
+      | :watch(a)
+      | :unwatch(a)
+      | :free(a)
+      | :exit(a) => visit(edit a)
     :tuple(_, items) => for edit item in reverse items { visit(edit item) }
     :spawn(_, spawn) => for edit argument in reverse spawn.arguments { visit(edit argument) }
     :own_pid(_) | :new_ref(_) | :jump(_) | :receive(_) => {}

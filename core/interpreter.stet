@@ -87,11 +87,17 @@ inline fn Scheduler.interpret(
         frames.words[@processes[child.slot].frame + parameter.index] = argument
       }
 
+      if spawn.owned { @families.give(child.slot, slot) }
       if spawn.watch { @add_watch(pid, child) }
       @set(edit frames.words[start..], to, @store.item_of(:pid(child)))
     }
     :watch(target) => @add_watch(pid, @pid(frame, code, target))
     :unwatch(target) => @remove_watch(pid, @pid(frame, code, target))
+    :give(who, owner) => {
+      @give(edit frames, @pid(frame, code, who), @pid(frame, code, owner))
+      if not @is_alive(pid) { return :dead }
+    }
+    :free(who) => @free(@pid(frame, code, who))
     :kill(who, why) => {
       (victim, reason) = (@pid(frame, code, who), @fetch(edit frame, code, why))
       if @is_alive(victim) { @end(edit frames, victim, reason) } else { @store.release(reason) }

@@ -125,7 +125,7 @@ pub fn random_program(seed: Int, take child: Program?) -> Builder {
   var author = Author { dice, code, child, ints, pids, others, labels }
 
   // Some bugs only show if a few kinds of statement are repeated.
-  kinds = List.filled_by(author.dice.one_of([3, 5, 20]), _ => author.dice.below(20))
+  kinds = List.filled_by(author.dice.one_of([3, 5, 20]), _ => author.dice.below(21))
   for label in labels {
     author.code.place(label)
     author.statement(author.dice.one_of(kinds))
@@ -151,6 +151,7 @@ fn Author.statement(edit self, kind: Int) {
     16 => @answer()
     17 => if @dice.below(3) > 0 { @code.watch(@pid()) } else { @code.unwatch(@pid()) }
     18 => @spawn()
+    19 => if @dice.below(4) > 0 { @code.give(@pid(), @pid()) } else { @code.free(@pid()) }
     else => if @dice.below(4) > 0 { @code.kill(@pid(), @expr(1)) } else { @code.exit(@expr(1)) }
   }
 }
@@ -200,10 +201,11 @@ fn Author.answer(edit self) {
 
 fn Author.spawn(edit self) {
   (pid, arguments, watch) = (@register(@pids), [@pid(), @expr(1)], @dice.below(3) > 0)
+  owned = @dice.below(2) == 0
   if copy @child is some(child) and @dice.below(4) > 0 {
-    @code.spawn(pid, child, arguments, watch)
+    @code.spawn(pid, child, arguments, watch, owned)
   } else {
-    @code.spawn_copy(pid, arguments, watch)
+    @code.spawn_copy(pid, arguments, watch, owned)
   }
 }
 

@@ -6,6 +6,8 @@ pub fn built(statements: fn(edit Builder)) -> Program {
   code.finish()
 }
 
+pub fn sleeper() -> Program { built((edit code) => code.select([])) }
+
 pub fn to(pid: Pid) -> Expr { :value(:pid(pid)) }
 
 // Empties an inbox, and returns what it held as text.

@@ -1,14 +1,13 @@
 // The host gives processes to owners, and ends them.
 
 import actors { Pid, Runtime, Value }
-import ./helpers { built, drain, to }
+import ./helpers { built, drain, sleeper, to }
 
 // An inbox watches all the pids, which are a mix of waiting processes and other inboxes.
 fn watched(edit runtime: Runtime, inbox: Pid, count: Int) -> List<Pid> {
-  sleeper = built((edit code) => code.select([]))
   inbox_parity = each(0, 1)
   List.filled_by(count, index => {
-    pid = if index % 2 == inbox_parity { runtime.open_inbox() } else { runtime.spawn(sleeper) }
+    pid = if index % 2 == inbox_parity { runtime.open_inbox() } else { runtime.spawn(sleeper()) }
     runtime.watch(inbox, pid)
     pid
   })

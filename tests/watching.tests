@@ -1,7 +1,5 @@
-import actors { Builder, Expr, Program, Runtime, Value }
-import ./helpers { built, drain, output, to }
-
-fn sleeper() -> Program { built((edit code) => code.select([])) }
+import actors { Builder, Expr, Runtime, Value }
+import ./helpers { built, drain, output, sleeper, to }
 
 // Reports all mail from here on.
 fn report_all(edit code: Builder, out: Expr) {

@@ -257,11 +257,17 @@ inline fn Runtime.interpret(
       :spawn(to, spawn) => {
         arguments = spawn.arguments.map(argument => frame.fetch(code, argument))
         child = @start(spawn.program else program, arguments)
+        if spawn.owned { @give(child, pid) }
         if spawn.watch { @add_watch(pid, child) }
         frame.store(to, :pid(child))
       }
       :watch(target) => @add_watch(pid, frame.pid(code, target))
       :unwatch(target) => @remove_watch(pid, frame.pid(code, target))
+      :give(who, owner) => {
+        @give(frame.pid(code, who), frame.pid(code, owner))
+        if not @is_alive(pid) { return :ended }
+      }
+      :free(who) => @free(frame.pid(code, who))
       :kill(who, reason) => {
         victim = frame.pid(code, who)
         if victim == pid { return :exited(frame.fetch(code, reason)) }

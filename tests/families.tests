@@ -1,0 +1,210 @@
+// Programs start, give and free owned processes.
+
+import actors { Builder, Expr, Pid, Program, Register, Runtime, Value }
+import ./helpers { built, drain, output, sleeper, to }
+
+// One inbox watches every process that has a name.
+type Stage { runtime: Runtime, inbox: Pid, pids: Map<Text, Pid> = Map() }
+
+fn Stage.new() -> Stage {
+  var runtime = Runtime.new(each(1, 2000))
+  inbox = runtime.open_inbox()
+  Stage { runtime, inbox }
+}
+
+fn Stage.name(edit self, name: Text, pid: Pid) {
+  @pids[name] = pid
+  @runtime.watch(@inbox, pid)
+}
+
+fn Stage.start(edit self, name: Text, program: Program) { @name(name, @runtime.spawn(program)) }
+
+// Starts a child, and tells the inbox its name and pid.
+fn Stage.spawn(
+  self,
+  edit code: Builder,
+  name: Text,
+  program: Program,
+  owned: Bool,
+) -> ignorable Register {
+  child = code.register()
+  code.spawn(child, program, owned: owned)
+  code.send(to(@inbox), :tuple([:text(name), :get(child)]))
+  child
+}
+
+// Runs for a while, since a process may loop for ever.
+fn Stage.run(edit self) {
+  for _ in 0..100 { @runtime.run_turn() }
+}
+
+fn Stage.learn_names(edit self) {
+  @run()
+  while @runtime.read(@inbox) is some(mail) {
+    :message(message) = mail else panic("nobody has died yet")
+    [:text(name), :pid(pid)] = message.items() else panic("only names are sent")
+    @name(name.value, pid)
+  }
+}
+
+fn Stage.kill(edit self, name: Str) { @runtime.kill(@pids[name], Value.of_text("x")) }
+
+fn Stage.go(edit self, name: Str) {
+  @runtime.send(@pids[name], Value.of_text("go"))
+  @run()
+}
+
+// The inbox has to hold just the notices of the owned, and then that of the first to die.
+fn Stage.expect_notices(edit self, owned: [Str], first: Str, reason: Str) {
+  expected = owned.map(name => "{@pids[name]} died: (\"owner_died\", \"{reason}\")")
+  expect drain(edit @runtime, @inbox) == expected + ["{@pids[first]} died: \"{reason}\""]
+}
+
+// A owns B and C, but not F. B owns D and E, which loops. On "go", A divides by a number, and ends.
+fn family(divisor: Int) -> Stage {
+  var stage = Stage.new()
+  b = built((edit code) => {
+    stage.spawn(edit code, "D", sleeper(), owned: true)
+    stage.spawn(edit code, "E", built((edit spinner) => spinner.jump(spinner.here())), owned: true)
+    code.select([])
+  })
+
+  a = built((edit code) => {
+    stage.spawn(edit code, "B", b, owned: true)
+    stage.spawn(edit code, "C", sleeper(), owned: true)
+    stage.spawn(edit code, "F", sleeper(), owned: false)
+    code.receive(:text("go"))
+    code.set(code.register(), :divide(:int(1), :int(divisor)))
+  })
+
+  stage.start("A", a)
+  stage.learn_names()
+  stage
+}
+
+test "a crash ends all that a process owns, even one that loops, and no others" {
+  var stage = family(divisor: 0)
+  stage.go("A")
+  stage.expect_notices(["C", "E", "D", "B"], "A", "division_by_zero")
+  expect stage.runtime.is_alive(stage.pids["F"]) and stage.runtime.process_count == 2
+  expect not stage.runtime.run_turn()
+}
+
+test "a normal end takes what a process still owns, and not those that took the others' places" {
+  var stage = family(divisor: 1)
+  stage.kill("B")
+  stage.expect_notices(["E", "D"], "B", "x")
+  later = List.filled_by(3, _ => stage.runtime.spawn(sleeper()))
+  stage.go("A")
+  stage.expect_notices(["C"], "A", "normal")
+  expect (later + [stage.pids["F"]]).all(pid => stage.runtime.is_alive(pid))
+}
+
+test "a process gives away or frees all that it owns, and then ends alone" {
+  var stage = Stage.new()
+  stage.start("G", built((edit code) => {
+    stage.spawn(edit code, "H", sleeper(), owned: true)
+    code.select([])
+  }))
+
+  stage.learn_names()
+  stage.start("A", built((edit code) => {
+    b = stage.spawn(edit code, "B", sleeper(), owned: true)
+    c = stage.spawn(edit code, "C", sleeper(), owned: true)
+    code.receive(:text("go"))
+    code.give(:get(b), to(stage.pids["G"]))
+    code.give(to(stage.pids["H"]), to(stage.pids["G"]))
+    code.free(:get(c))
+  }))
+
+  stage.learn_names()
+  stage.go("A")
+  stage.expect_notices([], "A", "normal")
+  expect stage.runtime.owner_of(stage.pids["B"]) == stage.pids["G"]
+  expect stage.runtime.owner_of(stage.pids["C"]) is none
+  stage.kill("G")
+  stage.expect_notices(["B", "H"], "G", "x")
+  expect stage.runtime.is_alive(stage.pids["C"])
+}
+
+test "in a ring, the first to die is heard of last" {
+  var stage = Stage.new()
+  stage.start("A", sleeper())
+  stage.start("B", built((edit code) => {
+    stage.spawn(edit code, "C", sleeper(), owned: true)
+    code.select([])
+  }))
+
+  stage.runtime.give(stage.pids["A"], stage.pids["B"])
+  stage.runtime.give(stage.pids["B"], stage.pids["A"])
+  stage.learn_names()
+  (first, other) = each(("A", "B"), ("B", "A"))
+  stage.kill(first)
+  stage.expect_notices(["C", other], first, "x")
+}
+
+test "giving or freeing what isn't a pid is a crash, and so is giving to it" {
+  var stage = Stage.new()
+  stage.start("Z", sleeper())
+  stage.kill("Z")
+  stage.expect_notices([], "Z", "x")
+  (pid, mistake) = (each(Expr.own_pid, to(stage.pids["Z"])), each(0..3))
+  stage.start("P", built((edit code) => match mistake {
+    0 => code.give(pid, :int(7))
+    1 => code.give(:int(7), pid)
+    else => code.free(:int(7))
+  }))
+
+  stage.run()
+  stage.expect_notices([], "P", "not_a_pid")
+}
+
+test "a process that gives itself or its owner to the dead takes no further step" {
+  is_itself = each(false, true)
+  lines = output((edit code, out) => {
+    (dead, child) = (code.register(), code.register())
+    code.spawn(dead, sleeper())
+    code.kill(:get(dead), :int(0))
+    giver = built((edit inner) => {
+      (parent, owner) = (inner.parameter(), inner.parameter())
+      inner.send(out, :text("before"))
+      inner.give(if is_itself { :own_pid } else { :get(parent) }, :get(owner))
+      inner.send(out, :text("after"))
+    })
+
+    code.spawn(child, giver, [:own_pid, :get(dead)], watch: true, owned: true)
+    (reason, told) = (code.register(), code.label())
+    code.select([:notice(:any, :bind(reason), told)])
+    code.place(told)
+    code.send(out, :get(reason))
+  })
+
+  expect lines
+    == if is_itself { [`"before"`, `("owner_died", "no_process")`] } else { [`"before"`] }
+}
+
+test "either kind of spawn can own, watch, do both or do neither" {
+  (is_copy, watch, owned) = (each(false, true), each(false, true), each(false, true))
+  var runtime = Runtime.new()
+  inbox = runtime.open_inbox()
+  program = built((edit code) => {
+    (is_child, child, wait) = (code.parameter(), code.register(), code.label())
+    code.jump_if(:get(is_child), :equal, :int(1), wait)
+    if is_copy {
+      code.spawn_copy(child, [:int(1)], watch, owned)
+    } else {
+      code.spawn(child, sleeper(), [], watch, owned)
+    }
+
+    code.send(to(inbox), :get(child))
+    code.place(wait)
+    code.select([])
+  })
+
+  parent = runtime.spawn(program, [:int(0)])
+  runtime.run()
+  :message(:pid(child)) = runtime.read(inbox) else panic("the parent sends its child's pid")
+  expect runtime.owner_of(child) == if owned { parent } else { none }
+  runtime.kill(child, :int(0))
+  expect runtime.mail_count(parent) == Int(watch)
+}
