@@ -9,16 +9,34 @@ type Ties { owner: u32 = nobody, newest: u32 = nobody, older: u32 = nobody, newe
 
 // The list only reaches as far as the slots that have needed it, so it's empty in a runtime that
 // uses no owners.
-internal type Families { ties: List<Ties> }
+internal type Families { ties: List<Ties>, gifts: ProofOnly<Gifts> }
+  claim @ties.size <= nobody
+  claim links_agree(@ties) and lists_are_whole(@ties, @gifts)
 
-internal fn Families.new() -> Families { Families { ties: [] } }
+internal fn Families.new() -> Families {
+  claim every slot: u32 { result.is_alone(slot) }
+
+  Families { ties: [], gifts: proof_only(Gifts { count: 0, latest: SpecMap() }) }
+}
 
 internal inline fn Families.owner(self, slot: u32) -> u32? { linked(try @ties.get(slot)?.owner) }
 
 // Of those that a process owns, the one that it got most recently.
-internal inline fn Families.newest(self, slot: u32) -> u32? { linked(try @ties.get(slot)?.newest) }
+internal inline fn Families.newest(self, slot: u32) -> u32? {
+  claim if result is some(newest) { @is_newest(newest, slot) } else { @owns_nothing(slot) }
+
+  linked(try @ties.get(slot)?.newest)
+}
 
 internal fn Families.give(edit self, slot: u32, owner: u32) {
+  require slot != nobody and owner != nobody
+  claim @owner(slot) == owner and @keeps_others(old self, slot)
+  claim if (old self).owner(slot) == owner {
+    identical(self, old self)
+  } else {
+    @is_newest(slot, owner)
+  }
+
   if @owner(slot) == owner { return }
   @free(slot)
   needed = Int(max(slot, owner)) + 1
@@ -26,31 +44,115 @@ internal fn Families.give(edit self, slot: u32, owner: u32) {
   older = replace(edit @ties[owner].newest, slot)
   if older != nobody { @ties[older].newer = slot }
   @ties[slot] = Ties { owner, newest: @ties[slot].newest, older }
+  @gifts = proof_only(@gifts.and_then(slot))
 }
 
 internal inline fn Families.free(edit self, slot: u32) {
+  claim @owner(slot) is none and @keeps_others(old self, slot)
+
   if @owner(slot) is not none { @unlink(slot) }
 }
 
 // Frees a process and all that it owns, at any depth. Returns those others, in the order that they
 // have to end: each before its owner, and an owner's newest first, with all that that one owns.
 internal fn Families.break_up(edit self, first: u32) -> List<u32> {
+  spec before = old self
+
+  // It lists the rest of the family once each, and nobody else.
+  claim every slot: u32 {
+    result.has(slot) == (slot != first and before.is_in_family(slot, first))
+  }
+
+  claim every slot: u32 {
+    @owner(slot) == if slot == first or result.has(slot) { none } else { before.owner(slot) }
+  }
+
+  claim every slot: u32 {
+    if slot == first or result.has(slot) { @is_alone(slot) }
+  }
+
+  claim before.is_in_order(result) and before.keeps_branches_together(result)
+
   // Each has only one owner, so any ring in the family runs through the first, and this opens it.
   @free(first)
   var members = List<u32>(), at = first
+  spec var path: List<u32> = [first]
   loop {
+    // The path leads down from the first, each time to the newest that's left.
+    invariant path.first() == first and path.last() == at
+    invariant every depth, slot in path { before.is_within(slot, first, depth) }
+    invariant every depth in 1..path.size { @is_newest(path[depth], path[depth - 1]) }
+
+    invariant every slot: u32 {
+      if slot == first or members.has(slot) {
+        @owner(slot) is none
+      } else {
+        @owner(slot) == before.owner(slot) and @given_at(slot) == before.given_at(slot)
+      }
+    }
+
+    invariant every member in members {
+      member != first and @is_alone(member) and before.is_in_family(member, first)
+    }
+
+    invariant before.is_in_order(members)
+    invariant every member in members {
+      every other: u32 {
+        if @owner(other) == before.owner(member) {
+          before.given_at(other) < before.given_at(member)
+        }
+      }
+    }
+
+    // Once it has begun on a branch, it stays there.
+    invariant every member in members {
+      before.owner(member) is some(owner) and (members.has(owner) or path.has(owner))
+    }
+
+    invariant every depth in 0..path.size {
+      every above in 0..depth { path[above] != path[depth] }
+    }
+
+    invariant before.keeps_branches_together(members)
+    invariant every later, member in members {
+      every earlier in 0..later {
+        every depth in 0..path.size {
+          every above in 0..depth {
+            before.owner(members[earlier]) != path[depth] or before.owner(member) != path[above]
+          }
+        }
+      }
+    }
+
     if @newest(at) is some(owned) {
       at = owned
+      spec path = path + [owned]
     } else {
-      owner = @owner(at) else return members
+      owner = @owner(at) else break
+      proof some_depth_will_do(before, at, first, Depth { levels: path.size - 1 })
       members.push(at)
       @unlink(at)
       at = owner
+      spec path = path[..path.size - 1]
     }
   }
+
+  prove at == first
+  prove every slot: u32 {
+    every depth: Depth {
+      if before.is_within(slot, first, depth.levels) { slot == first or members.has(slot) }
+    }
+  } by {
+    none_is_left_out(before, members, slot, first, depth.levels)
+  }
+
+  members
 }
 
 fn Families.unlink(edit self, slot: u32) {
+  proved require @owner(slot) is not none
+  claim @owner(slot) is none and @keeps_others(old self, slot)
+
   Ties { owner, newest, older, newer } = copy @ties[slot]
   @ties[slot] = Ties { newest }
   if older != nobody { @ties[older].newer = newer }
@@ -59,4 +161,133 @@ fn Families.unlink(edit self, slot: u32) {
 
 inline fn linked(slot: u32) -> u32? {
   if slot == nobody { none } else { slot }
+}
+
+// The claims are written in terms of these, which are never compiled.
+
+// Time counts the gifts so far. `latest` says when each slot was last given.
+spec data Time { count: Int }
+spec data Gifts { count: Int, latest: SpecMap<Int, Time> }
+
+spec fn Gifts.time(self, slot: Int) -> Int { @latest.get(slot)?.count else 0 }
+
+spec fn Gifts.and_then(self, slot: u32) -> Gifts {
+  Gifts { count: @count + 1, latest: @latest.with_entry(slot, Time { count: @count }) }
+}
+
+internal spec fn Families.given_at(self, slot: u32) -> Int { @gifts.time(slot) }
+
+spec fn links_agree(ties: [Ties]) -> Bool {
+  every slot, own in ties {
+    (own.newest == nobody
+        or (ties.get(own.newest) is some(newest)
+          and newest.owner == slot
+          and newest.newer == nobody))
+      and (own.older == nobody
+        or (ties.get(own.older) is some(older)
+          and older.newer == slot
+          and older.owner == own.owner))
+      and (own.newer == nobody or (ties.get(own.newer) is some(newer) and newer.older == slot))
+      and if own.owner == nobody {
+        own.older == nobody and own.newer == nobody
+      } else {
+        ties.get(own.owner) is some(owner) and (own.newer != nobody or owner.newest == slot)
+      }
+  }
+}
+
+// An owner's list runs from its latest gift to its earliest, and leaves none out.
+spec fn lists_are_whole(ties: [Ties], gifts: Gifts) -> Bool {
+  every slot, own in ties {
+    if ties.get(own.owner) is some(owner) {
+      owner.newest != nobody
+        and gifts.time(slot) <= gifts.time(owner.newest) < gifts.count
+        and (own.older == nobody or gifts.time(own.older) < gifts.time(slot))
+        and every other, theirs in ties {
+          if other != slot and theirs.owner == own.owner and gifts.time(other) <= gifts.time(slot) {
+            own.older != nobody and gifts.time(other) <= gifts.time(own.older)
+          }
+        }
+    }
+  }
+}
+
+spec fn Families.is_newest(self, slot: u32, owner: u32) -> Bool {
+  @owner(slot) == owner and every other: u32 {
+    other == slot or @owner(other) != owner or @given_at(other) < @given_at(slot)
+  }
+}
+
+spec fn Families.owns_nothing(self, slot: u32) -> Bool {
+  every other: u32 { @owner(other) != slot }
+}
+
+internal spec fn Families.is_alone(self, slot: u32) -> Bool {
+  @owner(slot) is none and @owns_nothing(slot)
+}
+
+// Whether every other slot has the owner that it had, from the same time.
+internal spec fn Families.keeps_others(self, before: Families, changed: u32) -> Bool {
+  every slot: u32 {
+    slot == changed
+      or (@owner(slot) == before.owner(slot) and @given_at(slot) == before.given_at(slot))
+  }
+}
+
+spec data Depth { levels: Int }
+
+// Whether it's the first, or the first owns it at any depth.
+internal spec fn Families.is_in_family(self, slot: u32, first: u32) -> Bool {
+  any depth: Depth { @is_within(slot, first, depth.levels) }
+}
+
+spec fn Families.is_within(self, slot: u32, first: u32, levels: Int) -> Bool {
+  decreases levels
+
+  slot == first
+    or (levels > 0 and @owner(slot) is some(owner) and @is_within(owner, first, levels - 1))
+}
+
+// None comes twice or after its owner, and of two with one owner, the later gift comes first.
+spec fn Families.is_in_order(self, slots: [u32]) -> Bool {
+  every later, slot in slots {
+    every at in 0..later {
+      slots[at] != slot
+        and @owner(slot) != slots[at]
+        and (@owner(slot) != @owner(slots[at]) or @given_at(slot) < @given_at(slots[at]))
+    }
+  }
+}
+
+// Whatever comes between a slot and its owner has its own owner by then, so it's in that branch.
+spec fn Families.keeps_branches_together(self, slots: [u32]) -> Bool {
+  every end, owner in slots {
+    every between in 0..end {
+      every start in 0..between {
+        if @owner(slots[start]) == owner {
+          any at in 0..=end { @owner(slots[between]) == slots[at] }
+        }
+      }
+    }
+  }
+}
+
+proof fn some_depth_will_do(families: Families, slot: u32, first: u32, depth: Depth) {
+  claim if families.is_within(slot, first, depth.levels) { families.is_in_family(slot, first) }
+}
+
+// A list that has all that the first owns, and all that its members own, has the whole family.
+proof fn none_is_left_out(families: Families, members: [u32], slot: u32, first: u32, levels: Int) {
+  require every each: u32 {
+    if families.owner(each) is some(owner) and (owner == first or members.has(owner)) {
+      each == first or members.has(each)
+    }
+  }
+
+  decreases levels
+  claim if families.is_within(slot, first, levels) { slot == first or members.has(slot) }
+
+  if levels > 0 and families.owner(slot) is some(owner) {
+    none_is_left_out(families, members, owner, first, levels - 1)
+  }
 }
