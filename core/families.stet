@@ -63,6 +63,7 @@ internal fn Families.break_up(edit self, first: u32) -> List<u32> {
     result.has(slot) == (slot != first and before.is_in_family(slot, first))
   }
 
+  claim every member in result { before.owner(member) is not none }
   claim every slot: u32 {
     @owner(slot) == if slot == first or result.has(slot) { none } else { before.owner(slot) }
   }
@@ -218,7 +219,7 @@ spec fn Families.is_newest(self, slot: u32, owner: u32) -> Bool {
   }
 }
 
-spec fn Families.owns_nothing(self, slot: u32) -> Bool {
+internal spec fn Families.owns_nothing(self, slot: u32) -> Bool {
   every other: u32 { @owner(other) != slot }
 }
 
@@ -238,7 +239,7 @@ spec data Depth { levels: Int }
 
 // Whether it's the first, or the first owns it at any depth.
 internal spec fn Families.is_in_family(self, slot: u32, first: u32) -> Bool {
-  any depth: Depth { @is_within(slot, first, depth.levels) }
+  slot == first or any depth: Depth { @is_within(slot, first, depth.levels) }
 }
 
 spec fn Families.is_within(self, slot: u32, first: u32, levels: Int) -> Bool {
@@ -289,5 +290,18 @@ proof fn none_is_left_out(families: Families, members: [u32], slot: u32, first: 
 
   if levels > 0 and families.owner(slot) is some(owner) {
     none_is_left_out(families, members, owner, first, levels - 1)
+  }
+}
+
+internal proof fn a_family_of_one(families: Families, first: u32) {
+  require families.owns_nothing(first)
+  claim every slot: u32 { families.is_in_family(slot, first) == (slot == first) }
+
+  prove every slot: u32 {
+    every depth: Depth {
+      if families.is_within(slot, first, depth.levels) { slot == first }
+    }
+  } by {
+    none_is_left_out(families, [], slot, first, depth.levels)
   }
 }

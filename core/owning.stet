@@ -4,41 +4,95 @@ part of scheduler
 
 // If the owner is dead, the process ends.
 internal fn Scheduler.give(edit self, edit frames: Frames, pid: Pid, owner: Pid) {
+  spec before = old self
+
+  // A dead process's pid is never taken for that of the one that now has its slot.
+  claim if not before.is_alive(pid) {
+    identical(self, before)
+  } else if before.is_alive(owner) {
+    @owner_of(pid) == owner and @changes_one_owner(before, pid.slot)
+  } else {
+    @has_ended_family(before, pid) and @has_ended_watches(before, pid)
+  }
+
   if not @is_alive(pid) { return }
   if @is_alive(owner) { return @families.give(pid.slot, owner.slot) }
   reason = owner_died(Value.of_text("no_process"))
-  @end_owned(edit frames, pid.slot, reason)
-  @end_alone(edit frames, pid, @store.word_of(reason))
+  @end_family(edit frames, pid, @store.word_of(reason), reason)
 }
 
 internal fn Scheduler.free(edit self, pid: Pid) {
+  claim @owner_of(pid) is none
+  claim if @is_alive(pid) {
+    @changes_one_owner(old self, pid.slot)
+  } else {
+    identical(self, old self)
+  }
+
   if @is_alive(pid) { @families.free(pid.slot) }
 }
 
 internal fn Scheduler.owner_of(self, pid: Pid) -> Pid? {
+  // No process outlives its owner.
+  claim if result is some(owner) { @is_alive(pid) and @is_alive(owner) }
+
   if @is_alive(pid) { @pid_in(try @families.owner(pid.slot)) } else { none }
 }
 
 // Ends a process and all that it owns. That may include the one that's running.
 fn Scheduler.end(edit self, edit frames: Frames, pid: Pid, reason: Word) {
   proved require @is_alive(pid)
+  claim @has_ended_family(old self, pid) and @has_ended_watches(old self, pid)
+  claim not @is_alive(pid)
 
-  // Most processes own nothing, and then there's no second reason to make.
-  if @families.newest(pid.slot) is none {
-    @families.free(pid.slot)
-  } else {
-    @end_owned(edit frames, pid.slot, owner_died(@store.value_of(reason)))
+  if @families.newest(pid.slot) is not none {
+    return @end_family(edit frames, pid, reason, owner_died(@store.value_of(reason)))
   }
 
+  // Most processes own nothing, and then there's no second reason to make.
+  proof a_family_of_one(@families, pid.slot)
+  @families.free(pid.slot)
   @end_alone(edit frames, pid, reason)
 }
 
-// Ends the rest of a process's family, and leaves it with no owner.
-fn Scheduler.end_owned(edit self, edit frames: Frames, first: u32, reason: Value) {
-  for slot in @families.break_up(first) {
+fn Scheduler.end_family(
+  edit self,
+  edit frames: Frames,
+  first: Pid,
+  reason: Word,
+  others_reason: Value,
+) {
+  spec before = old self
+
+  proved require @is_alive(first)
+  claim @has_ended_family(before, first) and @has_ended_watches(before, first)
+
+  members = @families.break_up(first.slot)
+  spec parted = @families
+  for done, slot in members {
+    invariant identical(@families, parted) and @spares_mail(before, no_slot)
+    invariant every other: Pid {
+      @is_alive(other) == (before.is_alive(other) and not members[..done].has(other.slot))
+    }
+
+    invariant every other: Pid {
+      every target: u32 {
+        if @is_alive(other) {
+          @is_watching(other, target)
+            == (before.is_watching(other, target) and not members[..done].has(target))
+        }
+      }
+    }
+
+    prove not members[..done].has(slot) and before.is_alive(before.pid_in(slot))
+    prove @is_alive(before.pid_in(slot))
+
     // As an item, the reason is shared by all the notices, and not built again for each.
-    @end_alone(edit frames, @pid_in(slot), @store.item_of(reason))
+    @end_alone(edit frames, @pid_in(slot), @store.item_of(others_reason))
   }
+
+  prove members[..members.size] == members and not members.has(first.slot)
+  @end_alone(edit frames, first, reason)
 }
 
 fn owner_died(take reason: Value) -> Value { Value.of_items([Value.of_text("owner_died"), reason]) }

@@ -217,6 +217,37 @@ spec fn Scheduler.has_told(
   }
 }
 
+spec fn is_occupied(processes: [Process], slot: u32) -> Bool {
+  processes.get(slot) is some(process) and process.state != :vacant
+}
+
+spec fn Scheduler.changes_one_owner(self, before: Scheduler, slot: u32) -> Bool {
+  identical(self, Scheduler { ..before, families: @families })
+    and @families.keeps_others(before.families, slot)
+}
+
+// Whether just a process and all that it owned have died. The others have the owners that they had.
+spec fn Scheduler.has_ended_family(self, before: Scheduler, first: Pid) -> Bool {
+  every other: Pid {
+    @is_alive(other)
+        == (before.is_alive(other) and not before.families.is_in_family(other.slot, first.slot))
+      and (not @is_alive(other) or @families.owner(other.slot) == before.families.owner(other.slot))
+  }
+}
+
+// Whether the watches of a family have ended, and the survivors' other watches go on.
+spec fn Scheduler.has_ended_watches(self, before: Scheduler, first: Pid) -> Bool {
+  every other: Pid {
+    every target: u32 {
+      if @is_alive(other) {
+        @is_watching(other, target)
+          == (before.is_watching(other, target)
+            and not before.families.is_in_family(target, first.slot))
+      }
+    }
+  }
+}
+
 // What a receive takes for granted. A process that has no mailbox has no search to remember.
 spec fn Scheduler.can_receive(self, slot: u32, frame: [Word], code: Code, cases: [Case]) -> Bool {
   process = @processes.get(slot) else return false

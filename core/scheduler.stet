@@ -6,7 +6,7 @@ import ./bookmarks { Bookmarks }
 import ./bytecode { Address, Case, Code, Operand, Program, Register, Relation }
 import ./choosing { Choice, Chooser, can_match, choose_at_a_glance }
 import ./deadlines { Deadlines, no_deadline }
-import ./families { Families }
+import ./families { Families, a_family_of_one }
 import ./frames { Frames, window_size }
 import ./mailbox { Mailbox, have_own_numbers, letters }
 import ./probes { enter }
@@ -79,6 +79,18 @@ internal type Scheduler {
   claim lists_have_listings(@watches, @processes)
   claim listings_are_in_lists(@watches, @processes)
 
+  // No process outlives its owner, and a vacant slot leaves no ties to the next process in it.
+  claim every slot: u32 {
+    if @families.owner(slot) is some(owner) {
+      is_occupied(@processes, slot) and is_occupied(@processes, owner)
+    }
+  }
+
+  // Only a give, a free, an owned spawn or a death changes who owns whom.
+  claim every method except [give, free, kill, end, end_family, run, take_turn, step, interpret] {
+    identical(@families, old @families)
+  }
+
   // Only a read, a receive, an unwatch or a death takes mail away.
   claim every method except [
     read,
@@ -104,7 +116,7 @@ internal type Scheduler {
     kill,
     give,
     end,
-    end_owned,
+    end_family,
     end_alone,
     leave_lists,
     take_watchers,
@@ -152,6 +164,7 @@ internal fn Scheduler.spawn(
 
 internal fn Scheduler.kill(edit self, edit frames: Frames, pid: Pid, reason: Value) {
   proved require @outbox.is_empty() and @is_alive(pid)
+  claim @has_ended_family(old self, pid) and @has_ended_watches(old self, pid)
 
   @end(edit frames, pid, @store.word_of(reason))
 }
@@ -189,6 +202,8 @@ fn Scheduler.start(edit self, edit frames: Frames, program: Program) -> Pid {
 }
 
 fn Scheduler.occupy_slot(edit self, state: State) -> Pid {
+  proved require state != :vacant
+
   slot = @vacant_slots.pop() else {
     @processes.push(Process {})
     @watches.watchers.push(:nobody)
@@ -216,6 +231,7 @@ fn Scheduler.vacate_slot(edit self, edit frames: Frames, pid: Pid) {
   }
 
   proved require every target: u32 { not @has_listing(pid.slot, target) }
+  proved require @families.is_alone(pid.slot)
   claim every slot: u32 {
     @generation(slot) == (old self).generation(slot) + Int(slot == pid.slot)
   }
