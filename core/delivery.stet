@@ -115,6 +115,8 @@ fn Scheduler.enqueue(edit self, slot: u32, message: Word) {
 
 fn Scheduler.notify(edit self, watcher: Pid, dead: Pid, reason: Word) {
   claim @was_told(old self, watcher.slot, dead)
+  claim @has_newer_notice(old self, watcher.slot, dead)
+  claim every slot: u32 { @keeps_notices(old self, slot) }
   claim @keeps_lives(old self)
     and @keeps_other_mail(old self, watcher.slot)
     and @keeps_watches(old self)
@@ -146,6 +148,7 @@ inline fn Scheduler.need_mailbox(edit self, slot: u32) -> u32 {
 
 fn Scheduler.borrow_mailbox(edit self, slot: u32) -> u32 {
   claim @keeps_watches(old self)
+  claim every other: u32 { @keeps_notices(old self, other) }
   claim every other: u32 {
     other == slot or @last_notice(other) == (old self).last_notice(other)
   }

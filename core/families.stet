@@ -249,6 +249,15 @@ spec fn Families.is_within(self, slot: u32, first: u32, levels: Int) -> Bool {
     or (levels > 0 and @owner(slot) is some(owner) and @is_within(owner, first, levels - 1))
 }
 
+// The first to die ends last. Any other ends before its owner, and before what that got earlier.
+internal spec fn Families.ends_before(self, slot: u32, other: u32, first: u32) -> Bool {
+  slot != first
+    and slot != other
+    and (other == first
+      or @owner(slot) == other
+      or (@owner(slot) == @owner(other) and @given_at(other) < @given_at(slot)))
+}
+
 // None comes twice or after its owner, and of two with one owner, the later gift comes first.
 spec fn Families.is_in_order(self, slots: [u32]) -> Bool {
   every later, slot in slots {

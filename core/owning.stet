@@ -12,7 +12,9 @@ internal fn Scheduler.give(edit self, edit frames: Frames, pid: Pid, owner: Pid)
   } else if before.is_alive(owner) {
     @owner_of(pid) == owner and @changes_one_owner(before, pid.slot)
   } else {
-    @has_ended_family(before, pid) and @has_ended_watches(before, pid)
+    @has_ended_family(before, pid)
+      and @has_ended_watches(before, pid)
+      and @has_told_of_family(before, pid)
   }
 
   if not @is_alive(pid) { return }
@@ -43,7 +45,7 @@ internal fn Scheduler.owner_of(self, pid: Pid) -> Pid? {
 fn Scheduler.end(edit self, edit frames: Frames, pid: Pid, reason: Word) {
   proved require @is_alive(pid)
   claim @has_ended_family(old self, pid) and @has_ended_watches(old self, pid)
-  claim not @is_alive(pid)
+  claim @has_told_of_family(old self, pid)
 
   if @families.newest(pid.slot) is not none {
     return @end_family(edit frames, pid, reason, owner_died(@store.value_of(reason)))
@@ -66,6 +68,7 @@ fn Scheduler.end_family(
 
   proved require @is_alive(first)
   claim @has_ended_family(before, first) and @has_ended_watches(before, first)
+  claim @has_told_of_family(before, first)
 
   members = @families.break_up(first.slot)
   spec parted = @families
@@ -84,8 +87,16 @@ fn Scheduler.end_family(
       }
     }
 
+    invariant @has_told_of_family(before, first)
+
     prove not members[..done].has(slot) and before.is_alive(before.pid_in(slot))
     prove @is_alive(before.pid_in(slot))
+
+    prove every other: Pid {
+      if before.is_alive(other) and not @is_alive(other) {
+        not before.families.ends_before(slot, other.slot, first.slot)
+      }
+    }
 
     // As an item, the reason is shared by all the notices, and not built again for each.
     @end_alone(edit frames, @pid_in(slot), @store.item_of(others_reason))

@@ -175,6 +175,25 @@ spec fn Scheduler.keeps_other_watches(self, before: Scheduler, watcher: Pid, tar
   }
 }
 
+// Where the notice of a death is in a process's mailbox.
+spec fn Scheduler.notice_at(self, slot: u32, dead: Pid) -> Size? {
+  (try @mailboxes.get((try @processes.get(slot)).mailbox)).notices.get(dead)
+}
+
+// Whether each notice that a process had is still where it was.
+spec fn Scheduler.keeps_notices(self, before: Scheduler, slot: u32) -> Bool {
+  every dead: Pid {
+    if before.notice_at(slot, dead) is some(at) { @notice_at(slot, dead) == at }
+  }
+}
+
+// Whether a process has a notice of this death, behind all the notices that it had.
+spec fn Scheduler.has_newer_notice(self, before: Scheduler, slot: u32, dead: Pid) -> Bool {
+  @notice_at(slot, dead) is some(newer) and every other: Pid {
+    if before.notice_at(slot, other) is some(at) { at < newer }
+  }
+}
+
 spec fn Scheduler.has_notice(self, slot: u32, dead: Pid) -> Bool {
   process = @processes.get(slot) else return false
   @mailboxes.get(process.mailbox) is some(mailbox) and mailbox.notices.get(dead) is not none
@@ -246,6 +265,40 @@ spec fn Scheduler.has_ended_watches(self, before: Scheduler, first: Pid) -> Bool
       }
     }
   }
+}
+
+// Whether each survivor has a notice of each death that it was watching for, in the right order.
+// One that was watching for none has no new mail.
+spec fn Scheduler.has_told_of_family(self, before: Scheduler, first: Pid) -> Bool {
+  every watcher: Pid {
+    if @is_alive(watcher) {
+      (every dead: Pid {
+        if @has_lost(before, watcher, dead) { @notice_at(watcher.slot, dead) is not none }
+      })
+        and @has_heard_in_order(before, watcher, first)
+        and (@mail(watcher.slot) == before.mail(watcher.slot)
+          or any dead: Pid { @has_lost(before, watcher, dead) })
+    }
+  }
+}
+
+spec fn Scheduler.has_heard_in_order(self, before: Scheduler, watcher: Pid, first: Pid) -> Bool {
+  every dead: Pid {
+    every next: Pid {
+      if @has_lost(before, watcher, dead)
+          and @has_lost(before, watcher, next)
+          and before.families.ends_before(dead.slot, next.slot, first.slot) {
+        @notice_at(watcher.slot, dead) is some(at)
+          and @notice_at(watcher.slot, next) is some(later)
+          and at < later
+      }
+    }
+  }
+}
+
+// Whether a process that was watched has died.
+spec fn Scheduler.has_lost(self, before: Scheduler, watcher: Pid, dead: Pid) -> Bool {
+  before.is_alive(dead) and not @is_alive(dead) and before.is_watching(watcher, dead.slot)
 }
 
 // What a receive takes for granted. A process that has no mailbox has no search to remember.

@@ -165,6 +165,7 @@ internal fn Scheduler.spawn(
 internal fn Scheduler.kill(edit self, edit frames: Frames, pid: Pid, reason: Value) {
   proved require @outbox.is_empty() and @is_alive(pid)
   claim @has_ended_family(old self, pid) and @has_ended_watches(old self, pid)
+  claim @has_told_of_family(old self, pid)
 
   @end(edit frames, pid, @store.word_of(reason))
 }
@@ -237,6 +238,7 @@ fn Scheduler.vacate_slot(edit self, edit frames: Frames, pid: Pid) {
   }
 
   claim @mail(pid.slot).is_empty() and @keeps_other_mail(old self, pid.slot)
+  claim every slot: u32 { slot == pid.slot or @keeps_notices(old self, slot) }
 
   generation = @processes[pid.slot].generation + 1
   if generation < last_generation { @vacant_slots.push(pid.slot) }
@@ -256,6 +258,7 @@ inline fn Scheduler.wake(edit self, pid: Pid) {
   claim @keeps_watches(old self)
     and every slot: u32 { @last_notice(slot) == (old self).last_notice(slot) }
   claim @keeps_lives(old self) and @keeps_mail(old self)
+  claim every slot: u32 { @keeps_notices(old self, slot) }
 
   if @processes[pid.slot].state != :waiting { return }
   @processes[pid.slot].state = :ready

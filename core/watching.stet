@@ -106,6 +106,16 @@ fn Scheduler.end_alone(edit self, edit frames: Frames, pid: Pid, reason: Word) {
     }
   }
 
+  // The notices that it had stay ahead of that one.
+  claim every other: Pid {
+    if @is_alive(other) {
+      @keeps_notices(old self, other.slot)
+        and if (old self).is_watching(other, pid.slot) {
+          @has_newer_notice(old self, other.slot, pid)
+        }
+    }
+  }
+
   // Those watches end, so the next process in the slot doesn't inherit them. The others go on.
   claim every other: Pid {
     every target: u32 {
@@ -138,9 +148,15 @@ inline fn Scheduler.notify_all(edit self, watchers: [u32], dead: Pid, reason: Wo
   proved require are_distinct(watchers)
   claim @keeps_lives(old self) and @keeps_watches(old self)
   claim @has_told(old self, watchers, watchers.size, dead)
+  claim every slot: u32 { @keeps_notices(old self, slot) }
+  claim every slot in watchers { slot == dead.slot or @has_newer_notice(old self, slot, dead) }
 
   for done, slot in watchers {
     invariant @has_told(old self, watchers, done, dead)
+    invariant every each: u32 { @keeps_notices(old self, each) }
+    invariant every at in 0..done {
+      watchers[at] == dead.slot or @has_newer_notice(old self, watchers[at], dead)
+    }
 
     if slot != dead.slot { @notify(@pid_in(slot), dead, reason) }
   }
@@ -149,6 +165,7 @@ inline fn Scheduler.notify_all(edit self, watchers: [u32], dead: Pid, reason: Wo
 // A process that watches itself stays in its own list, so the others keep their order.
 inline fn Scheduler.leave_lists(edit self, watcher: u32) {
   claim @keeps_lives(old self) and @keeps_mail(old self) and @keeps_lone_watchers(old self)
+  claim every slot: u32 { @keeps_notices(old self, slot) }
   claim every other: u32 {
     every target: u32 {
       @has_listing(other, target)
@@ -162,6 +179,7 @@ inline fn Scheduler.leave_lists(edit self, watcher: u32) {
   targets = @watches.older[watcher].keys()
   for done, target in targets {
     invariant @keeps_lives(old self) and @keeps_mail(old self) and @keeps_lone_watchers(old self)
+    invariant every slot: u32 { @keeps_notices(old self, slot) }
     invariant every other: u32 {
       every each: u32 {
         if other != watcher or each == watcher {
@@ -182,6 +200,7 @@ inline fn Scheduler.leave_lists(edit self, watcher: u32) {
 
 inline fn Scheduler.take_watchers(edit self, target: u32) -> Watchers {
   claim @keeps_lives(old self) and @keeps_mail(old self)
+  claim every slot: u32 { @keeps_notices(old self, slot) }
   claim target < @processes.size and result == (old @watches.watchers)[target]
   claim @watches.watchers == (old @watches.watchers).with_item_at(target, :nobody)
   claim every watcher: u32 {
@@ -234,6 +253,7 @@ inline fn Scheduler.list(edit self, watcher: u32, target: u32) {
 inline fn Scheduler.unlist(edit self, watcher: u32, target: u32) {
   proved require target != no_slot
   claim not @has_listing(watcher, target) and @changes_one_listing(old self, watcher, target)
+  claim every slot: u32 { @keeps_notices(old self, slot) }
 
   position = forget_listing(edit @processes, edit @watches.older, watcher, target) else return
   edit slots = @watches.many(target)
