@@ -9,6 +9,7 @@ import ./store { audit_store }
 
 pub fn audit_scheduler(scheduler: Scheduler, frames: Frames) {
   var held = scheduler.outbox.map(parcel => parcel.message)
+  vacant_slots = Set.of(scheduler.vacant_slots)
   for slot, process in scheduler.processes {
     registers = frames.words[process.frame..][..process.program?.code.register_count else 0]
     expect not registers.any(word => word.is_notice()) and not process.letter.is_notice()
@@ -31,7 +32,7 @@ pub fn audit_scheduler(scheduler: Scheduler, frames: Frames) {
 
     if process.state == :vacant {
       expect process.letter == nothing and process.mailbox == no_mailbox
-      expect scheduler.watches.watchers[slot] is :nobody and scheduler.vacant_slots.has(u32(slot))
+      expect scheduler.watches.watchers[slot] is :nobody and vacant_slots.has(u32(slot))
     } else if scheduler.watches.watchers[slot] is :many(watchers) {
       expect watchers.all(watcher => scheduler.processes[watcher].state != :vacant)
     }
