@@ -25,9 +25,9 @@ None.
 7. A message for a dead process never reaches one that was started later.
 8. No process outlives its owner, and ownership ends no others. A later process is never taken for
    a dead one's owner, or for something that it owned.
-9. Starting, giving or freeing an owned process is no slower for a large or deep family, and an owner
-   keeps no memory for those that have died or left it. Ending a family takes time in proportion to
-   its processes, mail and watches, and no depth overflows the stack.
+9. Starting, giving or freeing an owned process is no slower for a large or deep family, and an
+   owner keeps no memory for those that have died or left it. Ending a family takes time in
+   proportion to its processes, mail and watches, and no depth overflows the stack.
 
 ## Other rules
 - Notices aren't messages. Only a `:notice` clause takes one, so a catch-all can't swallow a death,

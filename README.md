@@ -1,8 +1,8 @@
 # actors
 A bytecode runtime for many tiny processes that share nothing. You build each program by calls, and
 the processes take turns on a budget of steps. A process waits for a message of a certain shape and
-leaves the others for later, and it can watch another to hear of its death. The package uses no
-threads, clock or I/O, so the same calls always give the same run.
+leaves the others for later. It can watch another to hear of its death, and own others so that they
+end with it. The package uses no threads, clock or I/O, so the same calls always give the same run.
 
 Add it to your project with `stet add PATH_TO_THIS_FOLDER local/actors`, and then:
 
@@ -43,29 +43,86 @@ A value is an integer, a text, bytes, a pid, a ref (a unique tag) or a tuple of 
 | `send` | Sends a message, and never waits |
 | `receive` | Takes the oldest message that matches a pattern |
 | `select`, `select_within` | The same for several `:message` and `:notice` clauses, and with a time limit |
-| `spawn`, `spawn_copy` | Starts another program, or this one. With `watch: true`, it's watched from its start |
+| `spawn`, `spawn_copy` | Starts another program, or this one. With `watch: true` it's watched from its start, and with `owned: true` it's owned |
 | `watch`, `unwatch` | Asks for one notice of a process's death, or takes that back |
-| `exit`, `kill` | Ends this process, or any, with a reason |
+| `give`, `free` | Gives any process to a new owner, or frees it from its owner |
+| `exit`, `kill` | Ends this process, or any, with a reason. All that it owns ends too |
 | `finish` | Returns the `Program`, or fails with a `BuildError` |
 
 A notice's reason is the one given to `exit` or `kill`, or else one of the texts `normal`,
 `overflow`, `division_by_zero`, `not_an_int` and `not_a_pid`. It's `no_process` if the process was
-dead before it was watched.
+dead before it was watched, and `("owner_died", reason)` if it ended with its owner.
 
 ## Running it
 | `Runtime` call | What it does |
 |-|-|
 | `new(budget = 2000)` | Sets how many steps are in a turn |
-| `spawn`, `send`, `kill`, `new_ref` | As in a program |
+| `spawn`, `send`, `kill`, `give`, `free`, `new_ref` | As in a program |
 | `open_inbox`, `read`, `watch`, `unwatch` | An inbox is a pid whose mail the host reads. `kill` closes it |
 | `run`, `run_turn` | Runs until all are waiting, or for one turn. Use `run_turn` if a process might never stop |
 | `advance`, `next_timeout` | Lets time pass, and says how long the host may sleep |
-| `is_alive`, `mail_count`, `process_count`, `steps` | Looks on |
+| `is_alive`, `owner_of`, `mail_count`, `process_count`, `steps` | Looks on |
 
 Nothing limits mailboxes, values or the number of processes, so a program can use up the host's
 memory. A process can also make a value that's too deep or too large for the host's `==`, so take
 what it sends apart with `items()` and patterns. An expression or a pattern that's nested hundreds
 of thousands deep overflows the stack too.
+
+## Owning
+A process has one owner or none, and inboxes can own and be owned. When it dies, in any way, all
+that it owns dies with it at once, at any depth. Owning brings no notices, and a death doesn't harm
+the dead process's owner. Here's a supervised service with helpers, from demo/supervised.stet:
+
+```stet
+import local/actors { Builder, Program, Runtime, Value }
+
+// Starts two busy helpers, and then divides 100 by each number that it's sent.
+fn service() -> Program {
+  var helper = Builder.new(), code = Builder.new()
+  helper.jump(helper.here())
+  (program, n) = (helper.finish(), code.register())
+  for _ in 0..2 { code.spawn(code.register(), program, owned: true) }
+  top = code.here()
+  code.receive(:bind(n))
+  code.set(n, :divide(:int(100), :get(n)))
+  code.jump(top)
+  code.finish()
+}
+
+// Tells its parameter each new service's pid. By the time of a notice, the helpers have ended too.
+fn supervisor() -> Program {
+  var code = Builder.new()
+  (out, child) = (code.parameter(), code.register())
+  start = code.here()
+  code.spawn(child, service(), watch: true, owned: true)
+  code.send(:get(out), :get(child))
+  code.select([:notice(:same(child), :any, start)])
+  code.finish()
+}
+
+fn main() {
+  var runtime = Runtime.new()
+  inbox = runtime.open_inbox()
+  runtime.give(runtime.spawn(supervisor(), [:pid(inbox)]), inbox)
+  for _ in 0..3 {
+    for _ in 0..10 { runtime.run_turn() }
+    Console.print("{runtime.process_count} alive")  // It's 5 each time.
+    if runtime.read(inbox) is some(:message(:pid(pid))) { runtime.send(pid, :int(0)) }
+  }
+
+  runtime.kill(inbox, Value.of_text("shutdown"))
+  Console.print("{runtime.process_count} alive")  // 0
+}
+```
+
+- **Reasons.** The first to die keeps its own. Each of the others has `("owner_died", that reason)`,
+  however deep it is.
+- **Order.** A watcher hears of each process before that one's owner, and of the first to die last.
+  Among those with one owner, the one that it got most recently comes first, with all that it owns.
+- **Giving.** `give(pid, owner)` and `free(pid)` only need the pids, and the process keeps all that
+  it owns. Nothing changes if it's dead, or already has that owner. If the new owner is dead, the
+  process and all that it owns end at once, with `("owner_died", "no_process")`.
+- **Rings.** Two processes that own each other live and die together. A process may own itself.
 
 ## What's quick
 A step is one instruction, one piece of mail that's looked at, or one part of a comparison, so a long
@@ -95,6 +152,10 @@ has to look at is close together, it looks at what's between too, since that's q
 test/gathering.stet gathers 100,000 scrambled replies in 700,000 steps, and 1,000 from behind a
 million newer calls in 2 million. Each takes about 0.1 s.
 
+Starting, giving or freeing an owned process is as quick in a large or deep family as in a small
+one. A family ends within one step, in time that's in proportion to its processes, mail and watches.
+test/families.stet ends one of two million, a million deep, in about 0.3 s.
+
 test/server.stet is a busy server: 100,000 supervised conversations at once answer 10 million
 requests, each by a call to a service, while another process makes a million calls from behind a
 million unrelated messages. It takes about 10 s and 55 MB on one core of a slow, shared machine,
@@ -107,6 +168,7 @@ bytes, pids, refs, and tuples of up to 8 of those. A tuple inside another is slo
 with over 256 registers. A waiting process takes about 80 bytes, and 8 more for each register that it
 needs at once. One that has had a queue of mail may keep a few hundred more, or about 1 KB if it had
 notices. An index takes 16 to 32 bytes for each ref. A mailbox gives the rest back as it empties.
+Once owners are used, any process may take 16 bytes more, however many it owns or has owned.
 The runtime reuses the memory of its processes and small values, but only gives it back when it's
 dropped, and a list of watchers keeps its room until the process that they watch dies.
 
@@ -151,6 +213,16 @@ no other watch. An unwatch removes its target's notice, and no other mail. A wat
 kill of a dead process never acts on the one that took its place. The notice's reason is only
 tested, and so is that a `watch` instruction names the right process.
 
+**Owners.** It's proved that no process outlives its owner, and that a dead process leaves no owner
+and nothing owned to the one that takes its place. A death ends that process and all that it owns,
+at any depth or in a ring, and no others, and so does giving it to a dead owner. The survivors keep
+their owners. Any other give or free changes just that process's owner, or nothing if it's dead.
+Each surviving watcher gets a notice of each of those deaths that it was watching for: each before
+its owner's, the more recent of an owner's first, and that of the first to die last. That each comes
+together with all that it owns is proved of the list that they're ended from, and only tested of the
+notices. The reasons are only tested, and so is that `spawn`, `give` and `free` instructions name
+the right processes.
+
 **Words.** It's proved that an integer, a short text, a pid or a ref comes back from its word as it
 went in, and that two such words are equal just when their values are. A boxed value's word stands
 for it when it's made. Arithmetic on words gives the exact result, or else declines, and it only
@@ -170,10 +242,13 @@ shortcuts are chosen, joined and run.
   (tests/model.tests).
 - That over a whole run each sender's messages arrive in order, and are followed by exactly one
   notice, among processes that are preempted and killed at random (tests/crowd.tests).
+- That a family's mail and time limits go with it, and that the host's counts are then right
+  (core/twins.tests, tests/owning.tests and test/families.stet).
 - That a time limit runs out when it should, however far the clock has gone (tests/timeouts.tests).
 - The budget, the taking of turns, crashes, the builder, and that a pid is never reused.
 - The speed, by counting steps (tests/requests.tests and tests/gathering.tests) and at full size
-  (test/), and that mailboxes give their memory back (tests/memory.tests).
+  (test/), that mailboxes give their memory back (tests/memory.tests), and that an owner's memory
+  doesn't grow with the children that it has outlived (test/families.stet).
 
 **Checked at run time** are positions in lists, that a mailbox is empty when it goes back to the
 pool, that it never holds two notices of one death, and that a notice is still about the same
