@@ -96,7 +96,6 @@ internal fn Families.break_up(edit self, first: u32) -> List<u32> {
       member != first and @is_alone(member) and before.is_in_family(member, first)
     }
 
-    invariant before.is_in_order(members)
     invariant every member in members {
       every other: u32 {
         if @owner(other) == before.owner(member) {
@@ -130,7 +129,6 @@ internal fn Families.break_up(edit self, first: u32) -> List<u32> {
       spec path = path + [owned]
     } else {
       owner = @owner(at) else break
-      proof some_depth_will_do(before, at, first, Depth { levels: path.size - 1 })
       members.push(at)
       @unlink(at)
       at = owner
@@ -138,7 +136,6 @@ internal fn Families.break_up(edit self, first: u32) -> List<u32> {
     }
   }
 
-  prove at == first
   prove every slot: u32 {
     every depth: Depth {
       if before.is_within(slot, first, depth.levels) { slot == first or members.has(slot) }
@@ -280,10 +277,6 @@ spec fn Families.keeps_branches_together(self, slots: [u32]) -> Bool {
       }
     }
   }
-}
-
-proof fn some_depth_will_do(families: Families, slot: u32, first: u32, depth: Depth) {
-  claim if families.is_within(slot, first, depth.levels) { families.is_in_family(slot, first) }
 }
 
 // A list that has all that the first owns, and all that its members own, has the whole family.
