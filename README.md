@@ -216,7 +216,8 @@ tested, and so is that a `watch` instruction names the right process.
 **Owners.** It's proved that no process outlives its owner, and that a dead process leaves no owner
 and nothing owned to the one that takes its place. A death ends that process and all that it owns,
 at any depth or in a ring, and no others, and so does giving it to a dead owner. The survivors keep
-their owners. Any other give or free changes just that process's owner, or nothing if it's dead.
+their owners. Any other give or free changes just that process's owner, and a give changes nothing
+if the process is dead or already has that owner.
 Each surviving watcher gets a notice of each of those deaths that it was watching for: each before
 its owner's, the more recent of an owner's first, and that of the first to die last. That each comes
 together with all that it owns is proved of the list that they're ended from, and only tested of the

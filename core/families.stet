@@ -210,7 +210,7 @@ spec fn lists_are_whole(ties: [Ties], gifts: Gifts) -> Bool {
   }
 }
 
-spec fn Families.is_newest(self, slot: u32, owner: u32) -> Bool {
+internal spec fn Families.is_newest(self, slot: u32, owner: u32) -> Bool {
   @owner(slot) == owner and every other: u32 {
     other == slot or @owner(other) != owner or @given_at(other) < @given_at(slot)
   }

@@ -7,10 +7,12 @@ internal fn Scheduler.give(edit self, edit frames: Frames, pid: Pid, owner: Pid)
   spec before = old self
 
   // A dead process's pid is never taken for that of the one that now has its slot.
-  claim if not before.is_alive(pid) {
+  claim if not before.is_alive(pid) or before.owner_of(pid) == owner {
     identical(self, before)
   } else if before.is_alive(owner) {
-    @owner_of(pid) == owner and @changes_one_owner(before, pid.slot)
+    @owner_of(pid) == owner
+      and @families.is_newest(pid.slot, owner.slot)
+      and @changes_one_owner(before, pid.slot)
   } else {
     @has_ended_family(before, pid)
       and @has_ended_watches(before, pid)
@@ -57,6 +59,7 @@ fn Scheduler.end(edit self, edit frames: Frames, pid: Pid, reason: Word) {
   @end_alone(edit frames, pid, reason)
 }
 
+// Ends the others one at a time, and then the first.
 fn Scheduler.end_family(
   edit self,
   edit frames: Frames,

@@ -90,7 +90,8 @@ internal fn Scheduler.remove_watch(edit self, watcher: Pid, target: Pid) {
   }
 }
 
-// Every send is delivered at once, so the notices come after all that the process has sent.
+// Ends a process that has no owner and owns nothing. Every send is delivered at once, so the
+// notices come after all that it has sent.
 fn Scheduler.end_alone(edit self, edit frames: Frames, pid: Pid, reason: Word) {
   // A dead process's pid would end the one that now has its slot.
   proved require @is_alive(pid) and @families.is_alone(pid.slot)
