@@ -1,7 +1,9 @@
 # Notes
 
 ## Open questions
-None.
+- Should a process in a ring survive dismissing its helpers? The ticket says that it carries on and
+  that no helper does, but there its own owner is one of them, and rule 8 says that no process
+  outlives its owner. Rule 8 is kept, so it ends too. To have it carry on, `free` it first.
 
 ## Rules that must always hold
 1. A receive takes the oldest message that matches, and leaves the others in their order.
@@ -27,7 +29,11 @@ None.
    a dead one's owner, or for something that it owned.
 9. Starting, giving or freeing an owned process is no slower for a large or deep family, and an
    owner keeps no memory for those that have died or left it. Ending a family takes time in
-   proportion to its processes, mail and watches, and no depth overflows the stack.
+   proportion to its processes, mail and watches, and no depth overflows the stack. So does a
+   dismissal, counting only what it ends.
+10. After a dismissal, none of the process's helpers is alive, at any depth. Each that it owned
+    directly ends as a family of its own under rule 3, the most recent first. The process carries on
+    with its mail, watches and time limit, unless its own owner was among them.
 
 ## Other rules
 - Notices aren't messages. Only a `:notice` clause takes one, so a catch-all can't swallow a death,
@@ -45,8 +51,13 @@ None.
 - Giving a process to its present owner doesn't make it that owner's most recent. Freeing it and
   giving it back does.
 - A `give` crashes with `not_a_pid` if either value isn't a pid, even if the other is a dead one.
-- The first reason in a family is wrapped once, whatever it is. So if a process exits with
-  `("owner_died", "x")`, those that it owns have `("owner_died", ("owner_died", "x"))`.
+- The first reason in a family is wrapped once, whatever it is, and so is a dismissal's. So if a
+  process exits with `("owner_died", "x")`, those that it owns have
+  `("owner_died", ("owner_died", "x"))`.
+- A process that owns itself isn't its own helper. It survives a dismissal, and still owns itself.
+- When a dismissal reaches the helper that leads round a ring, that one's family includes the process
+  and its older helpers. They're heard of in that family's order, with that helper last. The older
+  helpers still have the given reason, and the process has `("owner_died", that reason)`.
 - An inbox that dies with its owner loses its unread mail, as it does when it's killed.
 - `unwatch` also removes a notice that has arrived but hasn't been received.
 - The order in which a death's several watchers are told is repeatable, but isn't promised.
@@ -55,8 +66,8 @@ None.
 - A time limit that's longer than a Duration can be, about 36,000 years, is cut to that.
 - Integers have 64 bits. Division rounds toward zero, and overflow is a crash.
 - Some work is done within one step, however large: freeing a value, closing a mailbox's holes,
-  dropping its index, telling a dead process's watchers, and ending a family. Each is in proportion
-  to the work that built it up.
+  dropping its index, telling a dead process's watchers, ending a family, and a dismissal. Each is
+  in proportion to the work that built it up.
 - A pid or a ref means something only in the runtime that made it, and a register or a label only in
   its builder. A stray one is taken for the one that has its number, if there is one.
 - A value is printed only up to its first 200 parts.
