@@ -28,6 +28,17 @@ internal inline fn Families.newest(self, slot: u32) -> u32? {
   linked(try @ties.get(slot)?.newest)
 }
 
+// Those that a process owns directly, from the newest. One that owns itself is left out.
+internal fn Families.helpers(self, owner: u32) -> List<u32> {
+  var helpers = List<u32>(), next = @newest(owner)
+  while next is some(slot) {
+    if slot != owner { helpers.push(slot) }
+    next = linked(@ties[slot].older)
+  }
+
+  helpers
+}
+
 internal fn Families.give(edit self, slot: u32, owner: u32) {
   require slot != nobody and owner != nobody
   claim @owner(slot) == owner and @keeps_others(old self, slot)

@@ -49,6 +49,8 @@ test "the links agree with a plain list of who owns whom" (changes: List<Change>
     for slot in 0..slot_count {
       expect families.owner(u32(slot)) == model.pairs.first_where(pair => pair.0 == slot)?.1
       expect families.newest(u32(slot)) == model.pairs.last_where(pair => pair.1 == slot)?.0
+      helpers = model.pairs.filter(pair => pair.1 == slot and pair.0 != slot).map(pair => pair.0)
+      expect families.helpers(u32(slot)) == helpers.reversed()
     }
   }
 }

@@ -43,6 +43,19 @@ internal fn Scheduler.owner_of(self, pid: Pid) -> Pid? {
   if @is_alive(pid) { @pid_in(try @families.owner(pid.slot)) } else { none }
 }
 
+// Ends all that a process owns. That may include the one that's running.
+internal fn Scheduler.dismiss(edit self, edit frames: Frames, pid: Pid, reason: Value) {
+  if not @is_alive(pid) { return }
+  (helpers, others_reason) = (@families.helpers(pid.slot), owner_died(reason))
+  for at, slot in helpers {
+    word = @store.item_of(reason)
+    @end_family(edit frames, @pid_in(slot), word, others_reason, peers: helpers[at + 1..])
+
+    // In a ring, that family included the process, which can't outlive its owner, and the peers.
+    if not @is_alive(pid) { break }
+  }
+}
+
 // Ends a process and all that it owns. That may include the one that's running.
 fn Scheduler.end(edit self, edit frames: Frames, pid: Pid, reason: Word) {
   proved require @is_alive(pid)
@@ -59,13 +72,15 @@ fn Scheduler.end(edit self, edit frames: Frames, pid: Pid, reason: Word) {
   @end_alone(edit frames, pid, reason)
 }
 
-// Ends the others one at a time, and then the first.
+// Ends the others one at a time, and then the first. If the `peers` are among the others, they have
+// the first's reason. They're listed in the order that they would end.
 fn Scheduler.end_family(
   edit self,
   edit frames: Frames,
   first: Pid,
   reason: Word,
   others_reason: Value,
+  peers: [u32] = [],
 ) {
   spec before = old self
 
@@ -75,6 +90,7 @@ fn Scheduler.end_family(
 
   members = @families.break_up(first.slot)
   spec parted = @families
+  var peers_ended = 0
   for done, slot in members {
     invariant identical(@families, parted) and @spares_mail(before, no_slot)
     invariant every other: Pid {
@@ -102,7 +118,10 @@ fn Scheduler.end_family(
     }
 
     // As an item, the reason is shared by all the notices, and not built again for each.
-    @end_alone(edit frames, @pid_in(slot), @store.item_of(others_reason))
+    is_peer = peers.get(peers_ended) == slot
+    word = if is_peer { @store.duplicate(reason) } else { @store.item_of(others_reason) }
+    @end_alone(edit frames, @pid_in(slot), word)
+    if is_peer { peers_ended += 1 }
   }
 
   prove members[..members.size] == members and not members.has(first.slot)

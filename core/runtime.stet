@@ -96,6 +96,15 @@ pub fn Runtime.give(edit self, pid: Pid, owner: Pid) {
 // Frees a process from its owner, if it has one. It keeps all that it owns.
 pub fn Runtime.free(edit self, pid: Pid) { @scheduler.free(pid) }
 
+// Ends all that a process or an inbox owns, at once, and lets it carry on. Those that it owns
+// directly have this reason, and the rest have ("owner_died", reason). In a ring its own owner is
+// among them, so it ends too.
+pub fn Runtime.dismiss(edit self, pid: Pid, take reason: Value) {
+  @scheduler.flush()
+  @scheduler.dismiss(edit @frames, pid, reason)
+  @process_count = @scheduler.process_count
+}
+
 // Who owns a process, or none if nobody does or it's dead.
 pub fn Runtime.owner_of(self, pid: Pid) -> Pid? { @scheduler.owner_of(pid) }
 

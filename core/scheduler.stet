@@ -87,9 +87,18 @@ internal type Scheduler {
   }
 
   // Only a give, a free, an owned spawn or a death changes who owns whom.
-  claim every method except [give, free, kill, end, end_family, run, take_turn, step, interpret] {
-    identical(@families, old @families)
-  }
+  claim every method except [
+    give,
+    free,
+    kill,
+    dismiss,
+    end,
+    end_family,
+    run,
+    take_turn,
+    step,
+    interpret,
+  ] { identical(@families, old @families) }
 
   // Only a read, a receive, an unwatch or a death takes mail away.
   claim every method except [
@@ -115,6 +124,7 @@ internal type Scheduler {
     unlist,
     kill,
     give,
+    dismiss,
     end,
     end_family,
     end_alone,

@@ -93,6 +93,7 @@ table Act      | weight: Size {
   unwatch      | 1
   give         | 1
   free         | 1
+  dismiss      | 1
   advance      | 3
   next_timeout | 1
   make         | 1
@@ -126,6 +127,11 @@ fn Twins.act(edit self, kind: Act) {
     :free => {
       @tuned.free(pid)
       @plain.free(pid)
+    }
+    :dismiss => {
+      reason = @dice.value()
+      @tuned.dismiss(pid, reason)
+      @plain.dismiss(pid, reason)
     }
     :advance => {
       elapsed = @dice.below(6) * 500us
@@ -170,7 +176,7 @@ fn compare(seed: Int, age: u32 = 0) {
   for _ in 0..3 { twins.add_program() }
   for _ in 0..5 { twins.spawn() }
   acts = Act.all.flat_map(act => List.filled(act.weight, act))
-  for _ in 0..165 { twins.act(twins.dice.one_of(acts)) }
+  for _ in 0..172 { twins.act(twins.dice.one_of(acts)) }
   twins.finish()
 }
 
@@ -243,8 +249,8 @@ test "they agree on inboxes that own and watch each other" (seed: u32) {
       }
     }
 
-    for _ in 0..6 {
-      twins.act(twins.dice.one_of([Act.give, :free, :kill, :send, :read]))
+    for _ in 0..7 {
+      twins.act(twins.dice.one_of([Act.give, :free, :kill, :dismiss, :send, :read]))
     }
   }
 

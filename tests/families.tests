@@ -1,4 +1,4 @@
-// Programs start, give and free owned processes.
+// Programs start, give, free and dismiss owned processes.
 
 import actors { Builder, Expr, Pid, Program, Register, Runtime, Value }
 import ./helpers { built, drain, output, sleeper, to }
@@ -56,9 +56,20 @@ fn Stage.go(edit self, name: Str) {
 
 // The inbox has to hold just the notices of the owned, and then that of the first to die.
 fn Stage.expect_notices(edit self, owned: [Str], first: Str, reason: Str) {
-  expected = owned.map(name => "{@pids[name]} died: (\"owner_died\", \"{reason}\")")
-  expect drain(edit @runtime, @inbox) == expected + ["{@pids[first]} died: \"{reason}\""]
+  expect @mail() == @branch(owned, first, reason)
 }
+
+fn Stage.dismiss(edit self, name: Str, reason: Str) {
+  @runtime.dismiss(@pids[name], Value.of_text(reason))
+}
+
+// The notices of some that were owned further down, and then that of a helper.
+fn Stage.branch(self, owned: [Str], first: Str, reason: Str) -> List<Text> {
+  owned.map(name => "{@pids[name]} died: (\"owner_died\", \"{reason}\")")
+    + ["{@pids[first]} died: \"{reason}\""]
+}
+
+fn Stage.mail(edit self) -> List<Text> { drain(edit @runtime, @inbox) }
 
 // A owns B and C, but not F. B owns D and E, which loops. On "go", A divides by a number, and ends.
 fn family(divisor: Int) -> Stage {
@@ -207,4 +218,15 @@ test "either kind of spawn can own, watch, do both or do neither" {
   expect runtime.owner_of(child) == if owned { parent } else { none }
   runtime.kill(child, :int(0))
   expect runtime.mail_count(parent) == Int(watch)
+}
+
+test "the host dismisses helpers from the newest, even one that loops, and their owner lives" {
+  var stage = family(divisor: 1)
+  count = stage.runtime.process_count
+  stage.dismiss("A", "cancel")
+  expect stage.runtime.process_count == count - 4
+  expect stage.mail() == stage.branch([], "C", "cancel") + stage.branch(["E", "D"], "B", "cancel")
+  expect stage.runtime.is_alive(stage.pids["A"]) and not stage.runtime.run_turn()
+  stage.go("A")
+  stage.expect_notices([], "A", "normal")
 }

@@ -618,6 +618,21 @@ fn Runtime.end_family(edit self, pid: Pid, reason: Value, others_reason: Value) 
   @end_alone(pid, reason)
 }
 
+pub fn Runtime.dismiss(edit self, pid: Pid, reason: Value) {
+  if not @is_alive(pid) { return }
+  helpers = @processes[pid.slot].owned.filter(owned => owned != pid)
+  for helper in reverse helpers {
+    if @is_alive(helper) { @end_dismissed(helper, helpers, reason) }
+  }
+}
+
+fn Runtime.end_dismissed(edit self, pid: Pid, helpers: [Pid], reason: Value) {
+  @free(pid)
+  for owned in @processes[pid.slot].owned.reversed() { @end_dismissed(owned, helpers, reason) }
+  wrapped = Value.of_items([Value.of_text("owner_died"), reason])
+  @end_alone(pid, if helpers.has(pid) { reason } else { wrapped })
+}
+
 // A pid for each slot, which includes all that are alive.
 pub fn Runtime.pids(self) -> List<Pid> {
   List.filled_by(@processes.size, slot => Pid {
