@@ -197,6 +197,14 @@ pub fn Builder.give(edit self, pid: Expr, owner: Expr) {
 // Frees a process from its owner, if it has one. It keeps all that it owns.
 pub fn Builder.free(edit self, pid: Expr) { @emit(:free(@one_operand(pid))) }
 
+// Ends all that a process owns, at once, and lets it carry on. Those that it owns directly have
+// this reason, and the rest have ("owner_died", reason). In a ring its own owner is among them, so
+// it ends too.
+pub fn Builder.dismiss(edit self, pid: Expr, reason: Expr) {
+  (a, b) = @two_operands(pid, reason)
+  @emit(:dismiss(a, b))
+}
+
 // Ends a process at once, with all that it owns, unless it's already dead.
 pub fn Builder.kill(edit self, pid: Expr, reason: Expr) {
   (a, b) = @two_operands(pid, reason)

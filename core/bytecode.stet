@@ -76,6 +76,7 @@ internal type Op =
   | unwatch(Operand)
   | give(Operand, Operand)
   | free(Operand)
+  | dismiss(Operand, Operand)
   | kill(Operand, Operand)
   | exit(Operand)
 
@@ -85,7 +86,7 @@ internal fn Op.result(self) -> edit Register? {
     :divide(to, _, _) | :remainder(to, _, _) => to
     :move(to, _) | :tuple(to, _) | :own_pid(to) | :new_ref(to) | :spawn(to, _) => to
     :jump(_) | :jump_if(..) | :branch(..) | :send(..) | :receive(_) | :receive_within(..) => none
-    :watch(_) | :unwatch(_) | :give(..) | :free(_) | :kill(..) | :exit(_) => none
+    :watch(_) | :unwatch(_) | :give(..) | :free(_) | :dismiss(..) | :kill(..) | :exit(_) => none
   }
 }
 
@@ -105,6 +106,7 @@ internal fn Op.edit_operands(edit self, visit: fn(edit Operand)) {
         | :jump_if(a, _, b, _)
         | :send(a, b)
         | :give(a, b)
+        | :dismiss(a, b)
         | :kill(a, b) => {
       visit(edit b)
       visit(edit a)

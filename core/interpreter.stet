@@ -98,6 +98,11 @@ inline fn Scheduler.interpret(
       if not @is_alive(pid) { return :dead }
     }
     :free(who) => @free(@pid(frame, code, who))
+    :dismiss(who, why) => {
+      (owner, reason) = (@pid(frame, code, who), @fetch(edit frame, code, why))
+      @dismiss(edit frames, owner, @store.into_value(reason))
+      if not @is_alive(pid) { return :dead }
+    }
     :kill(who, why) => {
       (victim, reason) = (@pid(frame, code, who), @fetch(edit frame, code, why))
       if @is_alive(victim) { @end(edit frames, victim, reason) } else { @store.release(reason) }

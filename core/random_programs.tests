@@ -125,7 +125,7 @@ pub fn random_program(seed: Int, take child: Program?) -> Builder {
   var author = Author { dice, code, child, ints, pids, others, labels }
 
   // Some bugs only show if a few kinds of statement are repeated.
-  kinds = List.filled_by(author.dice.one_of([3, 5, 20]), _ => author.dice.below(21))
+  kinds = List.filled_by(author.dice.one_of([3, 5, 20]), _ => author.dice.below(22))
   for label in labels {
     author.code.place(label)
     author.statement(author.dice.one_of(kinds))
@@ -152,6 +152,10 @@ fn Author.statement(edit self, kind: Int) {
     17 => if @dice.below(3) > 0 { @code.watch(@pid()) } else { @code.unwatch(@pid()) }
     18 => @spawn()
     19 => if @dice.below(4) > 0 { @code.give(@pid(), @pid()) } else { @code.free(@pid()) }
+    20 => {
+      if @dice.below(2) == 0 { @spawn() }
+      @code.dismiss(@pid(), @expr(1))
+    }
     else => if @dice.below(4) > 0 { @code.kill(@pid(), @expr(1)) } else { @code.exit(@expr(1)) }
   }
 }

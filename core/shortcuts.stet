@@ -116,7 +116,7 @@ fn single(op: Op, code: Code, unread: RegisterSet) -> Shortcut? {
     :receive_within(cases, limit) => receive(cases, try source_of(limit, code), unread)
     :watch(target) => :watch(try source_of(target, code))
     :unwatch(target) => :unwatch(try source_of(target, code))
-    :spawn(..) | :give(..) | :free(_) | :kill(..) | :exit(_) => none
+    :spawn(..) | :give(..) | :free(_) | :dismiss(..) | :kill(..) | :exit(_) => none
   }
 }
 

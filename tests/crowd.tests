@@ -1,4 +1,4 @@
-// Many processes at once, preempted and killed at any point.
+// Many processes at once, preempted, killed and dismissed at any point.
 
 import actors { Mail, Pid, Program, Runtime, Value }
 import random
@@ -53,9 +53,11 @@ test "everyone hears each talker in order, and then once of its death" (
   listeners = logs.map(log => runtime.spawn(listener(log)))
   program = talker(listeners)
   var talkers = List<Pid>(), killed = Set<Pid>()
+  boss = runtime.open_inbox()
   for _ in 0..8 {
     pid = runtime.spawn(program)
     talkers.push(pid)
+    runtime.give(pid, boss)
     for watcher in listeners {
       runtime.send(watcher, Value.of_items([:pid(pid)]))
       for _ in 0..rng.below(20) {
@@ -69,11 +71,15 @@ test "everyone hears each talker in order, and then once of its death" (
       victim = talkers[rng.below(talkers.size)]
       if runtime.is_alive(victim) { killed.add(victim) }
       runtime.kill(victim, Value.of_text("killed"))
+    } else if rng.chance(0.25) {
+      killed.extend(talkers.filter(each => runtime.is_alive(each)))
+      runtime.dismiss(boss, Value.of_text("killed"))
+      expect not talkers.any(each => runtime.is_alive(each))
     }
   }
 
   runtime.run()
-  expect runtime.process_count == 6
+  expect runtime.process_count == 7
   for log in logs {
     var heard = Map<Pid, List<Value>>()
     while runtime.read(log) is some(:message(report)) {

@@ -230,3 +230,106 @@ test "the host dismisses helpers from the newest, even one that loops, and their
   stage.go("A")
   stage.expect_notices([], "A", "normal")
 }
+
+test "a process dismisses its helpers, starts another, and still gets what they had sent" {
+  var stage = Stage.new()
+  b = built((edit code) => {
+    parent = code.parameter()
+    for text in ["one", "two"] { code.send(:get(parent), :text(text)) }
+    code.select([])
+  })
+
+  stage.start("S", sleeper())
+  stage.start("A", built((edit code) => {
+    (child, x) = (code.register(), code.register())
+    code.spawn(child, b, [:own_pid], owned: true)
+    code.send(to(stage.inbox), :tuple([:text("B"), :get(child)]))
+    code.receive(:text("go"))
+    code.dismiss(:own_pid, :text("x"))
+    stage.spawn(edit code, "C", sleeper(), owned: true)
+    code.receive(:text("go"))
+    for _ in 0..2 {
+      code.receive(:bind(x))
+      code.send(to(stage.inbox), :get(x))
+    }
+
+    code.select([])
+  }))
+
+  stage.runtime.give(stage.pids["A"], stage.pids["S"])
+  stage.learn_names()
+  expect stage.runtime.mail_count(stage.pids["A"]) == 2
+  stage.go("A")
+  expect stage.runtime.read(stage.inbox) == :notice(stage.pids["B"], Value.of_text("x"))
+  stage.learn_names()
+  stage.go("A")
+  expect stage.mail() == [`"one"`, `"two"`]
+  expect stage.runtime.owner_of(stage.pids["A"]) == stage.pids["S"]
+  stage.runtime.kill(stage.pids["S"], Value.of_text("y"))
+  stage.expect_notices(["C", "A"], "S", "y")
+}
+
+test "a helper that dismisses its owner's helpers takes no further step" {
+  var stage = Stage.new()
+  stage.start("A", sleeper())
+  stage.start("B", built((edit code) => {
+    code.send(to(stage.inbox), :text("before"))
+    code.dismiss(to(stage.pids["A"]), :text("x"))
+    code.send(to(stage.inbox), :text("after"))
+  }))
+
+  stage.start("C", sleeper())
+  for name in ["B", "C"] { stage.runtime.give(stage.pids[name], stage.pids["A"]) }
+  stage.run()
+  expect stage.mail() == [`"before"`] + stage.branch([], "C", "x") + stage.branch([], "B", "x")
+  expect stage.runtime.is_alive(stage.pids["A"])
+}
+
+test "a dismissal ends those that a process was given, and not those that it let go" {
+  var stage = Stage.new()
+  for name in ["G", "H"] { stage.start(name, sleeper()) }
+  stage.start("A", built((edit code) => {
+    b = stage.spawn(edit code, "B", sleeper(), owned: true)
+    c = stage.spawn(edit code, "C", sleeper(), owned: true)
+    stage.spawn(edit code, "D", sleeper(), owned: true)
+    code.free(:get(b))
+    code.give(:get(c), to(stage.pids["G"]))
+    code.receive(:text("go"))
+    for _ in 0..2 { code.dismiss(:own_pid, :text("x")) }
+    code.select([])
+  }))
+
+  stage.learn_names()
+  stage.runtime.give(stage.pids["H"], stage.pids["A"])
+  stage.go("A")
+  expect stage.mail() == stage.branch([], "H", "x") + stage.branch([], "D", "x")
+  expect ["A", "B", "C", "G"].all(name => stage.runtime.is_alive(stage.pids[name]))
+}
+
+test "dismissing the helpers of what isn't a pid is a crash" {
+  var stage = Stage.new()
+  stage.start("P", built((edit code) => code.dismiss(:int(7), :text("x"))))
+  stage.run()
+  stage.expect_notices([], "P", "not_a_pid")
+}
+
+test "a process that dismisses its helpers only takes another step if its owner isn't one" {
+  var stage = Stage.new()
+  stage.start("A", built((edit code) => {
+    code.dismiss(:own_pid, :text("x"))
+    code.send(to(stage.inbox), :text("after"))
+    code.select([])
+  }))
+
+  stage.start("B", sleeper())
+  owner = each("A", "B")
+  stage.runtime.give(stage.pids["B"], stage.pids["A"])
+  stage.runtime.give(stage.pids["A"], stage.pids[owner])
+  stage.run()
+  expect stage.mail()
+    == if owner == "A" {
+      stage.branch([], "B", "x") + [`"after"`]
+    } else {
+      stage.branch(["A"], "B", "x")
+    }
+}

@@ -268,6 +268,10 @@ inline fn Runtime.interpret(
         if not @is_alive(pid) { return :ended }
       }
       :free(who) => @free(frame.pid(code, who))
+      :dismiss(who, reason) => {
+        @dismiss(frame.pid(code, who), frame.fetch(code, reason))
+        if not @is_alive(pid) { return :ended }
+      }
       :kill(who, reason) => {
         victim = frame.pid(code, who)
         if victim == pid { return :exited(frame.fetch(code, reason)) }
