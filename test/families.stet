@@ -1,4 +1,4 @@
-// Starts, moves and ends very large families, checks what's left, and prints the times.
+// Starts, moves, dismisses and ends very large families, checks what's left, and prints the times.
 
 import actors { Builder, Label, Pid, Program, Register, Runtime, Value }
 import tasks
@@ -28,16 +28,23 @@ fn timed(name: Str, job: fn()) {
   if time > 20s { panic("that's too slow") }
 }
 
-fn hang_up() {
-  helper = built((edit code) => {
+fn helper_that_answers() -> Program {
+  built((edit code) => {
     code.send(:get(code.parameter()), :text("ready"))
     code.select_within([], milliseconds: :int(1h.ms()))
   })
+}
 
+fn ask_three(edit code: Builder, helper: Program) {
+  for _ in 0..3 { code.spawn(code.register(), helper, [:own_pid], owned: true) }
+  for _ in 0..3 { code.receive(:text("ready")) }
+}
+
+fn hang_up() {
+  helper = helper_that_answers()
   conversation = built((edit code) => {
     boss = code.parameter()
-    for _ in 0..3 { code.spawn(code.register(), helper, [:own_pid], owned: true) }
-    for _ in 0..3 { code.receive(:text("ready")) }
+    ask_three(edit code, helper)
     code.send(:get(boss), :text("ready"))
     code.select([])
   })
@@ -110,6 +117,67 @@ fn end_a_ring() {
   if runtime.process_count != 2 { panic("a process is left over") }
 }
 
+fn dismiss_in_rounds() {
+  var runtime = Runtime.new()
+  (inbox, helper) = (runtime.open_inbox(), helper_that_answers())
+  conversation = runtime.spawn(built((edit code) => {
+    repeat(edit code, 100_000, (edit body) => {
+      ask_three(edit body, helper)
+      body.dismiss(:own_pid, :text("answered"))
+    })
+
+    code.send(:value(:pid(inbox)), :text("done"))
+    code.select([])
+  }))
+
+  timed("start and dismiss three helpers, 100,000 times", () => runtime.run())
+  if runtime.read(inbox) is none { panic("a round is missing") }
+  if not runtime.is_alive(conversation) { panic("the conversation has ended") }
+  if runtime.process_count != 2 { panic("a process is left over") }
+  if runtime.next_timeout() is not none { panic("a time limit is left over") }
+}
+
+// Each of the chain owns the next.
+fn start_chain(edit runtime: Runtime, owner: Pid) -> List<Pid> {
+  sleeper = built((edit code) => code.select([]))
+  pids = List.filled_by(million, _ => runtime.spawn(sleeper))
+  for index, pid in pids {
+    runtime.give(pid, if index == 0 { owner } else { pids[index - 1] })
+  }
+
+  pids
+}
+
+fn dismiss_two_million(is_ring: Bool) {
+  var runtime = Runtime.new()
+  (log, inbox) = (runtime.open_inbox(), runtime.open_inbox())
+  runtime.send(inbox, :int(1))
+  sleeper = built((edit code) => code.select([]))
+  helpers = List.filled_by(million, _ => runtime.spawn(sleeper))
+  for pid in helpers { runtime.give(pid, inbox) }
+  links = start_chain(edit runtime, inbox)
+  if is_ring { runtime.give(inbox, links[million - 1]) }
+  runtime.watch(log, helpers[0])
+  runtime.run()
+  shape = if is_ring { "ring" } else { "chain" }
+  timed("dismiss a million, and a {shape} of a million", () => runtime.dismiss(inbox, :int(0)))
+
+  if runtime.read(log) != :notice(helpers[0], :int(0)) { panic("the oldest has the wrong notice") }
+  if runtime.process_count != 2 - Int(is_ring) { panic("the wrong processes are left") }
+  if not is_ring and runtime.read(inbox) != :message(:int(1)) { panic("the message is lost") }
+}
+
+// A dismissal mustn't look at the process's own owners.
+fn dismiss_from_the_bottom() {
+  var runtime = Runtime.new()
+  links = start_chain(edit runtime, runtime.open_inbox())
+  timed("dismiss a chain of a million one by one, from its end", () => {
+    for pid in reverse links { runtime.dismiss(pid, :int(0)) }
+  })
+
+  if runtime.process_count != 2 { panic("the wrong processes are left") }
+}
+
 // A byte for every ten children would go over the limit.
 fn outlive_children() {
   tasks.isolated(limits: tasks.Limits { memory: million }, () => {
@@ -134,5 +202,8 @@ fn main() {
   hang_up()
   close_a_chain()
   end_a_ring()
+  dismiss_in_rounds()
+  for is_ring in [false, true] { dismiss_two_million(is_ring) }
+  dismiss_from_the_bottom()
   timed("outlive 10 million children, in 1 MB", () => outlive_children())
 }
