@@ -30,8 +30,18 @@ internal inline fn Families.newest(self, slot: u32) -> u32? {
 
 // Those that a process owns directly, from the newest. One that owns itself is left out.
 internal fn Families.helpers(self, owner: u32) -> List<u32> {
+  claim every slot: u32 { result.has(slot) == @is_helper(slot, owner) }
+  claim @runs_from_newest(result)
+
   var helpers = List<u32>(), next = @newest(owner)
   while next is some(slot) {
+    invariant if next is some(at) { @owner(at) == owner }
+    invariant @runs_from_newest(helpers)
+    invariant every each: u32 {
+      helpers.has(each)
+        == (@is_helper(each, owner) and not (next is some(at) and @given_at(each) <= @given_at(at)))
+    }
+
     if slot != owner { helpers.push(slot) }
     next = linked(@ties[slot].older)
   }
@@ -81,6 +91,10 @@ internal fn Families.break_up(edit self, first: u32) -> List<u32> {
 
   claim every slot: u32 {
     if slot == first or result.has(slot) { @is_alone(slot) }
+  }
+
+  claim every slot: u32 {
+    @owner(slot) is none or @given_at(slot) == before.given_at(slot)
   }
 
   claim before.is_in_order(result) and before.keeps_branches_together(result)
@@ -235,6 +249,25 @@ internal spec fn Families.is_alone(self, slot: u32) -> Bool {
   @owner(slot) is none and @owns_nothing(slot)
 }
 
+internal spec fn Families.is_helper(self, slot: u32, owner: u32) -> Bool {
+  slot != owner and @owner(slot) == owner
+}
+
+internal spec fn Families.runs_from_newest(self, slots: [u32]) -> Bool {
+  every later, slot in slots {
+    every at in 0..later { @given_at(slot) < @given_at(slots[at]) }
+  }
+}
+
+// Whether some have left, each with all that it owned, and the rest have the owners that they had.
+internal spec fn Families.is_what_remains(self, before: Families) -> Bool {
+  every slot: u32 {
+    if @owner(slot) is some(owner) {
+      before.owner(slot) == owner and @owner(owner) == before.owner(owner)
+    }
+  }
+}
+
 // Whether every other slot has the owner that it had, from the same time.
 internal spec fn Families.keeps_others(self, before: Families, changed: u32) -> Bool {
   every slot: u32 {
@@ -255,6 +288,11 @@ spec fn Families.is_within(self, slot: u32, first: u32, levels: Int) -> Bool {
 
   slot == first
     or (levels > 0 and @owner(slot) is some(owner) and @is_within(owner, first, levels - 1))
+}
+
+// Whether the first owns it at any depth. That's true of the first itself in a ring of two or more.
+internal spec fn Families.is_below(self, slot: u32, first: u32) -> Bool {
+  @owner(slot) is some(owner) and owner != slot and @is_in_family(owner, first)
 }
 
 // The first to die ends last. Any other ends before its owner, and before what that got earlier.
@@ -316,5 +354,84 @@ internal proof fn a_family_of_one(families: Families, first: u32) {
     }
   } by {
     none_is_left_out(families, [], slot, first, depth.levels)
+  }
+}
+
+// A helper's family is all below its owner, however many others have left.
+internal proof fn a_branch_is_below(now: Families, before: Families, helper: u32, first: u32) {
+  require now.is_what_remains(before) and now.is_helper(helper, first)
+  claim every slot: u32 {
+    if now.is_in_family(slot, helper) { before.is_below(slot, first) }
+  }
+
+  claim every slot: u32 {
+    if slot != helper and now.is_in_family(slot, helper) {
+      now.owner(slot) is some(owner) and now.is_in_family(owner, helper)
+    }
+  }
+
+  prove every slot: u32 {
+    every depth: Depth {
+      if now.is_within(slot, helper, depth.levels) {
+        before.is_below(slot, first)
+          and (slot == helper
+            or (now.owner(slot) is some(owner) and now.is_in_family(owner, helper)))
+      }
+    }
+  } by {
+    climb_to_helper(now, before, slot, helper, first, depth.levels)
+  }
+}
+
+proof fn climb_to_helper(
+  now: Families,
+  before: Families,
+  slot: u32,
+  helper: u32,
+  first: u32,
+  levels: Int,
+) {
+  require now.is_what_remains(before) and now.is_helper(helper, first)
+  decreases levels
+  claim if now.is_within(slot, helper, levels) {
+    before.is_within(slot, first, max(levels, 0) + 1)
+      and before.is_below(slot, first)
+      and (slot == helper or (now.owner(slot) is some(owner) and now.is_in_family(owner, helper)))
+  }
+
+  if slot != helper and now.is_within(slot, helper, levels) and now.owner(slot) is some(owner) {
+    climb_to_helper(now, before, owner, helper, first, levels - 1)
+    prove before.is_within(owner, first, Depth { levels }.levels)
+    prove now.is_within(owner, helper, Depth { levels: levels - 1 }.levels)
+  }
+}
+
+// Once a process has no helpers, all that was below it has left.
+internal proof fn none_is_left_below(now: Families, before: Families, first: u32) {
+  require now.is_what_remains(before) and every slot: u32 { not now.is_helper(slot, first) }
+  claim every slot: u32 {
+    if before.is_below(slot, first) { now.owner(slot) is none }
+  }
+
+  prove every slot: u32 {
+    every depth: Depth {
+      if before.is_within(slot, first, depth.levels) {
+        slot == first or now.owner(slot) != before.owner(slot)
+      }
+    }
+  } by {
+    climb_to_first(now, before, slot, first, depth.levels)
+  }
+}
+
+proof fn climb_to_first(now: Families, before: Families, slot: u32, first: u32, levels: Int) {
+  require now.is_what_remains(before) and every each: u32 { not now.is_helper(each, first) }
+  decreases levels
+  claim if before.is_within(slot, first, levels) {
+    slot == first or now.owner(slot) != before.owner(slot)
+  }
+
+  if levels > 0 and before.owner(slot) is some(owner) {
+    climb_to_first(now, before, owner, first, levels - 1)
   }
 }

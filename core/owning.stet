@@ -45,15 +45,61 @@ internal fn Scheduler.owner_of(self, pid: Pid) -> Pid? {
 
 // Ends all that a process owns. That may include the one that's running.
 internal fn Scheduler.dismiss(edit self, edit frames: Frames, pid: Pid, reason: Value) {
+  spec before = old self
+
+  // It ends all that's below the process, and no others.
+  claim every other: Pid {
+    @is_alive(other)
+      == (before.is_alive(other)
+        and not (before.is_alive(pid) and before.families.is_below(other.slot, pid.slot)))
+  }
+
+  // No helper is left, and the process itself only ends if its owner does.
+  claim every other: Pid {
+    if other != pid and before.owner_of(other) == pid { not @is_alive(other) }
+  }
+
+  claim if before.is_alive(pid) and not @is_alive(pid) {
+    before.owner_of(pid) is some(owner) and owner != pid and not @is_alive(owner)
+  }
+
+  claim before.is_alive(pid) or identical(self, before)
+  claim @has_only_ended(before)
+  claim every watcher: Pid {
+    if @is_alive(pid) and @is_alive(watcher) { @has_heard_in_order(before, watcher, pid) }
+  }
+
   if not @is_alive(pid) { return }
   (helpers, others_reason) = (@families.helpers(pid.slot), owner_died(reason))
   for at, slot in helpers {
+    invariant @is_alive(pid) and @spares_mail(before, no_slot)
+    invariant @has_only_ended(before) and @has_only_ended_below(before, pid.slot)
+    invariant every index, helper in helpers { is_occupied(@processes, helper) == (index >= at) }
+    invariant every watcher: Pid {
+      if @is_alive(watcher) { @has_heard_in_order(before, watcher, pid) }
+    }
+
+    spec (earlier, first) = (self, @pid_in(slot))
+    prove earlier.families.is_helper(slot, pid.slot) and @is_alive(first)
+    prove every other: u32 {
+      if before.families.is_helper(other, pid.slot) and other != slot {
+        is_occupied(@processes, other)
+          == (before.families.given_at(other) < before.families.given_at(slot))
+      }
+    }
+
     word = @store.item_of(reason)
     @end_family(edit frames, @pid_in(slot), word, others_reason, peers: helpers[at + 1..])
+    proof a_family_has_ended(earlier, self, first)
+    proof deaths_add_up(before, earlier, self)
+    proof one_more_branch(before, earlier, self, first, pid)
+    proof branches_are_heard_in_order(before, earlier, self, first, pid)
 
     // In a ring, that family included the process, which can't outlive its owner, and the peers.
     if not @is_alive(pid) { break }
   }
+
+  proof all_below_have_ended(before, self, pid)
 }
 
 // Ends a process and all that it owns. That may include the one that's running.
@@ -86,7 +132,10 @@ fn Scheduler.end_family(
 
   proved require @is_alive(first)
   claim @has_ended_family(before, first) and @has_ended_watches(before, first)
-  claim @has_told_of_family(before, first)
+  claim @has_told_of_family(before, first) and @has_added_notices(before)
+  claim every slot: u32 {
+    @families.owner(slot) is none or @families.given_at(slot) == before.families.given_at(slot)
+  }
 
   members = @families.break_up(first.slot)
   spec parted = @families
@@ -106,7 +155,7 @@ fn Scheduler.end_family(
       }
     }
 
-    invariant @has_told_of_family(before, first)
+    invariant @has_told_of_family(before, first) and @has_added_notices(before)
 
     prove not members[..done].has(slot) and before.is_alive(before.pid_in(slot))
     prove @is_alive(before.pid_in(slot))

@@ -282,6 +282,66 @@ spec fn Scheduler.has_told_of_family(self, before: Scheduler, first: Pid) -> Boo
   }
 }
 
+// Whether each survivor has a notice of each death that it was watching for, behind the notices
+// that it had. One that was watching for none has no new mail.
+spec fn Scheduler.has_added_notices(self, before: Scheduler) -> Bool {
+  every watcher: Pid {
+    if @is_alive(watcher) {
+      @keeps_notices(before, watcher.slot)
+        and (every dead: Pid {
+          if @has_lost(before, watcher, dead) { @has_newer_notice(before, watcher.slot, dead) }
+        })
+        and (@mail(watcher.slot) == before.mail(watcher.slot)
+          or any dead: Pid { @has_lost(before, watcher, dead) })
+    }
+  }
+}
+
+// Whether some have died, and the survivors have been told, and have lost nothing else.
+spec fn Scheduler.has_only_ended(self, before: Scheduler) -> Bool {
+  @keeps_owners(before) and @keeps_live_watches(before) and @has_added_notices(before)
+}
+
+// Whether none has started, and each survivor has the owner that it had, from the same time.
+spec fn Scheduler.keeps_owners(self, before: Scheduler) -> Bool {
+  every slot: u32 {
+    if is_occupied(@processes, slot) {
+      is_occupied(before.processes, slot)
+        and @generation(slot) == before.generation(slot)
+        and @families.owner(slot) == before.families.owner(slot)
+        and (@families.owner(slot) is none
+          or @families.given_at(slot) == before.families.given_at(slot))
+    }
+  }
+}
+
+// Whether each that has died was below a process, and was its helper or has lost its own owner.
+spec fn Scheduler.has_only_ended_below(self, before: Scheduler, top: u32) -> Bool {
+  every slot: u32 {
+    if @has_emptied(before, slot) {
+      before.families.is_below(slot, top)
+        and before.families.owner(slot) is some(owner)
+        and (owner == top or @has_emptied(before, owner))
+    }
+  }
+}
+
+// Whether the survivors watch what they did, except for the processes that have died.
+spec fn Scheduler.keeps_live_watches(self, before: Scheduler) -> Bool {
+  every watcher: Pid {
+    every target: u32 {
+      if @is_alive(watcher) {
+        @is_watching(watcher, target)
+          == (before.is_watching(watcher, target) and not @has_emptied(before, target))
+      }
+    }
+  }
+}
+
+spec fn Scheduler.has_emptied(self, before: Scheduler, slot: u32) -> Bool {
+  is_occupied(before.processes, slot) and not is_occupied(@processes, slot)
+}
+
 spec fn Scheduler.has_heard_in_order(self, before: Scheduler, watcher: Pid, first: Pid) -> Bool {
   every dead: Pid {
     every next: Pid {

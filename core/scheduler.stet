@@ -1,12 +1,13 @@
 // The table of processes, and the queue of those that are ready.
 
 part delivery, interpreter, mail_shortcuts, owning, receiving, rules, timeouts, turns, watching
+part proofs/dismissing
 
 import ./bookmarks { Bookmarks }
 import ./bytecode { Address, Case, Code, Operand, Program, Register, Relation }
 import ./choosing { Choice, Chooser, can_match, choose_at_a_glance }
 import ./deadlines { Deadlines, no_deadline }
-import ./families { Families, a_family_of_one }
+import ./families { Families, a_branch_is_below, a_family_of_one, none_is_left_below }
 import ./frames { Frames, window_size }
 import ./mailbox { Mailbox, have_own_numbers, letters }
 import ./probes { enter }
