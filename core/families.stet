@@ -36,7 +36,6 @@ internal fn Families.helpers(self, owner: u32) -> List<u32> {
   var helpers = List<u32>(), next = @newest(owner)
   while next is some(slot) {
     invariant if next is some(at) { @owner(at) == owner }
-    invariant @runs_from_newest(helpers)
     invariant every each: u32 {
       helpers.has(each)
         == (@is_helper(each, owner) and not (next is some(at) and @given_at(each) <= @given_at(at)))
@@ -401,8 +400,6 @@ proof fn climb_to_helper(
 
   if slot != helper and now.is_within(slot, helper, levels) and now.owner(slot) is some(owner) {
     climb_to_helper(now, before, owner, helper, first, levels - 1)
-    prove before.is_within(owner, first, Depth { levels }.levels)
-    prove now.is_within(owner, helper, Depth { levels: levels - 1 }.levels)
   }
 }
 

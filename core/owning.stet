@@ -75,12 +75,13 @@ internal fn Scheduler.dismiss(edit self, edit frames: Frames, pid: Pid, reason: 
     invariant @is_alive(pid) and @spares_mail(before, no_slot)
     invariant @has_only_ended(before) and @has_only_ended_below(before, pid.slot)
     invariant every index, helper in helpers { is_occupied(@processes, helper) == (index >= at) }
+
+    // The order holds within each branch by `end_family`, and between them by that of the helpers.
     invariant every watcher: Pid {
       if @is_alive(watcher) { @has_heard_in_order(before, watcher, pid) }
     }
 
     spec (earlier, first) = (self, @pid_in(slot))
-    prove earlier.families.is_helper(slot, pid.slot) and @is_alive(first)
     prove every other: u32 {
       if before.families.is_helper(other, pid.slot) and other != slot {
         is_occupied(@processes, other)

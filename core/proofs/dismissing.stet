@@ -26,17 +26,12 @@ proof fn a_family_has_ended(earlier: Scheduler, now: Scheduler, first: Pid) {
         and not earlier.families.is_in_family(slot, first.slot)
         and now.families.owner(slot) == earlier.families.owner(slot)
     }
-  } by {
-    prove if is_occupied(now.processes, slot) { now.is_alive(now.pid_in(slot)) }
   }
 
   prove every slot: u32 {
     now.has_emptied(earlier, slot) == earlier.families.is_in_family(slot, first.slot)
   } by {
     prove if is_occupied(earlier.processes, slot) { earlier.is_alive(earlier.pid_in(slot)) }
-    prove if earlier.families.is_in_family(slot, first.slot) {
-      is_occupied(earlier.processes, slot)
-    }
   }
 }
 
@@ -46,10 +41,6 @@ proof fn deaths_add_up(before: Scheduler, earlier: Scheduler, now: Scheduler) {
 
   prove every pid: Pid {
     if now.is_alive(pid) { earlier.is_alive(pid) }
-  }
-
-  prove every pid: Pid {
-    if earlier.is_alive(pid) { before.is_alive(pid) }
   }
 
   prove every watcher: Pid {
@@ -73,8 +64,6 @@ proof fn one_more_branch(
   require now.keeps_owners(earlier) and now.has_emptied_family(earlier, first.slot)
   require earlier.families.is_helper(first.slot, top.slot)
   claim now.has_only_ended_below(before, top.slot)
-
-  prove earlier.families.is_what_remains(before.families)
 
   a_branch_is_below(earlier.families, before.families, first.slot, top.slot)
 }
@@ -144,8 +133,6 @@ proof fn all_below_have_ended(before: Scheduler, now: Scheduler, top: Pid) {
   claim every pid: Pid {
     now.is_alive(pid) == (before.is_alive(pid) and not before.families.is_below(pid.slot, top.slot))
   }
-
-  prove now.families.is_what_remains(before.families)
 
   none_is_left_below(now.families, before.families, top.slot)
 }
