@@ -55,9 +55,9 @@
   process exits with `("owner_died", "x")`, those that it owns have
   `("owner_died", ("owner_died", "x"))`.
 - A process that owns itself isn't its own helper. It survives a dismissal, and still owns itself.
-- When a dismissal reaches the helper that leads round a ring, that one's family includes the process
-  and its older helpers. They're heard of in that family's order, with that helper last. The older
-  helpers still have the given reason, and the process has `("owner_died", that reason)`.
+- When a dismissal reaches the helper that leads round a ring, that one's family includes the
+  process and its older helpers. They're heard of in that family's order, with that helper last. The
+  older helpers still have the given reason, and the process has `("owner_died", that reason)`.
 - An inbox that dies with its owner loses its unread mail, as it does when it's killed.
 - `unwatch` also removes a notice that has arrived but hasn't been received.
 - The order in which a death's several watchers are told is repeatable, but isn't promised.

@@ -46,18 +46,19 @@ A value is an integer, a text, bytes, a pid, a ref (a unique tag) or a tuple of 
 | `spawn`, `spawn_copy` | Starts another program, or this one. With `watch: true` it's watched from its start, and with `owned: true` it's owned |
 | `watch`, `unwatch` | Asks for one notice of a process's death, or takes that back |
 | `give`, `free` | Gives any process to a new owner, or frees it from its owner |
+| `dismiss` | Ends all that any process owns, with a reason, and lets it carry on |
 | `exit`, `kill` | Ends this process, or any, with a reason. All that it owns ends too |
 | `finish` | Returns the `Program`, or fails with a `BuildError` |
 
-A notice's reason is the one given to `exit` or `kill`, or else one of the texts `normal`,
-`overflow`, `division_by_zero`, `not_an_int` and `not_a_pid`. It's `no_process` if the process was
-dead before it was watched, and `("owner_died", reason)` if it ended with its owner.
+A notice's reason is the one given to `exit`, `kill` or `dismiss`, or else one of the texts
+`normal`, `overflow`, `division_by_zero`, `not_an_int` and `not_a_pid`. It's `no_process` if the
+process was dead before it was watched, and `("owner_died", reason)` if it ended with its owner.
 
 ## Running it
 | `Runtime` call | What it does |
 |-|-|
 | `new(budget = 2000)` | Sets how many steps are in a turn |
-| `spawn`, `send`, `kill`, `give`, `free`, `new_ref` | As in a program |
+| `spawn`, `send`, `kill`, `give`, `free`, `dismiss`, `new_ref` | As in a program |
 | `open_inbox`, `read`, `watch`, `unwatch` | An inbox is a pid whose mail the host reads. `kill` closes it |
 | `run`, `run_turn` | Runs until all are waiting, or for one turn. Use `run_turn` if a process might never stop |
 | `advance`, `next_timeout` | Lets time pass, and says how long the host may sleep |
@@ -122,7 +123,13 @@ fn main() {
 - **Giving.** `give(pid, owner)` and `free(pid)` only need the pids, and the process keeps all that
   it owns. Nothing changes if it's dead, or already has that owner. If the new owner is dead, the
   process and all that it owns end at once, with `("owner_died", "no_process")`.
-- **Rings.** Two processes that own each other live and die together. A process may own itself.
+- **Dismissing.** `dismiss(pid, reason)` ends all that a process owns at once, and only needs its
+  pid, as in `code.dismiss(:own_pid, :text("cancel"))`. Those that it owns directly have that
+  reason, and those further down have `("owner_died", reason)`. Watchers hear of them in the order
+  above. The process keeps its mail, watches, time limit and owner. Nothing happens if it's dead.
+- **Rings.** Two processes that own each other live and die together. So one in a ring ends if its
+  helpers are dismissed, since its owner is among them, unless it's freed first. A process may own
+  itself, and then survives a dismissal.
 
 ## What's quick
 A step is one instruction, one piece of mail that's looked at, or one part of a comparison, so a long
@@ -154,7 +161,8 @@ million newer calls in 2 million. Each takes about 0.1 s.
 
 Starting, giving or freeing an owned process is as quick in a large or deep family as in a small
 one. A family ends within one step, in time that's in proportion to its processes, mail and watches.
-test/families.stet ends one of two million, a million deep, in about 0.3 s.
+test/families.stet ends one of two million, a million deep, in about 0.3 s. A dismissal also
+takes one step, and time in proportion to what it ends: about 0.1 s for two million that only wait.
 
 test/server.stet is a busy server: 100,000 supervised conversations at once answer 10 million
 requests, each by a call to a service, while another process makes a million calls from behind a
@@ -224,6 +232,14 @@ together with all that it owns is proved of the list that they're ended from, an
 notices. The reasons are only tested, and so is that `spawn`, `give` and `free` instructions name
 the right processes.
 
+**Dismissals.** It's proved that a dismissal ends all that the process owns, at any depth, and no
+others. The process itself only ends if its owner, another process, does. Nothing changes if it's
+dead. The survivors keep their owners, their mail and their watches of the living. Each gets a
+notice of each death that it was watching for, and one that was watching for none gets no mail. If
+the process survives, each notice comes before its owner's, and the more recent of an owner's first.
+That a branch's notices come together is only tested, and so are the order in a ring, the reasons,
+that the time limit is kept, and that a `dismiss` instruction names the right process.
+
 **Words.** It's proved that an integer, a short text, a pid or a ref comes back from its word as it
 went in, and that two such words are equal just when their values are. A boxed value's word stands
 for it when it's made. Arithmetic on words gives the exact result, or else declines, and it only
@@ -242,7 +258,7 @@ shortcuts are chosen, joined and run.
   Random programs are compared with a plain model, which searches a list from the start
   (tests/model.tests).
 - That over a whole run each sender's messages arrive in order, and are followed by exactly one
-  notice, among processes that are preempted and killed at random (tests/crowd.tests).
+  notice, among processes that are preempted, killed and dismissed at random (tests/crowd.tests).
 - That a family's mail and time limits go with it, and that the host's counts are then right
   (core/twins.tests, tests/owning.tests and test/families.stet).
 - That a time limit runs out when it should, however far the clock has gone (tests/timeouts.tests).
