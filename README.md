@@ -181,79 +181,77 @@ The runtime reuses the memory of its processes and small values, but only gives 
 dropped, and a list of watchers keeps its room until the process that they watch dies.
 
 ## What's proved, and what's only tested
-The proofs are about calls that return. None says that a call can't panic. SPEC.md's three rules are
-proved of each receive, delivery and death, and there's no one theorem about a whole run.
+Each rule below is proved of a single operation inside the runtime, such as one receive, one
+delivery or one death. No proof covers a whole run, or says that a call ends or can't panic.
 
-**Proved of every mailbox:**
-- The links between its holes stay sound. New mail goes after all the rest, and removing a letter
-  takes just that one. Closing the holes keeps the order, and stepping from one letter to the next
-  misses none and changes none.
-- The jump to a ref passes no letter that holds it, however deep. Each notice's recorded position is
-  right, and the jump to the notices passes none. A bookmark that passes no match still passes none
-  after letters come, go and move. An index that's right stays right, and a jump by it passes no
-  match. These go by what each letter held when it came. That it doesn't change in the store is only
-  tested.
-- No two processes share a mailbox, and one in the pool has no mail, bookmark or unfinished search.
+**The rules share these gaps, which are only tested:**
+- That each statement of your program, and each call by the host, asks for the right operation, with
+  the right pids, values and patterns.
+- That a message still holds what was sent when it's received or read. The proofs follow where each
+  message is, and take its contents for granted.
+- That a waiting process is woken when its mail comes.
+- That a notice has the right reason.
+- That a pid is never given to a second process.
 
-**The oldest match.** It's proved that a receive takes nothing but the oldest letter that matches,
-goes to the first clause that it matches, and leaves the others in order. It only waits if nothing
-matches, and only goes on without a letter once its time has run out. Its search only times out if
-nothing matches in the mail that's marked as in time, and the bookmarks that it sets pass no match.
-The proof goes down to the comparison of values, even one that's spread over turns. It takes these
-for granted as a receive starts or resumes, and they're only tested:
-- Letters and registers are well laid out in the store, and no letter has changed since it came.
-- The bookmarks and the index are still right, as the last receive left them.
-- A bookmark's copies of registers hold what those did when it was set, and the clause is the same.
-- A paused search resumes with the same clauses and registers, and has lost no mail meanwhile.
-- The builder gives each clause its own number, and the probe and pinned values of its pattern.
+**The oldest match.** A receive takes nothing but the oldest mail that matches, goes to the first
+clause that it matches, and leaves the rest in order. It only waits if nothing matches. That holds
+when it passes over mail as in "What's quick", and when a comparison is spread over turns. The proof
+assumes that what a process remembers of its searches is still right when a receive starts or
+resumes, and that's only tested.
 
-**Each sender's order.** It's proved that a delivery puts a message once at the end of its
-receiver's mail, and changes nobody else's. One for a dead process changes nobody's. The host's
-messages are delivered in order, and before any run, read, kill, spawn or passing of time. Whatever
-a process does in its turn, each other that outlives the turn keeps all its mail, in order. That a
-`send` instruction makes one delivery, of the right value to the right pid, is only tested.
+**Time limits.** A receive only gives up if its limit is 0 or less, or its process is marked as out
+of time. Its search only gives up if nothing matches in the mail that's marked as in time. Setting
+and clearing those marks is only tested, so it isn't proved that a receive never gives up early.
 
-**Exactly one notice.** It's proved that a death adds just one notice of it to each live watcher's
-mail, behind all that's there, and adds nothing to anyone else's. Those watches end, and the other
-processes' other watches go on. A dead process takes no more steps. A process's list of watchers
-always agrees with their own listings, so nobody is in it twice, and a watch or an unwatch changes
-no other watch. An unwatch removes its target's notice, and no other mail. A watch, an unwatch or a
-kill of a dead process never acts on the one that took its place. The notice's reason is only
-tested, and so is that a `watch` instruction names the right process.
+**Each sender's order.**
+- A message goes once to the end of its receiver's mail, and to nobody else. One for a dead process
+  goes to nobody. No two processes share a mailbox.
+- Whatever a process does in its turn, each other that survives keeps all its mail, in order.
+- The host's messages arrive in order, and before any later run, `read`, `kill`, `spawn` or
+  `advance`. That they arrive before a later `watch`, `give` or `dismiss` is only tested.
 
-**Owners.** It's proved that no process outlives its owner, and that a dead process leaves no owner
-and nothing owned to the one that takes its place. A death ends that process and all that it owns,
-at any depth or in a ring, and no others, and so does giving it to a dead owner. The survivors keep
-their owners. Any other give or free changes just that process's owner, and a give changes nothing
-if the process is dead or already has that owner.
-Each surviving watcher gets a notice of each of those deaths that it was watching for: each before
-its owner's, the more recent of an owner's first, and that of the first to die last. That each comes
-together with all that it owns is proved of the list that they're ended from, and only tested of the
-notices. The reasons are only tested, and so is that `spawn`, `give` and `free` instructions name
-the right processes.
+**Exactly one notice.**
+- A death adds one notice to each live watcher's mail, behind all that's there, even if it watched
+  twice. Nobody else gets one, and the dead process takes no more steps.
+- Those watches end, and the survivors' other watches go on.
+- A watch or an unwatch changes no other watch. An unwatch removes that process's notice, and no
+  other mail.
+- Watching, unwatching or killing a dead process never acts on one that was started later.
 
-**Dismissals.** It's proved that a dismissal ends all that the process owns, at any depth, and no
-others. The process itself only ends if its owner, another process, does. Nothing changes if it's
-dead. The survivors keep their owners, their mail and their watches of the living. Each gets a
-notice of each death that it was watching for, and one that was watching for none gets no mail. If
-the process survives, each notice comes before its owner's, and the more recent of an owner's first.
-That a branch's notices come together is only tested, and so are the order in a ring, the reasons,
-that the time limit is kept, and that a `dismiss` instruction names the right process.
+**Owners.**
+- No process outlives its owner. A new process never inherits a dead one's owner, or what it owned.
+- A death ends all that the process owns, at any depth or in a ring, and no others. Giving a process
+  to a dead owner ends it in the same way. The survivors keep their owners.
+- Any other give or free changes just that process's owner. A give changes nothing if the process is
+  dead, or already has that owner.
 
-**Words.** It's proved that an integer, a short text, a pid or a ref comes back from its word as it
-went in, and that two such words are equal just when their values are. A boxed value's word stands
-for it when it's made. Arithmetic on words gives the exact result, or else declines, and it only
-declines what isn't an integer, a divisor that isn't positive, or what needs more than 63 bits.
-Packing a tuple into a block is only tested, as are copying and releasing words, and how the
-shortcuts are chosen, joined and run.
+**Dismissals.**
+- A dismissal ends all that the process owns, at any depth, and no others. Nothing changes if the
+  process is dead.
+- The process itself only ends if its own owner is among those that end, as in a ring.
+- The survivors keep their owners, their mail and their watches of the living. That they keep their
+  time limits is only tested.
+
+**Notices when several end at once,** by a death or a dismissal.
+- Each survivor gets a notice of each death that it was watching for. One that was watching for none
+  of them gets no mail.
+- It hears of each process before that one's owner. Of two with the same owner, it hears first of
+  the one that the owner got more recently. After a death, it always hears last of the first to die.
+- Two things about that order are only tested: that the notices of a process and all that it owns
+  come together, and the order when a dismissal goes round a ring.
+
+**Small values.** The runtime packs a pid, a ref, a short text or an integer of up to 63 bits into
+one word. Each comes back as it went in, and two are equal just when their words are. Each step of
+arithmetic on those words gives the exact result, or else leaves the job to slower code. That a
+whole expression comes out right is only tested, as is packing, copying and freeing larger values.
 
 **Only tested** is everything else:
-- What the proofs take for granted. After each act of the host on random programs, an audit checks
-  that each stored value has just one owner, that no bookmark or paused search has passed a match,
-  that each index lists just what its letters hold, and that no process waits with mail that it
-  hasn't looked at (core/scheduler.fakes). The builder's clauses are checked in core/wishes.tests.
-- That the runtime does just what the untuned one in core/plain/ does, step for step, and leaks no
-  value. They're compared on random programs (core/twins.tests).
+- What the proofs assume. After each call by the host on random programs, an audit checks that no
+  stored value is lost or held twice, that what each process remembers of its searches is right, and
+  that none waits with mail that it hasn't looked at (core/scheduler.fakes). The builder's clauses
+  are checked in core/wishes.tests.
+- That the runtime does just what the simpler one in core/plain/ does, step for step. They're
+  compared on random programs (core/twins.tests).
 - That a match sets the right registers, and that receives, watches and time limits work together.
   Random programs are compared with a plain model, which searches a list from the start
   (tests/model.tests).
@@ -262,12 +260,12 @@ shortcuts are chosen, joined and run.
 - That a family's mail and time limits go with it, and that the host's counts are then right
   (core/twins.tests, tests/owning.tests and test/families.stet).
 - That a time limit runs out when it should, however far the clock has gone (tests/timeouts.tests).
-- The budget, the taking of turns, crashes, the builder, and that a pid is never reused.
+- The budget, the taking of turns, crashes and the builder.
 - The speed, by counting steps (tests/requests.tests and tests/gathering.tests) and at full size
   (test/), that mailboxes give their memory back (tests/memory.tests), and that an owner's memory
   doesn't grow with the children that it has outlived (test/families.stet).
 
-**Checked at run time** are positions in lists, that a mailbox is empty when it goes back to the
-pool, that it never holds two notices of one death, and that a notice is still about the same
+**Checked at run time,** by a panic, are positions in lists, that a mailbox is empty before it's
+reused, that it never holds two notices of one death, and that a notice is still about the same
 process when it's taken. So are the host's own mistakes: it's a panic to `advance` by a negative
 time, or to give a running process's pid to a call that takes an inbox.
