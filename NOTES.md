@@ -1,9 +1,7 @@
 # Notes
 
 ## Open questions
-- Should a process in a ring survive dismissing its helpers? The ticket says that it carries on and
-  that no helper does, but there its own owner is one of them, and rule 8 says that no process
-  outlives its owner. Rule 8 is kept, so it ends too. To have it carry on, `free` it first.
+None.
 
 ## Rules that must always hold
 1. A receive takes the oldest message that matches, and leaves the others in their order.
@@ -33,7 +31,8 @@
    dismissal, counting only what it ends.
 10. After a dismissal, none of the process's helpers is alive, at any depth. Each that it owned
     directly ends as a family of its own under rule 3, the most recent first. The process carries on
-    with its mail, watches and time limit, unless its own owner was among them.
+    with its mail, watches and time limit, unless its own owner was among them. So one in a ring
+    ends, and one that only owns itself survives.
 
 ## Other rules
 - Notices aren't messages. Only a `:notice` clause takes one, so a catch-all can't swallow a death,
