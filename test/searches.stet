@@ -1,0 +1,149 @@
+// Searches that have to pass over a great deal of mail, at full size. It checks the answers, the
+// steps and the mail that's left, and prints the times.
+
+import actors { Builder, Expr, Pid, Program, Runtime, Value }
+
+const million = 1_000_000
+const worker_count = 100_000
+
+// Every worker has answered by then.
+const start_ms = 2000
+
+fn built(statements: fn(edit Builder)) -> Program {
+  var code = Builder.new()
+  statements(edit code)
+  code.finish()
+}
+
+fn run_within(name: Str, edit runtime: Runtime, step_limit: Int) {
+  (start, steps_before) = (Clock.monotonic(), runtime.steps)
+  while runtime.run_turn() {
+    if runtime.steps - steps_before >= step_limit { panic("it takes too many steps") }
+  }
+
+  Console.print("{name}: {runtime.steps - steps_before} steps in {Clock.monotonic() - start}")
+}
+
+// After 1 ms, hands on each message that's left.
+fn forward_the_rest(edit code: Builder, out: Expr) {
+  x = code.register()
+  code.select_within([], :int(1))
+  top = code.here()
+  code.receive(:bind(x))
+  code.send(out, :get(x))
+  code.jump(top)
+}
+
+fn expect_message(edit runtime: Runtime, inbox: Pid, message: Value) {
+  if runtime.read(inbox) != :message(message) { panic("a message is wrong or missing") }
+}
+
+// The process has to be in `forward_the_rest`.
+fn expect_left(edit runtime: Runtime, inbox: Pid, messages: [Value]) {
+  runtime.advance(1ms)
+  runtime.run()
+  for message in messages { expect_message(edit runtime, inbox, message) }
+  if runtime.read(inbox) is not none { panic("too much mail is left") }
+}
+
+fn delay_ms(i: Int) -> Int { 7919 * i % 1009 + 1 }
+
+fn worker(answers_twice: Bool) -> Program {
+  built((edit code) => {
+    (caller, job, i) = (code.parameter(), code.parameter(), code.parameter())
+    code.select_within([], :add(:remainder(:multiply(:get(i), :int(7919)), :int(1009)), :int(1)))
+    code.send(:get(caller), :tuple([:text("reply"), :get(job), :get(i), :get(i)]))
+    if answers_twice {
+      code.send(:get(caller), :tuple([:text("reply"), :get(job), :get(i), :int(-1)]))
+    }
+  })
+}
+
+// Reports its job's ref, and then the sum of the replies.
+fn gatherer(child: Program) -> Program {
+  built((edit code) => {
+    (out, job, i) = (code.parameter(), code.register(), code.register())
+    (x, sum) = (code.register(), code.register())
+    code.set(job, :new_ref)
+    code.send(:get(out), :get(job))
+    ask = code.here()
+    code.spawn(x, child, [:own_pid, :get(job), :get(i)])
+    code.set(i, :add(:get(i), :int(1)))
+    code.jump_if(:get(i), :less, :int(worker_count), ask)
+    code.select_within([], :int(start_ms))
+    gather = code.here()
+    code.set(i, :subtract(:get(i), :int(1)))
+    code.receive(:tuple([:text("reply"), :same(job), :same(i), :bind(x)]))
+    code.set(sum, :add(:get(sum), :get(x)))
+    code.jump_if(:get(i), :greater, :int(0), gather)
+    code.send(:get(out), :get(sum))
+    forward_the_rest(edit code, :get(out))
+  })
+}
+
+fn gather_by_number(name: Str, answers_twice: Bool, step_limit: Int) {
+  var runtime = Runtime.new()
+  inbox = runtime.open_inbox()
+  _ = runtime.spawn(gatherer(worker(answers_twice)), [:pid(inbox)])
+  for _ in 0..start_ms {
+    runtime.run()
+    runtime.advance(1ms)
+  }
+
+  :message(job) = runtime.read(inbox) else panic("the job's ref is missing")
+  run_within(name, edit runtime, step_limit)
+  expect_message(edit runtime, inbox, :int(4_999_950_000))
+  arrivals =
+    List.filled_by(if answers_twice { worker_count } else { 0 }, i => i).sorted_by(delay_ms)
+  seconds = arrivals.map(i => Value.of_items([Value.of_text("reply"), job, :int(i), :int(-1)]))
+  expect_left(edit runtime, inbox, seconds)
+}
+
+// Reports the sum of the answers to 1,000 calls.
+fn caller(echo: Pid) -> Program {
+  built((edit code) => {
+    (out, session, tag) = (code.parameter(), code.parameter(), code.register())
+    (i, x, sum) = (code.register(), code.register(), code.register())
+    (answered, canceled) = (code.label(), code.label())
+    call = code.here()
+    code.set(tag, :new_ref)
+    code.send(:value(:pid(echo)), :tuple([:own_pid, :get(tag), :get(i)]))
+    code.select([
+      :message(:tuple([:same(tag), :bind(x)]), answered),
+      :message(:tuple([:text("cancel"), :same(session), :same(i)]), canceled),
+    ])
+
+    code.place(answered)
+    code.set(sum, :add(:get(sum), :get(x)))
+    code.set(i, :add(:get(i), :int(1)))
+    code.jump_if(:get(i), :less, :int(1000), call)
+    code.place(canceled)
+    code.send(:get(out), :get(sum))
+    forward_the_rest(edit code, :get(out))
+  })
+}
+
+fn call_behind_a_session() {
+  var runtime = Runtime.new()
+  (inbox, session) = (runtime.open_inbox(), Value.ref(runtime.new_ref()))
+  echo = runtime.spawn(built((edit code) => {
+    (from, tag, x) = (code.register(), code.register(), code.register())
+    top = code.here()
+    code.receive(:tuple([:bind(from), :bind(tag), :bind(x)]))
+    code.send(:get(from), :tuple([:get(tag), :get(x)]))
+    code.jump(top)
+  }))
+
+  pid = runtime.spawn(caller(echo), [:pid(inbox), session])
+  unread = List.filled_by(million, n => Value.of_items([Value.of_text("data"), session, :int(n)]))
+  for message in unread { runtime.send(pid, message) }
+  run_within("calls that a session's mail might cancel", edit runtime, 20 * million)
+  expect_message(edit runtime, inbox, :int(499_500))
+  expect_left(edit runtime, inbox, unread)
+}
+
+fn main() {
+  gather_by_number("replies that share a ref", answers_twice: false, step_limit: 10 * million)
+  gather_by_number("the same, with second answers", answers_twice: true, step_limit: 20 * million)
+  call_behind_a_session()
+}
