@@ -13,9 +13,12 @@ None.
    comes first, with all that it owns.
 4. Waiting for the reply to a fresh request stays quick behind a million unrelated messages, whether
    they came before or after it, and a waiting process never looks at the same message twice.
-   Gathering replies takes time in proportion to the requests plus the mail, never to their product.
-   There are two limits:
+   Gathering replies takes time in proportion to the requests plus the mail, never to their product,
+   whether each request has its own ref, or they share one and differ by a number. These are the
+   limits:
    - A message with several refs in more than 32 parts may be searched for each reply.
+   - So may those that have the clause's refs, and only differ from its key after the key's first 32
+     parts, or after the first 256 bytes of a text or of bytes.
    - A clause with no ref searches the mail again whenever its key changes, and a key of more than
      about 16 parts or 4 KB counts as changed each time.
 5. No process can hog the runtime, however full its mailbox is: a turn ends when its budget is

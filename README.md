@@ -139,6 +139,10 @@ search is spread over turns. A receive passes over these without looking at them
 - **Newer mail that doesn't hold that ref,** so replies can be gathered in any order. Once searches
   for refs have turned down more mail than a mailbox has, it's indexed as they go on. That costs a
   few steps for each piece of mail, however many replies are behind it.
+- **Mail that holds that ref, but differs in another part that the clause compares.** So requests
+  can share a ref, and be told apart by a number, a text or a second ref. Once searches have turned
+  down as much mail again, it's indexed by those parts too. That costs a few more steps for each
+  piece of mail, once for each shape of clause that needs it.
 - **All but the notice that it names,** as in `:notice(:same(server), …)`. Any other `:notice`
   clause passes the messages that were there when the mailbox last had no notices, and any that are
   indexed.
@@ -152,12 +156,14 @@ A `select` looks at the mail that any of its clauses needs. So a clause with no 
 The index covers every message that holds just one ref, however large it is, and every message of up
 to 32 parts, whatever refs it holds. Each item of a tuple is a part, at any depth, but the items of
 one that holds no more than one ref aren't counted. **A larger message with several refs may be
-looked at for each reply.** A key that large is only looked up by its newest ref. A mailbox with no
+looked at for each reply.** Each `:same` or `:value` key is only looked up by its newest ref and its
+outermost 32 parts, and a text or bytes by the size and the first 256 bytes. A mailbox with no
 more than a few dozen pieces of mail is searched without an index. And where the mail that a search
 has to look at is close together, it looks at what's between too, since that's quicker than jumping.
 
 test/gathering.stet gathers 100,000 scrambled replies in 700,000 steps, and 1,000 from behind a
-million newer calls in 2 million. Each takes about 0.1 s.
+million newer calls in 2 million. Each takes about 0.1 s. In test/searches.stet, 100,000 that share
+one ref take 1.2 million steps and about 0.3 s.
 
 Starting, giving or freeing an owned process is as quick in a large or deep family as in a small
 one. A family ends within one step, in time that's in proportion to its processes, mail and watches.

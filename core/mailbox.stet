@@ -10,6 +10,7 @@ import ./bookmarks { Bookmarks }
 import ./bytecode { Case }
 import ./matching { matches }
 import ./notices { Notices }
+import ./outlines { Outline }
 import ./ref_index { RefIndex }
 import ./ref_marks { RefMarks }
 import ./renumbering { Renumbering, never_falls }
@@ -155,6 +156,11 @@ fn Mailbox.extend_index(edit self, store: Store) {
   at = next_letter(edit @slots, @index.end)
   @index.add(at, store.value_of(@slots[at]), @slots[at].is_notice())
 }
+
+// Notes that it has turned down one that is. Returns true if it's time to learn outlines.
+internal inline fn Mailbox.count_false_lead(edit self) -> Bool { @index.count_false_lead(@end()) }
+
+internal fn Mailbox.index_by(edit self, take outline: Outline) { @index.learn(outline) }
 
 // Returns a position before which no letter matches the case.
 internal inline fn Mailbox.bookmark(self, case: Case, frame: [Word], store: Store) -> Size {

@@ -46,10 +46,13 @@ pub fn Dice.value(edit self, depth: Int = 2) -> Value {
 }
 
 // It's one of a few refs, so that requests and mail meet.
-fn Dice.tag(edit self) -> Value { :ref(Ref { serial: 1 + @below(24) }) }
+fn Dice.tag(edit self) -> Value {
+  :ref(Ref { serial: 1 + @below(if @is_narrow { 2 } else { 24 }) })
+}
 
-// A tag, a pair of them, or seldom too many to list.
+// A tag, a pair of them, or seldom too many to list. Narrow dice tell keys apart by a number.
 fn Dice.key(edit self) -> Value {
+  if @is_narrow and @below(4) > 0 { return Value.of_items([@tag(), :int(@below(12))]) }
   match @below(24) {
     0 => Value.of_items(List.filled_by(33, index => Value.ref(Ref { serial: 1 + index % 3 })))
     1..=4 => Value.of_items([:ref(Ref { serial: 1 + @below(2) }), @tag()])
@@ -62,8 +65,8 @@ pub fn Dice.tagged(edit self) -> Value {
 }
 
 // Watches some processes, and then keeps asking for tagged mail, and reporting what it gets.
-pub fn random_gatherer(seed: Int) -> Builder {
-  var dice = Dice { rng: random.new(seed) }, code = Builder.new()
+pub fn random_gatherer(seed: Int, is_narrow: Bool) -> Builder {
+  var dice = Dice { rng: random.new(seed), is_narrow }, code = Builder.new()
   (pid, key, other, x) = (code.register(), code.register(), code.register(), code.register())
   for slot in 1..8 {
     code.watch(:value(:pid(Pid { slot: u32(slot), generation: 0 })))

@@ -8,12 +8,12 @@ pub fn audit_index(index: RefIndex, slots: [Word], store: Store) {
   var expected = List<(Int, Int)>()
   for at, letter in slots[..index.end] {
     if letter.is_link() { continue }
-    for heading in headings(store.value_of(letter), letter.is_notice()) {
+    for heading in headings(store.value_of(letter), letter.is_notice(), index.outlines()) {
       expected.push((heading, at))
     }
   }
 
   expected.sort()
   expected.dedup()
-  expect (index.entries?.keys() else []) == expected
+  expect (index.contents?.entries.keys() else []) == expected
 }

@@ -7,6 +7,7 @@ import ./mailbox {
   pass_no_match, same_letters,
 }
 import ./matching { fits, matches }
+import ./outlines { Outline, example_of }
 import ./store { Store }
 import ./values { Pid, Value, the_newest_ref_is_held }
 import ./wishes {
@@ -166,6 +167,8 @@ inline fn search(
         var next = at + 1
         if uses_index == true and at >= mailbox.index.end {
           mailbox.count_miss(store)
+        } else if uses_index == true and mailbox.count_false_lead() {
+          index_by_outlines(edit mailbox, frame, code, cases, store)
         } else if uses_index == true and at >= pace.next_jump {
           next = jump(mailbox, next, frame, code, cases, store)
           pace.note_jump(at, next)
@@ -181,6 +184,20 @@ inline fn search(
   }
 
   (at, none)
+}
+
+fn index_by_outlines(
+  edit mailbox: Mailbox,
+  frame: [Word],
+  code: Code,
+  cases: [Case],
+  store: Store,
+) {
+  for case in cases {
+    if newest_pinned_ref(case, frame, code, store) > 0 {
+      mailbox.index_by(Outline.of(case.pattern))
+    }
+  }
 }
 
 // It's `first_candidate`, kept out of the search's loop.
@@ -309,7 +326,16 @@ fn by_index(
     }
   }
 
-  at
+  if mailbox.index.outlines().is_empty() { at } else { by_outline(mailbox, at, frame, case, store) }
+}
+
+// All that match a pattern have the same digest by its outline.
+fn by_outline(mailbox: Mailbox, from: Size, frame: [Word], case: Case, store: Store) -> Size {
+  outline = Outline.of(case.pattern)
+  if not mailbox.index.outlines().has(outline) { return from }
+  digest = outline.digest(example_of(case.pattern, frame, store))
+    else panic("the example has the pattern's shape")
+  mailbox.index.next_with_digest(digest, from)
 }
 
 // Returns 0 if the case needs no ref.

@@ -192,13 +192,14 @@ test "they agree on a fixed set of programs" {
   for seed in 0..500 { compare(seed) }
 }
 
-test "they agree on a process that searches a long mailbox for one ref after another" (seed: u32) {
-  var dice = Dice { rng: random.new(seed) }
+fn compare_gatherers(seed: Int, is_narrow: Bool) {
+  var dice = Dice { rng: random.new(seed), is_narrow }
   budget = dice.one_of([1, 7, 61, 200])
   var twins = Twins { dice, tuned: Runtime.new(budget), plain: plain.Runtime.new(budget) }
   for _ in 0..8 { twins.open_inbox() }
-  pid = twins.tuned.spawn(random_gatherer(seed).finish())
-  expect twins.plain.spawn(Program { code: Frozen.of(random_gatherer(seed).assemble()) }) == pid
+  code = random_gatherer(seed, is_narrow)
+  pid = twins.tuned.spawn(code.finish())
+  expect twins.plain.spawn(Program { code: Frozen.of(code.assemble()) }) == pid
   for round in 0..30 {
     for _ in 0..if round % 15 == 0 { 50 } else { twins.dice.below(3) } {
       twins.send(pid, twins.dice.tagged())
@@ -216,6 +217,14 @@ test "they agree on a process that searches a long mailbox for one ref after ano
   }
 
   twins.finish()
+}
+
+test "they agree on a process that searches a long mailbox for one ref after another" (seed: u32) {
+  compare_gatherers(seed, is_narrow: false)
+}
+
+test "they agree when most of that mail has the same refs" (seed: u32) {
+  compare_gatherers(seed, is_narrow: true)
 }
 
 test "they agree on inboxes that all watch each other" (seed: u32) {

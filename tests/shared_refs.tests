@@ -174,7 +174,6 @@ fn Plan.mail(self, requests: [Request]) -> List<Value> {
 test "gathering by a shared ref takes steps in proportion to the requests plus the mail" (
   plan: Plan,
 ) {
-  set_time_limit(120s)
   var runtime = Runtime.new([1, 7, 2000][plan.seed % 3])
   inbox = runtime.open_inbox()
   requests = plan.requests(edit runtime)

@@ -4,6 +4,7 @@
 // once they outnumber the letters. So a position stays good until the next `remove`.
 
 import ./letters { Letter }
+import ../outlines { Outline }
 
 // A mailbox with more slots than this gives memory back as it empties.
 const kept_slots = 256
@@ -28,7 +29,9 @@ pub type Mailbox {
 
   // There's no index here, but the letters before this are skipped as if there were.
   pub readonly indexed_to: Size = 0,
+  pub readonly outlines: List<Outline> = [],
   misses: Size = 0,
+  false_leads: Size = 0,
 }
 
 pub fn Mailbox.new() -> Mailbox { Mailbox {} }
@@ -59,6 +62,21 @@ pub fn Mailbox.earliest_with_ref(self, serial: Int) -> Size {
 // Once there have been as many misses as there are slots, each indexes one more letter.
 pub fn Mailbox.count_miss(edit self) {
   if @misses < @end() { @misses += 1 } else { @indexed_to = @seek(@indexed_to) + 1 }
+}
+
+// Once there have been more of these than there are slots, the index starts over if any of the
+// outlines is new to it. Returns true if it was time for that.
+pub fn Mailbox.count_false_lead(edit self, wanted: [Outline]) -> Bool {
+  @false_leads += 1
+  if @false_leads <= @end() { return false }
+  @false_leads = 0
+  for outline in wanted {
+    if @outlines.has(outline) { continue }
+    @outlines.push(outline)
+    @indexed_to = 0
+  }
+
+  true
 }
 
 // Skips the indexed letters that aren't wanted.
@@ -114,7 +132,11 @@ pub fn Mailbox.remove(edit self, position: Size) -> Letter {
   @size -= 1
   if position == @slots.size - 1 { @slots.pop() }
   @indexed_to = min(@indexed_to, @end())
-  if @misses > 4 * @end() or @slots.size > 2 * @size { (@indexed_to, @misses) = (0, 0) }
+  if @misses > 4 * @end() or @slots.size > 2 * @size {
+    (@indexed_to, @misses, @false_leads) = (0, 0, 0)
+    @outlines.clear()
+  }
+
   if @slots.size > 2 * @size { @close_holes() }
   letter
 }

@@ -2,10 +2,11 @@
 // written, and ../twins.tests checks that the real one does the same, step for step.
 
 import ./bookmarks { Bookmarks }
-import ../bytecode { Case, Code, Program }
+import ../bytecode { Case, Code, Pattern, Program }
 import ./frame { Crash, Frame, quotient, remainder }
 import ./letters { Letter }
 import ./mailbox { Mailbox }
+import ../outlines { Outline, digest_of }
 import ../values { Pid, Ref, Value }
 
 // A slot that reaches this generation is never used again, since starting over would revive pids.
@@ -310,8 +311,10 @@ fn Process.receive(
   var at = @mailbox.seek(
     if frame.paused is none { @first_candidate(from, code, cases, frame) } else { from }
   )
-  uses_index = @mailbox.end() > unindexed_slots
-    and cases.any(case => case.pinned.any(operand => frame.peek(code, operand).newest_ref() > 0))
+  outlines = cases
+    .filter(case => case.pinned.any(operand => frame.peek(code, operand).newest_ref() > 0))
+    .map(case => Outline.of(case.pattern))
+  uses_index = @mailbox.end() > unindexed_slots and not outlines.is_empty()
 
   // After a jump of 4 or less, it walks 1 slot before the next, then 3, then 7, and so on up to 63.
   var next_jump = 0, walk = 0
@@ -326,7 +329,7 @@ fn Process.receive(
         var next = at + 1
         if uses_index and at >= @mailbox.indexed_to {
           @mailbox.count_miss()
-        } else if uses_index and at >= next_jump {
+        } else if uses_index and not @mailbox.count_false_lead(outlines) and at >= next_jump {
           next = @first_candidate(next, code, cases, frame)
           walk = if next - at <= 4 { min(2 * walk + 1, 63) } else { 0 }
           next_jump = next + walk
@@ -397,7 +400,23 @@ fn Process.earliest_match(self, from: Size, code: Code, case: Case, frame: Frame
     }
   }
 
-  at
+  if not @mailbox.outlines.has(Outline.of(case.pattern)) { return at }
+  @mailbox.skip(at, letter => resembles(case.pattern, letter.value, frame))
+}
+
+// Whether it would match, if values with the same digest were equal.
+fn resembles(pattern: Pattern, value: Value, frame: Frame) -> Bool {
+  match pattern {
+    :any | :bind(_) => true
+    :same(register) => digest_of(value) == digest_of(frame.registers[register.index])
+    :int(number) => value == :int(number)
+    :text(text) => digest_of(value) == digest_of(Value.of_text(text))
+    :value(expected) => digest_of(value) == digest_of(expected)
+    :tuple(parts) => {
+      if value is not :tuple(_) or value.items().size != parts.size { return false }
+      every at, part in parts { resembles(part, value.items()[at], frame) }
+    }
+  }
 }
 
 // Time limits on receives. The runtime reads no clock: time passes when the host says so.
