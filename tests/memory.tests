@@ -1,6 +1,6 @@
 // What processes keep once they've caught up with their mail.
 
-import actors { Builder, Pattern, Program, Runtime }
+import actors { Builder, Pattern, Program, Runtime, Value }
 import tasks
 import ./helpers { built }
 
@@ -92,5 +92,26 @@ test "so does an inbox" {
     }
 
     for _ in unread..burst { expect runtime.read(inbox) is not none }
+  })
+}
+
+test "a process doesn't keep a large key that it has searched for" {
+  unread = each(0, 1, 10)
+  program = built((edit code) => {
+    key = code.register()
+    code.receive(:tuple([:text("req"), :bind(key)]))
+    code.receive(:tuple([:text("ack"), :same(key)]))
+    for _ in unread..10 { code.receive(:any) }
+    code.set(key, :int(0))
+    code.select([])
+  })
+
+  within_limit((edit runtime) => {
+    (pid, key) = (runtime.spawn(program), Value.of_bytes(List.filled(10_000, u8(0))))
+    runtime.send(pid, Value.of_items([Value.of_text("req"), key]))
+    for number in 0..10 { runtime.send(pid, :int(number)) }
+    runtime.send(pid, Value.of_items([Value.of_text("ack"), key]))
+    runtime.run()
+    expect runtime.mail_count(pid) == unread
   })
 }
