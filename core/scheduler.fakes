@@ -2,7 +2,7 @@
 // take for granted, so a slip is found when it's made, even if no later call would show it.
 
 import ./bookmarks { held_words, recall }
-import ./bytecode { Pattern }
+import ./bytecode { Op, Pattern }
 import ./comparison { is_quickly_equal }
 import ./ref_index { audit_index }
 import ./store { audit_store }
@@ -16,6 +16,7 @@ pub fn audit_scheduler(scheduler: Scheduler, frames: Frames) {
     held.extend(registers)
     if process.letter != nothing { held.push(process.letter) }
     if process.state == :waiting { expect process.letter == nothing and process.alarm != :rang }
+    if process.state == :waiting { scheduler.audit_needs(process, registers) }
     if process.state != :ready { expect not scheduler.chooser.is_paused(u32(slot)) }
     if scheduler.mailboxes.get(process.mailbox) is some(mailbox) {
       held.extend(mailbox.slots.filter(word => not word.is_link()))
@@ -43,6 +44,45 @@ pub fn audit_scheduler(scheduler: Scheduler, frames: Frames) {
   lent = scheduler.processes.count(process => process.mailbox != no_mailbox)
   expect lent + scheduler.vacant_mailboxes.size == scheduler.mailboxes.size
   audit_store(scheduler.store, held)
+}
+
+// Apart from its mail, a waiting process holds no text, bytes or tuple that can't be of use again.
+fn Scheduler.audit_needs(self, process: Process, registers: [Word]) {
+  program = process.program else panic("a waiting process has a program")
+  for index, word in registers {
+    if word.is_owner() and @store.value_of(word) is not :int(_) | :pid(_) {
+      expect can_read(program.code.ops, process.next, Register { index: u32(index) })
+    }
+  }
+
+  mailbox = @mailboxes.get(process.mailbox) else return
+  for key in held_words(mailbox.bookmarks).map(word => @store.value_of(word)) {
+    expect mailbox.size > 0 and is_quickly_equal(key, key)
+  }
+}
+
+// Whether some way on from an instruction reads the register before it sets it.
+fn can_read(ops: [Op], from: Address, register: Register) -> Bool {
+  var seen = Set<Address>(), ahead: List<Address> = [from]
+  while ahead.pop() is some(at) {
+    if seen.has(at) { continue }
+    seen.add(at)
+    var op = copy ops[at], is_read = false
+    op.edit_operands((edit operand) => if operand.source() == register { is_read = true })
+    if is_read or op.cases().any(case => has_part(case.pattern, :same(register))) { return true }
+    for case in op.cases() {
+      if not has_part(case.pattern, :bind(register)) { ahead.push(case.target) }
+    }
+
+    if op is :jump(target) | :jump_if(_, _, _, target) { ahead.push(target) }
+    if op is not :jump(_) | :receive(_) | :exit(_) and op.result() != register { ahead.push(at + 1) }
+  }
+
+  false
+}
+
+fn has_part(pattern: Pattern, part: Pattern) -> Bool {
+  pattern == part or (pattern is :tuple(parts) and parts.any(inner => has_part(inner, part)))
 }
 
 // Whatever a process remembers of its searches has to be true of its mail as that now is.
