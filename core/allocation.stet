@@ -5,7 +5,7 @@
 // - A pattern doesn't store what's never read.
 
 import ./bytecode { Code, Op, Pattern, Register }
-import ./liveness { RegisterSet, bit_of, edges, is_live, live_registers, tracked_count }
+import ./liveness { RegisterSet, bit_of, edges, is_live, live_registers, set_of, tracked_count }
 
 internal fn allocate_registers(edit code: Code) {
   live = live_registers(code.ops)
@@ -22,11 +22,12 @@ internal fn allocate_registers(edit code: Code) {
 
 // Returns each register's new name.
 fn choose_places(code: Code, live: [RegisterSet]) -> List<Register> {
-  var clashes = [u64(0); tracked_count], at_start = live[0]
-  for parameter in code.parameters { at_start |= bit_of(parameter) }
-  note_clashes(edit clashes, at_start)
+  var clashes = [u64(0); tracked_count]
+  note_clashes(edit clashes, live[0] | set_of(code.parameters))
   for at, op in code.ops {
-    for edge in edges(op, at) { note_clashes(edit clashes, live[edge.to] | edge.written) }
+    for edge in edges(op, at) {
+      note_clashes(edit clashes, live[edge.to] | set_of(edge.written))
+    }
   }
 
   var sharers = [u64(0); tracked_count]
@@ -49,7 +50,7 @@ fn note_clashes(edit clashes: [RegisterSet], together: RegisterSet) {
 
 fn mark_last_reads(edit op: Op, at: Size, live: [RegisterSet]) {
   var needed: RegisterSet = 0
-  for edge in edges(op, at) { needed |= live[edge.to] & ~edge.written }
+  for edge in edges(op, at) { needed |= live[edge.to] & ~set_of(edge.written) }
   for case in op.cases() {
     for operand in case.pinned { needed |= operand.source().map(bit_of) else 0 }
   }

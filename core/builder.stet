@@ -4,6 +4,7 @@ import ./allocation { allocate_registers }
 import ./bytecode {
   Address, Case, Code, Kind, Op, Operand, Pattern, Program, Register, Relation, Spawn,
 }
+import ./leftovers { leftovers_of }
 import ./probes { Probe }
 import ./shortcuts { Shortcut, shortcuts_of }
 import ./values { Value }
@@ -218,12 +219,13 @@ pub fn Builder.exit(edit self, reason: Expr) { @emit(:exit(@one_operand(reason))
 pub fn Builder.finish(take self) -> Program fails BuildError {
   can_tune = not @names_temporary
   var code = @assemble()
-  if can_tune { tune(edit code) }
+  if can_tune { allocate_registers(edit code) }
+  code.leftovers = leftovers_of(code)
+  if can_tune { add_quick_forms(edit code) }
   Program { code: Frozen.of(code) }
 }
 
-fn tune(edit code: Code) {
-  allocate_registers(edit code)
+fn add_quick_forms(edit code: Code) {
   for edit op in code.ops {
     if edit op is :branch(_, cases) | :receive(cases) | :receive_within(cases, _) {
       for edit case in cases { case.probe = Probe.of(case.kind, case.pattern) }

@@ -134,8 +134,9 @@ internal data Code {
   // Whether any case pins a value, which might hold a ref.
   pins_values: Bool = false,
 
-  // There's one for each instruction.
+  // These have an item for each instruction. A receive begins by clearing its leftovers.
   shortcuts: List<Shortcut> = [],
+  leftovers: List<List<Register>> = [],
 }
 
 // Finished bytecode. It's cheap to copy, and any number of processes and runtimes can share it.

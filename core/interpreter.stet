@@ -43,6 +43,7 @@ inline fn Scheduler.interpret(
   (slot, start) = (pid.slot, @processes[pid.slot].frame)
   code = program.code.value
   edit frame = frames.words[start..]
+  for register in code.leftovers[at] { @set(edit frame, register, Word(0)) }
   match code.ops[at] {
     :move(to, from) => @set(edit frame, to, @fetch(edit frame, code, from))
     :add(to, a, b) =>

@@ -91,16 +91,13 @@ inline fn Scheduler.take_oldest(edit self, slot: u32, edit frame: [Word], cases:
   :entered(enter(cases[index], letter, edit frame, edit @store))
 }
 
-// A value that will never be read is released now, while it's still in the cache.
-inline fn Scheduler.start_waiting(edit self, slot: u32, edit frame: [Word], receive: Receive) {
+inline fn Scheduler.start_waiting(edit self, slot: u32, frame: [Word], receive: Receive) {
   claim @keeps_lives(old self) and @keeps_mail(old self)
 
   edit process = @processes[slot]
   if process.alarm == :off and receive.limit is some(limit) {
     @timers.set_alarm(edit process, slot, Duration.from_ms(limit.peek(frame).int()))
   }
-
-  for register in receive.leftovers { @store.assign(edit frame[register], Word(0)) }
 }
 
 inline fn Scheduler.watch_quickly(edit self, slot: u32, target: Word) -> Bool {

@@ -75,7 +75,9 @@ fn can_read(ops: [Op], from: Address, register: Register) -> Bool {
     }
 
     if op is :jump(target) | :jump_if(_, _, _, target) { ahead.push(target) }
-    if op is not :jump(_) | :receive(_) | :exit(_) and op.result() != register { ahead.push(at + 1) }
+    if op is not :jump(_) | :receive(_) | :exit(_) and op.result() != register {
+      ahead.push(at + 1)
+    }
   }
 
   false

@@ -6,7 +6,7 @@
 
 import ./bytecode { Address, Case, Code, Op, Operand, Register, Relation }
 import ./frames { window_size }
-import ./liveness { RegisterSet, leftovers, members }
+import ./liveness { spent_by }
 import ./store { max_block_size }
 import ./words { Divisor, Word, all_bits }
 
@@ -27,10 +27,10 @@ internal data Source { register: Near = 0, is_spent: Bool = false, mask: Word, b
 
 internal inline fn Source.peek(self, frame: [Word]) -> Word { (frame[@register] & @mask) | @bits }
 
-// `leftovers` are the registers that may still own a value that will never be read.
 internal data Receive { cases: List<Case>, limit: Source?, leftovers: List<Near> }
 
-internal data SendTuple { to: Source, items: List<Source> }
+// The tuple is never stored in `made`, but that register still ends up empty.
+internal data SendTuple { to: Source, items: List<Source>, made: Near }
 
 // A shortcut that has a result names its register first.
 internal type Shortcut =
@@ -73,22 +73,22 @@ internal type Shortcut =
   | unwatch(Source)
 
 internal fn shortcuts_of(code: Code) -> List<Shortcut> {
-  unread = leftovers(code)
   singles = List.filled_by(
     code.ops.size,
-    at => single(code.ops[at], code, unread[at]) else Shortcut.interpret,
+    at => single(code.ops[at], code, code.leftovers[at]) else Shortcut.interpret,
   )
   List.filled_by(singles.size, at => {
     var shortcut = singles[at]
     for next in at + 1..min(at + max_steps, singles.size) {
-      shortcut = joined(shortcut, singles[next], spent_by(code.ops[next])) else break
+      shortcut =
+        joined(shortcut, singles[next], spent_by(code.ops[next]).filter_map(near)) else break
     }
 
     shortcut
   })
 }
 
-fn single(op: Op, code: Code, unread: RegisterSet) -> Shortcut? {
+fn single(op: Op, code: Code, leftovers: [Register]) -> Shortcut? {
   // A pattern might name any register.
   if code.register_count > window_size and not op.cases().is_empty() { return none }
   match op {
@@ -112,16 +112,18 @@ fn single(op: Op, code: Code, unread: RegisterSet) -> Shortcut? {
     :own_pid(to) => :own_pid(try near(to))
     :new_ref(to) => :new_ref(try near(to))
     :send(to, message) => :send(Box.of((try source_of(to, code), try source_of(message, code))))
-    :receive(cases) => receive(cases, none, unread)
-    :receive_within(cases, limit) => receive(cases, try source_of(limit, code), unread)
+    :receive(cases) => receive(cases, none, leftovers)
+    :receive_within(cases, limit) => receive(cases, try source_of(limit, code), leftovers)
     :watch(target) => :watch(try source_of(target, code))
     :unwatch(target) => :unwatch(try source_of(target, code))
     :spawn(..) | :give(..) | :free(_) | :dismiss(..) | :kill(..) | :exit(_) => none
   }
 }
 
-fn receive(cases: [Case], limit: Source?, unread: RegisterSet) -> Shortcut {
-  :receive(Box.of(Receive { cases, limit, leftovers: members(unread).filter_map(near) }))
+fn receive(cases: [Case], limit: Source?, leftovers: [Register]) -> Shortcut? {
+  places = leftovers.filter_map(near)
+  if places.size != leftovers.size { return none }
+  :receive(Box.of(Receive { cases, limit, leftovers: places }))
 }
 
 fn source_of(operand: Operand, code: Code) -> Source? {
@@ -209,7 +211,7 @@ fn joined(first: Shortcut, second: Shortcut, spent: [Near]) -> Shortcut? {
   if first is :tuple(made, items) and second is :send((to, message)) {
     if not message.is_spent or message.register != made { return none }
     if to.mask != 0 and to.register == made { return none }
-    return :send_tuple(Box.of(SendTuple { to, items }))
+    return :send_tuple(Box.of(SendTuple { to, items, made }))
   }
 
   if second is :jump_if_in(tested, range, target) | :jump_if_is(tested, range, target) {
@@ -240,13 +242,4 @@ fn joined(first: Shortcut, second: Shortcut, spent: [Near]) -> Shortcut? {
     :add(to, b, t) if t == product and b != product => :scaled_sum(to, a, factor, b)
     else => none
   }
-}
-
-fn spent_by(take op: Op) -> List<Near> {
-  var spent = List<Near>()
-  op.edit_operands((edit operand) => {
-    if operand is :spent(register) and near(register) is some(index) { spent.push(index) }
-  })
-
-  spent
 }

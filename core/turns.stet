@@ -218,15 +218,17 @@ inline fn Scheduler.take_shortcuts(
         receiver = send.to.peek(frame)
         if not receiver.is_pid() { return false }
         @deliver(receiver.pid(), @pack(edit frame, code, send.items))
+        @store.assign(edit frame[send.made], Word(0))
         skip(edit at, edit fuel, 2)
         continue
       }
       :receive(receive) => {
         if receive.limit is some(limit) and limit.peek(frame).divisor() is none { return false }
+        for register in receive.leftovers { @store.assign(edit frame[register], Word(0)) }
         match @take_oldest(pid.slot, edit frame, receive.cases) {
           :entered(target) => branch(edit at, edit fuel, 1, true, target)
           :nothing_yet => {
-            @start_waiting(pid.slot, edit frame, receive.value)
+            @start_waiting(pid.slot, frame, receive.value)
             fuel -= 1
             return true
           }
