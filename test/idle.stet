@@ -1,6 +1,6 @@
 // Leaves many processes idle, at full size, and checks that they keep little memory.
 
-import actors { Builder, Program, Runtime, Value }
+import actors { Builder, Pattern, Program, Runtime, Value }
 import tasks
 
 fn built(statements: fn(edit Builder)) -> Program {
@@ -38,10 +38,32 @@ fn handle_large_requests(budget: Int, unread: Int) {
   }
 }
 
+fn catch_up_with_many_patterns() {
+  program = built((edit code) => {
+    start = code.label()
+    code.jump(start)
+    code.branch(:own_pid, List.filled_by(1000, n => (Pattern.int(n), start)))
+    code.place(start)
+    code.receive(:text("go"))
+    code.select([:message(:any, code.here())])
+  })
+
+  var runtime = Runtime.new()
+  for _ in 0..100_000 {
+    pid = runtime.spawn(program)
+    for n in 0..10 { runtime.send(pid, :int(n)) }
+    runtime.send(pid, Value.of_text("go"))
+    runtime.run()
+    if runtime.mail_count(pid) != 0 { panic("some mail is left") }
+  }
+}
+
 fn main() {
   for (budget, unread) in [(2000, 1), (1, 0), (1, 1), (2, 0), (2, 1)] {
     within_megabytes(20, "large requests, with a budget of {budget} and {unread} unread", () => {
       handle_large_requests(budget, unread)
     })
   }
+
+  within_megabytes(80, "a program with 1,000 patterns", () => catch_up_with_many_patterns())
 }
