@@ -1,6 +1,6 @@
 // What processes keep once they've caught up with their mail.
 
-import actors { Builder, Pattern, Program, Runtime, Value }
+import actors { Builder, Clause, Pattern, Program, Runtime, Value }
 import tasks
 import ./helpers { built }
 
@@ -111,6 +111,48 @@ test "a process doesn't keep a large key that it has searched for" {
     runtime.send(pid, Value.of_items([Value.of_text("req"), key]))
     for number in 0..10 { runtime.send(pid, :int(number)) }
     runtime.send(pid, Value.of_items([Value.of_text("ack"), key]))
+    runtime.run()
+    expect runtime.mail_count(pid) == unread
+  })
+}
+
+// What a program has 100 more of, at each of two places.
+type Padding = unused_branch | used_branch | unused_receives | used_receives
+
+fn pad(edit code: Builder, padding: Padding) {
+  end = code.label()
+  if padding is :unused_branch | :unused_receives { code.jump(end) }
+  if padding is :unused_branch | :used_branch {
+    code.branch(:own_pid, List.filled_by(100, number => (Pattern.int(number), end)))
+  } else {
+    code.select_within(
+      List.filled_by(100, number => Clause.message(:int(-1 - number), end)),
+      :int(0),
+    )
+  }
+
+  code.place(end)
+}
+
+test "an idle process's memory doesn't depend on its program's size" {
+  (padding, queued) = (each(Padding.all), each(5, 10, 40))
+
+  // While it has mail, it keeps its place for each clause that has searched that.
+  unread = if padding == :used_receives { 0 } else { each(0, 1, 5) }
+  program = built((edit code) => {
+    for _ in 0..2 {
+      pad(edit code, padding)
+      code.receive(:text("go"))
+    }
+
+    for _ in unread..queued { code.receive(:any) }
+    code.select([])
+  })
+
+  within_limit((edit runtime) => {
+    pid = runtime.spawn(program)
+    for number in 0..queued { runtime.send(pid, :int(number)) }
+    for _ in 0..2 { runtime.send(pid, Value.of_text("go")) }
     runtime.run()
     expect runtime.mail_count(pid) == unread
   })
