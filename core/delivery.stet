@@ -175,6 +175,15 @@ fn Scheduler.borrow_mailbox(edit self, slot: u32) -> u32 {
   process.mailbox
 }
 
+// The mailbox has to be empty. A process keeps one that's likely to fill again, but not its
+// searches.
+inline fn Scheduler.put_away_mailbox(edit self, slot: u32) {
+  claim @keeps_mail(old self) and @keeps_lives(old self)
+
+  edit mailbox = @mailboxes[@processes[slot].mailbox]
+  if mailbox.is_busy { mailbox.clean(edit @store) } else { @return_mailbox(slot) }
+}
+
 // The mailbox has to be empty.
 fn Scheduler.return_mailbox(edit self, slot: u32) {
   claim @keeps_mail(old self) and @keeps_lives(old self)

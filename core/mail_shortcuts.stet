@@ -69,7 +69,7 @@ inline fn Scheduler.take_oldest(edit self, slot: u32, edit frame: [Word], cases:
   if process.mailbox != no_mailbox {
     mailbox = @mailboxes[process.mailbox]
     if mailbox.size == 0 {
-      if not mailbox.is_busy { @return_mailbox(slot) }
+      @put_away_mailbox(slot)
       return :nothing_yet
     }
 

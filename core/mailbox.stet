@@ -313,7 +313,7 @@ internal fn Mailbox.prefetch(self) {
   @bookmarks.prefetch()
 }
 
-// Forgets its owner's searches, so that another process can have it.
+// Forgets its owner's searches, and the keys that they kept.
 internal fn Mailbox.clean(edit self, edit store: Store) {
   require @slots.is_empty()
   claim @is_clean()

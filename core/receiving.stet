@@ -75,7 +75,7 @@ fn Scheduler.receive(
     @timers.set_alarm(edit process, slot, time)
   }
 
-  if mailbox.size == 0 and not mailbox.is_busy { @return_mailbox(slot) }
+  if mailbox.size == 0 { @put_away_mailbox(slot) }
   match outcome {
     :taken(letter, index) => :go_to(enter(cases[index], letter, edit frame, edit @store))
     :timed_out => :go_to(here + 1)
