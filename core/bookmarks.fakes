@@ -6,7 +6,7 @@ pub fn held_words(bookmarks: Bookmarks) -> List<Word> {
 
 // Returns a case's bookmark, and puts its copies back in the registers that they came from.
 pub fn recall(bookmarks: Bookmarks, case: Case, edit registers: [Word]) -> Size {
-  mark = bookmarks.marks.get(case.number) else return 0
+  mark = bookmarks.find(case.number) else return 0
   expect mark.position == 0 or mark.pinned.size == case.pinned.size
   for index, word in mark.pinned {
     if case.pinned[index] is :register(register) { registers[register.index] = word }

@@ -13,19 +13,39 @@ import ./words { Word }
 
 // While the registers that its case pins hold these values, no letter before the position matches
 // that case.
-type Bookmark { pinned: List<Word> = [], position: Size = 0 }
+type Bookmark { number: Size, pinned: List<Word> = [], position: Size = 0 }
 
-// They're indexed by the case's number.
+// Only a case that has passed over some mail has one. They're in order of the cases' numbers, since
+// a Map makes calls behind other mail a tenth slower.
 internal type Bookmarks {
   marks: List<Bookmark> = [],
-  furthest: Size = 0,
+  internal readonly furthest: Size = 0,
 
   // What was being looked for when each was set.
   internal readonly wishes: ProofOnly<SpecMap<Int, Wish>> = proof_only(SpecMap<Int, Wish>()),
 }
   claim every mark in @marks { mark.position <= @furthest }
+  claim every later, mark in @marks {
+    every at in 0..later { @marks[at].number < mark.number }
+  }
 
 internal fn Bookmarks.new() -> Bookmarks { Bookmarks {} }
+
+// Where a case's bookmark is, or would go.
+// The cases of one receive are numbered in a row, so that seldom takes a search.
+inline fn Bookmarks.place_of(self, number: Size) -> Size {
+  guess = number - (@marks.first()?.number else return 0)
+  if @marks.get(guess)?.number == number { guess } else { @search(number) }
+}
+
+fn Bookmarks.search(self, number: Size) -> Size {
+  @marks.partition_point(mark => mark.number < number)
+}
+
+inline fn Bookmarks.find(self, number: Size) -> read Bookmark? {
+  mark = try @marks.get(@place_of(number))
+  if mark.number == number { mark } else { none }
+}
 
 // Returns a position before which no letter matches the case.
 internal inline fn Bookmarks.get(self, case: Case, registers: [Word], store: Store) -> Size {
@@ -36,7 +56,7 @@ internal inline fn Bookmarks.get(self, case: Case, registers: [Word], store: Sto
     @wishes.get(case.number) is some(wish) and wish.is_for(case, registers, store)
   }
 
-  mark = @marks.get(case.number) else return 0
+  mark = @find(case.number) else return 0
   for index, word in mark.pinned {
     invariant if mark.position > 0 and @is_intact(case, store) and store.is_sound_frame(registers) {
       every at in 0..index {
@@ -71,9 +91,10 @@ internal inline fn Bookmarks.set(
 
   claim identical(@wishes, (old @wishes).with_entry(case.number, Wish { case, registers, store }))
 
-  if case.number >= @marks.size { @marks.grow_to(case.number + 1, Bookmark {}) }
+  at = @place_of(case.number)
+  if @marks.get(at)?.number != case.number { @marks.insert(at, Bookmark { number: case.number }) }
   @furthest = max(@furthest, position)
-  @marks[case.number].position = position
+  @marks[at].position = position
   @wishes = proof_only(@wishes.with_entry(case.number, Wish { case, registers, store }))
 }
 
@@ -82,7 +103,9 @@ internal inline fn Bookmarks.pin(edit self, case: Case, registers: [Word], edit 
   claim every number: Size { @position(number) == (old self).position(number) }
   claim identical(@wishes, old @wishes)
 
-  copy_pinned(edit @marks[case.number].pinned, case, registers, edit store)
+  if case.pinned.is_empty() { return }
+  at = @place_of(case.number)
+  copy_pinned(edit @marks[at].pinned, case, registers, edit store)
 }
 
 inline fn copy_pinned(edit copies: List<Word>, case: Case, registers: [Word], edit store: Store) {
@@ -160,12 +183,10 @@ fn is_owner_unchanged(before: Word, now: Word, store: Store) -> Bool {
 
 // The claims are written in terms of these, which are never compiled.
 
-internal spec fn Bookmarks.position(self, number: Int) -> Int {
-  @marks.get(number)?.position else 0
-}
+internal spec fn Bookmarks.position(self, number: Int) -> Int { @find(number)?.position else 0 }
 
 spec fn Bookmarks.pinned(self, number: Int) -> [Word] {
-  if @marks.get(number) is some(mark) { mark.pinned } else { [] }
+  if @find(number) is some(mark) { mark.pinned } else { [] }
 }
 
 // Whether each bookmark that's past this letter was set for something else.

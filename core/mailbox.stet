@@ -197,12 +197,14 @@ internal inline fn Mailbox.set_bookmarks(
       every at in done..cases.size { @bookmarks.is_intact(cases[at], store) }
     }
 
-    @bookmarks.set(
-      case,
-      frame,
-      store,
-      max(position, look_up(@bookmarks, case, frame, store, @slots, @values)),
-    )
+    // It may have got further before, while another case ended this search.
+    known = if @bookmarks.furthest > position {
+      look_up(@bookmarks, case, frame, store, @slots, @values)
+    } else {
+      0
+    }
+
+    @bookmarks.set(case, frame, store, max(position, known))
   }
 
   for case in cases { @bookmarks.pin(case, frame, edit store) }
