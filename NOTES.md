@@ -36,6 +36,9 @@ None.
     directly ends as a family of its own under rule 3, the most recent first. The process carries on
     with its mail, watches and time limit, unless its own owner was among them. So one in a ring
     ends, and one that only owns itself survives.
+11. An idle process's memory depends on what it still needs, and not on what it has finished with.
+    It holds no value that its program can't read again, and what it keeps with an empty mailbox
+    doesn't grow with its program's size. README.md gives the limits.
 
 ## Other rules
 - Notices aren't messages. Only a `:notice` clause takes one, so a catch-all can't swallow a death,

@@ -179,12 +179,27 @@ that server, to be taken again after the busiest code changes:
 
 Values that need no allocation inside the runtime are integers of up to 63 bits, texts of up to 7
 bytes, pids, refs, and tuples of up to 8 of those. A tuple inside another is slower. So is a program
-with over 256 registers. A waiting process takes about 80 bytes, and 8 more for each register that it
-needs at once. One that has had a queue of mail may keep a few hundred more, or about 1 KB if it had
-notices. An index takes 16 to 32 bytes for each ref. A mailbox gives the rest back as it empties.
+with over 256 registers.
+
+## What an idle process keeps
+A waiting process takes about 80 bytes, and 8 more for each register that it needs at once. It holds
+its mail, and no text, bytes or tuple in a register that no path through its program reads again.
+One that has had a queue of mail may keep a few hundred bytes more, or about 1 KB if it had notices,
+however many patterns its program has. A mailbox gives the rest back as it empties.
 Once owners are used, any process may take 16 bytes more, however many it owns or has owned.
-The runtime reuses the memory of its processes and small values, but only gives it back when it's
-dropped, and a list of watchers keeps its room until the process that they watch dies.
+
+These are the limits:
+- **Registers.** Only a program's first 64 share their room. Each later one takes 8 bytes in every
+  process, whether it's needed or not. A register may also keep a number or a pid that doesn't fit in
+  a word, which takes 16 bytes more.
+- **Unread mail.** While a process has some, it keeps its place for each clause that has passed over
+  mail. That takes about 100 bytes, and a copy of each of the clause's last `:same` keys, even if the
+  program has finished with it. A key of more than about 16 parts or 4 KB isn't kept.
+- **An index** takes 16 to 32 bytes for each ref in the mail, and as much again for each shape of
+  clause that a piece is indexed by.
+- **Watchers.** A list of watchers keeps its room until the process that they watch dies.
+- **The runtime** reuses the memory of its processes and small values, but only gives it back when
+  it's dropped.
 
 ## What's proved, and what's only tested
 Each rule below is proved of a single operation inside the runtime, such as one receive, one

@@ -98,23 +98,40 @@ internal inline fn Bookmarks.set(
   @wishes = proof_only(@wishes.with_entry(case.number, Wish { case, registers, store }))
 }
 
-// Keeps a copy of each register that the case pins.
+// Keeps a copy of each register that the case pins. If one is so large that it would count as
+// changed, the bookmark could never be used, so it goes back to the start and keeps no such copy.
 internal inline fn Bookmarks.pin(edit self, case: Case, registers: [Word], edit store: Store) {
-  claim every number: Size { @position(number) == (old self).position(number) }
+  claim every number: Size { @position(number) <= (old self).position(number) }
   claim identical(@wishes, old @wishes)
 
   if case.pinned.is_empty() { return }
-  at = @place_of(case.number)
-  copy_pinned(edit @marks[at].pinned, case, registers, edit store)
+  edit mark = @marks[@place_of(case.number)]
+  if not copy_pinned(edit mark.pinned, case, registers, edit store) { mark.position = 0 }
 }
 
-inline fn copy_pinned(edit copies: List<Word>, case: Case, registers: [Word], edit store: Store) {
+// Returns false if it left one out.
+inline fn copy_pinned(
+  edit copies: List<Word>,
+  case: Case,
+  registers: [Word],
+  edit store: Store,
+) -> Bool {
   if copies.size < case.pinned.size { copies = List.filled(case.pinned.size, Word(0)) }
   for index, operand in case.pinned {
     :register(register) = operand else continue
-    if is_unchanged(copies[index], registers[register.index], store) { continue }
-    store.assign(edit copies[index], store.duplicate(registers[register.index]))
+    key = registers[register.index]
+    if is_unchanged(copies[index], key, store) { continue }
+    if key.is_owner() and not is_quick_to_compare(key, store) { return false }
+    store.assign(edit copies[index], store.duplicate(key))
   }
+
+  true
+}
+
+fn is_quick_to_compare(key: Word, store: Store) -> Bool {
+  if key.is_block() and not store.items(key).any(item => item.is_owner()) { return true }
+  value = store.value_of(key)
+  is_quickly_equal(value, value)
 }
 
 // Notes that the mailbox now ends here, so that no bookmark passes over the next letter to come.
