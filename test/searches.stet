@@ -142,8 +142,53 @@ fn call_behind_a_session() {
   expect_left(edit runtime, inbox, unread)
 }
 
+// Reports how much work came in order, and then why its helper ended.
+fn picky_loop(helper: Program) -> Program {
+  built((edit code) => {
+    (out, pid, x, count) = (code.parameter(), code.register(), code.register(), code.register())
+    (work, done, ended) = (code.label(), code.label(), code.label())
+    code.spawn(pid, helper, watch: true)
+    code.select_within([], :int(1))
+    top = code.here()
+    code.select([
+      :message(:tuple([:text("work"), :bind(x)]), work),
+      :notice(:same(pid), :tuple([:text("error"), :any]), done),
+    ])
+
+    code.place(work)
+    code.jump_if(:get(x), :unequal, :get(count), done)
+    code.set(count, :add(:get(count), :int(1)))
+    code.jump_if(:get(count), :less, :int(million), top)
+    code.place(done)
+    code.send(:get(out), :get(count))
+    code.select([:notice(:same(pid), :bind(x), ended)])
+    code.place(ended)
+    code.send(:get(out), :get(x))
+    forward_the_rest(edit code, :get(out))
+  })
+}
+
+fn loop_past_a_notice(budget: Int) {
+  var runtime = Runtime.new(budget)
+  inbox = runtime.open_inbox()
+  pid = runtime.spawn(picky_loop(Builder.new().finish()), [:pid(inbox)])
+  runtime.run()
+  unread = List.filled_by(million, n => Value.of_items([Value.of_text("data"), :int(n)]))
+  for message in unread { runtime.send(pid, message) }
+  for n in 0..million {
+    runtime.send(pid, Value.of_items([Value.of_text("work"), :int(n)]))
+  }
+
+  runtime.advance(1ms)
+  run_within("a loop past a notice, with a budget of {budget}", edit runtime, 10 * million)
+  expect_message(edit runtime, inbox, :int(million))
+  expect_message(edit runtime, inbox, Value.of_text("normal"))
+  expect_left(edit runtime, inbox, unread)
+}
+
 fn main() {
   gather_by_number("replies that share a ref", answers_twice: false, step_limit: 10 * million)
   gather_by_number("the same, with second answers", answers_twice: true, step_limit: 20 * million)
   call_behind_a_session()
+  for budget in [2000, million] { loop_past_a_notice(budget) }
 }
