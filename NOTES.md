@@ -12,7 +12,8 @@ None.
    first to die last, in a ring too. Among those with one owner, the one that it got most recently
    comes first, with all that it owns.
 4. Waiting for the reply to a fresh request stays quick behind a million unrelated messages, whether
-   they came before or after it, and a waiting process never looks at the same message twice.
+   they came before or after it, and a waiting process never looks at the same message twice. A
+   loop passes over the mail that it has already turned down, notices included.
    Gathering replies takes time in proportion to the requests plus the mail, never to their product,
    whether each request has its own ref, or they share one and differ by a number. These are the
    limits:

@@ -146,9 +146,9 @@ search is spread over turns. A receive passes over these without looking at them
 - **All but the notice that it names,** as in `:notice(:same(server), …)`. Any other `:notice`
   clause passes the messages that were there when the mailbox last had no notices, and any that are
   indexed.
-- **Mail that it has already turned down,** while it waits, and also when a loop comes back to it
-  with the same values in its `:same` registers. A value of more than about 16 parts or 4 KB counts
-  as changed every time, so keep keys small, or give a large one as a `:value`.
+- **Mail that it has already turned down,** notices included, while it waits, and also when a loop
+  comes back to it with the same values in its `:same` registers. A value of more than about 16
+  parts or 4 KB counts as changed every time, so keep keys small, or give a large one as a `:value`.
 
 A `select` looks at the mail that any of its clauses needs. So a clause with no ref, such as
 `:text("stop")`, looks at each piece of mail once, and again whenever its key changes.

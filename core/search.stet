@@ -24,7 +24,7 @@ const unindexed_slots = 32
 // A letter that's taken comes with the index of its case.
 internal type Outcome = taken(Word, Size) | timed_out | nothing_yet | out_of_steps
 
-// A jump by the index takes as long as a dozen looks. So while jumps get almost nowhere, a search
+// A jump takes as long as a dozen looks. So while jumps get almost nowhere, a search
 // walks further and further between them.
 type Pace { next_jump: Int = 0, walk: Int = 0 }
 
@@ -146,7 +146,7 @@ inline fn search(
 
   // Most searches take the first letter that they look at, and never have to work this out.
   var uses_index: Bool? = none
-  var at = mailbox.seek(from), pace = Pace {}
+  var at = mailbox.seek(from), pace = Pace {}, has_passed_notice = false
   while at < end {
     invariant same_letters(mailbox.slots, before) and letters(mailbox.slots) == letters(before)
     invariant at == before.size or (at < before.size and not before[at].is_link())
@@ -164,12 +164,19 @@ inline fn search(
             and cases.any(case => newest_pinned_ref(case, frame, code, store) > 0)
         }
 
-        var next = at + 1
-        if uses_index == true and at >= mailbox.index.end {
+        is_indexed = uses_index == true and at < mailbox.index.end
+        if is_indexed {
+          if mailbox.count_false_lead() {
+            index_by_outlines(edit mailbox, frame, code, cases, store)
+          }
+        } else if uses_index == true {
           mailbox.count_miss(store)
-        } else if uses_index == true and mailbox.count_false_lead() {
-          index_by_outlines(edit mailbox, frame, code, cases, store)
-        } else if uses_index == true and at >= pace.next_jump {
+        }
+
+        // It may have come back just for a notice, and not need the mail that follows.
+        if mailbox.slots[at].is_notice() { has_passed_notice = true }
+        var next = at + 1
+        if (is_indexed or has_passed_notice) and at >= pace.next_jump {
           next = jump(mailbox, next, frame, code, cases, store)
           pace.note_jump(at, next)
         }
@@ -269,7 +276,7 @@ inline fn earliest_match(
   by_kind = if case.kind == :notice { try mailbox.notices.earliest() } else { 0 }
   if case.kind == :notice and case.pattern is :tuple([:same(_) | :value(_), _]) {
     position = try mailbox.notices.get(try pid_of(case.pinned[0], frame, code, store))
-    return if position < from { none } else { position }
+    return if position < max(from, mailbox.bookmark(case, frame, store)) { none } else { position }
   }
 
   by_ref = try mailbox.earliest_with_ref(newest_pinned_ref(case, frame, code, store))

@@ -65,18 +65,16 @@ pub fn Mailbox.count_miss(edit self) {
 }
 
 // Once there have been more of these than there are slots, the index starts over if any of the
-// outlines is new to it. Returns true if it was time for that.
-pub fn Mailbox.count_false_lead(edit self, wanted: [Outline]) -> Bool {
+// outlines is new to it.
+pub fn Mailbox.count_false_lead(edit self, wanted: [Outline]) {
   @false_leads += 1
-  if @false_leads <= @end() { return false }
+  if @false_leads <= @end() { return }
   @false_leads = 0
   for outline in wanted {
     if @outlines.has(outline) { continue }
     @outlines.push(outline)
     @indexed_to = 0
   }
-
-  true
 }
 
 // Skips the indexed letters that aren't wanted.

@@ -317,7 +317,7 @@ fn Process.receive(
   uses_index = @mailbox.end() > unindexed_slots and not outlines.is_empty()
 
   // After a jump of 4 or less, it walks 1 slot before the next, then 3, then 7, and so on up to 63.
-  var next_jump = 0, walk = 0
+  var next_jump = 0, walk = 0, has_passed_notice = false
   while at < end {
     match frame.choose(cases, @mailbox.letter(at), edit fuel) {
       :case(index) => {
@@ -326,10 +326,12 @@ fn Process.receive(
         return :finished
       }
       :no_match => {
+        is_indexed = uses_index and at < @mailbox.indexed_to
+        if is_indexed { @mailbox.count_false_lead(outlines) }
+        if uses_index and not is_indexed { @mailbox.count_miss() }
+        if @mailbox.letter(at).kind == :notice { has_passed_notice = true }
         var next = at + 1
-        if uses_index and at >= @mailbox.indexed_to {
-          @mailbox.count_miss()
-        } else if uses_index and not @mailbox.count_false_lead(outlines) and at >= next_jump {
+        if (is_indexed or has_passed_notice) and at >= next_jump {
           next = @first_candidate(next, code, cases, frame)
           walk = if next - at <= 4 { min(2 * walk + 1, 63) } else { 0 }
           next_jump = next + walk
@@ -373,11 +375,13 @@ fn Process.first_candidate(self, from: Size, code: Code, cases: [Case], frame: F
 }
 
 fn Process.earliest_match(self, from: Size, code: Code, case: Case, frame: Frame) -> Size {
+  turned_down = @mailbox.position_of(@bookmarks?.get(code, case, frame) else 0)
+
   // The watch on a process says where its notice is.
   if case.kind == :notice and case.pattern is :tuple([:same(_) | :value(_), _]) {
     :pid(dead) = frame.peek(code, case.pinned[0]) else return @mailbox.end()
     position = @notice_position(dead) else return @mailbox.end()
-    return if position >= from { position } else { @mailbox.end() }
+    return if position >= max(from, turned_down) { position } else { @mailbox.end() }
   }
 
   by_kind = if case.kind == :notice { @earliest_notice() else @mailbox.end() } else { 0 }
@@ -387,11 +391,7 @@ fn Process.earliest_match(self, from: Size, code: Code, case: Case, frame: Frame
   }
 
   by_ref = if newest_ref == 0 { 0 } else { @mailbox.earliest_with_ref(newest_ref) }
-  var at = max(from, max(by_kind, by_ref))
-  if at < @mailbox.end() and @bookmarks is some(bookmarks) {
-    at = max(at, @mailbox.position_of(bookmarks.get(code, case, frame)))
-  }
-
+  var at = max(max(from, turned_down), max(by_kind, by_ref))
   if case.kind == :notice { at = @mailbox.skip(at, letter => letter.kind == :notice) }
   for operand in case.pinned {
     key = frame.peek(code, operand)
