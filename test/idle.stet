@@ -1,6 +1,6 @@
 // Leaves many processes idle, at full size, and checks that they keep little memory.
 
-import actors { Builder, Pattern, Program, Runtime, Value }
+import actors { Builder, Mail, Pattern, Pid, Program, Runtime, Value }
 import tasks
 
 fn built(statements: fn(edit Builder)) -> Program {
@@ -58,6 +58,73 @@ fn catch_up_with_many_patterns() {
   }
 }
 
+const child_count = 50_000
+const kept_children = 10
+
+// Tells the logger each child's pid, and then reads their notices. All but the first 10 end in 1
+// ms.
+fn supervisor(logger: Pid) -> Program {
+  (lasting, brief) =
+    (built((edit code) => code.select([])), built((edit code) => code.select_within([], :int(1))))
+  built((edit code) => {
+    (child, count) = (code.register(), code.register())
+    for (program, total) in [(lasting, kept_children), (brief, child_count)] {
+      top = code.here()
+      code.spawn(child, program, watch: true, owned: true)
+      code.send(:value(:pid(logger)), :get(child))
+      code.set(count, :add(:get(count), :int(1)))
+      code.jump_if(:get(count), :less, :int(total), top)
+    }
+
+    code.select([:notice(:any, :any, code.here())])
+  })
+}
+
+fn read_all(edit runtime: Runtime, inbox: Pid) -> List<Mail> {
+  var mail = List<Mail>()
+  while runtime.read(inbox) is some(each) { mail.push(each) }
+  mail
+}
+
+// Returns the children that are left.
+fn supervise(edit runtime: Runtime, pid: Pid, logger: Pid) -> List<Pid> {
+  runtime.run()
+  children = read_all(edit runtime, logger).map(mail => {
+    :message(:pid(child)) = mail else panic("a notice came too soon")
+    child
+  })
+
+  for child in children { runtime.watch(logger, child) }
+  runtime.advance(1ms)
+  runtime.run()
+  if read_all(edit runtime, logger).size != child_count - kept_children {
+    panic("a notice is missing")
+  }
+
+  if runtime.mail_count(pid) != 0 { panic("a notice wasn't read") }
+  children[..kept_children]
+}
+
+fn outlive_logged_children() {
+  var runtime = Runtime.new(), families = List<(Pid, List<Pid>)>()
+  logger = runtime.open_inbox()
+  program = supervisor(logger)
+  for _ in 0..1000 {
+    pid = runtime.spawn(program)
+    families.push((pid, supervise(edit runtime, pid, logger)))
+  }
+
+  if runtime.process_count != 11_001 { panic("the wrong processes are left") }
+  reason = Value.of_items([Value.of_text("owner_died"), :int(0)])
+  for (pid, children) in families {
+    runtime.kill(pid, :int(0))
+    if read_all(edit runtime, logger)
+        != children.reversed().map(child => Mail.notice(child, reason)) {
+      panic("a notice is missing or doubled")
+    }
+  }
+}
+
 fn main() {
   for (budget, unread) in [(2000, 1), (1, 0), (1, 1), (2, 0), (2, 1)] {
     within_megabytes(20, "large requests, with a budget of {budget} and {unread} unread", () => {
@@ -66,4 +133,5 @@ fn main() {
   }
 
   within_megabytes(80, "a program with 1,000 patterns", () => catch_up_with_many_patterns())
+  within_megabytes(50, "supervisors whose children were logged", () => outlive_logged_children())
 }
