@@ -157,3 +157,45 @@ test "an idle process's memory doesn't depend on its program's size" {
     expect runtime.mail_count(pid) == unread
   })
 }
+
+// Who watches whom, besides the owner watching its children. The logger outlives all the owners.
+data Ties { logger_watches: Bool, children_watch: Bool }
+
+// How the owner stops being tied to a child.
+type Parting = death | unwatching | dismissal
+
+test "an owner keeps nothing for the children that it has parted with, whoever watched whom" {
+  ties = Ties { logger_watches: each(false, true), children_watch: each(false, true) }
+  (parting, kept, is_newest_first) = (each(Parting.all), each(0, 2), each(false, true))
+  tasks.isolated(limits: tasks.Limits { memory: 500 * burst + 2048 * 100 }, () => {
+    var runtime = Runtime.new()
+    logger = runtime.open_inbox()
+    for _ in 0..100 {
+      owner = runtime.open_inbox()
+      var children = List.filled_by(burst, _ => runtime.open_inbox())
+      for child in children {
+        runtime.watch(owner, child)
+        if ties.logger_watches { runtime.watch(logger, child) }
+        if ties.children_watch { runtime.watch(child, owner) }
+      }
+
+      if is_newest_first { children.reverse() }
+      for child in children[kept..] {
+        runtime.give(child, owner)
+        if parting == :unwatching {
+          runtime.unwatch(owner, child)
+          runtime.unwatch(child, owner)
+        }
+
+        if parting != :dismissal { runtime.kill(child, :int(0)) }
+      }
+
+      runtime.dismiss(owner, :int(0))
+      for inbox in [owner, logger] {
+        while runtime.read(inbox) is not none {}
+      }
+    }
+
+    expect runtime.process_count == 1 + 100 * (1 + kept)
+  })
+}
