@@ -30,9 +30,9 @@ None.
 8. No process outlives its owner, and ownership ends no others. A later process is never taken for
    a dead one's owner, or for something that it owned.
 9. Starting, giving or freeing an owned process is no slower for a large or deep family, and an
-   owner keeps no memory for those that have died or left it. Ending a family takes time in
-   proportion to its processes, mail and watches, and no depth overflows the stack. So does a
-   dismissal, counting only what it ends.
+   owner keeps no memory for those that have died or left it, whoever else watched them. Ending a
+   family takes time in proportion to its processes, mail and watches, and no depth overflows the
+   stack. So does a dismissal, counting only what it ends.
 10. After a dismissal, none of the process's helpers is alive, at any depth. Each that it owned
     directly ends as a family of its own under rule 3, the most recent first. The process carries on
     with its mail, watches and time limit, unless its own owner was among them. So one in a ring
@@ -72,8 +72,8 @@ None.
 - A time limit that's longer than a Duration can be, about 36,000 years, is cut to that.
 - Integers have 64 bits. Division rounds toward zero, and overflow is a crash.
 - Some work is done within one step, however large: freeing a value, closing a mailbox's holes,
-  dropping its index, telling a dead process's watchers, ending a family, and a dismissal. Each is
-  in proportion to the work that built it up.
+  dropping its index, giving back the room of watches, telling a dead process's watchers, ending a
+  family, and a dismissal. Each is in proportion to the work that built it up.
 - A pid or a ref means something only in the runtime that made it, and a register or a label only in
   its builder. A stray one is taken for the one that has its number, if there is one.
 - A value is printed only up to its first 200 parts.

@@ -186,7 +186,8 @@ A waiting process takes about 80 bytes, and 8 more for each register that it nee
 its mail, and no text, bytes or tuple in a register that no path through its program reads again.
 One that has had a queue of mail may keep a few hundred bytes more, or about 1 KB if it had notices,
 however many patterns its program has. A mailbox gives the rest back as it empties.
-Once owners are used, any process may take 16 bytes more, however many it owns or has owned.
+Once owners are used, any process may take 16 bytes more, however many it owns or has owned. Watches
+give their room back as they end too, apart from a few hundred bytes.
 
 These are the limits:
 - **Registers.** Only a program's first 64 share their room. Each later one takes 8 bytes in every
@@ -197,7 +198,6 @@ These are the limits:
   program has finished with it. A key of more than about 16 parts or 4 KB isn't kept.
 - **An index** takes 16 to 32 bytes for each ref in the mail, and as much again for each shape of
   clause that a piece is indexed by.
-- **Watchers.** A list of watchers keeps its room until the process that they watch dies.
 - **The runtime** reuses the memory of its processes and small values, but only gives it back when
   it's dropped.
 

@@ -77,7 +77,11 @@ spec fn Scheduler.generation(self, slot: u32) -> Int { @processes.get(slot)?.gen
 spec fn listing(processes: [Process], older: OlderListings, watcher: u32, target: u32) -> u32? {
   newest = (try processes.get(watcher)).newest_listing
   if target == no_slot { return none }
-  if newest.target == target { newest.position } else { (try older.get(watcher)).get(target) }
+  if newest.target == target {
+    newest.position
+  } else {
+    (try older.get(watcher)).positions.get(target)
+  }
 }
 
 spec fn Scheduler.has_listing(self, watcher: u32, target: u32) -> Bool {
@@ -87,7 +91,7 @@ spec fn Scheduler.has_listing(self, watcher: u32, target: u32) -> Bool {
 // Each process knows whether it has older listings, and its newest isn't among them.
 spec fn records_are_sound(processes: [Process], older: OlderListings) -> Bool {
   every watcher: u32 {
-    if older.get(watcher) is some(positions) {
+    if older.get(watcher) is some(Listings { positions, .. }) {
       watcher < processes.size
         and processes[watcher].has_older_listings
         and not positions.is_empty()
@@ -100,7 +104,7 @@ spec fn records_are_sound(processes: [Process], older: OlderListings) -> Bool {
 }
 
 spec fn Watches.list_of(self, target: u32) -> [u32] {
-  if @watchers.get(target) is some(:many(slots)) { slots.value } else { [] }
+  if @watchers.get(target) is some(:many(crowd)) { crowd.slots } else { [] }
 }
 
 spec fn lists_have_listings(watches: Watches, processes: [Process]) -> Bool {

@@ -34,8 +34,8 @@ pub fn audit_scheduler(scheduler: Scheduler, frames: Frames) {
     if process.state == :vacant {
       expect process.letter == nothing and process.mailbox == no_mailbox
       expect scheduler.watches.watchers[slot] is :nobody and vacant_slots.has(u32(slot))
-    } else if scheduler.watches.watchers[slot] is :many(watchers) {
-      expect watchers.all(watcher => scheduler.processes[watcher].state != :vacant)
+    } else if scheduler.watches.watchers[slot] is :many(crowd) {
+      expect crowd.slots.all(watcher => scheduler.processes[watcher].state != :vacant)
     }
   }
 

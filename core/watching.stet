@@ -8,13 +8,33 @@ part of scheduler
 
 // A process that's watched by `one` other is alone in knowing it. That watcher may have died since,
 // and then counts as nobody. Each of `many` is alive, and knows its own position in the list.
-type Watchers = nobody | one(Pid) | many(Box<List<u32>>)
+type Watchers = nobody | one(Pid) | many(Box<Crowd>)
+
+type Crowd { slots: List<u32> = [], room: Room = Room {} }
 
 // A watcher's position among the `many` of the process in a slot.
 type Listing { target: u32 = no_slot, position: u32 = 0 }
 
-// Positions, by watcher and then by target.
-type OlderListings = Map<u32, Map<u32, u32>>
+// They're by watcher.
+type OlderListings = Map<u32, Listings>
+
+// The positions are by target.
+type Listings { positions: Map<u32, u32> = Map(), room: Room = Room {} }
+
+// The most items that a list or a map has had, since it last gave memory back.
+type Room { most: Size = 0 }
+
+// One that has had no more than this keeps its room.
+const kept_room = 16
+
+// Notes that an item has gone, and returns true if it's time to give memory back. The removals
+// since the last time pay for that.
+inline fn Room.note_removal(edit self, left: Size) -> Bool {
+  if left >= @most { @most = left + 1 }
+  if @most <= kept_room or @most <= 4 * left { return false }
+  @most = left
+  true
+}
 
 type Watches {
   // There's one for each slot.
@@ -54,7 +74,7 @@ internal fn Scheduler.add_watch(edit self, watcher: Pid, target: Pid) {
     if not @is_listed(watcher.slot, target.slot) { @list(watcher.slot, target.slot) }
   } else if @watches.watchers[target.slot] is :one(first) and @is_alive(first) {
     if first.slot == watcher.slot { return }
-    @watches.watchers[target.slot] = :many(Box.of([]))
+    @watches.watchers[target.slot] = :many(Box.of(Crowd {}))
     @list(first.slot, target.slot)
     @list(watcher.slot, target.slot)
   } else {
@@ -139,7 +159,7 @@ fn Scheduler.end_alone(edit self, edit frames: Frames, pid: Pid, reason: Word) {
   match watchers {
     :nobody => {}
     :one(watcher) => if @is_alive(watcher) { @notify(watcher, pid, reason) }
-    :many(slots) => @notify_all(slots.value, pid, reason)
+    :many(crowd) => @notify_all(crowd.slots, pid, reason)
   }
 
   @store.release(reason)
@@ -177,7 +197,7 @@ inline fn Scheduler.leave_lists(edit self, watcher: u32) {
   newest = @processes[watcher].newest_listing.target
   if newest != no_slot and newest != watcher { @unlist(watcher, newest) }
   if not @processes[watcher].has_older_listings { return }
-  targets = @watches.older[watcher].keys()
+  targets = @watches.older[watcher].positions.keys()
   for done, target in targets {
     invariant @keeps_lives(old self) and @keeps_mail(old self) and @keeps_lone_watchers(old self)
     invariant every slot: u32 { @keeps_notices(old self, slot) }
@@ -211,8 +231,8 @@ inline fn Scheduler.take_watchers(edit self, target: u32) -> Watchers {
   }
 
   watchers = replace(edit @watches.watchers[target], :nobody)
-  if watchers is :many(slots) {
-    for done, slot in slots {
+  if watchers is :many(crowd) {
+    for done, slot in crowd.slots {
       invariant differ_in_listings(@processes, old @processes)
         and records_are_sound(@processes, @watches.older)
       invariant every watcher: u32 {
@@ -233,7 +253,7 @@ inline fn Scheduler.take_watchers(edit self, target: u32) -> Watchers {
 fn Scheduler.is_listed(self, watcher: u32, target: u32) -> Bool {
   process = @processes[watcher]
   process.newest_listing.target == target
-    or (process.has_older_listings and @watches.older[watcher].has(target))
+    or (process.has_older_listings and @watches.older[watcher].positions.has(target))
 }
 
 inline fn Scheduler.list(edit self, watcher: u32, target: u32) {
@@ -241,11 +261,12 @@ inline fn Scheduler.list(edit self, watcher: u32, target: u32) {
   claim @has_listing(watcher, target) and @changes_one_listing(old self, watcher, target)
 
   edit process = @processes[watcher]
-  edit slots = @watches.many(target)
+  edit slots = @watches.many(target).slots
   displaced = replace(edit process.newest_listing, Listing { target, position: u32(slots.size) })
   slots.push(watcher)
   if displaced.target != no_slot {
-    @watches.older.get_or_insert(watcher, Map())[displaced.target] = displaced.position
+    @watches.older.get_or_insert(watcher, Listings {}).positions[displaced.target] =
+      displaced.position
     process.has_older_listings = true
   }
 }
@@ -257,9 +278,10 @@ inline fn Scheduler.unlist(edit self, watcher: u32, target: u32) {
   claim every slot: u32 { @keeps_notices(old self, slot) }
 
   position = forget_listing(edit @processes, edit @watches.older, watcher, target) else return
-  edit slots = @watches.many(target)
-  slots.swap_remove(position)
-  moved = copy slots.get(position) else return
+  edit crowd = @watches.many(target)
+  crowd.slots.swap_remove(position)
+  if crowd.room.note_removal(crowd.slots.size) { crowd.slots.shrink_to_fit() }
+  moved = copy crowd.slots.get(position) else return
   move_listing(edit @processes, edit @watches.older, moved, Listing { target, position })
 }
 
@@ -282,7 +304,11 @@ inline fn move_listing(
   }
 
   edit newest = processes[watcher].newest_listing
-  if newest.target == to.target { newest = to } else { older[watcher][to.target] = to.position }
+  if newest.target == to.target {
+    newest = to
+  } else {
+    older[watcher].positions[to.target] = to.position
+  }
 }
 
 // Returns the position that it had.
@@ -309,17 +335,19 @@ inline fn forget_listing(
   }
 
   if not process.has_older_listings { return none }
-  edit positions = older[watcher]
-  position = positions.swap_remove(target)
-  if positions.is_empty() {
+  edit listings = older[watcher]
+  position = try listings.positions.swap_remove(target)
+  if listings.positions.is_empty() {
     older.swap_remove(watcher)
     process.has_older_listings = false
+  } else if listings.room.note_removal(listings.positions.size) {
+    listings.positions.shrink_to_fit()
   }
 
   position
 }
 
-inline fn Watches.many(self, target: u32) -> edit List<u32> {
-  if edit @watchers[target] is :many(slots) { return slots.value }
+inline fn Watches.many(self, target: u32) -> edit Crowd {
+  if edit @watchers[target] is :many(crowd) { return crowd.value }
   panic("a listing's target has a list")
 }

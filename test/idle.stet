@@ -1,4 +1,6 @@
 // Leaves many processes idle, at full size, and checks that they keep little memory.
+//
+// The argument is the number of supervisors. 1,000 take over a minute, so that's left to slow/.
 
 import actors { Builder, Mail, Pattern, Pid, Program, Runtime, Value }
 import tasks
@@ -105,16 +107,19 @@ fn supervise(edit runtime: Runtime, pid: Pid, logger: Pid) -> List<Pid> {
   children[..kept_children]
 }
 
-fn outlive_logged_children() {
+fn outlive_logged_children(supervisor_count: Int) {
   var runtime = Runtime.new(), families = List<(Pid, List<Pid>)>()
   logger = runtime.open_inbox()
   program = supervisor(logger)
-  for _ in 0..1000 {
+  for _ in 0..supervisor_count {
     pid = runtime.spawn(program)
     families.push((pid, supervise(edit runtime, pid, logger)))
   }
 
-  if runtime.process_count != 11_001 { panic("the wrong processes are left") }
+  if runtime.process_count != 1 + supervisor_count * (1 + kept_children) {
+    panic("the wrong processes are left")
+  }
+
   reason = Value.of_items([Value.of_text("owner_died"), :int(0)])
   for (pid, children) in families {
     runtime.kill(pid, :int(0))
@@ -133,5 +138,6 @@ fn main() {
   }
 
   within_megabytes(80, "a program with 1,000 patterns", () => catch_up_with_many_patterns())
-  within_megabytes(50, "supervisors whose children were logged", () => outlive_logged_children())
+  count = Env.args().first()?.to_int() else 100
+  within_megabytes(50, "{count} logged supervisors", () => outlive_logged_children(count))
 }
