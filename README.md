@@ -179,7 +179,8 @@ that server, to be taken again after the busiest code changes:
 
 Values that need no allocation inside the runtime are integers of up to 63 bits, texts of up to 7
 bytes, pids, refs, and tuples of up to 8 of those. A tuple inside another is slower. So is a program
-with over 256 registers.
+with over 256 registers. A receive takes a little time for each register that it may have to clear.
+`finish` takes about 0.1 s if 10,000 registers hold values at once, and 15 s if 100,000 do.
 
 ## What an idle process keeps
 A waiting process takes about 80 bytes, and 8 more for each register that it needs at once. It holds
