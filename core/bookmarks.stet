@@ -31,8 +31,8 @@ internal type Bookmarks {
 
 internal fn Bookmarks.new() -> Bookmarks { Bookmarks {} }
 
-// Where a case's bookmark is, or would go.
-// The cases of one receive are numbered in a row, so that seldom takes a search.
+// Where a case's bookmark is, or would go. The cases of one receive are numbered in a row, so that
+// seldom takes a search.
 inline fn Bookmarks.place_of(self, number: Size) -> Size {
   guess = number - (@marks.first()?.number else return 0)
   if @marks.get(guess)?.number == number { guess } else { @search(number) }
@@ -101,11 +101,16 @@ internal inline fn Bookmarks.set(
 // Keeps a copy of each register that the case pins. If one is so large that it would count as
 // changed, the bookmark could never be used, so it goes back to the start and keeps no such copy.
 internal inline fn Bookmarks.pin(edit self, case: Case, registers: [Word], edit store: Store) {
-  claim every number: Size { @position(number) <= (old self).position(number) }
+  claim every number: Size {
+    @position(number) == (old self).position(number)
+      or (number == case.number and @position(number) == 0)
+  }
+
   claim identical(@wishes, old @wishes)
 
   if case.pinned.is_empty() { return }
   edit mark = @marks[@place_of(case.number)]
+  if mark.number != case.number { panic("a bookmark is set before it's pinned") }
   if not copy_pinned(edit mark.pinned, case, registers, edit store) { mark.position = 0 }
 }
 
@@ -136,6 +141,9 @@ fn is_quick_to_compare(key: Word, store: Store) -> Bool {
 
 // Notes that the mailbox now ends here, so that no bookmark passes over the next letter to come.
 internal inline fn Bookmarks.limit_to(edit self, end: Size) {
+  claim every number: Size { @position(number) == min((old self).position(number), end) }
+  claim identical(@wishes, old @wishes)
+
   if @furthest > end { @pull_back_to(end) }
 }
 

@@ -157,7 +157,8 @@ fn Mailbox.extend_index(edit self, store: Store) {
   @index.add(at, store.value_of(@slots[at]), @slots[at].is_notice())
 }
 
-// Notes that it has turned down one that is. Returns true if it's time to learn outlines.
+// Notes that a search for a ref has turned down a letter that's in the index. Returns true if it's
+// time to index by the search's outlines.
 internal inline fn Mailbox.count_false_lead(edit self) -> Bool { @index.count_false_lead(@end()) }
 
 internal fn Mailbox.index_by(edit self, take outline: Outline) { @index.learn(outline) }
@@ -304,9 +305,18 @@ internal inline fn Mailbox.remove(edit self, position: Size, store: Store) -> Wo
     @first = next_letter(edit @slots, position + 1)
   }
 
+  @tidy()
+  letter
+}
+
+inline fn Mailbox.tidy(edit self) {
+  claim letters(@slots) == letters(old @slots)
+  claim every store: Store {
+    if stand_for(old @slots, old @values, store) { stand_for(@slots, @values, store) }
+  }
+
   if @slots.size > 2 * @size { @close_holes() }
   if @most_slots > kept_slots and @most_slots > 4 * @slots.size { @shrink_to_fit() }
-  letter
 }
 
 // Starts to fetch into the cache what a search reads first.

@@ -36,22 +36,45 @@ internal fn Outline.digest(self, value: Value) -> Digest? {
     :tuple(parts) => {
       items = value.items()
       if value is not :tuple(_) or items.size != parts.size { return none }
-      var digest = u64(parts.size)
-      for index, part in parts { digest = mix(digest, try part.digest(items[index])) }
-      digest
+      combined(List.filled_by(parts.size, at => parts[at].digest(items[at])))
     }
   }
 }
 
+fn combined(parts: [Digest?]) -> Digest? {
+  var digest = u64(parts.size)
+  for part in parts { digest = mix(digest, try part) }
+  digest
+}
+
 // Returns a value that matches the pattern.
 internal fn example_of(pattern: Pattern, registers: [Word], store: Store) -> Value {
+  claim every value: Value {
+    if store.is_sound_frame(registers) and fits(pattern, value, registers, store) {
+      fits(pattern, result, registers, store)
+    }
+  }
+
   match pattern {
     :any | :bind(_) => :int(0)
     :same(register) => store.value_of(registers[register.index])
     :int(number) => :int(number)
     :text(text) => Value.of_text(text)
     :value(value) => value
-    :tuple(parts) => Value.of_items(parts.map(part => example_of(part, registers, store)))
+    :tuple(parts) => {
+      var items = List<Value>()
+      for done, part in parts {
+        invariant items.size == done and every value: Value {
+          if store.is_sound_frame(registers) and fits(pattern, value, registers, store) {
+            every at in 0..done { fits(parts[at], items[at], registers, store) }
+          }
+        }
+
+        items.push(example_of(part, registers, store))
+      }
+
+      Value.of_items(items)
+    }
   }
 }
 
@@ -96,7 +119,7 @@ fn scramble(bits: u64) -> u64 {
   product ^ (product >> 32)
 }
 
-// The claims above are written in terms of this, which is never compiled.
+// The claims above are written in terms of these, which are never compiled.
 
 internal spec fn Outline.describes(self, pattern: Pattern) -> Bool {
   match pattern {
@@ -105,5 +128,34 @@ internal spec fn Outline.describes(self, pattern: Pattern) -> Bool {
     :tuple(parts) => self is :tuple(outlines)
       and outlines.size == parts.size
       and every at in 0..parts.size { outlines[at].describes(parts[at]) }
+  }
+}
+
+internal proof fn matches_have_one_digest(
+  outline: Outline,
+  pattern: Pattern,
+  a: Value,
+  b: Value,
+  registers: [Word],
+  store: Store,
+) {
+  require outline.describes(pattern),
+    fits(pattern, a, registers, store),
+    fits(pattern, b, registers, store)
+  claim outline.digest(a) == outline.digest(b)
+
+  if outline is :tuple(outlines) and pattern is :tuple(parts) {
+    prove every at in 0..parts.size {
+      outlines[at].digest(a.items()[at]) == outlines[at].digest(b.items()[at])
+    } by {
+      matches_have_one_digest(
+        outlines[at],
+        parts[at],
+        a.items()[at],
+        b.items()[at],
+        registers,
+        store,
+      )
+    }
   }
 }

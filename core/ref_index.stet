@@ -72,7 +72,7 @@ internal fn RefIndex.learn(edit self, take outline: Outline) {
 // Adds the oldest letter that it lacks.
 internal fn RefIndex.add(edit self, position: Size, value: Value, is_notice: Bool) {
   claim @end == position + 1 and @lists(position, value, is_notice)
-  claim @keeps_others(old self, position)
+  claim @keeps_others(old self, position) and @outlines() == (old self).outlines()
 
   if @contents is none { @contents = Box.of(Contents {}) }
   edit contents = @contents else panic("it has just been set")
@@ -94,6 +94,7 @@ internal fn RefIndex.add(edit self, position: Size, value: Value, is_notice: Boo
 
 internal fn RefIndex.remove(edit self, position: Size, value: Value, is_notice: Bool) {
   claim @end == old @end and @keeps_others(old self, position)
+  claim @outlines() == (old self).outlines()
 
   edit contents = @contents else panic("the letter was added")
   all = headings(value, is_notice, contents.outlines)
@@ -113,6 +114,10 @@ fn headings(value: Value, is_notice: Bool, outlines: [Outline]) -> List<Int> {
   claim if is_notice { result.has(notice) }
   claim result.has(too_many_refs) or every serial: Int {
     if value.holds_serial(serial) { result.has(serial) }
+  }
+
+  claim every outline in outlines {
+    if outline.digest(value) is some(digest) { result.has(heading_of(digest)) }
   }
 
   var found = value.refs() else [too_many_refs]
@@ -162,9 +167,14 @@ fn RefIndex.next_under(self, heading: Int, from: Size) -> Size {
 // Whether it has all that it should for a letter at this position.
 internal spec fn RefIndex.lists(self, at: Int, value: Value, is_notice: Bool) -> Bool {
   if is_notice and not @has(notice, at) { return false }
-  @has(too_many_refs, at) or every serial: Int {
-    if value.holds_serial(serial) { @has(serial, at) }
+  has_digests = every outline in @outlines() {
+    if outline.digest(value) is some(digest) { @has(heading_of(digest), at) }
   }
+
+  has_digests
+    and (@has(too_many_refs, at) or every serial: Int {
+      if value.holds_serial(serial) { @has(serial, at) }
+    })
 }
 
 spec fn RefIndex.has(self, heading: Int, at: Int) -> Bool {

@@ -7,7 +7,7 @@ import ./mailbox {
   pass_no_match, same_letters,
 }
 import ./matching { fits, matches }
-import ./outlines { Outline, example_of }
+import ./outlines { Outline, example_of, matches_have_one_digest }
 import ./store { Store }
 import ./values { Pid, Value, the_newest_ref_is_held }
 import ./wishes {
@@ -338,10 +338,24 @@ fn by_index(
 
 // All that match a pattern have the same digest by its outline.
 fn by_outline(mailbox: Mailbox, from: Size, frame: [Word], case: Case, store: Store) -> Size {
+  spec is_sound = mailbox.is_intact(store)
+    and store.is_sound_frame(frame)
+    and no_match_before(from, mailbox.slots, case, frame, store)
+
+  claim if is_sound { no_match_before(result, mailbox.slots, case, frame, store) }
+
   outline = Outline.of(case.pattern)
   if not mailbox.index.outlines().has(outline) { return from }
-  digest = outline.digest(example_of(case.pattern, frame, store))
-    else panic("the example has the pattern's shape")
+  example = example_of(case.pattern, frame, store)
+  digest = outline.digest(example) else panic("the example has the pattern's shape")
+  prove every position, letter in mailbox.slots {
+    if is_sound and matches(case, letter, frame, store) {
+      outline.digest(mailbox.values[position]) == digest
+    }
+  } by {
+    matches_have_one_digest(outline, case.pattern, example, mailbox.values[position], frame, store)
+  }
+
   mailbox.index.next_with_digest(digest, from)
 }
 
