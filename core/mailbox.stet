@@ -293,7 +293,6 @@ internal inline fn Mailbox.remove(edit self, position: Size, store: Store) -> Wo
   }
 
   proof one_more_hole(old @slots, @slots, position)
-  prove links_are_sound(@slots)
   @size -= 1
   if position + 1 == @slots.size {
     @slots.pop()

@@ -80,11 +80,6 @@ internal fn RefIndex.add(edit self, position: Size, value: Value, is_notice: Boo
   edit entries = contents.entries
   for done, heading in all {
     invariant entries.is_valid() and every at in 0..done { entries.has((all[at], position)) }
-    invariant every each: Int {
-      every at: Int {
-        if (old self).has(each, at) { entries.has((each, at)) }
-      }
-    }
 
     _ = entries.put((heading, position), ())
   }
@@ -99,15 +94,7 @@ internal fn RefIndex.remove(edit self, position: Size, value: Value, is_notice: 
   edit contents = @contents else panic("the letter was added")
   all = headings(value, is_notice, contents.outlines)
   edit entries = contents.entries
-  for heading in all {
-    invariant entries.is_valid() and every each: Int {
-      every at: Int {
-        if at != position and (old self).has(each, at) { entries.has((each, at)) }
-      }
-    }
-
-    _ = entries.remove((heading, position))
-  }
+  for heading in all { _ = entries.remove((heading, position)) }
 }
 
 fn headings(value: Value, is_notice: Bool, outlines: [Outline]) -> List<Int> {

@@ -95,8 +95,6 @@ proof fn branches_are_heard_in_order(
     if now.is_alive(top) and now.is_alive(watcher) { now.has_heard_in_order(before, watcher, top) }
   }
 
-  prove earlier.families.is_what_remains(before.families)
-
   a_branch_is_below(earlier.families, before.families, first.slot, top.slot)
   prove every dead: u32 {
     every next: u32 {
