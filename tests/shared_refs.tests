@@ -31,6 +31,7 @@ data Plan {
   has_many_jobs: Bool,
   has_large_body: Bool,
   can_be_canceled: Bool,
+  can_be_stopped: Bool,
   some_never_answer: Bool,
   seed: u32,
 }
@@ -87,6 +88,8 @@ fn Plan.ask(self, edit code: Builder, parts: [Pattern], x: Register, inbox: Pid)
     clauses.push(:message(:tuple([Pattern.text("cancel")] + parts), next))
   }
 
+  // Each clause with no ref looks at all the mail once, so only a loop can afford one.
+  if @can_be_stopped and @naming != :constants { clauses.push(:message(:text("stop"), next)) }
   code.set(x, :int(-1))
   code.select_within(clauses, :int(0))
   code.place(next)
