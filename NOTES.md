@@ -20,12 +20,12 @@ None.
    - A message with several refs in more than 32 parts may be searched for each reply.
    - So may those that have the clause's refs, and only differ from its key after the key's first 32
      parts, or after the first 256 bytes of a text or of bytes.
-   - A clause with no ref searches the mail again whenever its key changes, and a key of more than
-     about 16 parts or 4 KB counts as changed each time.
+   - A clause with no ref searches the mail again whenever its key changes, and a key that takes
+     more than about 16 steps to compare counts as changed each time.
 5. No process can hog the runtime, however full its mailbox is: a turn ends when its budget is
    spent, and every process that's ready gets a turn before any gets another.
 6. A process that goes wrong ends only itself and what it owns. It can't change another's data or
-   panic the host, unless the host uses `==` on a value that's too deep or too large for it.
+   panic the host, unless the host compares or looks up a value that's too deep or too large for it.
 7. A message for a dead process never reaches one that was started later.
 8. No process outlives its owner, and ownership ends no others. A later process is never taken for
    a dead one's owner, or for something that it owned.
@@ -48,10 +48,12 @@ None.
 - Watching a process twice gives one notice, and one `unwatch` ends both. A watch ends when its
   notice is received. Watching the dead process again after that is a new watch, with a notice of
   its own.
-- A `:same` key of more than about 16 parts or 4 KB counts as changed each time, since comparing it
-  within one step could hog the runtime. So a loop doesn't keep its place for that clause.
+- A `:same` key that takes more than about 16 steps to compare counts as changed each time, since
+  doing that within one step could hog the runtime. So a loop doesn't keep its place for that
+  clause.
 - The host's `==` on Values is the language's own, so a Value can be a key in a Map or a Set. It
-  overflows the stack on two tuples that are a million deep, which a process can send.
+  overflows the stack on two tuples that are a million deep, which a process can send, and either
+  it or a lookup takes as long as the value has parts, however many of those are shared.
 - A message or a kill for a dead process does nothing, and nobody is told.
 - Any process can kill any other whose pid it has. Nothing can catch a kill.
 - Giving a process to its present owner doesn't make it that owner's most recent. Freeing it and

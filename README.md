@@ -65,9 +65,10 @@ process was dead before it was watched, and `("owner_died", reason)` if it ended
 | `is_alive`, `owner_of`, `mail_count`, `process_count`, `steps` | Looks on |
 
 Nothing limits mailboxes, values or the number of processes, so a program can use up the host's
-memory. A process can also make a value that's too deep or too large for the host's `==`, so take
-what it sends apart with `items()` and patterns. An expression or a pattern that's nested hundreds
-of thousands deep overflows the stack too.
+memory. A process can also make a value that's too deep or too large for the host's `==`, or to look
+up in a Map or a Set. That can overflow the host's stack, or stall it: 30 instructions make one that
+takes seconds, and each more doubles that. So take what it sends apart with `items()` and patterns.
+An expression or a pattern that's nested hundreds of thousands deep overflows the stack too.
 
 ## Owning
 A process has one owner or none, and inboxes can own and be owned. When it dies, in any way, all
@@ -132,8 +133,8 @@ fn main() {
   itself, and then survives a dismissal.
 
 ## What's quick
-A step is one instruction, one piece of mail that's looked at, or one part of a comparison, so a long
-search is spread over turns. A receive passes over these without looking at them:
+A step is one instruction, one piece of mail that's looked at, or one part of a comparison, so a
+long search is spread over turns. A receive passes over these without looking at them:
 - **Mail that's older than a ref that it needs.** Tag a request with `:new_ref`, and match the reply
   with `:same(tag)`.
 - **Newer mail that doesn't hold that ref,** so replies can be gathered in any order. Once searches
@@ -147,11 +148,18 @@ search is spread over turns. A receive passes over these without looking at them
   clause passes the messages that were there when the mailbox last had no notices, and any that are
   indexed.
 - **Mail that it has already turned down,** notices included, while it waits, and also when a loop
-  comes back to it with the same values in its `:same` registers. A value of more than about 16
-  parts or 4 KB counts as changed every time, so keep keys small, or give a large one as a `:value`.
+  comes back to it with the same values in its `:same` registers.
 
-A `select` looks at the mail that any of its clauses needs. So a clause with no ref, such as
-`:text("stop")`, looks at each piece of mail once, and again whenever its key changes.
+A `select` looks at the mail that any of its clauses needs. So **a clause with no ref looks at each
+piece of mail once, and again whenever its key changes.** `:text("stop")` costs little in a loop,
+though each copy of it in a program searches for itself. But a second clause such as
+`("cancel", :same(number))` makes each call search all the mail, even if the call has a fresh ref.
+Give that clause a ref too.
+
+**A `:same` key that takes more than about 16 steps to compare counts as changed every time.** Each
+of its parts takes a step. A text or bytes of over 256 bytes takes one more for each 256, rounding
+up. So 16 small parts keep a loop's place, and so does one text of 4 KB, but six texts of 300 bytes
+don't. Keep keys small, or give a large one as a `:value`.
 
 The index covers every message that holds just one ref, however large it is, and every message of up
 to 32 parts, whatever refs it holds. Each item of a tuple is a part, at any depth, but the items of
@@ -192,11 +200,12 @@ give their room back as they end too, apart from a few hundred bytes.
 
 These are the limits:
 - **Registers.** Only a program's first 64 share their room. Each later one takes 8 bytes in every
-  process, whether it's needed or not. A register may also keep a number or a pid that doesn't fit in
-  a word, which takes 16 bytes more.
+  process, whether it's needed or not. A register may also keep a number or a pid that doesn't fit
+  in a word, which takes 16 bytes more.
 - **Unread mail.** While a process has some, it keeps its place for each clause that has passed over
-  mail. That takes about 100 bytes, and a copy of each of the clause's last `:same` keys, even if the
-  program has finished with it. A key of more than about 16 parts or 4 KB isn't kept.
+  mail. That takes about 100 bytes, and a copy of each of the clause's last `:same` keys, even if
+  the program has finished with it. Each is about 4 KB at most, since a key that always counts as
+  changed isn't kept.
 - **An index** takes 16 to 32 bytes for each ref in the mail, and as much again for each shape of
   clause that a piece is indexed by.
 - **The runtime** reuses the memory of its processes and small values, but only gives it back when
@@ -272,6 +281,8 @@ whole expression comes out right is only tested, as is packing, copying and free
   stored value is lost or held twice, that what each process remembers of its searches is right, and
   that none waits with mail that it hasn't looked at (core/scheduler.fakes). The builder's clauses
   are checked in core/wishes.tests.
+- That a receive only clears registers that won't be read again (core/twins.tests), and that a
+  waiting process holds no other value, apart from the limits above (the same audit).
 - That the runtime does just what the simpler one in core/plain/ does, step for step. They're
   compared on random programs (core/twins.tests).
 - That a match sets the right registers, and that receives, watches and time limits work together.
@@ -283,9 +294,10 @@ whole expression comes out right is only tested, as is packing, copying and free
   (core/twins.tests, tests/owning.tests and test/families.stet).
 - That a time limit runs out when it should, however far the clock has gone (tests/timeouts.tests).
 - The budget, the taking of turns, crashes and the builder.
-- The speed, by counting steps (tests/requests.tests and tests/gathering.tests) and at full size
-  (test/), that mailboxes give their memory back (tests/memory.tests), and that an owner's memory
-  doesn't grow with the children that it has outlived (test/families.stet).
+- The speed, by counting steps (tests/requests.tests, tests/gathering.tests, tests/shared_refs.tests
+  and tests/loops.tests) and at full size (test/).
+- What idle processes keep (tests/memory.tests, test/idle.stet and slow/supervisors.sh), and that an
+  owner's memory doesn't grow with the children that it has outlived (test/families.stet).
 
 **Checked at run time,** by a panic, are positions in lists, that a mailbox is empty before it's
 reused, that it never holds two notices of one death, and that a notice is still about the same
