@@ -96,6 +96,8 @@ fn Plan.ask(self, edit code: Builder, parts: [Pattern], x: Register, inbox: Pid)
   code.send(to(inbox), :get(x))
 }
 
+fn Plan.is_key_whole(self) -> Bool { @naming == :one_register_if_paired and @layout == :pair }
+
 fn Plan.gatherer(self, requests: [Request], inbox: Pid) -> Program {
   built((edit code) => {
     (queue, key, x) = (code.register(), code.register(), code.register())
@@ -114,7 +116,7 @@ fn Plan.gatherer(self, requests: [Request], inbox: Pid) -> Program {
     }
 
     top = code.here()
-    is_whole = @naming == :one_register_if_paired and @layout == :pair
+    is_whole = @is_key_whole()
     first = if is_whole { Pattern.bind(key) } else { Pattern.tuple([:bind(job), :bind(label)]) }
     code.branch(:get(queue), [(:tuple([first, :bind(queue)]), wait)])
     code.select([])
@@ -174,9 +176,7 @@ fn Plan.mail(self, requests: [Request]) -> List<Value> {
   clutter + replies + seconds
 }
 
-test "gathering by a shared ref takes steps in proportion to the requests plus the mail" (
-  plan: Plan,
-) {
+fn expect_linear(plan: Plan) {
   var runtime = Runtime.new([1, 7, 2000][plan.seed % 3])
   inbox = runtime.open_inbox()
   requests = plan.requests(edit runtime)
@@ -187,5 +187,30 @@ test "gathering by a shared ref takes steps in proportion to the requests plus t
     List.filled_by(request_count, number => if plan.is_answered(number) { number } else { -1 })
   expect drain(edit runtime, inbox) == answers.map(answer => "{answer}")
   expect runtime.mail_count(pid) == mail.size - answers.count(answer => answer >= 0)
-  expect runtime.steps <= 10 * request_count + 10 * mail.size
+
+  // Comparing with a key that's a pair takes a step for each of its parts.
+  steps_per_look = if plan.is_key_whole() { 2 } else { 1 }
+  expect runtime.steps <= 10 * request_count + 10 * steps_per_look * mail.size
+}
+
+test "gathering by a shared ref takes steps in proportion to the requests plus the mail" (
+  plan: Plan,
+) {
+  expect_linear(plan)
+}
+
+test "so it does by a scrambled pair in one register" {
+  expect_linear(Plan {
+    layout: :pair,
+    label: :number,
+    naming: :one_register_if_paired,
+    clutter: :nothing,
+    order: :scrambled,
+    has_many_jobs: false,
+    has_large_body: false,
+    can_be_canceled: false,
+    can_be_stopped: false,
+    some_never_answer: false,
+    seed: 1,
+  })
 }
