@@ -117,3 +117,40 @@ test "a loop's steps grow with its work plus the mail that it leaves, notices in
   expect runtime.mail_count(pid) == helper_count + data_count
   expect runtime.steps - before <= 15 * work_count + data_count
 }
+
+test "a loop takes a notice that it had turned down, once its key has come to match" {
+  var runtime = Runtime.new(each(1, 2, 2000))
+  (inbox, helper) = (runtime.open_inbox(), runtime.open_inbox())
+  pid = runtime.spawn(built((edit code) => {
+    (watched, count, x) = (code.register(), code.register(), code.register())
+    (work, ended) = (code.label(), code.label())
+    code.set(watched, to(helper))
+    code.watch(:get(watched))
+    top = code.here()
+    code.select([
+      :message(:tuple([:text("work"), :bind(x)]), work),
+      :notice(:same(watched), :same(count), ended),
+    ])
+
+    code.place(work)
+    code.send(to(inbox), :get(x))
+    code.set(count, :add(:get(count), :int(1)))
+    code.jump(top)
+    code.place(ended)
+    code.send(to(inbox), :text("notice"))
+    rest = code.here()
+    code.receive(:bind(x))
+    code.send(to(inbox), :get(x))
+    code.jump(rest)
+  }))
+
+  runtime.run()
+  runtime.kill(helper, :int(3))
+  unread = List.filled_by(100, n => Value.of_items([Value.of_text("data"), :int(n)]))
+  jobs = List.filled_by(5, n => Value.of_items([Value.of_text("work"), :int(n)]))
+  for message in unread + jobs { runtime.send(pid, message) }
+  runtime.run()
+  expect drain(edit runtime, inbox)
+    == ["0", "1", "2", `"notice"`] + (unread + jobs[3..]).map(message => "{message}")
+  expect runtime.mail_count(pid) == 0
+}

@@ -194,3 +194,14 @@ test "in a ring, a process doesn't outlive the owner that it dismisses, unless i
 
   expect drain(edit runtime, inbox) == branches.flat_map(branch => branch)
 }
+
+test "when a dismissal goes round a ring, an older helper still has the given reason" {
+  var runtime = Runtime.new(each(1, 2, 2000))
+  inbox = runtime.open_inbox()
+  [a, b, c, d, e] = watched(edit runtime, inbox, 5) else panic("there are five")
+  for (pid, owner) in [(b, a), (c, a), (d, a), (e, b), (a, c)] { runtime.give(pid, owner) }
+  runtime.dismiss(a, Value.of_text("x"))
+  expect drain(edit runtime, inbox)
+    == notices([], d, "x") + notices([e], b, "x") + notices([a], c, "x")
+  expect runtime.is_alive(inbox) and runtime.process_count == 1
+}

@@ -145,3 +145,19 @@ test "how far one process has searched means nothing to the next that needs a ma
   runtime.run()
   expect drain(edit runtime, inbox) == [`"got it"`]
 }
+
+test "a process with 300 registers keeps those that it reads after a wait" {
+  var runtime = Runtime.new(each(1, 2, 2000))
+  (inbox, reported) = (runtime.open_inbox(), [0, 63, 64, 255, 256, 299])
+  pid = runtime.spawn(built((edit code) => {
+    registers = List.filled_by(300, _ => code.register())
+    for i, register in registers { code.set(register, :tuple([:text("a_long_text"), :int(i)])) }
+    code.receive(:text("go"))
+    for i in reported { code.send(to(inbox), :get(registers[i])) }
+  }))
+
+  runtime.run()
+  for message in [Value.int(0), Value.of_text("go")] { runtime.send(pid, message) }
+  runtime.run()
+  expect drain(edit runtime, inbox) == reported.map(i => "(\"a_long_text\", {i})")
+}

@@ -214,3 +214,32 @@ test "so it does by a scrambled pair in one register" {
     seed: 1,
   })
 }
+
+test "replies that share a ref are told apart by names that only differ after 300 bytes" {
+  var runtime = Runtime.new(each(1, 2, 2000))
+  (inbox, job) = (runtime.open_inbox(), Value.ref(runtime.new_ref()))
+  var names = Value.int(0), mail = List<Value>()
+  for n in 100..200 {
+    name = Value.of_text("x".repeat(300) + "{n}")
+    names = Value.of_items([name, names])
+    mail.push(Value.of_items([job, name, :int(n)]))
+  }
+
+  program = built((edit code) => {
+    (tag, stack) = (code.parameter(), code.parameter())
+    (name, x, wait) = (code.register(), code.register(), code.label())
+    top = code.here()
+    code.branch(:get(stack), [(:tuple([:bind(name), :bind(stack)]), wait)])
+    code.select([])
+    code.place(wait)
+    code.receive(:tuple([:same(tag), :same(name), :bind(x)]))
+    code.send(to(inbox), :get(x))
+    code.jump(top)
+  })
+
+  pid = runtime.spawn(program, [job, names])
+  for message in mail { runtime.send(pid, message) }
+  runtime.run()
+  expect drain(edit runtime, inbox) == List.filled_by(100, index => "{199 - index}")
+  expect runtime.mail_count(pid) == 0
+}

@@ -128,3 +128,31 @@ test "each limit lasts just as long as it says, however much time has passed" (s
     if rng.chance(0.5) { expect runtime.next_timeout() == left.values().min() }
   }
 }
+
+test "a value that's only read when the time runs out is kept through the wait" {
+  var runtime = Runtime.new(each(1, 2, 2000))
+  inbox = runtime.open_inbox()
+  pid = runtime.spawn(built((edit code) => {
+    x = code.register()
+    top = code.here()
+    code.receive(:tuple([:text("req"), :bind(x)]))
+    code.select_within([:message(:text("ack"), top)], milliseconds: :int(5))
+    code.send(to(inbox), :get(x))
+    code.jump(top)
+  }))
+
+  runtime.send(pid, request("first", 1))
+  runtime.run()
+  for message in [Value.of_text("ack"), request("second", 2)] { runtime.send(pid, message) }
+  runtime.run()
+  runtime.advance(4ms)
+  runtime.run()
+  expect runtime.read(inbox) is none
+  runtime.advance(1ms)
+  runtime.run()
+  expect drain(edit runtime, inbox) == [`("second", 2)`]
+}
+
+fn request(name: Str, number: Int) -> Value {
+  Value.of_items([Value.of_text("req"), Value.of_items([Value.of_text(name), :int(number)])])
+}

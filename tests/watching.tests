@@ -140,3 +140,30 @@ test "unwatching a dead process doesn't end the watch of one that took its place
   runtime.run()
   expect drain(edit runtime, inbox) == ["7"]
 }
+
+test "when most of a crowd has unwatched, just those that are left get a notice" {
+  var runtime = Runtime.new(each(1, 2, 2000))
+  pid = runtime.spawn(sleeper())
+  inboxes = Map.of(List.filled_by(100, index => index + 1), n => (n, runtime.open_inbox()))
+  for _, inbox in inboxes { runtime.watch(inbox, pid) }
+  for n, inbox in inboxes {
+    if n is not 1 | 50 | 100 { runtime.unwatch(inbox, pid) }
+  }
+
+  runtime.watch(inboxes[2], pid)
+  runtime.kill(pid, :int(0))
+  for n, inbox in inboxes {
+    expect drain(edit runtime, inbox) == if n is 1 | 2 | 50 | 100 { ["{pid} died: 0"] } else { [] }
+  }
+}
+
+test "watching the dead again only brings a new notice once the last has been read" {
+  var runtime = Runtime.new(each(1, 2, 2000))
+  (inbox, pid) = (runtime.open_inbox(), runtime.spawn(sleeper()))
+  runtime.watch(inbox, pid)
+  runtime.kill(pid, Value.of_text("x"))
+  runtime.watch(inbox, pid)
+  expect drain(edit runtime, inbox) == ["{pid} died: \"x\""]
+  for _ in 0..2 { runtime.watch(inbox, pid) }
+  expect drain(edit runtime, inbox) == ["{pid} died: \"no_process\""]
+}
