@@ -5,14 +5,22 @@
 // - A pattern doesn't store what's never read.
 
 import ./bytecode { Code, Op, Pattern, Register }
-import ./liveness { RegisterSet, bit_of, edges, is_live, live_registers, set_of, tracked_count }
+import ./liveness { Edge, Liveness }
+import ./register_sets { Group, RegisterSet, group_size }
+
+// Only the first group of registers is tuned. Any later ones count as always live.
+const tuned = Group { number: 0 }
+
+fn is_live(register: Register, live: RegisterSet) -> Bool { tuned.bit_of(register) & ~live == 0 }
 
 internal fn allocate_registers(edit code: Code) {
-  live = live_registers(code.ops)
-  places = choose_places(code, live)
+  var liveness = Liveness.of(code)
+  liveness.follow(tuned)
+  live = liveness.sets()
+  places = choose_places(code, liveness.ways_out, live)
   for at in 0..code.ops.size {
     edit op = code.ops[at]
-    mark_last_reads(edit op, at, live)
+    mark_last_reads(edit op, liveness.ways_out[at], live)
     rename(edit op, places, live)
   }
 
@@ -21,18 +29,18 @@ internal fn allocate_registers(edit code: Code) {
 }
 
 // Returns each register's new name.
-fn choose_places(code: Code, live: [RegisterSet]) -> List<Register> {
-  var clashes = [u64(0); tracked_count]
-  note_clashes(edit clashes, live[0] | set_of(code.parameters))
-  for at, op in code.ops {
-    for edge in edges(op, at) {
-      note_clashes(edit clashes, live[edge.to] | set_of(edge.written))
+fn choose_places(code: Code, ways_out: [List<Edge>], live: [RegisterSet]) -> List<Register> {
+  var clashes = [u64(0); group_size]
+  note_clashes(edit clashes, live[0] | tuned.set_of(code.parameters))
+  for edges in ways_out {
+    for edge in edges {
+      note_clashes(edit clashes, live[edge.to] | tuned.set_of(edge.written))
     }
   }
 
-  var sharers = [u64(0); tracked_count]
+  var sharers = [u64(0); group_size]
   List.filled_by(code.register_count, index => {
-    if index >= tracked_count { return Register { index: u32(index) } }
+    if index >= group_size { return Register { index: u32(index) } }
     place = sharers.find_where(others => others & clashes[index] == 0)
       else panic("there's a place for each register")
     sharers[place] |= u64(1) << index
@@ -48,17 +56,19 @@ fn note_clashes(edit clashes: [RegisterSet], together: RegisterSet) {
   }
 }
 
-fn mark_last_reads(edit op: Op, at: Size, live: [RegisterSet]) {
+fn mark_last_reads(edit op: Op, edges: [Edge], live: [RegisterSet]) {
   var needed: RegisterSet = 0
-  for edge in edges(op, at) { needed |= live[edge.to] & ~set_of(edge.written) }
+  for edge in edges { needed |= live[edge.to] & ~tuned.set_of(edge.written) }
   for case in op.cases() {
-    for operand in case.pinned { needed |= operand.source().map(bit_of) else 0 }
+    for operand in case.pinned {
+      needed |= operand.source().map(source => tuned.bit_of(source)) else 0
+    }
   }
 
   op.edit_operands((edit operand) => {
     register = operand.source() else return
     if not is_live(register, needed) { operand = :spent(register) }
-    needed |= bit_of(register)
+    needed |= tuned.bit_of(register)
   })
 }
 

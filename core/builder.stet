@@ -219,10 +219,19 @@ pub fn Builder.exit(edit self, reason: Expr) { @emit(:exit(@one_operand(reason))
 pub fn Builder.finish(take self) -> Program fails BuildError {
   can_tune = not @names_temporary
   var code = @assemble()
-  if can_tune { allocate_registers(edit code) }
-  code.leftovers = leftovers_of(code)
-  if can_tune { add_quick_forms(edit code) }
+
+  // Every program needs its leftovers, or its processes would wait with values that they don't
+  // need.
+  if can_tune { tune(edit code) } else { code.leftovers = leftovers_of(code) }
   Program { code: Frozen.of(code) }
+}
+
+// The order matters. Allocation renames the registers and marks their last reads, the leftovers
+// depend on both, and each receive's shortcut has a copy of its leftovers.
+fn tune(edit code: Code) {
+  allocate_registers(edit code)
+  code.leftovers = leftovers_of(code)
+  add_quick_forms(edit code)
 }
 
 fn add_quick_forms(edit code: Code) {

@@ -126,7 +126,8 @@ fn Scheduler.set_int(edit self, edit frame: [Word], register: Register, number: 
   @set(edit frame, register, @store.item_of(:int(number else fail Crash.overflow)))
 }
 
-// Returns an operand's value to keep.
+// Returns an operand's value to keep, and empties a spent register. `moved_by` in leftovers.stet
+// lists the instructions that are counted on to do that.
 inline fn Scheduler.fetch(edit self, edit frame: [Word], code: Code, operand: Operand) -> Word {
   :spent(register) = operand else return @copy_of(frame, code, operand)
   replace(edit frame[register.index], Word(0))

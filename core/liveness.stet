@@ -1,28 +1,13 @@
 // Works out which registers are live at each instruction, meaning that their values may yet be
 // read.
 
-import ./bytecode { Address, Op, Pattern, Register }
-
-// A set has a bit for each of a program's first registers. Any later ones count as always live.
-internal const tracked_count = 64
-internal type RegisterSet = u64
-
-internal fn bit_of(register: Register) -> RegisterSet {
-  if register.index < tracked_count { u64(1) << register.index } else { 0 }
-}
-
-internal fn set_of(registers: [Register]) -> RegisterSet {
-  var set: RegisterSet = 0
-  for register in registers { set |= bit_of(register) }
-  set
-}
-
-internal fn is_live(register: Register, live: RegisterSet) -> Bool { bit_of(register) & ~live == 0 }
+import ./bytecode { Address, Code, Op, Pattern, Register }
+import ./register_sets { Flood, Group, Mentions, RegisterSet }
 
 // A way out of an instruction, and the registers that are set on that way.
 internal data Edge { to: Address, written: List<Register> = [] }
 
-internal fn edges(op: Op, at: Size) -> List<Edge> {
+fn edges(op: Op, at: Size) -> List<Edge> {
   var found = op.cases().map(case => Edge { to: case.target, written: bound_by(case.pattern) })
   if op is :jump(to) | :jump_if(_, _, _, to) { found.push(Edge { to }) }
   if op is not :jump(_) | :receive(_) | :exit(_) {
@@ -32,32 +17,41 @@ internal fn edges(op: Op, at: Size) -> List<Edge> {
   found
 }
 
-// Returns the ways into each instruction. These edges point backward.
-internal fn edges_into(ops: [Op]) -> List<List<Edge>> {
-  var sources = List.filled(ops.size, List<Edge>())
-  for at, op in ops {
-    for edge in edges(op, at) { sources[edge.to].push(Edge { ..edge, to: u32(at) }) }
-  }
-
-  sources
+// It answers for one group of registers at a time.
+internal type Liveness {
+  // The ways out of each instruction, and into it. The edges in point backward.
+  internal readonly ways_out: List<List<Edge>>,
+  ways_in: List<List<Edge>>,
+  reads: Mentions,
+  live: Flood,
 }
 
-// Returns the registers that are live before each instruction.
-internal fn live_registers(ops: [Op]) -> List<RegisterSet> {
-  sources = edges_into(ops)
-  var live = ops.map(op => set_of(read_by(op))), changed = List.filled_by(ops.size, at => u32(at))
-  while changed.pop() is some(at) {
-    for source in sources[at] {
-      added = live[at] & ~set_of(source.written) & ~live[source.to]
-      live[source.to] |= added
-      if added != 0 { changed.push(source.to) }
+internal fn Liveness.of(code: Code) -> Liveness {
+  ways_out = List.filled_by(code.ops.size, at => edges(code.ops[at], at))
+  var ways_in = List.filled(code.ops.size, List<Edge>()), reads = Mentions.new(code.register_count)
+  for at, op in code.ops {
+    for edge in ways_out[at] { ways_in[edge.to].push(Edge { ..edge, to: u32(at) }) }
+    for register in read_by(op) { reads.add(u32(at), register) }
+  }
+
+  Liveness { ways_out, ways_in, reads, live: Flood.new(code.ops.size) }
+}
+
+// Works back from each read of a group's registers, and stops where that register is set.
+internal fn Liveness.follow(edit self, group: Group) {
+  @live.clear()
+  for (at, register) in @reads.of_group(group) { @live.add(at, group.bit_of(register)) }
+  while @live.next() is some(at) {
+    for edge in @ways_in[at] {
+      @live.add(edge.to, @live.sets[at] & ~group.set_of(edge.written))
     }
   }
-
-  live
 }
 
-internal fn read_by(take op: Op) -> List<Register> {
+// Those of the group that was last followed that are live before each instruction.
+internal inline fn Liveness.sets(self) -> [RegisterSet] { @live.sets }
+
+fn read_by(take op: Op) -> List<Register> {
   var operands = op.cases().flat_map(case => case.pinned)
   op.edit_operands((edit operand) => operands.push(operand))
   operands.filter_map(operand => operand.source())

@@ -6,6 +6,7 @@ part of scheduler
 // What a receive's shortcut did.
 type Taken = entered(Address) | nothing_yet | needs_search
 
+// Like `fetch`, it empties a spent register, which `moved_by` in leftovers.stet counts on.
 inline fn Scheduler.get(edit self, edit frame: [Word], code: Code, source: Source) -> Word {
   word = source.peek(frame)
   if word.is_owner() { @get_owner(edit frame, code, source, word) } else { word }
