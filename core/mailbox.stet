@@ -11,7 +11,7 @@ import ./bytecode { Case }
 import ./matching { matches }
 import ./notices { Notices }
 import ./outlines { Outline }
-import ./ref_index { RefIndex }
+import ./mail_index { MailIndex }
 import ./ref_marks { RefMarks }
 import ./renumbering { Renumbering, never_falls }
 import ./store { Store, subject }
@@ -53,7 +53,7 @@ internal type Mailbox {
   // They're only kept for an owner that might ask.
   marks_refs: Bool = true,
   refs: RefMarks = RefMarks.new(),
-  internal readonly index: RefIndex = RefIndex.new(),
+  internal readonly index: MailIndex = MailIndex.new(),
   internal readonly bookmarks: Bookmarks = Bookmarks.new(),
   internal readonly notices: Notices = Notices.new(),
 }
@@ -438,7 +438,7 @@ internal spec fn Mailbox.is_intact(self, store: Store) -> Bool {
     and lists_all(@index, @slots, @values)
 }
 
-internal spec fn lists_all(index: RefIndex, slots: [Word], values: [Value]) -> Bool {
+internal spec fn lists_all(index: MailIndex, slots: [Word], values: [Value]) -> Bool {
   slots.size == values.size and every at, slot in slots {
     at >= index.end or slot.is_link() or index.lists(at, values[at], slot.is_notice())
   }

@@ -1,4 +1,4 @@
-import ./ref_index { audit_index }
+import ./mail_index { audit_index }
 
 // The positions of the letters, oldest first.
 fn positions(edit mailbox: Mailbox) -> List<Size> {

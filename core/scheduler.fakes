@@ -4,7 +4,7 @@
 import ./bookmarks { held_words, recall }
 import ./bytecode { Op, Pattern }
 import ./comparison { is_quickly_equal }
-import ./ref_index { audit_index }
+import ./mail_index { audit_index }
 import ./store { audit_store }
 
 pub fn audit_scheduler(scheduler: Scheduler, frames: Frames) {

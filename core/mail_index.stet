@@ -1,31 +1,43 @@
-// Says which of a mailbox's letters hold each ref, so that a search can skip the others.
+// Says which of a mailbox's letters hold each ref, which are notices, and which have each digest,
+// so that a search can skip the others.
 //
 // Most mailboxes never need one. It's only begun once searches have turned down more letters than
 // the mailbox has, and then the oldest letter that it lacks is added for each one more. So a letter
 // costs about two steps, and no step does much work.
 //
 // A ref isn't enough if much mail shares it. So if searches turn down as many letters again among
-// those that it has, it learns their clauses' outlines and starts over. From then on it also says
-// which letters have each digest.
+// those that it has, it learns their clauses' outlines and starts over. It only lists letters by
+// their digests from then on.
 
 import sorted { SortedMap }
 import ./outlines { Digest, Outline }
 import ./values { Value }
 
-// A letter is listed under the serial number of each of its refs, and may be under these too.
-const too_many_refs = 0
-const notice = -1
+// What a letter is listed under. Each kind of heading has its own range of one Int, since a variant
+// would make every entry half as large again. A ref's heading is its serial number, which is 1 or
+// more, and the other kinds are below that.
+type Heading = Int
 
-fn heading_of(digest: Digest) -> Int { -2 - Int(digest >> 2) }
+const too_many_refs: Heading = 0
+const notice: Heading = -1
+const highest_digest: Heading = -2
+
+// A digest loses its last two bits, so that it fits among the negative numbers. If two digests then
+// share a heading, a search just looks at more mail.
+fn digest_heading(digest: Digest) -> Heading {
+  claim result < notice
+
+  highest_digest - Int(digest >> 2)
+}
 
 type Contents {
   // Each key is a heading and a position.
-  entries: SortedMap<(Int, Int), ()> = SortedMap.new(),
+  entries: SortedMap<(Heading, Int), ()> = SortedMap.new(),
   outlines: List<Outline> = [],
 }
   claim @entries.is_valid()
 
-internal type RefIndex {
+internal type MailIndex {
   contents: Box<Contents>? = none,
 
   // It has the letters before this position.
@@ -38,15 +50,15 @@ internal type RefIndex {
   false_leads: Size = 0,
 }
 
-internal fn RefIndex.new() -> RefIndex { RefIndex {} }
+internal fn MailIndex.new() -> MailIndex { MailIndex {} }
 
-internal inline fn RefIndex.outlines(self) -> [Outline] {
+internal inline fn MailIndex.outlines(self) -> [Outline] {
   if @contents is some(contents) { contents.outlines } else { [] }
 }
 
 // Notes that a letter that it lacks was turned down, and returns true if it's time to add one.
-internal inline fn RefIndex.count_miss(edit self, mailbox_end: Size) -> Bool {
-  claim identical(self, RefIndex { ..old self, misses: @misses })
+internal inline fn MailIndex.count_miss(edit self, mailbox_end: Size) -> Bool {
+  claim identical(self, MailIndex { ..old self, misses: @misses })
 
   if @misses >= mailbox_end { return true }
   @misses += 1
@@ -54,14 +66,14 @@ internal inline fn RefIndex.count_miss(edit self, mailbox_end: Size) -> Bool {
 }
 
 // Notes that a letter that it has was turned down, and returns true if it's time to learn.
-internal inline fn RefIndex.count_false_lead(edit self, mailbox_end: Size) -> Bool {
-  claim identical(self, RefIndex { ..old self, false_leads: @false_leads })
+internal inline fn MailIndex.count_false_lead(edit self, mailbox_end: Size) -> Bool {
+  claim identical(self, MailIndex { ..old self, false_leads: @false_leads })
 
   @false_leads = if @false_leads >= mailbox_end { 0 } else { @false_leads + 1 }
   @false_leads == 0
 }
 
-internal fn RefIndex.learn(edit self, take outline: Outline) {
+internal fn MailIndex.learn(edit self, take outline: Outline) {
   claim @end == 0 or identical(self, old self)
 
   if @outlines().has(outline) { return }
@@ -70,7 +82,7 @@ internal fn RefIndex.learn(edit self, take outline: Outline) {
 }
 
 // Adds the oldest letter that it lacks.
-internal fn RefIndex.add(edit self, position: Size, value: Value, is_notice: Bool) {
+internal fn MailIndex.add(edit self, position: Size, value: Value, is_notice: Bool) {
   claim @end == position + 1 and @lists(position, value, is_notice)
   claim @keeps_others(old self, position) and @outlines() == (old self).outlines()
 
@@ -87,7 +99,7 @@ internal fn RefIndex.add(edit self, position: Size, value: Value, is_notice: Boo
   @end = position + 1
 }
 
-internal fn RefIndex.remove(edit self, position: Size, value: Value, is_notice: Bool) {
+internal fn MailIndex.remove(edit self, position: Size, value: Value, is_notice: Bool) {
   claim @end == old @end and @keeps_others(old self, position)
   claim @outlines() == (old self).outlines()
 
@@ -97,49 +109,49 @@ internal fn RefIndex.remove(edit self, position: Size, value: Value, is_notice: 
   for heading in all { _ = entries.remove((heading, position)) }
 }
 
-fn headings(value: Value, is_notice: Bool, outlines: [Outline]) -> List<Int> {
+fn headings(value: Value, is_notice: Bool, outlines: [Outline]) -> List<Heading> {
   claim if is_notice { result.has(notice) }
   claim result.has(too_many_refs) or every serial: Int {
     if value.holds_serial(serial) { result.has(serial) }
   }
 
   claim every outline in outlines {
-    if outline.digest(value) is some(digest) { result.has(heading_of(digest)) }
+    if outline.digest(value) is some(digest) { result.has(digest_heading(digest)) }
   }
 
   var found = value.refs() else [too_many_refs]
   if is_notice { found.push(notice) }
   for outline in outlines {
-    if outline.digest(value) is some(digest) { found.push(heading_of(digest)) }
+    if outline.digest(value) is some(digest) { found.push(digest_heading(digest)) }
   }
 
   found
 }
 
 // Notes that the mailbox now ends here. If it has shrunk a lot, the index gives its memory back.
-internal inline fn RefIndex.limit_to(edit self, end: Size) {
+internal inline fn MailIndex.limit_to(edit self, end: Size) {
   @end = min(@end, end)
   if @misses > 4 * end { @clear() }
 }
 
-internal inline fn RefIndex.clear(edit self) { self = RefIndex.new() }
+internal inline fn MailIndex.clear(edit self) { self = MailIndex.new() }
 
 // These three return the first position, from `from` on, that may have such a letter.
-internal fn RefIndex.next_with_ref(self, serial: Int, from: Size) -> Size {
+internal fn MailIndex.next_with_ref(self, serial: Int, from: Size) -> Size {
   claim from <= result <= max(from, @end)
   claim every at in from..result { not @has(serial, at) and not @has(too_many_refs, at) }
 
   min(@next_under(serial, from), @next_under(too_many_refs, from))
 }
 
-internal fn RefIndex.next_notice(self, from: Size) -> Size { @next_under(notice, from) }
+internal fn MailIndex.next_notice(self, from: Size) -> Size { @next_under(notice, from) }
 
 // The digest has to be by one of its outlines.
-internal fn RefIndex.next_with_digest(self, digest: Digest, from: Size) -> Size {
-  @next_under(heading_of(digest), from)
+internal fn MailIndex.next_with_digest(self, digest: Digest, from: Size) -> Size {
+  @next_under(digest_heading(digest), from)
 }
 
-fn RefIndex.next_under(self, heading: Int, from: Size) -> Size {
+fn MailIndex.next_under(self, heading: Heading, from: Size) -> Size {
   claim from <= result <= max(from, @end)
   claim every at in from..result { not @has(heading, at) }
 
@@ -152,10 +164,10 @@ fn RefIndex.next_under(self, heading: Int, from: Size) -> Size {
 // The claims above are written in terms of these, which are never compiled.
 
 // Whether it has all that it should for a letter at this position.
-internal spec fn RefIndex.lists(self, at: Int, value: Value, is_notice: Bool) -> Bool {
+internal spec fn MailIndex.lists(self, at: Int, value: Value, is_notice: Bool) -> Bool {
   if is_notice and not @has(notice, at) { return false }
   has_digests = every outline in @outlines() {
-    if outline.digest(value) is some(digest) { @has(heading_of(digest), at) }
+    if outline.digest(value) is some(digest) { @has(digest_heading(digest), at) }
   }
 
   has_digests
@@ -164,11 +176,11 @@ internal spec fn RefIndex.lists(self, at: Int, value: Value, is_notice: Bool) ->
     })
 }
 
-spec fn RefIndex.has(self, heading: Int, at: Int) -> Bool {
+spec fn MailIndex.has(self, heading: Int, at: Int) -> Bool {
   @contents is some(contents) and contents.entries.has((heading, at))
 }
 
-spec fn RefIndex.keeps_others(self, before: RefIndex, changed: Int) -> Bool {
+spec fn MailIndex.keeps_others(self, before: MailIndex, changed: Int) -> Bool {
   every heading: Int {
     every at: Int {
       if at != changed and before.has(heading, at) { @has(heading, at) }

@@ -4,7 +4,7 @@ import ./store { Store }
 import ./words { Word }
 
 // Checks that it lists just what the letters before its end now hold.
-pub fn audit_index(index: RefIndex, slots: [Word], store: Store) {
+pub fn audit_index(index: MailIndex, slots: [Word], store: Store) {
   var expected = List<(Int, Int)>()
   for at, letter in slots[..index.end] {
     if letter.is_link() { continue }
