@@ -5,6 +5,7 @@ part proofs/dismissing
 
 import ./bookmarks { Bookmarks }
 import ./bytecode { Address, Case, Code, Operand, Program, Register, Relation }
+import ./candidates { pid_of }
 import ./choosing { Choice, Chooser, can_match, choose_at_a_glance }
 import ./deadlines { Deadlines, no_deadline }
 import ./families { Families, a_branch_is_below, a_family_of_one, none_is_left_below }
@@ -13,7 +14,7 @@ import ./mailbox { Mailbox, have_own_numbers, letters }
 import ./probes { enter }
 import ./ready_queue { ReadyQueue }
 import ./runtime { Budget, Mail }
-import ./search { can_search, oldest_match, pid_of, take_match }
+import ./search { can_search, oldest_match, take_match }
 import ./shortcuts { Receive, Source, max_steps }
 import ./store { Store, max_block_size, subject }
 import ./values { Pid, Ref, Value }
