@@ -75,6 +75,10 @@ internal inline fn Bookmarks.get(self, case: Case, registers: [Word], store: Sto
 
 // Records that no letter before the position matches the case, as the registers now are. The caller
 // then has to `pin` them.
+//
+// They're two calls for the sake of the proof. `pin` changes the store, and it isn't proved that
+// other words mean the same after that. So a receive sets the bookmarks of all its cases while the
+// store is as its search saw it, and only then pins them.
 internal inline fn Bookmarks.set(
   edit self,
   case: Case,

@@ -313,7 +313,7 @@ fn Builder.case(edit self, kind: Kind, take pattern: Pattern, label: Label) -> C
   Case { kind, pattern, target: @target(label), number: @case_count - 1, pinned }
 }
 
-// This checks the pattern's registers too.
+// It goes from left to right, which `Case.awaited_pid` counts on. It checks the registers too.
 fn Builder.gather_pinned(edit self, pattern: Pattern, edit pinned: List<Operand>) {
   match pattern {
     :any | :int(_) | :text(_) => {}

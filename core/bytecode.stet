@@ -45,10 +45,17 @@ internal data Case {
   // Each case in a program has its own.
   number: Size,
 
-  // What the pattern's `:same` and `:value` parts compare with. A letter that matches holds them
-  // all.
+  // What the pattern's `:same` and `:value` parts compare with, from left to right. A letter that
+  // matches holds them all.
   pinned: List<Operand>,
   probe: Probe = Probe.general(),
+}
+
+// If the case only takes the notice of one process, returns what holds that one's pid. A notice's
+// pattern is a pid and then a reason, so a pid that's pinned is the first to be. `is_well_formed`
+// requires that of every case.
+internal inline fn Case.awaited_pid(self) -> Operand? {
+  if @kind == :notice and @pattern is :tuple([:same(_) | :value(_), _]) { @pinned[0] } else { none }
 }
 
 // With no program, the child runs its parent's.

@@ -112,8 +112,8 @@ inline fn earliest_match(
   }
 
   by_kind = if case.kind == :notice { try mailbox.notices.earliest() } else { 0 }
-  if case.kind == :notice and case.pattern is :tuple([:same(_) | :value(_), _]) {
-    position = try mailbox.notices.get(try pid_of(case.pinned[0], frame, code, store))
+  if case.awaited_pid() is some(operand) {
+    position = try mailbox.notices.get(try pid_of(operand, frame, code, store))
     return if position < max(from, mailbox.bookmark(case, frame, store)) { none } else { position }
   }
 

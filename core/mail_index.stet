@@ -6,8 +6,8 @@
 // costs about two steps, and no step does much work.
 //
 // A ref isn't enough if much mail shares it. So if searches turn down as many letters again among
-// those that it has, it learns their clauses' outlines and starts over. It only lists letters by
-// their digests from then on.
+// those that it has, it learns their clauses' outlines and starts over. Until then it has no
+// digests.
 
 import sorted { SortedMap }
 import ./outlines { Digest, Outline }

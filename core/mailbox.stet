@@ -208,6 +208,7 @@ internal inline fn Mailbox.set_bookmarks(
     @bookmarks.set(case, frame, store, max(position, known))
   }
 
+  // This changes the store, so it has to wait until every bookmark is set.
   for case in cases { @bookmarks.pin(case, frame, edit store) }
 }
 

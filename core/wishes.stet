@@ -66,6 +66,7 @@ internal proof fn only_pins_matter(
 
 // Whether a case's probe and its list of pinned values are those of its pattern.
 internal spec fn is_well_formed(case: Case, code: Code) -> Bool {
+  // `Case.awaited_pid` counts on this.
   if case.pattern is :tuple([first, _]) and first is :same(_) | :value(_) {
     if case.pinned.is_empty() or not pins(first, case.pinned[0], code) { return false }
   }
