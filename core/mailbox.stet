@@ -8,21 +8,19 @@ part proofs/mailbox
 
 import ./bookmarks { Bookmarks }
 import ./bytecode { Case }
+import ./mail_index { MailIndex }
 import ./matching { matches }
 import ./notices { Notices }
 import ./outlines { Outline }
-import ./mail_index { MailIndex }
 import ./ref_marks { RefMarks }
 import ./renumbering { Renumbering, never_falls }
+import ./room { Room }
 import ./store { Store, subject }
 import ./values { Pid, Ref, Value, newest_ref_covers_all }
 import ./wishes { only_pins_matter, pins_are_listed }
 import ./words { Word }
 
-// A mailbox that has had more slots than this gives memory back as it empties.
-const kept_slots = 16
-
-// One that has had more than this is likely to fill again.
+// A mailbox that has had more slots than this is likely to fill again.
 const busy_slots = 8
 
 internal type Mailbox {
@@ -36,9 +34,7 @@ internal type Mailbox {
   // The position of the oldest letter.
   internal readonly first: Size = 0,
   internal readonly is_busy: Bool = false,
-
-  // The most slots that a `remove` has found, since it last gave memory back.
-  most_slots: Size = 0,
+  room: Room = Room.new(),
 
   // Whether the last search went past the oldest letter.
   internal was_passed_over: Bool = false,
@@ -283,7 +279,7 @@ internal inline fn Mailbox.remove(edit self, position: Size, store: Store) -> Wo
   claim if stand_for(old @slots, old @values, store) { stand_for(@slots, @values, store) }
   claim letters(@slots) == letters((old @slots)[..position]) + letters((old @slots)[position + 1..])
 
-  @most_slots = max(@most_slots, @slots.size)
+  had = @slots.size
   if @slots[position].is_notice() {
     @notices.remove(store.subject_of(@slots[position]), position)
   }
@@ -305,18 +301,19 @@ internal inline fn Mailbox.remove(edit self, position: Size, store: Store) -> Wo
     @first = next_letter(edit @slots, position + 1)
   }
 
-  @tidy()
+  @tidy(had)
   letter
 }
 
-inline fn Mailbox.tidy(edit self) {
+// It had this many slots before a letter was removed.
+inline fn Mailbox.tidy(edit self, had: Size) {
   claim letters(@slots) == letters(old @slots)
   claim every store: Store {
     if stand_for(old @slots, old @values, store) { stand_for(@slots, @values, store) }
   }
 
   if @slots.size > 2 * @size { @close_holes() }
-  if @most_slots > kept_slots and @most_slots > 4 * @slots.size { @shrink_to_fit() }
+  if @room.note_removal(had, @slots.size) { @shrink_to_fit() }
 }
 
 // Starts to fetch into the cache what a search reads first.
@@ -364,9 +361,8 @@ fn Mailbox.close_holes(edit self) {
 }
 
 fn Mailbox.shrink_to_fit(edit self) {
-  claim identical(self, Mailbox { ..old self, most_slots: @most_slots, notices: @notices })
+  claim identical(self, Mailbox { ..old self, notices: @notices })
 
-  @most_slots = @slots.size
   @slots.shrink_to_fit()
   @refs.shrink_to_fit()
   @notices.shrink_to_fit()

@@ -13,6 +13,7 @@ import ./frames { Frames, window_size }
 import ./mailbox { Mailbox, have_own_numbers, letters }
 import ./probes { enter }
 import ./ready_queue { ReadyQueue }
+import ./room { Room }
 import ./runtime { Budget, Mail }
 import ./search { can_search, oldest_match, take_match }
 import ./shortcuts { Receive, Source, max_steps }

@@ -10,7 +10,7 @@ part of scheduler
 // and then counts as nobody. Each of `many` is alive, and knows its own position in the list.
 type Watchers = nobody | one(Pid) | many(Box<Crowd>)
 
-type Crowd { slots: List<u32> = [], room: Room = Room {} }
+type Crowd { slots: List<u32> = [], room: Room = Room.new() }
 
 // A watcher's position among the `many` of the process in a slot.
 type Listing { target: u32 = no_slot, position: u32 = 0 }
@@ -19,22 +19,7 @@ type Listing { target: u32 = no_slot, position: u32 = 0 }
 type OlderListings = Map<u32, Listings>
 
 // The positions are by target.
-type Listings { positions: Map<u32, u32> = Map(), room: Room = Room {} }
-
-// The most items that a list or a map has had, since it last gave memory back.
-type Room { most: Size = 0 }
-
-// One that has had no more than this keeps its room.
-const kept_room = 16
-
-// Notes that an item has gone, and returns true if it's time to give memory back. The removals
-// since the last time pay for that.
-inline fn Room.note_removal(edit self, left: Size) -> Bool {
-  if left >= @most { @most = left + 1 }
-  if @most <= kept_room or @most <= 4 * left { return false }
-  @most = left
-  true
-}
+type Listings { positions: Map<u32, u32> = Map(), room: Room = Room.new() }
 
 type Watches {
   // There's one for each slot.
@@ -279,8 +264,9 @@ inline fn Scheduler.unlist(edit self, watcher: u32, target: u32) {
 
   position = forget_listing(edit @processes, edit @watches.older, watcher, target) else return
   edit crowd = @watches.many(target)
+  had = crowd.slots.size
   crowd.slots.swap_remove(position)
-  if crowd.room.note_removal(crowd.slots.size) { crowd.slots.shrink_to_fit() }
+  if crowd.room.note_removal(had, crowd.slots.size) { crowd.slots.shrink_to_fit() }
   moved = copy crowd.slots.get(position) else return
   move_listing(edit @processes, edit @watches.older, moved, Listing { target, position })
 }
@@ -336,11 +322,12 @@ inline fn forget_listing(
 
   if not process.has_older_listings { return none }
   edit listings = older[watcher]
+  had = listings.positions.size
   position = try listings.positions.swap_remove(target)
   if listings.positions.is_empty() {
     older.swap_remove(watcher)
     process.has_older_listings = false
-  } else if listings.room.note_removal(listings.positions.size) {
+  } else if listings.room.note_removal(had, listings.positions.size) {
     listings.positions.shrink_to_fit()
   }
 
