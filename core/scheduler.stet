@@ -1,7 +1,7 @@
 // The table of processes, and the queue of those that are ready.
 
-part delivery, interpreter, mail_shortcuts, owning, receiving, rules, timeouts, turns, watching
-part proofs/dismissing
+part delivery, ending, interpreter, mail_shortcuts, owning, receiving, timeouts, turns, watching
+part rules, proofs/dismissing
 
 import ./bookmarks { Bookmarks }
 import ./bytecode { Address, Case, Code, Operand, Program, Register, Relation }
@@ -175,14 +175,6 @@ internal fn Scheduler.spawn(
   pid
 }
 
-internal fn Scheduler.kill(edit self, edit frames: Frames, pid: Pid, reason: Value) {
-  proved require @outbox.is_empty() and @is_alive(pid)
-  claim @has_ended_family(old self, pid) and @has_ended_watches(old self, pid)
-  claim @has_told_of_family(old self, pid)
-
-  @end(edit frames, pid, @store.word_of(reason))
-}
-
 // Whether any value is still held. Once every process has ended, that would be a leak.
 internal fn Scheduler.holds_values(self) -> Bool { not @store.is_empty() or not @chooser.is_idle() }
 
@@ -231,40 +223,6 @@ fn Scheduler.occupy_slot(edit self, state: State) -> Pid {
 
 fn Scheduler.pid_in(self, slot: u32) -> Pid {
   Pid { slot, generation: @processes[slot].generation }
-}
-
-fn Scheduler.vacate_slot(edit self, edit frames: Frames, pid: Pid) {
-  claim every other: Pid {
-    @is_alive(other) == ((old self).is_alive(other) and other.slot != pid.slot)
-  }
-
-  claim every other: Pid {
-    every target: u32 {
-      @is_watching(other, target) == (old self).is_watching(other, target)
-    }
-  }
-
-  proved require every target: u32 { not @has_listing(pid.slot, target) }
-  proved require @families.is_alone(pid.slot)
-  claim every slot: u32 {
-    @generation(slot) == (old self).generation(slot) + Int(slot == pid.slot)
-  }
-
-  claim @mail(pid.slot).is_empty() and @keeps_other_mail(old self, pid.slot)
-  claim every slot: u32 { slot == pid.slot or @keeps_notices(old self, slot) }
-
-  generation = @processes[pid.slot].generation + 1
-  if generation < last_generation { @vacant_slots.push(pid.slot) }
-  @process_count -= 1
-  @chooser.forget(pid.slot)
-  @discard_mail(pid.slot)
-  edit process = @processes[pid.slot]
-  frames.remove(
-    process.frame,
-    process.program?.code.register_count else 0,
-    word => @store.release(word),
-  )
-  process = Process { generation, is_unfiled: process.is_unfiled }
 }
 
 inline fn Scheduler.wake(edit self, pid: Pid) {

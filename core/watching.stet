@@ -1,4 +1,4 @@
-// Who watches whom, and what happens when a process dies.
+// Who watches whom. ending.stet sends the notices when a process dies.
 //
 // A watch lasts until its notice is received, so that watching again meanwhile adds no second one.
 // The two usual kinds need no hashing: a supervisor's, which is its child's only one, and a
@@ -92,79 +92,6 @@ internal fn Scheduler.remove_watch(edit self, watcher: Pid, target: Pid) {
     } else {
       @unlist(watcher.slot, target.slot)
     }
-  }
-}
-
-// Ends a process that has no owner and owns nothing. Every send is delivered at once, so the
-// notices come after all that it has sent.
-fn Scheduler.end_alone(edit self, edit frames: Frames, pid: Pid, reason: Word) {
-  // A dead process's pid would end the one that now has its slot.
-  proved require @is_alive(pid) and @families.is_alone(pid.slot)
-
-  // Each watcher gets exactly one notice, behind all its other mail, and nobody else gets any.
-  claim every other: Pid {
-    if @is_alive(other) {
-      if (old self).is_watching(other, pid.slot) {
-        @was_told(old self, other.slot, pid)
-      } else {
-        @mail(other.slot) == (old self).mail(other.slot)
-      }
-    }
-  }
-
-  // The notices that it had stay ahead of that one.
-  claim every other: Pid {
-    if @is_alive(other) {
-      @keeps_notices(old self, other.slot)
-        and if (old self).is_watching(other, pid.slot) {
-          @has_newer_notice(old self, other.slot, pid)
-        }
-    }
-  }
-
-  // Those watches end, so the next process in the slot doesn't inherit them. The others go on.
-  claim every other: Pid {
-    every target: u32 {
-      if other.slot != pid.slot {
-        @is_watching(other, target)
-          == ((old self).is_watching(other, target) and target != pid.slot)
-      }
-    }
-  }
-
-  claim every other: Pid {
-    @is_alive(other) == ((old self).is_alive(other) and other.slot != pid.slot)
-  }
-
-  claim @spares_mail(old self, no_slot)
-
-  @leave_lists(pid.slot)
-  watchers = @take_watchers(pid.slot)
-  @vacate_slot(edit frames, pid)
-  match watchers {
-    :nobody => {}
-    :one(watcher) => if @is_alive(watcher) { @notify(watcher, pid, reason) }
-    :many(crowd) => @notify_all(crowd.slots, pid, reason)
-  }
-
-  @store.release(reason)
-}
-
-inline fn Scheduler.notify_all(edit self, watchers: [u32], dead: Pid, reason: Word) {
-  proved require are_distinct(watchers)
-  claim @keeps_lives(old self) and @keeps_watches(old self)
-  claim @has_told(old self, watchers, watchers.size, dead)
-  claim every slot: u32 { @keeps_notices(old self, slot) }
-  claim every slot in watchers { slot == dead.slot or @has_newer_notice(old self, slot, dead) }
-
-  for done, slot in watchers {
-    invariant @has_told(old self, watchers, done, dead)
-    invariant every each: u32 { @keeps_notices(old self, each) }
-    invariant every at in 0..done {
-      watchers[at] == dead.slot or @has_newer_notice(old self, watchers[at], dead)
-    }
-
-    if slot != dead.slot { @notify(@pid_in(slot), dead, reason) }
   }
 }
 
