@@ -8,8 +8,7 @@ part of scheduler
 
 internal fn Scheduler.kill(edit self, edit frames: Frames, pid: Pid, reason: Value) {
   proved require @outbox.is_empty() and @is_alive(pid)
-  claim @has_ended_family(old self, pid) and @has_ended_watches(old self, pid)
-  claim @has_told_of_family(old self, pid)
+  claim @has_ended_family(old self, pid)
 
   @end(edit frames, pid, @store.word_of(reason))
 }
@@ -36,9 +35,7 @@ internal fn Scheduler.dismiss(edit self, edit frames: Frames, pid: Pid, reason: 
 
   claim before.is_alive(pid) or identical(self, before)
   claim @has_only_ended(before)
-  claim every watcher: Pid {
-    if @is_alive(pid) and @is_alive(watcher) { @has_heard_in_order(before, watcher, pid) }
-  }
+  claim if @is_alive(pid) { @has_told_in_order(before, pid) }
 
   if not @is_alive(pid) { return }
   (helpers, others_reason) = (@families.helpers(pid.slot), owner_died(reason))
@@ -48,9 +45,7 @@ internal fn Scheduler.dismiss(edit self, edit frames: Frames, pid: Pid, reason: 
     invariant every index, helper in helpers { is_occupied(@processes, helper) == (index >= at) }
 
     // The order holds within each branch by `end_family`, and between them by that of the helpers.
-    invariant every watcher: Pid {
-      if @is_alive(watcher) { @has_heard_in_order(before, watcher, pid) }
-    }
+    invariant @has_told_in_order(before, pid)
 
     spec (earlier, first) = (self, @pid_in(slot))
     prove every other: u32 {
@@ -62,7 +57,6 @@ internal fn Scheduler.dismiss(edit self, edit frames: Frames, pid: Pid, reason: 
 
     word = @store.item_of(reason)
     @end_family(edit frames, @pid_in(slot), word, others_reason, older_helpers: helpers[at + 1..])
-    proof a_family_has_ended(earlier, self, first)
     proof deaths_add_up(before, earlier, self)
     proof one_more_branch(before, earlier, self, first, pid)
     proof branches_are_heard_in_order(before, earlier, self, first, pid)
@@ -77,8 +71,7 @@ internal fn Scheduler.dismiss(edit self, edit frames: Frames, pid: Pid, reason: 
 // Ends a process and all that it owns. That may include the one that's running.
 fn Scheduler.end(edit self, edit frames: Frames, pid: Pid, reason: Word) {
   proved require @is_alive(pid)
-  claim @has_ended_family(old self, pid) and @has_ended_watches(old self, pid)
-  claim @has_told_of_family(old self, pid)
+  claim @has_ended_family(old self, pid)
 
   if @families.newest(pid.slot) is not none {
     return @end_family(edit frames, pid, reason, owner_died(@store.value_of(reason)))
@@ -107,32 +100,17 @@ fn Scheduler.end_family(
   spec before = old self
 
   proved require @is_alive(first)
-  claim @has_ended_family(before, first) and @has_ended_watches(before, first)
-  claim @has_told_of_family(before, first) and @has_added_notices(before)
-  claim every slot: u32 {
-    @families.owner(slot) is none or @families.given_at(slot) == before.families.given_at(slot)
-  }
+  claim @has_ended_family(before, first)
 
   members = @families.break_up(first.slot)
-  spec parted = @families
+  spec parted = self
   var helpers_ended = 0
   for done, slot in members {
-    invariant identical(@families, parted) and @spares_mail(before, no_slot)
-    invariant every other: Pid {
-      @is_alive(other) == (before.is_alive(other) and not members[..done].has(other.slot))
-    }
+    invariant identical(@families, parted.families) and @spares_mail(before, no_slot)
+    invariant every other: u32 { @has_emptied(before, other) == members[..done].has(other) }
+    invariant @has_only_ended(parted) and @has_told_in_order(before, first)
 
-    invariant every other: Pid {
-      every target: u32 {
-        if @is_alive(other) {
-          @is_watching(other, target)
-            == (before.is_watching(other, target) and not members[..done].has(target))
-        }
-      }
-    }
-
-    invariant @has_told_of_family(before, first) and @has_added_notices(before)
-
+    spec earlier = self
     prove not members[..done].has(slot) and before.is_alive(before.pid_in(slot))
     prove @is_alive(before.pid_in(slot))
 
@@ -147,10 +125,15 @@ fn Scheduler.end_family(
     word = if is_helper { @store.duplicate(reason) } else { @store.item_of(others_reason) }
     @end_alone(edit frames, @pid_in(slot), word)
     if is_helper { helpers_ended += 1 }
+    proof deaths_add_up(parted, earlier, self)
+    proof one_more_in_order(before, earlier, self, slot, first)
   }
 
   prove members[..members.size] == members and not members.has(first.slot)
+  spec last_but_one = self
   @end_alone(edit frames, first, reason)
+  proof deaths_add_up(parted, last_but_one, self)
+  proof one_more_in_order(before, last_but_one, self, first.slot, first)
 }
 
 fn owner_died(take reason: Value) -> Value { Value.of_items([Value.of_text("owner_died"), reason]) }
@@ -172,15 +155,9 @@ fn Scheduler.end_alone(edit self, edit frames: Frames, pid: Pid, reason: Word) {
     }
   }
 
-  // The notices that it had stay ahead of that one.
-  claim every other: Pid {
-    if @is_alive(other) {
-      @keeps_notices(old self, other.slot)
-        and if (old self).is_watching(other, pid.slot) {
-          @has_newer_notice(old self, other.slot, pid)
-        }
-    }
-  }
+  // No other process dies, and the notices that each had stay ahead of that one.
+  claim every slot: u32 { @has_emptied(old self, slot) == (slot == pid.slot) }
+  claim @has_only_ended(old self)
 
   // Those watches end, so the next process in the slot doesn't inherit them. The others go on.
   claim every other: Pid {
@@ -190,10 +167,6 @@ fn Scheduler.end_alone(edit self, edit frames: Frames, pid: Pid, reason: Word) {
           == ((old self).is_watching(other, target) and target != pid.slot)
       }
     }
-  }
-
-  claim every other: Pid {
-    @is_alive(other) == ((old self).is_alive(other) and other.slot != pid.slot)
   }
 
   claim @spares_mail(old self, no_slot)
@@ -208,6 +181,24 @@ fn Scheduler.end_alone(edit self, edit frames: Frames, pid: Pid, reason: Word) {
   }
 
   @store.release(reason)
+  prove every slot: u32 {
+    is_occupied(@processes, slot) == (is_occupied(old @processes, slot) and slot != pid.slot)
+      and (slot == pid.slot or @generation(slot) == (old self).generation(slot))
+  }
+
+  prove every other: Pid {
+    @is_alive(other) == ((old self).is_alive(other) and other != pid)
+  }
+
+  prove every other: Pid {
+    if @is_alive(other) {
+      @keeps_notices(old self, other.slot)
+        and @has_lost(old self, other, pid) == (old self).is_watching(other, pid.slot)
+        and if (old self).is_watching(other, pid.slot) {
+          @has_newer_notice(old self, other.slot, pid)
+        }
+    }
+  }
 }
 
 inline fn Scheduler.notify_all(edit self, watchers: [u32], dead: Pid, reason: Word) {
@@ -229,8 +220,8 @@ inline fn Scheduler.notify_all(edit self, watchers: [u32], dead: Pid, reason: Wo
 }
 
 fn Scheduler.vacate_slot(edit self, edit frames: Frames, pid: Pid) {
-  claim every other: Pid {
-    @is_alive(other) == ((old self).is_alive(other) and other.slot != pid.slot)
+  claim every slot: u32 {
+    is_occupied(@processes, slot) == (is_occupied(old @processes, slot) and slot != pid.slot)
   }
 
   claim every other: Pid {

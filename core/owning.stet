@@ -15,8 +15,6 @@ internal fn Scheduler.give(edit self, edit frames: Frames, pid: Pid, owner: Pid)
       and @changes_one_owner(before, pid.slot)
   } else {
     @has_ended_family(before, pid)
-      and @has_ended_watches(before, pid)
-      and @has_told_of_family(before, pid)
   }
 
   if not @is_alive(pid) { return }

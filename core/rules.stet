@@ -198,11 +198,6 @@ spec fn Scheduler.has_newer_notice(self, before: Scheduler, slot: u32, dead: Pid
   }
 }
 
-spec fn Scheduler.has_notice(self, slot: u32, dead: Pid) -> Bool {
-  process = @processes.get(slot) else return false
-  @mailboxes.get(process.mailbox) is some(mailbox) and mailbox.notices.get(dead) is not none
-}
-
 spec fn Scheduler.mail_without_notice(self, slot: u32, dead: Pid) -> [Word] {
   process = @processes.get(slot) else return []
   mailbox = @mailboxes.get(process.mailbox) else return @mail(slot)
@@ -247,43 +242,6 @@ spec fn is_occupied(processes: [Process], slot: u32) -> Bool {
 spec fn Scheduler.changes_one_owner(self, before: Scheduler, slot: u32) -> Bool {
   identical(self, Scheduler { ..before, families: @families })
     and @families.keeps_others(before.families, slot)
-}
-
-// Whether just a process and all that it owned have died. The others have the owners that they had.
-spec fn Scheduler.has_ended_family(self, before: Scheduler, first: Pid) -> Bool {
-  every other: Pid {
-    @is_alive(other)
-        == (before.is_alive(other) and not before.families.is_in_family(other.slot, first.slot))
-      and (not @is_alive(other) or @families.owner(other.slot) == before.families.owner(other.slot))
-  }
-}
-
-// Whether the watches of a family have ended, and the survivors' other watches go on.
-spec fn Scheduler.has_ended_watches(self, before: Scheduler, first: Pid) -> Bool {
-  every other: Pid {
-    every target: u32 {
-      if @is_alive(other) {
-        @is_watching(other, target)
-          == (before.is_watching(other, target)
-            and not before.families.is_in_family(target, first.slot))
-      }
-    }
-  }
-}
-
-// Whether each survivor has a notice of each death that it was watching for, in the right order.
-// One that was watching for none has no new mail.
-spec fn Scheduler.has_told_of_family(self, before: Scheduler, first: Pid) -> Bool {
-  every watcher: Pid {
-    if @is_alive(watcher) {
-      (every dead: Pid {
-        if @has_lost(before, watcher, dead) { @notice_at(watcher.slot, dead) is not none }
-      })
-        and @has_heard_in_order(before, watcher, first)
-        and (@mail(watcher.slot) == before.mail(watcher.slot)
-          or any dead: Pid { @has_lost(before, watcher, dead) })
-    }
-  }
 }
 
 // Whether each survivor has a notice of each death that it was watching for, behind the notices
@@ -344,6 +302,26 @@ spec fn Scheduler.keeps_live_watches(self, before: Scheduler) -> Bool {
 
 spec fn Scheduler.has_emptied(self, before: Scheduler, slot: u32) -> Bool {
   is_occupied(before.processes, slot) and not is_occupied(@processes, slot)
+}
+
+// Whether just a process and all that it owned have died, and their watchers were told in order.
+spec fn Scheduler.has_ended_family(self, before: Scheduler, first: Pid) -> Bool {
+  @has_emptied_family(before, first.slot)
+    and @has_only_ended(before)
+    and @has_told_in_order(before, first)
+}
+
+spec fn Scheduler.has_emptied_family(self, before: Scheduler, first: u32) -> Bool {
+  every slot: u32 {
+    @has_emptied(before, slot) == before.families.is_in_family(slot, first)
+  }
+}
+
+// Whether each survivor's new notices are in the order that the first's family has to end in.
+spec fn Scheduler.has_told_in_order(self, before: Scheduler, first: Pid) -> Bool {
+  every watcher: Pid {
+    if @is_alive(watcher) { @has_heard_in_order(before, watcher, first) }
+  }
 }
 
 spec fn Scheduler.has_heard_in_order(self, before: Scheduler, watcher: Pid, first: Pid) -> Bool {

@@ -30,16 +30,16 @@ type Watches {
 }
 
 internal fn Scheduler.add_watch(edit self, watcher: Pid, target: Pid) {
-  spec has_notice = (old self).has_notice(watcher.slot, target)
+  spec had_notice = (old self).notice_at(watcher.slot, target) is not none
 
   // Unless its notice is waiting, a live target is then watched, and a dead one gives a notice.
-  claim if has_notice or @is_alive(target) {
+  claim if had_notice or @is_alive(target) {
     @keeps_mail(old self)
   } else {
     @was_told(old self, watcher.slot, target)
   }
 
-  claim if not has_notice and @is_alive(watcher) and @is_alive(target) {
+  claim if not had_notice and @is_alive(watcher) and @is_alive(target) {
     @is_watching(watcher, target.slot)
   }
 
@@ -69,7 +69,7 @@ internal fn Scheduler.add_watch(edit self, watcher: Pid, target: Pid) {
 
 // This may remove a letter, so the watcher mustn't be in the middle of a receive.
 internal fn Scheduler.remove_watch(edit self, watcher: Pid, target: Pid) {
-  spec had_notice = (old self).has_notice(watcher.slot, target)
+  spec had_notice = (old self).notice_at(watcher.slot, target) is not none
 
   claim if not had_notice and @is_alive(target) { not @is_watching(watcher, target.slot) }
 

@@ -1,39 +1,8 @@
-// The steps of the proof of `Scheduler.dismiss`. Each takes the scheduler as it was `before` the
-// dismissal, as it was just `earlier` than one branch's end, or as it is `now`.
+// The steps of the proofs of `end_family` and `dismiss`. Each takes the scheduler as it was
+// `before` the call, as it was just `earlier` than the latest process or branch ended, or as it is
+// `now`.
 
 part of scheduler
-
-spec fn Scheduler.has_emptied_family(self, before: Scheduler, first: u32) -> Bool {
-  every slot: u32 {
-    @has_emptied(before, slot) == before.families.is_in_family(slot, first)
-  }
-}
-
-// Restates what `end_family` claims, by slots.
-proof fn a_family_has_ended(earlier: Scheduler, now: Scheduler, first: Pid) {
-  require earlier.is_alive(first) and now.has_ended_family(earlier, first)
-  require now.has_ended_watches(earlier, first) and now.has_added_notices(earlier)
-  require every slot: u32 {
-    now.families.owner(slot) is none
-      or now.families.given_at(slot) == earlier.families.given_at(slot)
-  }
-
-  claim now.has_only_ended(earlier) and now.has_emptied_family(earlier, first.slot)
-
-  prove every slot: u32 {
-    if is_occupied(now.processes, slot) {
-      earlier.is_alive(now.pid_in(slot))
-        and not earlier.families.is_in_family(slot, first.slot)
-        and now.families.owner(slot) == earlier.families.owner(slot)
-    }
-  }
-
-  prove every slot: u32 {
-    now.has_emptied(earlier, slot) == earlier.families.is_in_family(slot, first.slot)
-  } by {
-    prove if is_occupied(earlier.processes, slot) { earlier.is_alive(earlier.pid_in(slot)) }
-  }
-}
 
 proof fn deaths_add_up(before: Scheduler, earlier: Scheduler, now: Scheduler) {
   require earlier.has_only_ended(before) and now.has_only_ended(earlier)
@@ -41,6 +10,42 @@ proof fn deaths_add_up(before: Scheduler, earlier: Scheduler, now: Scheduler) {
 
   prove every pid: Pid {
     if now.is_alive(pid) { earlier.is_alive(pid) }
+  }
+
+  prove every watcher: Pid {
+    every dead: Pid {
+      if now.is_alive(watcher) {
+        now.has_lost(before, watcher, dead)
+          == (earlier.has_lost(before, watcher, dead) or now.has_lost(earlier, watcher, dead))
+      }
+    }
+  }
+}
+
+proof fn one_more_in_order(
+  before: Scheduler,
+  earlier: Scheduler,
+  now: Scheduler,
+  slot: u32,
+  first: Pid,
+) {
+  require earlier.keeps_live_watches(before) and earlier.has_added_notices(before)
+  require earlier.has_told_in_order(before, first) and now.has_only_ended(earlier)
+  require every pid: Pid {
+    if earlier.is_alive(pid) { before.is_alive(pid) }
+  }
+
+  require every other: u32 { now.has_emptied(earlier, other) == (other == slot) }
+  require every other: Pid {
+    if before.is_alive(other) and not earlier.is_alive(other) {
+      not before.families.ends_before(slot, other.slot, first.slot)
+    }
+  }
+
+  claim now.has_told_in_order(before, first)
+
+  prove every pid: Pid {
+    now.is_alive(pid) == (earlier.is_alive(pid) and pid.slot != slot)
   }
 
   prove every watcher: Pid {
@@ -76,12 +81,9 @@ proof fn branches_are_heard_in_order(
   top: Pid,
 ) {
   require earlier.has_only_ended(before) and earlier.has_only_ended_below(before, top.slot)
-  require now.has_only_ended(earlier) and now.has_only_ended_below(before, top.slot)
-  require now.has_emptied_family(earlier, first.slot) and now.has_told_of_family(earlier, first)
+  require now.has_ended_family(earlier, first) and now.has_only_ended_below(before, top.slot)
   require earlier.families.is_helper(first.slot, top.slot)
-  require every watcher: Pid {
-    if earlier.is_alive(watcher) { earlier.has_heard_in_order(before, watcher, top) }
-  }
+  require earlier.has_told_in_order(before, top)
 
   // Just the helpers that are newer than the first had ended.
   require every other: u32 {
@@ -91,9 +93,7 @@ proof fn branches_are_heard_in_order(
     }
   }
 
-  claim every watcher: Pid {
-    if now.is_alive(top) and now.is_alive(watcher) { now.has_heard_in_order(before, watcher, top) }
-  }
+  claim if now.is_alive(top) { now.has_told_in_order(before, top) }
 
   a_branch_is_below(earlier.families, before.families, first.slot, top.slot)
   prove every dead: u32 {
