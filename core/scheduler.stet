@@ -1,7 +1,8 @@
 // The table of processes, and the queue of those that are ready.
 
 part delivery, ending, interpreter, mail_shortcuts, owning, receiving, timeouts, turns, watching
-part rules, proofs/ending
+part rules, rules/endings, rules/mail, rules/notices, rules/receives, rules/watches
+part proofs/ending
 
 import ./bookmarks { Bookmarks }
 import ./bytecode { Address, Case, Code, Operand, Program, Register, Relation }
