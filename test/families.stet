@@ -2,14 +2,7 @@
 
 import actors { Builder, Label, Pid, Program, Register, Runtime, Value }
 import tasks
-
-const million = 1_000_000
-
-fn built(statements: fn(edit Builder)) -> Program {
-  var code = Builder.new()
-  statements(edit code)
-  code.finish()
-}
+import ./helpers { built, million }
 
 fn repeat(edit code: Builder, times: Int, body: fn(edit Builder)) {
   count = code.register()

@@ -2,11 +2,10 @@
 // steps and the mail that's left, and prints the times.
 
 import actors { Builder, Clause, Expr, Pattern, Pid, Program, Runtime, Value }
-
-const million = 1_000_000
-
-// Every worker has ended by then.
-const start_ms = 2000
+import ./helpers {
+  answered_by_ms, expect_left, expect_message, forward_the_rest, let_workers_answer, million,
+  run_within, scrambled_worker,
+}
 
 // A supervised worker is watched, and every tenth one ends without answering.
 type Crew = plain | supervised | with_own_refs | reporting | silent
@@ -20,24 +19,19 @@ table Job     | crew: Crew     | workers: Int | calls: Int | sum: Int      | ste
   unanswered  | :silent        | 1000         | million    | 0             | 5_000_000
 }
 
-// Worker i answers ("reply", tag, i) after (7919 i mod 1009) + 1 ms.
+// Worker i answers ("reply", tag, i).
 fn worker(crew: Crew) -> Program {
-  var code = Builder.new()
-  (caller, tag, i, end) = (code.parameter(), code.parameter(), code.parameter(), code.label())
-  if crew == :reporting {
-    code.send(:get(caller), :tuple([:text("progress"), :get(tag)]))
-  }
+  scrambled_worker(reports_progress: crew == :reporting, answer: (edit code, request) => {
+    end = code.label()
+    if crew == :supervised {
+      code.jump_if(:remainder(:get(request.i), :int(10)), :equal, :int(0), end)
+    }
 
-  code.select_within([], :add(:remainder(:multiply(:get(i), :int(7919)), :int(1009)), :int(1)))
-  if crew == :supervised {
-    code.jump_if(:remainder(:get(i), :int(10)), :equal, :int(0), end)
-  }
-
-  var reply: List<Expr> = [:text("reply"), :get(tag), :get(i)]
-  if crew == :with_own_refs { reply.push(:new_ref) }
-  if crew != :silent { code.send(:get(caller), :tuple(reply)) }
-  code.place(end)
-  code.finish()
+    var reply: List<Expr> = [:text("reply"), :get(request.tag), :get(request.i)]
+    if crew == :with_own_refs { reply.push(:new_ref) }
+    if crew != :silent { code.send(:get(request.caller), :tuple(reply)) }
+    code.place(end)
+  })
 }
 
 // Reports (the replies' sum, notices, timeouts). After 1 ms more, it hands on the mail that's left.
@@ -58,7 +52,7 @@ fn gatherer(job: Job, inbox: Pid) -> Program {
   // The stack has the newest request on top, so it's turned over.
   turn = code.here()
   code.branch(:get(stack), [(:tuple([:bind(tag), :bind(pid), :bind(stack)]), push)])
-  code.select_within([], :int(start_ms))
+  code.select_within([], :int(answered_by_ms))
   code.jump(gather)
   code.place(push)
   code.set(queue, :tuple([:get(tag), :get(pid), :get(queue)]))
@@ -91,12 +85,12 @@ fn gatherer(job: Job, inbox: Pid) -> Program {
 
   code.place(done)
   code.send(:value(:pid(inbox)), :tuple([:get(sum), :get(notices), :get(timeouts)]))
-  code.select_within([], :int(1))
-  forward = code.here()
-  code.receive(:bind(x))
-  code.send(:value(:pid(inbox)), :get(x))
-  code.jump(forward)
+  forward_the_rest(edit code, :value(:pid(inbox)))
   code.finish()
+}
+
+fn call(edit runtime: Runtime, n: Int) -> Value {
+  Value.of_items([Value.of_text("call"), :ref(runtime.new_ref()), :int(n)])
 }
 
 fn check(job: Job) {
@@ -104,47 +98,27 @@ fn check(job: Job) {
   inbox = runtime.open_inbox()
   pid = runtime.spawn(gatherer(job, inbox))
   runtime.run()
-  for n in 0..job.calls {
-    runtime.send(pid, Value.of_items([Value.of_text("call"), :ref(runtime.new_ref()), :int(n)]))
-  }
-
-  for _ in 0..start_ms {
-    runtime.run()
-    runtime.advance(1ms)
-  }
-
+  for n in 0..job.calls { runtime.send(pid, call(edit runtime, n)) }
+  let_workers_answer(edit runtime)
   if runtime.process_count != 2 { panic("a worker hasn't ended") }
-  (start, steps_before) = (Clock.monotonic(), runtime.steps)
-  while runtime.run_turn() {
-    if runtime.steps - steps_before >= job.step_limit { panic("it takes too many steps") }
-  }
-
-  Console.print("{job.name}: {runtime.steps - steps_before} steps in {Clock.monotonic() - start}")
+  run_within(job.name, edit runtime, job.step_limit)
   notices = if job.crew == :supervised { job.workers / 10 } else { 0 }
   timeouts = if job.crew == :silent { job.workers } else { 0 }
   report = Value.of_items([:int(job.sum), :int(notices), :int(timeouts)])
-  if runtime.read(inbox) != :message(report) { panic("the report is wrong") }
-  check_leftovers(job, edit runtime, inbox)
+  expect_message(edit runtime, inbox, report)
+  expect_left(edit runtime, inbox, mail_left(job))
 }
 
-fn check_leftovers(job: Job, edit runtime: Runtime, inbox: Pid) {
-  runtime.advance(1ms)
-  runtime.run()
-  reports = if job.crew == :reporting { job.workers } else { 0 }
-  for n in 0..reports {
-    expect_message(edit runtime, inbox, `("progress", #` + "{n + 1})")
+// A new runtime makes the same refs again: first the workers' tags, and then the calls'.
+fn mail_left(job: Job) -> List<Value> {
+  var runtime = Runtime.new(), mail = List<Value>()
+  for _ in 0..job.workers {
+    progress = Value.of_items([Value.of_text("progress"), :ref(runtime.new_ref())])
+    if job.crew == :reporting { mail.push(progress) }
   }
 
-  for n in 0..job.calls {
-    expect_message(edit runtime, inbox, `("call", #` + "{job.workers + n + 1}, {n})")
-  }
-
-  if runtime.read(inbox) is not none { panic("too much mail is left") }
-}
-
-fn expect_message(edit runtime: Runtime, inbox: Pid, text: Str) {
-  :message(message) = runtime.read(inbox) else panic("some mail is missing")
-  if "{message}" != text { panic("the mail that's left is out of order") }
+  for n in 0..job.calls { mail.push(call(edit runtime, n)) }
+  mail
 }
 
 fn main() {

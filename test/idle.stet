@@ -4,12 +4,7 @@
 
 import actors { Builder, Mail, Pattern, Pid, Program, Runtime, Value }
 import tasks
-
-fn built(statements: fn(edit Builder)) -> Program {
-  var code = Builder.new()
-  statements(edit code)
-  code.finish()
-}
+import ./helpers { built }
 
 fn within_megabytes<E: Copy>(limit: Int, name: Str, job: concurrent fn() fails E) {
   start = Clock.monotonic()

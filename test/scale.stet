@@ -1,14 +1,7 @@
 // Runs the runtime on a million of everything, checks the answers, and prints the times.
 
 import actors { Builder, Pid, Program, Register, Runtime, Value }
-
-const million = 1_000_000
-
-fn built(statements: fn(edit Builder)) -> Program {
-  var code = Builder.new()
-  statements(edit code)
-  code.finish()
-}
+import ./helpers { built, echo_service, million }
 
 // Repeats some statements a million times, and then sends the count to the first parameter.
 fn repeated(before: fn(edit Builder), body: fn(edit Builder, Register)) -> Program {
@@ -68,14 +61,7 @@ fn count_up() {
 
 fn make_calls(name: Str, mail: fn(edit Runtime, Pid)) -> Duration {
   var runtime = Runtime.new()
-  echo = runtime.spawn(built((edit code) => {
-    (caller, tag, x) = (code.register(), code.register(), code.register())
-    top = code.here()
-    code.receive(:tuple([:bind(caller), :bind(tag), :bind(x)]))
-    code.send(:get(caller), :tuple([:get(tag), :get(x)]))
-    code.jump(top)
-  }))
-
+  echo = runtime.spawn(echo_service())
   client = repeated(
     (edit code) => code.watch(:value(:pid(echo))),
     (edit code, count) => {

@@ -1,57 +1,18 @@
 // Searches that have to pass over a great deal of mail, at full size. It checks the answers, the
 // steps and the mail that's left, and prints the times.
 
-import actors { Builder, Expr, Pid, Program, Runtime, Value }
+import actors { Builder, Pid, Program, Runtime, Value }
+import ./helpers {
+  answered_by_ms, built, delay_ms, echo_service, expect_left, expect_message, forward_the_rest,
+  let_workers_answer, million, run_within, scrambled_worker,
+}
 
-const million = 1_000_000
 const worker_count = 100_000
 
-// Every worker has answered by then.
-const start_ms = 2000
-
-fn built(statements: fn(edit Builder)) -> Program {
-  var code = Builder.new()
-  statements(edit code)
-  code.finish()
-}
-
-fn run_within(name: Str, edit runtime: Runtime, step_limit: Int) {
-  (start, steps_before) = (Clock.monotonic(), runtime.steps)
-  while runtime.run_turn() {
-    if runtime.steps - steps_before >= step_limit { panic("it takes too many steps") }
-  }
-
-  Console.print("{name}: {runtime.steps - steps_before} steps in {Clock.monotonic() - start}")
-}
-
-// After 1 ms, hands on each message that's left.
-fn forward_the_rest(edit code: Builder, out: Expr) {
-  x = code.register()
-  code.select_within([], :int(1))
-  top = code.here()
-  code.receive(:bind(x))
-  code.send(out, :get(x))
-  code.jump(top)
-}
-
-fn expect_message(edit runtime: Runtime, inbox: Pid, message: Value) {
-  if runtime.read(inbox) != :message(message) { panic("a message is wrong or missing") }
-}
-
-// The process has to be in `forward_the_rest`.
-fn expect_left(edit runtime: Runtime, inbox: Pid, messages: [Value]) {
-  runtime.advance(1ms)
-  runtime.run()
-  for message in messages { expect_message(edit runtime, inbox, message) }
-  if runtime.read(inbox) is not none { panic("too much mail is left") }
-}
-
-fn delay_ms(i: Int) -> Int { 7919 * i % 1009 + 1 }
-
+// Worker i answers ("reply", job, i, i), and then perhaps ("reply", job, i, -1).
 fn worker(answers_twice: Bool) -> Program {
-  built((edit code) => {
-    (caller, job, i) = (code.parameter(), code.parameter(), code.parameter())
-    code.select_within([], :add(:remainder(:multiply(:get(i), :int(7919)), :int(1009)), :int(1)))
+  scrambled_worker(reports_progress: false, answer: (edit code, request) => {
+    (caller, job, i) = (request.caller, request.tag, request.i)
     code.send(:get(caller), :tuple([:text("reply"), :get(job), :get(i), :get(i)]))
     if answers_twice {
       code.send(:get(caller), :tuple([:text("reply"), :get(job), :get(i), :int(-1)]))
@@ -70,7 +31,7 @@ fn gatherer(child: Program) -> Program {
     code.spawn(x, child, [:own_pid, :get(job), :get(i)])
     code.set(i, :add(:get(i), :int(1)))
     code.jump_if(:get(i), :less, :int(worker_count), ask)
-    code.select_within([], :int(start_ms))
+    code.select_within([], :int(answered_by_ms))
     gather = code.here()
     code.set(i, :subtract(:get(i), :int(1)))
     code.receive(:tuple([:text("reply"), :same(job), :same(i), :bind(x)]))
@@ -85,11 +46,7 @@ fn gather_by_number(name: Str, answers_twice: Bool, step_limit: Int) {
   var runtime = Runtime.new()
   inbox = runtime.open_inbox()
   _ = runtime.spawn(gatherer(worker(answers_twice)), [:pid(inbox)])
-  for _ in 0..start_ms {
-    runtime.run()
-    runtime.advance(1ms)
-  }
-
+  let_workers_answer(edit runtime)
   :message(job) = runtime.read(inbox) else panic("the job's ref is missing")
   run_within(name, edit runtime, step_limit)
   expect_message(edit runtime, inbox, :int(4_999_950_000))
@@ -126,14 +83,7 @@ fn caller(echo: Pid) -> Program {
 fn call_behind_a_session() {
   var runtime = Runtime.new()
   (inbox, session) = (runtime.open_inbox(), Value.ref(runtime.new_ref()))
-  echo = runtime.spawn(built((edit code) => {
-    (from, tag, x) = (code.register(), code.register(), code.register())
-    top = code.here()
-    code.receive(:tuple([:bind(from), :bind(tag), :bind(x)]))
-    code.send(:get(from), :tuple([:get(tag), :get(x)]))
-    code.jump(top)
-  }))
-
+  echo = runtime.spawn(echo_service())
   pid = runtime.spawn(caller(echo), [:pid(inbox), session])
   unread = List.filled_by(million, n => Value.of_items([Value.of_text("data"), session, :int(n)]))
   for message in unread { runtime.send(pid, message) }
