@@ -1,7 +1,7 @@
 // Programs start, give, free and dismiss owned processes.
 
 import actors { Builder, Expr, Pid, Program, Register, Runtime, Value }
-import ./helpers { built, drain, output, sleeper, to }
+import ./helpers { built, drain, notices, output, sleeper, to }
 
 // One inbox watches every process that has a name.
 type Stage { runtime: Runtime, inbox: Pid, pids: Map<Text, Pid> = Map() }
@@ -63,10 +63,9 @@ fn Stage.dismiss(edit self, name: Str, reason: Str) {
   @runtime.dismiss(@pids[name], Value.of_text(reason))
 }
 
-// The notices of some that were owned further down, and then that of a helper.
+// It's `notices`, by the processes' names.
 fn Stage.branch(self, owned: [Str], first: Str, reason: Str) -> List<Text> {
-  owned.map(name => "{@pids[name]} died: (\"owner_died\", \"{reason}\")")
-    + ["{@pids[first]} died: \"{reason}\""]
+  notices(owned.map(name => @pids[name]), @pids[first], reason)
 }
 
 fn Stage.mail(edit self) -> List<Text> { drain(edit @runtime, @inbox) }

@@ -3,7 +3,8 @@
 
 import actors { Clause, Pattern, Pid, Program, Runtime, Value }
 import random
-import ./helpers { built, drain, to }
+import ./helpers { built, to }
+import ./replies { Answered, Order, expect_gathered }
 
 const request_count = 100
 const other_count = 300
@@ -14,7 +15,6 @@ type Key = tag | with_older_session | with_newer_session
 // What a message holds after its kind and its key. In all, it has one ref or up to 16 parts.
 type Body = number | new_refs | nested_refs | huge
 
-type Order = as_asked | reversed | scrambled
 type Arrival = before_requests | before_replies | among_replies | not_at_all
 
 // The other clauses that a select may have. A worker's reason for dying is its number.
@@ -29,7 +29,7 @@ data Plan {
   other: Body,
   others_arrive: Arrival,
   reports_progress: Bool,
-  some_never_answer: Bool,
+  answered: Answered,
   calls_in_between: Bool,
   seed: u32,
 }
@@ -108,8 +108,6 @@ fn keys(edit runtime: Runtime, key: Key) -> List<Value> {
   }
 }
 
-fn Plan.is_answered(self, number: Int) -> Bool { not @some_never_answer or number % 3 != 0 }
-
 // Returns the requests' keys, and the mail in the order that it comes.
 fn keys_and_mail(edit runtime: Runtime, plan: Plan) -> (List<Value>, List<Value>) {
   var rng = random.new(plan.seed), mail = List<Value>(), replies = List<Value>()
@@ -120,13 +118,12 @@ fn keys_and_mail(edit runtime: Runtime, plan: Plan) -> (List<Value>, List<Value>
       mail.push(message(edit runtime, "progress", key, 0, plan.reply))
     }
 
-    if plan.is_answered(number) {
+    if plan.answered.has(number) {
       replies.push(message(edit runtime, "reply", key, number, plan.reply))
     }
   }
 
-  if plan.order == :reversed { replies.reverse() }
-  if plan.order == :scrambled { rng.shuffle(edit replies) }
+  plan.order.arrange(edit replies, edit rng)
   if plan.others_arrive == :before_replies { mail.append(others(edit runtime, plan)) }
   if plan.others_arrive == :among_replies {
     for other in others(edit runtime, plan) { replies.insert(rng.below(replies.size), other) }
@@ -154,9 +151,6 @@ test "gathering takes steps in proportion to the requests plus the mail" (plan: 
   before = runtime.steps
   runtime.advance(1ms)
   runtime.run()
-  answers =
-    List.filled_by(request_count, number => if plan.is_answered(number) { number } else { -1 })
-  expect drain(edit runtime, inbox) == answers.map(answer => "{answer}")
-  expect runtime.mail_count(pid) == 1 + mail.size - answers.count(answer => answer >= 0)
+  expect_gathered(edit runtime, pid, inbox, plan.answered, request_count, 1 + mail.size)
   expect runtime.steps - before <= 25 * request_count + 3 * mail.size
 }

@@ -23,6 +23,11 @@ pub fn drain(edit runtime: Runtime, inbox: Pid) -> List<Text> {
   lines
 }
 
+// What `drain` gives for the notices of some that were owned, and then that of the first to die.
+pub fn notices(owned: [Pid], first: Pid, reason: Str) -> List<Text> {
+  owned.map(pid => "{pid} died: (\"owner_died\", \"{reason}\")") + ["{first} died: \"{reason}\""]
+}
+
 // Runs a program alone, and returns what it sends to the inbox that it's given.
 pub fn output(statements: fn(edit Builder, Expr)) -> List<Text> {
   var runtime = Runtime.new(each(1, 3, 2000))

@@ -1,7 +1,7 @@
 // The host gives processes to owners, and ends or dismisses them.
 
 import actors { Pid, Runtime, Value }
-import ./helpers { built, drain, sleeper, to }
+import ./helpers { built, drain, notices, sleeper, to }
 
 // An inbox watches all the pids, which are a mix of waiting processes and other inboxes.
 fn watched(edit runtime: Runtime, inbox: Pid, count: Int) -> List<Pid> {
@@ -11,10 +11,6 @@ fn watched(edit runtime: Runtime, inbox: Pid, count: Int) -> List<Pid> {
     runtime.watch(inbox, pid)
     pid
   })
-}
-
-fn notices(owned: [Pid], first: Pid, reason: Str) -> List<Text> {
-  owned.map(pid => "{pid} died: (\"owner_died\", \"{reason}\")") + ["{first} died: \"{reason}\""]
 }
 
 test "a family ends from its newest, each before its owner, and spares the first's owner" {

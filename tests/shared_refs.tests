@@ -5,6 +5,7 @@
 import actors { Builder, Clause, Pattern, Pid, Program, Register, Runtime, Value }
 import random
 import ./helpers { built, drain, to }
+import ./replies { Answered, Order, expect_gathered }
 
 const request_count = 256
 
@@ -20,8 +21,6 @@ type Naming = registers | one_register_if_paired | constants
 // The mail that's never taken. It has the requests' refs, and often their labels.
 type Clutter = nothing | other_labels | other_kind | labels_in_the_body | second_answers
 
-type Order = as_asked | reversed | scrambled
-
 data Plan {
   layout: Layout,
   label: Label,
@@ -32,7 +31,7 @@ data Plan {
   has_large_body: Bool,
   can_be_canceled: Bool,
   can_be_stopped: Bool,
-  some_never_answer: Bool,
+  answered: Answered,
   seed: u32,
 }
 
@@ -145,8 +144,6 @@ fn Plan.requests(self, edit runtime: Runtime) -> List<Request> {
   jobs.flat_map(job => labels.map(label => Request { job, label }))
 }
 
-fn Plan.is_answered(self, number: Int) -> Bool { not @some_never_answer or number % 3 != 0 }
-
 fn Plan.mail(self, requests: [Request]) -> List<Value> {
   body = if @has_large_body {
     Value.of_items(List.filled_by(300, n => Value.int(n)))
@@ -162,17 +159,16 @@ fn Plan.mail(self, requests: [Request]) -> List<Value> {
       :other_labels => clutter.push(@message("reply", stray, body, -2))
       :other_kind => clutter.push(@message("progress", request, body, -2))
       :labels_in_the_body => clutter.push(@message("reply", stray, request.label, -2))
-      :second_answers => if @is_answered(number) {
+      :second_answers => if @answered.has(number) {
         seconds.push(@message("reply", request, body, -2))
       }
     }
 
-    if @is_answered(number) { replies.push(@message("reply", request, body, number)) }
+    if @answered.has(number) { replies.push(@message("reply", request, body, number)) }
   }
 
   var rng = random.new(@seed)
-  if @order == :reversed { replies.reverse() }
-  if @order == :scrambled { rng.shuffle(edit replies) }
+  @order.arrange(edit replies, edit rng)
   clutter + replies + seconds
 }
 
@@ -183,10 +179,7 @@ fn expect_linear(plan: Plan) {
   (pid, mail) = (runtime.spawn(plan.gatherer(requests, inbox)), plan.mail(requests))
   for message in mail { runtime.send(pid, message) }
   runtime.run()
-  answers =
-    List.filled_by(request_count, number => if plan.is_answered(number) { number } else { -1 })
-  expect drain(edit runtime, inbox) == answers.map(answer => "{answer}")
-  expect runtime.mail_count(pid) == mail.size - answers.count(answer => answer >= 0)
+  expect_gathered(edit runtime, pid, inbox, plan.answered, request_count, mail.size)
 
   // Comparing with a key that's a pair takes a step for each of its parts.
   steps_per_look = if plan.is_key_whole() { 2 } else { 1 }
@@ -210,7 +203,7 @@ test "so it does by a scrambled pair in one register" {
     has_large_body: false,
     can_be_canceled: false,
     can_be_stopped: false,
-    some_never_answer: false,
+    answered: :all_requests,
     seed: 1,
   })
 }
