@@ -183,11 +183,11 @@ fn compare(seed: Int, age: u32 = 0) {
 test "the runtime does just what the plain one does" (seed: u32) { compare(seed) }
 
 // A busy slot gets this far in minutes.
-test "they agree on pids that are too old to fit in a word" (seed: u32) {
+test "both runtimes agree on pids that are too old to fit in a word" (seed: u32) {
   compare(seed, age: (1 << 28) - seed % 2)
 }
 
-test "they agree on a fixed set of programs" {
+test "both runtimes agree on a fixed set of programs" {
   set_time_limit(120s)
   for seed in 0..500 { compare(seed) }
 }
@@ -219,15 +219,15 @@ fn compare_gatherers(seed: Int, is_narrow: Bool) {
   twins.finish()
 }
 
-test "they agree on a process that searches a long mailbox for one ref after another" (seed: u32) {
+test "both runtimes agree on searches of a long mailbox for one ref after another" (seed: u32) {
   compare_gatherers(seed, is_narrow: false)
 }
 
-test "they agree when most of that mail has the same refs" (seed: u32) {
+test "both runtimes agree on searches of a long mailbox whose mail mostly shares refs" (seed: u32) {
   compare_gatherers(seed, is_narrow: true)
 }
 
-test "they agree on inboxes that all watch each other" (seed: u32) {
+test "both runtimes agree on inboxes that all watch each other" (seed: u32) {
   dice = Dice { rng: random.new(seed) }
   var twins = Twins { dice, tuned: Runtime.new(), plain: plain.Runtime.new() }
   for _ in 0..8 { twins.open_inbox() }
@@ -241,7 +241,7 @@ test "they agree on inboxes that all watch each other" (seed: u32) {
   twins.finish()
 }
 
-test "they agree on inboxes that own and watch each other" (seed: u32) {
+test "both runtimes agree on inboxes that own and watch each other" (seed: u32) {
   dice = Dice { rng: random.new(seed) }
   var twins = Twins { dice, tuned: Runtime.new(), plain: plain.Runtime.new() }
   for _ in 0..8 {
@@ -266,7 +266,7 @@ test "they agree on inboxes that own and watch each other" (seed: u32) {
   twins.finish()
 }
 
-test "they tell watchers in the same order, even of a process that watched itself" {
+test "both runtimes tell watchers in the same order, even of a process that watched itself" {
   var code = Builder.new(), tuned = Runtime.new(), original = plain.Runtime.new()
   (inbox, first, next) = (tuned.open_inbox(), Pid { slot: 1, generation: 0 }, code.label())
   code.watch(:value(:pid(first)))

@@ -77,7 +77,7 @@ test "a process keeps room only for the mail that it has, whatever it took and i
   })
 }
 
-test "so does an inbox" {
+test "an inbox keeps room only for the mail that the host hasn't read" {
   (kind, unread) = (each(Kind.all), each(0, 1))
   within_limit((edit runtime) => {
     inbox = runtime.open_inbox()

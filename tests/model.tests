@@ -268,11 +268,11 @@ test "receives, watches and timeouts agree with a plain model" (batch: u32) {
   for index in 0..4 { compare_with_model(4 * Int(batch) + index) }
 }
 
-test "they agree on mail that's full of refs" (batch: u32) {
+test "receives agree with a plain model on mail that's full of refs" (batch: u32) {
   for index in 0..4 { compare_with_model(4 * Int(batch) + index, is_tagging: true) }
 }
 
-test "they agree on a fixed set of scripts" {
+test "receives, watches and timeouts agree with a plain model on a fixed set of scripts" {
   set_time_limit(120s)
   for seed in 0..1000 { compare_with_model(seed) }
 }

@@ -22,7 +22,7 @@ fn outcome(subject: Expr, patterns: fn(Register) -> List<Pattern>) -> Text {
 
 fn nested(inner: Int) -> Expr { :tuple([:int(1), :tuple([:int(inner)])]) }
 
-test "the first case that matches wins" {
+test "a branch takes the first case that matches" {
   expect outcome(:int(5), x => [:text("5"), :int(4), :bind(x), :any]) == "(2, 5)"
   expect outcome(:text("a"), _ => [:text("ab"), :text("a")]) == "(1, (1, (2)))"
 }

@@ -34,7 +34,7 @@ table holds_for(relation: Relation) -> Str {
   :at_least => "2 3"
 }
 
-test "each relation is tested against 2" {
+test "each relation holds for just the right ones of 1, 2 and 3, compared with 2" {
   relation = each(Relation.all)
   lines = output(
     (edit code, out) => for number in 1..=3 {

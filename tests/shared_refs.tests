@@ -192,7 +192,7 @@ test "gathering by a shared ref takes steps in proportion to the requests plus t
   expect_linear(plan)
 }
 
-test "so it does by a scrambled pair in one register" {
+test "gathering scrambled replies by a pair in one register takes steps in proportion to the mail" {
   expect_linear(Plan {
     layout: :pair,
     label: :number,
