@@ -95,7 +95,6 @@ proof fn branches_are_heard_in_order(
 
   claim if now.is_alive(top) { now.has_told_in_order(before, top) }
 
-  a_branch_is_below(earlier.families, before.families, first.slot, top.slot)
   prove every dead: u32 {
     every next: u32 {
       if now.is_alive(top)
@@ -109,10 +108,6 @@ proof fn branches_are_heard_in_order(
 
   prove every pid: Pid {
     if now.is_alive(pid) { earlier.is_alive(pid) }
-  }
-
-  prove every pid: Pid {
-    if earlier.is_alive(pid) { before.is_alive(pid) }
   }
 
   prove every watcher: Pid {
